@@ -1,0 +1,72 @@
+// Carves a new labyrinth: winding corridors, a few courtyards, and enough loops that there's often
+// more than one way to get somewhere.
+import random { Rng }
+import ./grid { Cell, Heading }
+import ./maze { Maze, edge_of }
+
+// Each courtyard is three cells square, and these are their middles.
+pub const courtyards: List<Cell> = [
+  Cell { x: 24, y: 14 },
+  Cell { x: 8, y: 6 },
+  Cell { x: 39, y: 21 },
+  Cell { x: 38, y: 5 },
+  Cell { x: 10, y: 22 },
+]
+
+const straight_on_chance = 0.35
+const loop_chance = 0.45
+
+pub fn carve(edit rng: Rng) -> Maze {
+  var maze = Maze.new()
+  dig_corridors(edit maze, edit rng)
+  for middle in courtyards { clear_courtyard(edit maze, middle) }
+  for cell in grid.all_cells() {
+    if exits(maze, cell).size == 1 and rng.chance(loop_chance) { break_through(edit maze, cell) }
+  }
+
+  maze
+}
+
+pub fn exits(maze: Maze, cell: Cell) -> List<Heading> {
+  Heading.all.filter(heading => maze.step(cell, heading) is not none)
+}
+
+// Digs onward for as long as there's an untouched cell to dig into, and backs up when there isn't.
+// That joins every cell to every other.
+fn dig_corridors(edit maze: Maze, edit rng: Rng) {
+  var trail: List<Cell> = [courtyards[0]], last_heading = Heading.north
+  while trail.last() is some(cell) {
+    choices = Heading.all.filter(heading => is_untouched(maze, cell.neighbor(heading)))
+    goes_straight = choices.has(last_heading) and rng.chance(straight_on_chance)
+    chosen = if goes_straight { some(last_heading) } else { rng.choice(choices) }
+    if chosen is some(heading) and cell.neighbor(heading) is some(next) {
+      dig(edit maze, cell, heading)
+      trail.push(next)
+      last_heading = heading
+    } else {
+      _ = trail.pop()
+    }
+  }
+}
+
+fn is_untouched(maze: Maze, cell: Cell?) -> Bool {
+  cell is some(inside) and exits(maze, inside).is_empty()
+}
+
+fn clear_courtyard(edit maze: Maze, middle: Cell) {
+  for side in Heading.all {
+    gate = middle.neighbor(side) else continue
+    for heading in Heading.all {
+      if heading != side { dig(edit maze, gate, heading) }
+    }
+  }
+}
+
+// Opens the far end of a dead end.
+fn break_through(edit maze: Maze, cell: Cell) {
+  for heading in exits(maze, cell) { dig(edit maze, cell, heading.opposite()) }
+}
+
+fn dig(edit maze: Maze, cell: Cell, heading: Heading) {
+  if edge_of(cell, heading) is some(edge) { maze.set_open(edge, true, 0) }
+}
