@@ -1,0 +1,115 @@
+// What a minotaur remembers about some hay: who saw it when, and the way there from where he
+// stands.
+import ./grid { Cell, Heading }
+import ./hay { Sighting }
+import ./maze { Edge, Maze, edge_of }
+
+// Nobody can keep more steps than this in his head.
+pub const longest_route = 26
+
+// The steps of a route are listed backward, so that the next one is the last in the list.
+// `retellings` counts the minotaurs that the story has passed through since the one who saw the
+// hay.
+pub data Story { sighting: Sighting, route: List<Heading> = [], retellings: Int = 0 }
+  where route.size <= longest_route
+
+// Whether a route goes from a cell to the place of a sighting, by steps that have each been open at
+// some time since that sighting was made.
+pub spec fn leads(route: [Heading], from: Cell, sighting: Sighting, maze: Maze) -> Bool {
+  heading = route.last() else return from == sighting.place
+  next = from.neighbor(heading) else return false
+  edge = edge_of(from, heading) else return false
+  maze.was_open(edge, sighting.seen_at) and leads(route[..route.size - 1], next, sighting, maze)
+}
+
+pub spec fn Story.leads_from(self, cell: Cell, maze: Maze) -> Bool {
+  leads(@route, cell, @sighting, maze)
+}
+
+pub fn Story.next_step(self) -> Heading? { @route.last() }
+
+// The fresher story is the better one, and of two that are equally fresh, the one with the shorter
+// route.
+pub fn Story.is_better_than(self, other: Story) -> Bool {
+  (seen_at, other_seen_at) = (@sighting.seen_at, other.sighting.seen_at)
+  seen_at > other_seen_at or (seen_at == other_seen_at and @route.size < other.route.size)
+}
+
+// Turns a story that's told from one cell into the same story from a cell within reach of it. If
+// the route passes through the new cell, it's cut short there. Otherwise it gains a step, and is
+// lost if that makes it too long to remember.
+pub fn Story.adapted(self, from: Cell, to: Cell, maze: Maze) -> Story? {
+  claim if result is some(story) {
+    maze.are_in_reach(from, to)
+      and story.sighting == @sighting
+      and story.route.size <= @route.size + 1
+      and (if @leads_from(from, maze) { story.leads_from(to, maze) })
+  }
+
+  claim if maze.are_in_reach(from, to) and @route.size < longest_route { result is not none }
+
+  if not maze.are_in_reach(from, to) { return none }
+  if @steps_left_at(to, from, maze) is some(left) { return Story { ..self, route: @route[..left] } }
+  if @route.size == longest_route { return none }
+  Story { ..self, route: @route + [try to.heading_to(from)] }
+}
+
+// How many steps remain when the route reaches a cell, or none if it never does.
+fn Story.steps_left_at(self, goal: Cell, from: Cell, maze: Maze) -> Size? {
+  claim if from == goal { result == @route.size }
+  claim if result is some(left) {
+    left <= @route.size
+      and (if @leads_from(from, maze) { leads(@route[..left], goal, @sighting, maze) })
+  }
+
+  var cell = from, left = @route.size
+  while cell != goal {
+    invariant 0 <= left <= @route.size
+    invariant if @leads_from(from, maze) { leads(@route[..left], cell, @sighting, maze) }
+
+    if left == 0 { return none }
+    left -= 1
+    cell = try cell.neighbor(@route[left])
+  }
+
+  left
+}
+
+// No change to the walls can undo the fact that a route was walkable.
+pub proof fn still_leads(
+  route: [Heading],
+  from: Cell,
+  sighting: Sighting,
+  before: Maze,
+  after: Maze,
+) {
+  require every edge: Edge {
+    if before.was_open(edge, sighting.seen_at) { after.was_open(edge, sighting.seen_at) }
+  }
+
+  claim if leads(route, from, sighting, before) { leads(route, from, sighting, after) }
+
+  if route.last() is some(heading) and from.neighbor(heading) is some(next) {
+    still_leads(route[..route.size - 1], next, sighting, before, after)
+  }
+}
+
+// Where a walker ends up by following a route through the walls as they stand now.
+spec fn walked(route: [Heading], from: Cell, maze: Maze) -> Cell? {
+  heading = route.last() else return from
+  walked(route[..route.size - 1], try maze.step(from, heading), maze)
+}
+
+// Directions only ever fail because of a wall that was closed after the hay was seen.
+pub proof fn can_be_walked(route: [Heading], from: Cell, sighting: Sighting, maze: Maze) {
+  require leads(route, from, sighting, maze)
+  require every edge: Edge {
+    if maze.was_open(edge, sighting.seen_at) { maze.is_open(edge) }
+  }
+
+  claim walked(route, from, maze) == sighting.place
+
+  if route.last() is some(heading) and from.neighbor(heading) is some(next) {
+    can_be_walked(route[..route.size - 1], next, sighting, maze)
+  }
+}
