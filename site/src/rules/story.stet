@@ -47,6 +47,9 @@ pub fn Story.adapted(self, from: Cell, to: Cell, maze: Maze) -> Story? {
   }
 
   claim if maze.are_in_reach(from, to) and @route.size < longest_route { result is not none }
+  claim if @next_step() is some(heading) and maze.step(from, heading) == to {
+    result is some(story) and story.route == @route[..@route.size - 1]
+  }
 
   if not maze.are_in_reach(from, to) { return none }
   if @steps_left_at(to, from, maze) is some(left) { return Story { ..self, route: @route[..left] } }
@@ -56,7 +59,6 @@ pub fn Story.adapted(self, from: Cell, to: Cell, maze: Maze) -> Story? {
 
 // How many steps remain when the route reaches a cell, or none if it never does.
 fn Story.steps_left_at(self, goal: Cell, from: Cell, maze: Maze) -> Size? {
-  claim if from == goal { result == @route.size }
   claim if result is some(left) {
     left <= @route.size
       and (if @leads_from(from, maze) { leads(@route[..left], goal, @sighting, maze) })

@@ -1,0 +1,139 @@
+// The walls, the hay and every minotaur's mind. Other modules can only change them through the
+// methods here, so the rules on Labyrinth hold however the minotaurs behave and whatever the player
+// does.
+import ./clock { Tick }
+import ./dye { Dye }
+import ./grid { Cell, Heading }
+import ./hay { Hay }
+import ./maze { Edge, Maze }
+import ./mind { Fault, Mind }
+import ./story
+
+pub type Labyrinth {
+  pub readonly maze: Maze,
+  pub readonly hay: Hay,
+  pub readonly minds: List<Mind>,
+  pub readonly now: Tick,
+}
+  claim every mind in @minds { is_honest(mind, @maze, @hay, @now) }
+
+// A story may be out of date, but it's never made up. Somebody really saw that hay at that very
+// time, and the route goes there from where the minotaur stands, by steps that have each been open
+// since.
+spec fn is_honest(mind: Mind, maze: Maze, hay: Hay, now: Tick) -> Bool {
+  own = mind.story else return true
+  hay.was_seen(own.sighting) and own.sighting.seen_at <= now and own.leads_from(mind.at, maze)
+}
+
+// There's a minotaur at each of `places`, and none of them knows anything yet.
+pub fn Labyrinth.new(take maze: Maze, places: [Cell]) -> Labyrinth {
+  Labyrinth { maze, hay: Hay.new(), minds: places.map(place => Mind.new(place)), now: 0 }
+}
+
+pub fn Labyrinth.tick(edit self) { @now += 1 }
+
+// ## What a minotaur can do
+
+// The listener takes up the teller's story if he prefers it to his own. Returns whether he did.
+pub fn Labyrinth.tell(edit self, teller: Size, listener: Size) -> Bool {
+  require teller < @minds.size and listener < @minds.size
+  spec was = old @minds[listener]
+  spec offer = old @minds[teller].directions_for(was.at, @maze)
+
+  claim result == (offer is some(told) and was.prefers(told))
+  claim @minds[listener].story == (if result { offer } else { was.story })
+  claim every other in 0..@minds.size { other == listener or @minds[other] == (old @minds)[other] }
+
+  // Retelling never makes a sighting newer, and never leaves the listener with older news.
+  claim if result {
+    @minds[listener].story?.sighting == (old @minds)[teller].story?.sighting
+      and @maze.are_in_reach((old @minds)[teller].at, was.at)
+  }
+
+  claim if was.story is some(before) {
+    @minds[listener].story is some(after) and after.sighting.seen_at >= before.sighting.seen_at
+  }
+
+  @minds[listener].hear(@minds[teller].directions_for(@minds[listener].at, @maze) else return false)
+}
+
+// Drops his story if he can see that it's false, and says why.
+pub fn Labyrinth.check_story(edit self, who: Size) -> Fault? {
+  require who < @minds.size
+  spec was = old @minds[who]
+
+  claim (result is not none)
+    == (was.story is some(own)
+      and ((@maze.are_in_reach(was.at, own.sighting.place)
+          and not @hay.has_stack_at(own.sighting.place))
+        or (own.route.last() is some(heading) and @maze.step(was.at, heading) is none)))
+  claim @minds[who].story == (if result is none { was.story } else { none })
+  claim if result is not none and was.story is some(dropped) {
+    @minds[who].doubts(dropped.sighting)
+  }
+
+  fault = try @minds[who].fault_in_sight(@maze, @hay)
+  @minds[who].give_up(@now)
+  fault
+}
+
+// If there's a stack within his reach, it becomes his story, and this returns where it is.
+pub fn Labyrinth.look_for_hay(edit self, who: Size) -> Cell? {
+  require who < @minds.size
+  spec at = old @minds[who].at
+
+  claim (result is not none) == (old @hay).stacks.any(stack => @maze.are_in_reach(stack.place, at))
+  claim if result is some(place) {
+    @minds[who].story is some(own) and own.sighting.place == place and own.sighting.seen_at == @now
+  }
+
+  here = @minds[who].at
+  place = (try @hay.stacks.first_where(stack => @maze.are_in_reach(stack.place, here))).place
+  @minds[who].see(try @hay.witness(place, @now), @maze)
+  place
+}
+
+// Returns false if a wall is in the way.
+pub fn Labyrinth.walk(edit self, who: Size, heading: Heading) -> Bool {
+  require who < @minds.size
+  spec was = old @minds[who]
+
+  claim result == (@maze.step(was.at, heading) is not none)
+  claim @minds[who].at == (@maze.step(was.at, heading) else was.at)
+  claim if @minds[who].story is some(own) { was.story?.sighting == own.sighting }
+
+  @minds[who].walk(heading, @maze)
+}
+
+// Returns false unless there's a stack at `place`, and it's within his reach.
+pub fn Labyrinth.eat(edit self, who: Size, place: Cell) -> Bool {
+  require who < @minds.size
+
+  @maze.are_in_reach(@minds[who].at, place) and @hay.serve(place)
+}
+
+// ## What can be done to them
+// Nobody is told of these changes. Each minotaur has to find out for himself.
+
+pub fn Labyrinth.deliver_stack(edit self, place: Cell, dye: Dye) -> Bool {
+  claim identical(@minds, old @minds)
+
+  @hay.deliver(place, dye)
+}
+
+pub fn Labyrinth.move_stack(edit self, from: Cell, to: Cell, dye: Dye) -> Bool {
+  claim identical(@minds, old @minds)
+
+  @hay.move(from, to, dye)
+}
+
+pub fn Labyrinth.set_open(edit self, edge: Edge, is_open: Bool) {
+  claim identical(@minds, old @minds) and @maze.is_open(edge) == is_open
+
+  @maze.set_open(edge, is_open, @now)
+  prove every mind in @minds { is_honest(mind, @maze, @hay, @now) } by {
+    if mind.story is some(own) {
+      story.still_leads(own.route, mind.at, own.sighting, old @maze, @maze)
+    }
+  }
+}

@@ -1,0 +1,113 @@
+// Where one minotaur stands, what he believes, and the three things that can change his mind:
+// hearing, seeing and walking.
+import ./clock { Tick }
+import ./grid { Cell, Heading }
+import ./hay { Hay, Sighting }
+import ./maze { Maze }
+import ./story { Story }
+
+const letdowns_remembered = 4
+
+// Why a story turned out to be false.
+pub type Fault = hay_gone | wall_in_the_way
+
+// He remembers his last few letdowns. Otherwise the next minotaur in the queue would talk him into
+// the same story again.
+data Letdown { place: Cell, at: Tick }
+
+pub type Mind {
+  pub readonly at: Cell,
+  pub readonly story: Story? = none,
+  letdowns: List<Letdown> = [],
+}
+
+pub fn Mind.new(at: Cell) -> Mind {
+  claim result.at == at and result.story is none
+
+  Mind { at }
+}
+
+// Whether he has been let down about this place since the sighting was made.
+pub fn Mind.doubts(self, sighting: Sighting) -> Bool {
+  @letdowns.any(letdown => letdown.place == sighting.place and sighting.seen_at <= letdown.at)
+}
+
+// Whether he'd give up what he believes for a story that he's told.
+pub fn Mind.prefers(self, offer: Story) -> Bool {
+  claim result
+    == (not @doubts(offer.sighting) and match @story {
+      none => true
+      some(own) => offer.sighting.seen_at > own.sighting.seen_at
+        or (offer.sighting.seen_at == own.sighting.seen_at and offer.route.size < own.route.size)
+    })
+
+  if @story is some(own) and not offer.is_better_than(own) { return false }
+  not @doubts(offer.sighting)
+}
+
+// His story as he'd tell it to someone in that cell. The sighting is passed on exactly as it is.
+pub fn Mind.directions_for(self, listener: Cell, maze: Maze) -> Story? {
+  claim if result is some(told) { @story is some(own) and told.sighting == own.sighting }
+  claim result?.route == @story?.adapted(@at, listener, maze)?.route
+
+  told = try (try @story).adapted(@at, listener, maze)
+  Story { ..told, retellings: told.retellings + 1 }
+}
+
+// Returns whether he took the story up.
+pub fn Mind.hear(edit self, take offer: Story) -> Bool {
+  claim result == (old self).prefers(old offer)
+  claim @story == (if result { some(old offer) } else { old @story }) and @at == old @at
+
+  if not @prefers(offer) { return false }
+  @story = offer
+  true
+}
+
+// He believes his own eyes, whatever he has been let down about.
+pub fn Mind.see(edit self, sighting: Sighting, maze: Maze) {
+  claim @at == old @at
+  claim if maze.are_in_reach(sighting.place, @at) {
+    @story is some(own) and own.sighting == sighting and own.leads_from(@at, maze)
+  } else {
+    @story == old @story
+  }
+
+  if Story { sighting }.adapted(sighting.place, @at, maze) is some(seen) { @story = seen }
+}
+
+// What he can see from where he stands that shows his story to be false.
+pub fn Mind.fault_in_sight(self, maze: Maze, hay: Hay) -> Fault? {
+  own = try @story
+  place = own.sighting.place
+  if maze.are_in_reach(@at, place) and not hay.has_stack_at(place) { return :hay_gone }
+  if own.next_step() is some(heading) and maze.step(@at, heading) is none {
+    return :wall_in_the_way
+  }
+
+  none
+}
+
+// Drops his story. He won't be talked back into it, or into any other of its age about that place.
+pub fn Mind.give_up(edit self, now: Tick) {
+  claim @story is none and @at == old @at
+  claim if old @story is some(dropped) and dropped.sighting.seen_at <= now {
+    @doubts(dropped.sighting)
+  }
+
+  dropped = @story.take() else return
+  if @letdowns.size >= letdowns_remembered { _ = @letdowns.remove(0) }
+  @letdowns.push(Letdown { place: dropped.sighting.place, at: now })
+}
+
+// Takes a step unless a wall is in the way, and keeps track of the way back to the hay.
+pub fn Mind.walk(edit self, heading: Heading, maze: Maze) -> Bool {
+  claim result == (maze.step(old @at, heading) is not none)
+  claim @at == (maze.step(old @at, heading) else old @at)
+  claim @story == (if result { (old @story)?.adapted(old @at, @at, maze) } else { old @story })
+
+  next = maze.step(@at, heading) else return false
+  @story = @story?.adapted(@at, next, maze)
+  @at = next
+  true
+}
