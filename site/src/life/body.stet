@@ -1,0 +1,34 @@
+// What a minotaur is doing, and how hungry he is. What he believes is in rules/mind.stet.
+import ../rules/clock { Tick }
+import ../rules/grid { Cell, Heading }
+import ../rules/hay { Sighting }
+import ../rules/mind { Fault }
+
+pub type Activity =
+  | strolling
+  | searching
+  | following
+  | eating(at: Cell)
+  | let_down(about: Sighting, fault: Fault)
+
+// Who last told him of different hay, and when.
+pub data Tip { teller: Size, at: Tick }
+
+// The rules put him in a cell as soon as he sets out for it, and he's drawn on his way there from
+// `came_from` between `started` and `ends`. `pace` is the ticks that a brisk step takes him.
+pub data Body {
+  came_from: Cell,
+  heading: Heading,
+  pace: Int,
+  hungry_at: Tick,
+  activity: Activity = :strolling,
+  started: Tick = 0,
+  ends: Tick,
+  tip: Tip? = none,
+}
+
+pub fn Body.is_hungry(self, now: Tick) -> Bool { now >= @hungry_at }
+
+pub fn Body.begin(edit self, activity: Activity, from: Cell, now: Tick, ticks: Int) {
+  (@activity, @came_from, @started, @ends) = (activity, from, now, now + ticks)
+}

@@ -1,0 +1,86 @@
+import ../rules/maze { Maze }
+import ../rules/samples { at, set_wall }
+
+// One corridor, from (0, 0) to (length - 1, 0).
+fn corridor(length: Int) -> Maze {
+  var maze = Maze.new()
+  for x in 1..length { set_wall(edit maze, at(x, 0), :west, true) }
+  maze
+}
+
+fn hungry_herd(labyrinth: Labyrinth) -> Herd {
+  var herd = Herd.new(labyrinth, random.new(1))
+  for edit body in herd.bodies { body.hungry_at = 0 }
+  herd
+}
+
+fn Herd.run(edit self, edit labyrinth: Labyrinth, seconds: Int) {
+  for _ in 0..seconds * ticks_per_second {
+    labyrinth.tick()
+    @step(edit labyrinth)
+  }
+}
+
+// Twenty hungry minotaurs in a corridor, who have all heard of the hay at its west end.
+fn queue() -> (Labyrinth, Herd) {
+  var labyrinth = Labyrinth.new(corridor(30), List.filled_by(20, k => at(k + 1, 0)))
+  expect labyrinth.deliver_stack(at(0, 0), :mint)
+  expect labyrinth.look_for_hay(0) is not none
+  for who in 1..20 { expect labyrinth.tell(who - 1, who) }
+  herd = hungry_herd(labyrinth)
+  (labyrinth, herd)
+}
+
+test "news runs down a corridor faster than anyone walks" {
+  var labyrinth = Labyrinth.new(corridor(20), List.filled_by(57, k => at(k / 3 + 1, 0)))
+  expect labyrinth.deliver_stack(at(0, 0), :mint)
+  var herd = hungry_herd(labyrinth)
+  herd.run(edit labyrinth, 1)
+  expect labyrinth.minds[56].story is none
+
+  // The quickest of them would take five seconds to wander eight cells.
+  herd.run(edit labyrinth, 4)
+  expect labyrinth.minds.any(mind => mind.story is not none and mind.at.x > 10)
+}
+
+test "two who pass in a corridor always meet" {
+  var labyrinth = Labyrinth.new(corridor(12), [at(1, 0), at(11, 0)])
+  expect labyrinth.deliver_stack(at(0, 0), :mint)
+  var herd = Herd.new(labyrinth, random.new(each(0..20)))
+  while labyrinth.minds[0].at.x < labyrinth.minds[1].at.x - 1 or labyrinth.minds[1].story is none {
+    expect labyrinth.minds[0].at.x <= labyrinth.minds[1].at.x and labyrinth.now < 2000
+    labyrinth.tick()
+    herd.step(edit labyrinth)
+  }
+}
+
+test "everyone who has heard of hay walks to it and has one supper" {
+  var (labyrinth, herd) = queue()
+  herd.run(edit labyrinth, 30)
+  expect labyrinth.hay.eaten == 20 and herd.letdowns == 0
+  expect herd.bodies.all(body => not body.is_hungry(labyrinth.now))
+}
+
+test "a crowd goes to hay that has been moved, and each is let down just once" {
+  var (labyrinth, herd) = queue()
+  expect labyrinth.move_stack(at(0, 0), at(40, 20), :poppy)
+  herd.run(edit labyrinth, 60)
+  expect herd.letdowns == 20 and labyrinth.hay.eaten == 0
+  expect labyrinth.minds.all(mind => mind.story is none)
+}
+
+test "a new wall stops those behind it, who give up when they reach it" {
+  var (labyrinth, herd) = queue()
+  labyrinth.set_open(maze.Edge { cell: at(6, 0), is_north: false }, false)
+  herd.run(edit labyrinth, 30)
+  expect labyrinth.hay.eaten == 5 and herd.letdowns == 15
+}
+
+test "a minotaur who is walled in waits, and leaves once he's let out" {
+  var labyrinth = Labyrinth.new(Maze.new(), [at(0, 0)])
+  var herd = hungry_herd(labyrinth)
+  herd.run(edit labyrinth, 5)
+  labyrinth.set_open(maze.Edge { cell: at(1, 0), is_north: false }, true)
+  herd.run(edit labyrinth, 1)
+  expect herd.bodies[0].came_from != labyrinth.minds[0].at
+}
