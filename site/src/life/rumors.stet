@@ -1,0 +1,48 @@
+// Counts who believes what. A rumor is all the stories about one pennant in one place.
+import ../rules/clock { Tick }
+import ../rules/dye { Dye }
+import ../rules/grid { Cell }
+import ../rules/labyrinth { Labyrinth }
+
+// `seen_at` is the freshest sighting that anyone has of it. `portions` is what's really there,
+// which is 0 for a rumor that has outlived its hay.
+pub data Rumor {
+  dye: Dye,
+  place: Cell,
+  believers: Int = 0,
+  seen_at: Tick? = none,
+  portions: Int = 0,
+}
+
+pub fn Rumor.is_outdated(self) -> Bool { @portions == 0 }
+
+// A stack that nobody has found yet is listed too. The order is that of the dyes, so that it stays
+// the same as the counts change.
+pub fn tally(labyrinth: Labyrinth) -> List<Rumor> {
+  var rumors = labyrinth.hay.stacks.map(stack => Rumor {
+    dye: stack.dye,
+    place: stack.place,
+    portions: stack.portions,
+  })
+
+  for mind in labyrinth.minds {
+    sighting = mind.story?.sighting else continue
+    (dye, place) = (sighting.dye, sighting.place)
+    index = rumors.find_where(rumor => rumor.dye == dye and rumor.place == place) else rumors.size
+    if index == rumors.size { rumors.push(Rumor { dye, place }) }
+    edit rumor = rumors[index]
+    rumor.believers += 1
+    rumor.seen_at = max(rumor.seen_at else sighting.seen_at, sighting.seen_at)
+  }
+
+  rumors.sorted_by(rumor => (Int(rumor.dye), rumor.place.index()))
+}
+
+// The dye that's least likely to be mistaken for another rumor's. It's never that of a standing
+// stack, since there are more dyes than there can be stacks.
+pub fn quietest_dye(rumors: [Rumor]) -> Dye {
+  Dye.all.min_by(dye => {
+    alike = rumors.filter(rumor => rumor.dye == dye)
+    (alike.any(rumor => not rumor.is_outdated()), alike.sum(rumor => rumor.believers))
+  }) else panic("there are dyes")
+}

@@ -1,0 +1,32 @@
+import ../rules/samples { at, open_field }
+
+// Two minotaurs know of the mint stack, one of them at first hand, and nobody knows of the lapis.
+fn village() -> Labyrinth {
+  var labyrinth = Labyrinth.new(open_field(), [at(1, 0), at(2, 0), at(20, 20)])
+  expect labyrinth.deliver_stack(at(0, 0), :mint) and labyrinth.deliver_stack(at(9, 9), :lapis)
+  expect labyrinth.look_for_hay(0) is not none and labyrinth.tell(0, 1)
+  labyrinth.tick()
+  expect labyrinth.look_for_hay(0) is not none and labyrinth.eat(0, at(0, 0))
+  labyrinth
+}
+
+test "each rumor is listed with its believers, its latest sighting and its hay" {
+  expect tally(village()) == [
+    Rumor { dye: :lapis, place: at(9, 9), portions: 240 },
+    Rumor { dye: :mint, place: at(0, 0), believers: 2, seen_at: 1, portions: 239 },
+  ]
+}
+
+test "a rumor outlives its hay" {
+  var labyrinth = village()
+  expect labyrinth.move_stack(at(0, 0), at(5, 5), :rose)
+  expect tally(labyrinth).map(rumor => (rumor.dye, rumor.believers, rumor.is_outdated()))
+    == [(Dye.lapis, 0, false), (Dye.mint, 2, true), (Dye.rose, 0, false)]
+}
+
+test "a new pennant avoids the standing stacks, and then the most believed of the old rumors" {
+  var rumors = Dye.all.map(dye => Rumor { dye, place: at(0, 0), believers: 50 })
+  rumors[0] = Rumor { ..rumors[0], believers: 0, portions: 9 }
+  rumors[3].believers = 49
+  expect quietest_dye(rumors) == Dye.all[3]
+}

@@ -1,0 +1,63 @@
+// The whole living labyrinth, with a farmer who keeps it stocked, and what the player can do to it.
+import random { Rng }
+import ../rules/carving
+import ../rules/clock { Tick, ticks_per_second }
+import ../rules/dye { Dye }
+import ../rules/grid { Cell }
+import ../rules/labyrinth { Labyrinth }
+import ../rules/maze { Edge }
+import ./herd { Herd }
+import ./rumors
+
+pub const herd_size = 2400
+
+// The farmer brings another stack whenever there are fewer than this.
+const usual_stacks = 5
+const delivery_ticks = 6 * ticks_per_second
+
+pub type World { pub readonly labyrinth: Labyrinth, pub readonly herd: Herd, rng: Rng }
+
+// The first stacks stand in the courtyards.
+pub fn World.new(seed: Int, population: Size = herd_size) -> World {
+  var rng = random.stream(seed, 0)
+  maze = carving.carve(edit rng)
+  labyrinth = Labyrinth.new(maze, List.filled_by(population, _ => random_cell(edit rng)))
+  var world = World { labyrinth, herd: Herd.new(labyrinth, random.stream(seed, 1)), rng }
+  for place in carving.courtyards { _ = world.add_stack(place) }
+  world
+}
+
+fn random_cell(edit rng: Rng) -> Cell {
+  Cell { x: rng.below(grid.columns), y: rng.below(grid.rows) }
+}
+
+// Moves the world on by one tick.
+pub fn World.step(edit self) {
+  @labyrinth.tick()
+  @herd.step(edit @labyrinth)
+  if @labyrinth.now % delivery_ticks == 0 and @labyrinth.hay.stacks.size < usual_stacks {
+    _ = @add_stack(@lonely_spot())
+  }
+}
+
+// Of a few cells that are picked at random, the one that's farthest from any stack.
+fn World.lonely_spot(edit self) -> Cell {
+  spots = List.filled_by(4, _ => random_cell(edit @rng))
+  spots.max_by(
+    spot => @labyrinth.hay.stacks.map(stack => stack.place.distance_to(spot)).min() else 0
+  ) else panic("there are four")
+}
+
+fn World.fresh_dye(self) -> Dye { rumors.quietest_dye(rumors.tally(@labyrinth)) }
+
+// Returns false if the cell has a stack already, or there are as many as there can be.
+pub fn World.add_stack(edit self, place: Cell) -> Bool {
+  @labyrinth.deliver_stack(place, @fresh_dye())
+}
+
+// The stack gets a new color, so that news of it can be told apart from news of where it was.
+pub fn World.move_stack(edit self, from: Cell, to: Cell) -> Bool {
+  @labyrinth.move_stack(from, to, @fresh_dye())
+}
+
+pub fn World.set_open(edit self, edge: Edge, is_open: Bool) { @labyrinth.set_open(edge, is_open) }

@@ -1,0 +1,93 @@
+import ../rules/grid { Heading }
+import ../rules/hay { Sighting }
+import ../rules/maze { edge_of }
+import ../rules/mind { Mind }
+
+fn World.run(edit self, seconds: Int) {
+  for _ in 0..seconds * ticks_per_second { @step() }
+}
+
+// A plain record of the past, which owes nothing to what the maze or the proofs keep. It has every
+// stack at every tick, and the last tick at which each step could be taken.
+data Chronicle { stacks: Set<Sighting> = Set(), last_open: Map<(Cell, Heading), Tick> = Map() }
+
+fn Chronicle.record(edit self, labyrinth: Labyrinth) {
+  for stack in labyrinth.hay.stacks {
+    @stacks.add(Sighting { place: stack.place, dye: stack.dye, seen_at: labyrinth.now + 1 })
+  }
+
+  for cell in grid.all_cells() {
+    for heading in Heading.all {
+      if labyrinth.maze.step(cell, heading) is not none {
+        @last_open[(cell, heading)] = labyrinth.now + 1
+      }
+    }
+  }
+}
+
+fn Chronicle.check(self, mind: Mind) {
+  story = mind.story else return
+  expect @stacks.has(story.sighting)
+  var cell = mind.at
+  for heading in story.route.reversed() {
+    expect @last_open.get((cell, heading)) is some(tick) and tick >= story.sighting.seen_at
+    cell = cell.neighbor(heading) else panic("the route leaves the labyrinth")
+  }
+
+  expect cell == story.sighting.place
+}
+
+// Changes a wall beside a minotaur, where it will matter, and now and then moves a stack to him.
+fn World.meddle(edit self, edit rng: Rng) {
+  cell = @labyrinth.minds[rng.below(@labyrinth.minds.size)].at
+  if edge_of(cell, Heading.all[rng.below(4)]) is some(edge) { @set_open(edge, rng.chance(0.6)) }
+  if rng.chance(0.02) and rng.choice(@labyrinth.hay.stacks) is some(stack) {
+    _ = @move_stack(stack.place, cell)
+  }
+}
+
+test "whatever the player does, every story agrees with what really happened" {
+  set_time_limit(120s)
+  seed = each(1, 2)
+  var world = World.new(seed), rng = random.new(seed), chronicle = Chronicle {}
+  for tick in 0..600 {
+    world.meddle(edit rng)
+    chronicle.record(world.labyrinth)
+    world.step()
+    if tick % 10 == 0 {
+      for mind in world.labyrinth.minds { chronicle.check(mind) }
+    }
+  }
+
+  expect world.labyrinth.minds.count(mind => mind.story is not none) > 1000
+  expect world.herd.letdowns > 100
+}
+
+test "left alone, the labyrinth goes on having suppers, letdowns and old rumors" {
+  set_time_limit(120s)
+  var world = World.new(each(1, 2))
+  world.run(60)
+  for _ in 0..3 {
+    (eaten, letdowns) = (world.labyrinth.hay.eaten, world.herd.letdowns)
+    var oldest_rumor = 0
+    for _ in 0..6 {
+      world.run(10)
+      for rumor in rumors.tally(world.labyrinth) {
+        if rumor.is_outdated() and rumor.believers >= 30 and rumor.seen_at is some(seen_at) {
+          oldest_rumor = max(oldest_rumor, world.labyrinth.now - seen_at)
+        }
+      }
+    }
+
+    expect world.labyrinth.hay.eaten > eaten + 500 and world.herd.letdowns > letdowns + 100
+    expect oldest_rumor > 20 * ticks_per_second
+  }
+}
+
+test "a stack that's moved takes a color that no other rumor has" {
+  var world = World.new(1)
+  world.run(3)
+  before = rumors.tally(world.labyrinth).map(rumor => rumor.dye)
+  expect world.move_stack(carving.courtyards[0], Cell { x: 0, y: 0 })
+  expect not before.has(world.labyrinth.hay.stacks[0].dye)
+}
