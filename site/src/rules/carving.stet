@@ -6,11 +6,11 @@ import ./maze { Maze, edge_of }
 
 // Each courtyard is three cells square, and these are their middles.
 pub const courtyards: List<Cell> = [
-  Cell { x: 24, y: 14 },
-  Cell { x: 8, y: 6 },
-  Cell { x: 39, y: 21 },
-  Cell { x: 38, y: 5 },
-  Cell { x: 10, y: 22 },
+  Cell { x: 21, y: 14 },
+  Cell { x: 7, y: 6 },
+  Cell { x: 34, y: 21 },
+  Cell { x: 33, y: 5 },
+  Cell { x: 9, y: 22 },
 ]
 
 const straight_on_chance = 0.35

@@ -1,6 +1,6 @@
 // The squares that the labyrinth is laid out on, and the four ways to leave one.
 
-pub const columns = 48
+pub const columns = 42
 pub const rows = 28
 pub const cell_count = columns * rows
 

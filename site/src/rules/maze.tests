@@ -16,7 +16,7 @@ test "the outer wall leads nowhere, even if its edge is opened" {
   var maze = Maze.new()
   maze.set_open(Edge { cell: corner, is_north: true }, true, 0)
   expect maze.step(corner, :north) is none
-  expect edge_of(Cell { x: 47, y: 27 }, :east) is none
+  expect edge_of(Cell { x: 41, y: 27 }, :east) is none
 }
 
 test "a wall remembers when it was last open" {

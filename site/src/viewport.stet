@@ -1,0 +1,37 @@
+// Which part of the labyrinth the canvas shows. Positions on the canvas are in CSS pixels.
+import shading { Camera2d, Vec2, vec2 }
+import extra/zoomable/zoom { Extent, Zoom }
+import ./rules/grid { columns, rows }
+
+// The picture has this many cells of sea on each side.
+const margin = 0.75
+const picture_width = F64(columns) + 2.0 * margin
+const picture_height = F64(rows) + 2.0 * margin
+
+pub type Viewport { width: F64 = 1.0, height: F64 = 1.0, zoom: Zoom = Zoom.new() }
+
+pub fn Viewport.new() -> Viewport { Viewport {} }
+
+pub fn Viewport.resize(edit self, width: F64, height: F64) {
+  (@width, @height) = (max(width, 1.0), max(height, 1.0))
+}
+
+// The pixels that a cell takes when the whole picture just fits.
+fn Viewport.fitted_cell(self) -> F64 { min(@width / picture_width, @height / picture_height) }
+
+fn Viewport.across(self) -> Extent { Extent.new(@width, picture_width * @fitted_cell()) }
+
+fn Viewport.down(self) -> Extent { Extent.new(@height, picture_height * @fitted_cell()) }
+
+// The place in the labyrinth that's drawn at a position on the canvas.
+pub fn Viewport.place_at(self, x: F64, y: F64) -> Vec2 {
+  vec2(
+    F32(zoom.point_at(x, @zoom.x, @zoom.scale, @across()) * picture_width - margin),
+    F32(zoom.point_at(y, @zoom.y, @zoom.scale, @down()) * picture_height - margin),
+  )
+}
+
+pub fn Viewport.camera(self) -> Camera2d {
+  top_left = @place_at(0.0, 0.0)
+  Camera2d { top_left, size: @place_at(@width, @height) - top_left }
+}
