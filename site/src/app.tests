@@ -1,7 +1,12 @@
 import test_tabs { open_tab, wait }
-import ./life/world { World }
-import ./looking { color_at, draw, is_stone, open_page }
-import ./rules/grid { Cell }
+import ./looking {
+  brightness, is_in_view, loners, color_at, draw, is_dyed, is_stone, is_straw, open_page,
+  world_after,
+}
+import ./rules/dye { Dye }
+import ./rules/grid { Cell, Heading }
+import ./scene/lens { middle_of }
+import ./scene/figures
 
 with test_tabs
 
@@ -15,14 +20,50 @@ test "walls are drawn where the maze has them, with the sea outside" {
   set_time_limit(120s)
   tab = open_page()
   draw(tab)
-  maze = World.new(1).labyrinth.maze
+  world = world_after(500ms)
   for x in 0..42 {
-    expect is_stone(color_at(tab, F64(x) + 0.5, 1.0))
-      == (maze.step(Cell { x, y: 1 }, :north) is none)
-    expect is_stone(color_at(tab, F64(x) + 1.0, 1.5))
-      == (maze.step(Cell { x, y: 1 }, :east) is none)
+    for side in [Heading.north, :east] {
+      (across, down) = (F64(x) + 0.5 + F64(side.dx) / 2.0, 1.5 + F64(side.dy) / 2.0)
+      if is_in_view(world, across, down) {
+        is_walled = world.labyrinth.maze.step(Cell { x, y: 1 }, side) is none
+        expect is_stone(color_at(tab, across, down)) == is_walled
+      }
+    }
   }
 
   sea = color_at(tab, -0.6, 10.0)
   expect sea.b > sea.r + 10 and sea.b < 90
+}
+
+test "each haystack is drawn in its cell, under a pennant of its color" {
+  set_time_limit(120s)
+  tab = open_page()
+  draw(tab)
+  for stack in world_after(500ms).labyrinth.hay.stacks {
+    (x, y) = (F64(stack.place.x), F64(stack.place.y))
+    expect is_straw(color_at(tab, x + 0.4, y + 0.55))
+    expect is_dyed(color_at(tab, x + 0.7, y - 0.48), stack.dye)
+  }
+}
+
+test "each minotaur is drawn in his cell, wearing the color of his story" {
+  set_time_limit(120s)
+  tab = open_page()
+  wait(8s)
+  draw(tab)
+  world = world_after(8500ms)
+  var dyes = Set<Dye?>()
+  for who in loners(world)[..60] {
+    (feet, mind) = (figures.place_of(world, who, 0), world.labyrinth.minds[who])
+    expect (feet - middle_of(mind.at)).max_abs_component() < 1.5
+    tunic = color_at(tab, F64(feet.x), F64(feet.y) - 0.17)
+    match mind.story {
+      some(story) => expect is_dyed(tunic, story.sighting.dye) and brightness(tunic) > 180
+      none => expect 90 < brightness(tunic) < 150
+    }
+
+    dyes.add(mind.story?.sighting.dye)
+  }
+
+  expect dyes.size == 6
 }

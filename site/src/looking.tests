@@ -1,5 +1,10 @@
 // Helpers for the tests that open the page and look at the picture.
+import shading
 import test_tabs { BrowserTab, TestColor, css, open_blank_tab, wait }
+import ./life/world { World }
+import ./rules/dye { Dye }
+import ./scene/figures
+import ./scene/lens { middle_of }
 
 // Drawing is slow on a test's GPU, so it's turned off between looks.
 pub fn open_page() -> BrowserTab {
@@ -36,4 +41,49 @@ pub fn color_at(tab: BrowserTab, x: F64, y: F64) -> TestColor {
 pub fn is_stone(color: TestColor) -> Bool {
   lowest = min(color.r, min(color.g, color.b))
   lowest > 100 and max(color.r, max(color.g, color.b)) - lowest < 45
+}
+
+// Whether a color has the hue of a dye, however brightly it's lit.
+pub fn is_dyed(color: TestColor, dye: Dye) -> Bool {
+  seen = hue(Int(color.r), Int(color.g), Int(color.b))
+  wanted = hue(Int(dye.color >> 16), Int((dye.color >> 8) & 0xff), Int(dye.color & 0xff))
+  seen.length() > 25.0 and seen.normalize_or_zero().dot(wanted.normalize_or_zero()) > 0.95
+}
+
+// A color's place on the color wheel, where gray is at the middle.
+fn hue(r: Int, g: Int, b: Int) -> shading.Vec2 { shading.vec2(F32(2 * r - g - b) / 2, F32(g - b) * 0.866) }
+
+pub fn is_straw(color: TestColor) -> Bool {
+  color.r > 170 and color.r > color.g + 20 and color.g > color.b + 40
+}
+
+// The page's world always starts the same, so a test can run its own alongside.
+pub fn world_after(time: Duration) -> World {
+  var world = World.new(1)
+  for _ in 0..time.ms() / 50 { world.step() }
+  world
+}
+
+pub fn brightness(color: TestColor) -> Int { Int(max(color.r, max(color.g, color.b))) }
+
+// Whether no haystack is near a place, and no minotaur could be covering it, but for `apart_from`.
+pub fn is_in_view(world: World, x: F64, y: F64, apart_from: Size? = none) -> Bool {
+  at = shading.vec2(F32(x), F32(y))
+  for who in 0..world.herd.bodies.size {
+    chest = figures.place_of(world, who, 0) - shading.vec2(0, 0.25)
+    if who != apart_from and (chest - at).length() < 0.4 { return false }
+  }
+
+  world.labyrinth.hay.stacks.all(stack => (middle_of(stack.place) - at).length() > 2)
+}
+
+// Some minotaurs whom nothing hides.
+pub fn loners(world: World) -> List<Size> {
+  var found = List<Size>()
+  for who in 0..300 {
+    feet = figures.place_of(world, who, 0)
+    if is_in_view(world, F64(feet.x), F64(feet.y) - 0.17, apart_from: who) { found.push(who) }
+  }
+
+  found
 }

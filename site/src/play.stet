@@ -48,7 +48,7 @@ task run_frames {
     @viewport.resize(F64(canvas.client_width), F64(canvas.client_height))
     advance(seconds)
     scene.follow(@world, seconds)
-    scene.draw(canvas, @viewport.camera())
+    scene.draw(@world, F32(@part_tick), canvas, @viewport.camera())
   }
 }
 

@@ -1,6 +1,7 @@
 // What every shader needs to know about the picture, and the shapes that they share. Places are
 // measured in cells from the labyrinth's northwest corner, with y running south.
 import shading { Camera2d, Rgb, Rgba, Vec2, saturate, vec2 }
+import ../rules/dye { Dye }
 import ../rules/grid { Cell }
 
 // `pixel` is the width of one of the canvas's pixels, and `time` is in seconds.
@@ -18,3 +19,30 @@ pub fn box(at: Vec2, half_size: Vec2, rounding: F32) -> F32 {
   outside = at.abs() - half_size + rounding
   outside.max(Vec2.zero()).length() + min(max(outside.x, outside.y), 0) - rounding
 }
+
+// The distance to a line with round ends.
+pub fn capsule(at: Vec2, from: Vec2, to: Vec2, radius: F32) -> F32 {
+  along = saturate((at - from).dot(to - from) / max((to - from).length_squared(), 1e-6))
+  (at - from.mix(to, along)).length() - radius
+}
+
+// Roughly the distance to an ellipse about the origin.
+pub fn oval(at: Vec2, radii: Vec2) -> F32 { ((at / radii).length() - 1) * min(radii.x, radii.y) }
+
+// A picture that's built up from shapes, back to front. Its color is premultiplied.
+pub data Sketch { pixel: F32, color: Rgba = shading.transparent }
+
+pub fn Sketch.fill(edit self, distance: F32, color: Rgb, opacity: F32 = 1) {
+  @color = @color.mix(color.opaque(), coverage(distance, @pixel) * opacity)
+}
+
+const ink = shading.rgb(0.012, 0.007, 0.012)
+
+// A dark outline keeps one figure apart from the next in a crowd.
+pub fn Sketch.outline(edit self, distance: F32, width: F32 = 0.03) {
+  @fill(distance - width, ink, 0.85)
+}
+
+const dye_colors: List<Rgb> = Dye.all.map(dye => shading.srgb(dye.color))
+
+pub fn color_of(dye: Dye) -> Rgb { dye_colors[Int(dye)] }

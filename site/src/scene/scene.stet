@@ -1,9 +1,12 @@
 // Draws the world. The only state here is what eases from one frame to the next.
 import browser
+import gpu
 import graphics { Frame }
 import shading { Camera2d, black }
 import ../life/world { World }
+import ./figures
 import ./ground
+import ./haystack { Haystack }
 import ./lens { Lens }
 import ./walls { Walls }
 
@@ -17,7 +20,7 @@ pub fn Scene.follow(edit self, world: World, seconds: F64) {
   @walls.follow(world.labyrinth.maze, F32(seconds))
 }
 
-pub fn Scene.draw(self, canvas: HTMLCanvasElement, camera: Camera2d) {
+pub fn Scene.draw(self, world: World, part_tick: F32, canvas: HTMLCanvasElement, camera: Camera2d) {
   frame = Frame.new(canvas)
   view = Lens { camera, pixel: camera.size.y / F32(frame.height), time: F32(@time) }
   pillars = @walls.upload()
@@ -27,5 +30,18 @@ pub fn Scene.draw(self, canvas: HTMLCanvasElement, camera: Camera2d) {
       at = pixel.position_2d()
       walls.paint(ground.color_at(at, black, view), black, pillars, at, view)
     })
+
+    pass.draw_quads(
+      gpu.Buffer.of(figures.of_herd(world, part_tick)),
+      :premultiplied,
+      figure => figure.quad(),
+      (pixel, figure) => figure.color_at(pixel.position_2d(), view),
+    )
+    pass.draw_quads(
+      gpu.Buffer.of(world.labyrinth.hay.stacks.map(stack => Haystack.of(stack))),
+      :premultiplied,
+      stack => stack.quad(),
+      (pixel, stack) => stack.color_at(pixel.position_2d(), view),
+    )
   })
 }

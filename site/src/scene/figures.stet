@@ -1,0 +1,70 @@
+// Works out where each minotaur is drawn, and in what pose. minotaur.stet has the drawing itself.
+import math { pi }
+import shading { Rgb, Vec2, random, rgb, saturate, sin, vec2 }
+import ../life/body { Body }
+import ../life/world { World }
+import ../rules/grid { Cell }
+import ./lens { color_of, middle_of }
+import ./minotaur { Figure }
+
+// What a minotaur with no story wears.
+const undyed = rgb(0.17, 0.17, 0.22)
+
+const dark_hide = rgb(0.11, 0.05, 0.03)
+const light_hide = rgb(0.36, 0.17, 0.07)
+
+// The figures are sorted from north to south, so that nearer ones are drawn in front. `part_tick`
+// is how far the clock has got toward the next tick.
+pub fn of_herd(world: World, part_tick: F32) -> List<Figure> {
+  var figures = List.filled_by(world.herd.bodies.size, who => figure_of(world, who, part_tick))
+  figures.sort_by(figure => figure.feet.y)
+  figures
+}
+
+// Where a minotaur's feet are.
+pub fn place_of(world: World, who: Size, part_tick: F32) -> Vec2 {
+  body = world.herd.bodies[who]
+  spot_in(body.came_from, who)
+    .mix(spot_in(world.labyrinth.minds[who].at, who), progress(body, world, part_tick))
+}
+
+// Each minotaur has his own spot in each cell, clear of the walls, so that a crowd spreads out.
+fn spot_in(cell: Cell, who: Size) -> Vec2 {
+  seed = who * 2
+  wobble = (who + cell.index() * 4096) * 2
+  across = random(seed) * 0.65 + random(wobble) * 0.35
+  down = random(seed + 1) * 0.65 + random(wobble + 1) * 0.35
+  vec2(F32(cell.x) + 0.17 + across * 0.66, F32(cell.y) + 0.34 + down * 0.6)
+}
+
+// How far he has got with what he's doing, from 0.0 to 1.0.
+fn progress(body: Body, world: World, part_tick: F32) -> F32 {
+  saturate(
+    (F32(world.labyrinth.now - body.started) + part_tick) / F32(max(body.ends - body.started, 1))
+  )
+}
+
+fn figure_of(world: World, who: Size, part_tick: F32) -> Figure {
+  (body, mind) = (world.herd.bodies[who], world.labyrinth.minds[who])
+  (feet, done) = (place_of(world, who, part_tick), progress(body, world, part_tick))
+  var figure = Figure {
+    feet,
+    facing: vec2(F32(body.heading.dx), F32(body.heading.dy)),
+    tunic: if mind.story is some(story) { color_of(story.sighting.dye) } else { undyed },
+    hide: dark_hide.mix(light_hide, random(-1 - who)),
+  }
+
+  match body.activity {
+    :eating(place) => {
+      figure.facing = (middle_of(place) - feet).normalize_or_zero()
+      figure.stoop = 0.5 + 0.5 * sin(done * 40)
+    }
+    :let_down(..) => {
+      figure.facing = vec2(sin(done * 14 + F32(who)), 0.6)
+      figure.stoop = 0.3
+    }
+    else => if body.came_from != mind.at { figure.stride = sin(done * 4 * pi) }
+  }
+
+  figure
+}
