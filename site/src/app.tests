@@ -3,6 +3,7 @@ import ./looking {
   brightness, is_in_view, loners, color_at, draw, is_dyed, is_stone, is_straw, open_page,
   world_after,
 }
+import ./rules/carving
 import ./rules/dye { Dye }
 import ./rules/grid { Cell, Heading }
 import ./scene/lens { middle_of }
@@ -66,4 +67,35 @@ test "each minotaur is drawn in his cell, wearing the color of his story" {
   }
 
   expect dyes.size == 6
+}
+
+test "a rumor's thread runs the way that its believers would go, and other floors are dark" {
+  set_time_limit(120s)
+  tab = open_page()
+  wait(3s)
+  draw(tab)
+  world = world_after(3500ms)
+  var lit = 0, dark = 0
+  for cell in grid.all_cells() {
+    [who] = world.herd.crowd.in_cell(cell) else continue
+    (story, heading) =
+      (world.labyrinth.minds[who].story, world.labyrinth.minds[who].story?.next_step())
+    (x, y) = (
+      F64(cell.x) + 0.5 + F64(heading?.dx else 0) * 0.3,
+      F64(cell.y) + 0.57 + F64(heading?.dy else 0) * 0.3,
+    )
+    if not is_in_view(world, x, y) { continue }
+    floor = color_at(tab, x, y)
+    if story is some(known)
+        and heading is not none
+        and world.labyrinth.now - world.herd.bodies[who].started > 5 {
+      expect is_dyed(floor, known.sighting.dye) and brightness(floor) > 80
+      lit += 1
+    } else if carving.courtyards.all(stack => stack.distance_to(cell) > 14) {
+      expect brightness(floor) < 60
+      dark += 1
+    }
+  }
+
+  expect lit >= 5 and dark >= 1
 }

@@ -12,8 +12,8 @@ pub fn open_page() -> BrowserTab {
   tab.add_gpu()
   tab.resize(1170, 590)
   tab.set_frame_rate(4)
-  tab.visit("/")
   tab.set_gpu_drawing(false)
+  tab.visit("/")
   tab
 }
 
@@ -51,7 +51,9 @@ pub fn is_dyed(color: TestColor, dye: Dye) -> Bool {
 }
 
 // A color's place on the color wheel, where gray is at the middle.
-fn hue(r: Int, g: Int, b: Int) -> shading.Vec2 { shading.vec2(F32(2 * r - g - b) / 2, F32(g - b) * 0.866) }
+fn hue(r: Int, g: Int, b: Int) -> shading.Vec2 {
+  shading.vec2(F32(2 * r - g - b) / 2, F32(g - b) * 0.866)
+}
 
 pub fn is_straw(color: TestColor) -> Bool {
   color.r > 170 and color.r > color.g + 20 and color.g > color.b + 40

@@ -2,7 +2,7 @@
 import shading { Rgb, Vec2, floor, fract, noise, rgb, sin, smoothstep, vec2 }
 import ./lens { Lens, box, coverage, maze_size }
 
-const moonlight = rgb(0.017, 0.018, 0.036)
+const moonlight = rgb(0.011, 0.012, 0.028)
 
 // The distance to the foot of the outer wall, which is negative inside it.
 pub fn distance_to_shore(at: Vec2) -> F32 { box(at - maze_size / 2, maze_size / 2, 0) }

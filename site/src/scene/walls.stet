@@ -81,10 +81,10 @@ pub fn paint(ground: Rgb, light: Rgb, pillars: Grid<Pillar>, at: Vec2, view: Len
   shadow = 0.45 + 0.55 * smoothstep(-0.03, 0.2, foot)
 
   // The face is darkest just under the coping, and catches the light lower down.
-  face = rgb(0.05, 0.04, 0.075) + light * (0.05 + smoothstep(0, face_height, top) * 0.2)
+  face = rgb(0.04, 0.036, 0.07) + light * (0.2 + smoothstep(0, face_height, top) * 0.7)
   (ground * shadow)
     .mix(face, coverage(foot, view.pixel))
-    .mix(coping(at, top, view) + light * 0.04, coverage(top, view.pixel))
+    .mix(coping(at, top, view) + light * 0.3, coverage(top, view.pixel))
 }
 
 // The tops of the walls are blocks of limestone, whose joints only show from close by.
@@ -95,5 +95,5 @@ fn coping(at: Vec2, distance: F32, view: Lens) -> Rgb {
   joints = 1 - smoothstep(0.05, 0.01, from_joint) * 0.4 * closeness
   bevel = 1 - smoothstep(-0.025, 0, distance) * 0.3 * closeness
   weathering = 0.8 + noise(blocks.map(floor) * 7.3) * 0.25 + noise(at * 0.25) * 0.2
-  rgb(0.25, 0.22, 0.29) * (joints * bevel * weathering)
+  rgb(0.19, 0.18, 0.27) * (joints * bevel * weathering)
 }
