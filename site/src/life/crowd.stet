@@ -1,13 +1,20 @@
-// Who is in each cell, so that a minotaur can find his neighbors without searching the whole herd.
-import ../rules/grid { Cell, cell_count }
+// Who is in each cell, so that a minotaur can find his neighbors without searching the whole herd,
+// and how noisy each cell is.
+import ../rules/grid { Cell, Heading, cell_count }
+import ../rules/maze { Maze }
 import ../rules/mind { Mind }
 
-pub type Crowd { occupants: List<List<Size>> }
+// The share of the noise that's left after each round of echoes.
+const echo = 0.995
+
+const cells: List<Cell> = grid.all_cells()
+
+pub type Crowd { occupants: List<List<Size>>, noise: List<F64> }
 
 pub fn Crowd.of(minds: [Mind]) -> Crowd {
   var occupants = List.filled(cell_count, List<Size>())
   for who, mind in minds { occupants[mind.at.index()].push(who) }
-  Crowd { occupants }
+  Crowd { occupants, noise: List.filled(cell_count, 0.0) }
 }
 
 pub fn Crowd.in_cell(self, cell: Cell) -> [Size] { @occupants[cell.index()] }
@@ -16,4 +23,21 @@ pub fn Crowd.move(edit self, who: Size, from: Cell, to: Cell) {
   position = @in_cell(from).find(who) else panic("he isn't in the cell that he's leaving")
   _ = @occupants[from.index()].swap_remove(position)
   @occupants[to.index()].push(who)
+}
+
+// Roughly how many minotaurs there are to a cell, in the corridors that lead here.
+pub fn Crowd.noise_in(self, cell: Cell) -> F64 { @noise[cell.index()] }
+
+// Lets the noise of hooves carry a little farther along the open corridors.
+pub fn Crowd.carry_noise(edit self, maze: Maze) {
+  for index, cell in cells {
+    var total = @noise[index], count = 1.0
+    for heading in Heading.all {
+      next = maze.step(cell, heading) else continue
+      total += @noise[next.index()]
+      count += 1.0
+    }
+
+    @noise[index] = total / count * echo + F64(@occupants[index].size) * (1.0 - echo)
+  }
 }

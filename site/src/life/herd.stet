@@ -11,7 +11,7 @@ const meal_ticks = 3 * ticks_per_second
 const sulk_ticks = 4 * ticks_per_second
 
 // A supper lasts him from one to two times this long.
-const full_ticks = 35 * ticks_per_second
+const full_ticks = 50 * ticks_per_second
 
 // There's a body for each of the labyrinth's minds, in the same order.
 pub type Herd {
@@ -35,6 +35,7 @@ pub fn Herd.new(labyrinth: Labyrinth, take rng: Rng) -> Herd {
 }
 
 pub fn Herd.step(edit self, edit labyrinth: Labyrinth) {
+  @crowd.carry_noise(labyrinth.maze)
   for who in 0..@bodies.size {
     if @bodies[who].ends <= labyrinth.now { @take_turn(edit labyrinth, who) }
   }
@@ -104,16 +105,16 @@ fn Herd.tell(edit self, edit labyrinth: Labyrinth, teller: Size, listener: Size)
 
 // ## Walking
 
-// Picks a way to go when he has nowhere to be. He likes room, and dislikes turning back. After
+// Picks a way to go when he has nowhere to be. He likes quiet, and dislikes turning back. After
 // supper he also walks away from the hay, which is how news of it gets out.
 fn Herd.wander(edit self, labyrinth: Labyrinth, who: Size) -> Heading? {
   mind = labyrinth.minds[who]
-  var best: Heading? = none, least_reluctance = Int.max_value()
+  var best: Heading? = none, least_reluctance = F64.max_value()
   for heading in Heading.all {
     next = labyrinth.maze.step(mind.at, heading) else continue
-    var reluctance = @crowd.in_cell(next).size + @rng.below(6)
-    if heading == @bodies[who].heading.opposite() { reluctance += 12 }
-    if heading == mind.story?.next_step() { reluctance += 3 }
+    var reluctance = @crowd.noise_in(next) * 30.0 + @rng.float() * 4.0
+    if heading == @bodies[who].heading.opposite() { reluctance += 8.0 }
+    if heading == mind.story?.next_step() { reluctance += 1.0 }
     if reluctance < least_reluctance { (best, least_reluctance) = (heading, reluctance) }
   }
 
@@ -132,8 +133,8 @@ fn Herd.set_out(
   if not labyrinth.walk(who, heading) { return }
   to = labyrinth.minds[who].at
   dawdling = match activity {
-    :strolling => 14
-    :searching => 5
+    :strolling => 9
+    :searching => 4
     else => 0
   }
 

@@ -8,8 +8,8 @@ fn corridor(length: Int) -> Maze {
   maze
 }
 
-fn hungry_herd(labyrinth: Labyrinth) -> Herd {
-  var herd = Herd.new(labyrinth, random.new(1))
+fn hungry_herd(labyrinth: Labyrinth, seed: Int = 1) -> Herd {
+  var herd = Herd.new(labyrinth, random.new(seed))
   for edit body in herd.bodies { body.hungry_at = 0 }
   herd
 }
@@ -31,16 +31,21 @@ fn queue() -> (Labyrinth, Herd) {
   (labyrinth, herd)
 }
 
-test "news runs down a corridor faster than anyone walks" {
+// How far down a crowded corridor the news of some hay has got.
+fn reach_of_news(seed: Int, seconds: Int) -> Int {
   var labyrinth = Labyrinth.new(corridor(20), List.filled_by(57, k => at(k / 3 + 1, 0)))
   expect labyrinth.deliver_stack(at(0, 0), :mint)
-  var herd = hungry_herd(labyrinth)
-  herd.run(edit labyrinth, 1)
-  expect labyrinth.minds[56].story is none
+  var herd = hungry_herd(labyrinth, seed)
+  herd.run(edit labyrinth, seconds)
+  labyrinth.minds.filter(mind => mind.story is not none).map(mind => Int(mind.at.x)).max() else 0
+}
 
-  // The quickest of them would take five seconds to wander eight cells.
-  herd.run(edit labyrinth, 4)
-  expect labyrinth.minds.any(mind => mind.story is not none and mind.at.x > 10)
+// News stalls wherever a gap opens in the crowd, so any one run may be slow. The quickest of them
+// would take over five seconds to wander eight cells.
+test "news runs down a corridor faster than anyone walks, but not all at once" {
+  seeds = List.filled_by(20, seed => seed)
+  expect seeds.all(seed => reach_of_news(seed, 1) < 19)
+  expect seeds.count(seed => reach_of_news(seed, 5) > 10) >= 10
 }
 
 test "two who pass in a corridor always meet" {

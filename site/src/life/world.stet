@@ -13,7 +13,7 @@ pub const herd_size = 2400
 
 // The farmer brings another stack whenever there are fewer than this.
 const usual_stacks = 5
-const delivery_ticks = 6 * ticks_per_second
+const delivery_ticks = 5 * ticks_per_second
 
 pub type World { pub readonly labyrinth: Labyrinth, pub readonly herd: Herd, rng: Rng }
 
@@ -21,14 +21,10 @@ pub type World { pub readonly labyrinth: Labyrinth, pub readonly herd: Herd, rng
 pub fn World.new(seed: Int, population: Size = herd_size) -> World {
   var rng = random.stream(seed, 0)
   maze = carving.carve(edit rng)
-  labyrinth = Labyrinth.new(maze, List.filled_by(population, _ => random_cell(edit rng)))
+  labyrinth = Labyrinth.new(maze, List.filled_by(population, _ => grid.random_cell(edit rng)))
   var world = World { labyrinth, herd: Herd.new(labyrinth, random.stream(seed, 1)), rng }
   for place in carving.courtyards { _ = world.add_stack(place) }
   world
-}
-
-fn random_cell(edit rng: Rng) -> Cell {
-  Cell { x: rng.below(grid.columns), y: rng.below(grid.rows) }
 }
 
 // Moves the world on by one tick.
@@ -42,7 +38,7 @@ pub fn World.step(edit self) {
 
 // Of a few cells that are picked at random, the one that's farthest from any stack.
 fn World.lonely_spot(edit self) -> Cell {
-  spots = List.filled_by(4, _ => random_cell(edit @rng))
+  spots = List.filled_by(4, _ => grid.random_cell(edit @rng))
   spots.max_by(
     spot => @labyrinth.hay.stacks.map(stack => stack.place.distance_to(spot)).min() else 0
   ) else panic("there are four")

@@ -91,3 +91,11 @@ test "a stack that's moved takes a color that no other rumor has" {
   expect world.move_stack(carving.courtyards[0], Cell { x: 0, y: 0 })
   expect not before.has(world.labyrinth.hay.stacks[0].dye)
 }
+
+test "the herd stays spread out, and doesn't end up in one corner" {
+  set_time_limit(120s)
+  var world = World.new(each(1, 2))
+  world.run(240)
+  expect grid.all_cells().count(cell => world.herd.crowd.in_cell(cell).is_empty())
+    < grid.cell_count * 2 / 5
+}

@@ -14,7 +14,11 @@ pub const courtyards: List<Cell> = [
 ]
 
 const straight_on_chance = 0.35
-const loop_chance = 0.45
+const loop_chance = 0.3
+const shortcut_tries = 400
+
+// A shortcut is only made where it saves more steps than this.
+const longest_detour = 30
 
 pub fn carve(edit rng: Rng) -> Maze {
   var maze = Maze.new()
@@ -22,6 +26,10 @@ pub fn carve(edit rng: Rng) -> Maze {
   for middle in courtyards { clear_courtyard(edit maze, middle) }
   for cell in grid.all_cells() {
     if exits(maze, cell).size == 1 and rng.chance(loop_chance) { break_through(edit maze, cell) }
+  }
+
+  for _ in 0..shortcut_tries {
+    try_shortcut(edit maze, grid.random_cell(edit rng), Heading.all[rng.below(4)])
   }
 
   maze
@@ -65,6 +73,29 @@ fn clear_courtyard(edit maze: Maze, middle: Cell) {
 // Opens the far end of a dead end.
 fn break_through(edit maze: Maze, cell: Cell) {
   for heading in exits(maze, cell) { dig(edit maze, cell, heading.opposite()) }
+}
+
+// Without shortcuts, whole districts hang on one corridor, and a crowd that goes in never gets out.
+fn try_shortcut(edit maze: Maze, cell: Cell, heading: Heading) {
+  beyond = cell.neighbor(heading) else return
+  if not cells_within(maze, cell, longest_detour).has(beyond) { dig(edit maze, cell, heading) }
+}
+
+// The cells that are no more than `limit` steps away.
+fn cells_within(maze: Maze, start: Cell, limit: Int) -> Set<Cell> {
+  var found = Set.of([start]), frontier: List<Cell> = [start]
+  for _ in 0..limit {
+    for cell in replace(edit frontier, []) {
+      for heading in Heading.all {
+        if maze.step(cell, heading) is some(next) and not found.has(next) {
+          found.add(next)
+          frontier.push(next)
+        }
+      }
+    }
+  }
+
+  found
 }
 
 fn dig(edit maze: Maze, cell: Cell, heading: Heading) {

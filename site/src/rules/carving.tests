@@ -34,3 +34,17 @@ test "a courtyard has no walls inside it" {
     }
   }
 }
+
+test "a shortcut is only made where the way round is long" {
+  var maze = Maze.new()
+  for x in 0..20 {
+    dig(edit maze, Cell { x, y: 0 }, :east)
+    dig(edit maze, Cell { x, y: 1 }, :east)
+  }
+
+  // The two corridors join at their west end, so the way round from column x takes 2x + 1 steps.
+  dig(edit maze, Cell { x: 0, y: 0 }, :south)
+  x = each(14, 15)
+  try_shortcut(edit maze, Cell { x, y: 0 }, :south)
+  expect (maze.step(Cell { x, y: 0 }, :south) is not none) == (x == 15)
+}

@@ -1,4 +1,5 @@
 // The squares that the labyrinth is laid out on, and the four ways to leave one.
+import random { Rng }
 
 pub const columns = 42
 pub const rows = 28
@@ -30,6 +31,8 @@ pub fn cell_at(x: Int, y: Int) -> Cell? { Cell { x: try Column.of(x), y: try Row
 pub fn all_cells() -> List<Cell> {
   List.filled_by(cell_count, index => Cell { x: index % columns, y: index / columns })
 }
+
+pub fn random_cell(edit rng: Rng) -> Cell { Cell { x: rng.below(columns), y: rng.below(rows) } }
 
 // The cell's position in a list that has an item for each cell, row by row.
 pub fn Cell.index(self) -> Int { @y * columns + @x }

@@ -1,6 +1,6 @@
 // Works out where each minotaur is drawn, and in what pose. minotaur.stet has the drawing itself.
 import math { pi }
-import shading { Rgb, Vec2, random, rgb, saturate, sin, vec2 }
+import shading { Rgb, Vec2, fract, rgb, saturate, sin, vec2 }
 import ../life/body { Body }
 import ../life/world { World }
 import ../rules/grid { Cell }
@@ -28,13 +28,14 @@ pub fn place_of(world: World, who: Size, part_tick: F32) -> Vec2 {
     .mix(spot_in(world.labyrinth.minds[who].at, who), progress(body, world, part_tick))
 }
 
-// Each minotaur has his own spot in each cell, clear of the walls, so that a crowd spreads out.
+// Each minotaur has his own spot in each cell, clear of the walls. Counting off by these two
+// fractions spreads a crowd more evenly than random numbers would, and is quicker.
 fn spot_in(cell: Cell, who: Size) -> Vec2 {
-  seed = who * 2
-  wobble = (who + cell.index() * 4096) * 2
-  across = random(seed) * 0.65 + random(wobble) * 0.35
-  down = random(seed + 1) * 0.65 + random(wobble + 1) * 0.35
-  vec2(F32(cell.x) + 0.17 + across * 0.66, F32(cell.y) + 0.34 + down * 0.6)
+  (x, y, number) = (F32(cell.x), F32(cell.y), F32(who))
+  wobble = fract(number * 0.414 + x * 0.37 + y * 0.61)
+  across = fract(number * 0.7548777) * 0.75 + wobble * 0.25
+  down = fract(number * 0.5698403) * 0.75 + fract(wobble * 2) * 0.25
+  vec2(x + 0.17 + across * 0.66, y + 0.34 + down * 0.6)
 }
 
 // How far he has got with what he's doing, from 0.0 to 1.0.
@@ -51,7 +52,7 @@ fn figure_of(world: World, who: Size, part_tick: F32) -> Figure {
     feet,
     facing: vec2(F32(body.heading.dx), F32(body.heading.dy)),
     tunic: if mind.story is some(story) { color_of(story.sighting.dye) } else { undyed },
-    hide: dark_hide.mix(light_hide, random(-1 - who)),
+    hide: dark_hide.mix(light_hide, fract(F32(who) * 0.618)),
   }
 
   match body.activity {
