@@ -1,4 +1,5 @@
 import test_tabs { open_tab, wait }
+import ./life/rumors
 import ./looking {
   brightness, is_in_view, loners, color_at, draw, is_dyed, is_stone, is_straw, open_page,
   world_after,
@@ -7,6 +8,7 @@ import ./rules/carving
 import ./rules/dye { Dye }
 import ./rules/grid { Cell, Heading }
 import ./scene/lens { middle_of }
+import ./scene/signs
 import ./scene/figures
 
 with test_tabs
@@ -98,4 +100,40 @@ test "a rumor's thread runs the way that its believers would go, and other floor
   }
 
   expect lit >= 5 and dark >= 1
+}
+
+test "sparks fly where news is being passed on" {
+  set_time_limit(120s)
+  tab = open_page()
+  wait(1s)
+  draw(tab)
+  world = world_after(1500ms)
+  sparks = signs.of_herd(world, 0).filter(sign => sign.radius > 0.25 and not sign.is_question)
+  expect sparks.size > 20
+  for spark in sparks[..20] {
+    expect brightness(color_at(tab, F64(spark.at.x), F64(spark.at.y))) > 235
+  }
+}
+
+test "hay that has run out leaves an outline, where minotaurs stand under question marks" {
+  set_time_limit(180s)
+  tab = open_page()
+  wait(44s)
+  draw(tab)
+  world = world_after(44500ms)
+  gone = rumors.tally(world.labyrinth).filter(rumor => rumor.is_outdated() and rumor.believers > 60)
+  expect gone.size >= 2
+  for rumor in gone {
+    // The outline is dashed, so this looks at several points along its foot.
+    (x, y) = (F64(rumor.place.x) + 0.5, F64(rumor.place.y) + 0.93)
+    expect [-0.24, -0.16, -0.08, 0.0, 0.08, 0.16, 0.24]
+      .map(dx => color_at(tab, x + dx, y))
+      .any(color => is_dyed(color, rumor.dye) and brightness(color) > 190)
+    expect not is_straw(color_at(tab, x, y - 0.3))
+  }
+
+  // Marks overlap in a crowd, and the last one is drawn on top.
+  mark = signs.of_herd(world, 0).last_where(sign => sign.is_question and sign.radius > 0.23)
+    else panic("nobody has been let down")
+  expect brightness(color_at(tab, F64(mark.at.x), F64(mark.at.y))) > 200
 }

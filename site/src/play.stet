@@ -2,19 +2,22 @@
 import browser
 import gpu
 import graphics
+import ./life/rumors { Rumor, tally }
 import ./life/world { World }
 import ./rules/clock { ticks_per_second }
-import ./scene/scene { Scene }
+import ./scene/scene { Scene, Shot }
 import ./viewport { Viewport }
 
 // A hidden tab gets no frames, and the world waits for it.
 const longest_frame_seconds = 0.25
+const ticks_between_tallies = 5
 
 var screen: HTMLCanvasElement? = none
 pub var has_gpu: Bool? = none
 
 // The world is kept on the CPU, so it survives the loss of the GPU.
 var world = World.new(1)
+var rumors: List<Rumor> = []
 var viewport = Viewport.new()
 
 // How far the clock has got toward the next tick, from 0.0 to 1.0.
@@ -48,7 +51,11 @@ task run_frames {
     @viewport.resize(F64(canvas.client_width), F64(canvas.client_height))
     advance(seconds)
     scene.follow(@world, seconds)
-    scene.draw(@world, F32(@part_tick), canvas, @viewport.camera())
+    scene.draw(canvas, @world, Shot {
+      camera: @viewport.camera(),
+      part_tick: F32(@part_tick),
+      rumors: @rumors,
+    })
   }
 }
 
@@ -57,5 +64,6 @@ fn advance(seconds: F64) {
   while @part_tick >= 1.0 {
     @world.step()
     @part_tick -= 1.0
+    if @world.labyrinth.now % ticks_between_tallies == 0 { @rumors = tally(@world.labyrinth) }
   }
 }

@@ -12,7 +12,7 @@ import ./rumors
 pub const herd_size = 2400
 
 // The farmer brings another stack whenever there are fewer than this.
-const usual_stacks = 5
+const usual_stacks = 4
 const delivery_ticks = 5 * ticks_per_second
 
 pub type World { pub readonly labyrinth: Labyrinth, pub readonly herd: Herd, rng: Rng }

@@ -20,11 +20,7 @@ test "a thread is whole while its news is fresh, and frays once the hay has been
 test "light blends into the next cell, but not through a wall" (is_open: Bool) {
   var glow = Glow.new()
   glow.patches[0] = Patch { light: shading.white, way: vec2(1, 0), opens_east: is_open }
-  view = Lens {
-    camera: shading.Camera2d { top_left: Vec2.zero(), size: vec2(1, 1) },
-    pixel: 0.01,
-    time: 0,
-  }
+  view = Lens { pixel: 0.01, time: 0 }
 
   next_door = lighting_at(glow.upload(), vec2(1.2, 0.57), view)
   expect (next_door.wash.r > 0.0) == is_open and (next_door.thread.r > 0.3) == is_open

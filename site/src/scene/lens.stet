@@ -1,11 +1,17 @@
 // What every shader needs to know about the picture, and the shapes that they share. Places are
 // measured in cells from the labyrinth's northwest corner, with y running south.
-import shading { Camera2d, Rgb, Rgba, Vec2, saturate, vec2 }
+import shading { Quad, Rgb, Rgba, Vec2, saturate, vec2 }
 import ../rules/dye { Dye }
 import ../rules/grid { Cell }
 
 // `pixel` is the width of one of the canvas's pixels, and `time` is in seconds.
-pub data Lens { camera: Camera2d, pixel: F32, time: F32 }
+pub data Lens { pixel: F32, time: F32 }
+
+// Something that's cut out of a quad by a shader. Its color is premultiplied.
+pub trait Drawn {
+  quad(self) -> Quad
+  color_at(self, place: Vec2, view: Lens) -> Rgba
+}
 
 pub const maze_size: Vec2 = vec2(F32(grid.columns), F32(grid.rows))
 

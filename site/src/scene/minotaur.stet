@@ -1,6 +1,6 @@
 // The picture of one minotaur. It's drawn in units of his own height, with his feet at the origin.
 import shading { Quad, Rgb, Rgba, Vec2, rgb, saturate, smoothstep, vec2 }
-import ./lens { Lens, Sketch, box, capsule, oval }
+import ./lens { Drawn, Lens, Sketch, box, capsule, oval }
 
 // His height, in cells.
 pub const height: F32 = 0.46
@@ -13,22 +13,23 @@ const brass = rgb(0.9, 0.55, 0.08)
 // `stride` swings from -1.0 to 1.0 as he walks, and `stoop` lowers his head.
 pub data Figure { feet: Vec2, facing: Vec2, tunic: Rgb, hide: Rgb, stride: F32 = 0, stoop: F32 = 0 }
 
-pub fn Figure.quad(self) -> Quad {
-  Quad.rectangle(@feet - vec2(0, 0.5 * height), vec2(0.94, 1.34) * height, 0)
-}
+pub Figure is Drawn {
+  fn quad(self) -> Quad {
+    Quad.rectangle(@feet - vec2(0, 0.5 * height), vec2(0.94, 1.34) * height, 0)
+  }
 
-// The color is premultiplied.
-pub fn Figure.color_at(self, place: Vec2, view: Lens) -> Rgba {
-  at = (place - @feet) / height
-  var sketch = Sketch { pixel: view.pixel / height }
-  sketch.fill(oval(at, vec2(0.3, 0.1)), soot, 0.4)
-  @draw_legs(edit sketch, at)
+  fn color_at(self, place: Vec2, view: Lens) -> Rgba {
+    at = (place - @feet) / height
+    var sketch = Sketch { pixel: view.pixel / height }
+    sketch.fill(oval(at, vec2(0.3, 0.1)), soot, 0.4)
+    @draw_legs(edit sketch, at)
 
-  // Everything above the legs bobs as he walks.
-  lifted = at + vec2(0, (1 - @stride.abs()) * 0.03)
-  @draw_trunk(edit sketch, lifted)
-  @draw_head(edit sketch, lifted - vec2(@facing.x * (0.04 + @stoop * 0.06), @stoop * 0.1 - 0.72))
-  sketch.color
+    // Everything above the legs bobs as he walks.
+    lifted = at + vec2(0, (1 - @stride.abs()) * 0.03)
+    @draw_trunk(edit sketch, lifted)
+    @draw_head(edit sketch, lifted - vec2(@facing.x * (0.04 + @stoop * 0.06), @stoop * 0.1 - 0.72))
+    sketch.color
+  }
 }
 
 fn Figure.draw_legs(self, edit sketch: Sketch, at: Vec2) {

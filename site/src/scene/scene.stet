@@ -1,15 +1,22 @@
-// Draws the world. The only state here is what eases from one frame to the next.
+// Draws the world, from the ground up. The only state here is what eases from one frame to the
+// next.
 import browser
 import gpu
-import graphics { Frame }
+import graphics { Frame, RenderPass }
 import shading { Camera2d, black }
+import ../life/rumors { Rumor }
 import ../life/world { World }
 import ./figures
 import ./glow { Glow, Lighting }
 import ./ground
 import ./haystack { Haystack }
 import ./lens { Lens }
+import ./phantom
+import ./signs
 import ./walls { Walls }
+
+// `part_tick` is how far the world's clock has got toward its next tick, from 0.0 to 1.0.
+pub data Shot { camera: Camera2d, part_tick: F32, rumors: [Rumor] }
 
 pub type Scene { walls: Walls, glow: Glow, time: F64 = 0.0 }
 
@@ -19,41 +26,41 @@ pub fn Scene.of(world: World) -> Scene {
 
 // Catches up with the world. This goes by the time on the screen, so it works during a pause too.
 pub fn Scene.follow(edit self, world: World, seconds: F64) {
-  @time += seconds
+  // An F32 would make the animations jerky after some hours, so their clock starts again each hour.
+  @time = (@time + seconds) % 3600.0
   @walls.follow(world.labyrinth.maze, F32(seconds))
   @glow.follow(world, F32(seconds))
 }
 
-pub fn Scene.draw(self, world: World, part_tick: F32, canvas: HTMLCanvasElement, camera: Camera2d) {
+pub fn Scene.draw(self, canvas: HTMLCanvasElement, world: World, shot: Shot) {
   frame = Frame.new(canvas)
-  view = Lens { camera, pixel: camera.size.y / F32(frame.height), time: F32(@time) }
-  (pillars, patches) = (@walls.upload(), @glow.upload())
+  view = Lens { pixel: shot.camera.size.y / F32(frame.height), time: F32(@time) }
   frame.render_to_screen(black, (edit pass) => {
-    pass.camera = camera
-    pass.fill(pixel => {
-      at = pixel.position_2d()
-      is_inside = ground.distance_to_shore(at) < 0
-      light = if is_inside { glow.lighting_at(patches, at, view) } else { Lighting {} }
-      walls.paint(
-        ground.color_at(at, light.wash, view) + light.thread,
-        light.wash,
-        pillars,
-        at,
-        view,
-      )
-    })
-
-    pass.draw_quads(
-      gpu.Buffer.of(figures.of_herd(world, part_tick)),
-      :premultiplied,
-      figure => figure.quad(),
-      (pixel, figure) => figure.color_at(pixel.position_2d(), view),
-    )
-    pass.draw_quads(
-      gpu.Buffer.of(world.labyrinth.hay.stacks.map(stack => Haystack.of(stack))),
-      :premultiplied,
-      stack => stack.quad(),
-      (pixel, stack) => stack.color_at(pixel.position_2d(), view),
-    )
+    pass.camera = shot.camera
+    @draw_maze(edit pass, view)
+    draw_all(edit pass, figures.of_herd(world, shot.part_tick), view)
+    draw_all(edit pass, phantom.of_rumors(shot.rumors), view)
+    draw_all(edit pass, world.labyrinth.hay.stacks.map(stack => Haystack.of(stack)), view)
+    draw_all(edit pass, signs.of_herd(world, shot.part_tick), view)
   })
+}
+
+fn Scene.draw_maze(self, edit pass: RenderPass, view: Lens) {
+  (pillars, patches) = (@walls.upload(), @glow.upload())
+  pass.fill(pixel => {
+    at = pixel.position_2d()
+    is_inside = ground.distance_to_shore(at) < 0
+    light = if is_inside { glow.lighting_at(patches, at, view) } else { Lighting {} }
+    floor = ground.color_at(at, light.wash, view) + light.thread
+    walls.paint(floor, light.wash, pillars, at, view)
+  })
+}
+
+fn draw_all<T: lens.Drawn + Plain>(edit pass: RenderPass, things: [T], view: Lens) {
+  pass.draw_quads(
+    gpu.Buffer.of(things),
+    :premultiplied,
+    thing => thing.quad(),
+    (pixel, thing) => thing.color_at(pixel.position_2d(), view),
+  )
 }

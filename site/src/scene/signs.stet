@@ -1,0 +1,92 @@
+// Small signs over the crowd: a spark that carries news from teller to listener, and a question
+// mark over anyone who has just been let down.
+import math { pi }
+import shading { Quad, Rgb, Rgba, Vec2, saturate, sin, smoothstep, vec2, white }
+import ../life/world { World }
+import ../rules/grid { cell_count }
+import ./figures
+import ./lens { Drawn, Lens, Sketch, capsule, color_of }
+import ./minotaur
+
+const spark_ticks: F32 = 9
+
+// Any more question marks than this in one cell would only make a blot.
+const most_questions = 3
+
+pub data Sign { at: Vec2, radius: F32, color: Rgb, is_question: Bool }
+
+pub fn of_herd(world: World, part_tick: F32) -> List<Sign> {
+  var signs = List<Sign>(), questions_in = List.filled(cell_count, 0)
+  for who, mind in world.labyrinth.minds {
+    if spark(world, who, part_tick) is some(sign) { signs.push(sign) }
+    if question(world, who, part_tick) is some(sign) {
+      questions_in[mind.at.index()] += 1
+      if questions_in[mind.at.index()] <= most_questions { signs.push(sign) }
+    }
+  }
+
+  signs
+}
+
+fn spark(world: World, who: Size, part_tick: F32) -> Sign? {
+  tip = try world.herd.bodies[who].tip
+  flown = (F32(world.labyrinth.now - tip.at) + part_tick) / spark_ticks
+  if flown >= 1 { return none }
+  dye = try world.labyrinth.minds[who].story?.sighting.dye
+  below = figures.place_of(world, tip.teller, part_tick)
+    .mix(figures.place_of(world, who, part_tick), flown)
+  arc = sin(flown * pi)
+  Sign {
+    at: below - vec2(0, minotaur.height * 0.7 + arc * 0.25),
+    radius: 0.12 + arc * 0.16,
+    color: color_of(dye),
+    is_question: false,
+  }
+}
+
+// It pops up when he stops, and shrinks away just before he moves on.
+fn question(world: World, who: Size, part_tick: F32) -> Sign? {
+  body = world.herd.bodies[who]
+  :let_down(about, _) = body.activity else return none
+  since = F32(world.labyrinth.now - body.started) + part_tick
+  until = F32(body.ends - world.labyrinth.now) - part_tick
+  Sign {
+    at: figures.place_of(world, who, part_tick)
+      - vec2(0, minotaur.height + 0.22 + sin(since * 0.25) * 0.02),
+    radius: 0.24 * saturate(min(since + 1, until) / 4),
+    color: color_of(about.dye),
+    is_question: true,
+  }
+}
+
+pub Sign is Drawn {
+  fn quad(self) -> Quad { Quad.square(@at, @radius) }
+
+  fn color_at(self, place: Vec2, view: Lens) -> Rgba {
+    radius = max(@radius, 0.001)
+    at = (place - @at) / radius
+    if not @is_question {
+      // With no alpha, it adds its light to what's behind it.
+      nearness = smoothstep(1, 0, at.length())
+      return (@color * (nearness.powi(2) * 0.9) + white * nearness.powi(12)).with_alpha(0)
+    }
+
+    var sketch = Sketch { pixel: view.pixel / radius }
+    sketch.outline(question_mark(at), 0.16)
+    sketch.fill(question_mark(at), @color.mix(white, 0.4))
+    sketch.color
+  }
+}
+
+// Three quarters of a ring, with a stem and a dot under it.
+fn question_mark(at: Vec2) -> F32 {
+  curl = at - vec2(0, -0.36)
+  ring = if curl.x < 0 and curl.y > 0 {
+    (curl - vec2(-0.31, 0)).length()
+  } else {
+    (curl.length() - 0.31).abs()
+  }
+
+  stem = capsule(at, vec2(0, -0.05), vec2(0, 0.16), 0)
+  min(min(ring, stem), (at - vec2(0, 0.62)).length() - 0.02) - 0.13
+}
