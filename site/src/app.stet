@@ -1,16 +1,14 @@
 // The page: the labyrinth on a canvas.
-import browser
+import extra/gestures
 import ./play
+import ./stage { Stage }
+
+fn press_key(event: KeyEvent) {
+  motion = gestures.key(event, play.viewport.width, play.viewport.height) else return
+  event.prevent_default()
+  play.move_view(motion)
+}
 
 view Page() {
-  <main>
-    <div class="stage">
-      <canvas
-        role="img"
-        aria-label="A labyrinth full of minotaurs, each dressed in the color of the rumor that he believes."
-        on.mount={play.draw_on(element)}
-      ></canvas>
-      if play.has_gpu == false { <p class="notice">"This page needs WebGPU."</p> }
-    </div>
-  </main>
+  <main on.keydown={press_key(event)}><Stage/></main>
 }

@@ -1,7 +1,7 @@
 import test_tabs { open_tab, wait }
 import ./life/rumors
 import ./looking {
-  brightness, is_in_view, loners, color_at, draw, is_dyed, is_stone, is_straw, open_page,
+  brightness, is_in_view, loners, color_at, drag, draw, is_dyed, is_stone, is_straw, open_page,
   world_after,
 }
 import ./rules/carving
@@ -136,4 +136,17 @@ test "hay that has run out leaves an outline, where minotaurs stand under questi
   mark = signs.of_herd(world, 0).last_where(sign => sign.is_question and sign.radius > 0.23)
     else panic("nobody has been let down")
   expect brightness(color_at(tab, F64(mark.at.x), F64(mark.at.y))) > 200
+}
+
+test "zooming in enlarges the middle of the labyrinth, and a drag moves it" {
+  set_time_limit(120s)
+  tab = open_page()
+  wait(250ms)
+  tab.click("Zoom in")
+  drag(tab, (30.0, 20.0), (34.0, 18.0))
+  draw(tab)
+
+  // The middle stack stands at (21.5, 14.5), and its pennant is a cell above that.
+  expect is_straw(color_at(tab, 25.8, 13.1))
+  expect is_dyed(color_at(tab, 26.4, 11.04), :saffron)
 }

@@ -89,3 +89,15 @@ pub fn loners(world: World) -> List<Size> {
 
   found
 }
+
+pub fn point_at(tab: BrowserTab, place: (F64, F64)) {
+  (across, down) = on_canvas(tab, place.0, place.1)
+  tab.point_at(css("canvas"), across, down)
+}
+
+pub fn drag(tab: BrowserTab, from: (F64, F64), to: (F64, F64)) {
+  point_at(tab, from)
+  tab.pointer_down()
+  point_at(tab, to)
+  tab.pointer_up()
+}

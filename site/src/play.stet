@@ -1,5 +1,6 @@
 // The page's state, and the loop that runs the world and draws it.
 import browser
+import extra/gestures { Motion }
 import gpu
 import graphics
 import ./life/rumors { Rumor, tally }
@@ -18,12 +19,16 @@ pub var has_gpu: Bool? = none
 // The world is kept on the CPU, so it survives the loss of the GPU.
 var world = World.new(1)
 var rumors: List<Rumor> = []
-var viewport = Viewport.new()
+pub var viewport = Viewport.new()
 
 // How far the clock has got toward the next tick, from 0.0 to 1.0.
 var part_tick = 0.0
 
 pub fn draw_on(canvas: HTMLCanvasElement) { @screen = canvas }
+
+pub fn move_view(motion: Motion) { @viewport.follow(motion) }
+
+pub fn zoom_by(scale: F64) { @viewport.zoom_by(scale) }
 
 // A browser may take its GPU away, as after a long sleep, and then have none for a while.
 task find_gpu {

@@ -1,20 +1,32 @@
 // Which part of the labyrinth the canvas shows. Positions on the canvas are in CSS pixels.
 import shading { Camera2d, Vec2, vec2 }
+import extra/gestures { Motion }
 import extra/zoomable/zoom { Extent, Zoom }
 import ./rules/grid { columns, rows }
 
 // The picture has this many cells of sea on each side.
 const margin = 0.75
+const most_zoom = 8.0
 const picture_width = F64(columns) + 2.0 * margin
 const picture_height = F64(rows) + 2.0 * margin
 
-pub type Viewport { width: F64 = 1.0, height: F64 = 1.0, zoom: Zoom = Zoom.new() }
+pub type Viewport { pub readonly width: F64 = 1.0, pub readonly height: F64 = 1.0, zoom: Zoom = Zoom.new() }
 
 pub fn Viewport.new() -> Viewport { Viewport {} }
 
 pub fn Viewport.resize(edit self, width: F64, height: F64) {
   (@width, @height) = (max(width, 1.0), max(height, 1.0))
+  @zoom_by(1.0)
 }
+
+pub fn Viewport.follow(edit self, motion: Motion) { @zoom.follow(motion, @across(), @down(), most_zoom) }
+
+// Zooms about the middle of the canvas.
+pub fn Viewport.zoom_by(edit self, scale: F64) { @follow(Motion { x: @width / 2.0, y: @height / 2.0, scale }) }
+
+pub fn Viewport.can_zoom_in(self) -> Bool { @zoom.scale < most_zoom }
+
+pub fn Viewport.can_zoom_out(self) -> Bool { @zoom.scale > 1.0 }
 
 // The pixels that a cell takes when the whole picture just fits.
 fn Viewport.fitted_cell(self) -> F64 { min(@width / picture_width, @height / picture_height) }

@@ -102,15 +102,15 @@ pub fn lighting_at(patches: Grid<Patch>, at: Vec2, view: Lens) -> Lighting {
   Lighting { wash, thread }
 }
 
-fn Patch.wash(self) -> Rgb { @light * (0.06 + @flash * @flash * 0.45) }
+fn Patch.wash(self) -> Rgb { @light * (0.05 + @flash * @flash * 0.45) }
 
-// The thread from the middle of this cell to the middle of the next. Pulses run along it toward the
+// The thread from the middle of this cell to the middle of the next. Darts run along it toward the
 // hay, and it frays into dashes as the news gets old.
 fn Patch.thread(self, at: Vec2, view: Lens) -> Rgb {
   distance = capsule(at, Vec2.zero(), @way, 0)
-  pulse = fract(at.dot(@way) * 2 - view.time * 1.2)
-  line = coverage(distance - 0.008 - pulse * 0.022, view.pixel)
-    * smoothstep(-0.1, 0.1, pulse - @fraying * 0.6 + 0.1)
+  dart = fract(view.time * 1.2 - at.dot(@way) * 2)
+  line = coverage(distance - 0.008 - dart * 0.022, view.pixel)
+    * smoothstep(-0.1, 0.1, dart - @fraying * 0.6 + 0.1)
   halo = smoothstep(0.36, 0, distance).powi(2) * 0.13
-  @light * (line * (0.35 + pulse * 0.65) + halo)
+  @light * (line * (0.35 + dart * 0.65) + halo)
 }

@@ -23,8 +23,10 @@ pub Phantom is Drawn {
     dome = haystack.distance_to_dome(at)
     dashes = sin((at.y + 0.3).atan2(at.x) * 11 + view.time * 2) * 0.04 - 0.022
     var sketch = Sketch { pixel: view.pixel }
-    sketch.fill(dome - 0.08, black, 0.88 * @strength)
-    sketch.fill(dome, @color, 0.05 * @strength)
+
+    // From far away, it needs a dark backing to stand out from the crowd.
+    sketch.fill(dome - 0.08, black, (0.45 + 0.43 * saturate(view.pixel * 40)) * @strength)
+    sketch.fill(dome, @color, 0.02 * @strength)
     sketch.fill(max(dome.abs() - 0.035, dashes), @color, @strength)
     sketch.color
   }
