@@ -4,7 +4,7 @@ import shading { Rgb, Vec2, fract, rgb, saturate, sin, vec2 }
 import ../life/body { Body }
 import ../life/world { World }
 import ../rules/grid { Cell }
-import ./lens { color_of, middle_of }
+import ./lens { color_of, direction_of, middle_of }
 import ./minotaur { Figure }
 
 // What a minotaur with no story wears.
@@ -50,7 +50,7 @@ fn figure_of(world: World, who: Size, part_tick: F32) -> Figure {
   (feet, done) = (place_of(world, who, part_tick), progress(body, world, part_tick))
   var figure = Figure {
     feet,
-    facing: vec2(F32(body.heading.dx), F32(body.heading.dy)),
+    facing: direction_of(body.heading),
     tunic: if mind.story is some(story) { color_of(story.sighting.dye) } else { undyed },
     hide: dark_hide.mix(light_hide, fract(F32(who) * 0.618)),
   }

@@ -8,7 +8,7 @@ import ../life/world { World }
 import ../rules/clock { ticks_per_second }
 import ../rules/dye { Dye }
 import ../rules/grid { Cell, columns, rows }
-import ./lens { Lens, capsule, color_of, coverage }
+import ./lens { Lens, capsule, color_of, coverage, direction_of }
 
 // A thread begins to fray when its news is this old, and has done so by `stale_seconds`.
 const fresh_seconds: F32 = 8
@@ -50,7 +50,7 @@ pub fn Glow.follow(edit self, world: World, seconds: F32) {
       age = F32(world.labyrinth.now - story.sighting.seen_at) / F32(ticks_per_second)
       patch.fraying = smoothstep(fresh_seconds, stale_seconds, age)
       patch.light = patch.light.mix(color_of(dye) * (1 - patch.fraying * 0.4), rise)
-      patch.way = story.next_step().map(way => vec2(F32(way.dx), F32(way.dy))) else Vec2.zero()
+      patch.way = story.next_step().map(way => direction_of(way)) else Vec2.zero()
     } else {
       patch.light = patch.light.mix(black, fade)
       if brightness(patch.light) < 0.15 { @dyes[index] = none }

@@ -2,7 +2,7 @@
 // measured in cells from the labyrinth's northwest corner, with y running south.
 import shading { Quad, Rgb, Rgba, Vec2, saturate, vec2 }
 import ../rules/dye { Dye }
-import ../rules/grid { Cell }
+import ../rules/grid { Cell, Heading }
 
 // `pixel` is the width of one of the canvas's pixels, and `time` is in seconds.
 pub data Lens { pixel: F32, time: F32 }
@@ -16,6 +16,8 @@ pub trait Drawn {
 pub const maze_size: Vec2 = vec2(F32(grid.columns), F32(grid.rows))
 
 pub fn middle_of(cell: Cell) -> Vec2 { vec2(F32(cell.x) + 0.5, F32(cell.y) + 0.5) }
+
+pub fn direction_of(heading: Heading) -> Vec2 { vec2(F32(heading.dx), F32(heading.dy)) }
 
 // How much of a pixel a shape covers, given the distance to its outline, which is negative inside.
 pub fn coverage(distance: F32, pixel: F32) -> F32 { saturate(0.5 - distance / pixel) }

@@ -1,0 +1,131 @@
+// What the player's taps and drags do to the world. Places here are in cells, not pixels.
+import shading { Vec2, floor, fract }
+import ./life/world { World }
+import ./rules/grid { Cell, Heading, cell_at }
+import ./rules/maze { Edge, edge_of }
+import ./scene/lens { direction_of, middle_of }
+
+// A stack can be picked up from this far away, so that a finger needn't be exact.
+const grab_radius: F32 = 0.9
+
+pub type Tool = hay | walls
+
+// A drag that starts on a wall tunnels through every wall that it crosses. One that starts on a gap
+// builds along the way.
+pub type Grip = nothing | stack(from: Cell) | tunneling | building
+
+// `at` is where the pointer is, if it's over the canvas.
+pub type Hand {
+  pub tool: Tool = :hay,
+  pub readonly grip: Grip = :nothing,
+  pub readonly at: Vec2? = none,
+}
+
+pub fn Hand.new() -> Hand { Hand {} }
+
+// Nothing changes yet, since a press may turn out to be the start of a pinch.
+pub fn Hand.press(edit self, at: Vec2, world: World) {
+  @at = at
+  @grip = match @tool {
+    :hay => stack_near(at, world).map(cell => Grip.stack(cell)) else :nothing
+    :walls => match edge_near(at) {
+      some(edge) => if world.labyrinth.maze.is_open(edge) { :building } else { :tunneling }
+      none => :nothing
+    }
+  }
+}
+
+pub fn Hand.hover(edit self, at: Vec2?) { @at = at }
+
+pub fn Hand.drag(edit self, to: Vec2, edit world: World) {
+  from = replace(edit @at, to) else to
+  match @grip {
+    :tunneling => tunnel_along(from, to, edit world)
+    :building => build_along(from, to, edit world)
+    :nothing | :stack(_) => {}
+  }
+}
+
+// Ends a drag. A stack that's dropped in the sea or on another stays where it was.
+pub fn Hand.release(edit self, at: Vec2, edit world: World) {
+  if @grip is :stack(from) and cell_under(at) is some(to) { _ = world.move_stack(from, to) }
+  @let_go()
+}
+
+pub fn Hand.let_go(edit self) { @grip = :nothing }
+
+// Returns false if a new stack was asked for, and there are too many already.
+pub fn Hand.tap(edit self, at: Vec2, edit world: World) -> Bool {
+  @let_go()
+  match @tool {
+    :hay => if stack_near(at, world) is none and cell_under(at) is some(cell) {
+      return world.add_stack(cell)
+    }
+    :walls => if edge_near(at) is some(edge) {
+      world.set_open(edge, not world.labyrinth.maze.is_open(edge))
+    }
+  }
+
+  true
+}
+
+// ## What's under the pointer
+
+pub fn cell_under(at: Vec2) -> Cell? {
+  cell_at(floor(at.x).to_int_clamped(), floor(at.y).to_int_clamped())
+}
+
+pub fn stack_near(at: Vec2, world: World) -> Cell? {
+  places = world.labyrinth.hay.stacks.map(stack => stack.place)
+  nearest = try places.min_by(place => (middle_of(place) - at).length())
+  if (middle_of(nearest) - at).length() < grab_radius { nearest } else { none }
+}
+
+// The nearest side of the cell under the pointer, unless that's the outer wall.
+pub fn edge_near(at: Vec2) -> Edge? { edge_of(try cell_under(at), heading_of(at.map(fract) - 0.5)) }
+
+fn heading_of(offset: Vec2) -> Heading {
+  if offset.x.abs() > offset.y.abs() {
+    return if offset.x > 0 { :east } else { :west }
+  }
+
+  if offset.y > 0 { :south } else { :north }
+}
+
+// ## Dragging through walls
+
+// Each step from square to square that a straight line takes, however far the pointer has jumped.
+// A square is named by its northwest corner, and may be out at sea.
+fn steps_along(from: Vec2, to: Vec2) -> List<(Vec2, Heading)> {
+  var steps = List<(Vec2, Heading)>(), square = from.map(floor)
+  samples = ((to - from).length() * 10).to_int_clamped(0, 2000) + 1
+  for k in 1..=samples {
+    goal = from.mix(to, F32(k) / F32(samples)).map(floor)
+    while square != goal {
+      heading = heading_of(goal - square)
+      steps.push((square, heading))
+      square += direction_of(heading)
+    }
+  }
+
+  steps
+}
+
+fn tunnel_along(from: Vec2, to: Vec2, edit world: World) {
+  for (square, heading) in steps_along(from, to) { set_side(edit world, square, heading, true) }
+}
+
+// A new wall runs from pillar to pillar. Moved by half a cell, each pillar is the middle of the
+// square whose corner it stands at, so the same steps serve.
+fn build_along(from: Vec2, to: Vec2, edit world: World) {
+  for (pillar, heading) in steps_along(from + 0.5, to + 0.5) {
+    side = if heading is :east | :west { Heading.north } else { Heading.west }
+    set_side(edit world, pillar.min(pillar + direction_of(heading)), side, false)
+  }
+}
+
+fn set_side(edit world: World, square: Vec2, side: Heading, is_open: Bool) {
+  if cell_under(square) is some(cell) and edge_of(cell, side) is some(edge) {
+    world.set_open(edge, is_open)
+  }
+}

@@ -1,0 +1,86 @@
+import shading { vec2 }
+import ./rules/samples { at }
+
+fn holding(tool: Tool) -> Hand { Hand { tool } }
+
+fn Hand.sweep(edit self, from: Vec2, to: Vec2, edit world: World) {
+  @press(from, world)
+  @drag(to, edit world)
+  @release(to, edit world)
+}
+
+fn places(world: World) -> List<Cell> { world.labyrinth.hay.stacks.map(stack => stack.place) }
+
+// A small world whose inner walls are all open, or all closed.
+fn plain_world(is_open: Bool) -> World {
+  var world = World.new(1, population: 1)
+  for cell in grid.all_cells() {
+    for side in Heading.all { set_side(edit world, middle_of(cell), side, is_open) }
+  }
+
+  world
+}
+
+// The inner edges that are open, or closed, as the cell and the side of it.
+fn edges(world: World, are_open: Bool) -> List<(Cell, Heading)> {
+  grid.all_cells()
+    .flat_map(cell => [(cell, Heading.north), (cell, Heading.west)])
+    .filter(
+      ((cell, side)) => edge_of(cell, side) is some(edge)
+        and world.labyrinth.maze.is_open(edge) == are_open
+    )
+}
+
+test "a stack is dragged to the cell where it's let go" {
+  var world = plain_world(true), hand = holding(:hay)
+  hand.sweep(vec2(21.9, 14.1), vec2(3.2, 9.9), edit world)
+  expect places(world).has(at(3, 9)) and not places(world).has(at(21, 14))
+}
+
+test "a stack stays put if it's dropped in the sea or on another, or the drag is called off" {
+  var world = plain_world(true), hand = holding(:hay)
+  before = copy world.labyrinth.hay.stacks
+  hand.sweep(vec2(21.5, 14.5), each(vec2(-0.2, 9), vec2(7.5, 6.5), vec2(21.6, 14.6)), edit world)
+  hand.press(vec2(21.5, 14.5), world)
+  hand.let_go()
+  hand.release(vec2(3, 3), edit world)
+  expect world.labyrinth.hay.stacks == before
+}
+
+test "a tap on the floor adds a stack, until there are eight" {
+  var world = plain_world(true), hand = holding(:hay)
+  for x in 1..=4 {
+    expect hand.tap(vec2(F32(x * 3), 1.5), edit world) == (x <= 3)
+  }
+
+  expect places(world)[5..] == [at(3, 1), at(6, 1), at(9, 1)]
+}
+
+test "a tap opens the nearest wall, and another closes it" {
+  var world = plain_world(false), hand = holding(:walls)
+  expect hand.tap(vec2(4.9, 2.7), edit world)
+  expect edges(world, true) == [(at(5, 2), Heading.west)]
+  expect hand.tap(vec2(5.2, 2.4), edit world)
+  expect edges(world, true) == []
+}
+
+test "a drag from a wall leaves a tunnel that can be walked" (x: grid.Column, y: grid.Row) {
+  var world = plain_world(false), hand = holding(:walls)
+  hand.sweep(vec2(10.9, 10.5), middle_of(at(x, y)), edit world)
+  expect edges(world, true).size == at(10, 10).distance_to(at(x, y))
+
+  var cell = at(10, 10)
+  for (_, heading) in steps_along(vec2(10.9, 10.5), middle_of(at(x, y))) {
+    cell = world.labyrinth.maze.step(cell, heading) else panic("the tunnel is blocked")
+  }
+
+  expect cell == at(x, y)
+}
+
+test "a drag from a gap builds along the way, in either direction and out to the shore" {
+  (a, b) = (vec2(39.1, 5.1), vec2(41.9, 5.1))
+  var world = plain_world(true), hand = holding(:walls)
+  (from, to) = each((a, b), (b - vec2(0.1, 0), a))
+  hand.sweep(from, to, edit world)
+  expect edges(world, false) == [39, 40, 41].map(x => (at(x, 5), Heading.north))
+}
