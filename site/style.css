@@ -1,9 +1,52 @@
 @import "stet/look";
 @palette { color: #f0b545; gray: cool }
 
-html, body { margin: 0; height: 100%; overflow: hidden; background: #0d1428; }
-main { display: grid; height: 100dvh; }
+:root {
+  --font-size: 14px;
+  --font-heading: "Iowan Old Style", "Palatino Linotype", Palatino, Georgia, serif;
+  --sea: #0d1428;
+  --panel: #12162b;
+  --well: #0b0e1f;
+  --raised: #262b4a;
+  --ivory: #f3e7cb;
+  --faint: #a3a6c4;
+  --straw: #f0b545;
+}
 
-.stage { position: relative; min-width: 0; min-height: 0; }
+html, body { margin: 0; height: 100%; overflow: hidden; background: var(--sea); color: var(--ivory); }
+main { display: grid; grid-template: "panel stage" 100% / 300px 1fr; height: 100dvh; }
+
+/* The labyrinth */
+
+.stage { grid-area: stage; position: relative; min-width: 0; min-height: 0; }
 .stage canvas { position: absolute; inset: 0; width: 100%; height: 100%; touch-action: none; }
 .notice { position: absolute; inset: 40% 1rem auto; text-align: center; }
+.toasts { --toasts-inset: auto 1rem 4rem auto; }
+
+/* The panel */
+
+.panel {
+  grid-area: panel;
+  display: flex;
+  flex-direction: column;
+  gap: 16px;
+  padding: 18px;
+  overflow-y: auto;
+  background: var(--panel);
+  border-right: 1px solid var(--raised);
+}
+
+.panel h1 { margin: 0 0 6px; font-size: 26px; font-weight: 500; line-height: 1.1; color: var(--straw); }
+.panel p { margin: 0; }
+.panel header p, .advice { color: var(--faint); font-size: 13px; line-height: 1.4; }
+
+.panel .segmented { background: var(--well); }
+.panel .segmented [aria-pressed=true] { background: var(--straw); color: var(--well); }
+.toolbox .segmented { display: flex; width: 100%; margin-bottom: 8px; }
+.toolbox button { flex: 1; }
+.advice { min-height: 2.8em; }
+
+@media (max-aspect-ratio: 1), (max-width: 640px) {
+  main { grid-template: "stage" min(70vw, 62dvh) "panel" minmax(0, 1fr) / 100%; }
+  .panel { border-right: 0; border-top: 1px solid var(--raised); }
+}

@@ -1,14 +1,21 @@
-// The page: the labyrinth on a canvas.
-import extra/gestures
-import ./play
+// The page: the labyrinth on a canvas, and a panel beside it.
+import widgets/toasts
+import ./commands
 import ./stage { Stage }
-
-fn press_key(event: KeyEvent) {
-  motion = gestures.key(event, play.viewport.width, play.viewport.height) else return
-  event.prevent_default()
-  play.move_view(motion)
-}
+import ./toolbox { Toolbox }
 
 view Page() {
-  <main on.keydown={press_key(event)}><Stage/></main>
+  <main on.keydown={commands.press_key(event)}>
+    <Stage/>
+    <aside class="panel">
+      <header>
+        <h1>"Asking the Way"</h1>
+        <p>
+          "Lost minotaurs trade directions to supper. Each wears the color of the rumor he believes."
+        </p>
+      </header>
+      <Toolbox/>
+    </aside>
+    <toasts.ToastList/>
+  </main>
 }

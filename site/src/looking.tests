@@ -101,3 +101,5 @@ pub fn drag(tab: BrowserTab, from: (F64, F64), to: (F64, F64)) {
   point_at(tab, to)
   tab.pointer_up()
 }
+
+pub fn tap(tab: BrowserTab, place: (F64, F64)) { drag(tab, place, place) }

@@ -3,10 +3,15 @@ import browser
 import extra/gestures { Motion }
 import gpu
 import graphics
+import shading { Vec2 }
+import ./hand { Hand, Tool }
+import ./hints
 import ./life/rumors { Rumor, tally }
 import ./life/world { World }
 import ./rules/clock { ticks_per_second }
+import ./scene/phantom
 import ./scene/scene { Scene, Shot }
+import ./scene/stroke { Stroke }
 import ./viewport { Viewport }
 
 // A hidden tab gets no frames, and the world waits for it.
@@ -20,15 +25,45 @@ pub var has_gpu: Bool? = none
 var world = World.new(1)
 var rumors: List<Rumor> = []
 pub var viewport = Viewport.new()
+pub var hand = Hand.new()
 
 // How far the clock has got toward the next tick, from 0.0 to 1.0.
 var part_tick = 0.0
 
 pub fn draw_on(canvas: HTMLCanvasElement) { @screen = canvas }
 
+// ## What the player does
+
 pub fn move_view(motion: Motion) { @viewport.follow(motion) }
 
 pub fn zoom_by(scale: F64) { @viewport.zoom_by(scale) }
+
+pub fn choose(tool: Tool) {
+  @hand.let_go()
+  @hand.tool = tool
+}
+
+pub fn hover(at: Vec2?) { @hand.hover(at) }
+
+pub fn press(at: Vec2) { @hand.press(at, @world) }
+
+pub fn drag(to: Vec2) { @hand.drag(to, edit @world) }
+
+pub fn let_go() { @hand.let_go() }
+
+pub fn release(at: Vec2) {
+  @hand.release(at, edit @world)
+  take_stock()
+}
+
+// Returns false if there's no room for another stack.
+pub fn tap(at: Vec2) -> Bool {
+  is_done = @hand.tap(at, edit @world)
+  take_stock()
+  is_done
+}
+
+// ## Running
 
 // A browser may take its GPU away, as after a long sleep, and then have none for a while.
 task find_gpu {
@@ -56,19 +91,29 @@ task run_frames {
     @viewport.resize(F64(canvas.client_width), F64(canvas.client_height))
     advance(seconds)
     scene.follow(@world, seconds)
-    scene.draw(canvas, @world, Shot {
-      camera: @viewport.camera(),
-      part_tick: F32(@part_tick),
-      rumors: @rumors,
-    })
+    scene.draw(canvas, @world, shot())
   }
 }
+
+fn shot() -> Shot {
+  var strokes = List<Stroke>()
+  if hints.under_pointer(@hand, @world) is some(stroke) { strokes.push(stroke) }
+  Shot {
+    camera: @viewport.camera(),
+    part_tick: F32(@part_tick),
+    phantoms: phantom.of_rumors(@rumors),
+    haystacks: hints.haystacks(@hand, @world),
+    strokes,
+  }
+}
+
+fn take_stock() { @rumors = tally(@world.labyrinth) }
 
 fn advance(seconds: F64) {
   @part_tick += seconds * F64(ticks_per_second)
   while @part_tick >= 1.0 {
     @world.step()
     @part_tick -= 1.0
-    if @world.labyrinth.now % ticks_between_tallies == 0 { @rumors = tally(@world.labyrinth) }
+    if @world.labyrinth.now % ticks_between_tallies == 0 { take_stock() }
   }
 }

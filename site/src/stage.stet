@@ -1,20 +1,49 @@
 // The canvas, and what the pointer does on it.
 import browser
+import shading { Vec2 }
 import extra/gestures { Pointers }
 import extra/zoomable/buttons
+import widgets/toasts
 import ./play
+import ./rules/hay
 
 var pointers = Pointers.new()
 
-fn press(event: PointerEvent) { @pointers.press(event) }
+fn place_of(event: PointerEvent) -> Vec2 { play.viewport.place_at(event.x, event.y) }
 
-fn move(event: PointerEvent) {
-  if @pointers.move(event) is some(motion) { play.move_view(motion) }
+// Only one finger or the main button uses the tool. Anything else moves the view.
+fn press(event: PointerEvent) {
+  @pointers.press(event)
+  if @pointers.count() == 1 and event.button == 0 {
+    play.press(place_of(event))
+  } else {
+    play.let_go()
+  }
 }
 
-fn lift(event: PointerEvent) { @pointers.lift(event) }
+fn move(event: PointerEvent) {
+  if @pointers.count() == 0 { play.hover(place_of(event)) }
+  motion = @pointers.move(event) else return
+  if play.hand.grip is :nothing { play.move_view(motion) } else { play.drag(place_of(event)) }
+}
 
-fn cancel(event: PointerEvent) { @pointers.cancel(event) }
+fn lift(event: PointerEvent) {
+  is_tap = @pointers.lift(event) and event.button == 0
+  if not is_tap {
+    play.release(place_of(event))
+  } else if not play.tap(place_of(event)) {
+    toasts.show("There's only room for {hay.most_stacks} haystacks. Try moving one.")
+  }
+
+  // A finger doesn't hover, so it mustn't leave a hint behind.
+  play.hover(if event.touch { none } else { place_of(event) })
+}
+
+fn cancel(event: PointerEvent) {
+  @pointers.cancel(event)
+  play.let_go()
+  play.hover(none)
+}
 
 pub view Stage() {
   live can_zoom_in = play.viewport.can_zoom_in()
@@ -29,12 +58,17 @@ pub view Stage() {
       on.pointermove={move(event)}
       on.pointerup={lift(event)}
       on.pointercancel={cancel(event)}
+      on.pointerleave={play.hover(none)}
       on.wheel.prevent={play.move_view(gestures.wheel(event, always_zooms: true))}
     ></canvas>
     if play.has_gpu == false {
       <p class="notice">"This page needs WebGPU."</p>
     } else {
-      <buttons.Buttons can_zoom_in={@can_zoom_in} can_zoom_out={@can_zoom_out} on.zoom={play.zoom_by(value)}/>
+      <buttons.Buttons
+        can_zoom_in={@can_zoom_in}
+        can_zoom_out={@can_zoom_out}
+        on.zoom={play.zoom_by(value)}
+      />
     }
   </div>
 }

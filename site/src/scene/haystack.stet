@@ -9,7 +9,7 @@ const old_straw = rgb(0.36, 0.15, 0.025)
 const wood = rgb(0.6, 0.45, 0.28)
 
 // `bulk` is 1.0 for a full stack, and shrinks as it's eaten.
-pub data Haystack { base: Vec2, bulk: F32, pennant: Rgb }
+pub data Haystack { base: Vec2, bulk: F32, pennant: Rgb, opacity: F32 = 1 }
 
 pub fn base_in(cell: Cell) -> Vec2 { middle_of(cell) + vec2(0, 0.3) }
 
@@ -30,7 +30,7 @@ pub Haystack is Drawn {
     sketch.fill(oval(at - vec2(0.04, 0.03), vec2(0.68, 0.22) * @bulk), shading.black, 0.45)
     @draw_pennant(edit sketch, at + vec2(0, 0.9 * @bulk + 0.62), view.time)
     @draw_hay(edit sketch, at / @bulk)
-    sketch.color
+    sketch.color * @opacity
   }
 }
 

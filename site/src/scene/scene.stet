@@ -4,19 +4,19 @@ import browser
 import gpu
 import graphics { Frame, RenderPass }
 import shading { Camera2d, black }
-import ../life/rumors { Rumor }
 import ../life/world { World }
 import ./figures
 import ./glow { Glow, Lighting }
 import ./ground
 import ./haystack { Haystack }
 import ./lens { Lens }
-import ./phantom
+import ./phantom { Phantom }
 import ./signs
+import ./stroke { Stroke }
 import ./walls { Walls }
 
 // `part_tick` is how far the world's clock has got toward its next tick, from 0.0 to 1.0.
-pub data Shot { camera: Camera2d, part_tick: F32, rumors: [Rumor] }
+pub data Shot { camera: Camera2d, part_tick: F32, phantoms: List<Phantom>, haystacks: List<Haystack>, strokes: List<Stroke> }
 
 pub type Scene { walls: Walls, glow: Glow, time: F64 = 0.0 }
 
@@ -39,8 +39,9 @@ pub fn Scene.draw(self, canvas: HTMLCanvasElement, world: World, shot: Shot) {
     pass.camera = shot.camera
     @draw_maze(edit pass, view)
     draw_all(edit pass, figures.of_herd(world, shot.part_tick), view)
-    draw_all(edit pass, phantom.of_rumors(shot.rumors), view)
-    draw_all(edit pass, world.labyrinth.hay.stacks.map(stack => Haystack.of(stack)), view)
+    draw_all(edit pass, shot.phantoms, view)
+    draw_all(edit pass, shot.strokes, view)
+    draw_all(edit pass, shot.haystacks, view)
     draw_all(edit pass, signs.of_herd(world, shot.part_tick), view)
   })
 }

@@ -1,0 +1,57 @@
+import test_tabs { css, wait }
+import ./looking {
+  brightness, color_at, draw, is_dyed, is_in_view, is_stone, is_straw, open_page, point_at, tap,
+  world_after,
+}
+import ./rules/grid { Cell }
+
+with test_tabs
+
+test "a stack follows the pointer, and takes a new color where it's dropped" {
+  set_time_limit(180s)
+  tab = open_page()
+  wait(2s)
+  point_at(tab, (21.5, 14.5))
+  tab.pointer_down()
+  point_at(tab, (14.5, 3.5))
+  draw(tab)
+  expect is_straw(color_at(tab, 14.4, 3.35)) and is_dyed(color_at(tab, 14.7, 2.32), :saffron)
+
+  tab.pointer_up()
+  draw(tab)
+  expect is_straw(color_at(tab, 14.4, 3.55)) and is_dyed(color_at(tab, 14.7, 2.52), :lime)
+  expect not is_straw(color_at(tab, 21.4, 14.55))
+}
+
+test "taps on the floor add stacks, and the ninth is refused" {
+  set_time_limit(120s)
+  tab = open_page()
+  wait(250ms)
+  for x in [3.5, 6.5, 9.5] { tap(tab, (x, 2.5)) }
+  expect tab.count(css(".toast")) == 0
+  tap(tab, (12.5, 2.5))
+  expect tab.has_text(css(".toast"), "only room for 8 haystacks")
+  draw(tab)
+  expect is_straw(color_at(tab, 9.4, 2.55)) and not is_straw(color_at(tab, 12.4, 2.55))
+}
+
+test "with the walls tool, a tap opens a wall or closes a gap, and the pointer's wall is ringed" {
+  set_time_limit(120s)
+  tab = open_page()
+  wait(250ms)
+  world = world_after(750ms)
+  clear = grid.all_cells()[100..200]
+    .filter(cell => is_in_view(world, F64(cell.x) + 1.0, F64(cell.y) + 0.5))
+  wall =
+    clear.first_where(cell => world.labyrinth.maze.step(cell, :east) is none) else panic("no wall")
+  gap = clear.last_where(cell => world.labyrinth.maze.step(cell, :east) is not none)
+    else panic("no gap")
+
+  tab.press("2")
+  expect tab.attribute("Walls", "aria-pressed") == "true"
+  for cell in [wall, gap] { tap(tab, (F64(cell.x) + 0.9, F64(cell.y) + 0.5)) }
+  draw(tab)
+  expect not is_stone(color_at(tab, F64(wall.x) + 1.0, F64(wall.y) + 0.5))
+  expect is_stone(color_at(tab, F64(gap.x) + 1.0, F64(gap.y) + 0.5))
+  expect brightness(color_at(tab, F64(gap.x) + 1.17, F64(gap.y) + 0.5)) > 200
+}

@@ -1,0 +1,36 @@
+// The buttons that choose a tool, and a line on how to use it.
+import icons { Icon }
+import ./hand { Tool }
+import ./play
+
+table title_of(tool: Tool) -> Str {
+  :hay => "Hay"
+  :walls => "Walls"
+}
+
+table advice_for(tool: Tool) -> Str {
+  :hay => "Drag a haystack somewhere else, or tap the floor to add one. Nobody will be told."
+  :walls => "Tap a wall to open it, or a gap to close it. Drag to tunnel or to build."
+}
+
+fn icon_of(tool: Tool) -> icons.Drawing {
+  match tool {
+    :hay => icons.wheat
+    :walls => icons.brick_wall
+  }
+}
+
+pub view Toolbox() {
+  live chosen = play.hand.tool
+
+  <section class="toolbox">
+    <div class="segmented" role="group" aria-label="Tool">
+      for tool in Tool.all {
+        <button aria-pressed={tool == @chosen} on.click={play.choose(tool)}>
+          <Icon name={icon_of(tool)}/>{title_of(tool)}
+        </button>
+      }
+    </div>
+    <p class="advice">{advice_for(@chosen)}</p>
+  </section>
+}
