@@ -46,6 +46,43 @@ main { display: grid; grid-template: "panel stage" 100% / 300px 1fr; height: 100
 .toolbox button { flex: 1; }
 .advice { min-height: 2.8em; }
 
+.chart { display: block; width: 100%; height: 56px; border-radius: 6px; background: var(--well); }
+.totals { display: flex; justify-content: space-between; margin: 10px 0 0; }
+.totals div { display: flex; flex-direction: column-reverse; }
+.totals dd { margin: 0; font-size: 18px; line-height: 1.2; font-variant-numeric: tabular-nums; }
+.totals dt, .none { color: var(--faint); font-size: 12px; font-weight: 400; }
+
+.board h2 {
+  display: flex;
+  justify-content: space-between;
+  margin: 14px 0 4px;
+  font: 600 11px/1.4 var(--font-sans);
+  letter-spacing: 0.06em;
+  text-transform: uppercase;
+  color: var(--faint);
+}
+.board h2 span { font-weight: 400; }
+
+.rumors { display: grid; gap: 2px; margin: 0; padding: 0; list-style: none; }
+.rumors li { margin: 0; }
+.rumor {
+  position: relative;
+  display: grid;
+  grid-template-columns: 13px 52px 1fr auto;
+  align-items: center;
+  gap: 7px;
+  width: 100%;
+  padding: 2px 7px;
+  font-size: 13px;
+  font-variant-numeric: tabular-nums;
+  text-align: left;
+}
+.rumor .share { position: absolute; inset: 0; border-radius: 4px; background: currentColor; opacity: 0.16; transition: width 0.25s linear; }
+.rumor .dome { height: 13px; border-radius: 50% 50% 15% 15% / 85% 85% 15% 15%; background: currentColor; }
+.rumor.outdated .dome { border: 1.5px dashed; background: none; }
+.rumor .name, .rumor .count { color: var(--ivory); }
+.rumor .detail { color: var(--faint); font-size: 12px; }
+
 @media (max-aspect-ratio: 1), (max-width: 640px) {
   main { grid-template: "stage" min(70vw, 62dvh) "panel" minmax(0, 1fr) / 100%; }
   .panel { border-right: 0; border-top: 1px solid var(--raised); }

@@ -1,6 +1,8 @@
 // The page: the labyrinth on a canvas, and a panel beside it.
 import widgets/toasts
+import ./board { Board }
 import ./commands
+import ./play
 import ./stage { Stage }
 import ./toolbox { Toolbox }
 
@@ -15,6 +17,7 @@ view Page() {
         </p>
       </header>
       <Toolbox/>
+      <Board bulletin={play.bulletin}/>
     </aside>
     <toasts.ToastList/>
   </main>

@@ -46,7 +46,8 @@ pub fn is_stone(color: TestColor) -> Bool {
 // Whether a color has the hue of a dye, however brightly it's lit.
 pub fn is_dyed(color: TestColor, dye: Dye) -> Bool {
   seen = hue(Int(color.r), Int(color.g), Int(color.b))
-  wanted = hue(Int(dye.color >> 16), Int((dye.color >> 8) & 0xff), Int(dye.color & 0xff))
+  (red, green, blue) = dye.channels()
+  wanted = hue(red, green, blue)
   seen.length() > 25.0 and seen.normalize_or_zero().dot(wanted.normalize_or_zero()) > 0.95
 }
 

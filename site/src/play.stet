@@ -6,7 +6,7 @@ import graphics
 import shading { Vec2 }
 import ./hand { Hand, Tool }
 import ./hints
-import ./life/rumors { Rumor, tally }
+import ./life/bulletin { Bulletin }
 import ./life/world { World }
 import ./rules/clock { ticks_per_second }
 import ./scene/phantom
@@ -16,14 +16,14 @@ import ./viewport { Viewport }
 
 // A hidden tab gets no frames, and the world waits for it.
 const longest_frame_seconds = 0.25
-const ticks_between_tallies = 5
+const ticks_between_bulletins = 5
 
 var screen: HTMLCanvasElement? = none
 pub var has_gpu: Bool? = none
 
 // The world is kept on the CPU, so it survives the loss of the GPU.
 var world = World.new(1)
-var rumors: List<Rumor> = []
+pub var bulletin = Bulletin {}
 pub var viewport = Viewport.new()
 pub var hand = Hand.new()
 
@@ -53,13 +53,13 @@ pub fn let_go() { @hand.let_go() }
 
 pub fn release(at: Vec2) {
   @hand.release(at, edit @world)
-  take_stock()
+  @bulletin.update(@world)
 }
 
 // Returns false if there's no room for another stack.
 pub fn tap(at: Vec2) -> Bool {
   is_done = @hand.tap(at, edit @world)
-  take_stock()
+  @bulletin.update(@world)
   is_done
 }
 
@@ -101,19 +101,17 @@ fn shot() -> Shot {
   Shot {
     camera: @viewport.camera(),
     part_tick: F32(@part_tick),
-    phantoms: phantom.of_rumors(@rumors),
+    phantoms: phantom.of_rumors(@bulletin.rumors),
     haystacks: hints.haystacks(@hand, @world),
     strokes,
   }
 }
-
-fn take_stock() { @rumors = tally(@world.labyrinth) }
 
 fn advance(seconds: F64) {
   @part_tick += seconds * F64(ticks_per_second)
   while @part_tick >= 1.0 {
     @world.step()
     @part_tick -= 1.0
-    if @world.labyrinth.now % ticks_between_tallies == 0 { take_stock() }
+    if @world.labyrinth.now % ticks_between_bulletins == 0 { @bulletin.update(@world) }
   }
 }

@@ -13,3 +13,6 @@ pub table Dye | title: Str | color: u32 {
   violet      | "Violet"   | 0xa068ff
   rose        | "Rose"     | 0xff9cb8
 }
+
+// Its red, green and blue, each from 0 to 255.
+pub fn Dye.channels(self) -> (u8, u8, u8) { (u8.wrap(@color >> 16), u8.wrap(@color >> 8), u8.wrap(@color)) }

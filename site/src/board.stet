@@ -1,0 +1,76 @@
+// The list of rumors, with a chart of how they've risen and fallen.
+import ./life/bulletin { Bulletin, history_seconds }
+import ./life/rumors { Rumor }
+import ./life/world { herd_size }
+import ./rules/clock { Tick }
+import ./rules/dye { Dye }
+import ./wording
+
+pub view Board(bulletin: Bulletin) {
+  live standing = bulletin.rumors.filter(rumor => not rumor.is_outdated())
+  live outdated =
+    bulletin.rumors.filter(rumor => rumor.is_outdated()).sorted_by(rumor => -(rumor.seen_at else 0))
+
+  <section class="board">
+    <Chart history={bulletin.history}/>
+    <dl class="totals">
+      <div><dt>"Suppers"</dt><dd>{bulletin.suppers.with_commas()}</dd></div>
+      <div><dt>"Wasted trips"</dt><dd>{bulletin.letdowns.with_commas()}</dd></div>
+      <div><dt>"No idea"</dt><dd>{bulletin.uninformed.with_commas()}</dd></div>
+    </dl>
+    <RumorList title="Hay that's there" rumors={@standing} now={bulletin.now}/>
+    <RumorList title="Hay that's gone" rumors={@outdated} now={bulletin.now}/>
+  </section>
+}
+
+view RumorList(title: Str, rumors: List<Rumor>, now: Tick) {
+  <h2>{title} <span>"Believers"</span></h2>
+  <ul class="rumors" aria-label={title}>
+    for rumor in rumors key rumor.place.index() * Dye.all.size + Int(rumor.dye) {
+      <li><RumorRow rumor={rumor} now={now}/></li>
+    }
+  </ul>
+  if rumors.is_empty() { <p class="none">"None at the moment."</p> }
+}
+
+view RumorRow(rumor: Rumor, now: Tick) {
+  (red, green, blue) = rumor.dye.channels()
+
+  <div class="rumor" class.outdated={rumor.is_outdated()} style.color="rgb({red} {green} {blue})">
+    <span class="share" style.width="{min(rumor.believers * 200 / herd_size, 100)}%"></span>
+    <span class="dome"></span>
+    <span class="name">{rumor.dye.title}</span>
+    <span class="detail">
+      if rumor.is_outdated() {
+        "last seen {wording.time_since(rumor.seen_at else now, now)}"
+      } else {
+        "{rumor.portions.with_noun("supper", "suppers")} left"
+      }
+    </span>
+    <span class="count">{rumor.believers.with_commas()}</span>
+  </div>
+}
+
+// Each dye is a band, and the bands are stacked. The full height is the whole herd.
+view Chart(history: List<List<Int>>) {
+  <svg
+    class="chart"
+    viewBox="0 0 {history_seconds} {herd_size}"
+    preserveAspectRatio="none"
+    role="img"
+    aria-label="How many have believed each rumor over the last two minutes"
+  >
+    for dye in Dye.all {
+      (red, green, blue) = dye.channels()
+      <polygon fill="rgb({red} {green} {blue})" points={band(history, dye)}/>
+    }
+  </svg>
+}
+
+// The outline of one band: along its top from left to right, and back along its bottom.
+fn band(history: [List<Int>], dye: Dye) -> Text {
+  var points = List<Text>()
+  for x, row in history { points.push("{x},{herd_size - row[..Int(dye) + 1].sum()}") }
+  for x, row in reverse history { points.push("{x},{herd_size - row[..Int(dye)].sum()}") }
+  points.join(" ")
+}

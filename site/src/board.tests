@@ -1,0 +1,33 @@
+import test_tabs { css, wait }
+import ./looking { drag, open_page, world_after }
+
+test "a band sits on the ones before it" {
+  expect band([[100, 20], [300, 50]], :lapis) == "0,2280 1,2050 1,2100 0,2300"
+}
+
+test "the board counts each rumor's believers and hay, and the herd's totals" with test_tabs {
+  set_time_limit(120s)
+  tab = open_page()
+  wait(5s)
+  labyrinth = world_after(5s).labyrinth
+  stacks = labyrinth.hay.stacks
+  expect tab.texts(css(".rumor .name")) == ["Saffron", "Lapis", "Poppy", "Mint", "Orchid"]
+  expect tab.texts(css(".rumor .detail")) == stacks.map(stack => "{stack.portions} suppers left")
+  expect tab.texts(css(".rumor .count"))
+    == stacks.map(stack => "{labyrinth.minds.count(mind => mind.story?.sighting.dye == stack.dye)}")
+
+  uninformed = labyrinth.minds.count(mind => mind.story is none)
+  expect tab.texts(css(".totals dd")) == ["{labyrinth.hay.eaten}", "0", uninformed.with_commas()]
+  expect tab.is_visible("None at the moment.")
+}
+
+test "a moved stack's rumor is listed as gone, grows older, and wastes trips" with test_tabs {
+  set_time_limit(120s)
+  tab = open_page()
+  wait(5s)
+  drag(tab, (21.5, 14.5), (0.5, 0.5))
+  wait(6s)
+  expect tab.texts(css("[aria-label=\"Hay that's gone\"] .name")) == ["Saffron"]
+  expect tab.texts(css(".outdated .detail")) == ["last seen 6 s ago"]
+  expect tab.texts(css(".totals dd"))[1].to_int() is some(trips) and trips > 10
+}

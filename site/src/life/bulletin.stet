@@ -1,0 +1,36 @@
+// The figures that the panel shows, and their recent history.
+import ../rules/clock { Tick, ticks_per_second }
+import ../rules/dye { Dye }
+import ./rumors { Rumor }
+import ./world { World }
+
+pub const history_seconds = 120
+
+// `history` has a row for each second, oldest first, with the number of believers in each dye.
+pub data Bulletin {
+  now: Tick = 0,
+  rumors: List<Rumor> = [],
+  uninformed: Int = 0,
+  suppers: Int = 0,
+  letdowns: Int = 0,
+  history: List<List<Int>> = [],
+}
+
+pub fn Bulletin.update(edit self, world: World) {
+  labyrinth = world.labyrinth
+  is_new_second = labyrinth.now / ticks_per_second != @now / ticks_per_second
+  @now = labyrinth.now
+  @rumors = rumors.tally(labyrinth)
+  @uninformed = labyrinth.minds.size - @rumors.sum(rumor => rumor.believers)
+  (@suppers, @letdowns) = (labyrinth.hay.eaten, world.herd.letdowns)
+  if is_new_second { @add_to_history() }
+}
+
+fn Bulletin.add_to_history(edit self) {
+  if @history.size > history_seconds { _ = @history.remove(0) }
+  @history.push(Dye.all.map(dye => @rumors.sum(rumor => if rumor.dye == dye {
+    rumor.believers
+  } else {
+    0
+  })))
+}
