@@ -83,6 +83,15 @@ main { display: grid; grid-template: "panel stage" 100% / 300px 1fr; height: 100
 .rumor .name, .rumor .count { color: var(--ivory); }
 .rumor .detail { color: var(--faint); font-size: 12px; }
 
+.board { flex: 1; min-height: 150px; overflow-y: auto; scrollbar-width: thin; }
+
+.transport { display: flex; gap: 4px; margin: -6px; }
+.transport [aria-pressed=true] { background: var(--straw); color: var(--well); }
+.transport .end { margin-left: auto; }
+
+.help { background: var(--panel); color: var(--ivory); }
+.help h2 { color: var(--straw); }
+
 @media (max-aspect-ratio: 1), (max-width: 640px) {
   main { grid-template: "stage" min(70vw, 62dvh) "panel" minmax(0, 1fr) / 100%; }
   .panel { border-right: 0; border-top: 1px solid var(--raised); }

@@ -1,10 +1,13 @@
 // The page: the labyrinth on a canvas, and a panel beside it.
 import widgets/toasts
+import widgets/tooltips
 import ./board { Board }
 import ./commands
+import ./help { Help }
 import ./play
 import ./stage { Stage }
 import ./toolbox { Toolbox }
+import ./transport { Transport }
 
 view Page() {
   <main on.keydown={commands.press_key(event)}>
@@ -18,7 +21,10 @@ view Page() {
       </header>
       <Toolbox/>
       <Board bulletin={play.bulletin}/>
+      <Transport/>
     </aside>
+    <Help/>
     <toasts.ToastList/>
+    <tooltips.Tooltips/>
   </main>
 }

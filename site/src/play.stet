@@ -16,6 +16,7 @@ import ./viewport { Viewport }
 
 // A hidden tab gets no frames, and the world waits for it.
 const longest_frame_seconds = 0.25
+const hurried_speed = 4.0
 const ticks_between_bulletins = 5
 
 var screen: HTMLCanvasElement? = none
@@ -27,12 +28,26 @@ pub var bulletin = Bulletin {}
 pub var viewport = Viewport.new()
 pub var hand = Hand.new()
 
+pub var is_paused = false
+pub var is_hurried = false
+
 // How far the clock has got toward the next tick, from 0.0 to 1.0.
 var part_tick = 0.0
 
 pub fn draw_on(canvas: HTMLCanvasElement) { @screen = canvas }
 
 // ## What the player does
+
+pub fn toggle_pause() { @is_paused = not @is_paused }
+
+pub fn toggle_hurry() { @is_hurried = not @is_hurried }
+
+pub fn start_over() {
+  @world = World.new(Random.below(1_000_000_000))
+  @bulletin = Bulletin {}
+  @bulletin.update(@world)
+  @is_paused = false
+}
 
 pub fn move_view(motion: Motion) { @viewport.follow(motion) }
 
@@ -89,8 +104,9 @@ task run_frames {
     last_frame = now
     graphics.resize_to_display(canvas)
     @viewport.resize(F64(canvas.client_width), F64(canvas.client_height))
-    advance(seconds)
-    scene.follow(@world, seconds)
+    world_seconds = seconds * speed()
+    advance(world_seconds)
+    scene.follow(@world, seconds, world_seconds)
     scene.draw(canvas, @world, shot())
   }
 }
@@ -105,6 +121,10 @@ fn shot() -> Shot {
     haystacks: hints.haystacks(@hand, @world),
     strokes,
   }
+}
+
+fn speed() -> F64 {
+  if @is_paused { 0.0 } else if @is_hurried { hurried_speed } else { 1.0 }
 }
 
 fn advance(seconds: F64) {

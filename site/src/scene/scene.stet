@@ -24,12 +24,13 @@ pub fn Scene.of(world: World) -> Scene {
   Scene { walls: Walls.of(world.labyrinth.maze), glow: Glow.new() }
 }
 
-// Catches up with the world. This goes by the time on the screen, so it works during a pause too.
-pub fn Scene.follow(edit self, world: World, seconds: F64) {
+// Catches up with the world. The glow keeps the world's time, and stands still during a pause. The
+// walls keep the screen's, so that they can be changed during one.
+pub fn Scene.follow(edit self, world: World, seconds: F64, world_seconds: F64) {
   // An F32 would make the animations jerky after some hours, so their clock starts again each hour.
   @time = (@time + seconds) % 3600.0
   @walls.follow(world.labyrinth.maze, F32(seconds))
-  @glow.follow(world, F32(seconds))
+  @glow.follow(world, F32(world_seconds))
 }
 
 pub fn Scene.draw(self, canvas: HTMLCanvasElement, world: World, shot: Shot) {

@@ -1,0 +1,52 @@
+import test_tabs { BrowserTab, css, wait }
+import ./looking { color_at, draw, is_straw, open_page, tap, world_after }
+
+with test_tabs
+
+fn suppers(tab: BrowserTab) -> Text { tab.texts(css(".totals dd"))[0] }
+
+test "the world stands still during a pause, and runs four times as fast when it's hurried" {
+  set_time_limit(120s)
+  tab = open_page()
+  wait(2s)
+  tab.click("Pause")
+  wait(2s)
+  expect suppers(tab) == "{world_after(2s).labyrinth.hay.eaten}"
+
+  tab.press("p")
+  tab.click("Hurry")
+  wait(2s)
+  expect suppers(tab) == "{world_after(10s).labyrinth.hay.eaten}"
+}
+
+test "a new labyrinth starts from nothing" {
+  set_time_limit(120s)
+  tab = open_page()
+  wait(1s)
+  tap(tab, (3.5, 2.5))
+  expect tab.count(css(".rumor")) == 6
+  tab.click("New labyrinth")
+  expect tab.count(css(".rumor")) == 5 and tab.texts(css(".totals dd")) == ["0", "0", "2,400"]
+}
+
+test "the world is kept while the GPU is away, and is drawn again when it's back" {
+  set_time_limit(120s)
+  tab = open_page()
+  wait(1s)
+  tap(tab, (3.5, 2.5))
+  tab.lose_gpu(missing_for: 3s)
+  wait(3s)
+  expect tab.is_visible("This page needs WebGPU.")
+  wait(3s)
+  draw(tab)
+  expect is_straw(color_at(tab, 3.4, 2.55))
+}
+
+test "the help opens from the keyboard, and lists the keys" {
+  tab = test_tabs.open_tab("/")
+  tab.press("?")
+  expect tab.has_text(css("dialog"), "in up to 26 steps")
+    and tab.has_text(css("dialog"), "Change walls")
+  tab.click("Close")
+  expect tab.count(css("dialog")) == 0
+}
