@@ -46,6 +46,18 @@ main { display: grid; grid-template: "panel stage" 100% / 300px 1fr; height: 100
 .toolbox button { flex: 1; }
 .advice { min-height: 2.8em; }
 
+.answer { flex: none; min-height: 172px; padding: 10px 12px; border-radius: 8px; background: var(--raised); }
+.answer header { display: flex; align-items: start; }
+.answer hgroup { flex: 1; }
+.answer h2 { margin: 0; font: 500 18px/1.3 var(--font-heading); }
+.answer header p { margin: 0; font-size: 12px; }
+.answer [aria-pressed=true] { background: var(--straw); color: var(--well); }
+.answer blockquote { margin: 8px 0; padding: 0; border: 0; color: var(--ivory); font: italic 15px/1.3 var(--font-heading); }
+.legs { display: flex; flex-wrap: wrap; gap: 3px; margin: 0 0 8px; padding: 0; list-style: none; }
+.legs li { margin: 0; padding: 0 5px; border-radius: 4px; background: var(--well); font-size: 12px; }
+.verdict { color: #8fe0b4; font-size: 12px; }
+.verdict.wrong { color: #ff9f94; }
+
 .chart { display: block; width: 100%; height: 56px; border-radius: 6px; background: var(--well); }
 .totals { display: flex; justify-content: space-between; margin: 10px 0 0; }
 .totals div { display: flex; flex-direction: column-reverse; }

@@ -2,6 +2,7 @@
 import widgets/toasts
 import widgets/tooltips
 import ./board { Board }
+import ./card { Card }
 import ./commands
 import ./help { Help }
 import ./play
@@ -20,6 +21,7 @@ view Page() {
         </p>
       </header>
       <Toolbox/>
+      if play.answer is some(answer) { <Card answer={answer}/> }
       <Board bulletin={play.bulletin}/>
       <Transport/>
     </aside>

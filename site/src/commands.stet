@@ -10,6 +10,7 @@ pub type Action = choose(Tool) | pause | hurry | help
 pub const commands: List<Command<Action>> = [
   Command { id: :choose(:hay), label: "Move hay", keys: "1" },
   Command { id: :choose(:walls), label: "Change walls", keys: "2" },
+  Command { id: :choose(:ask), label: "Ask the way", keys: "3" },
   Command { id: :pause, label: "Pause", keys: "p" },
   Command { id: :hurry, label: "Hurry", keys: "f" },
   Command { id: :help, label: "Help", keys: "?" },

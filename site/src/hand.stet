@@ -3,22 +3,25 @@ import shading { Vec2, floor, fract }
 import ./life/world { World }
 import ./rules/grid { Cell, Heading, cell_at }
 import ./rules/maze { Edge, edge_of }
+import ./scene/figures
 import ./scene/lens { direction_of, middle_of }
 
-// A stack can be picked up from this far away, so that a finger needn't be exact.
+// A stack or a minotaur can be picked from this far away, so that a finger needn't be exact.
 const grab_radius: F32 = 0.9
 
-pub type Tool = hay | walls
+pub type Tool = hay | walls | ask
 
 // A drag that starts on a wall tunnels through every wall that it crosses. One that starts on a gap
 // builds along the way.
 pub type Grip = nothing | stack(from: Cell) | tunneling | building
 
-// `at` is where the pointer is, if it's over the canvas.
+// `at` is where the pointer is, if it's over the canvas, and `asked` is the minotaur who was last
+// asked the way.
 pub type Hand {
   pub tool: Tool = :hay,
   pub readonly grip: Grip = :nothing,
   pub readonly at: Vec2? = none,
+  pub asked: Size? = none,
 }
 
 pub fn Hand.new() -> Hand { Hand {} }
@@ -32,6 +35,7 @@ pub fn Hand.press(edit self, at: Vec2, world: World) {
       some(edge) => if world.labyrinth.maze.is_open(edge) { :building } else { :tunneling }
       none => :nothing
     }
+    :ask => :nothing
   }
 }
 
@@ -64,6 +68,7 @@ pub fn Hand.tap(edit self, at: Vec2, edit world: World) -> Bool {
     :walls => if edge_near(at) is some(edge) {
       world.set_open(edge, not world.labyrinth.maze.is_open(edge))
     }
+    :ask => @asked = minotaur_near(at, world)
   }
 
   true
@@ -79,6 +84,16 @@ pub fn stack_near(at: Vec2, world: World) -> Cell? {
   places = world.labyrinth.hay.stacks.map(stack => stack.place)
   nearest = try places.min_by(place => (middle_of(place) - at).length())
   if (middle_of(nearest) - at).length() < grab_radius { nearest } else { none }
+}
+
+pub fn minotaur_near(at: Vec2, world: World) -> Size? {
+  var nearest: Size? = none, least = grab_radius
+  for who in 0..world.herd.bodies.size {
+    distance = (figures.chest_of(world, who, 0) - at).length()
+    if distance < least { (nearest, least) = (who, distance) }
+  }
+
+  nearest
 }
 
 // The nearest side of the cell under the pointer, unless that's the outer wall.

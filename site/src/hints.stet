@@ -1,10 +1,12 @@
-// Shows what the hand is holding, and what a tap would do.
-import shading { Vec2, rgb, vec2 }
-import ./hand { Hand, cell_under, edge_near, stack_near }
+// Shows what the hand is holding, whom it has asked, and what a tap would do.
+import shading { Vec2, rgb, vec2, white }
+import ./hand { Hand, cell_under, edge_near, minotaur_near, stack_near }
 import ./life/world { World }
 import ./rules/maze { Edge }
+import ./scene/figures
+import ./scene/glow { thread_middle }
 import ./scene/haystack { Haystack }
-import ./scene/lens { middle_of }
+import ./scene/lens { color_of, direction_of, middle_of }
 import ./scene/stroke { Stroke, ring }
 
 const straw = rgb(1, 0.8, 0.35)
@@ -24,12 +26,39 @@ pub fn haystacks(hand: Hand, world: World) -> List<Haystack> {
   standing + carried
 }
 
-pub fn under_pointer(hand: Hand, world: World) -> Stroke? {
+pub fn strokes(hand: Hand, world: World, part_tick: F32) -> List<Stroke> {
+  var found = hand.asked.map(who => directions_of(who, world, part_tick)) else []
+  if under_pointer(hand, world, part_tick) is some(stroke) { found.push(stroke) }
+  found
+}
+
+// A line along the route that he has in mind, and a ring round him.
+fn directions_of(who: Size, world: World, part_tick: F32) -> List<Stroke> {
+  mind = world.labyrinth.minds[who]
+  var found = List<Stroke>()
+  if mind.story is some(story) {
+    color = color_of(story.sighting.dye).mix(white, 0.7)
+    var from = figures.place_of(world, who, part_tick), to = middle_of(mind.at) - 0.5 + thread_middle
+    found.push(Stroke { from, to, color })
+    for heading in story.route.reversed() {
+      (from, to) = (to, to + direction_of(heading))
+      found.push(Stroke { from, to, color })
+    }
+  }
+
+  found + [ring(figures.chest_of(world, who, part_tick), 0.4)]
+}
+
+fn under_pointer(hand: Hand, world: World, part_tick: F32) -> Stroke? {
   at = try hand.at
   match hand.tool {
     :hay if hand.grip is :nothing and stack_near(at, world) is some(cell) => ring(middle_of(cell) - vec2(0, 0.1), 0.85)
     :hay => ring(middle_of(try cell_under(at)), 0.42, straw)
     :walls => around_wall(try edge_near(at))
+    :ask => {
+      who = try minotaur_near(at, world)
+      if who == hand.asked { none } else { ring(figures.chest_of(world, who, part_tick), 0.34, straw) }
+    }
   }
 }
 

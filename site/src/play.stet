@@ -7,16 +7,18 @@ import shading { Vec2 }
 import ./hand { Hand, Tool }
 import ./hints
 import ./life/bulletin { Bulletin }
+import ./life/interview { Interview }
 import ./life/world { World }
 import ./rules/clock { ticks_per_second }
+import ./scene/figures
 import ./scene/phantom
 import ./scene/scene { Scene, Shot }
-import ./scene/stroke { Stroke }
 import ./viewport { Viewport }
 
 // A hidden tab gets no frames, and the world waits for it.
 const longest_frame_seconds = 0.25
 const hurried_speed = 4.0
+const following_zoom = 3.0
 const ticks_between_bulletins = 5
 
 var screen: HTMLCanvasElement? = none
@@ -25,11 +27,13 @@ pub var has_gpu: Bool? = none
 // The world is kept on the CPU, so it survives the loss of the GPU.
 var world = World.new(1)
 pub var bulletin = Bulletin {}
+pub var answer: Interview? = none
 pub var viewport = Viewport.new()
 pub var hand = Hand.new()
 
 pub var is_paused = false
 pub var is_hurried = false
+pub var is_following = false
 
 // How far the clock has got toward the next tick, from 0.0 to 1.0.
 var part_tick = 0.0
@@ -45,11 +49,25 @@ pub fn toggle_hurry() { @is_hurried = not @is_hurried }
 pub fn start_over() {
   @world = World.new(Random.below(1_000_000_000))
   @bulletin = Bulletin {}
-  @bulletin.update(@world)
+  dismiss()
   @is_paused = false
 }
 
-pub fn move_view(motion: Motion) { @viewport.follow(motion) }
+pub fn toggle_following() {
+  @is_following = not @is_following
+  if @is_following and not @viewport.can_zoom_out() { @viewport.zoom_by(following_zoom) }
+}
+
+pub fn dismiss() {
+  @hand.asked = none
+  refresh_panel()
+}
+
+// The player can zoom while following a minotaur, but panning takes the view back.
+pub fn move_view(motion: Motion) {
+  if motion.scale == 1.0 { @is_following = false }
+  @viewport.follow(motion)
+}
 
 pub fn zoom_by(scale: F64) { @viewport.zoom_by(scale) }
 
@@ -68,13 +86,13 @@ pub fn let_go() { @hand.let_go() }
 
 pub fn release(at: Vec2) {
   @hand.release(at, edit @world)
-  @bulletin.update(@world)
+  refresh_panel()
 }
 
 // Returns false if there's no room for another stack.
 pub fn tap(at: Vec2) -> Bool {
   is_done = @hand.tap(at, edit @world)
-  @bulletin.update(@world)
+  refresh_panel()
   is_done
 }
 
@@ -106,21 +124,30 @@ task run_frames {
     @viewport.resize(F64(canvas.client_width), F64(canvas.client_height))
     world_seconds = seconds * speed()
     advance(world_seconds)
+    if @is_following and @hand.asked is some(who) {
+      @viewport.glide_toward(figures.chest_of(@world, who, F32(@part_tick)), seconds)
+    }
+
     scene.follow(@world, seconds, world_seconds)
     scene.draw(canvas, @world, shot())
   }
 }
 
 fn shot() -> Shot {
-  var strokes = List<Stroke>()
-  if hints.under_pointer(@hand, @world) is some(stroke) { strokes.push(stroke) }
   Shot {
     camera: @viewport.camera(),
     part_tick: F32(@part_tick),
     phantoms: phantom.of_rumors(@bulletin.rumors),
     haystacks: hints.haystacks(@hand, @world),
-    strokes,
+    strokes: hints.strokes(@hand, @world, F32(@part_tick)),
   }
+}
+
+// The panel reads these copies and not the world, so that it isn't redrawn at every tick.
+fn refresh_panel() {
+  @bulletin.update(@world)
+  @answer = @hand.asked.map(who => interview.ask(@world, who))
+  if @answer is none { @is_following = false }
 }
 
 fn speed() -> F64 {
@@ -132,6 +159,6 @@ fn advance(seconds: F64) {
   while @part_tick >= 1.0 {
     @world.step()
     @part_tick -= 1.0
-    if @world.labyrinth.now % ticks_between_bulletins == 0 { @bulletin.update(@world) }
+    if @world.labyrinth.now % ticks_between_bulletins == 0 { refresh_panel() }
   }
 }

@@ -7,10 +7,15 @@ import ./rules/grid { columns, rows }
 // The picture has this many cells of sea on each side.
 const margin = 0.75
 const most_zoom = 8.0
+const glide_seconds = 0.4
 const picture_width = F64(columns) + 2.0 * margin
 const picture_height = F64(rows) + 2.0 * margin
 
-pub type Viewport { pub readonly width: F64 = 1.0, pub readonly height: F64 = 1.0, zoom: Zoom = Zoom.new() }
+pub type Viewport {
+  pub readonly width: F64 = 1.0,
+  pub readonly height: F64 = 1.0,
+  zoom: Zoom = Zoom.new(),
+}
 
 pub fn Viewport.new() -> Viewport { Viewport {} }
 
@@ -19,10 +24,22 @@ pub fn Viewport.resize(edit self, width: F64, height: F64) {
   @zoom_by(1.0)
 }
 
-pub fn Viewport.follow(edit self, motion: Motion) { @zoom.follow(motion, @across(), @down(), most_zoom) }
+pub fn Viewport.follow(edit self, motion: Motion) {
+  @zoom.follow(motion, @across(), @down(), most_zoom)
+}
 
 // Zooms about the middle of the canvas.
-pub fn Viewport.zoom_by(edit self, scale: F64) { @follow(Motion { x: @width / 2.0, y: @height / 2.0, scale }) }
+pub fn Viewport.zoom_by(edit self, scale: F64) {
+  @follow(Motion { x: @width / 2.0, y: @height / 2.0, scale })
+}
+
+// Eases the middle of the canvas toward a place, as far as the edges of the picture allow.
+pub fn Viewport.glide_toward(edit self, place: Vec2, seconds: F64) {
+  share = 1.0 - (-seconds / glide_seconds).exp()
+  (x, y) = ((F64(place.x) + margin) / picture_width, (F64(place.y) + margin) / picture_height)
+  @zoom = Zoom.new(@zoom.scale, @zoom.x + (x - @zoom.x) * share, @zoom.y + (y - @zoom.y) * share)
+  @zoom_by(1.0)
+}
 
 pub fn Viewport.can_zoom_in(self) -> Bool { @zoom.scale < most_zoom }
 

@@ -21,3 +21,10 @@ test "zooming keeps the place under the pointer still" {
   expect is_near(viewport.place_at(215.0, 115.0), vec2(10, 5))
   expect is_near(viewport.place_at(295.0, 115.0), vec2(11, 5))
 }
+
+test "gliding brings a place to the middle of the canvas" {
+  var viewport = sized(870.0, 590.0)
+  viewport.zoom_by(4.0)
+  for _ in 0..100 { viewport.glide_toward(vec2(30, 8), 0.1) }
+  expect is_near(viewport.place_at(435.0, 295.0), vec2(30, 8))
+}

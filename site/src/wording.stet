@@ -1,4 +1,6 @@
 // Puts the world's facts into words.
+import ./life/body { Activity }
+import ./life/interview { Verdict }
 import ./rules/clock { Tick, ticks_per_second }
 
 pub fn time_since(then: Tick, now: Tick) -> Text {
@@ -10,3 +12,29 @@ pub fn time_since(then: Tick, now: Tick) -> Text {
 expect time_since(100, 119) == "just now"
 expect time_since(100, 2499) == "119 s ago"
 expect time_since(100, 2500) == "2 min ago"
+
+pub fn source(retellings: Int) -> Text {
+  match retellings {
+    0 => "I saw it myself"
+    1 => "A fellow told me he saw it"
+    2 => "A friend of a friend saw it"
+    else => "It's come through {retellings} of us, and was seen"
+  }
+}
+
+pub fn doing(activity: Activity) -> Str {
+  match activity {
+    :strolling => "Not hungry, and out for a stroll"
+    :searching => "Hungry and lost"
+    :following => "Hungry, and following directions"
+    :eating(_) => "Having supper"
+    :let_down(_, :hay_gone) => "Came all this way for nothing"
+    :let_down(_, :wall_in_the_way) => "Sure that this wall wasn't here"
+  }
+}
+
+pub table verdict(truth: Verdict) -> Str {
+  :sound => "He's right, for now."
+  :hay_gone => "He doesn't know that it's gone."
+  :walled_off => "He doesn't know about the new wall."
+}

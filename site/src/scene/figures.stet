@@ -28,6 +28,10 @@ pub fn place_of(world: World, who: Size, part_tick: F32) -> Vec2 {
     .mix(spot_in(world.labyrinth.minds[who].at, who), progress(body, world, part_tick))
 }
 
+pub fn chest_of(world: World, who: Size, part_tick: F32) -> Vec2 {
+  place_of(world, who, part_tick) - vec2(0, minotaur.height / 2)
+}
+
 // Each minotaur has his own spot in each cell, clear of the walls. Counting off by these two
 // fractions spreads a crowd more evenly than random numbers would, and is quicker.
 fn spot_in(cell: Cell, who: Size) -> Vec2 {

@@ -77,7 +77,7 @@ pub fn Glow.upload(self) -> Grid<Patch> {
 pub data Lighting { wash: Rgb = black, thread: Rgb = black }
 
 // Threads run a little south of the middle of a corridor, since a wall's face hides its north side.
-const thread_middle: Vec2 = vec2(0.5, 0.57)
+pub const thread_middle: Vec2 = vec2(0.5, 0.57)
 
 fn patch_at(patches: Grid<Patch>, place: Vec2) -> Patch {
   patches.at(place.x.to_int_clamped(0, columns - 1), place.y.to_int_clamped(0, rows - 1))

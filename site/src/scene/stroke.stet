@@ -2,7 +2,7 @@
 import shading { Quad, Rgb, Rgba, Vec2, vec2, white }
 import ./lens { Drawn, Lens, Sketch, capsule }
 
-const half_width: F32 = 0.035
+const half_width: F32 = 0.055
 
 // What's drawn is the outline at `radius` from the line, so a radius of 0.0 gives the line itself.
 pub data Stroke { from: Vec2, to: Vec2, radius: F32 = 0, color: Rgb = white }
@@ -19,7 +19,9 @@ pub Stroke is Drawn {
   fn color_at(self, place: Vec2, view: Lens) -> Rgba {
     distance = capsule(place, @from, @to, @radius).abs() - min(half_width, view.pixel * 2)
     var sketch = Sketch { pixel: view.pixel }
-    sketch.outline(distance, view.pixel)
+
+    // A line has no dark edge, since that would show where it joins the next.
+    if @radius > 0 { sketch.outline(distance, view.pixel) }
     sketch.fill(distance, @color)
     sketch.color
   }

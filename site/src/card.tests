@@ -1,0 +1,76 @@
+import test_tabs { css, wait }
+import ./life/interview
+import ./life/world { World }
+import ./looking { brightness, color_at, drag, draw, loners, open_page, tap, world_after }
+import ./scene/figures
+
+with test_tabs
+
+// Asks a minotaur while the world is paused.
+fn ask(tab: test_tabs.BrowserTab, world: World, who: Size) {
+  feet = figures.place_of(world, who, 0)
+  tab.click("Ask")
+  tap(tab, (F64(feet.x), F64(feet.y) - 0.2))
+}
+
+test "a minotaur who's asked gives his directions, and they're drawn to the hay" {
+  set_time_limit(180s)
+  tab = open_page()
+  wait(5s)
+  tab.click("Pause")
+  world = world_after(5s)
+  who = loners(world).first_where(
+    who => world.labyrinth.minds[who].story is some(story)
+      and story.sighting.dye == :saffron
+      and story.route.size > 10
+  ) else panic("nobody far off has heard")
+  ask(tab, world, who)
+
+  answer = interview.ask(world, who)
+  directions = answer.directions else panic("he has a story")
+  expect tab.texts(css(".answer h2")) == [answer.name]
+  expect tab.has_text(
+    css("blockquote"),
+    "saffron pennant. It's come through {directions.retellings} of us",
+  )
+  expect tab.texts(css(".legs li")) == directions.legs.map(leg => "{arrow(leg.heading)}{leg.steps}")
+  expect tab.is_visible("He's right, for now.")
+
+  draw(tab)
+  var cell = world.labyrinth.minds[who].at
+  for heading in (world.labyrinth.minds[who].story?.route else []).reversed()[..9] {
+    cell = cell.neighbor(heading) else panic("the route leaves the labyrinth")
+
+    // The ring round him is drawn over the start of the line.
+    if cell.distance_to(world.labyrinth.minds[who].at) == 1 { continue }
+    line = color_at(tab, F64(cell.x) + 0.5, F64(cell.y) + 0.57)
+    expect brightness(line) > 220 and line.b > 170
+  }
+
+  tab.click("Hay")
+  drag(tab, (21.5, 14.5), (0.5, 0.5))
+  expect tab.is_visible("He doesn't know that it's gone.")
+  tab.click("Let him be")
+  expect tab.count(css(".answer")) == 0
+}
+
+test "a minotaur with no story says so, and is followed until the view is moved" {
+  set_time_limit(120s)
+  tab = open_page()
+  wait(500ms)
+  tab.click("Pause")
+  world = world_after(500ms)
+  ask(
+    tab,
+    world,
+    loners(world).first_where(who => world.labyrinth.minds[who].story is none)
+      else panic("all know"),
+  )
+  expect tab.has_text(css("blockquote"), "I've no idea")
+
+  tab.click("Follow him")
+  wait(500ms)
+  expect tab.attribute("Follow him", "aria-pressed") == "true" and not tab.is_disabled("Zoom out")
+  drag(tab, (10.0, 10.0), (15.0, 10.0))
+  expect tab.attribute("Follow him", "aria-pressed") == "false"
+}
