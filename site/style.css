@@ -59,6 +59,7 @@ main { display: grid; grid-template: "panel stage" 100% / 300px 1fr; height: 100
 .verdict.wrong { color: #ff9f94; }
 
 .chart { display: block; width: 100%; height: 56px; border-radius: 6px; background: var(--well); }
+.chart .shaded { opacity: 0.15; }
 .totals { display: flex; justify-content: space-between; margin: 10px 0 0; }
 .totals div { display: flex; flex-direction: column-reverse; }
 .totals dd { margin: 0; font-size: 18px; line-height: 1.2; font-variant-numeric: tabular-nums; }
@@ -89,6 +90,7 @@ main { display: grid; grid-template: "panel stage" 100% / 300px 1fr; height: 100
   font-variant-numeric: tabular-nums;
   text-align: left;
 }
+.rumor:hover, .rumor[aria-pressed=true] { border-radius: 4px; box-shadow: inset 0 0 0 1px; }
 .rumor .share { position: absolute; inset: 0; border-radius: 4px; background: currentColor; opacity: 0.16; transition: width 0.25s linear; }
 .rumor .dome { height: 13px; border-radius: 50% 50% 15% 15% / 85% 85% 15% 15%; background: currentColor; }
 .rumor.outdated .dome { border: 1.5px dashed; background: none; }

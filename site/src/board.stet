@@ -2,6 +2,7 @@
 import ./life/bulletin { Bulletin, history_seconds }
 import ./life/rumors { Rumor }
 import ./life/world { herd_size }
+import ./play
 import ./rules/clock { Tick }
 import ./rules/dye { Dye }
 import ./wording
@@ -36,7 +37,13 @@ view RumorList(title: Str, rumors: List<Rumor>, now: Tick) {
 view RumorRow(rumor: Rumor, now: Tick) {
   (red, green, blue) = rumor.dye.channels()
 
-  <div class="rumor" class.outdated={rumor.is_outdated()} style.color="rgb({red} {green} {blue})">
+  <button
+    aria-pressed={play.spotlight.on == rumor.dye}
+    on.click={play.toggle_spotlight(rumor.dye)}
+    class="rumor plain"
+    class.outdated={rumor.is_outdated()}
+    style.color="rgb({red} {green} {blue})"
+  >
     <span class="share" style.width="{min(rumor.believers * 200 / herd_size, 100)}%"></span>
     <span class="dome"></span>
     <span class="name">{rumor.dye.title}</span>
@@ -48,7 +55,7 @@ view RumorRow(rumor: Rumor, now: Tick) {
       }
     </span>
     <span class="count">{rumor.believers.with_commas()}</span>
-  </div>
+  </button>
 }
 
 // Each dye is a band, and the bands are stacked. The full height is the whole herd.
@@ -62,7 +69,11 @@ view Chart(history: List<List<Int>>) {
   >
     for dye in Dye.all {
       (red, green, blue) = dye.channels()
-      <polygon fill="rgb({red} {green} {blue})" points={band(history, dye)}/>
+      <polygon
+        class.shaded={not play.spotlight.lights(dye)}
+        fill="rgb({red} {green} {blue})"
+        points={band(history, dye)}
+      />
     }
   </svg>
 }

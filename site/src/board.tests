@@ -1,5 +1,6 @@
 import test_tabs { css, wait }
-import ./looking { drag, open_page, world_after }
+import ./looking { brightness, color_at, drag, draw, loners, open_page, world_after }
+import ./scene/figures
 
 test "a band sits on the ones before it" {
   expect band([[100, 20], [300, 50]], :lapis) == "0,2280 1,2050 1,2100 0,2300"
@@ -30,4 +31,23 @@ test "a moved stack's rumor is listed as gone, grows older, and wastes trips" wi
   expect tab.texts(css("[aria-label=\"Hay that's gone\"] .name")) == ["Saffron"]
   expect tab.texts(css(".outdated .detail")) == ["last seen 6 s ago"]
   expect tab.texts(css(".totals dd"))[1].to_int() is some(trips) and trips > 10
+}
+
+test "pressing a rumor puts everyone else in the shade, until it's pressed again" with test_tabs {
+  set_time_limit(180s)
+  tab = open_page()
+  wait(4s)
+  tab.click(css(".rumor .name", text: "Mint"))
+  draw(tab)
+  world = world_after(4500ms)
+  is_mint = loners(world)[..30].map(who => world.labyrinth.minds[who].story?.sighting.dye == :mint)
+  is_bright = loners(world)[..30].map(who => {
+    feet = figures.place_of(world, who, 0)
+    brightness(color_at(tab, F64(feet.x), F64(feet.y) - 0.17)) > 130
+  })
+
+  expect is_bright == is_mint and is_mint.has(true)
+  expect tab.count(css(".chart .shaded")) == 9
+  tab.click(css(".rumor .name", text: "Mint"))
+  expect tab.count(css(".chart .shaded")) == 0
 }

@@ -19,11 +19,15 @@ pub view Help() {
       </p>
       <ul>
         <li>"A gray minotaur has no story. Sparks fly where one is changing his mind."</li>
-        <li>"Threads on the floor point the way that people say to go, and fray as the news ages."</li>
+        <li>
+          "Threads on the floor point the way that people say to go, and fray as the news ages."
+        </li>
         <li>"A dashed outline is hay that has gone, but is still believed in."</li>
         <li>"A question mark is someone who came for nothing, or ran into a new wall."</li>
       </ul>
-      <p>"Scroll, pinch or press + and − to look closer. The arrow keys move the view."</p>
+      <p>
+        "Press a rumor in the list to pick it out. Scroll, pinch or press + and − to look closer. The arrow keys move the view."
+      </p>
       <shortcuts.Sheet commands={commands}/>
       <footer><button class="primary" on.click={@is_open = false}>"Close"</button></footer>
     </dialog.Dialog>

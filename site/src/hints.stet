@@ -11,7 +11,8 @@ import ./scene/stroke { Stroke, ring }
 
 const straw = rgb(1, 0.8, 0.35)
 
-// A stack stays in the world until it's dropped, so it's drawn faintly there, and again in the hand.
+// A stack stays in the world until it's dropped, so it's drawn faintly there, and again in the
+// hand.
 pub fn haystacks(hand: Hand, world: World) -> List<Haystack> {
   var standing = List<Haystack>(), carried = List<Haystack>()
   for stack in world.labyrinth.hay.stacks {
@@ -38,7 +39,8 @@ fn directions_of(who: Size, world: World, part_tick: F32) -> List<Stroke> {
   var found = List<Stroke>()
   if mind.story is some(story) {
     color = color_of(story.sighting.dye).mix(white, 0.7)
-    var from = figures.place_of(world, who, part_tick), to = middle_of(mind.at) - 0.5 + thread_middle
+    var from = figures.place_of(world, who, part_tick)
+    var to = middle_of(mind.at) - 0.5 + thread_middle
     found.push(Stroke { from, to, color })
     for heading in story.route.reversed() {
       (from, to) = (to, to + direction_of(heading))
@@ -52,17 +54,26 @@ fn directions_of(who: Size, world: World, part_tick: F32) -> List<Stroke> {
 fn under_pointer(hand: Hand, world: World, part_tick: F32) -> Stroke? {
   at = try hand.at
   match hand.tool {
-    :hay if hand.grip is :nothing and stack_near(at, world) is some(cell) => ring(middle_of(cell) - vec2(0, 0.1), 0.85)
+    :hay if hand.grip is :nothing and stack_near(at, world) is some(cell) =>
+      ring(middle_of(cell) - vec2(0, 0.1), 0.85)
     :hay => ring(middle_of(try cell_under(at)), 0.42, straw)
     :walls => around_wall(try edge_near(at))
     :ask => {
       who = try minotaur_near(at, world)
-      if who == hand.asked { none } else { ring(figures.chest_of(world, who, part_tick), 0.34, straw) }
+      if who == hand.asked {
+        none
+      } else {
+        ring(figures.chest_of(world, who, part_tick), 0.34, straw)
+      }
     }
   }
 }
 
 fn around_wall(edge: Edge) -> Stroke {
   corner = middle_of(edge.cell) - 0.5
-  Stroke { from: corner, to: corner + (if edge.is_north { vec2(1, 0) } else { vec2(0, 1) }), radius: 0.17 }
+  Stroke {
+    from: corner,
+    to: corner + (if edge.is_north { vec2(1, 0) } else { vec2(0, 1) }),
+    radius: 0.17,
+  }
 }

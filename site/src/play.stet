@@ -1,18 +1,20 @@
 // The page's state, and the loop that runs the world and draws it.
 import browser
-import extra/gestures { Motion }
 import gpu
 import graphics
 import shading { Vec2 }
+import extra/gestures { Motion }
 import ./hand { Hand, Tool }
 import ./hints
 import ./life/bulletin { Bulletin }
 import ./life/interview { Interview }
 import ./life/world { World }
 import ./rules/clock { ticks_per_second }
+import ./rules/dye { Dye }
 import ./scene/figures
 import ./scene/phantom
 import ./scene/scene { Scene, Shot }
+import ./scene/spotlight { Spotlight }
 import ./viewport { Viewport }
 
 // A hidden tab gets no frames, and the world waits for it.
@@ -30,6 +32,7 @@ pub var bulletin = Bulletin {}
 pub var answer: Interview? = none
 pub var viewport = Viewport.new()
 pub var hand = Hand.new()
+pub var spotlight = Spotlight {}
 
 pub var is_paused = false
 pub var is_hurried = false
@@ -48,9 +51,13 @@ pub fn toggle_hurry() { @is_hurried = not @is_hurried }
 
 pub fn start_over() {
   @world = World.new(Random.below(1_000_000_000))
-  @bulletin = Bulletin {}
+  (@bulletin, @spotlight) = (Bulletin {}, Spotlight {})
   dismiss()
   @is_paused = false
+}
+
+pub fn toggle_spotlight(dye: Dye) {
+  @spotlight.on = if @spotlight.on == dye { none } else { dye }
 }
 
 pub fn toggle_following() {
@@ -137,7 +144,8 @@ fn shot() -> Shot {
   Shot {
     camera: @viewport.camera(),
     part_tick: F32(@part_tick),
-    phantoms: phantom.of_rumors(@bulletin.rumors),
+    spotlight: @spotlight,
+    phantoms: phantom.of_rumors(@bulletin.rumors.filter(rumor => @spotlight.lights(rumor.dye))),
     haystacks: hints.haystacks(@hand, @world),
     strokes: hints.strokes(@hand, @world, F32(@part_tick)),
   }
@@ -148,6 +156,7 @@ fn refresh_panel() {
   @bulletin.update(@world)
   @answer = @hand.asked.map(who => interview.ask(@world, who))
   if @answer is none { @is_following = false }
+  if not @bulletin.rumors.any(rumor => rumor.dye == @spotlight.on) { @spotlight.on = none }
 }
 
 fn speed() -> F64 {

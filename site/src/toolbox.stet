@@ -4,15 +4,15 @@ import ./hand { Tool }
 import ./play
 
 table title_of(tool: Tool) -> Str {
-  :hay => "Hay"
+  :hay   => "Hay"
   :walls => "Walls"
-  :ask => "Ask"
+  :ask   => "Ask"
 }
 
 table advice_for(tool: Tool) -> Str {
-  :hay => "Drag a haystack somewhere else, or tap the floor to add one. Nobody will be told."
+  :hay   => "Drag a haystack somewhere else, or tap the floor to add one. Nobody will be told."
   :walls => "Tap a wall to open it, or a gap to close it. Drag to tunnel or to build."
-  :ask => "Tap a minotaur to ask him the way, and see where he thinks he's going."
+  :ask   => "Tap a minotaur to ask him the way, and see where he thinks he's going."
 }
 
 fn icon_of(tool: Tool) -> icons.Drawing {

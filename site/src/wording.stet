@@ -34,7 +34,7 @@ pub fn doing(activity: Activity) -> Str {
 }
 
 pub table verdict(truth: Verdict) -> Str {
-  :sound => "He's right, for now."
-  :hay_gone => "He doesn't know that it's gone."
+  :sound      => "He's right, for now."
+  :hay_gone   => "He doesn't know that it's gone."
   :walled_off => "He doesn't know about the new wall."
 }

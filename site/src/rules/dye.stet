@@ -15,4 +15,6 @@ pub table Dye | title: Str | color: u32 {
 }
 
 // Its red, green and blue, each from 0 to 255.
-pub fn Dye.channels(self) -> (u8, u8, u8) { (u8.wrap(@color >> 16), u8.wrap(@color >> 8), u8.wrap(@color)) }
+pub fn Dye.channels(self) -> (u8, u8, u8) {
+  (u8.wrap(@color >> 16), u8.wrap(@color >> 8), u8.wrap(@color))
+}

@@ -6,6 +6,7 @@ import ../life/world { World }
 import ../rules/grid { Cell }
 import ./lens { color_of, direction_of, middle_of }
 import ./minotaur { Figure }
+import ./spotlight { Spotlight }
 
 // What a minotaur with no story wears.
 const undyed = rgb(0.17, 0.17, 0.22)
@@ -15,8 +16,9 @@ const light_hide = rgb(0.36, 0.17, 0.07)
 
 // The figures are sorted from north to south, so that nearer ones are drawn in front. `part_tick`
 // is how far the clock has got toward the next tick.
-pub fn of_herd(world: World, part_tick: F32) -> List<Figure> {
-  var figures = List.filled_by(world.herd.bodies.size, who => figure_of(world, who, part_tick))
+pub fn of_herd(world: World, part_tick: F32, spotlight: Spotlight) -> List<Figure> {
+  var figures =
+    List.filled_by(world.herd.bodies.size, who => figure_of(world, who, part_tick, spotlight))
   figures.sort_by(figure => figure.feet.y)
   figures
 }
@@ -49,7 +51,7 @@ fn progress(body: Body, world: World, part_tick: F32) -> F32 {
   )
 }
 
-fn figure_of(world: World, who: Size, part_tick: F32) -> Figure {
+fn figure_of(world: World, who: Size, part_tick: F32, spotlight: Spotlight) -> Figure {
   (body, mind) = (world.herd.bodies[who], world.labyrinth.minds[who])
   (feet, done) = (place_of(world, who, part_tick), progress(body, world, part_tick))
   var figure = Figure {
@@ -57,6 +59,7 @@ fn figure_of(world: World, who: Size, part_tick: F32) -> Figure {
     facing: direction_of(body.heading),
     tunic: if mind.story is some(story) { color_of(story.sighting.dye) } else { undyed },
     hide: dark_hide.mix(light_hide, fract(F32(who) * 0.618)),
+    brightness: spotlight.brightness(mind.story?.sighting.dye),
   }
 
   match body.activity {

@@ -9,6 +9,7 @@ import ../rules/clock { ticks_per_second }
 import ../rules/dye { Dye }
 import ../rules/grid { Cell, columns, rows }
 import ./lens { Lens, capsule, color_of, coverage, direction_of }
+import ./spotlight { Spotlight }
 
 // A thread begins to fray when its news is this old, and has done so by `stale_seconds`.
 const fresh_seconds: F32 = 8
@@ -65,9 +66,11 @@ fn best_informed(world: World, cell: Cell) -> Size? {
 
 fn brightness(light: Rgb) -> F32 { max(light.r, max(light.g, light.b)) }
 
-pub fn Glow.upload(self) -> Grid<Patch> {
+pub fn Glow.upload(self, spotlight: Spotlight = Spotlight {}) -> Grid<Patch> {
+  var shaded = copy @patches
+  for index, dye in @dyes { shaded[index].light *= spotlight.brightness(dye).powi(2) }
   var patches = Grid.filled(columns, rows, Patch {})
-  patches.cells = gpu.Buffer.of(@patches)
+  patches.cells = gpu.Buffer.of(shaded)
   patches
 }
 

@@ -11,7 +11,15 @@ const soot = rgb(0.01, 0.006, 0.006)
 const brass = rgb(0.9, 0.55, 0.08)
 
 // `stride` swings from -1.0 to 1.0 as he walks, and `stoop` lowers his head.
-pub data Figure { feet: Vec2, facing: Vec2, tunic: Rgb, hide: Rgb, stride: F32 = 0, stoop: F32 = 0 }
+pub data Figure {
+  feet: Vec2,
+  facing: Vec2,
+  tunic: Rgb,
+  hide: Rgb,
+  brightness: F32,
+  stride: F32 = 0,
+  stoop: F32 = 0,
+}
 
 pub Figure is Drawn {
   fn quad(self) -> Quad {
@@ -28,7 +36,7 @@ pub Figure is Drawn {
     lifted = at + vec2(0, (1 - @stride.abs()) * 0.03)
     @draw_trunk(edit sketch, lifted)
     @draw_head(edit sketch, lifted - vec2(@facing.x * (0.04 + @stoop * 0.06), @stoop * 0.1 - 0.72))
-    sketch.color
+    (sketch.color.rgb() * @brightness).with_alpha(sketch.color.a)
   }
 }
 

@@ -12,11 +12,19 @@ import ./haystack { Haystack }
 import ./lens { Lens }
 import ./phantom { Phantom }
 import ./signs
+import ./spotlight { Spotlight }
 import ./stroke { Stroke }
 import ./walls { Walls }
 
 // `part_tick` is how far the world's clock has got toward its next tick, from 0.0 to 1.0.
-pub data Shot { camera: Camera2d, part_tick: F32, phantoms: List<Phantom>, haystacks: List<Haystack>, strokes: List<Stroke> }
+pub data Shot {
+  camera: Camera2d,
+  part_tick: F32,
+  spotlight: Spotlight,
+  phantoms: List<Phantom>,
+  haystacks: List<Haystack>,
+  strokes: List<Stroke>,
+}
 
 pub type Scene { walls: Walls, glow: Glow, time: F64 = 0.0 }
 
@@ -36,19 +44,20 @@ pub fn Scene.follow(edit self, world: World, seconds: F64, world_seconds: F64) {
 pub fn Scene.draw(self, canvas: HTMLCanvasElement, world: World, shot: Shot) {
   frame = Frame.new(canvas)
   view = Lens { pixel: shot.camera.size.y / F32(frame.height), time: F32(@time) }
+  lit_signs = signs.of_herd(world, shot.part_tick).filter(sign => shot.spotlight.lights(sign.dye))
   frame.render_to_screen(black, (edit pass) => {
     pass.camera = shot.camera
-    @draw_maze(edit pass, view)
-    draw_all(edit pass, figures.of_herd(world, shot.part_tick), view)
+    @draw_maze(edit pass, shot.spotlight, view)
+    draw_all(edit pass, figures.of_herd(world, shot.part_tick, shot.spotlight), view)
     draw_all(edit pass, shot.phantoms, view)
     draw_all(edit pass, shot.strokes, view)
     draw_all(edit pass, shot.haystacks, view)
-    draw_all(edit pass, signs.of_herd(world, shot.part_tick), view)
+    draw_all(edit pass, lit_signs, view)
   })
 }
 
-fn Scene.draw_maze(self, edit pass: RenderPass, view: Lens) {
-  (pillars, patches) = (@walls.upload(), @glow.upload())
+fn Scene.draw_maze(self, edit pass: RenderPass, spotlight: Spotlight, view: Lens) {
+  (pillars, patches) = (@walls.upload(), @glow.upload(spotlight))
   pass.fill(pixel => {
     at = pixel.position_2d()
     is_inside = ground.distance_to_shore(at) < 0

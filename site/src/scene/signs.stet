@@ -3,6 +3,7 @@
 import math { pi }
 import shading { Quad, Rgb, Rgba, Vec2, saturate, sin, smoothstep, vec2, white }
 import ../life/world { World }
+import ../rules/dye { Dye }
 import ../rules/grid { cell_count }
 import ./figures
 import ./lens { Drawn, Lens, Sketch, capsule, color_of }
@@ -13,7 +14,7 @@ const spark_ticks: F32 = 9
 // Any more question marks than this in one cell would only make a blot.
 const most_questions = 3
 
-pub data Sign { at: Vec2, radius: F32, color: Rgb, is_question: Bool }
+pub data Sign { at: Vec2, radius: F32, dye: Dye, color: Rgb, is_question: Bool }
 
 pub fn of_herd(world: World, part_tick: F32) -> List<Sign> {
   var signs = List<Sign>(), questions_in = List.filled(cell_count, 0)
@@ -39,6 +40,7 @@ fn spark(world: World, who: Size, part_tick: F32) -> Sign? {
   Sign {
     at: below - vec2(0, minotaur.height * 0.7 + arc * 0.25),
     radius: 0.12 + arc * 0.16,
+    dye,
     color: color_of(dye),
     is_question: false,
   }
@@ -54,6 +56,7 @@ fn question(world: World, who: Size, part_tick: F32) -> Sign? {
     at: figures.place_of(world, who, part_tick)
       - vec2(0, minotaur.height + 0.22 + sin(since * 0.25) * 0.02),
     radius: 0.24 * saturate(min(since + 1, until) / 4),
+    dye: about.dye,
     color: color_of(about.dye),
     is_question: true,
   }
