@@ -20,6 +20,9 @@ main { display: grid; grid-template: "panel stage" 100% / 300px 1fr; height: 100
 
 .stage { grid-area: stage; position: relative; min-width: 0; min-height: 0; }
 .stage canvas { position: absolute; inset: 0; width: 100%; height: 100%; touch-action: none; }
+.stage .tool-hay { cursor: grab; }
+.stage .tool-walls { cursor: crosshair; }
+.stage .tool-ask { cursor: help; }
 .notice { position: absolute; inset: 40% 1rem auto; text-align: center; }
 .toasts { --toasts-inset: auto 1rem 4rem auto; }
 
@@ -74,6 +77,7 @@ main { display: grid; grid-template: "panel stage" 100% / 300px 1fr; height: 100
   text-transform: uppercase;
   color: var(--faint);
 }
+.board h2:first-child { margin-top: 0; }
 .board h2 span { font-weight: 400; }
 
 .rumors { display: grid; gap: 2px; margin: 0; padding: 0; list-style: none; }
@@ -107,6 +111,9 @@ main { display: grid; grid-template: "panel stage" 100% / 300px 1fr; height: 100
 .help h2 { color: var(--straw); }
 
 @media (max-aspect-ratio: 1), (max-width: 640px) {
-  main { grid-template: "stage" min(70vw, 62dvh) "panel" minmax(0, 1fr) / 100%; }
-  .panel { border-right: 0; border-top: 1px solid var(--raised); }
+  main { grid-template: "stage" min(120vw, 58dvh) "panel" minmax(0, 1fr) / 100%; }
+  .panel { gap: 10px; padding: 12px 16px 0; border-right: 0; border-top: 1px solid var(--raised); }
+  .panel h1 { margin-bottom: 2px; font-size: 20px; }
+  .board { flex: 1 0 auto; overflow: visible; }
+  .transport { position: sticky; bottom: 0; margin: 0 -6px; padding: 6px 0; background: var(--panel); }
 }

@@ -13,6 +13,7 @@ pub view Board(bulletin: Bulletin) {
     bulletin.rumors.filter(rumor => rumor.is_outdated()).sorted_by(rumor => -(rumor.seen_at else 0))
 
   <section class="board">
+    <h2>"The last two minutes"</h2>
     <Chart history={bulletin.history}/>
     <dl class="totals">
       <div><dt>"Suppers"</dt><dd>{bulletin.suppers.with_commas()}</dd></div>

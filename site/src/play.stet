@@ -20,8 +20,11 @@ import ./viewport { Viewport }
 // A hidden tab gets no frames, and the world waits for it.
 const longest_frame_seconds = 0.25
 const hurried_speed = 4.0
-const following_zoom = 3.0
 const ticks_between_bulletins = 5
+const following_cell_pixels = 64.0
+
+// On a phone, the whole labyrinth would have cells too small to see into or to tap.
+const least_first_cell_pixels = 16.0
 
 var screen: HTMLCanvasElement? = none
 pub var has_gpu: Bool? = none
@@ -62,7 +65,7 @@ pub fn toggle_spotlight(dye: Dye) {
 
 pub fn toggle_following() {
   @is_following = not @is_following
-  if @is_following and not @viewport.can_zoom_out() { @viewport.zoom_by(following_zoom) }
+  if @is_following { @viewport.zoom_in_until(following_cell_pixels) }
 }
 
 pub fn dismiss() {
@@ -123,12 +126,13 @@ task run_frames {
 
   var scene = Scene.of(@world)
   var last_frame = await Window.next_frame()
+  fit_to(canvas)
+  @viewport.zoom_in_until(least_first_cell_pixels)
   loop {
     now = await Window.next_frame()
     seconds = min((now - last_frame) / 1000.0, longest_frame_seconds)
     last_frame = now
-    graphics.resize_to_display(canvas)
-    @viewport.resize(F64(canvas.client_width), F64(canvas.client_height))
+    fit_to(canvas)
     world_seconds = seconds * speed()
     advance(world_seconds)
     if @is_following and @hand.asked is some(who) {
@@ -138,6 +142,11 @@ task run_frames {
     scene.follow(@world, seconds, world_seconds)
     scene.draw(canvas, @world, shot())
   }
+}
+
+fn fit_to(canvas: HTMLCanvasElement) {
+  graphics.resize_to_display(canvas)
+  @viewport.resize(F64(canvas.client_width), F64(canvas.client_height))
 }
 
 fn shot() -> Shot {

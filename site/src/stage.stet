@@ -46,11 +46,13 @@ fn cancel(event: PointerEvent) {
 }
 
 pub view Stage() {
+  live tool = play.hand.tool
   live can_zoom_in = play.viewport.can_zoom_in()
   live can_zoom_out = play.viewport.can_zoom_out()
 
   <div class="stage">
     <canvas
+      class="tool-{@tool.name}"
       role="img"
       aria-label="A labyrinth full of minotaurs, each dressed in the color of the rumor that he believes."
       on.mount={play.draw_on(element)}

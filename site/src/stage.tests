@@ -55,3 +55,25 @@ test "with the walls tool, a tap opens a wall or closes a gap, and the pointer's
   expect is_stone(color_at(tab, F64(gap.x) + 1.0, F64(gap.y) + 0.5))
   expect brightness(color_at(tab, F64(gap.x) + 1.17, F64(gap.y) + 0.5)) > 200
 }
+
+test "on a phone, the view starts closer, and a finger moves a stack" {
+  set_time_limit(120s)
+  tab = test_tabs.open_blank_tab()
+  tab.add_gpu()
+  tab.add_touch_screen()
+  tab.resize(390, 800)
+  tab.set_frame_rate(4)
+  tab.set_gpu_drawing(false)
+  tab.visit("/")
+  wait(1s)
+  expect not tab.overflows_horizontally(css("html")) and not tab.is_disabled("Zoom out")
+
+  // Each cell takes 16 pixels, and the middle stack is half a cell from the middle of the canvas.
+  (x, y) = (195.0 + 8.0, tab.bounding_box(css("canvas")).height / 2.0 + 8.0)
+  tab.finger_down(css("canvas"), x, y)
+  tab.finger_move(css("canvas"), x - 80.0, y + 48.0)
+  tab.finger_up()
+  draw(tab)
+  expect is_straw(tab.color_at(css("canvas"), x - 82.0, y + 49.0))
+  expect tab.texts(css(".outdated .name")) == ["Saffron"]
+}

@@ -33,6 +33,11 @@ pub fn Viewport.zoom_by(edit self, scale: F64) {
   @follow(Motion { x: @width / 2.0, y: @height / 2.0, scale })
 }
 
+// Zooms in until a cell takes this many pixels, unless it takes more already.
+pub fn Viewport.zoom_in_until(edit self, cell_pixels: F64) {
+  @zoom_by(max(cell_pixels / (@fitted_cell() * @zoom.scale), 1.0))
+}
+
 // Eases the middle of the canvas toward a place, as far as the edges of the picture allow.
 pub fn Viewport.glide_toward(edit self, place: Vec2, seconds: F64) {
   share = 1.0 - (-seconds / glide_seconds).exp()
