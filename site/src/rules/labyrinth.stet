@@ -4,7 +4,7 @@
 import ./clock { Tick }
 import ./dye { Dye }
 import ./grid { Cell, Heading }
-import ./hay { Hay }
+import ./hay { Hay, Sighting }
 import ./maze { Edge, Maze }
 import ./mind { Fault, Mind }
 import ./story
@@ -16,6 +16,11 @@ pub type Labyrinth {
   pub readonly now: Tick,
 }
   claim every mind in @minds { is_honest(mind, @maze, @hay, @now) }
+  // No minotaur is ever lost, or gets to the other side of a wall.
+  claim every method {
+    @minds.size == old @minds.size
+      and every who in 0..@minds.size { @maze.are_in_reach((old @minds)[who].at, @minds[who].at) }
+  }
 
 // A story may be out of date, but it's never made up. Somebody really saw that hay at that very
 // time, and the route goes there from where the minotaur stands, by steps that have each been open
@@ -61,15 +66,20 @@ pub fn Labyrinth.tell(edit self, teller: Size, listener: Size) -> Bool {
 pub fn Labyrinth.check_story(edit self, who: Size) -> Fault? {
   require who < @minds.size
   spec was = old @minds[who]
+  spec sees_no_hay = was.story?.sighting.place is some(place)
+    and (old @maze).are_in_reach(was.at, place)
+    and not (old @hay).has_stack_at(place)
+  spec faces_a_wall =
+    was.story?.next_step() is some(heading) and (old @maze).step(was.at, heading) is none
 
-  claim (result is not none)
-    == (was.story is some(own)
-      and ((@maze.are_in_reach(was.at, own.sighting.place)
-          and not @hay.has_stack_at(own.sighting.place))
-        or (own.route.last() is some(heading) and @maze.step(was.at, heading) is none)))
+  claim (result is not none) == (sees_no_hay or faces_a_wall)
   claim @minds[who].story == (if result is none { was.story } else { none })
   claim if result is not none and was.story is some(dropped) {
     @minds[who].doubts(dropped.sighting)
+  }
+
+  claim every sighting: Sighting {
+    if @minds[who].doubts(sighting) and not was.doubts(sighting) { sighting.seen_at <= @now }
   }
 
   fault = try @minds[who].fault_in_sight(@maze, @hay)
@@ -100,6 +110,8 @@ pub fn Labyrinth.walk(edit self, who: Size, heading: Heading) -> Bool {
 
   claim result == (@maze.step(was.at, heading) is not none)
   claim @minds[who].at == (@maze.step(was.at, heading) else was.at)
+  claim @minds[who].story
+    == (if result { was.story?.adapted(was.at, @minds[who].at, @maze) } else { was.story })
   claim if @minds[who].story is some(own) { was.story?.sighting == own.sighting }
 
   @minds[who].walk(heading, @maze)
@@ -108,6 +120,9 @@ pub fn Labyrinth.walk(edit self, who: Size, heading: Heading) -> Bool {
 // Returns false unless there's a stack at `place`, and it's within his reach.
 pub fn Labyrinth.eat(edit self, who: Size, place: Cell) -> Bool {
   require who < @minds.size
+
+  claim result == (@maze.are_in_reach(@minds[who].at, place) and (old @hay).has_stack_at(place))
+  claim @hay.eaten == old @hay.eaten + (if result { 1 } else { 0 })
 
   @maze.are_in_reach(@minds[who].at, place) and @hay.serve(place)
 }
@@ -129,6 +144,9 @@ pub fn Labyrinth.move_stack(edit self, from: Cell, to: Cell, dye: Dye) -> Bool {
 
 pub fn Labyrinth.set_open(edit self, edge: Edge, is_open: Bool) {
   claim identical(@minds, old @minds) and @maze.is_open(edge) == is_open
+  claim every later: Tick {
+    if later > @now and (old @maze).is_open(edge) { @maze.was_open(edge, later) == is_open }
+  }
 
   @maze.set_open(edge, is_open, @now)
   prove every mind in @minds { is_honest(mind, @maze, @hay, @now) } by {

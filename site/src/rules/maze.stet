@@ -66,6 +66,10 @@ pub fn Maze.set_open(edit self, edge: Edge, is_open: Bool, now: Tick) {
     }
   }
 
+  claim every later: Tick {
+    if later > now and (old self).is_open(edge) { @was_open(edge, later) == is_open }
+  }
+
   if is_open == @is_open(edge) { return }
   @walls[edge.index()] = if is_open { :open } else { :closed(now) }
 }

@@ -20,9 +20,11 @@ pub type Mind {
   pub readonly story: Story? = none,
   letdowns: List<Letdown> = [],
 }
+  claim every method except [give_up] { @letdowns == old @letdowns }
 
 pub fn Mind.new(at: Cell) -> Mind {
   claim result.at == at and result.story is none
+  claim every sighting: Sighting { not result.doubts(sighting) }
 
   Mind { at }
 }
@@ -93,6 +95,13 @@ pub fn Mind.give_up(edit self, now: Tick) {
   claim @story is none and @at == old @at
   claim if old @story is some(dropped) and dropped.sighting.seen_at <= now {
     @doubts(dropped.sighting)
+  }
+
+  // A letdown doesn't make him doubt any other place, or any later news of this one.
+  claim every sighting: Sighting {
+    if @doubts(sighting) and not (old self).doubts(sighting) {
+      sighting.place == (old @story)?.sighting.place and sighting.seen_at <= now
+    }
   }
 
   dropped = @story.take() else return

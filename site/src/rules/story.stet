@@ -59,6 +59,10 @@ pub fn Story.adapted(self, from: Cell, to: Cell, maze: Maze) -> Story? {
 
 // How many steps remain when the route reaches a cell, or none if it never does.
 fn Story.steps_left_at(self, goal: Cell, from: Cell, maze: Maze) -> Size? {
+  claim if @next_step() is some(heading) and from.neighbor(heading) == goal {
+    result == @route.size - 1
+  }
+
   claim if result is some(left) {
     left <= @route.size
       and (if @leads_from(from, maze) { leads(@route[..left], goal, @sighting, maze) })
@@ -67,6 +71,10 @@ fn Story.steps_left_at(self, goal: Cell, from: Cell, maze: Maze) -> Size? {
   var cell = from, left = @route.size
   while cell != goal {
     invariant 0 <= left <= @route.size
+    invariant if @next_step() is some(heading) and from.neighbor(heading) == goal {
+      (left == @route.size and cell == from) or (left == @route.size - 1 and cell == goal)
+    }
+
     invariant if @leads_from(from, maze) { leads(@route[..left], cell, @sighting, maze) }
 
     if left == 0 { return none }
