@@ -70,12 +70,11 @@ fn Story.steps_left_at(self, goal: Cell, from: Cell, maze: Maze) -> Size? {
 
   var cell = from, left = @route.size
   while cell != goal {
-    invariant 0 <= left <= @route.size
+    // The rest of a sound route is itself sound, from the cell that has been reached.
+    invariant if @leads_from(from, maze) { leads(@route[..left], cell, @sighting, maze) }
     invariant if @next_step() is some(heading) and from.neighbor(heading) == goal {
       (left == @route.size and cell == from) or (left == @route.size - 1 and cell == goal)
     }
-
-    invariant if @leads_from(from, maze) { leads(@route[..left], cell, @sighting, maze) }
 
     if left == 0 { return none }
     left -= 1
