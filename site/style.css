@@ -95,7 +95,7 @@ main { display: grid; grid-template: "panel stage" 100% / 300px 1fr; height: 100
   text-align: left;
 }
 .rumor:hover, .rumor[aria-pressed=true] { border-radius: 4px; box-shadow: inset 0 0 0 1px; }
-.rumor .share { position: absolute; inset: 0; border-radius: 4px; background: currentColor; opacity: 0.16; transition: width 0.25s linear; }
+.rumor .share { position: absolute; inset: 0; border-radius: 4px; background: currentColor; opacity: 0.16; }
 .rumor .dome { height: 13px; border-radius: 50% 50% 15% 15% / 85% 85% 15% 15%; background: currentColor; }
 .rumor.outdated .dome { border: 1.5px dashed; background: none; }
 .rumor .name, .rumor .count { color: var(--ivory); }

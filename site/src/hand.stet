@@ -88,7 +88,10 @@ pub fn stack_near(at: Vec2, world: World) -> Cell? {
 
 pub fn minotaur_near(at: Vec2, world: World) -> Size? {
   var nearest: Size? = none, least = grab_radius
-  for who in 0..world.herd.bodies.size {
+  cell = try cell_under(at)
+  for who, mind in world.labyrinth.minds {
+    // This runs at every frame, so it skips those who are plainly too far off.
+    if mind.at.distance_to(cell) > 3 { continue }
     distance = (figures.chest_of(world, who, 0) - at).length()
     if distance < least { (nearest, least) = (who, distance) }
   }
