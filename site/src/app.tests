@@ -150,3 +150,17 @@ test "zooming in enlarges the middle of the labyrinth, and a drag moves it" {
   expect is_straw(color_at(tab, 25.8, 13.1))
   expect is_dyed(color_at(tab, 26.4, 11.04), :saffron)
 }
+
+test "a haystack shrinks as it's eaten, and its pennant sinks with it" {
+  set_time_limit(180s)
+  tab = open_page()
+  wait(30s)
+  draw(tab)
+  stack =
+    world_after(30500ms).labyrinth.hay.stacks.min_by(stack => stack.portions) else panic("no hay")
+  expect stack.portions < 50
+  (x, y) = (F64(stack.place.x), F64(stack.place.y))
+  expect is_straw(color_at(tab, x + 0.4, y + 0.65))
+  expect is_dyed(color_at(tab, x + 0.65, y - 0.23), stack.dye)
+    and brightness(color_at(tab, x + 0.65, y - 0.23)) > 200
+}

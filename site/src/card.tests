@@ -74,3 +74,7 @@ test "a minotaur with no story says so, and is followed until the view is moved"
   drag(tab, (10.0, 10.0), (15.0, 10.0))
   expect tab.attribute("Follow him", "aria-pressed") == "false"
 }
+
+test "each arrow points its way on the screen" {
+  expect [Heading.north, :east, :south, :west].map(heading => arrow(heading)).join("") == "↑→↓←"
+}

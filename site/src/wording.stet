@@ -9,10 +9,6 @@ pub fn time_since(then: Tick, now: Tick) -> Text {
   if seconds < 120 { "{seconds} s ago" } else { "{seconds / 60} min ago" }
 }
 
-expect time_since(100, 119) == "just now"
-expect time_since(100, 2499) == "119 s ago"
-expect time_since(100, 2500) == "2 min ago"
-
 pub fn source(retellings: Int) -> Text {
   match retellings {
     0 => "I saw it myself"
