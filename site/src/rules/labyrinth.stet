@@ -21,6 +21,14 @@ pub type Labyrinth {
     @minds.size == old @minds.size
       and every who in 0..@minds.size { @maze.are_in_reach((old @minds)[who].at, @minds[who].at) }
   }
+  // Only finding a story false makes anyone doubt anything.
+  claim every method except [check_story] {
+    every who in 0..min(@minds.size, old @minds.size) {
+      every sighting: Sighting {
+        @minds[who].doubts(sighting) == (old @minds)[who].doubts(sighting)
+      }
+    }
+  }
 
 // A story may be out of date, but it's never made up. Somebody really saw that hay at that very
 // time, and the route goes there from where the minotaur stands, by steps that have each been open
@@ -79,7 +87,11 @@ pub fn Labyrinth.check_story(edit self, who: Size) -> Fault? {
   }
 
   claim every sighting: Sighting {
-    if @minds[who].doubts(sighting) and not was.doubts(sighting) { sighting.seen_at <= @now }
+    if @minds[who].doubts(sighting) and not was.doubts(sighting) {
+      result is not none
+        and sighting.place == was.story?.sighting.place
+        and sighting.seen_at <= @now
+    }
   }
 
   fault = try @minds[who].fault_in_sight(@maze, @hay)
@@ -123,6 +135,7 @@ pub fn Labyrinth.eat(edit self, who: Size, place: Cell) -> Bool {
 
   claim result == (@maze.are_in_reach(@minds[who].at, place) and (old @hay).has_stack_at(place))
   claim @hay.eaten == old @hay.eaten + (if result { 1 } else { 0 })
+  claim identical(@minds, old @minds)
 
   @maze.are_in_reach(@minds[who].at, place) and @hay.serve(place)
 }
