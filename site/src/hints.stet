@@ -2,11 +2,12 @@
 import shading { Vec2, rgb, vec2, white }
 import ./hand { Hand, cell_under, edge_near, minotaur_near, stack_near }
 import ./life/world { World }
+import ./rules/grid { Cell }
 import ./rules/maze { Edge }
 import ./scene/figures
 import ./scene/glow { thread_middle }
 import ./scene/haystack { Haystack }
-import ./scene/lens { color_of, direction_of, middle_of }
+import ./scene/lens { color_of, middle_of }
 import ./scene/stroke { Stroke, ring }
 
 const straw = rgb(1, 0.8, 0.35)
@@ -39,12 +40,18 @@ fn directions_of(who: Size, world: World, part_tick: F32) -> List<Stroke> {
   var found = List<Stroke>()
   if mind.story is some(story) {
     color = color_of(story.sighting.dye).mix(white, 0.7)
-    var from = figures.place_of(world, who, part_tick)
-    var to = middle_of(mind.at) - 0.5 + thread_middle
-    found.push(Stroke { from, to, color })
+    var cells: List<Cell> = [mind.at]
     for heading in story.route.reversed() {
-      (from, to) = (to, to + direction_of(heading))
+      cells.push(cells[cells.size - 1].neighbor(heading) else panic("a route stays inside"))
+    }
+
+    // While he walks away from the hay, the line would run ahead of him and double back.
+    if cells.get(1) == world.herd.bodies[who].came_from { _ = cells.remove(0) }
+    var from = figures.place_of(world, who, part_tick)
+    for cell in cells {
+      to = middle_of(cell) - 0.5 + thread_middle
       found.push(Stroke { from, to, color })
+      from = to
     }
   }
 
