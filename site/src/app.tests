@@ -1,15 +1,15 @@
 import test_tabs { open_tab, wait }
 import ./life/rumors
 import ./looking {
-  brightness, is_in_view, loners, color_at, drag, draw, is_dyed, is_stone, is_straw, open_page,
+  brightness, color_at, drag, draw, is_dyed, is_in_view, is_stone, is_straw, loners, open_page,
   world_after,
 }
 import ./rules/carving
 import ./rules/dye { Dye }
 import ./rules/grid { Cell, Heading }
+import ./scene/figures
 import ./scene/lens { middle_of }
 import ./scene/signs
-import ./scene/figures
 
 with test_tabs
 
@@ -80,8 +80,8 @@ test "a rumor's thread runs the way that its believers would go, and other floor
   var lit = 0, dark = 0
   for cell in grid.all_cells() {
     [who] = world.herd.crowd.in_cell(cell) else continue
-    (story, heading) =
-      (world.labyrinth.minds[who].story, world.labyrinth.minds[who].story?.next_step())
+    story = world.labyrinth.minds[who].story
+    heading = story?.next_step()
     (x, y) = (
       F64(cell.x) + 0.5 + F64(heading?.dx else 0) * 0.3,
       F64(cell.y) + 0.57 + F64(heading?.dy else 0) * 0.3,

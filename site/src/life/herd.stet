@@ -13,6 +13,12 @@ const sulk_ticks = 4 * ticks_per_second
 // A supper lasts him from one to two times this long.
 const full_ticks = 50 * ticks_per_second
 
+// What puts a wanderer off a way. The first is for each minotaur to a cell that he can hear there.
+const dislike_of_noise = 30.0
+const dislike_of_turning_back = 8.0
+const dislike_of_hay_when_full = 1.0
+const whim = 4.0
+
 // There's a body for each of the labyrinth's minds, in the same order.
 pub type Herd {
   pub readonly bodies: List<Body>,
@@ -21,7 +27,7 @@ pub type Herd {
   rng: Rng,
 }
 
-// About half of them are hungry at first.
+// About a third of them are hungry at first.
 pub fn Herd.new(labyrinth: Labyrinth, take rng: Rng) -> Herd {
   bodies = labyrinth.minds.map(mind => Body {
     came_from: mind.at,
@@ -105,16 +111,15 @@ fn Herd.tell(edit self, edit labyrinth: Labyrinth, teller: Size, listener: Size)
 
 // ## Walking
 
-// Picks a way to go when he has nowhere to be. He likes quiet, and dislikes turning back. After
-// supper he also walks away from the hay, which is how news of it gets out.
+// Picks a way to go when he has nowhere to be. Seeking quiet is what keeps the herd spread out.
 fn Herd.wander(edit self, labyrinth: Labyrinth, who: Size) -> Heading? {
   mind = labyrinth.minds[who]
   var best: Heading? = none, least_reluctance = F64.max_value()
   for heading in Heading.all {
     next = labyrinth.maze.step(mind.at, heading) else continue
-    var reluctance = @crowd.noise_in(next) * 30.0 + @rng.float() * 4.0
-    if heading == @bodies[who].heading.opposite() { reluctance += 8.0 }
-    if heading == mind.story?.next_step() { reluctance += 1.0 }
+    var reluctance = @crowd.noise_in(next) * dislike_of_noise + @rng.float() * whim
+    if heading == @bodies[who].heading.opposite() { reluctance += dislike_of_turning_back }
+    if heading == mind.story?.next_step() { reluctance += dislike_of_hay_when_full }
     if reluctance < least_reluctance { (best, least_reluctance) = (heading, reluctance) }
   }
 
