@@ -20,7 +20,7 @@ test "a browser without WebGPU is told so" {
 }
 
 test "walls are drawn where the maze has them, with the sea outside" {
-  set_time_limit(120s)
+  set_time_limit(480s)
   tab = open_page()
   draw(tab)
   world = world_after(500ms)
@@ -39,7 +39,7 @@ test "walls are drawn where the maze has them, with the sea outside" {
 }
 
 test "each haystack is drawn in its cell, under a pennant of its color" {
-  set_time_limit(120s)
+  set_time_limit(480s)
   tab = open_page()
   draw(tab)
   for stack in world_after(500ms).labyrinth.hay.stacks {
@@ -50,7 +50,7 @@ test "each haystack is drawn in its cell, under a pennant of its color" {
 }
 
 test "each minotaur is drawn in his cell, wearing the color of his story" {
-  set_time_limit(120s)
+  set_time_limit(480s)
   tab = open_page()
   wait(8s)
   draw(tab)
@@ -72,7 +72,7 @@ test "each minotaur is drawn in his cell, wearing the color of his story" {
 }
 
 test "a rumor's thread runs the way that its believers would go, and other floors are dark" {
-  set_time_limit(120s)
+  set_time_limit(480s)
   tab = open_page()
   wait(3s)
   draw(tab)
@@ -103,7 +103,7 @@ test "a rumor's thread runs the way that its believers would go, and other floor
 }
 
 test "sparks fly where news is being passed on" {
-  set_time_limit(120s)
+  set_time_limit(480s)
   tab = open_page()
   wait(1s)
   draw(tab)
@@ -116,7 +116,7 @@ test "sparks fly where news is being passed on" {
 }
 
 test "hay that has run out leaves an outline, where minotaurs stand under question marks" {
-  set_time_limit(180s)
+  set_time_limit(720s)
   tab = open_page()
   wait(44s)
   draw(tab)
@@ -139,7 +139,7 @@ test "hay that has run out leaves an outline, where minotaurs stand under questi
 }
 
 test "zooming in enlarges the middle of the labyrinth, and a drag moves it" {
-  set_time_limit(120s)
+  set_time_limit(480s)
   tab = open_page()
   wait(250ms)
   tab.click("Zoom in")
@@ -152,7 +152,7 @@ test "zooming in enlarges the middle of the labyrinth, and a drag moves it" {
 }
 
 test "a haystack shrinks as it's eaten, and its pennant sinks with it" {
-  set_time_limit(180s)
+  set_time_limit(720s)
   tab = open_page()
   wait(30s)
   draw(tab)

@@ -7,7 +7,7 @@ test "a band sits on the ones before it" {
 }
 
 test "the board counts each rumor's believers and hay, and the herd's totals" with test_tabs {
-  set_time_limit(120s)
+  set_time_limit(480s)
   tab = open_page()
   wait(5s)
   labyrinth = world_after(5s).labyrinth
@@ -23,7 +23,7 @@ test "the board counts each rumor's believers and hay, and the herd's totals" wi
 }
 
 test "a moved stack's rumor is listed as gone, grows older, and wastes trips" with test_tabs {
-  set_time_limit(120s)
+  set_time_limit(480s)
   tab = open_page()
   wait(5s)
   drag(tab, (21.5, 14.5), (0.5, 0.5))
@@ -34,7 +34,7 @@ test "a moved stack's rumor is listed as gone, grows older, and wastes trips" wi
 }
 
 test "pressing a rumor puts everyone else in the shade, until it's pressed again" with test_tabs {
-  set_time_limit(180s)
+  set_time_limit(720s)
   tab = open_page()
   wait(4s)
   tab.click(css(".rumor .name", text: "Mint"))

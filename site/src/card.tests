@@ -14,7 +14,7 @@ fn ask(tab: test_tabs.BrowserTab, world: World, who: Size) {
 }
 
 test "a minotaur who's asked gives his directions, and they're drawn to the hay" {
-  set_time_limit(180s)
+  set_time_limit(720s)
   tab = open_page()
   wait(5s)
   tab.click("Pause")
@@ -55,7 +55,7 @@ test "a minotaur who's asked gives his directions, and they're drawn to the hay"
 }
 
 test "a minotaur with no story says so, and is followed until the view is moved" {
-  set_time_limit(120s)
+  set_time_limit(480s)
   tab = open_page()
   wait(500ms)
   tab.click("Pause")

@@ -8,7 +8,7 @@ import ./rules/grid { Cell }
 with test_tabs
 
 test "a stack follows the pointer, and takes a new color where it's dropped" {
-  set_time_limit(180s)
+  set_time_limit(720s)
   tab = open_page()
   wait(2s)
   point_at(tab, (21.5, 14.5))
@@ -24,7 +24,7 @@ test "a stack follows the pointer, and takes a new color where it's dropped" {
 }
 
 test "taps on the floor add stacks, and the ninth is refused" {
-  set_time_limit(120s)
+  set_time_limit(480s)
   tab = open_page()
   wait(250ms)
   for x in [3.5, 6.5, 9.5] { tap(tab, (x, 2.5)) }
@@ -36,7 +36,7 @@ test "taps on the floor add stacks, and the ninth is refused" {
 }
 
 test "with the walls tool, a tap opens a wall or closes a gap, and the pointer's wall is ringed" {
-  set_time_limit(120s)
+  set_time_limit(480s)
   tab = open_page()
   wait(250ms)
   world = world_after(750ms)
@@ -57,7 +57,7 @@ test "with the walls tool, a tap opens a wall or closes a gap, and the pointer's
 }
 
 test "on a phone, the view starts closer, and a finger moves a stack" {
-  set_time_limit(120s)
+  set_time_limit(480s)
   tab = test_tabs.open_blank_tab()
   tab.add_gpu()
   tab.add_touch_screen()

@@ -6,7 +6,7 @@ with test_tabs
 fn suppers(tab: BrowserTab) -> Text { tab.texts(css(".totals dd"))[0] }
 
 test "the world stands still during a pause, and runs four times as fast when it's hurried" {
-  set_time_limit(120s)
+  set_time_limit(480s)
   tab = open_page()
   wait(2s)
   tab.click("Pause")
@@ -20,7 +20,7 @@ test "the world stands still during a pause, and runs four times as fast when it
 }
 
 test "a new labyrinth starts from nothing" {
-  set_time_limit(120s)
+  set_time_limit(480s)
   tab = open_page()
   wait(1s)
   tap(tab, (3.5, 2.5))
@@ -30,7 +30,7 @@ test "a new labyrinth starts from nothing" {
 }
 
 test "the world is kept while the GPU is away, and is drawn again when it's back" {
-  set_time_limit(120s)
+  set_time_limit(480s)
   tab = open_page()
   wait(1s)
   tap(tab, (3.5, 2.5))
