@@ -21,8 +21,15 @@ pub type Hay {
 }
   // Every portion that was ever delivered is still in a stack, or has been eaten.
   claim @delivered == @eaten + @stacks.sum(stack => stack.portions)
+  // No two stacks share a cell.
+  claim every later in 0..@stacks.size {
+    every earlier in 0..later { @stacks[earlier].place != @stacks[later].place }
+  }
+  claim @stacks.size <= 8
+  claim every method except [witness] { @has_same_sightings(old self) }
 
 pub fn Hay.new() -> Hay {
+  claim result.stacks.is_empty() and result.delivered == 0 and result.eaten == 0
   claim every sighting: Sighting { not result.was_seen(sighting) }
 
   Hay {}
@@ -32,18 +39,25 @@ pub spec fn Hay.was_seen(self, sighting: Sighting) -> Bool { @seen.has(sighting)
 
 pub spec fn Hay.has_same_sightings(self, other: Hay) -> Bool { @seen == other.seen }
 
-pub fn Hay.has_stack_at(self, place: Cell) -> Bool { @stacks.any(stack => stack.place == place) }
+pub spec fn Hay.stack_at(self, place: Cell) -> Stack? {
+  @stacks.first_where(stack => stack.place == place)
+}
+
+pub fn Hay.has_stack_at(self, place: Cell) -> Bool {
+  claim result == (@stack_at(place) is not none)
+
+  @stacks.any(stack => stack.place == place)
+}
 
 // Looks at a cell. This is the only way for a sighting to count as really made, so each one has the
 // place of a stack that was there, and the time that it was looked at.
 pub fn Hay.witness(edit self, place: Cell, now: Tick) -> Sighting? {
-  claim (result is not none) == @has_stack_at(place)
-  claim if result is some(sighting) { sighting.place == place and sighting.seen_at == now }
+  claim result == @stack_at(place).map(stack => Sighting { place, dye: stack.dye, seen_at: now })
   claim every sighting: Sighting {
     @was_seen(sighting) == ((old self).was_seen(sighting) or result == sighting)
   }
 
-  claim @stacks == old @stacks
+  claim @stacks == old @stacks and @eaten == old @eaten
 
   stack = try @stacks.first_where(stack => stack.place == place)
   sighting = Sighting { place, dye: stack.dye, seen_at: now }
@@ -53,9 +67,13 @@ pub fn Hay.witness(edit self, place: Cell, now: Tick) -> Sighting? {
 
 // Sets down a full stack, unless the cell has one already or there are too many.
 pub fn Hay.deliver(edit self, place: Cell, dye: Dye) -> Bool {
-  claim result == old (@stacks.size < most_stacks and not @has_stack_at(place))
-  claim if result { @has_stack_at(place) } else { identical(self, old self) }
-  claim @has_same_sightings(old self)
+  claim result == old (@stacks.size < 8 and not @has_stack_at(place))
+  claim if not result { identical(self, old self) }
+  claim if result {
+    @stacks == old @stacks + [Stack { place, dye, portions: 240 }]
+  }
+
+  claim @eaten == old @eaten
 
   if @stacks.size >= most_stacks or @has_stack_at(place) { return false }
   @stacks.push(Stack { place, dye, portions: full_stack })
@@ -66,9 +84,17 @@ pub fn Hay.deliver(edit self, place: Cell, dye: Dye) -> Bool {
 // Carries a stack to a cell that has none, and gives it a new pennant.
 pub fn Hay.move(edit self, from: Cell, to: Cell, dye: Dye) -> Bool {
   claim result == old (@has_stack_at(from) and not @has_stack_at(to))
-  claim if result { @has_stack_at(to) } else { identical(self, old self) }
+  claim if not result { identical(self, old self) }
+  claim if result and (old self).stack_at(from) is some(carried) {
+    @stack_at(from) is none
+      and @stack_at(to) == Stack { place: to, dye, portions: carried.portions }
+  }
+
+  claim every cell: Cell {
+    cell == from or cell == to or @stack_at(cell) == (old self).stack_at(cell)
+  }
+
   claim @delivered == old @delivered and @eaten == old @eaten
-  claim @has_same_sightings(old self)
 
   index = @stacks.find_where(stack => stack.place == from) else return false
   if @has_stack_at(to) { return false }
@@ -80,7 +106,14 @@ pub fn Hay.move(edit self, from: Cell, to: Cell, dye: Dye) -> Bool {
 pub fn Hay.serve(edit self, place: Cell) -> Bool {
   claim result == (old self).has_stack_at(place)
   claim @eaten == old @eaten + (if result { 1 } else { 0 }) and @delivered == old @delivered
-  claim @has_same_sightings(old self)
+  claim @stack_at(place) == match (old self).stack_at(place) {
+    some(stack) if stack.portions > 1 => some(Stack { ..stack, portions: stack.portions - 1 })
+    else => none
+  }
+
+  claim every cell: Cell {
+    cell == place or @stack_at(cell) == (old self).stack_at(cell)
+  }
 
   index = @stacks.find_where(stack => stack.place == place) else return false
   if @stacks[index].portions == 1 {

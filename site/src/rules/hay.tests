@@ -27,3 +27,22 @@ test "there's room for eight stacks" {
   var hay = Hay.new()
   for x in 0..10 { expect hay.deliver(Cell { x, y: 0 }, :mint) == (x < 8) }
 }
+
+test "a portion comes from the stack that's eaten at, and only that stack runs out" {
+  var hay = Hay.new()
+  expect hay.deliver(here, :mint) and hay.deliver(there, :sky) and hay.serve(there)
+  expect hay.stacks.map(stack => (stack.place, Int(stack.portions))) == [(here, 240), (there, 239)]
+  for _ in 0..239 { expect hay.serve(there) }
+  expect hay.stacks == [Stack { place: here, dye: :mint, portions: 240 }]
+}
+
+test "the stack that's asked for is the one that's moved" {
+  corner = Cell { x: 0, y: 0 }
+  var hay = Hay.new()
+  expect hay.deliver(here, :mint) and hay.deliver(there, :sky) and hay.serve(there)
+  expect hay.move(there, corner, :poppy)
+  expect hay.stacks == [
+    Stack { place: here, dye: :mint, portions: 240 },
+    Stack { place: corner, dye: :poppy, portions: 239 },
+  ]
+}
