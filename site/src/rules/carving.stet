@@ -21,6 +21,9 @@ const shortcut_tries = 400
 const longest_detour = 30
 
 pub fn carve(edit rng: Rng) -> Maze {
+  // It only ever opens walls, so a wall that stands at the start was never open.
+  claim before Maze.set_open(is_open: opens) { opens }
+
   var maze = Maze.new()
   dig_corridors(edit maze, edit rng)
   for middle in courtyards { clear_courtyard(edit maze, middle) }

@@ -38,7 +38,14 @@ pub fn random_cell(edit rng: Rng) -> Cell { Cell { x: rng.below(columns), y: rng
 pub fn Cell.index(self) -> Int { @y * columns + @x }
 
 pub fn Cell.neighbor(self, heading: Heading) -> Cell? {
-  claim if result is some(next) { next.x == @x + heading.dx and next.y == @y + heading.dy }
+  claim every other: Cell {
+    (result == other) == match heading {
+      :north => other.x == @x and other.y == @y - 1
+      :east => other.x == @x + 1 and other.y == @y
+      :south => other.x == @x and other.y == @y + 1
+      :west => other.x == @x - 1 and other.y == @y
+    }
+  }
 
   cell_at(@x + heading.dx, @y + heading.dy)
 }

@@ -11,6 +11,13 @@ test "opening a wall joins the two cells on either side of it, and no others" (h
     == 2
 }
 
+test "a step north or west crosses the cell's own edge, and one south or east its neighbor's" {
+  expect edge_of(here, :north) == Edge { cell: here, is_north: true }
+  expect edge_of(here, :west) == Edge { cell: here, is_north: false }
+  expect edge_of(here, :south) == Edge { cell: Cell { x: 5, y: 8 }, is_north: true }
+  expect edge_of(here, :east) == Edge { cell: Cell { x: 6, y: 7 }, is_north: false }
+}
+
 test "the outer wall leads nowhere, even if its edge is opened" {
   corner = Cell { x: 0, y: 0 }
   var maze = Maze.new()
