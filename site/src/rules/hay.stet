@@ -67,13 +67,8 @@ pub fn Hay.witness(edit self, place: Cell, now: Tick) -> Sighting? {
 
 // Sets down a full stack, unless the cell has one already or there are too many.
 pub fn Hay.deliver(edit self, place: Cell, dye: Dye) -> Bool {
-  claim result == old (@stacks.size < 8 and not @has_stack_at(place))
-  claim if not result { identical(self, old self) }
-  claim if result {
-    @stacks == old @stacks + [Stack { place, dye, portions: 240 }]
-  }
-
-  claim @eaten == old @eaten
+  claim result == old @has_room_at(place)
+  claim if result { @is_after_delivery(place, dye, old self) } else { identical(self, old self) }
 
   if @stacks.size >= most_stacks or @has_stack_at(place) { return false }
   @stacks.push(Stack { place, dye, portions: full_stack })
@@ -84,17 +79,7 @@ pub fn Hay.deliver(edit self, place: Cell, dye: Dye) -> Bool {
 // Carries a stack to a cell that has none, and gives it a new pennant.
 pub fn Hay.move(edit self, from: Cell, to: Cell, dye: Dye) -> Bool {
   claim result == old (@has_stack_at(from) and not @has_stack_at(to))
-  claim if not result { identical(self, old self) }
-  claim if result and (old self).stack_at(from) is some(carried) {
-    @stack_at(from) is none
-      and @stack_at(to) == Stack { place: to, dye, portions: carried.portions }
-  }
-
-  claim every cell: Cell {
-    cell == from or cell == to or @stack_at(cell) == (old self).stack_at(cell)
-  }
-
-  claim @delivered == old @delivered and @eaten == old @eaten
+  claim if result { @is_after_move(from, to, dye, old self) } else { identical(self, old self) }
 
   index = @stacks.find_where(stack => stack.place == from) else return false
   if @has_stack_at(to) { return false }
@@ -105,15 +90,7 @@ pub fn Hay.move(edit self, from: Cell, to: Cell, dye: Dye) -> Bool {
 // Takes one portion, if there's a stack in the cell. A stack goes with its last portion.
 pub fn Hay.serve(edit self, place: Cell) -> Bool {
   claim result == (old self).has_stack_at(place)
-  claim @eaten == old @eaten + (if result { 1 } else { 0 }) and @delivered == old @delivered
-  claim @stack_at(place) == match (old self).stack_at(place) {
-    some(stack) if stack.portions > 1 => some(Stack { ..stack, portions: stack.portions - 1 })
-    else => none
-  }
-
-  claim every cell: Cell {
-    cell == place or @stack_at(cell) == (old self).stack_at(cell)
-  }
+  claim if result { @is_after_serving(place, old self) } else { identical(self, old self) }
 
   index = @stacks.find_where(stack => stack.place == place) else return false
   if @stacks[index].portions == 1 {
@@ -124,4 +101,40 @@ pub fn Hay.serve(edit self, place: Cell) -> Bool {
 
   @eaten += 1
   true
+}
+
+// ## What each change has to do
+// These have README.md's numbers and not the constants above, so that a slip in those is caught.
+
+pub spec fn Hay.has_room_at(self, place: Cell) -> Bool {
+  @stacks.size < 8 and not @has_stack_at(place)
+}
+
+pub spec fn Hay.is_after_delivery(self, place: Cell, dye: Dye, before: Hay) -> Bool {
+  @stacks == before.stacks + [Stack { place, dye, portions: 240 }] and @eaten == before.eaten
+}
+
+pub spec fn Hay.is_after_move(self, from: Cell, to: Cell, dye: Dye, before: Hay) -> Bool {
+  carried = before.stack_at(from) else return false
+  @stack_at(from) is none
+    and @stack_at(to) == Stack { place: to, dye, portions: carried.portions }
+    and (every cell: Cell {
+      cell == from or cell == to or @stack_at(cell) == before.stack_at(cell)
+    })
+    and @delivered == before.delivered
+    and @eaten == before.eaten
+}
+
+pub spec fn Hay.is_after_serving(self, place: Cell, before: Hay) -> Bool {
+  stack = before.stack_at(place) else return false
+  left = if stack.portions > 1 {
+    some(Stack { ..stack, portions: stack.portions - 1 })
+  } else {
+    none
+  }
+
+  @stack_at(place) == left
+    and (every cell: Cell { cell == place or @stack_at(cell) == before.stack_at(cell) })
+    and @delivered == before.delivered
+    and @eaten == before.eaten + 1
 }

@@ -21,6 +21,27 @@ pub type Labyrinth {
     @minds.size == old @minds.size
       and every who in 0..@minds.size { @maze.are_in_reach((old @minds)[who].at, @minds[who].at) }
   }
+  // Each of these changes in one way only. So nobody can open a wall on his way through it, or
+  // come by a sighting without looking.
+  claim every method except [tick] { @now == old @now }
+  claim every method except [set_open] { identical(@maze, old @maze) }
+  claim every method except [look_for_hay] { @hay.has_same_sightings(old @hay) }
+  claim every method except [eat, deliver_stack, move_stack] {
+    @hay.stacks == old @hay.stacks and @hay.eaten == old @hay.eaten
+  }
+  claim every method except [walk] {
+    every who in 0..min(@minds.size, old @minds.size) { @minds[who].at == (old @minds)[who].at }
+  }
+  claim every method except [tell, check_story, look_for_hay, walk] {
+    identical(@minds, old @minds)
+  }
+  // However much they gossip, nobody has a sighting that someone didn't have already.
+  claim every method except [look_for_hay] {
+    every mind in @minds {
+      mind.story is none
+        or any source in old @minds { source.story?.sighting == mind.story?.sighting }
+    }
+  }
   // Only finding a story false makes anyone doubt anything.
   claim every method except [check_story] {
     every who in 0..min(@minds.size, old @minds.size) {
@@ -38,12 +59,31 @@ spec fn is_honest(mind: Mind, maze: Maze, hay: Hay, now: Tick) -> Bool {
   hay.was_seen(own.sighting) and own.sighting.seen_at <= now and own.leads_from(mind.at, maze)
 }
 
+// Whether every minotaur but one stands where he did, with the same story and the same letdowns.
+spec fn only_changes(who: Size, before: [Mind], after: [Mind]) -> Bool {
+  after.size == before.size
+    and every other in 0..after.size { other == who or after[other] == before[other] }
+}
+
 // There's a minotaur at each of `places`, and none of them knows anything yet.
 pub fn Labyrinth.new(take maze: Maze, places: [Cell]) -> Labyrinth {
+  claim identical(result.maze, old maze) and result.hay.stacks.is_empty() and result.now == 0
+  claim result.minds.size == places.size and every who in 0..places.size {
+    result.minds[who].at == places[who]
+      and result.minds[who].story is none
+      and every sighting: Sighting { not result.minds[who].doubts(sighting) }
+  }
+
+  claim every sighting: Sighting { not result.hay.was_seen(sighting) }
+
   Labyrinth { maze, hay: Hay.new(), minds: places.map(place => Mind.new(place)), now: 0 }
 }
 
-pub fn Labyrinth.tick(edit self) { @now += 1 }
+pub fn Labyrinth.tick(edit self) {
+  claim @now == old @now + 1
+
+  @now += 1
+}
 
 // ## What a minotaur can do
 
@@ -55,7 +95,7 @@ pub fn Labyrinth.tell(edit self, teller: Size, listener: Size) -> Bool {
 
   claim result == (offer is some(told) and was.prefers(told))
   claim @minds[listener].story == (if result { offer } else { was.story })
-  claim every other in 0..@minds.size { other == listener or @minds[other] == (old @minds)[other] }
+  claim only_changes(listener, old @minds, @minds)
 
   // Retelling never makes a sighting newer, and never leaves the listener with older news.
   claim if result {
@@ -81,7 +121,9 @@ pub fn Labyrinth.check_story(edit self, who: Size) -> Fault? {
     was.story?.next_step() is some(heading) and (old @maze).step(was.at, heading) is none
 
   claim (result is not none) == (sees_no_hay or faces_a_wall)
-  claim @minds[who].story == (if result is none { was.story } else { none })
+  claim (result == :hay_gone) == sees_no_hay
+  claim if result is none { @minds[who] == was } else { @minds[who].story is none }
+  claim only_changes(who, old @minds, @minds)
   claim if result is not none and was.story is some(dropped) {
     @minds[who].doubts(dropped.sighting)
   }
@@ -106,7 +148,23 @@ pub fn Labyrinth.look_for_hay(edit self, who: Size) -> Cell? {
 
   claim (result is not none) == (old @hay).stacks.any(stack => @maze.are_in_reach(stack.place, at))
   claim if result is some(place) {
-    @minds[who].story is some(own) and own.sighting.place == place and own.sighting.seen_at == @now
+    @maze.are_in_reach(place, at)
+      and (old @hay).stack_at(place) is some(stack)
+      and @minds[who].story is some(own)
+      and own.sighting == Sighting { place, dye: stack.dye, seen_at: @now }
+      and own.route.size == at.distance_to(place)
+      and own.retellings == 0
+  } else {
+    identical(@minds, old @minds)
+  }
+
+  claim only_changes(who, old @minds, @minds)
+
+  // The only sighting that this makes is his own.
+  claim every sighting: Sighting {
+    @hay.was_seen(sighting)
+      == ((old @hay).was_seen(sighting)
+        or (result is not none and @minds[who].story?.sighting == sighting))
   }
 
   here = @minds[who].at
@@ -125,6 +183,7 @@ pub fn Labyrinth.walk(edit self, who: Size, heading: Heading) -> Bool {
   claim @minds[who].story
     == (if result { was.story?.adapted(was.at, @minds[who].at, @maze) } else { was.story })
   claim if @minds[who].story is some(own) { was.story?.sighting == own.sighting }
+  claim only_changes(who, old @minds, @minds)
 
   @minds[who].walk(heading, @maze)
 }
@@ -134,8 +193,7 @@ pub fn Labyrinth.eat(edit self, who: Size, place: Cell) -> Bool {
   require who < @minds.size
 
   claim result == (@maze.are_in_reach(@minds[who].at, place) and (old @hay).has_stack_at(place))
-  claim @hay.eaten == old @hay.eaten + (if result { 1 } else { 0 })
-  claim identical(@minds, old @minds)
+  claim if result { @hay.is_after_serving(place, old @hay) } else { identical(self, old self) }
 
   @maze.are_in_reach(@minds[who].at, place) and @hay.serve(place)
 }
@@ -144,19 +202,34 @@ pub fn Labyrinth.eat(edit self, who: Size, place: Cell) -> Bool {
 // Nobody is told of these changes. Each minotaur has to find out for himself.
 
 pub fn Labyrinth.deliver_stack(edit self, place: Cell, dye: Dye) -> Bool {
-  claim identical(@minds, old @minds)
+  claim result == old @hay.has_room_at(place)
+  claim if result {
+    @hay.is_after_delivery(place, dye, old @hay)
+  } else {
+    identical(self, old self)
+  }
 
   @hay.deliver(place, dye)
 }
 
 pub fn Labyrinth.move_stack(edit self, from: Cell, to: Cell, dye: Dye) -> Bool {
-  claim identical(@minds, old @minds)
+  claim result == old (@hay.has_stack_at(from) and not @hay.has_stack_at(to))
+  claim if result { @hay.is_after_move(from, to, dye, old @hay) } else { identical(self, old self) }
 
   @hay.move(from, to, dye)
 }
 
 pub fn Labyrinth.set_open(edit self, edge: Edge, is_open: Bool) {
-  claim identical(@minds, old @minds) and @maze.is_open(edge) == is_open
+  claim every other: Edge {
+    @maze.is_open(other) == (if other == edge { is_open } else { (old @maze).is_open(other) })
+  }
+
+  claim every other: Edge, since: Tick {
+    if since <= @now {
+      @maze.was_open(other, since) == ((old @maze).was_open(other, since) or @maze.is_open(other))
+    }
+  }
+
   claim every later: Tick {
     if later > @now and (old @maze).is_open(edge) { @maze.was_open(edge, later) == is_open }
   }
