@@ -126,6 +126,7 @@ pub fn Labyrinth.check_story(edit self, who: Size) -> Fault? {
   claim only_changes(who, old @minds, @minds)
   claim if result is not none and was.story is some(dropped) {
     @minds[who].doubts(dropped.sighting)
+      and @minds[who].is_after_letdown(dropped.sighting.place, @now, was)
   }
 
   claim every sighting: Sighting {

@@ -20,7 +20,13 @@ pub type Mind {
   pub readonly story: Story? = none,
   letdowns: List<Letdown> = [],
 }
+  claim @letdowns.size <= 4
   claim every method except [give_up] { @letdowns == old @letdowns }
+
+// Whether his letdowns are the last three that he had before, and then this one.
+pub spec fn Mind.is_after_letdown(self, place: Cell, at: Tick, before: Mind) -> Bool {
+  @letdowns == before.letdowns[max(before.letdowns.size - 3, 0)..] + [Letdown { place, at }]
+}
 
 pub fn Mind.new(at: Cell) -> Mind {
   claim result.at == at and result.story is none
@@ -31,6 +37,10 @@ pub fn Mind.new(at: Cell) -> Mind {
 
 // Whether he has been let down about this place since the sighting was made.
 pub fn Mind.doubts(self, sighting: Sighting) -> Bool {
+  claim result == any letdown in @letdowns {
+    letdown.place == sighting.place and letdown.at >= sighting.seen_at
+  }
+
   @letdowns.any(letdown => letdown.place == sighting.place and sighting.seen_at <= letdown.at)
 }
 
@@ -93,8 +103,15 @@ pub fn Mind.fault_in_sight(self, maze: Maze, hay: Hay) -> Fault? {
 // Drops his story. He won't be talked back into it, or into any other of its age about that place.
 pub fn Mind.give_up(edit self, now: Tick) {
   claim @story is none and @at == old @at
-  claim if old @story is some(dropped) and dropped.sighting.seen_at <= now {
-    @doubts(dropped.sighting)
+  claim match (old @story)?.sighting.place {
+    some(place) => @is_after_letdown(place, now, old self)
+    none => identical(self, old self)
+  }
+
+  claim every sighting: Sighting {
+    if sighting.place == (old @story)?.sighting.place and sighting.seen_at <= now {
+      @doubts(sighting)
+    }
   }
 
   // A letdown doesn't make him doubt any other place, or any later news of this one.
