@@ -59,7 +59,10 @@ pub fn Mind.prefers(self, offer: Story) -> Bool {
 
 // His story as he'd tell it to someone in that cell. The sighting is passed on exactly as it is.
 pub fn Mind.directions_for(self, listener: Cell, maze: Maze) -> Story? {
-  claim if result is some(told) { @story is some(own) and told.sighting == own.sighting }
+  claim if result is some(told) {
+    @story is some(own) and told.sighting == own.sighting and told.retellings == own.retellings + 1
+  }
+
   claim result?.route == @story?.adapted(@at, listener, maze)?.route
 
   told = try (try @story).adapted(@at, listener, maze)

@@ -26,6 +26,13 @@ pub spec fn Story.leads_from(self, cell: Cell, maze: Maze) -> Bool {
   leads(@route, cell, @sighting, maze)
 }
 
+// How many steps of a route are left when it first reaches a cell, or none if it never does.
+spec fn left_on_reaching(goal: Cell, route: [Heading], from: Cell) -> Int? {
+  if from == goal { return route.size }
+  heading = try route.last()
+  left_on_reaching(goal, route[..route.size - 1], try from.neighbor(heading))
+}
+
 pub fn Story.next_step(self) -> Heading? { @route.last() }
 
 // The fresher story is the better one, and of two that are equally fresh, the one with the shorter
@@ -42,11 +49,15 @@ pub fn Story.adapted(self, from: Cell, to: Cell, maze: Maze) -> Story? {
   claim if result is some(story) {
     maze.are_in_reach(from, to)
       and story.sighting == @sighting
-      and story.route.size <= @route.size + 1
+      and story.retellings == @retellings
+      and story.route.size == (left_on_reaching(to, @route, from) else @route.size + 1)
+      and every k in 0..min(story.route.size, @route.size) { story.route[k] == @route[k] }
       and (if @leads_from(from, maze) { story.leads_from(to, maze) })
   }
 
-  claim if maze.are_in_reach(from, to) and @route.size < longest_route { result is not none }
+  claim (result is not none)
+    == (maze.are_in_reach(from, to)
+      and (@route.size < 26 or left_on_reaching(to, @route, from) is not none))
   claim if @next_step() is some(heading) and maze.step(from, heading) == to {
     result is some(story) and story.route == @route[..@route.size - 1]
   }
@@ -59,10 +70,7 @@ pub fn Story.adapted(self, from: Cell, to: Cell, maze: Maze) -> Story? {
 
 // How many steps remain when the route reaches a cell, or none if it never does.
 fn Story.steps_left_at(self, goal: Cell, from: Cell, maze: Maze) -> Size? {
-  claim if @next_step() is some(heading) and from.neighbor(heading) == goal {
-    result == @route.size - 1
-  }
-
+  claim result == left_on_reaching(goal, @route, from)
   claim if result is some(left) {
     left <= @route.size
       and (if @leads_from(from, maze) { leads(@route[..left], goal, @sighting, maze) })
@@ -72,9 +80,7 @@ fn Story.steps_left_at(self, goal: Cell, from: Cell, maze: Maze) -> Size? {
   while cell != goal {
     // The rest of a sound route is itself sound, from the cell that has been reached.
     invariant if @leads_from(from, maze) { leads(@route[..left], cell, @sighting, maze) }
-    invariant if @next_step() is some(heading) and from.neighbor(heading) == goal {
-      (left == @route.size and cell == from) or (left == @route.size - 1 and cell == goal)
-    }
+    invariant left_on_reaching(goal, @route[..left], cell) == left_on_reaching(goal, @route, from)
 
     if left == 0 { return none }
     left -= 1
