@@ -142,7 +142,8 @@ pub fn Labyrinth.check_story(edit self, who: Size) -> Fault? {
   fault
 }
 
-// If there's a stack within his reach, it becomes his story, and this returns where it is.
+// If there's a stack within his reach, it becomes his story, and this returns where it is. All that
+// he sees is equally fresh, so a stack in his own cell wins by its shorter route.
 pub fn Labyrinth.look_for_hay(edit self, who: Size) -> Cell? {
   require who < @minds.size
   spec at = old @minds[who].at
@@ -159,7 +160,13 @@ pub fn Labyrinth.look_for_hay(edit self, who: Size) -> Cell? {
     identical(@minds, old @minds)
   }
 
+  claim if (old @hay).has_stack_at(at) { result == at }
   claim only_changes(who, old @minds, @minds)
+
+  // Looking never costs him a better story, unless that one's hay has gone.
+  claim if (old @minds)[who].story is some(before) and @hay.has_stack_at(before.sighting.place) {
+    @minds[who].story is some(after) and not before.is_better_than(after)
+  }
 
   // The only sighting that this makes is his own.
   claim every sighting: Sighting {
@@ -169,7 +176,8 @@ pub fn Labyrinth.look_for_hay(edit self, who: Size) -> Cell? {
   }
 
   here = @minds[who].at
-  place = (try @hay.stacks.first_where(stack => @maze.are_in_reach(stack.place, here))).place
+  in_reach = try @hay.stacks.first_where(stack => @maze.are_in_reach(stack.place, here))
+  place = if @hay.has_stack_at(here) { here } else { in_reach.place }
   @minds[who].see(try @hay.witness(place, @now), @maze)
   place
 }

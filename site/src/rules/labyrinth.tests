@@ -78,3 +78,10 @@ test "hay behind a wall can be neither seen nor eaten" {
   expect labyrinth.look_for_hay(0) is none and not labyrinth.eat(0, at(10, 5))
   expect labyrinth.look_for_hay(1) == at(10, 5) and labyrinth.eat(1, at(10, 5))
 }
+
+test "of two stacks in sight, he prefers the one in his own cell, whichever came first" {
+  var labyrinth = Labyrinth.new(open_field(), [at(9, 5)])
+  (first, second) = each((at(9, 5), at(10, 5)), (at(10, 5), at(9, 5)))
+  expect labyrinth.deliver_stack(first, :mint) and labyrinth.deliver_stack(second, :poppy)
+  expect labyrinth.look_for_hay(0) == at(9, 5) and labyrinth.story_of(0).route == []
+}
