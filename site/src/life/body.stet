@@ -11,6 +11,8 @@ pub type Activity =
   | eating(at: Cell)
   | let_down(about: Sighting, fault: Fault)
 
+pub type Pace = Int where 9 <= it <= 14
+
 // Who last told him of different hay, and when.
 pub data Tip { teller: Size, at: Tick }
 
@@ -19,7 +21,7 @@ pub data Tip { teller: Size, at: Tick }
 pub data Body {
   came_from: Cell,
   heading: Heading,
-  pace: Int,
+  pace: Pace,
   hungry_at: Tick,
   activity: Activity = :strolling,
   started: Tick = 0,

@@ -41,13 +41,99 @@ pub fn Herd.new(labyrinth: Labyrinth, take rng: Rng) -> Herd {
 }
 
 pub fn Herd.step(edit self, edit labyrinth: Labyrinth) {
+  require @bodies.size == labyrinth.minds.size
+  spec bodies_before = old @bodies
+  spec before = old labyrinth
+
+  // Everyone whose turn has come takes it, and nobody does anything outside a turn.
+  claim never uses Body.begin except [Herd.take_turn]
+  claim never uses Labyrinth.walk except [Herd.take_turn]
+  claim identical(labyrinth.maze, before.maze) and labyrinth.now == before.now
+  claim @bodies.size == bodies_before.size and labyrinth.minds.size == before.minds.size
+  claim every who in 0..@bodies.size {
+    if bodies_before[who].ends <= before.now {
+      has_had_turn(who, @bodies, before, labyrinth)
+    } else {
+      has_waited(who, bodies_before, @bodies, before, labyrinth)
+    }
+  }
+
   @crowd.carry_noise(labyrinth.maze)
   for who in 0..@bodies.size {
+    invariant identical(labyrinth.maze, before.maze) and labyrinth.now == before.now
+    invariant @bodies.size == bodies_before.size and labyrinth.minds.size == before.minds.size
+    invariant every other in 0..@bodies.size {
+      if other < who and bodies_before[other].ends <= before.now {
+        has_had_turn(other, @bodies, before, labyrinth)
+      } else {
+        has_waited(other, bodies_before, @bodies, before, labyrinth)
+      }
+    }
+
     if @bodies[who].ends <= labyrinth.now { @take_turn(edit labyrinth, who) }
   }
 }
 
+// He has just begun something that will be over within eight seconds. It takes him from the cell
+// where he stood to one that's open to it, and that's the line along which he's drawn.
+spec fn has_had_turn(who: Size, bodies: [Body], before: Labyrinth, after: Labyrinth) -> Bool {
+  body = bodies.get(who) else return false
+  body.started == before.now
+    and before.now < body.ends <= before.now + 8 * ticks_per_second
+    and body.came_from == before.minds.get(who)?.at
+    and after.minds.get(who) is some(mind)
+    and before.maze.are_in_reach(body.came_from, mind.at)
+}
+
+// He may have been told something, but he's where he was, and is doing what he was.
+spec fn has_waited(
+  who: Size,
+  bodies_before: [Body],
+  bodies: [Body],
+  before: Labyrinth,
+  after: Labyrinth,
+) -> Bool {
+  body = bodies.get(who) else return false
+  bodies_before.get(who) is some(was)
+    and body == Body { ..was, tip: body.tip }
+    and after.minds.get(who)?.at == before.minds.get(who)?.at
+}
+
 fn Herd.take_turn(edit self, edit labyrinth: Labyrinth, who: Size) {
+  spec stood = old labyrinth.minds[who].at
+  spec was_hungry = (old labyrinth).now >= old @bodies[who].hungry_at
+  spec sees_hay =
+    (old labyrinth.hay).stacks.any(stack => (old labyrinth.maze).are_in_reach(stack.place, stood))
+
+  // Hungry or full, he checks his story after all that he hears, and before he goes anywhere.
+  claim Labyrinth.check_story(who: who) called and Labyrinth.look_for_hay(who: who) called
+  claim before Labyrinth.tell { Labyrinth.check_story never called }
+  claim before Labyrinth.walk { Labyrinth.check_story(who: who) called }
+
+  // He never leaves believing in hay that he could see wasn't there.
+  claim if labyrinth.minds[who].story?.sighting.place is some(place)
+      and labyrinth.maze.are_in_reach(stood, place) {
+    (old labyrinth.hay).has_stack_at(place)
+  }
+
+  // If he's hungry, he eats what's in reach, and never strays from the directions that he has.
+  claim labyrinth.hay.eaten - old labyrinth.hay.eaten
+    == (if was_hungry and sees_hay { 1 } else { 0 })
+  claim before Labyrinth.walk(state, walker, taken) {
+    walker == who
+      and (if was_hungry and state.minds[who].story?.next_step() is some(next) { taken == next })
+  }
+
+  claim if was_hungry and labyrinth.minds[who].story is not none {
+    @bodies[who].activity is :eating(_) or labyrinth.minds[who].at != stood
+  }
+
+  // It's his turn and nobody else's.
+  claim has_had_turn(who, @bodies, old labyrinth, labyrinth)
+  claim every other in 0..min(@bodies.size, labyrinth.minds.size) {
+    other == who or has_waited(other, old @bodies, @bodies, old labyrinth, labyrinth)
+  }
+
   @meet_neighbors(edit labyrinth, who)
   (here, now) = (labyrinth.minds[who].at, labyrinth.now)
   believed = labyrinth.minds[who].story?.sighting

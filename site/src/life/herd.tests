@@ -1,4 +1,5 @@
 import ../rules/maze { Maze }
+import ../rules/mind { Fault }
 import ../rules/samples { at, set_wall }
 
 // One corridor, from (0, 0) to (length - 1, 0).
@@ -11,6 +12,12 @@ fn corridor(length: Int) -> Maze {
 fn hungry_herd(labyrinth: Labyrinth, seed: Int = 1) -> Herd {
   var herd = Herd.new(labyrinth, random.new(seed))
   for edit body in herd.bodies { body.hungry_at = 0 }
+  herd
+}
+
+fn full_herd(labyrinth: Labyrinth, seed: Int = 1) -> Herd {
+  var herd = Herd.new(labyrinth, random.new(seed))
+  for edit body in herd.bodies { body.hungry_at = 1_000_000 }
   herd
 }
 
@@ -79,6 +86,28 @@ test "a new wall stops those behind it, who give up when they reach it" {
   labyrinth.set_open(maze.Edge { cell: at(6, 0), is_north: false }, false)
   herd.run(edit labyrinth, 30)
   expect labyrinth.hay.eaten == 5 and herd.letdowns == 15
+}
+
+test "a full minotaur drops a story that he sees is false, but hasn't wasted a trip" {
+  var labyrinth = Labyrinth.new(corridor(5), [at(1, 0)])
+  expect labyrinth.deliver_stack(at(0, 0), :mint) and labyrinth.look_for_hay(0) is not none
+  match each(Fault.all) {
+    :hay_gone => expect labyrinth.move_stack(at(0, 0), at(40, 20), :poppy)
+    :wall_in_the_way => labyrinth.set_open(maze.Edge { cell: at(1, 0), is_north: false }, false)
+  }
+
+  var herd = full_herd(labyrinth)
+  herd.run(edit labyrinth, 1)
+  expect labyrinth.minds[0].story is none
+  expect herd.bodies[0].activity == :strolling and herd.letdowns == 0
+}
+
+test "a full minotaur remembers hay that he passes, and leaves it" {
+  var labyrinth = Labyrinth.new(corridor(5), [at(1, 0)])
+  expect labyrinth.deliver_stack(at(0, 0), :mint)
+  var herd = full_herd(labyrinth)
+  herd.run(edit labyrinth, 30)
+  expect labyrinth.minds[0].story?.sighting.place == at(0, 0) and labyrinth.hay.eaten == 0
 }
 
 test "a minotaur who is walled in waits, and leaves once he's let out" {
