@@ -27,8 +27,15 @@ pub type Herd {
   rng: Rng,
 }
 
+// Whether the herd's own records of the minotaurs agree with the labyrinth's.
+pub spec fn Herd.matches(self, labyrinth: Labyrinth) -> Bool {
+  @bodies.size == labyrinth.minds.size and @crowd.agrees_with(labyrinth.minds)
+}
+
 // About a third of them are hungry at first.
 pub fn Herd.new(labyrinth: Labyrinth, take rng: Rng) -> Herd {
+  claim result.matches(labyrinth)
+
   bodies = labyrinth.minds.map(mind => Body {
     came_from: mind.at,
     heading: Heading.all[rng.below(4)],
@@ -41,7 +48,7 @@ pub fn Herd.new(labyrinth: Labyrinth, take rng: Rng) -> Herd {
 }
 
 pub fn Herd.step(edit self, edit labyrinth: Labyrinth) {
-  require @bodies.size == labyrinth.minds.size
+  proved require @matches(labyrinth)
   spec bodies_before = old @bodies
   spec before = old labyrinth
 
@@ -49,7 +56,7 @@ pub fn Herd.step(edit self, edit labyrinth: Labyrinth) {
   claim never uses Body.begin except [Herd.take_turn]
   claim never uses Labyrinth.walk except [Herd.take_turn]
   claim identical(labyrinth.maze, before.maze) and labyrinth.now == before.now
-  claim @bodies.size == bodies_before.size and labyrinth.minds.size == before.minds.size
+  claim @matches(labyrinth) and @bodies.size == bodies_before.size
   claim every who in 0..@bodies.size {
     if bodies_before[who].ends <= before.now {
       has_had_turn(who, @bodies, before, labyrinth)
@@ -61,7 +68,7 @@ pub fn Herd.step(edit self, edit labyrinth: Labyrinth) {
   @crowd.carry_noise(labyrinth.maze)
   for who in 0..@bodies.size {
     invariant identical(labyrinth.maze, before.maze) and labyrinth.now == before.now
-    invariant @bodies.size == bodies_before.size and labyrinth.minds.size == before.minds.size
+    invariant @matches(labyrinth) and @bodies.size == bodies_before.size
     invariant every other in 0..@bodies.size {
       if other < who and bodies_before[other].ends <= before.now {
         has_had_turn(other, @bodies, before, labyrinth)
@@ -100,12 +107,14 @@ spec fn has_waited(
 }
 
 fn Herd.take_turn(edit self, edit labyrinth: Labyrinth, who: Size) {
+  proved require @matches(labyrinth)
   spec stood = old labyrinth.minds[who].at
   spec was_hungry = (old labyrinth).now >= old @bodies[who].hungry_at
   spec sees_hay =
     (old labyrinth.hay).stacks.any(stack => (old labyrinth.maze).are_in_reach(stack.place, stood))
 
-  // Hungry or full, he checks his story after all that he hears, and before he goes anywhere.
+  // Hungry or full, he meets his neighbors, and then checks his story before he goes anywhere.
+  claim Herd.meet_neighbors(who: who) called
   claim Labyrinth.check_story(who: who) called and Labyrinth.look_for_hay(who: who) called
   claim before Labyrinth.tell { Labyrinth.check_story never called }
   claim before Labyrinth.walk { Labyrinth.check_story(who: who) called }
@@ -129,6 +138,7 @@ fn Herd.take_turn(edit self, edit labyrinth: Labyrinth, who: Size) {
   }
 
   // It's his turn and nobody else's.
+  claim @matches(labyrinth)
   claim has_had_turn(who, @bodies, old labyrinth, labyrinth)
   claim every other in 0..min(@bodies.size, labyrinth.minds.size) {
     other == who or has_waited(other, old @bodies, @bodies, old labyrinth, labyrinth)
@@ -161,6 +171,13 @@ fn Herd.take_turn(edit self, edit labyrinth: Labyrinth, who: Size) {
 
 // He meets someone from his own cell, and someone from each cell that's open to it.
 fn Herd.meet_neighbors(edit self, edit labyrinth: Labyrinth, who: Size) {
+  proved require @matches(labyrinth)
+
+  claim every cell: Cell {
+    not (old labyrinth.maze).are_in_reach(old labyrinth.minds[who].at, cell)
+      or Herd.meet_someone(who: who, cell: cell) called
+  }
+
   here = labyrinth.minds[who].at
   @meet_someone(edit labyrinth, who, here)
   for heading in Heading.all {
@@ -169,6 +186,20 @@ fn Herd.meet_neighbors(edit self, edit labyrinth: Labyrinth, who: Size) {
 }
 
 fn Herd.meet_someone(edit self, edit labyrinth: Labyrinth, who: Size, cell: Cell) {
+  proved require @matches(labyrinth)
+  spec minds = old labyrinth.minds
+
+  // If there's anyone else in the cell, he and one of them each tell the other.
+  claim (every other in 0..minds.size { other == who or minds[other].at != cell })
+    or any other in 0..minds.size {
+      other != who
+        and minds[other].at == cell
+        and Labyrinth.tell(teller: other, listener: who) called
+        and Labyrinth.tell(teller: who, listener: other) called
+    }
+
+  claim Labyrinth.tell.calls.size <= 2
+
   other = @someone_else(who, cell) else return
   @tell(edit labyrinth, other, who)
   @tell(edit labyrinth, who, other)

@@ -1,6 +1,6 @@
 import ../rules/maze { Maze }
 import ../rules/mind { Fault }
-import ../rules/samples { at, set_wall }
+import ../rules/samples { at, open_field, set_wall }
 
 // One corridor, from (0, 0) to (length - 1, 0).
 fn corridor(length: Int) -> Maze {
@@ -64,6 +64,29 @@ test "two who pass in a corridor always meet" {
     labyrinth.tick()
     herd.step(edit labyrinth)
   }
+}
+
+test "at his turn he tells one minotaur in his own cell, and one in each that's open to it" {
+  var field = open_field()
+  set_wall(edit field, at(5, 5), :west, false)
+  cells = [at(5, 5), at(5, 4), at(6, 5), at(5, 6), at(4, 5), at(6, 6), at(7, 5)]
+  var labyrinth = Labyrinth.new(field, [at(5, 5)] + cells + cells + cells)
+  expect labyrinth.deliver_stack(at(5, 5), :mint) and labyrinth.look_for_hay(0) is not none
+  var herd = Herd.new(labyrinth, random.new(each(0..10)))
+  herd.meet_neighbors(edit labyrinth, 0)
+  expect cells.map(
+    cell => labyrinth.minds[1..].count(mind => mind.at == cell and mind.story is not none)
+  ) == [1, 1, 1, 1, 0, 0, 0]
+}
+
+test "news passes at either one's turn, and the listener notes who told him" {
+  var labyrinth = Labyrinth.new(corridor(5), [at(1, 0), at(each(1, 2), 0)])
+  expect labyrinth.deliver_stack(at(0, 0), :mint) and labyrinth.look_for_hay(0) is not none
+  labyrinth.tick()
+  var herd = hungry_herd(labyrinth)
+  herd.meet_neighbors(edit labyrinth, each(0, 1))
+  expect labyrinth.minds[1].story?.sighting == labyrinth.minds[0].story?.sighting
+  expect herd.bodies[1].tip == Tip { teller: 0, at: 1 } and herd.bodies[0].tip is none
 }
 
 test "everyone who has heard of hay walks to it and has one supper" {

@@ -16,6 +16,7 @@ const usual_stacks = 4
 const delivery_ticks = 5 * ticks_per_second
 
 pub type World { pub readonly labyrinth: Labyrinth, pub readonly herd: Herd, rng: Rng }
+  claim @herd.matches(@labyrinth)
 
 // The first stacks stand in the courtyards.
 pub fn World.new(seed: Int, population: Size = herd_size) -> World {
