@@ -35,6 +35,7 @@ pub spec fn Herd.matches(self, labyrinth: Labyrinth) -> Bool {
 // About a third of them are hungry at first.
 pub fn Herd.new(labyrinth: Labyrinth, take rng: Rng) -> Herd {
   claim result.matches(labyrinth)
+  claim every body in result.bodies { body.ends < ticks_per_second }
 
   bodies = labyrinth.minds.map(mind => Body {
     came_from: mind.at,

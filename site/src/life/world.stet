@@ -11,12 +11,18 @@ import ./rumors
 
 pub const herd_size = 2400
 
-// The farmer brings another stack whenever there are fewer than this.
+// The farmer comes by every few seconds, and brings a stack if there are fewer than this.
 const usual_stacks = 4
 const delivery_ticks = 5 * ticks_per_second
 
 pub type World { pub readonly labyrinth: Labyrinth, pub readonly herd: Herd, rng: Rng }
   claim @herd.matches(@labyrinth)
+  // Nothing that the player does moves a minotaur or changes his mind.
+  claim every method except [step] {
+    identical(@labyrinth.minds, old @labyrinth.minds) and @labyrinth.now == old @labyrinth.now
+  }
+  // A minotaur's next turn is never more than eight seconds off.
+  claim every body in @herd.bodies { body.ends <= @labyrinth.now + 8 * ticks_per_second }
 
 // The first stacks stand in the courtyards.
 pub fn World.new(seed: Int, population: Size = herd_size) -> World {
@@ -30,6 +36,23 @@ pub fn World.new(seed: Int, population: Size = herd_size) -> World {
 
 // Moves the world on by one tick.
 pub fn World.step(edit self) {
+  claim @labyrinth.now == old @labyrinth.now + 1
+  claim every body in @herd.bodies { body.ends > @labyrinth.now }
+
+  // Only the player moves hay or changes walls.
+  claim never uses Labyrinth.move_stack
+  claim identical(@labyrinth.maze, old @labyrinth.maze)
+
+  // Every five seconds, the farmer tries to set down one stack if there are fewer than four.
+  claim Labyrinth.deliver_stack.calls.size <= 1
+  claim before Labyrinth.deliver_stack(state, _, _) {
+    state.now % 100 == 0 and state.hay.stacks.size < 4
+  }
+
+  claim @labyrinth.now % 100 != 0
+    or @labyrinth.hay.stacks.size >= 4
+    or Labyrinth.deliver_stack called
+
   @labyrinth.tick()
   @herd.step(edit @labyrinth)
   if @labyrinth.now % delivery_ticks == 0 and @labyrinth.hay.stacks.size < usual_stacks {
@@ -49,11 +72,25 @@ fn World.fresh_dye(self) -> Dye { rumors.quietest_dye(rumors.tally(@labyrinth)) 
 
 // Returns false if the cell has a stack already, or there are as many as there can be.
 pub fn World.add_stack(edit self, place: Cell) -> Bool {
+  claim result == old @labyrinth.hay.has_room_at(place)
+  claim if result {
+    any dye: Dye {
+      @labyrinth.hay.is_after_delivery(place, dye, old @labyrinth.hay)
+    }
+  }
+
   @labyrinth.deliver_stack(place, @fresh_dye())
 }
 
 // The stack gets a new color, so that news of it can be told apart from news of where it was.
 pub fn World.move_stack(edit self, from: Cell, to: Cell) -> Bool {
+  claim result == old (@labyrinth.hay.has_stack_at(from) and not @labyrinth.hay.has_stack_at(to))
+  claim if result {
+    any dye: Dye {
+      @labyrinth.hay.is_after_move(from, to, dye, old @labyrinth.hay)
+    }
+  }
+
   @labyrinth.move_stack(from, to, @fresh_dye())
 }
 

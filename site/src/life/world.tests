@@ -84,6 +84,33 @@ test "left alone, the labyrinth goes on having suppers, letdowns and old rumors"
   }
 }
 
+// Nobody eats here, so the farmer is all that changes the hay. `stacks` are set down at the start.
+fn deserted_world(stacks: Int) -> World {
+  labyrinth = Labyrinth.new(maze.Maze.new(), [])
+  var world = World { labyrinth, herd: Herd.new(labyrinth, random.new(1)), rng: random.new(2) }
+  for x in 0..stacks { expect world.add_stack(Cell { x, y: 0 }) }
+  world
+}
+
+test "the farmer brings a stack every five seconds, until there are four" {
+  var world = deserted_world(0), counts = List<Int>()
+  for _ in 0..7 {
+    for _ in 0..99 { world.step() }
+    counts.push(world.labyrinth.hay.stacks.size)
+    world.step()
+    counts.push(world.labyrinth.hay.stacks.size)
+  }
+
+  expect counts == [0, 1, 1, 2, 2, 3, 3, 4, 4, 4, 4, 4, 4, 4]
+}
+
+test "the farmer leaves the player's stacks alone, however many there are" {
+  var world = deserted_world(each(4, 5, 8))
+  before = copy world.labyrinth.hay.stacks
+  world.run(11)
+  expect world.labyrinth.hay.stacks == before
+}
+
 test "a stack that's moved takes a color that no other rumor has" {
   var world = World.new(1)
   world.run(3)
