@@ -2,6 +2,7 @@ import ../rules/grid { Heading }
 import ../rules/hay { Sighting }
 import ../rules/maze { edge_of }
 import ../rules/mind { Mind }
+import ../rules/samples { set_wall }
 
 fn World.run(edit self, seconds: Int) {
   for _ in 0..seconds * ticks_per_second { @step() }
@@ -125,4 +126,96 @@ test "the herd stays spread out, and doesn't end up in one corner" {
   world.run(240)
   expect grid.all_cells().count(cell => world.herd.crowd.in_cell(cell).is_empty())
     < grid.cell_count * 2 / 5
+}
+
+// ## A small yard, where everything gets in everything else's way
+
+type YardSide = Int where 0 <= it < 4
+data Spot { x: YardSide, y: YardSide }
+type Deed = add(Spot) | move(Spot, Spot) | toggle(Spot, Heading) | wait(ticks: u8)
+type Deeds = List<Deed> where it.size <= 30
+
+fn Spot.cell(self) -> Cell { Cell { x: @x, y: @y } }
+
+// Forty-eight minotaurs in sixteen cells, with no walls between them at first.
+fn yard(seed: Int) -> World {
+  var walls = maze.Maze.new()
+  cells = grid.all_cells().filter(cell => cell.x < 4 and cell.y < 4)
+  for cell in cells {
+    if cell.x > 0 { set_wall(edit walls, cell, :west, true) }
+    if cell.y > 0 { set_wall(edit walls, cell, :north, true) }
+  }
+
+  labyrinth = Labyrinth.new(walls, cells + cells + cells)
+  World { labyrinth, herd: Herd.new(labyrinth, random.new(seed)), rng: random.new(seed) }
+}
+
+fn World.dyes(self) -> List<Dye> { @labyrinth.hay.stacks.map(stack => stack.dye) }
+
+fn World.perform(edit self, deed: Deed) {
+  match deed {
+    :add(spot) => _ = @add_stack(spot.cell())
+    :move(from, to) => {
+      before = @dyes()
+      if @move_stack(from.cell(), to.cell()) {
+        expect @dyes().count(dye => not before.has(dye)) == 1
+      }
+    }
+    :toggle(spot, side) => if edge_of(spot.cell(), side) is some(edge) {
+      @set_open(edge, not @labyrinth.maze.is_open(edge))
+    }
+    :wait(ticks) => for _ in 0..ticks { @step() }
+  }
+}
+
+// Counts each rumor the slow way.
+fn check_tally(labyrinth: Labyrinth) {
+  sightings = labyrinth.minds.filter_map(mind => mind.story?.sighting)
+  stacks = labyrinth.hay.stacks
+  pennants = Set.of(
+    sightings.map(seen => (seen.dye, seen.place)) + stacks.map(stack => (stack.dye, stack.place))
+  )
+  listed = rumors.tally(labyrinth)
+  expect listed.size == pennants.size
+  for (dye, place) in pennants {
+    times =
+      sightings.filter(seen => seen.dye == dye and seen.place == place).map(seen => seen.seen_at)
+    portions = stacks
+      .filter(stack => stack.dye == dye and stack.place == place)
+      .sum(stack => Int(stack.portions))
+    expect listed.has(rumors.Rumor {
+      dye,
+      place,
+      believers: times.size,
+      seen_at: times.max(),
+      portions,
+    })
+  }
+}
+
+test "whatever the player does, each stack has its own color and each rumor is counted" (
+  seed: u8,
+  deeds: Deeds,
+) {
+  set_time_limit(120s)
+  var world = yard(seed)
+  for deed in deeds {
+    world.perform(deed)
+    expect Set.of(world.dyes()).size == world.labyrinth.hay.stacks.size
+    check_tally(world.labyrinth)
+  }
+}
+
+test "with eight stacks standing, one that's moved again and again never takes a color in use" {
+  var world = yard(1)
+  for k in 0..8 { expect world.add_stack(Cell { x: k % 4, y: k / 4 }) }
+  var from = Spot { x: 3, y: 1 }
+  for k in 0..24 {
+    to = Spot { x: k % 4, y: 2 + k / 4 % 2 }
+    world.perform(:wait(20))
+    world.perform(:move(from, to))
+    expect world.labyrinth.hay.has_stack_at(to.cell()) and Set.of(world.dyes()).size == 8
+    check_tally(world.labyrinth)
+    from = to
+  }
 }
