@@ -33,6 +33,8 @@ test "a minotaur who's asked gives his directions, and they're drawn to the hay"
     css("blockquote"),
     "saffron pennant. It's come through {directions.retellings} of us",
   )
+  seen_at = world.labyrinth.minds[who].story?.sighting.seen_at else panic("he has a story")
+  expect seen_at <= 80 and tab.has_text(css("blockquote"), "was seen {(100 - seen_at) / 20} s ago")
   expect tab.texts(css(".legs li")) == directions.legs.map(leg => "{arrow(leg.heading)}{leg.steps}")
   expect tab.is_visible("He's right, for now.")
 

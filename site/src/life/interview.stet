@@ -3,7 +3,7 @@ import ../rules/dye { Dye }
 import ../rules/grid { Cell, Heading }
 import ../rules/clock { Tick }
 import ../rules/labyrinth { Labyrinth }
-import ../rules/story { Story }
+import ../rules/story { Story, ends_at_sighting, walked }
 import ./body { Activity }
 import ./names
 import ./world { World }
@@ -18,7 +18,30 @@ pub data Directions { dye: Dye, legs: List<Leg>, seen_at: Tick, retellings: Int,
 pub data Interview { name: Text, activity: Activity, directions: Directions?, now: Tick }
 
 pub fn ask(world: World, who: Size) -> Interview {
+  require who < world.labyrinth.minds.size
+  spec asked = world.labyrinth.minds[who]
+
+  // He tells the player what he'd tell anyone, so the sighting is no newer for being asked about.
+  claim result.now == world.labyrinth.now and result.activity == world.herd.bodies[who].activity
+  claim (result.directions is none) == (asked.story is none)
+  claim if result.directions is some(told) and asked.story is some(own) {
+    told.seen_at == own.sighting.seen_at
+      and told.dye == own.sighting.dye
+      and told.retellings == own.retellings
+  }
+
+  // He's only called right if his directions would get him to hay now, and then he always is.
+  claim if result.directions is some(told) and asked.story is some(own) {
+    (told.verdict == :sound)
+      == (walked(own.route, asked.at, world.labyrinth.maze) is some(end)
+        and world.labyrinth.hay.has_stack_at(end))
+  }
+
   mind = world.labyrinth.minds[who]
+  proof if mind.story is some(own) {
+    ends_at_sighting(own.route, mind.at, own.sighting, world.labyrinth.maze)
+  }
+
   directions = mind.story.map(story => Directions {
     dye: story.sighting.dye,
     legs: legs_of(story),
@@ -46,9 +69,21 @@ fn legs_of(story: Story) -> List<Leg> {
 }
 
 fn judge(story: Story, from: Cell, labyrinth: Labyrinth) -> Verdict {
+  claim result
+    == (if not labyrinth.hay.has_stack_at(story.sighting.place) {
+      Verdict.hay_gone
+    } else if walked(story.route, from, labyrinth.maze) is none {
+      Verdict.walled_off
+    } else {
+      Verdict.sound
+    })
+
   if not labyrinth.hay.has_stack_at(story.sighting.place) { return :hay_gone }
   var cell = from
-  for heading in story.route.reversed() {
+  for taken, heading in story.route.reversed() {
+    invariant walked(story.route[..story.route.size - taken], cell, labyrinth.maze)
+      == walked(story.route, from, labyrinth.maze)
+
     cell = labyrinth.maze.step(cell, heading) else return :walled_off
   }
 

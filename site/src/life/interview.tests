@@ -22,3 +22,22 @@ test "a story is judged by the hay and the walls as they are now" {
   labyrinth.set_open(maze.Edge { cell: at(7, 6), is_north: true }, false)
   expect judge(winding, at(5, 5), labyrinth) == :walled_off
 }
+
+fn steps_of(legs: [Leg]) -> List<Heading> {
+  legs.flat_map(leg => List.filled(leg.steps, leg.heading))
+}
+
+test "each minotaur who's asked gives his own directions, and the sighting's true age" {
+  var world = World.new(1, population: 600)
+  for _ in 0..300 { world.step() }
+  var old_stories = 0
+  for who, mind in world.labyrinth.minds {
+    story = mind.story else continue
+    directions = ask(world, who).directions else panic("he has a story")
+    expect steps_of(directions.legs) == story.route.reversed()
+    expect directions.seen_at == story.sighting.seen_at and directions.verdict == :sound
+    if directions.seen_at < 200 { old_stories += 1 }
+  }
+
+  expect old_stories > 10
+}

@@ -110,7 +110,7 @@ pub proof fn still_leads(
 }
 
 // Where a walker ends up by following a route through the walls as they stand now.
-spec fn walked(route: [Heading], from: Cell, maze: Maze) -> Cell? {
+pub spec fn walked(route: [Heading], from: Cell, maze: Maze) -> Cell? {
   heading = route.last() else return from
   walked(route[..route.size - 1], try maze.step(from, heading), maze)
 }
@@ -126,5 +126,16 @@ pub proof fn can_be_walked(route: [Heading], from: Cell, sighting: Sighting, maz
 
   if route.last() is some(heading) and from.neighbor(heading) is some(next) {
     can_be_walked(route[..route.size - 1], next, sighting, maze)
+  }
+}
+
+// A route that can still be walked ends where the hay was seen.
+pub proof fn ends_at_sighting(route: [Heading], from: Cell, sighting: Sighting, maze: Maze) {
+  require leads(route, from, sighting, maze)
+
+  claim if walked(route, from, maze) is some(end) { end == sighting.place }
+
+  if route.last() is some(heading) and from.neighbor(heading) is some(next) {
+    ends_at_sighting(route[..route.size - 1], next, sighting, maze)
   }
 }
