@@ -1,3 +1,6 @@
+import ../rules/carving
+import ../rules/grid
+
 test "the history keeps one row for each of the last two minutes' seconds" {
   var world = World.new(1, population: 200), bulletin = Bulletin {}
   for tick in 1..=130 * ticks_per_second {
@@ -11,4 +14,22 @@ test "the history keeps one row for each of the last two minutes' seconds" {
   expect bulletin.history[120]
     == Dye.all.map(dye => minds.count(mind => mind.story?.sighting.dye == dye))
   expect bulletin.uninformed == minds.count(mind => mind.story is none)
+}
+
+test "the totals are the suppers that were eaten and the trips that were wasted" {
+  var world = World.new(1, population: 600), bulletin = Bulletin {}, suppers = 0, letdowns = 0
+  for tick in 1..=20 * ticks_per_second {
+    if tick == 200 {
+      expect world.move_stack(carving.courtyards[0], grid.Cell { x: 0, y: 0 })
+    }
+
+    world.step()
+    for body in world.herd.bodies.filter(body => body.started == tick) {
+      if body.activity is :eating(_) { suppers += 1 }
+      if body.activity is :let_down(..) { letdowns += 1 }
+    }
+  }
+
+  bulletin.update(world)
+  expect (bulletin.suppers, bulletin.letdowns) == (suppers, letdowns) and letdowns > 0
 }

@@ -1,3 +1,4 @@
+import ../rules/hay { Sighting }
 import ../rules/maze { Maze }
 import ../rules/mind { Fault }
 import ../rules/samples { at, open_field, set_wall }
@@ -89,6 +90,25 @@ test "news passes at either one's turn, and the listener notes who told him" {
   expect herd.bodies[1].tip == Tip { teller: 0, at: 1 } and herd.bodies[0].tip is none
 }
 
+test "in a crowd, anyone may be the one whom he meets" {
+  labyrinth = Labyrinth.new(corridor(2), List.filled(5, at(0, 0)))
+  var herd = hungry_herd(labyrinth)
+  met = Set.of(
+    List.filled_by(100, _ => herd.someone_else(2, at(0, 0)) else panic("he's not alone"))
+  )
+  expect met.size == 4 and not met.has(2)
+}
+
+test "fresher news of the same hay is taken up, but isn't noted as a tip" {
+  var labyrinth = Labyrinth.new(corridor(5), [at(1, 0), at(1, 0)])
+  expect labyrinth.deliver_stack(at(0, 0), :mint) and labyrinth.look_for_hay(1) is not none
+  labyrinth.tick()
+  expect labyrinth.look_for_hay(0) is not none
+  var herd = hungry_herd(labyrinth)
+  herd.meet_neighbors(edit labyrinth, 0)
+  expect labyrinth.minds[1].story?.sighting.seen_at == 1 and herd.bodies[1].tip is none
+}
+
 test "everyone who has heard of hay walks to it and has one supper" {
   var (labyrinth, herd) = queue()
   herd.run(edit labyrinth, 30)
@@ -111,9 +131,38 @@ test "a new wall stops those behind it, who give up when they reach it" {
   expect labyrinth.hay.eaten == 5 and herd.letdowns == 15
 }
 
-test "a full minotaur drops a story that he sees is false, but hasn't wasted a trip" {
+// One minotaur, who has seen the hay at (0, 0) and has then walked to (column, 0).
+fn knowing_the_way(column: Int) -> Labyrinth {
   var labyrinth = Labyrinth.new(corridor(5), [at(1, 0)])
   expect labyrinth.deliver_stack(at(0, 0), :mint) and labyrinth.look_for_hay(0) is not none
+  for _ in 1..column { expect labyrinth.walk(0, :east) }
+  labyrinth
+}
+
+// What a hungry minotaur is doing after one turn.
+fn next_activity(take labyrinth: Labyrinth) -> Activity {
+  var herd = hungry_herd(labyrinth)
+  herd.take_turn(edit labyrinth, 0)
+  herd.bodies[0].activity
+}
+
+test "a hungry minotaur is said to be searching, following or eating, whichever he is" {
+  expect next_activity(Labyrinth.new(corridor(5), [at(3, 0)])) == :searching
+  expect next_activity(knowing_the_way(3)) == :following
+  expect next_activity(knowing_the_way(1)) == :eating(at(0, 0))
+}
+
+test "a letdown names the sighting, and whether the hay or a wall was to blame" {
+  sighting = Sighting { place: at(0, 0), dye: :mint, seen_at: 0 }
+  var emptied = knowing_the_way(1), walled = knowing_the_way(3)
+  expect emptied.move_stack(at(0, 0), at(40, 20), :poppy)
+  walled.set_open(maze.Edge { cell: at(3, 0), is_north: false }, false)
+  expect next_activity(emptied) == :let_down(sighting, :hay_gone)
+  expect next_activity(walled) == :let_down(sighting, :wall_in_the_way)
+}
+
+test "a full minotaur drops a story that he sees is false, but hasn't wasted a trip" {
+  var labyrinth = knowing_the_way(1)
   match each(Fault.all) {
     :hay_gone => expect labyrinth.move_stack(at(0, 0), at(40, 20), :poppy)
     :wall_in_the_way => labyrinth.set_open(maze.Edge { cell: at(1, 0), is_north: false }, false)

@@ -24,6 +24,15 @@ test "a rumor outlives its hay" {
     == [(Dye.lapis, 0, false), (Dye.mint, 2, true), (Dye.rose, 0, false)]
 }
 
+test "an old rumor and a new stack that share a color are counted apart" {
+  var labyrinth = village()
+  expect labyrinth.move_stack(at(0, 0), at(5, 5), :mint)
+  expect tally(labyrinth)[1..] == [
+    Rumor { dye: :mint, place: at(0, 0), believers: 2, seen_at: 1 },
+    Rumor { dye: :mint, place: at(5, 5), portions: 239 },
+  ]
+}
+
 test "a new pennant avoids the standing stacks, and then the most believed of the old rumors" {
   var rumors = Dye.all.map(dye => Rumor { dye, place: at(0, 0), believers: 50 })
   rumors[0] = Rumor { ..rumors[0], believers: 0, portions: 9 }
