@@ -37,6 +37,21 @@ test "a stack is dragged to the cell where it's let go" {
   expect places(world).has(at(3, 9)) and not places(world).has(at(21, 14))
 }
 
+test "whichever stack is grabbed is the one that moves" {
+  var world = plain_world(true), hand = holding(:hay), expected = places(world)
+  grabbed = each(0..5)
+  hand.sweep(middle_of(expected[grabbed]), vec2(3.2, 9.9), edit world)
+  expected[grabbed] = at(3, 9)
+  expect places(world) == expected
+}
+
+test "of two stacks side by side, the nearer is grabbed" {
+  var world = plain_world(true)
+  expect world.add_stack(at(22, 14))
+  expect stack_near(vec2(21.9, 14.5), world) == at(21, 14)
+  expect stack_near(vec2(22.1, 14.5), world) == at(22, 14)
+}
+
 test "a stack stays put if it's dropped in the sea or on another, or the drag is called off" {
   var world = plain_world(true), hand = holding(:hay)
   before = copy world.labyrinth.hay.stacks
@@ -83,4 +98,21 @@ test "a drag from a gap builds along the way, in either direction and out to the
   (from, to) = each((a, b), (b - vec2(0.1, 0), a))
   hand.sweep(from, to, edit world)
   expect edges(world, false) == [39, 40, 41].map(x => (at(x, 5), Heading.north))
+}
+
+test "a drag from a gap builds north and south too" {
+  (a, b) = (vec2(10.1, 5.2), vec2(10.1, 7.8))
+  var world = plain_world(true), hand = holding(:walls)
+  (from, to) = each((a, b), (b, a))
+  hand.sweep(from, to, edit world)
+  expect edges(world, false) == [5, 6, 7].map(y => (at(10, y), Heading.west))
+}
+
+test "a tap on a minotaur asks him, even in a crowd, and one at sea asks nobody" {
+  var world = World.new(1), hand = holding(:ask)
+  for who in 0..200 {
+    expect hand.tap(figures.chest_of(world, who, 0), edit world) and hand.asked == who
+  }
+
+  expect hand.tap(vec2(-3, 5), edit world) and hand.asked is none
 }
