@@ -23,6 +23,12 @@ test "every cell of a new labyrinth can be reached, and it has loops and dead en
   expect grid.all_cells().count(cell => exits(maze, cell).size == 1) > 30
 }
 
+test "a labyrinth is all connected, whichever seed the page draws" (seed: u32) {
+  set_time_limit(120s)
+  var rng = random.stream(seed, 0)
+  expect reachable_count(carve(edit rng)) == grid.cell_count
+}
+
 test "a courtyard has no walls inside it" {
   var rng = random.new(1)
   maze = carve(edit rng)
