@@ -68,8 +68,6 @@ pub fn Herd.step(edit self, edit labyrinth: Labyrinth) {
 
   @crowd.carry_noise(labyrinth.maze)
   for who in 0..@bodies.size {
-    invariant identical(labyrinth.maze, before.maze) and labyrinth.now == before.now
-    invariant @matches(labyrinth) and @bodies.size == bodies_before.size
     invariant every other in 0..@bodies.size {
       if other < who and bodies_before[other].ends <= before.now {
         has_had_turn(other, @bodies, before, labyrinth)
