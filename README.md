@@ -17,32 +17,45 @@
 
 These are proved, however the minotaurs behave and whatever the player does. They're in site/src/rules, and labyrinth.stet is the place to start.
 
-- **Retelling never makes a sighting newer.** Every story's place and time are those of a sighting that some minotaur really made, of a stack that was there. A listener gets the teller's sighting unchanged, and never ends up with older news than he had.
+- **Retelling never makes a sighting newer.** Every story's place, color and time are those of a sighting that some minotaur really made, of a stack that was within his reach. Only looking makes a sighting. A listener gets the teller's unchanged, and never ends up with older news than he had.
 - **Every route was walkable when its parts were learned.** It leads from where its holder stands to where the hay was seen, and each of its steps has been open at some time since that sighting. So it can be walked now, unless a wall has been closed since then.
-- **The fresher story wins, and then the shorter route.** A minotaur who's offered a story takes it up exactly when it's better than his own and he has no cause to doubt it. Only a letdown gives him cause, and only about that place and about news from before it.
+- **A route is adapted to where its holder stands.** It's cut short if it passes through his cell, and otherwise gains a step. That loses the story only if it would have more than 26.
+- **The fresher story wins, and then the shorter route.** A minotaur who's offered a story takes it up exactly when it's better than his own and he has no cause to doubt it. Only his last four letdowns give him cause, and each only about that place and about news that's no newer. Looking around never costs him a better story whose hay is still there.
 - **A false story is dropped.** When he checks his story, he drops it exactly if he can see that the hay has gone or that a wall blocks his next step.
-- **Nobody is lost, walks through a wall or talks through one,** and changing the hay or the walls changes nobody's mind.
-- **Hay is conserved.** Every portion that was delivered is in a stack or has been eaten.
+- **Nobody is lost, or walks, talks, sees or eats through a wall.** The wall that counts is the one between the two cells, going by their columns and rows.
+- **Only telling changes another's mind.** A minotaur who walks, looks or checks his story leaves all the others as they were. Eating, and changing the hay or the walls, change nobody's mind.
+- **Hay is conserved, stack by stack.** Every portion that was delivered is in a stack or has been eaten. A supper comes out of the stack that he's eating at, a move carries the stack that was asked for, and neither touches any other. A stack starts with 240, there are at most eight, and no two share a cell.
 
-That a route has at most 26 steps is a limit on its type.
+These are proved of the habits that the minotaurs and the farmer have now. They're in site/src/life, starting from herd.stet.
+
+- **Everyone takes his turns,** at least one every eight seconds of the world's time, and moves at most one cell in each.
+- **At each turn he meets, and then checks and looks,** whether he's hungry or full. For each cell in reach that has someone else in it, he and one of them each offer the other their story. He never ends a turn believing in hay that he could see wasn't there.
+- **A hungry minotaur eats** if there's hay in reach, and otherwise takes the next step of his story, if he still has one. A full one doesn't eat.
+- **The farmer** tries to set down one stack every five seconds while there are fewer than four, and at no other time. Neither he nor the minotaurs ever move a stack or change a wall.
+- **A minotaur who's asked** gives his own sighting's color and time. He's called right exactly if his route would get him to hay now.
+
+The proofs stop at the world's values, so they don't cover which change a tap asks for, or what's drawn and written. They also don't say that the world never panics. Indexes, sums and the limits on types, such as a route's 26 steps, are checked at run time wherever the compiler hasn't proved them.
 
 These are only tested:
 
-- That minotaurs do meet, check their stories and follow them. The proofs say what each of those does, and site/src/life decides when.
-- That each step crosses the right wall, which the proofs take from `edge_of`. A second test also checks every story against a separate record of the past, while walls and hay are changed at random.
-- That a new labyrinth is all connected, and that the herd stays spread out and goes on eating and being let down, for the few seeds and minutes that are tried.
-- The tools, the panel's figures and the picture. Tests look at pixels for the walls, minotaurs, haystacks, threads, sparks, outlines, question marks and routes. They use Chromium's software GPU, and it hasn't been run on a real one.
+- How soon a minotaur is hungry again, where he wanders, which of a crowd he meets, and so how fast news spreads.
+- Where the farmer puts a stack, that each standing stack has its own color, and that a moved one gets a new color.
+- That a new labyrinth is all connected, for generated seeds. That the herd stays spread out and goes on eating and being let down, for the few seeds and minutes that are tried.
+- The tools, the panel's figures, the words and arrows of an answer, and the picture. Tests look at pixels for the walls, minotaurs, haystacks, threads, sparks, outlines, question marks and routes. They use Chromium's software GPU, and it hasn't been run on a real one.
+
+As a check on the proofs, a test also compares every story with a separate record of the past, while walls and hay are changed at random.
 
 ## Where the brief was silent
 
-- A minotaur sees, eats and talks in his own cell and the ones that open onto it. At each turn he meets one other from each of those cells, so in a crowd he doesn't meet everyone.
+- A minotaur sees, eats and talks in his own cell and the ones that open onto it. At each turn he meets one other from each of those cells, so in a crowd he doesn't meet everyone. He talks before he looks, so he may pass a story on just before he drops it.
+- He believes his own eyes. Of two stacks in sight, he prefers the one in his own cell, since its route is shorter.
 - A route is a list of steps, which grows as he walks away from the hay. He forgets a story that gets too long.
 - Bad news isn't passed on. But he remembers his last four letdowns, or the next in the queue would talk him back into the same story.
-- A stack feeds 240. A farmer brings another whenever there are fewer than four. There are ten colors, so a new stack may share one with an old rumor.
+- A stack feeds 240. A farmer comes by every five seconds, and brings another if there are fewer than four. There are ten colors, so a new stack may share one with an old rumor.
 - You can wall minotaurs in. They wait, and nobody starves.
 
 ## The code
 
-It's all in site/src. rules/ has the proved state, in whole numbers. life/ has the minotaurs' habits, the farmer and the tallies, and scene/ has the shaders. The files at the top are the page: play.stet has its state and its loop, and hand.stet turns taps and drags into changes.
+It's all in site/src. rules/ has the proved state, in whole numbers. life/ has the minotaurs' habits, the farmer and the tallies, with the claims about those, and scene/ has the shaders. The files at the top are the page: play.stet has its state and its loop, and hand.stet turns taps and drags into changes.
 
 The page uses Stet's look, icons, dialog, toasts, tooltips, shortcuts and gestures, and extra/zoomable's rules and buttons. It leaves three parts that might have fit. The `Zoomable` view enlarges markup and takes every drag, where this canvas has to be redrawn sharp and share drags with the tools. extra/data_table is for sorting and filtering, and the list of rumors is a legend whose rows are buttons. extra/panes would resize the panel, which has nothing to gain from more width.
