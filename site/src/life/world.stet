@@ -39,7 +39,8 @@ pub fn World.step(edit self) {
   claim @labyrinth.now == old @labyrinth.now + 1
   claim every body in @herd.bodies { body.ends > @labyrinth.now }
 
-  // Only the player moves hay or changes walls.
+  // Nobody eats outside his turn, and only the player moves hay or changes walls.
+  claim never uses Labyrinth.eat except [Herd.take_turn]
   claim never uses Labyrinth.move_stack
   claim identical(@labyrinth.maze, old @labyrinth.maze)
 
