@@ -57,6 +57,26 @@ test "a story is kept until he sees the empty place, and isn't taken up again" {
   expect not labyrinth.tell(1, 0) and labyrinth.minds[0].story is none
 }
 
+test "he doesn't send anyone to a place that he can see is empty" {
+  var labyrinth = after_one_sighting([at(8, 5)])
+  expect labyrinth.move_stack(at(10, 5), at(30, 20), :poppy)
+  for _ in 0..2 { expect labyrinth.walk(0, :east) }
+  expect not labyrinth.tell(0, 2)
+}
+
+test "he doesn't send anyone into a wall that he's facing" {
+  var labyrinth = after_one_sighting()
+  labyrinth.set_open(Edge { cell: at(8, 5), is_north: false }, false)
+  expect not labyrinth.tell(0, 1)
+}
+
+test "he doesn't give up a true story for fresher news of a place that he can see is empty" {
+  var labyrinth = after_one_sighting([at(7, 5)])
+  expect labyrinth.deliver_stack(at(7, 6), :poppy) and labyrinth.look_for_hay(2) == at(7, 6)
+  expect labyrinth.walk(2, :north) and labyrinth.move_stack(at(7, 6), at(30, 20), :sky)
+  expect not labyrinth.tell(2, 0) and labyrinth.story_of(0).sighting.dye == :mint
+}
+
 test "newer news of a place that let him down is welcome" {
   var labyrinth = after_one_sighting([at(9, 5)])
   labyrinth.set_open(Edge { cell: at(8, 5), is_north: false }, false)
