@@ -42,6 +42,12 @@ pub type Labyrinth {
         or any source in old @minds { source.story?.sighting == mind.story?.sighting }
     }
   }
+  // Nobody takes up a story that he can see is false, though he may walk into sight of its fault.
+  claim every method except [walk] {
+    every who in 0..min(@minds.size, old @minds.size) {
+      @minds[who].story == (old @minds)[who].story or not can_see_better(@minds[who], @maze, @hay)
+    }
+  }
   // Only finding a story false makes anyone doubt anything.
   claim every method except [check_story] {
     every who in 0..min(@minds.size, old @minds.size) {
@@ -57,6 +63,13 @@ pub type Labyrinth {
 spec fn is_honest(mind: Mind, maze: Maze, hay: Hay, now: Tick) -> Bool {
   own = mind.story else return true
   hay.was_seen(own.sighting) and own.sighting.seen_at <= now and own.leads_from(mind.at, maze)
+}
+
+// Whether he believes in hay at an empty place that's in sight, or in a next step through a wall.
+pub spec fn can_see_better(mind: Mind, maze: Maze, hay: Hay) -> Bool {
+  own = mind.story else return false
+  (maze.are_in_reach(mind.at, own.sighting.place) and hay.stack_at(own.sighting.place) is none)
+    or (own.route.last() is some(heading) and maze.step(mind.at, heading) is none)
 }
 
 // Whether every minotaur but one stands where he did, with the same story and the same letdowns.
@@ -96,6 +109,9 @@ pub fn Labyrinth.tell(edit self, teller: Size, listener: Size) -> Bool {
   claim result == (offer is some(told) and was.prefers(told))
   claim @minds[listener].story == (if result { offer } else { was.story })
   claim only_changes(listener, old @minds, @minds)
+
+  // Nobody is misled by someone who can see better.
+  claim if result { not can_see_better((old @minds)[teller], @maze, @hay) }
 
   // Retelling never makes a sighting newer, and never leaves the listener with older news.
   claim if result {
