@@ -7,7 +7,7 @@ import ./grid { Cell, Heading }
 import ./hay { Hay, Sighting }
 import ./maze { Edge, Maze }
 import ./mind { Fault, Mind }
-import ./story
+import ./story { Story }
 
 pub type Labyrinth {
   pub readonly maze: Maze,
@@ -45,7 +45,8 @@ pub type Labyrinth {
   // Nobody takes up a story that he can see is false, though he may walk into sight of its fault.
   claim every method except [walk] {
     every who in 0..min(@minds.size, old @minds.size) {
-      @minds[who].story == (old @minds)[who].story or not can_see_better(@minds[who], @maze, @hay)
+      @minds[who].story == (old @minds)[who].story
+        or not is_plainly_false(@minds[who].story, @minds[who].at, @maze, @hay)
     }
   }
   // Only finding a story false makes anyone doubt anything.
@@ -65,11 +66,11 @@ spec fn is_honest(mind: Mind, maze: Maze, hay: Hay, now: Tick) -> Bool {
   hay.was_seen(own.sighting) and own.sighting.seen_at <= now and own.leads_from(mind.at, maze)
 }
 
-// Whether he believes in hay at an empty place that's in sight, or in a next step through a wall.
-pub spec fn can_see_better(mind: Mind, maze: Maze, hay: Hay) -> Bool {
-  own = mind.story else return false
-  (maze.are_in_reach(mind.at, own.sighting.place) and hay.stack_at(own.sighting.place) is none)
-    or (own.route.last() is some(heading) and maze.step(mind.at, heading) is none)
+// Whether someone in a cell can see that a story's place is empty, or that its next step is walled.
+pub spec fn is_plainly_false(story: Story?, from: Cell, maze: Maze, hay: Hay) -> Bool {
+  told = story else return false
+  (maze.are_in_reach(from, told.sighting.place) and hay.stack_at(told.sighting.place) is none)
+    or (told.route.last() is some(heading) and maze.step(from, heading) is none)
 }
 
 // Whether every minotaur but one stands where he did, with the same story and the same letdowns.
@@ -100,18 +101,21 @@ pub fn Labyrinth.tick(edit self) {
 
 // ## What a minotaur can do
 
-// The listener takes up the teller's story if he prefers it to his own. Returns whether he did.
+// The listener takes up the teller's story if he prefers it to his own, and neither of them can
+// see that it's false. Returns whether he did.
 pub fn Labyrinth.tell(edit self, teller: Size, listener: Size) -> Bool {
   require teller < @minds.size and listener < @minds.size
   spec was = old @minds[listener]
-  spec offer = old @minds[teller].directions_for(was.at, @maze)
+  spec source = old @minds[teller]
+  spec offer = source.directions_for(was.at, old @maze)
 
-  claim result == (offer is some(told) and was.prefers(told))
+  claim result
+    == (offer is some(told)
+      and was.prefers(told)
+      and not is_plainly_false(source.story, source.at, @maze, @hay)
+      and not is_plainly_false(offer, was.at, @maze, @hay))
   claim @minds[listener].story == (if result { offer } else { was.story })
   claim only_changes(listener, old @minds, @minds)
-
-  // Nobody is misled by someone who can see better.
-  claim if result { not can_see_better((old @minds)[teller], @maze, @hay) }
 
   // Retelling never makes a sighting newer, and never leaves the listener with older news.
   claim if result {
@@ -123,7 +127,11 @@ pub fn Labyrinth.tell(edit self, teller: Size, listener: Size) -> Bool {
     @minds[listener].story is some(after) and after.sighting.seen_at >= before.sighting.seen_at
   }
 
-  @minds[listener].hear(@minds[teller].directions_for(@minds[listener].at, @maze) else return false)
+  own = @minds[teller].story else return false
+  directions = @minds[teller].directions_for(@minds[listener].at, @maze) else return false
+  @minds[teller].fault_in(own, @maze, @hay) is none
+    and @minds[listener].fault_in(directions, @maze, @hay) is none
+    and @minds[listener].hear(directions)
 }
 
 // Drops his story if he can see that it's false, and says why.
@@ -153,7 +161,7 @@ pub fn Labyrinth.check_story(edit self, who: Size) -> Fault? {
     }
   }
 
-  fault = try @minds[who].fault_in_sight(@maze, @hay)
+  fault = try @minds[who].fault_in(try @minds[who].story, @maze, @hay)
   @minds[who].give_up(@now)
   fault
 }

@@ -91,12 +91,11 @@ pub fn Mind.see(edit self, sighting: Sighting, maze: Maze) {
   if Story { sighting }.adapted(sighting.place, @at, maze) is some(seen) { @story = seen }
 }
 
-// What he can see from where he stands that shows his story to be false.
-pub fn Mind.fault_in_sight(self, maze: Maze, hay: Hay) -> Fault? {
-  own = try @story
-  place = own.sighting.place
+// What he can see that shows a story to be false. Its route starts from where he stands.
+pub fn Mind.fault_in(self, story: Story, maze: Maze, hay: Hay) -> Fault? {
+  place = story.sighting.place
   if maze.are_in_reach(@at, place) and not hay.has_stack_at(place) { return :hay_gone }
-  if own.next_step() is some(heading) and maze.step(@at, heading) is none {
+  if story.next_step() is some(heading) and maze.step(@at, heading) is none {
     return :wall_in_the_way
   }
 
