@@ -161,6 +161,25 @@ test "a letdown names the sighting, and whether the hay or a wall was to blame" 
   expect next_activity(walled) == :let_down(sighting, :wall_in_the_way)
 }
 
+test "one who finds his story false takes the older, true one of a neighbor at that turn" {
+  var labyrinth = Labyrinth.new(corridor(5), [at(1, 0), at(2, 0)])
+  expect labyrinth.deliver_stack(at(3, 0), :sky) and labyrinth.look_for_hay(1) is not none
+  labyrinth.tick()
+  expect labyrinth.deliver_stack(at(0, 0), :mint) and labyrinth.look_for_hay(0) is not none
+  expect labyrinth.move_stack(at(0, 0), at(40, 20), :poppy)
+  var herd = hungry_herd(labyrinth)
+  herd.take_turn(edit labyrinth, 0)
+  expect labyrinth.minds[0].story?.sighting.dye == :sky and herd.letdowns == 1
+}
+
+test "one who finds hay tells his neighbor at that turn" {
+  var labyrinth = Labyrinth.new(corridor(5), [at(1, 0), at(2, 0)])
+  expect labyrinth.deliver_stack(at(0, 0), :mint)
+  var herd = full_herd(labyrinth)
+  herd.take_turn(edit labyrinth, 0)
+  expect labyrinth.minds[1].story?.sighting.dye == :mint
+}
+
 test "a full minotaur drops a story that he sees is false, but hasn't wasted a trip" {
   var labyrinth = knowing_the_way(1)
   match each(Fault.all) {
