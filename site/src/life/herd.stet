@@ -3,7 +3,7 @@
 import random { Rng }
 import ../rules/clock { ticks_per_second }
 import ../rules/grid { Cell, Heading }
-import ../rules/labyrinth { Labyrinth }
+import ../rules/labyrinth { Labyrinth, is_plainly_false }
 import ./body { Activity, Body, Tip }
 import ./crowd { Crowd }
 
@@ -106,7 +106,7 @@ spec fn has_waited(
 }
 
 fn Herd.take_turn(edit self, edit labyrinth: Labyrinth, who: Size) {
-  proved require @matches(labyrinth)
+  proved require @matches(labyrinth) and who < labyrinth.minds.size
   spec stood = old labyrinth.minds[who].at
   spec was_hungry = (old labyrinth).now >= old @bodies[who].hungry_at
   spec sees_hay =
@@ -117,6 +117,12 @@ fn Herd.take_turn(edit self, edit labyrinth: Labyrinth, who: Size) {
   claim Labyrinth.check_story(who: who) called and Labyrinth.look_for_hay(who: who) called
   claim before Labyrinth.tell { Labyrinth.check_story never called }
   claim before Labyrinth.walk { Labyrinth.check_story(who: who) called }
+
+  // The story that he brings to a meeting takes in all that he can see.
+  claim before Herd.meet_neighbors(labyrinth: state) {
+    not is_plainly_false(state.minds[who].story, stood, state.maze, state.hay)
+      and (if sees_hay { state.minds[who].story?.sighting.seen_at == state.now })
+  }
 
   // He never leaves believing in hay that he could see wasn't there.
   claim if labyrinth.minds[who].story?.sighting.place is some(place)
