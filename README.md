@@ -29,8 +29,8 @@ These are proved, however the minotaurs behave and whatever the player does. The
 These are proved of the habits that the minotaurs and the farmer have now. They're in site/src/life, starting from herd.stet.
 
 - **Everyone takes his turns,** at least one every eight seconds of the world's time, and moves at most one cell in each.
-- **At each turn he meets, and then checks and looks,** whether he's hungry or full. For each cell in reach that has someone else in it, he and one of them each offer the other their story. He never ends a turn believing in hay that he could see wasn't there.
-- **A hungry minotaur eats** if there's hay in reach, and otherwise takes the next step of his story, if he still has one. A full one doesn't eat.
+- **At each turn he checks and looks, and then meets,** whether he's hungry or full. For each cell in reach that has someone else in it, he and one of them each offer the other their story. He never ends a turn believing in hay that he could see wasn't there.
+- **A hungry minotaur eats** if there's hay in reach. Otherwise he sulks exactly if he has just found his story false, which counts as one wasted trip, or else takes its next step, if he has one. A full one doesn't eat.
 - **The farmer** tries to set down one stack every five seconds while there are fewer than four, and at no other time. Neither he nor the minotaurs ever move a stack or change a wall.
 - **A minotaur who's asked** gives his own sighting's color and time. He's called right exactly if his route would get him to hay now.
 
@@ -47,7 +47,7 @@ As a check on the proofs, a test also compares every story with a separate recor
 
 ## Where the brief was silent
 
-- A minotaur sees, eats and talks in his own cell and the ones that open onto it. At each turn he meets one other from each of those cells, so in a crowd he doesn't meet everyone. He talks before he looks, so he may pass a story on just before he drops it.
+- A minotaur sees, eats and talks in his own cell and the ones that open onto it. At each turn he meets one other from each of those cells, so in a crowd he doesn't meet everyone.
 - He believes his own eyes. Of two stacks in sight, he prefers the one in his own cell, since its route is shorter.
 - A route is a list of steps, which grows as he walks away from the hay. He forgets a story that gets too long.
 - Bad news isn't passed on. But he remembers his last four letdowns, or the next in the queue would talk him back into the same story.

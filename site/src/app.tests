@@ -41,8 +41,11 @@ test "walls are drawn where the maze has them, with the sea outside" {
 test "each haystack is drawn in its cell, under a pennant of its color" {
   set_time_limit(480s)
   tab = open_page()
+
+  // Once the gossip starts, a spark may fly in front of a stack.
+  tab.click("Pause")
   draw(tab)
-  for stack in world_after(500ms).labyrinth.hay.stacks {
+  for stack in world_after(0s).labyrinth.hay.stacks {
     (x, y) = (F64(stack.place.x), F64(stack.place.y))
     expect is_straw(color_at(tab, x + 0.4, y + 0.55))
     expect is_dyed(color_at(tab, x + 0.7, y - 0.48), stack.dye)

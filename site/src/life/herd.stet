@@ -1,5 +1,5 @@
-// How the minotaurs behave. Each takes a turn whenever he has finished what he was doing: he swaps
-// stories with his neighbors, looks around, and then eats, sulks or takes a step.
+// How the minotaurs behave. Each takes a turn whenever he has finished what he was doing: he looks
+// around, swaps stories with his neighbors, and then eats, sulks or takes a step.
 import random { Rng }
 import ../rules/clock { ticks_per_second }
 import ../rules/grid { Cell, Heading }
@@ -111,12 +111,21 @@ fn Herd.take_turn(edit self, edit labyrinth: Labyrinth, who: Size) {
   spec was_hungry = (old labyrinth).now >= old @bodies[who].hungry_at
   spec sees_hay =
     (old labyrinth.hay).stacks.any(stack => (old labyrinth.maze).are_in_reach(stack.place, stood))
+  spec came_for_nothing = was_hungry
+    and not sees_hay
+    and is_plainly_false(
+      (old labyrinth).minds[who].story,
+      stood,
+      old labyrinth.maze,
+      old labyrinth.hay,
+    )
 
-  // Hungry or full, he meets his neighbors, and then checks his story before he goes anywhere.
+  // Hungry or full, he checks his story and meets his neighbors before he goes anywhere.
   claim Herd.meet_neighbors(who: who) called
   claim Labyrinth.check_story(who: who) called and Labyrinth.look_for_hay(who: who) called
-  claim before Labyrinth.tell { Labyrinth.check_story never called }
-  claim before Labyrinth.walk { Labyrinth.check_story(who: who) called }
+  claim before Labyrinth.walk {
+    Labyrinth.check_story(who: who) called and Herd.meet_neighbors(who: who) called
+  }
 
   // The story that he brings to a meeting takes in all that he can see.
   claim before Herd.meet_neighbors(labyrinth: state) {
@@ -139,8 +148,12 @@ fn Herd.take_turn(edit self, edit labyrinth: Labyrinth, who: Size) {
   }
 
   claim if was_hungry and labyrinth.minds[who].story is not none {
-    @bodies[who].activity is :eating(_) or labyrinth.minds[who].at != stood
+    @bodies[who].activity is :eating(_) or came_for_nothing or labyrinth.minds[who].at != stood
   }
+
+  // If he has come for nothing, that's shown and counted, whatever he hears at this turn.
+  claim (@bodies[who].activity is :let_down(..)) == came_for_nothing
+  claim @letdowns == old @letdowns + (if came_for_nothing { 1 } else { 0 })
 
   // It's his turn and nobody else's.
   claim @matches(labyrinth)
@@ -149,11 +162,11 @@ fn Herd.take_turn(edit self, edit labyrinth: Labyrinth, who: Size) {
     other == who or has_waited(other, old @bodies, @bodies, old labyrinth, labyrinth)
   }
 
-  @meet_neighbors(edit labyrinth, who)
   (here, now) = (labyrinth.minds[who].at, labyrinth.now)
   believed = labyrinth.minds[who].story?.sighting
   fault = labyrinth.check_story(who)
   hay_in_reach = labyrinth.look_for_hay(who)
+  @meet_neighbors(edit labyrinth, who)
   is_hungry = @bodies[who].is_hungry(now)
 
   if is_hungry and hay_in_reach is some(place) and labyrinth.eat(who, place) {
@@ -174,6 +187,25 @@ fn Herd.take_turn(edit self, edit labyrinth: Labyrinth, who: Size) {
 
 // ## Talking
 
+// Talk moves nobody and no hay, and leaves nobody with a new story that he can see is false.
+spec fn has_only_talked(before: Labyrinth, after: Labyrinth) -> Bool {
+  identical(after.maze, before.maze)
+    and after.now == before.now
+    and after.hay.stacks == before.hay.stacks
+    and after.hay.eaten == before.hay.eaten
+    and after.minds.size == before.minds.size
+    and every who in 0..after.minds.size {
+      after.minds[who].at == before.minds[who].at
+        and (after.minds[who].story == before.minds[who].story
+          or not is_plainly_false(
+            after.minds[who].story,
+            after.minds[who].at,
+            after.maze,
+            after.hay,
+          ))
+    }
+}
+
 // He meets someone from his own cell, and someone from each cell that's open to it.
 fn Herd.meet_neighbors(edit self, edit labyrinth: Labyrinth, who: Size) {
   proved require @matches(labyrinth)
@@ -181,6 +213,11 @@ fn Herd.meet_neighbors(edit self, edit labyrinth: Labyrinth, who: Size) {
   claim every cell: Cell {
     not (old labyrinth.maze).are_in_reach(old labyrinth.minds[who].at, cell)
       or Herd.meet_someone(who: who, cell: cell) called
+  }
+
+  claim has_only_talked(old labyrinth, labyrinth)
+  claim @bodies.size == old @bodies.size and every other in 0..@bodies.size {
+    has_waited(other, old @bodies, @bodies, old labyrinth, labyrinth)
   }
 
   here = labyrinth.minds[who].at
@@ -204,6 +241,7 @@ fn Herd.meet_someone(edit self, edit labyrinth: Labyrinth, who: Size, cell: Cell
     }
 
   claim Labyrinth.tell.calls.size <= 2
+  claim has_only_talked(old labyrinth, labyrinth)
 
   other = @someone_else(who, cell) else return
   @tell(edit labyrinth, other, who)
