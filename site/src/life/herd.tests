@@ -180,6 +180,15 @@ test "one who finds hay tells his neighbor at that turn" {
   expect labyrinth.minds[1].story?.sighting.dye == :mint
 }
 
+test "whoever eats the last of a stack knows that it's gone" {
+  var labyrinth = knowing_the_way(1)
+  for _ in 0..239 { expect labyrinth.eat(0, at(0, 0)) }
+  var herd = hungry_herd(labyrinth)
+  herd.take_turn(edit labyrinth, 0)
+  expect labyrinth.hay.eaten == 240 and herd.letdowns == 0
+  expect labyrinth.minds[0].story is none
+}
+
 test "a full minotaur drops a story that he sees is false, but hasn't wasted a trip" {
   var labyrinth = knowing_the_way(1)
   match each(Fault.all) {
