@@ -136,7 +136,7 @@ fn Herd.take_turn(edit self, edit labyrinth: Labyrinth, who: Size) {
   // He never leaves believing in hay that he could see wasn't there.
   claim if labyrinth.minds[who].story?.sighting.place is some(place)
       and labyrinth.maze.are_in_reach(stood, place) {
-    (old labyrinth.hay).has_stack_at(place)
+    labyrinth.hay.has_stack_at(place)
   }
 
   // If he's hungry, he eats what's in reach, and never strays from the directions that he has.
