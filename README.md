@@ -29,7 +29,7 @@ These are proved, however the minotaurs behave and whatever the player does. The
 These are proved of the habits that the minotaurs and the farmer have now. They're in site/src/life, starting from herd.stet.
 
 - **Everyone takes his turns,** at least one every eight seconds of the world's time, and moves at most one cell in each.
-- **At each turn he checks and looks, and then meets,** whether he's hungry or full. For each cell in reach that has someone else in it, he and one of them each offer the other their story. He never ends a turn believing in hay that he could see wasn't there.
+- **At each turn he checks and looks, and then meets,** whether he's hungry or full. For each cell in reach that has someone else in it, he and one of them each offer the other their story. He never ends a turn believing in hay that he could see wasn't there from where he began it, even if he ate the last of it.
 - **A hungry minotaur eats** if there's hay in reach. Otherwise he sulks exactly if he has just found his story false, which counts as one wasted trip, or else takes its next step, if he has one. A full one doesn't eat.
 - **The farmer** tries to set down one stack every five seconds while there are fewer than four, and at no other time. Neither he nor the minotaurs ever move a stack or change a wall.
 - **A minotaur who's asked** gives his own sighting's color and time. He's called right exactly if his route would get him to hay now.

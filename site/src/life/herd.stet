@@ -172,6 +172,9 @@ fn Herd.take_turn(edit self, edit labyrinth: Labyrinth, who: Size) {
   if is_hungry and hay_in_reach is some(place) and labyrinth.eat(who, place) {
     @bodies[who].begin(:eating(place), here, now, meal_ticks)
     @bodies[who].hungry_at = now + full_ticks + @rng.below(full_ticks)
+
+    // That may have been the last of it.
+    _ = labyrinth.check_story(who)
   } else if is_hungry and fault is some(why) and believed is some(sighting) {
     @bodies[who].begin(:let_down(sighting, why), here, now, sulk_ticks + @rng.below(sulk_ticks))
     @letdowns += 1
