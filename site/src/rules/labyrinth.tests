@@ -90,6 +90,19 @@ test "newer news of a place that let him down is welcome" {
   expect labyrinth.story_of(0).route.reversed() == [Heading.north, :east, :east, :south, :east]
 }
 
+test "once a wall has stopped him, he takes a way round it, but not another way through it" {
+  var labyrinth = after_one_sighting([at(9, 5)])
+  expect labyrinth.tell(0, 1) and labyrinth.look_for_hay(2) == at(10, 5)
+  for heading in [Heading.north, :west, :west, :west] { expect labyrinth.walk(2, heading) }
+  labyrinth.set_open(Edge { cell: at(8, 5), is_north: false }, false)
+  expect labyrinth.check_story(0) == :wall_in_the_way
+
+  // He steps back, out of sight of the wall.
+  expect labyrinth.walk(0, :west)
+  expect not labyrinth.tell(1, 0)
+  expect labyrinth.tell(2, 0)
+}
+
 test "hay behind a wall can be neither seen nor eaten" {
   var maze = open_field()
   set_wall(edit maze, at(9, 5), :east, false)
