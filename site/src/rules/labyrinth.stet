@@ -7,7 +7,7 @@ import ./grid { Cell, Heading }
 import ./hay { Hay, Sighting }
 import ./maze { Edge, Maze }
 import ./mind { Fault, Mind }
-import ./story { Story }
+import ./story { Story, walked }
 
 pub type Labyrinth {
   pub readonly maze: Maze,
@@ -71,6 +71,11 @@ pub spec fn is_plainly_false(story: Story?, from: Cell, maze: Maze, hay: Hay) ->
   told = story else return false
   (maze.are_in_reach(from, told.sighting.place) and hay.stack_at(told.sighting.place) is none)
     or (told.route.last() is some(heading) and maze.step(from, heading) is none)
+}
+
+// Whether a story's route can be walked now, and its hay is still there.
+spec fn is_true(told: Story, from: Cell, maze: Maze, hay: Hay) -> Bool {
+  walked(told.route, from, maze) is not none and hay.has_stack_at(told.sighting.place)
 }
 
 // Whether every minotaur but one stands where he did, with the same story and the same letdowns.
@@ -159,6 +164,11 @@ pub fn Labyrinth.check_story(edit self, who: Size) -> Fault? {
         and sighting.place == was.story?.sighting.place
         and sighting.seen_at <= @now
     }
+  }
+
+  // A letdown never makes him refuse directions that would get him to hay.
+  claim every offer: Story {
+    if was.prefers(offer) and is_true(offer, was.at, @maze, @hay) { @minds[who].prefers(offer) }
   }
 
   fault = try @minds[who].fault_in(try @minds[who].story, @maze, @hay)
