@@ -20,7 +20,7 @@ These are proved, however the minotaurs behave and whatever the player does. The
 - **Retelling never makes a sighting newer.** Every story's place, color and time are those of a sighting that some minotaur really made, of a stack that was within his reach. Only looking makes a sighting. A listener gets the teller's unchanged, and never ends up with older news than he had.
 - **Every route was walkable when its parts were learned.** It leads from where its holder stands to where the hay was seen, and each of its steps has been open at some time since that sighting. So it can be walked now, unless a wall has been closed since then.
 - **A route is adapted to where its holder stands.** It's cut short if it passes through his cell, and otherwise gains a step. That loses the story only if it would have more than 26.
-- **The fresher story wins, and then the shorter route.** A minotaur who's offered a story takes it up exactly when it's better than his own, neither he nor the teller can see that it's false, and he has no cause to doubt it. Only his last four letdowns give him cause, and each only about that place and about news that's no newer. Looking around never costs him a better story whose hay is still there.
+- **The fresher story wins, and then the shorter route.** A minotaur who's offered a story takes it up exactly when it's better than his own, neither he nor the teller can see that it's false, and he has no cause to doubt it. Only his last four letdowns give him cause, and each only about that place and about news that's no newer. If a wall let him down, he only doubts routes through that wall, so a letdown never turns him against directions that are true at the time. Looking around never costs him a better story whose hay is still there.
 - **A false story is dropped.** When he checks his story, he drops it exactly if he can see that the hay has gone or that a wall blocks his next step. Nobody passes on or takes up such a story in the meantime.
 - **Nobody is lost, or walks, talks, sees or eats through a wall.** The wall that counts is the one between the two cells, going by their columns and rows.
 - **Only telling changes another's mind.** A minotaur who walks, looks or checks his story leaves all the others as they were. Eating, and changing the hay or the walls, change nobody's mind.

@@ -5,7 +5,7 @@ import ./clock { Tick }
 import ./dye { Dye }
 import ./grid { Cell, Heading }
 import ./hay { Hay, Sighting }
-import ./maze { Edge, Maze }
+import ./maze { Edge, Maze, edge_of }
 import ./mind { Fault, Mind }
 import ./story { Story, walked }
 
@@ -52,9 +52,7 @@ pub type Labyrinth {
   // Only finding a story false makes anyone doubt anything.
   claim every method except [check_story] {
     every who in 0..min(@minds.size, old @minds.size) {
-      every sighting: Sighting {
-        @minds[who].doubts(sighting) == (old @minds)[who].doubts(sighting)
-      }
+      @minds[who].has_same_letdowns((old @minds)[who])
     }
   }
 
@@ -90,7 +88,7 @@ pub fn Labyrinth.new(take maze: Maze, places: [Cell]) -> Labyrinth {
   claim result.minds.size == places.size and every who in 0..places.size {
     result.minds[who].at == places[who]
       and result.minds[who].story is none
-      and every sighting: Sighting { not result.minds[who].doubts(sighting) }
+      and result.minds[who].has_no_letdowns()
   }
 
   claim every sighting: Sighting { not result.hay.was_seen(sighting) }
@@ -148,21 +146,26 @@ pub fn Labyrinth.check_story(edit self, who: Size) -> Fault? {
     and not (old @hay).has_stack_at(place)
   spec faces_a_wall =
     was.story?.next_step() is some(heading) and (old @maze).step(was.at, heading) is none
+  spec wall_to_blame = if not sees_no_hay and was.story?.next_step() is some(heading) {
+    edge_of(was.at, heading)
+  } else {
+    none
+  }
 
   claim (result is not none) == (sees_no_hay or faces_a_wall)
   claim (result == :hay_gone) == sees_no_hay
   claim if result is none { @minds[who] == was } else { @minds[who].story is none }
   claim only_changes(who, old @minds, @minds)
   claim if result is not none and was.story is some(dropped) {
-    @minds[who].doubts(dropped.sighting)
-      and @minds[who].is_after_letdown(dropped.sighting.place, @now, was)
+    @minds[who].doubts(dropped)
+      and @minds[who].is_after_letdown(dropped.sighting.place, wall_to_blame, @now, was)
   }
 
-  claim every sighting: Sighting {
-    if @minds[who].doubts(sighting) and not was.doubts(sighting) {
+  claim every offer: Story {
+    if @minds[who].doubts(offer) and not was.doubts(offer) {
       result is not none
-        and sighting.place == was.story?.sighting.place
-        and sighting.seen_at <= @now
+        and offer.sighting.place == was.story?.sighting.place
+        and offer.sighting.seen_at <= @now
     }
   }
 
@@ -171,8 +174,24 @@ pub fn Labyrinth.check_story(edit self, who: Size) -> Fault? {
     if was.prefers(offer) and is_true(offer, was.at, @maze, @hay) { @minds[who].prefers(offer) }
   }
 
-  fault = try @minds[who].fault_in(try @minds[who].story, @maze, @hay)
-  @minds[who].give_up(@now)
+  here = @minds[who].at
+  own = try @minds[who].story
+  fault = try @minds[who].fault_in(own, @maze, @hay)
+  wall = if fault == :wall_in_the_way and own.next_step() is some(way) {
+    edge_of(here, way)
+  } else {
+    none
+  }
+
+  prove every offer: Story {
+    if wall is some(edge) and is_true(offer, here, @maze, @hay) {
+      not story.crosses(offer.route, here, edge)
+    }
+  } by {
+    if wall is some(edge) { story.avoids_wall(offer.route, here, edge, @maze) }
+  }
+
+  @minds[who].give_up(@now, wall: wall)
   fault
 }
 

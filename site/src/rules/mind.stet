@@ -3,8 +3,8 @@
 import ./clock { Tick }
 import ./grid { Cell, Heading }
 import ./hay { Hay, Sighting }
-import ./maze { Maze }
-import ./story { Story }
+import ./maze { Edge, Maze }
+import ./story { Story, crosses }
 
 const letdowns_remembered = 4
 
@@ -12,8 +12,8 @@ const letdowns_remembered = 4
 pub type Fault = hay_gone | wall_in_the_way
 
 // He remembers his last few letdowns. Otherwise the next minotaur in the queue would talk him into
-// the same story again.
-data Letdown { place: Cell, at: Tick }
+// the same story again. `wall` is what stopped him on the way, and is none if the hay had gone.
+data Letdown { place: Cell, wall: Edge?, at: Tick }
 
 pub type Mind {
   pub readonly at: Cell,
@@ -24,37 +24,48 @@ pub type Mind {
   claim every method except [give_up] { @letdowns == old @letdowns }
 
 // Whether his letdowns are the last three that he had before, and then this one.
-pub spec fn Mind.is_after_letdown(self, place: Cell, at: Tick, before: Mind) -> Bool {
-  @letdowns == before.letdowns[max(before.letdowns.size - 3, 0)..] + [Letdown { place, at }]
+pub spec fn Mind.is_after_letdown(self, place: Cell, wall: Edge?, at: Tick, before: Mind) -> Bool {
+  @letdowns == before.letdowns[max(before.letdowns.size - 3, 0)..] + [Letdown { place, wall, at }]
 }
+
+pub spec fn Mind.has_same_letdowns(self, other: Mind) -> Bool { @letdowns == other.letdowns }
+
+pub spec fn Mind.has_no_letdowns(self) -> Bool { @letdowns.is_empty() }
 
 pub fn Mind.new(at: Cell) -> Mind {
   claim result.at == at and result.story is none
-  claim every sighting: Sighting { not result.doubts(sighting) }
+  claim result.has_no_letdowns()
 
   Mind { at }
 }
 
-// Whether he has been let down about this place since the sighting was made.
-pub fn Mind.doubts(self, sighting: Sighting) -> Bool {
+// Whether he has been let down about a story's place since its sighting was made. If that was by a
+// wall, he only doubts a route that goes through it.
+pub fn Mind.doubts(self, offer: Story) -> Bool {
   claim result == any letdown in @letdowns {
-    letdown.place == sighting.place and letdown.at >= sighting.seen_at
+    letdown.place == offer.sighting.place
+      and letdown.at >= offer.sighting.seen_at
+      and (if letdown.wall is some(wall) { crosses(offer.route, @at, wall) })
   }
 
-  @letdowns.any(letdown => letdown.place == sighting.place and sighting.seen_at <= letdown.at)
+  @letdowns.any(letdown => {
+    if letdown.place != offer.sighting.place or offer.sighting.seen_at > letdown.at { return false }
+    wall = letdown.wall else return true
+    crosses(offer.route, @at, wall)
+  })
 }
 
 // Whether he'd give up what he believes for a story that he's told.
 pub fn Mind.prefers(self, offer: Story) -> Bool {
   claim result
-    == (not @doubts(offer.sighting) and match @story {
+    == (not @doubts(offer) and match @story {
       none => true
       some(own) => offer.sighting.seen_at > own.sighting.seen_at
         or (offer.sighting.seen_at == own.sighting.seen_at and offer.route.size < own.route.size)
     })
 
   if @story is some(own) and not offer.is_better_than(own) { return false }
-  not @doubts(offer.sighting)
+  not @doubts(offer)
 }
 
 // His story as he'd tell it to someone in that cell. The sighting is passed on exactly as it is.
@@ -102,30 +113,33 @@ pub fn Mind.fault_in(self, story: Story, maze: Maze, hay: Hay) -> Fault? {
   none
 }
 
-// Drops his story. He won't be talked back into it, or into any other of its age about that place.
-pub fn Mind.give_up(edit self, now: Tick) {
+// Drops his story, because of a wall on its route, or else because its hay has gone.
+pub fn Mind.give_up(edit self, now: Tick, wall: Edge? = none) {
   claim @story is none and @at == old @at
   claim match (old @story)?.sighting.place {
-    some(place) => @is_after_letdown(place, now, old self)
+    some(place) => @is_after_letdown(place, wall, now, old self)
     none => identical(self, old self)
   }
 
-  claim every sighting: Sighting {
-    if sighting.place == (old @story)?.sighting.place and sighting.seen_at <= now {
-      @doubts(sighting)
+  // If the hay has gone, no route will talk him back into it.
+  claim every offer: Story {
+    if wall is none
+        and offer.sighting.place == (old @story)?.sighting.place
+        and offer.sighting.seen_at <= now {
+      @doubts(offer)
     }
   }
 
   // A letdown doesn't make him doubt any other place, or any later news of this one.
-  claim every sighting: Sighting {
-    if @doubts(sighting) and not (old self).doubts(sighting) {
-      sighting.place == (old @story)?.sighting.place and sighting.seen_at <= now
+  claim every offer: Story {
+    if @doubts(offer) and not (old self).doubts(offer) {
+      offer.sighting.place == (old @story)?.sighting.place and offer.sighting.seen_at <= now
     }
   }
 
   dropped = @story.take() else return
   if @letdowns.size >= letdowns_remembered { _ = @letdowns.remove(0) }
-  @letdowns.push(Letdown { place: dropped.sighting.place, at: now })
+  @letdowns.push(Letdown { place: dropped.sighting.place, wall, at: now })
 }
 
 // Takes a step unless a wall is in the way, and keeps track of the way back to the hay.

@@ -16,7 +16,9 @@ fn after_letdowns(count: Int) -> Mind {
 }
 
 fn doubted_columns(mind: Mind) -> List<Int> {
-  List.filled_by(8, column => column).filter(column => mind.doubts(sighting_in(column, 5)))
+  List
+    .filled_by(8, column => column)
+    .filter(column => mind.doubts(Story { sighting: sighting_in(column, 5) }))
 }
 
 test "he remembers four letdowns, and a fifth pushes out the oldest" {

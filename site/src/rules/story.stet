@@ -35,6 +35,13 @@ spec fn left_on_reaching(goal: Cell, route: [Heading], from: Cell) -> Int? {
 
 pub fn Story.next_step(self) -> Heading? { @route.last() }
 
+// Whether a route from a cell goes through an edge.
+pub fn crosses(route: [Heading], from: Cell, edge: Edge) -> Bool {
+  heading = route.last() else return false
+  next = from.neighbor(heading) else return false
+  edge_of(from, heading) == edge or crosses(route[..route.size - 1], next, edge)
+}
+
 // The fresher story is the better one, and of two that are equally fresh, the one with the shorter
 // route.
 pub fn Story.is_better_than(self, other: Story) -> Bool {
@@ -137,5 +144,16 @@ pub proof fn ends_at_sighting(route: [Heading], from: Cell, sighting: Sighting, 
 
   if route.last() is some(heading) and from.neighbor(heading) is some(next) {
     ends_at_sighting(route[..route.size - 1], next, sighting, maze)
+  }
+}
+
+// A route that can still be walked goes through no wall.
+pub proof fn avoids_wall(route: [Heading], from: Cell, wall: Edge, maze: Maze) {
+  require not maze.is_open(wall)
+
+  claim if walked(route, from, maze) is not none { not crosses(route, from, wall) }
+
+  if route.last() is some(heading) and from.neighbor(heading) is some(next) {
+    avoids_wall(route[..route.size - 1], next, wall, maze)
   }
 }

@@ -34,6 +34,15 @@ test "a story doesn't pass through a wall, or across a gap" {
   expect story.adapted(at(5, 5), each(at(5, 4), at(3, 5), at(4, 4)), maze) is none
 }
 
+test "a route crosses the edge of each of its steps, and no other" {
+  route = story_of(at(6, 6), [:east, :east, :south, :west]).route
+  edges = grid.all_cells().flat_map(cell => [true, false].map(is_north => Edge { cell, is_north }))
+  expect edges
+      .filter(edge => crosses(route, at(5, 5), edge))
+      .map(edge => (edge.cell, edge.is_north))
+    == [(at(6, 5), false), (at(7, 5), false), (at(7, 6), true), (at(7, 6), false)]
+}
+
 test "a route of 26 steps can be remembered, and one of 27 can't" {
   field = open_field()
   story = story_of(at(30, 0), List.filled(25, Heading.east))
