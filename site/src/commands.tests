@@ -11,3 +11,18 @@ test "the plus key zooms in after a tool has been chosen" {
   tab.press("+")
   expect not tab.is_disabled("Zoom out")
 }
+
+test "the keys work whichever control has the focus" {
+  set_time_limit(480s)
+  tab = open_page()
+  wait(500ms)
+  for _ in 0..tab.count(css("button")) {
+    tab.press("tab")
+    tab.press("+")
+    tab.press("2")
+    expect not tab.is_disabled("Zoom out") and tab.attribute("Walls", "aria-pressed") == "true"
+    tab.press("0")
+    tab.press("1")
+    expect tab.is_disabled("Zoom out") and tab.attribute("Hay", "aria-pressed") == "true"
+  }
+}
