@@ -21,10 +21,19 @@ var listener = Listener()
 pub fn press_key(event: KeyEvent) {
   if @listener.press(event, commands) is some(action) {
     run(action)
-  } else if gestures.key(event, play.viewport.width, play.viewport.height) is some(motion) {
+  } else if motion_for(event) is some(motion) {
     event.prevent_default()
     play.move_view(motion)
   }
+}
+
+// No control on the page has a use for these keys, so they move the view wherever the focus is.
+fn motion_for(event: KeyEvent) -> gestures.Motion? {
+  gestures.key(
+    KeyEvent { ..event, target_is_self: true },
+    play.viewport.width,
+    play.viewport.height,
+  )
 }
 
 fn run(action: Action) {
