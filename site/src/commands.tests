@@ -26,3 +26,10 @@ test "the keys work whichever control has the focus" {
     expect tab.is_disabled("Zoom out") and tab.attribute("Hay", "aria-pressed") == "true"
   }
 }
+
+test "holding P pauses once" {
+  tab = test_tabs.open_tab("/")
+  tab.key_down("p")
+  tab.key_repeat("p")
+  expect tab.attribute("Pause", "aria-pressed") == "true"
+}
