@@ -33,3 +33,12 @@ test "holding P pauses once" {
   tab.key_repeat("p")
   expect tab.attribute("Pause", "aria-pressed") == "true"
 }
+
+test "holding any command's key leaves the panel as one press does" {
+  key = each(commands).keys
+  tab = test_tabs.open_tab("/")
+  tab.key_down(key)
+  once = tab.screen()
+  tab.key_repeat(key)
+  expect tab.screen() == once
+}
