@@ -20,7 +20,7 @@ var listener = Listener()
 
 pub fn press_key(event: KeyEvent) {
   if @listener.press(event, commands) is some(action) {
-    run(action)
+    if not event.repeat { run(action) }
   } else if motion_for(event) is some(motion) {
     event.prevent_default()
     play.move_view(motion)
