@@ -51,3 +51,8 @@ test "pressing a rumor puts everyone else in the shade, until it's pressed again
   tab.click(css(".rumor .name", text: "Mint"))
   expect tab.count(css(".chart .shaded")) == 0
 }
+
+test "the board is right before the world has begun to run" with test_tabs {
+  tab = test_tabs.open_tab("/")
+  expect tab.count(css(".rumor")) == 5 and tab.texts(css(".totals dd")) == ["0", "0", "2,400"]
+}

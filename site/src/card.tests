@@ -1,7 +1,7 @@
 import test_tabs { css, wait }
 import ./life/interview
 import ./life/world { World }
-import ./looking { brightness, color_at, drag, draw, loners, open_page, tap, world_after }
+import ./looking { brightness, color_at, drag, draw, loners, open_page, point_at, tap, world_after }
 import ./scene/figures
 
 with test_tabs
@@ -54,6 +54,25 @@ test "a minotaur who's asked gives his directions, and they're drawn to the hay"
   expect tab.is_visible("He doesn't know that it's gone.")
   tab.click("Let him be")
   expect tab.count(css(".answer")) == 0
+}
+
+test "he's no longer called right once a wall is across his way, even in the middle of a drag" {
+  set_time_limit(480s)
+  tab = open_page()
+  wait(5s)
+  tab.click("Pause")
+  world = world_after(5s)
+  who = loners(world).first_where(who => world.labyrinth.minds[who].story?.sighting.dye == :saffron)
+    else panic("nobody has heard")
+  ask(tab, world, who)
+  expect tab.is_visible("He's right, for now.")
+
+  // This goes round the saffron stack.
+  tab.click("Walls")
+  point_at(tab, (21.2, 14.05))
+  tab.pointer_down()
+  for corner in [(22.0, 14.0), (22.0, 15.0), (21.0, 15.0), (21.0, 14.0)] { point_at(tab, corner) }
+  expect tab.is_visible("He doesn't know about the new wall.")
 }
 
 test "a minotaur with no story says so, and is followed until the view is moved" {
