@@ -8,6 +8,7 @@ import ./hand { Hand, Tool }
 import ./hints
 import ./life/bulletin { Bulletin }
 import ./life/interview { Interview }
+import ./life/rumors
 import ./life/world { World }
 import ./rules/clock { ticks_per_second }
 import ./rules/dye { Dye }
@@ -43,6 +44,12 @@ pub var is_following = false
 
 // How far the clock has got toward the next tick, from 0.0 to 1.0.
 var part_tick = 0.0
+
+// The panel may be a few ticks behind a world that's running, but not one that stands still.
+tested claim if @is_paused or @world.labyrinth.now == 0 {
+  @bulletin.rumors == rumors.tally(@world.labyrinth)
+    and @answer == @hand.asked.map(who => interview.ask(@world, who))
+}
 
 pub fn draw_on(canvas: HTMLCanvasElement) { @screen = canvas }
 

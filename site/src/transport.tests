@@ -19,6 +19,15 @@ test "the world stands still during a pause, and runs four times as fast when it
   expect suppers(tab) == "{world_after(10s).labyrinth.hay.eaten}"
 }
 
+test "a pause between two bulletins brings the panel up to date" {
+  set_time_limit(480s)
+  tab = open_page()
+  tab.set_frame_rate(20)
+  wait(900ms)
+  tab.click("Pause")
+  expect suppers(tab) == "{world_after(900ms).labyrinth.hay.eaten}"
+}
+
 test "a new labyrinth starts from nothing" {
   set_time_limit(480s)
   tab = open_page()
