@@ -32,7 +32,7 @@ pub var has_gpu: Bool? = none
 
 // The world is kept on the CPU, so it survives the loss of the GPU.
 var world = World.new(1)
-pub var bulletin = Bulletin {}
+pub var bulletin = Bulletin.of(@world)
 pub var answer: Interview? = none
 pub var viewport = Viewport.new()
 pub var hand = Hand.new()
@@ -55,7 +55,10 @@ pub fn draw_on(canvas: HTMLCanvasElement) { @screen = canvas }
 
 // ## What the player does
 
-pub fn toggle_pause() { @is_paused = not @is_paused }
+pub fn toggle_pause() {
+  @is_paused = not @is_paused
+  refresh_panel()
+}
 
 pub fn toggle_hurry() { @is_hurried = not @is_hurried }
 
@@ -97,7 +100,10 @@ pub fn hover(at: Vec2?) { @hand.hover(at) }
 
 pub fn press(at: Vec2) { @hand.press(at, @world) }
 
-pub fn drag(to: Vec2) { @hand.drag(to, edit @world) }
+pub fn drag(to: Vec2) {
+  @hand.drag(to, edit @world)
+  refresh_panel()
+}
 
 pub fn let_go() { @hand.let_go() }
 

@@ -16,6 +16,12 @@ pub data Bulletin {
   history: List<List<Int>> = [],
 }
 
+pub fn Bulletin.of(world: World) -> Bulletin {
+  var bulletin = Bulletin {}
+  bulletin.update(world)
+  bulletin
+}
+
 pub fn Bulletin.update(edit self, world: World) {
   labyrinth = world.labyrinth
   is_new_second = labyrinth.now / ticks_per_second != @now / ticks_per_second
