@@ -1,5 +1,5 @@
 import test_tabs { BrowserTab, css, wait }
-import ./looking { color_at, draw, is_straw, open_page, tap, world_after }
+import ./looking { color_at, draw, is_dyed, is_straw, open_page, tap, world_after }
 
 with test_tabs
 
@@ -36,6 +36,20 @@ test "a new labyrinth starts from nothing" {
   expect tab.count(css(".rumor")) == 6
   tab.click("New labyrinth")
   expect tab.count(css(".rumor")) == 5 and tab.texts(css(".totals dd")) == ["0", "0", "2,400"]
+}
+
+fn start_over_paused(tab: BrowserTab) {
+  tab.click("New labyrinth")
+  tab.click("Pause")
+  draw(tab)
+}
+
+test "a new labyrinth has no threads from the old one" {
+  set_time_limit(480s)
+  tab = open_page()
+  wait(5s)
+  start_over_paused(tab)
+  for x in 30..=36 { expect not is_dyed(color_at(tab, F64(x) + 0.5, 4.57), :mint) }
 }
 
 test "the world is kept while the GPU is away, and is drawn again when it's back" {
