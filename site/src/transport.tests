@@ -1,5 +1,9 @@
 import test_tabs { BrowserTab, css, wait }
-import ./looking { color_at, draw, is_dyed, is_straw, open_page, tap, world_after }
+import ./looking {
+  brightness, color_at, drag, draw, is_dyed, is_straw, open_page, tap, world_after,
+}
+import ./rules/dye { Dye }
+import ./rules/grid
 
 with test_tabs
 
@@ -50,6 +54,29 @@ test "a new labyrinth has no threads from the old one" {
   wait(5s)
   start_over_paused(tab)
   for x in 30..=36 { expect not is_dyed(color_at(tab, F64(x) + 0.5, 4.57), :mint) }
+}
+
+test "nothing that was done in the old labyrinth shows in a new one, or in its panel" {
+  set_time_limit(720s)
+  tab = open_page()
+  tab.click("Pause")
+  untouched = tab.screen()
+  tab.click("Pause")
+  wait(5s)
+  drag(tab, (7.5, 6.5), (3.5, 15.5))
+  tab.click(css(".rumor .name", text: "Mint"))
+  tab.click("Ask")
+  tap(tab, (21.5, 15.5))
+  tab.click("Hay")
+
+  start_over_paused(tab)
+  expect tab.screen() == untouched
+
+  // Hay and hides are warm colors, so only these three dyes can be told from them.
+  for cell in grid.all_cells() {
+    floor = color_at(tab, F64(cell.x) + 0.45, F64(cell.y) + 0.57)
+    expect brightness(floor) < 80 or not [Dye.lapis, :mint, :orchid].any(dye => is_dyed(floor, dye))
+  }
 }
 
 test "the world is kept while the GPU is away, and is drawn again when it's back" {
