@@ -31,7 +31,8 @@ var screen: HTMLCanvasElement? = none
 pub var has_gpu: Bool? = none
 
 // The world is kept on the CPU, so it survives the loss of the GPU.
-var world = World.new(1)
+var seed = 1
+var world = World.new(@seed)
 pub var bulletin = Bulletin.of(@world)
 pub var answer: Interview? = none
 pub var viewport = Viewport.new()
@@ -63,7 +64,8 @@ pub fn toggle_pause() {
 pub fn toggle_hurry() { @is_hurried = not @is_hurried }
 
 pub fn start_over() {
-  @world = World.new(Random.below(1_000_000_000))
+  @seed = Random.below(1_000_000_000)
+  @world = World.new(@seed)
   (@bulletin, @spotlight) = (Bulletin {}, Spotlight {})
   dismiss()
   @is_paused = false
@@ -134,8 +136,10 @@ task find_gpu {
   }
 }
 
+// The scene remembers where rumors have been, so each labyrinth gets its own.
 task run_frames {
   run while @has_gpu == true and @screen is some(canvas)
+  restart on @seed
 
   var scene = Scene.of(@world)
   var last_frame = await Window.next_frame()
