@@ -42,3 +42,16 @@ test "holding any command's key leaves the panel as one press does" {
   tab.key_repeat(key)
   expect tab.screen() == once
 }
+
+fn press_each(tab: test_tabs.BrowserTab, keys: Str) {
+  for key in keys.split(' ') { tab.press(key) }
+}
+
+// The pointer starts in the middle of the view, where the saffron stack is.
+test "a stack can be moved with the keyboard alone" {
+  set_time_limit(480s)
+  tab = open_page()
+  wait(1s)
+  press_each(tab, "d a e d d d e")
+  expect tab.texts(css(".outdated .name")) == ["Saffron"]
+}
