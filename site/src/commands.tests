@@ -1,5 +1,5 @@
 import test_tabs { css, wait }
-import ./looking { open_page }
+import ./looking { color_at, drag, draw, is_stone, open_page, point_at, tap }
 
 with test_tabs
 
@@ -54,4 +54,38 @@ test "a stack can be moved with the keyboard alone" {
   wait(1s)
   press_each(tab, "d a e d d d e")
   expect tab.texts(css(".outdated .name")) == ["Saffron"]
+}
+
+// The panel, and whether the wall at (24, 14.5) is standing, after a tool has been used.
+fn outcome(tool: Tool, use_it: fn(test_tabs.BrowserTab)) -> (Text, Bool) {
+  tab = open_page()
+  wait(500ms)
+  press_each(tab, "p {Int(tool) + 1}")
+  use_it(tab)
+  point_at(tab, (1.5, 1.5))
+  draw(tab)
+  seen = (tab.screen(), is_stone(color_at(tab, 24.0, 14.5)))
+  tab.close()
+  seen
+}
+
+test "each tool does the same from the keyboard as with the mouse" {
+  set_time_limit(720s)
+  tool = each(Tool.all)
+  by_mouse = outcome(tool, tab => match tool {
+    :hay => {
+      drag(tab, (21.5, 14.5), (21.5, 12.5))
+      tap(tab, (19.5, 13.5))
+    }
+    :walls => tap(tab, (24.0, 14.5))
+    :ask => tap(tab, (21.5, 15.5))
+  })
+
+  by_keys = outcome(tool, tab => press_each(tab, match tool {
+    :hay => "d a e w w e a a s e"
+    :walls => "d d d d d e"
+    :ask => "s s e"
+  }))
+
+  expect by_keys == by_mouse and by_keys != outcome(tool, _ => {})
 }
