@@ -11,6 +11,7 @@
 - **Hay.** Drag a haystack somewhere else, or tap the floor to add one, up to eight. A moved stack gets a new color, so you can watch the new rumor chase the old one.
 - **Walls.** Tap a wall to open it, or a gap to close it. Drag from a wall to tunnel, or from a gap to build.
 - **Ask.** Tap a minotaur to hear his directions, see them drawn, and follow him.
+- **Without a mouse.** W, A, S and D move the pointer. E taps there, or picks up a stack and then sets it down. The arrows, + and − move the view.
 - Press a rumor in the list to pick out its color. Scroll or pinch to zoom, and drag to pan (with the Walls tool, by two fingers or the middle button). You can also pause, hurry, or start a new labyrinth. `?` lists the keys.
 
 ## Its rules
@@ -56,6 +57,6 @@ As a check on the proofs, a test also compares every story with a separate recor
 
 ## The code
 
-It's all in site/src. rules/ has the proved state, in whole numbers. life/ has the minotaurs' habits, the farmer and the tallies, with the claims about those, and scene/ has the shaders. The files at the top are the page: play.stet has its state and its loop, and hand.stet turns taps and drags into changes.
+It's all in site/src. rules/ has the proved state, in whole numbers. life/ has the minotaurs' habits, the farmer and the tallies, with the claims about those, and scene/ has the shaders. The files at the top are the page: play.stet has its state and its loop, and hand.stet turns taps, drags and keys into changes.
 
 The page uses Stet's look, icons, dialog, toasts, tooltips, shortcuts and gestures, and extra/zoomable's rules and buttons. It leaves three parts that might have fit. The `Zoomable` view enlarges markup and takes every drag, where this canvas has to be redrawn sharp and share drags with the tools. extra/data_table is for sorting and filtering, and the list of rumors is a legend whose rows are buttons. extra/panes would resize the panel, which has nothing to gain from more width.

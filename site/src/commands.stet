@@ -4,13 +4,19 @@ import widgets/shortcuts { Command, Listener }
 import ./hand { Tool }
 import ./help
 import ./play
+import ./rules/grid { Heading }
 
-pub type Action = choose(Tool) | pause | hurry | help
+pub type Action = choose(Tool) | point(Heading) | use_tool | pause | hurry | help
 
 pub const commands: List<Command<Action>> = [
   Command { id: :choose(:hay), label: "Move hay", keys: "1" },
   Command { id: :choose(:walls), label: "Change walls", keys: "2" },
   Command { id: :choose(:ask), label: "Ask the way", keys: "3" },
+  Command { id: :point(:north), label: "Point up", keys: "w" },
+  Command { id: :point(:west), label: "Point left", keys: "a" },
+  Command { id: :point(:south), label: "Point down", keys: "s" },
+  Command { id: :point(:east), label: "Point right", keys: "d" },
+  Command { id: :use_tool, label: "Tap, pick up or set down", keys: "e" },
   Command { id: :pause, label: "Pause", keys: "p" },
   Command { id: :hurry, label: "Hurry", keys: "f" },
   Command { id: :help, label: "Help", keys: "?" },
@@ -20,7 +26,7 @@ var listener = Listener()
 
 pub fn press_key(event: KeyEvent) {
   if @listener.press(event, commands) is some(action) {
-    if not event.repeat { run(action) }
+    if action is :point(_) or not event.repeat { run(action) }
   } else if motion_for(event) is some(motion) {
     event.prevent_default()
     play.move_view(motion)
@@ -39,6 +45,8 @@ fn motion_for(event: KeyEvent) -> gestures.Motion? {
 fn run(action: Action) {
   match action {
     :choose(tool) => play.choose(tool)
+    :point(heading) => play.nudge(heading)
+    :use_tool => play.use_tool()
     :pause => play.toggle_pause()
     :hurry => play.toggle_hurry()
     :help => help.open()

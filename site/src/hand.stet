@@ -1,10 +1,10 @@
-// What the player's taps and drags do to the world. Places here are in cells, not pixels.
+// What the player's taps, drags and keys do to the world. Places here are in cells, not pixels.
 import shading { Vec2, floor, fract }
 import ./life/world { World }
 import ./rules/grid { Cell, Heading, cell_at }
 import ./rules/maze { Edge, edge_of }
 import ./scene/figures
-import ./scene/lens { direction_of, middle_of }
+import ./scene/lens { direction_of, maze_size, middle_of }
 
 // A stack or a minotaur can be picked from this far away, so that a finger needn't be exact.
 const grab_radius: F32 = 0.9
@@ -72,6 +72,31 @@ pub fn Hand.tap(edit self, at: Vec2, edit world: World) -> Bool {
   }
 
   true
+}
+
+// ## The keyboard
+
+// Moves the pointer from a place to the middle of the next cell. Walls and minotaurs are found
+// between those too, so their tools go by half cells.
+pub fn Hand.nudge(edit self, from: Vec2, heading: Heading) {
+  to = match @tool {
+    :hay => from.map(floor) + 0.5 + direction_of(heading)
+    :walls | :ask => ((from * 2 + 0.5).map(floor) + direction_of(heading)) / 2
+  }
+
+  @at = to.max(shading.vec2(0.5, 0.5)).min(maze_size - 0.5)
+}
+
+// A key can't drag, so one stroke picks a stack up and the next sets it down. Any other is a tap,
+// and has its result.
+pub fn Hand.use_tool(edit self, at: Vec2, edit world: World) -> Bool {
+  if @grip is :stack(_) {
+    @release(at, edit world)
+    return true
+  }
+
+  @press(at, world)
+  @grip is :stack(_) or @tap(at, edit world)
 }
 
 // ## What's under the pointer

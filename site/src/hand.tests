@@ -108,6 +108,36 @@ test "a drag from a gap builds north and south too" {
   expect edges(world, false) == [5, 6, 7].map(y => (at(10, y), Heading.west))
 }
 
+// Holds keys down until the pointer is in the northwest corner, and then counts off from there.
+fn Hand.count_off(edit self, east: Int, south: Int) -> Vec2 {
+  var place = vec2(12.3, 4.9)
+  for (heading, times) in [
+    (Heading.west, 30),
+    (Heading.north, 30),
+    (Heading.east, east),
+    (Heading.south, south),
+  ] {
+    for _ in 0..times {
+      @nudge(place, heading)
+      place = @at else panic("the pointer is lost")
+    }
+  }
+
+  place
+}
+
+test "the keyboard reaches every cell and every wall" (x: grid.Column, y: grid.Row) {
+  var hand = holding(:hay)
+  expect cell_under(hand.count_off(x, y)) == at(x, y)
+  hand.tool = :walls
+  expect edge_near(hand.count_off(2 * x, 2 * y - 1)) == edge_of(at(x, y), :north)
+  if x > 0 {
+    expect edge_near(hand.count_off(2 * x - 1, 2 * y)) == edge_of(at(x, y), :west)
+  }
+
+  expect hand.count_off(100, 100) == vec2(41.5, 27.5)
+}
+
 test "a tap on a minotaur asks him, even in a crowd, and one at sea asks nobody" {
   var world = World.new(1), hand = holding(:ask)
   for who in 0..200 {

@@ -11,7 +11,8 @@ pub fn open() { @is_open = true }
 pub view Help() {
   if @is_open {
     <dialog.Dialog class="help" aria-label="How gossip works" on.close={@is_open = false}>
-      <h2>"How gossip works"</h2>
+      // Otherwise Close gets the focus, and a short window opens at the bottom.
+      <h2 tabindex="-1" autofocus>"How gossip works"</h2>
       <p>
         "A minotaur remembers one story: the way to some hay, in up to {longest_route} steps, and when "
         "anyone last saw it. When two meet, the fresher story wins, or else the shorter. Retelling "

@@ -30,7 +30,13 @@ pub fn haystacks(hand: Hand, world: World) -> List<Haystack> {
 
 pub fn strokes(hand: Hand, world: World, part_tick: F32) -> List<Stroke> {
   var found = hand.asked.map(who => directions_of(who, world, part_tick)) else []
-  if under_pointer(hand, world, part_tick) is some(stroke) { found.push(stroke) }
+  if under_pointer(hand, world, part_tick) is some(stroke) {
+    found.push(stroke)
+  } else if hand.at is some(at) {
+    // The keyboard's pointer has no arrow, and would be lost without this.
+    found.push(ring(at, 0.1, straw))
+  }
+
   found
 }
 

@@ -2,8 +2,9 @@
 import browser
 import gpu
 import graphics
-import shading { Vec2 }
+import shading { Vec2, floor }
 import extra/gestures { Motion }
+import widgets/toasts
 import ./hand { Hand, Tool }
 import ./hints
 import ./life/bulletin { Bulletin }
@@ -12,6 +13,8 @@ import ./life/rumors
 import ./life/world { World }
 import ./rules/clock { ticks_per_second }
 import ./rules/dye { Dye }
+import ./rules/grid { Heading }
+import ./rules/hay
 import ./scene/figures
 import ./scene/phantom
 import ./scene/scene { Scene, Shot }
@@ -67,6 +70,7 @@ pub fn start_over() {
   @seed = Random.below(1_000_000_000)
   @world = World.new(@seed)
   (@bulletin, @spotlight) = (Bulletin {}, Spotlight {})
+  let_go()
   dismiss()
   @is_paused = false
 }
@@ -114,11 +118,33 @@ pub fn release(at: Vec2) {
   refresh_panel()
 }
 
-// Returns false if there's no room for another stack.
-pub fn tap(at: Vec2) -> Bool {
-  is_done = @hand.tap(at, edit @world)
+pub fn tap(at: Vec2) {
+  if not @hand.tap(at, edit @world) { refuse_stack() }
   refresh_panel()
-  is_done
+}
+
+// The view goes with the pointer, and so stops following a minotaur.
+pub fn nudge(heading: Heading) {
+  @hand.nudge(pointer_in_view() else middle_cell(), heading)
+  @is_following = false
+  if @hand.at is some(at) { @viewport.pan_to_show(at) }
+}
+
+// If the player can't see the pointer, this only brings it out.
+pub fn use_tool() {
+  at = pointer_in_view() else return hover(middle_cell())
+  if not @hand.use_tool(at, edit @world) { refuse_stack() }
+  refresh_panel()
+}
+
+fn pointer_in_view() -> Vec2? {
+  if @hand.at is some(at) and @viewport.shows(at) { at } else { none }
+}
+
+fn middle_cell() -> Vec2 { @viewport.middle().map(floor) + 0.5 }
+
+fn refuse_stack() {
+  toasts.show("There's only room for {hay.most_stacks} haystacks. Try moving one.")
 }
 
 // ## Running

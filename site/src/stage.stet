@@ -3,9 +3,7 @@ import browser
 import shading { Vec2 }
 import extra/gestures { Pointers }
 import extra/zoomable/buttons
-import widgets/toasts
 import ./play
-import ./rules/hay
 
 var pointers = Pointers.new()
 
@@ -29,11 +27,7 @@ fn move(event: PointerEvent) {
 
 fn lift(event: PointerEvent) {
   is_tap = @pointers.lift(event) and event.button == 0
-  if not is_tap {
-    play.release(place_of(event))
-  } else if not play.tap(place_of(event)) {
-    toasts.show("There's only room for {hay.most_stacks} haystacks. Try moving one.")
-  }
+  if is_tap { play.tap(place_of(event)) } else { play.release(place_of(event)) }
 
   // A finger doesn't hover, so it mustn't leave a hint behind.
   play.hover(if event.touch { none } else { place_of(event) })

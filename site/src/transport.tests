@@ -97,6 +97,7 @@ test "the help opens from the keyboard, and lists the keys" {
   tab.press("?")
   expect tab.has_text(css("dialog"), "in up to 26 steps")
     and tab.has_text(css("dialog"), "Change walls")
+  expect tab.is_focused(css("dialog h2"))
   tab.click("Close")
   expect tab.count(css("dialog")) == 0
 }

@@ -46,6 +46,24 @@ pub fn Viewport.glide_toward(edit self, place: Vec2, seconds: F64) {
   @zoom_by(1.0)
 }
 
+pub fn Viewport.shows(self, place: Vec2) -> Bool {
+  place.max(@place_at(0.0, 0.0)).min(@place_at(@width, @height)) == place
+}
+
+// Pans just far enough to show a place, with half a cell to spare.
+pub fn Viewport.pan_to_show(edit self, place: Vec2) {
+  shift = place.max(@place_at(0.0, 0.0) + 0.5).min(@place_at(@width, @height) - 0.5) - place
+  cell = @fitted_cell() * @zoom.scale
+  @follow(Motion {
+    x: @width / 2.0,
+    y: @height / 2.0,
+    dx: F64(shift.x) * cell,
+    dy: F64(shift.y) * cell,
+  })
+}
+
+pub fn Viewport.middle(self) -> Vec2 { @place_at(@width / 2.0, @height / 2.0) }
+
 pub fn Viewport.can_zoom_in(self) -> Bool { @zoom.scale < most_zoom }
 
 pub fn Viewport.can_zoom_out(self) -> Bool { @zoom.scale > 1.0 }

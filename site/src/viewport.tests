@@ -28,3 +28,17 @@ test "gliding brings a place to the middle of the canvas" {
   for _ in 0..100 { viewport.glide_toward(vec2(30, 8), 0.1) }
   expect is_near(viewport.place_at(435.0, 295.0), vec2(30, 8))
 }
+
+test "the view pans to show any cell, and stays put for one that shows" (
+  x: grid.Column,
+  y: grid.Row,
+) {
+  var viewport = sized(870.0, 590.0)
+  viewport.zoom_by(8.0)
+  viewport.pan_to_show(vec2(22, 15))
+  expect is_near(viewport.middle(), vec2(21, 14)) and not viewport.shows(vec2(24, 14))
+
+  place = vec2(F32(x), F32(y)) + 0.5
+  viewport.pan_to_show(place)
+  expect viewport.shows(place)
+}
