@@ -21,6 +21,11 @@ pub type World { pub readonly labyrinth: Labyrinth, pub readonly herd: Herd, rng
   claim every method except [step] {
     identical(@labyrinth.minds, old @labyrinth.minds) and @labyrinth.now == old @labyrinth.now
   }
+  // Changing the hay leaves the walls alone, and changing a wall leaves the hay alone.
+  claim every method except [set_open] { identical(@labyrinth.maze, old @labyrinth.maze) }
+  claim every method except [step, add_stack, move_stack] {
+    @labyrinth.hay.stacks == old @labyrinth.hay.stacks
+  }
   // A minotaur's next turn is never more than eight seconds off.
   claim every body in @herd.bodies { body.ends <= @labyrinth.now + 8 * ticks_per_second }
 
@@ -39,10 +44,9 @@ pub fn World.step(edit self) {
   claim @labyrinth.now == old @labyrinth.now + 1
   claim every body in @herd.bodies { body.ends > @labyrinth.now }
 
-  // Nobody eats outside his turn, and only the player moves hay or changes walls.
+  // Nobody eats outside his turn, and only the player moves hay.
   claim never uses Labyrinth.eat except [Herd.take_turn]
   claim never uses Labyrinth.move_stack
-  claim identical(@labyrinth.maze, old @labyrinth.maze)
 
   // Every five seconds, the farmer tries to set down one stack if there are fewer than four.
   claim Labyrinth.deliver_stack.calls.size <= 1
@@ -78,6 +82,8 @@ pub fn World.add_stack(edit self, place: Cell) -> Bool {
     any dye: Dye {
       @labyrinth.hay.is_after_delivery(place, dye, old @labyrinth.hay)
     }
+  } else {
+    identical(self, old self)
   }
 
   @labyrinth.deliver_stack(place, @fresh_dye())
@@ -90,9 +96,18 @@ pub fn World.move_stack(edit self, from: Cell, to: Cell) -> Bool {
     any dye: Dye {
       @labyrinth.hay.is_after_move(from, to, dye, old @labyrinth.hay)
     }
+  } else {
+    identical(self, old self)
   }
 
   @labyrinth.move_stack(from, to, @fresh_dye())
 }
 
-pub fn World.set_open(edit self, edge: Edge, is_open: Bool) { @labyrinth.set_open(edge, is_open) }
+pub fn World.set_open(edit self, edge: Edge, is_open: Bool) {
+  claim every other: Edge {
+    @labyrinth.maze.is_open(other)
+      == (if other == edge { is_open } else { (old @labyrinth.maze).is_open(other) })
+  }
+
+  @labyrinth.set_open(edge, is_open)
+}
