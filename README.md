@@ -6,6 +6,17 @@
     stet test    # runs the tests, some of them in Chromium
     stet prove   # proves the claims
 
+## Questions for the owner
+
+The brief leaves these open. Each says what happens now, and then the alternative.
+
+1. **Should everyone in a cell meet?** A minotaur meets one from each cell in reach, so after about one turn in 120, someone in his cell has fresher news of other hay. Meeting them all would spread news faster, but a cell can hold over 200.
+2. **Should the player's labyrinth be kept?** A reload loses it, and so does "New labyrinth", without asking. It could ask first, and save the walls.
+3. **Should the farmer count hay that nobody can reach?** He does, so walling in four stacks ends all suppers until one is let out. Even left alone, a minotaur can go hungry for eight minutes.
+4. **Is a rumor about a pennant or a place?** If a stack is moved away and back, its old rumor is listed as gone, though its believers are called right and get their supper. The stack could take its old color again.
+5. **May two rumors share a color?** Old ones linger, so for most of a ten-minute run some two do, and pressing one picks out both. It could pick by place too.
+6. **Should a drag change the wall that it starts on?** A tunnel opens only the walls that it crosses, so one that starts just past a wall leaves it standing. Always opening it would also open walls that a tunnel only starts beside.
+
 ## What you can do
 
 - **Hay.** Drag a haystack somewhere else, or tap the floor to add one, up to eight. A moved stack gets a new color, so you can watch the new rumor chase the old one.
@@ -24,7 +35,7 @@ These are proved, however the minotaurs behave and whatever the player does. The
 - **The fresher story wins, and then the shorter route.** A minotaur who's offered a story takes it up exactly when it's better than his own, neither he nor the teller can see that it's false, and he has no cause to doubt it. Only his last four letdowns give him cause, and each only about that place and about news that's no newer. If a wall let him down, he only doubts routes through that wall, so a letdown never turns him against directions that are true at the time. Looking around never costs him a better story whose hay is still there.
 - **A false story is dropped.** When he checks his story, he drops it exactly if he can see that the hay has gone or that a wall blocks his next step. Nobody passes on or takes up such a story in the meantime.
 - **Nobody is lost, or walks, talks, sees or eats through a wall.** The wall that counts is the one between the two cells, going by their columns and rows.
-- **Only telling changes another's mind.** A minotaur who walks, looks or checks his story leaves all the others as they were. Eating, and changing the hay or the walls, change nobody's mind.
+- **Only telling changes another's mind.** A minotaur who walks, looks or checks his story leaves all the others as they were. Eating, and changing the hay or the walls, change nobody's mind. A change to one wall touches no other wall and no hay, and a change to the hay touches no wall.
 - **Hay is conserved, stack by stack.** Every portion that was delivered is in a stack or has been eaten. A supper comes out of the stack that he's eating at, a move carries the stack that was asked for, and neither touches any other. A stack starts with 240, there are at most eight, and no two share a cell.
 
 These are proved of the habits that the minotaurs and the farmer have now. They're in site/src/life, starting from herd.stet.
@@ -35,14 +46,14 @@ These are proved of the habits that the minotaurs and the farmer have now. They'
 - **The farmer** tries to set down one stack every five seconds while there are fewer than four, and at no other time. Neither he nor the minotaurs ever move a stack or change a wall.
 - **A minotaur who's asked** gives his own sighting's color and time. He's called right exactly if his route would get him to hay now.
 
-The proofs stop at the world's values, so they don't cover which change a tap asks for, or what's drawn and written. They also don't say that the world never panics. Indexes, sums and the limits on types, such as a route's 26 steps, are checked at run time wherever the compiler hasn't proved them.
+The proofs stop at the world's values, so they don't cover which change a tap asks for, or what's drawn and written. A minotaur counts as in a cell from when he sets out for it, so he's drawn finishing a step even if its wall has just been closed. They also don't say that the world never panics. Indexes, sums and the limits on types, such as a route's 26 steps, are checked at run time wherever the compiler hasn't proved them.
 
 These are only tested:
 
 - How soon a minotaur is hungry again, where he wanders, which of a crowd he meets, and so how fast news spreads.
 - Where the farmer puts a stack, that each standing stack has its own color, and that a moved one gets a new color.
 - That a new labyrinth is all connected, for generated seeds. That the herd stays spread out and goes on eating and being let down, for the few seeds and minutes that are tried.
-- The tools, the panel's figures, the words and arrows of an answer, and the picture. Tests look at pixels for the walls, minotaurs, haystacks, threads, sparks, outlines, question marks and routes. They use Chromium's software GPU, and it hasn't been run on a real one.
+- The tools, by pointer and by keyboard, the panel's figures, the words and arrows of an answer, and the picture. Tests look at pixels for the walls, minotaurs, haystacks, threads, sparks, outlines, question marks and routes. They use Chromium's software GPU, and it hasn't been run on a real one.
 
 As a check on the proofs, a test also compares every story with a separate record of the past, while walls and hay are changed at random.
 
