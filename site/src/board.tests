@@ -1,5 +1,5 @@
-import test_tabs { css, wait }
-import ./looking { brightness, color_at, drag, draw, loners, open_page, world_after }
+import test_tabs { BrowserTab, css, wait }
+import ./looking { brightness, color_at, drag, draw, is_dyed, loners, open_page, world_after }
 import ./scene/figures
 
 test "a band sits on the ones before it" {
@@ -55,4 +55,36 @@ test "pressing a rumor puts everyone else in the shade, until it's pressed again
 test "the board is right before the world has begun to run" with test_tabs {
   tab = test_tabs.open_tab("/")
   expect tab.count(css(".rumor")) == 5 and tab.texts(css(".totals dd")) == ["0", "0", "2,400"]
+}
+
+// Each row under a heading, as its name, its detail and its believers.
+fn rows(tab: BrowserTab, heading: Str) -> List<(Text, Text, Text)> {
+  list = "[aria-label=\"{heading}\"]"
+  (details, counts) = (tab.texts(css("{list} .detail")), tab.texts(css("{list} .count")))
+  var found = List<(Text, Text, Text)>()
+  for k, name in tab.texts(css("{list} .name")) { found.push((name, details[k], counts[k])) }
+  found
+}
+
+fn paused_at(time: Duration) -> BrowserTab {
+  tab = open_page()
+  wait(time)
+  tab.click("Pause")
+  tab
+}
+
+test "a stack that's moved away and back takes up its old rumor" with test_tabs {
+  set_time_limit(480s)
+  tab = paused_at(5s)
+  at_first = rows(tab, "Hay that's there")
+  drag(tab, (21.5, 14.5), (0.5, 0.5))
+  expect rows(tab, "Hay that's gone") == [("Saffron", "last seen just now", "337")]
+  expect rows(tab, "Hay that's there").has(("Lime", "215 suppers left", "0"))
+
+  drag(tab, (0.5, 0.5), (21.5, 14.5))
+  expect rows(tab, "Hay that's gone") == []
+  expect rows(tab, "Hay that's there") == at_first
+  expect at_first[0] == ("Saffron", "215 suppers left", "337")
+  draw(tab)
+  expect is_dyed(color_at(tab, 21.7, 13.55), :saffron)
 }
