@@ -19,6 +19,9 @@ pub fn Rumor.is_outdated(self) -> Bool { @portions == 0 }
 // A stack that nobody has found yet is listed too. The order is that of the dyes, so that it stays
 // the same as the counts change.
 pub fn tally(labyrinth: Labyrinth) -> List<Rumor> {
+  claim result.all_distinct(rumor => rumor.place)
+  claim every rumor in result { rumor.is_outdated() == not labyrinth.hay.has_stack_at(rumor.place) }
+
   var rumors = labyrinth.hay.stacks.map(stack => Rumor {
     dye: stack.dye,
     place: stack.place,

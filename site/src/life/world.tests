@@ -152,15 +152,21 @@ fn yard(seed: Int) -> World {
 
 fn World.dyes(self) -> List<Dye> { @labyrinth.hay.stacks.map(stack => stack.dye) }
 
+// A stack takes over the rumor that points at its cell, and otherwise gets a color of its own.
+fn World.check_set_down(self, place: Cell, before: World) {
+  expect @labyrinth.minds == before.labyrinth.minds
+  dye = @labyrinth.hay.stacks.first_where(stack => stack.place == place)?.dye else panic("no stack")
+  match rumors.tally(before.labyrinth).first_where(rumor => rumor.place == place) {
+    some(listed) => expect dye == listed.dye
+    none => expect not before.dyes().has(dye)
+  }
+}
+
 fn World.perform(edit self, deed: Deed) {
+  before = copy self
   match deed {
-    :add(spot) => _ = @add_stack(spot.cell())
-    :move(from, to) => {
-      before = @dyes()
-      if @move_stack(from.cell(), to.cell()) {
-        expect @dyes().count(dye => not before.has(dye)) == 1
-      }
-    }
+    :add(spot) => if @add_stack(spot.cell()) { @check_set_down(spot.cell(), before) }
+    :move(from, to) => if @move_stack(from.cell(), to.cell()) { @check_set_down(to.cell(), before) }
     :toggle(spot, side) => if edge_of(spot.cell(), side) is some(edge) {
       @set_open(edge, not @labyrinth.maze.is_open(edge))
     }
@@ -172,28 +178,20 @@ fn World.perform(edit self, deed: Deed) {
 fn check_tally(labyrinth: Labyrinth) {
   sightings = labyrinth.minds.filter_map(mind => mind.story?.sighting)
   stacks = labyrinth.hay.stacks
-  pennants = Set.of(
-    sightings.map(seen => (seen.dye, seen.place)) + stacks.map(stack => (stack.dye, stack.place))
-  )
+  places = Set.of(sightings.map(seen => seen.place) + stacks.map(stack => stack.place))
   listed = rumors.tally(labyrinth)
-  expect listed.size == pennants.size
-  for (dye, place) in pennants {
-    times =
-      sightings.filter(seen => seen.dye == dye and seen.place == place).map(seen => seen.seen_at)
-    portions = stacks
-      .filter(stack => stack.dye == dye and stack.place == place)
-      .sum(stack => Int(stack.portions))
-    expect listed.has(rumors.Rumor {
-      dye,
-      place,
-      believers: times.size,
-      seen_at: times.max(),
-      portions,
-    })
+  expect listed.size == places.size
+  for place in places {
+    rumor = listed.first_where(rumor => rumor.place == place) else panic("it isn't listed")
+    (told, standing) =
+      (sightings.filter(seen => seen.place == place), stacks.filter(stack => stack.place == place))
+    expect told.all(seen => seen.dye == rumor.dye) and standing.all(stack => stack.dye == rumor.dye)
+    expect rumor.believers == told.size and rumor.seen_at == told.map(seen => seen.seen_at).max()
+    expect rumor.portions == standing.sum(stack => Int(stack.portions))
   }
 }
 
-test "whatever the player does, each stack has its own color and each rumor is counted" (
+test "whatever the player does, each place has one rumor, and it's counted" (
   seed: u8,
   deeds: Deeds,
 ) {
@@ -201,7 +199,6 @@ test "whatever the player does, each stack has its own color and each rumor is c
   var world = yard(seed)
   for deed in deeds {
     world.perform(deed)
-    expect Set.of(world.dyes()).size == world.labyrinth.hay.stacks.size
     check_tally(world.labyrinth)
   }
 }
