@@ -13,13 +13,12 @@ The brief leaves these open. Each says what happens now, and then the alternativ
 1. **Should everyone in a cell meet?** A minotaur meets one from each cell in reach, so after about one turn in 120, someone in his cell has fresher news of other hay. Meeting them all would spread news faster, but a cell can hold over 200.
 2. **Should the player's labyrinth be kept?** A reload loses it, and so does "New labyrinth", without asking. It could ask first, and save the walls.
 3. **Should the farmer count hay that nobody can reach?** He does, so walling in four stacks ends all suppers until one is let out. Even left alone, a minotaur can go hungry for eight minutes.
-4. **Is a rumor about a pennant or a place?** If a stack is moved away and back, its old rumor is listed as gone, though its believers are called right and get their supper. The stack could take its old color again.
-5. **May two rumors share a color?** Old ones linger, so for most of a ten-minute run some two do, and pressing one picks out both. It could pick by place too.
-6. **Should a drag change the wall that it starts on?** A tunnel opens only the walls that it crosses, so one that starts just past a wall leaves it standing. Always opening it would also open walls that a tunnel only starts beside.
+4. **May two rumors share a color?** Old ones linger, so for most of a ten-minute run some two do, and pressing one picks out both. It could pick by place too.
+5. **Should a drag change the wall that it starts on?** A tunnel opens only the walls that it crosses, so one that starts just past a wall leaves it standing. Always opening it would also open walls that a tunnel only starts beside.
 
 ## What you can do
 
-- **Hay.** Drag a haystack somewhere else, or tap the floor to add one, up to eight. A moved stack gets a new color, so you can watch the new rumor chase the old one.
+- **Hay.** Drag a haystack somewhere else, or tap the floor to add one, up to eight. A moved stack gets a new color, so you can watch the new rumor chase the old one. But a stack that's set down where a listed rumor points, by you or the farmer, takes over that rumor, with its color and believers. That's the only way for two standing stacks to share a color.
 - **Walls.** Tap a wall to open it, or a gap to close it. Drag from a wall to tunnel, or from a gap to build.
 - **Ask.** Tap a minotaur to hear his directions, see them drawn, and follow him.
 - **Without a mouse.** W, A, S and D move the pointer. E taps there, or picks up a stack and then sets it down. The arrows, + and − move the view.
@@ -36,6 +35,7 @@ These are proved, however the minotaurs behave and whatever the player does. The
 - **A false story is dropped.** When he checks his story, he drops it exactly if he can see that the hay has gone or that a wall blocks his next step. Nobody passes on or takes up such a story in the meantime.
 - **Nobody is lost, or walks, talks, sees or eats through a wall.** The wall that counts is the one between the two cells, going by their columns and rows.
 - **Only telling changes another's mind.** A minotaur who walks, looks or checks his story leaves all the others as they were. Eating, and changing the hay or the walls, change nobody's mind. A change to one wall touches no other wall and no hay, and a change to the hay touches no wall.
+- **A rumor is all the stories about one place.** No two that are listed share a place, and one is listed as gone exactly when no stack stands there. A stack that's set down where anyone believes there's hay takes the color that they wear.
 - **Hay is conserved, stack by stack.** Every portion that was delivered is in a stack or has been eaten. A supper comes out of the stack that he's eating at, a move carries the stack that was asked for, and neither touches any other. A stack starts with 240, there are at most eight, and no two share a cell.
 
 These are proved of the habits that the minotaurs and the farmer have now. They're in site/src/life, starting from herd.stet.
@@ -51,7 +51,7 @@ The proofs stop at the world's values, so they don't cover which change a tap as
 These are only tested:
 
 - How soon a minotaur is hungry again, where he wanders, which of a crowd he meets, and so how fast news spreads.
-- Where the farmer puts a stack, that each standing stack has its own color, and that a moved one gets a new color.
+- Where the farmer puts a stack, and that one which takes over no rumor gets a color that no standing stack has.
 - That a new labyrinth is all connected, for generated seeds. That the herd stays spread out and goes on eating and being let down, for the few seeds and minutes that are tried.
 - The tools, by pointer and by keyboard, the panel's figures, the words and arrows of an answer, and the picture. Tests look at pixels for the walls, minotaurs, haystacks, threads, sparks, outlines, question marks and routes. They use Chromium's software GPU, and it hasn't been run on a real one.
 

@@ -1,4 +1,4 @@
-// Counts who believes what. A rumor is all the stories about one pennant in one place.
+// Counts who believes what. A rumor is all the stories about one place.
 import ../rules/clock { Tick }
 import ../rules/dye { Dye }
 import ../rules/grid { Cell }
@@ -20,25 +20,23 @@ pub fn Rumor.is_outdated(self) -> Bool { @portions == 0 }
 // the same as the counts change.
 pub fn tally(labyrinth: Labyrinth) -> List<Rumor> {
   claim result.all_distinct(rumor => rumor.place)
-  claim every rumor in result { rumor.is_outdated() == not labyrinth.hay.has_stack_at(rumor.place) }
-
-  var rumors = labyrinth.hay.stacks.map(stack => Rumor {
-    dye: stack.dye,
-    place: stack.place,
-    portions: stack.portions,
-  })
-
-  for mind in labyrinth.minds {
-    sighting = mind.story?.sighting else continue
-    (dye, place) = (sighting.dye, sighting.place)
-    index = rumors.find_where(rumor => rumor.dye == dye and rumor.place == place) else rumors.size
-    if index == rumors.size { rumors.push(Rumor { dye, place }) }
-    edit rumor = rumors[index]
-    rumor.believers += 1
-    rumor.seen_at = max(rumor.seen_at else sighting.seen_at, sighting.seen_at)
+  claim every rumor in result {
+    rumor.is_outdated() == not labyrinth.hay.has_stack_at(rumor.place)
   }
 
-  rumors.sorted_by(rumor => (Int(rumor.dye), rumor.place.index()))
+  sightings = labyrinth.minds.filter_map(mind => mind.story?.sighting)
+  topics = labyrinth.listed_topics().sorted_by(topic => (Int(topic.dye), topic.place.index()))
+  topics.map(topic => {
+    told = sightings.filter(sighting => sighting.place == topic.place)
+    Rumor {
+      dye: topic.dye,
+      place: topic.place,
+      believers: told.size,
+      seen_at: told.map(sighting => sighting.seen_at).max(),
+      portions: labyrinth.hay.stacks.first_where(stack => stack.place == topic.place)?.portions
+        else 0,
+    }
+  })
 }
 
 // The dye that's least likely to be mistaken for another rumor's. It's never that of a standing

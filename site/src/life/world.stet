@@ -89,7 +89,8 @@ pub fn World.add_stack(edit self, place: Cell) -> Bool {
   @labyrinth.deliver_stack(place, @fresh_dye())
 }
 
-// The stack gets a new color, so that news of it can be told apart from news of where it was.
+// Unless it takes over a rumor, the stack gets a new color, so that news of it can be told apart
+// from news of where it was.
 pub fn World.move_stack(edit self, from: Cell, to: Cell) -> Bool {
   claim result == old (@labyrinth.hay.has_stack_at(from) and not @labyrinth.hay.has_stack_at(to))
   claim if result {

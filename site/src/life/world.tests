@@ -120,6 +120,26 @@ test "a stack that's moved takes a color that no other rumor has" {
   expect not before.has(world.labyrinth.hay.stacks[0].dye)
 }
 
+// One minotaur has seen rose hay at a place, and has walked three cells west of it. That stack has
+// since gone to the corner, and is still rose.
+fn after_rose_has_gone(place: Cell) -> Labyrinth {
+  var labyrinth = Labyrinth.new(samples.open_field(), [place])
+  expect labyrinth.deliver_stack(place, :rose) and labyrinth.look_for_hay(0) == place
+  for _ in 0..3 { expect labyrinth.walk(0, :west) }
+  expect labyrinth.move_stack(place, Cell { x: 0, y: 0 }, :rose)
+  labyrinth
+}
+
+test "the farmer's stack takes over an old rumor too, though another stack has its color" {
+  var rehearsal = deserted_world(1)
+  place = rehearsal.lonely_spot()
+  var labyrinth = after_rose_has_gone(place)
+  for _ in 0..99 { labyrinth.tick() }
+  var world = World { ..deserted_world(0), labyrinth, herd: Herd.new(labyrinth, random.new(1)) }
+  world.step()
+  expect world.labyrinth.hay.has_stack_at(place) and world.dyes() == [Dye.rose, :rose]
+}
+
 test "the herd stays spread out, and doesn't end up in one corner" {
   set_time_limit(120s)
   var world = World.new(each(1, 2))

@@ -8,14 +8,23 @@ import ./hay { Hay, Sighting }
 import ./maze { Edge, Maze, edge_of }
 import ./mind { Fault, Mind }
 import ./story { Story, walked }
+import ./topic { Topic }
 
+// `topics` may still have some whose rumors have ended, until the next stack is set down.
 pub type Labyrinth {
   pub readonly maze: Maze,
   pub readonly hay: Hay,
   pub readonly minds: List<Mind>,
   pub readonly now: Tick,
+  topics: List<Topic> = [],
 }
   claim every mind in @minds { is_honest(mind, @maze, @hay, @now) }
+  // A place has one topic at most. The stack that's there and all the stories of it have its color.
+  claim @topics.all_distinct(topic => topic.place)
+  claim every stack in @hay.stacks { has_topic(@topics, stack.place, stack.dye) }
+  claim every mind in @minds {
+    if mind.story is some(own) { has_topic(@topics, own.sighting.place, own.sighting.dye) }
+  }
   // No minotaur is ever lost, or gets to the other side of a wall.
   claim every method {
     @minds.size == old @minds.size
@@ -64,6 +73,10 @@ spec fn is_honest(mind: Mind, maze: Maze, hay: Hay, now: Tick) -> Bool {
   hay.was_seen(own.sighting) and own.sighting.seen_at <= now and own.leads_from(mind.at, maze)
 }
 
+spec fn has_topic(topics: [Topic], place: Cell, dye: Dye) -> Bool {
+  any topic in topics { topic.place == place and topic.dye == dye }
+}
+
 // Whether someone in a cell can see that a story's place is empty, or that its next step is walled.
 pub spec fn is_plainly_false(story: Story?, from: Cell, maze: Maze, hay: Hay) -> Bool {
   told = story else return false
@@ -100,6 +113,15 @@ pub fn Labyrinth.tick(edit self) {
   claim @now == old @now + 1
 
   @now += 1
+}
+
+// A rumor lasts for as long as it has a stack or a believer.
+pub fn Labyrinth.has_rumor_at(self, place: Cell) -> Bool {
+  @hay.has_stack_at(place) or @minds.any(mind => mind.story?.sighting.place == place)
+}
+
+pub fn Labyrinth.listed_topics(self) -> List<Topic> {
+  @topics.filter(topic => @has_rumor_at(topic.place))
 }
 
 // ## What a minotaur can do
@@ -263,22 +285,50 @@ pub fn Labyrinth.eat(edit self, who: Size, place: Cell) -> Bool {
 // ## What can be done to them
 // Nobody is told of these changes. Each minotaur has to find out for himself.
 
-pub fn Labyrinth.deliver_stack(edit self, place: Cell, dye: Dye) -> Bool {
+// Whether a color is the right one for a stack that's set down in an empty cell. That's the one
+// that its believers wear, or else the new one.
+pub spec fn Labyrinth.calls_for(self, dye: Dye, place: Cell, new_dye: Dye) -> Bool {
+  if @has_rumor_at(place) {
+    every mind in @minds {
+      if mind.story is some(own) and own.sighting.place == place { own.sighting.dye == dye }
+    }
+  } else {
+    dye == new_dye
+  }
+}
+
+pub fn Labyrinth.deliver_stack(edit self, place: Cell, new_dye: Dye) -> Bool {
   claim result == old @hay.has_room_at(place)
   claim if result {
-    @hay.is_after_delivery(place, dye, old @hay)
+    any dye: Dye {
+      (old self).calls_for(dye, place, new_dye) and @hay.is_after_delivery(place, dye, old @hay)
+    }
   } else {
     identical(self, old self)
   }
 
-  @hay.deliver(place, dye)
+  listed = @listed_topics()
+  chosen = topic.of_stack(listed, place, new_dye)
+  if not @hay.deliver(place, chosen.dye) { return false }
+  @topics = if listed.has(chosen) { listed } else { listed + [chosen] }
+  true
 }
 
-pub fn Labyrinth.move_stack(edit self, from: Cell, to: Cell, dye: Dye) -> Bool {
+pub fn Labyrinth.move_stack(edit self, from: Cell, to: Cell, new_dye: Dye) -> Bool {
   claim result == old (@hay.has_stack_at(from) and not @hay.has_stack_at(to))
-  claim if result { @hay.is_after_move(from, to, dye, old @hay) } else { identical(self, old self) }
+  claim if result {
+    any dye: Dye {
+      (old self).calls_for(dye, to, new_dye) and @hay.is_after_move(from, to, dye, old @hay)
+    }
+  } else {
+    identical(self, old self)
+  }
 
-  @hay.move(from, to, dye)
+  listed = @listed_topics()
+  chosen = topic.of_stack(listed, to, new_dye)
+  if not @hay.move(from, to, chosen.dye) { return false }
+  @topics = if listed.has(chosen) { listed } else { listed + [chosen] }
+  true
 }
 
 pub fn Labyrinth.set_open(edit self, edge: Edge, is_open: Bool) {
