@@ -1,5 +1,8 @@
 import test_tabs { BrowserTab, css, wait }
-import ./looking { brightness, color_at, drag, draw, is_dyed, loners, open_page, world_after }
+import ./looking {
+  ask, believers_in, tap, brightness, color_at, drag, draw, is_dyed, loners, open_page, world_after,
+}
+import ./rules/samples { at }
 import ./scene/figures
 
 test "a band sits on the ones before it" {
@@ -87,4 +90,37 @@ test "a stack that's moved away and back takes up its old rumor" with test_tabs 
   expect at_first[0] == ("Saffron", "215 suppers left", "337")
   draw(tab)
   expect is_dyed(color_at(tab, 21.7, 13.55), :saffron)
+}
+
+fn believers(tab: BrowserTab, heading: Str) -> Text {
+  rows(tab, heading).map(((name, _, count)) => "{name} {count}").join(", ")
+}
+
+test "two rumors of one color have different names, in the list and in an answer" with test_tabs {
+  set_time_limit(720s)
+  tab = paused_at(170s)
+  expect believers(tab, "Hay that's there") == "Saffron II 462, Mint II 382, Orchid 403, Sky II 167"
+  expect believers(tab, "Hay that's gone")
+    == "Poppy II 289, Amber II 88, Rose 9, Violet 36, Sky 14, Lime 4, Lapis 21, Mint 13"
+
+  world = world_after(170s)
+  ask(tab, world, believers_in(world, at(25, 26))[0])
+  expect tab.texts(css("blockquote b")) == ["Mint II"]
+}
+
+test "a stack that's added under an old rumor takes its name, and tells nobody" with test_tabs {
+  set_time_limit(720s)
+  tab = paused_at(170s)
+  tap(tab, (33.5, 5.5))
+  expect rows(tab, "Hay that's there")[1..3]
+    == [("Mint", "240 suppers left", "13"), ("Mint II", "65 suppers left", "382")]
+
+  world = world_after(170s)
+  faithful = believers_in(world, at(33, 5))
+  expect faithful.size == 13
+  for who in faithful {
+    ask(tab, world, who)
+    expect tab.texts(css("blockquote b")) == ["Mint"]
+    expect tab.has_text(css("blockquote"), " 2 min ago")
+  }
 }

@@ -1,17 +1,10 @@
 import test_tabs { css, wait }
 import ./life/interview
 import ./life/world { World }
-import ./looking { brightness, color_at, drag, draw, loners, open_page, point_at, tap, world_after }
+import ./looking { ask, brightness, color_at, drag, draw, loners, open_page, point_at, tap, world_after }
 import ./scene/figures
 
 with test_tabs
-
-// Asks a minotaur while the world is paused.
-fn ask(tab: test_tabs.BrowserTab, world: World, who: Size) {
-  feet = figures.place_of(world, who, 0)
-  tab.click("Ask")
-  tap(tab, (F64(feet.x), F64(feet.y) - 0.2))
-}
 
 test "a minotaur who's asked gives his directions, and they're drawn to the hay" {
   set_time_limit(720s)

@@ -3,6 +3,7 @@ import shading
 import test_tabs { BrowserTab, TestColor, css, open_blank_tab, wait }
 import ./life/world { World }
 import ./rules/dye { Dye }
+import ./rules/grid { Cell }
 import ./scene/figures
 import ./scene/lens { middle_of }
 
@@ -104,3 +105,19 @@ pub fn drag(tab: BrowserTab, from: (F64, F64), to: (F64, F64)) {
 }
 
 pub fn tap(tab: BrowserTab, place: (F64, F64)) { drag(tab, place, place) }
+
+// Asks a minotaur while the world is paused.
+pub fn ask(tab: BrowserTab, world: World, who: Size) {
+  feet = figures.place_of(world, who, 0)
+  tab.click("Ask")
+  tap(tab, (F64(feet.x), F64(feet.y) - 0.2))
+}
+
+pub fn believers_in(world: World, place: Cell) -> List<Size> {
+  var found = List<Size>()
+  for who, mind in world.labyrinth.minds {
+    if mind.story?.sighting.place == place { found.push(who) }
+  }
+
+  found
+}
