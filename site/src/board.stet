@@ -47,7 +47,7 @@ view RumorRow(rumor: Rumor, now: Tick) {
   >
     <span class="share" style.width="{min(rumor.believers * 200 / herd_size, 100)}%"></span>
     <span class="dome"></span>
-    <span class="name">{rumor.dye.title}</span>
+    <span class="name">{rumor.name()}</span>
     <span class="detail">
       if rumor.is_outdated() {
         "last seen {wording.time_since(rumor.seen_at else now, now)}"

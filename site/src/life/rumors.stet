@@ -14,6 +14,8 @@ pub data Rumor {
   portions: Int = 0,
 }
 
+pub fn Rumor.name(self) -> Text { @dye.title }
+
 pub fn Rumor.is_outdated(self) -> Bool { @portions == 0 }
 
 // A stack that nobody has found yet is listed too. The order is that of the dyes, so that it stays

@@ -1,3 +1,4 @@
+import ../rules/maze { Maze }
 import ../rules/samples { at, open_field }
 
 // Two minotaurs know of the mint stack, one of them at first hand, and nobody knows of the lapis.
@@ -38,4 +39,41 @@ test "a new pennant avoids the standing stacks, and then the most believed of th
   rumors[0] = Rumor { ..rumors[0], believers: 0, portions: 9 }
   rumors[3].believers = 49
   expect quietest_dye(rumors) == Dye.all[3]
+}
+
+// ## Names
+
+// There's a row of closed cells with one minotaur in each, and there are only two colors.
+type Pen = Int where 0 <= it < 5
+type Deed = add(Pen, is_mint: Bool) | move(Pen, Pen, is_mint: Bool) | eat_up(Pen) | look(Pen)
+
+fn Labyrinth.perform(edit self, deed: Deed) {
+  match deed {
+    :add(pen, is_mint) => _ = @deliver_stack(at(pen, 0), if is_mint { :mint } else { :sky })
+    :move(from, to, is_mint) =>
+      _ = @move_stack(at(from, 0), at(to, 0), if is_mint { :mint } else { :sky })
+    :eat_up(pen) => while @eat(pen, at(pen, 0)) {}
+    :look(pen) => {
+      _ = @check_story(pen)
+      _ = @look_for_hay(pen)
+    }
+  }
+}
+
+test "a new rumor takes the first free name, and keeps it while it's listed" (deeds: List<Deed>) {
+  var labyrinth = Labyrinth.new(Maze.new(), List.filled_by(5, pen => at(pen, 0)))
+  var names = Map<Cell, Text>()
+  for deed in deeds {
+    labyrinth.perform(deed)
+    listed = tally(labyrinth)
+    for rumor in listed {
+      first_free = ["", " II", " III", " IV", " V"]
+        .map(ending => "{rumor.dye.title}{ending}")
+        .first_where(name => not names.values().has(name))
+      expect rumor.name() == (names.get(rumor.place) else first_free else "")
+    }
+
+    names = Map.of(listed, rumor => (rumor.place, rumor.name()))
+    expect Set.of(names.values()).size == listed.size
+  }
 }
