@@ -18,7 +18,7 @@ The brief leaves these open. Each says what happens now, and then the alternativ
 
 ## What you can do
 
-- **Hay.** Drag a haystack somewhere else, or tap the floor to add one, up to eight. A moved stack gets a new color, so you can watch the new rumor chase the old one. But a stack that's set down where a listed rumor points, by you or the farmer, takes over that rumor, with its color and believers. That's the only way for two standing stacks to share a color.
+- **Hay.** Drag a haystack somewhere else, or tap the floor to add one, up to eight. A moved stack gets a new color, so you can watch the new rumor chase the old one. But a stack that's set down where a listed rumor points, by you or the farmer, takes over that rumor, with its color, name and believers. That's the only way for two standing stacks to share a color.
 - **Walls.** Tap a wall to open it, or a gap to close it. Drag from a wall to tunnel, or from a gap to build.
 - **Ask.** Tap a minotaur to hear his directions, see them drawn, and follow him.
 - **Without a mouse.** W, A, S and D move the pointer. E taps there, or picks up a stack and then sets it down. The arrows, + and − move the view.
@@ -35,7 +35,7 @@ These are proved, however the minotaurs behave and whatever the player does. The
 - **A false story is dropped.** When he checks his story, he drops it exactly if he can see that the hay has gone or that a wall blocks his next step. Nobody passes on or takes up such a story in the meantime.
 - **Nobody is lost, or walks, talks, sees or eats through a wall.** The wall that counts is the one between the two cells, going by their columns and rows.
 - **Only telling changes another's mind.** A minotaur who walks, looks or checks his story leaves all the others as they were. Eating, and changing the hay or the walls, change nobody's mind. A change to one wall touches no other wall and no hay, and a change to the hay touches no wall.
-- **A rumor is all the stories about one place.** No two that are listed share a place, and one is listed as gone exactly when no stack stands there. A stack that's set down where anyone believes there's hay takes the color that they wear.
+- **A rumor is all the stories about one place.** It's listed exactly while it has a stack or a believer, and as gone exactly when no stack stands at its place. No two that are listed share a place or a name, and each keeps its name for as long as it's listed. A stack that's set down where anyone believes there's hay takes the color that they wear.
 - **Hay is conserved, stack by stack.** Every portion that was delivered is in a stack or has been eaten. A supper comes out of the stack that he's eating at, a move carries the stack that was asked for, and neither touches any other. A stack starts with 240, there are at most eight, and no two share a cell.
 
 These are proved of the habits that the minotaurs and the farmer have now. They're in site/src/life, starting from herd.stet.
@@ -44,7 +44,7 @@ These are proved of the habits that the minotaurs and the farmer have now. They'
 - **At each turn he checks and looks, and then meets,** whether he's hungry or full. For each cell in reach that has someone else in it, he and one of them each offer the other their story. He never ends a turn believing in hay that he could see wasn't there from where he began it, even if he ate the last of it.
 - **A hungry minotaur eats** if there's hay in reach. Otherwise he sulks exactly if he has just found his story false, which counts as one wasted trip, or else takes its next step, if he has one. A full one doesn't eat.
 - **The farmer** tries to set down one stack every five seconds while there are fewer than four, and at no other time. Neither he nor the minotaurs ever move a stack or change a wall.
-- **A minotaur who's asked** gives his own sighting's color and time. He's called right exactly if his route would get him to hay now.
+- **A minotaur who's asked** gives his own sighting's time, and the name that its rumor is listed under. He's called right exactly if his route would get him to hay now.
 
 The proofs stop at the world's values, so they don't cover which change a tap asks for, or what's drawn and written. A minotaur counts as in a cell from when he sets out for it, so he's drawn finishing a step even if its wall has just been closed. They also don't say that the world never panics. Indexes, sums and the limits on types, such as a route's 26 steps, are checked at run time wherever the compiler hasn't proved them.
 
@@ -52,6 +52,7 @@ These are only tested:
 
 - How soon a minotaur is hungry again, where he wanders, which of a crowd he meets, and so how fast news spreads.
 - Where the farmer puts a stack, and that one which takes over no rumor gets a color that no standing stack has.
+- Which name a new rumor takes, and how it's spelled. To the proofs, a name is a color and a number.
 - That a new labyrinth is all connected, for generated seeds. That the herd stays spread out and goes on eating and being let down, for the few seeds and minutes that are tried.
 - The tools, by pointer and by keyboard, the panel's figures, the words and arrows of an answer, and the picture. Tests look at pixels for the walls, minotaurs, haystacks, threads, sparks, outlines, question marks and routes. They use Chromium's software GPU, and it hasn't been run on a real one.
 
@@ -63,7 +64,8 @@ As a check on the proofs, a test also compares every story with a separate recor
 - He believes his own eyes. Of two stacks in sight, he prefers the one in his own cell, since its route is shorter.
 - A route is a list of steps, which grows as he walks away from the hay. He forgets a story that gets too long.
 - Bad news isn't passed on. But he remembers his last four letdowns, or the next in the queue would talk him back into the same story.
-- A stack feeds 240. A farmer comes by every five seconds, and brings another if there are fewer than four. There are ten colors, so a new stack may share one with an old rumor.
+- A stack feeds 240. A farmer comes by every five seconds, and brings another if there are fewer than four.
+- There are ten colors, so two rumors may share one. A new rumor takes the first of "Mint", "Mint II", "Mint III" and so on, for its color, that no listed rumor has.
 - You can wall minotaurs in. They wait, and nobody starves.
 
 ## The code

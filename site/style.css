@@ -85,7 +85,7 @@ main { display: grid; grid-template: "panel stage" 100% / 300px 1fr; height: 100
 .rumor {
   position: relative;
   display: grid;
-  grid-template-columns: 13px 52px 1fr auto;
+  grid-template-columns: 13px minmax(66px, max-content) 1fr auto;
   align-items: center;
   gap: 7px;
   width: 100%;

@@ -128,10 +128,10 @@ test "hay that has run out leaves an outline, where minotaurs stand under questi
   expect gone.size >= 2
   for rumor in gone {
     // The outline is dashed, so this looks at several points along its foot.
-    (x, y) = (F64(rumor.place.x) + 0.5, F64(rumor.place.y) + 0.93)
+    (x, y) = (F64(rumor.topic.place.x) + 0.5, F64(rumor.topic.place.y) + 0.93)
     expect [-0.24, -0.16, -0.08, 0.0, 0.08, 0.16, 0.24]
       .map(dx => color_at(tab, x + dx, y))
-      .any(color => is_dyed(color, rumor.dye) and brightness(color) > 190)
+      .any(color => is_dyed(color, rumor.topic.dye) and brightness(color) > 190)
     expect not is_straw(color_at(tab, x, y - 0.3))
   }
 

@@ -28,7 +28,7 @@ pub view Board(bulletin: Bulletin) {
 view RumorList(title: Str, rumors: List<Rumor>, now: Tick) {
   <h2>{title} <span>"Believers"</span></h2>
   <ul class="rumors" aria-label={title}>
-    for rumor in rumors key rumor.place.index() * Dye.all.size + Int(rumor.dye) {
+    for rumor in rumors key rumor.topic.place.index() {
       <li><RumorRow rumor={rumor} now={now}/></li>
     }
   </ul>
@@ -36,18 +36,18 @@ view RumorList(title: Str, rumors: List<Rumor>, now: Tick) {
 }
 
 view RumorRow(rumor: Rumor, now: Tick) {
-  (red, green, blue) = rumor.dye.channels()
+  (red, green, blue) = rumor.topic.dye.channels()
 
   <button
-    aria-pressed={play.spotlight.on == rumor.dye}
-    on.click={play.toggle_spotlight(rumor.dye)}
+    aria-pressed={play.spotlight.on == rumor.topic.dye}
+    on.click={play.toggle_spotlight(rumor.topic.dye)}
     class="rumor plain"
     class.outdated={rumor.is_outdated()}
     style.color="rgb({red} {green} {blue})"
   >
     <span class="share" style.width="{min(rumor.believers * 200 / herd_size, 100)}%"></span>
     <span class="dome"></span>
-    <span class="name">{rumor.name()}</span>
+    <span class="name">{rumor.topic.name()}</span>
     <span class="detail">
       if rumor.is_outdated() {
         "last seen {wording.time_since(rumor.seen_at else now, now)}"

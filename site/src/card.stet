@@ -43,10 +43,11 @@ pub view Card(answer: Interview) {
 }
 
 view Answer(directions: Directions, now: Tick) {
-  (red, green, blue) = directions.dye.channels()
+  (red, green, blue) = directions.topic.dye.channels()
 
   <blockquote>
-    "“There's hay under the " <b style.color="rgb({red} {green} {blue})">{directions.dye.name}</b>
+    "“There's hay under the "
+    <b style.color="rgb({red} {green} {blue})">{directions.topic.name()}</b>
     " pennant. {wording.source(directions.retellings)} {wording.time_since(directions.seen_at, now)}.”"
   </blockquote>
   <ol class="legs" aria-label="His directions">

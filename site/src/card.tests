@@ -1,8 +1,8 @@
 import test_tabs { css, wait }
 import ./life/interview
-import ./life/world { World }
-import ./looking { ask, brightness, color_at, drag, draw, loners, open_page, point_at, tap, world_after }
-import ./scene/figures
+import ./looking {
+  ask, brightness, color_at, drag, draw, loners, open_page, point_at, tap, world_after,
+}
 
 with test_tabs
 
@@ -24,7 +24,7 @@ test "a minotaur who's asked gives his directions, and they're drawn to the hay"
   expect tab.texts(css(".answer h2")) == [answer.name]
   expect tab.has_text(
     css("blockquote"),
-    "saffron pennant. It's come through {directions.retellings} of us",
+    "Saffron pennant. It's come through {directions.retellings} of us",
   )
   seen_at = world.labyrinth.minds[who].story?.sighting.seen_at else panic("he has a story")
   expect seen_at <= 80 and tab.has_text(css("blockquote"), "was seen {(100 - seen_at) / 20} s ago")

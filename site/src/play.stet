@@ -197,7 +197,9 @@ fn shot() -> Shot {
     camera: @viewport.camera(),
     part_tick: F32(@part_tick),
     spotlight: @spotlight,
-    phantoms: phantom.of_rumors(@bulletin.rumors.filter(rumor => @spotlight.lights(rumor.dye))),
+    phantoms: phantom.of_rumors(
+      @bulletin.rumors.filter(rumor => @spotlight.lights(rumor.topic.dye))
+    ),
     haystacks: hints.haystacks(@hand, @world),
     strokes: hints.strokes(@hand, @world, F32(@part_tick)),
   }
@@ -208,7 +210,7 @@ fn refresh_panel() {
   @bulletin.update(@world)
   @answer = @hand.asked.map(who => interview.ask(@world, who))
   if @answer is none { @is_following = false }
-  if not @bulletin.rumors.any(rumor => rumor.dye == @spotlight.on) { @spotlight.on = none }
+  if not @bulletin.rumors.any(rumor => rumor.topic.dye == @spotlight.on) { @spotlight.on = none }
 }
 
 fn speed() -> F64 {

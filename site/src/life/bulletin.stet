@@ -34,7 +34,7 @@ pub fn Bulletin.update(edit self, world: World) {
 
 fn Bulletin.add_to_history(edit self) {
   if @history.size > history_seconds { _ = @history.remove(0) }
-  @history.push(Dye.all.map(dye => @rumors.sum(rumor => if rumor.dye == dye {
+  @history.push(Dye.all.map(dye => @rumors.sum(rumor => if rumor.topic.dye == dye {
     rumor.believers
   } else {
     0

@@ -1,9 +1,9 @@
 // What a minotaur says when he's asked the way, and how much of it is true.
-import ../rules/dye { Dye }
 import ../rules/grid { Cell, Heading }
 import ../rules/clock { Tick }
 import ../rules/labyrinth { Labyrinth }
 import ../rules/story { Story, ends_at_sighting, walked }
+import ../rules/topic { Topic }
 import ./body { Activity }
 import ./names
 import ./world { World }
@@ -13,7 +13,13 @@ pub data Leg { heading: Heading, steps: Int }
 
 pub type Verdict = sound | hay_gone | walled_off
 
-pub data Directions { dye: Dye, legs: List<Leg>, seen_at: Tick, retellings: Int, verdict: Verdict }
+pub data Directions {
+  topic: Topic,
+  legs: List<Leg>,
+  seen_at: Tick,
+  retellings: Int,
+  verdict: Verdict,
+}
 
 pub data Interview { name: Text, activity: Activity, directions: Directions?, now: Tick }
 
@@ -26,7 +32,9 @@ pub fn ask(world: World, who: Size) -> Interview {
   claim (result.directions is none) == (asked.story is none)
   claim if result.directions is some(told) and asked.story is some(own) {
     told.seen_at == own.sighting.seen_at
-      and told.dye == own.sighting.dye
+      and told.topic.place == own.sighting.place
+      and told.topic.dye == own.sighting.dye
+      and world.labyrinth.listed_topics().has(told.topic)
       and told.retellings == own.retellings
   }
 
@@ -43,7 +51,7 @@ pub fn ask(world: World, who: Size) -> Interview {
   }
 
   directions = mind.story.map(story => Directions {
-    dye: story.sighting.dye,
+    topic: world.labyrinth.topic_of(who) else panic("every story has a topic"),
     legs: legs_of(story),
     seen_at: story.sighting.seen_at,
     retellings: story.retellings,

@@ -13,15 +13,15 @@ fn village() -> Labyrinth {
 
 test "each rumor is listed with its believers, its latest sighting and its hay" {
   expect tally(village()) == [
-    Rumor { dye: :lapis, place: at(9, 9), portions: 240 },
-    Rumor { dye: :mint, place: at(0, 0), believers: 2, seen_at: 1, portions: 239 },
+    Rumor { topic: Topic { place: at(9, 9), dye: :lapis }, portions: 240 },
+    Rumor { topic: Topic { place: at(0, 0), dye: :mint }, believers: 2, seen_at: 1, portions: 239 },
   ]
 }
 
 test "a rumor outlives its hay" {
   var labyrinth = village()
   expect labyrinth.move_stack(at(0, 0), at(5, 5), :rose)
-  expect tally(labyrinth).map(rumor => (rumor.dye, rumor.believers, rumor.is_outdated()))
+  expect tally(labyrinth).map(rumor => (rumor.topic.dye, rumor.believers, rumor.is_outdated()))
     == [(Dye.lapis, 0, false), (Dye.mint, 2, true), (Dye.rose, 0, false)]
 }
 
@@ -29,13 +29,13 @@ test "an old rumor and a new stack that share a color are counted apart" {
   var labyrinth = village()
   expect labyrinth.move_stack(at(0, 0), at(5, 5), :mint)
   expect tally(labyrinth)[1..] == [
-    Rumor { dye: :mint, place: at(0, 0), believers: 2, seen_at: 1 },
-    Rumor { dye: :mint, place: at(5, 5), portions: 239 },
+    Rumor { topic: Topic { place: at(0, 0), dye: :mint }, believers: 2, seen_at: 1 },
+    Rumor { topic: Topic { place: at(5, 5), dye: :mint, number: 2 }, portions: 239 },
   ]
 }
 
 test "a new pennant avoids the standing stacks, and then the most believed of the old rumors" {
-  var rumors = Dye.all.map(dye => Rumor { dye, place: at(0, 0), believers: 50 })
+  var rumors = Dye.all.map(dye => Rumor { topic: Topic { place: at(0, 0), dye }, believers: 50 })
   rumors[0] = Rumor { ..rumors[0], believers: 0, portions: 9 }
   rumors[3].believers = 49
   expect quietest_dye(rumors) == Dye.all[3]
@@ -68,12 +68,12 @@ test "a new rumor takes the first free name, and keeps it while it's listed" (de
     listed = tally(labyrinth)
     for rumor in listed {
       first_free = ["", " II", " III", " IV", " V"]
-        .map(ending => "{rumor.dye.title}{ending}")
+        .map(ending => "{rumor.topic.dye.title}{ending}")
         .first_where(name => not names.values().has(name))
-      expect rumor.name() == (names.get(rumor.place) else first_free else "")
+      expect rumor.topic.name() == (names.get(rumor.topic.place) else first_free else "")
     }
 
-    names = Map.of(listed, rumor => (rumor.place, rumor.name()))
+    names = Map.of(listed, rumor => (rumor.topic.place, rumor.topic.name()))
     expect Set.of(names.values()).size == listed.size
   }
 }

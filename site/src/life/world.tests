@@ -115,7 +115,7 @@ test "the farmer leaves the player's stacks alone, however many there are" {
 test "a stack that's moved takes a color that no other rumor has" {
   var world = World.new(1)
   world.run(3)
-  before = rumors.tally(world.labyrinth).map(rumor => rumor.dye)
+  before = rumors.tally(world.labyrinth).map(rumor => rumor.topic.dye)
   expect world.move_stack(carving.courtyards[0], Cell { x: 0, y: 0 })
   expect not before.has(world.labyrinth.hay.stacks[0].dye)
 }
@@ -176,8 +176,8 @@ fn World.dyes(self) -> List<Dye> { @labyrinth.hay.stacks.map(stack => stack.dye)
 fn World.check_set_down(self, place: Cell, before: World) {
   expect @labyrinth.minds == before.labyrinth.minds
   dye = @labyrinth.hay.stacks.first_where(stack => stack.place == place)?.dye else panic("no stack")
-  match rumors.tally(before.labyrinth).first_where(rumor => rumor.place == place) {
-    some(listed) => expect dye == listed.dye
+  match rumors.tally(before.labyrinth).first_where(rumor => rumor.topic.place == place) {
+    some(listed) => expect dye == listed.topic.dye
     none => expect not before.dyes().has(dye)
   }
 }
@@ -202,10 +202,11 @@ fn check_tally(labyrinth: Labyrinth) {
   listed = rumors.tally(labyrinth)
   expect listed.size == places.size
   for place in places {
-    rumor = listed.first_where(rumor => rumor.place == place) else panic("it isn't listed")
+    rumor = listed.first_where(rumor => rumor.topic.place == place) else panic("it isn't listed")
     (told, standing) =
       (sightings.filter(seen => seen.place == place), stacks.filter(stack => stack.place == place))
-    expect told.all(seen => seen.dye == rumor.dye) and standing.all(stack => stack.dye == rumor.dye)
+    expect told.all(seen => seen.dye == rumor.topic.dye)
+      and standing.all(stack => stack.dye == rumor.topic.dye)
     expect rumor.believers == told.size and rumor.seen_at == told.map(seen => seen.seen_at).max()
     expect rumor.portions == standing.sum(stack => Int(stack.portions))
   }

@@ -25,6 +25,11 @@ pub type Labyrinth {
   claim every mind in @minds {
     if mind.story is some(own) { has_topic(@topics, own.sighting.place, own.sighting.dye) }
   }
+  // No two rumors share a name, and each keeps its own for as long as it lasts.
+  claim @topics.all_distinct(topic => topic.rank())
+  claim every method {
+    every topic in (old self).listed_topics() { @topics.has(topic) }
+  }
   // No minotaur is ever lost, or gets to the other side of a wall.
   claim every method {
     @minds.size == old @minds.size
@@ -120,8 +125,19 @@ pub fn Labyrinth.has_rumor_at(self, place: Cell) -> Bool {
   @hay.has_stack_at(place) or @minds.any(mind => mind.story?.sighting.place == place)
 }
 
+// The order is that of the names, so that it stays the same as believers come and go.
 pub fn Labyrinth.listed_topics(self) -> List<Topic> {
-  @topics.filter(topic => @has_rumor_at(topic.place))
+  claim result.all_distinct(topic => topic.place) and result.all_distinct(topic => topic.rank())
+  claim every place: Cell {
+    result.any(topic => topic.place == place) == @has_rumor_at(place)
+  }
+
+  @topics.filter(topic => @has_rumor_at(topic.place)).sorted_by(topic => topic.rank())
+}
+
+pub fn Labyrinth.topic_of(self, who: Size) -> Topic? {
+  place = try @minds[who].story?.sighting.place
+  @topics.first_where(topic => topic.place == place)
 }
 
 // ## What a minotaur can do

@@ -9,8 +9,8 @@ pub data Phantom { base: Vec2, color: Rgb, strength: F32 }
 
 pub fn of_rumors(rumors: [Rumor]) -> List<Phantom> {
   rumors.filter(rumor => rumor.is_outdated()).map(rumor => Phantom {
-    base: haystack.base_in(rumor.place),
-    color: color_of(rumor.dye),
+    base: haystack.base_in(rumor.topic.place),
+    color: color_of(rumor.topic.dye),
     strength: saturate(0.1 + sqrt(F32(rumor.believers) / 60)),
   })
 }
