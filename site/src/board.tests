@@ -1,7 +1,10 @@
 import test_tabs { BrowserTab, css, wait }
+import ./life/world { World }
 import ./looking {
-  ask, believers_in, tap, brightness, color_at, drag, draw, is_dyed, loners, open_page, world_after,
+  has_outline, is_in_view, ask, believers_in, tap, brightness, color_at, drag, draw, is_dyed,
+  loners, open_page, world_after,
 }
+import ./rules/grid { Cell }
 import ./rules/samples { at }
 import ./scene/figures
 
@@ -69,9 +72,11 @@ fn rows(tab: BrowserTab, heading: Str) -> List<(Text, Text, Text)> {
   found
 }
 
+// Hurrying gets there in a quarter of the frames.
 fn paused_at(time: Duration) -> BrowserTab {
   tab = open_page()
-  wait(time)
+  tab.click("Hurry")
+  wait(time / 4)
   tab.click("Pause")
   tab
 }
@@ -122,5 +127,62 @@ test "a stack that's added under an old rumor takes its name, and tells nobody" 
     ask(tab, world, who)
     expect tab.texts(css("blockquote b")) == ["Mint"]
     expect tab.has_text(css("blockquote"), " 2 min ago")
+  }
+}
+
+// ## Picking out a rumor
+
+fn press(tab: BrowserTab, name: Str) { tab.click(css(".rumor .name", text: name)) }
+
+fn pressed(tab: BrowserTab) -> List<Text> { tab.texts(css(".rumor[aria-pressed=true] .name")) }
+
+fn is_lit(tab: BrowserTab, world: World, who: Size) -> Bool {
+  feet = figures.place_of(world, who, 0)
+  brightness(color_at(tab, F64(feet.x), F64(feet.y) - 0.17)) > 130
+}
+
+// Up to three believers in a place, whom nothing hides.
+fn witnesses(world: World, place: Cell) -> List<Size> {
+  var found = believers_in(world, place).filter(who => {
+    feet = figures.place_of(world, who, 0)
+    is_in_view(world, F64(feet.x), F64(feet.y) - 0.17, apart_from: who)
+  })
+
+  found.truncate(3)
+  found
+}
+
+// How bright the brightest of a rumor's threads is, of the first few that nothing hides.
+fn threads(tab: BrowserTab, world: World, place: Cell) -> Int {
+  var found = List<Int>()
+  for who in believers_in(world, place) {
+    mind = world.labyrinth.minds[who]
+    heading = mind.story?.next_step() else continue
+    x = F64(mind.at.x) + 0.5 + F64(heading.dx) * 0.3
+    y = F64(mind.at.y) + 0.57 + F64(heading.dy) * 0.3
+    if found.size < 4 and world.herd.crowd.in_cell(mind.at) == [who] and is_in_view(world, x, y) {
+      found.push(brightness(color_at(tab, x, y)))
+    }
+  }
+
+  found.max() else panic("they're all hidden")
+}
+
+test "pressing one of two rumors of a color picks out that one alone" with test_tabs {
+  set_time_limit(720s)
+  tab = paused_at(170s)
+  world = world_after(170s)
+  (old_mint, new_mint) = (at(33, 5), at(25, 26))
+  for (name, picked) in [("Mint", old_mint), ("Mint II", new_mint)] {
+    press(tab, name)
+    expect pressed(tab) == [name]
+    draw(tab)
+    for place in [old_mint, new_mint] {
+      expect not witnesses(world, place).is_empty()
+      for who in witnesses(world, place) { expect is_lit(tab, world, who) == (place == picked) }
+    }
+
+    expect has_outline(tab, old_mint, :mint) == (picked == old_mint)
+    expect (threads(tab, world, new_mint) > 80) == (picked == new_mint)
   }
 }

@@ -121,3 +121,10 @@ pub fn believers_in(world: World, place: Cell) -> List<Size> {
 
   found
 }
+
+// The outline is dashed, so this looks at several points along its foot.
+pub fn has_outline(tab: BrowserTab, place: Cell, dye: Dye) -> Bool {
+  [-0.24, -0.16, -0.08, 0.0, 0.08, 0.16, 0.24]
+    .map(dx => color_at(tab, F64(place.x) + 0.5 + dx, F64(place.y) + 0.93))
+    .any(color => is_dyed(color, dye) and brightness(color) > 150)
+}
