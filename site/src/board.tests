@@ -1,8 +1,9 @@
-import test_tabs { BrowserTab, css, wait }
+import test_tabs { BrowserTab, css, in_row, wait }
+import ./life/rumors
 import ./life/world { World }
 import ./looking {
-  has_outline, is_in_view, ask, believers_in, tap, brightness, color_at, drag, draw, is_dyed,
-  loners, open_page, world_after,
+  has_outline, is_in_view, ask, believers_in, is_straw, tap, brightness, color_at, drag, draw,
+  is_dyed, loners, open_page, world_after,
 }
 import ./rules/grid { Cell }
 import ./rules/samples { at }
@@ -132,7 +133,7 @@ test "a stack that's added under an old rumor takes its name, and tells nobody" 
 
 // ## Picking out a rumor
 
-fn press(tab: BrowserTab, name: Str) { tab.click(css(".rumor .name", text: name)) }
+fn press(tab: BrowserTab, name: Str) { tab.click(in_row(name, css("button"))) }
 
 fn pressed(tab: BrowserTab) -> List<Text> { tab.texts(css(".rumor[aria-pressed=true] .name")) }
 
@@ -185,4 +186,47 @@ test "pressing one of two rumors of a color picks out that one alone" with test_
     expect has_outline(tab, old_mint, :mint) == (picked == old_mint)
     expect (threads(tab, world, new_mint) > 80) == (picked == new_mint)
   }
+}
+
+// How many believers the one unshaded part of the chart has at its right-hand end.
+fn lit_share(tab: BrowserTab) -> Int {
+  points = tab.attribute(css(".chart polygon:not(.shaded)"), "points") else ""
+  heights =
+    points.split(' ').list().map(point => point.cut(',').1?.to_int() else panic("no height"))
+  heights[heights.size / 2] - heights[heights.size / 2 - 1]
+}
+
+test "every row picks out its own believers, hay and share of the chart, and no others"
+    with test_tabs {
+  set_time_limit(720s)
+  tab = paused_at(170s)
+  world = world_after(170s)
+  listed = rumors.tally(world.labyrinth)
+  sampled = listed.map(rumor => witnesses(world, rumor.topic.place).first())
+  for picked in listed {
+    press(tab, picked.topic.name())
+    draw(tab)
+    for k, rumor in listed {
+      (place, is_picked) = (rumor.topic.place, rumor == picked)
+      if sampled[k] is some(who) { expect is_lit(tab, world, who) == is_picked }
+      if not rumor.is_outdated() {
+        expect is_straw(color_at(tab, F64(place.x) + 0.4, F64(place.y) + 0.65)) == is_picked
+      } else if rumor.topic.dye == picked.topic.dye {
+        expect has_outline(tab, place, rumor.topic.dye) == is_picked
+      }
+    }
+
+    expect pressed(tab) == [picked.topic.name()] and lit_share(tab) == picked.believers
+  }
+}
+
+test "when the rumor that's picked out leaves the list, no other of its color is" with test_tabs {
+  set_time_limit(720s)
+  tab = paused_at(170s)
+  tap(tab, (15.5, 20.5))
+  press(tab, "Lime II")
+  expect tab.count(css(".chart .shaded")) > 0
+  drag(tab, (15.5, 20.5), (15.5, 23.5))
+  expect tab.is_visible("Lime") and not tab.is_visible("Lime II")
+  expect pressed(tab) == [] and tab.count(css(".chart .shaded")) == 0
 }
