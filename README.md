@@ -13,8 +13,7 @@ The brief leaves these open. Each says what happens now, and then the alternativ
 1. **Should everyone in a cell meet?** A minotaur meets one from each cell in reach, so after about one turn in 120, someone in his cell has fresher news of other hay. Meeting them all would spread news faster, but a cell can hold over 200.
 2. **Should the player's labyrinth be kept?** A reload loses it, and so does "New labyrinth", without asking. It could ask first, and save the walls.
 3. **Should the farmer count hay that nobody can reach?** He does, so walling in four stacks ends all suppers until one is let out. Even left alone, a minotaur can go hungry for eight minutes.
-4. **May two rumors share a color?** Old ones linger, so for most of a ten-minute run some two do, and pressing one picks out both. It could pick by place too.
-5. **Should a drag change the wall that it starts on?** A tunnel opens only the walls that it crosses, so one that starts just past a wall leaves it standing. Always opening it would also open walls that a tunnel only starts beside.
+4. **Should a drag change the wall that it starts on?** A tunnel opens only the walls that it crosses, so one that starts just past a wall leaves it standing. Always opening it would also open walls that a tunnel only starts beside.
 
 ## What you can do
 
@@ -22,7 +21,8 @@ The brief leaves these open. Each says what happens now, and then the alternativ
 - **Walls.** Tap a wall to open it, or a gap to close it. Drag from a wall to tunnel, or from a gap to build.
 - **Ask.** Tap a minotaur to hear his directions, see them drawn, and follow him.
 - **Without a mouse.** W, A, S and D move the pointer. E taps there, or picks up a stack and then sets it down. The arrows, + and − move the view.
-- Press a rumor in the list to pick out its color. Scroll or pinch to zoom, and drag to pan (with the Walls tool, by two fingers or the middle button). You can also pause, hurry, or start a new labyrinth. `?` lists the keys.
+- **Rumors.** Press one in the list to pick it out: its believers, its threads, its stack or outline, and its share of the chart. When it leaves the list, nothing is picked out.
+- Scroll or pinch to zoom, and drag to pan (with the Walls tool, by two fingers or the middle button). You can also pause, hurry, or start a new labyrinth. `?` lists the keys.
 
 ## Its rules
 
@@ -54,7 +54,7 @@ These are only tested:
 - Where the farmer puts a stack, and that one which takes over no rumor gets a color that no standing stack has.
 - Which name a new rumor takes, and how it's spelled. To the proofs, a name is a color and a number.
 - That a new labyrinth is all connected, for generated seeds. That the herd stays spread out and goes on eating and being let down, for the few seeds and minutes that are tried.
-- The tools, by pointer and by keyboard, the panel's figures, the words and arrows of an answer, and the picture. Tests look at pixels for the walls, minotaurs, haystacks, threads, sparks, outlines, question marks and routes. They use Chromium's software GPU, and it hasn't been run on a real one.
+- The tools, by pointer and by keyboard, the panel's figures, what a pressed rumor picks out, the words and arrows of an answer, and the picture. Tests look at pixels for the walls, minotaurs, haystacks, threads, sparks, outlines, question marks and routes. They use Chromium's software GPU, and it hasn't been run on a real one.
 
 As a check on the proofs, a test also compares every story with a separate record of the past, while walls and hay are changed at random.
 

@@ -5,6 +5,7 @@ import ./life/world { herd_size }
 import ./play
 import ./rules/clock { Tick }
 import ./rules/dye { Dye }
+import ./rules/topic { Topic }
 import ./wording
 
 pub view Board(bulletin: Bulletin) {
@@ -39,8 +40,8 @@ view RumorRow(rumor: Rumor, now: Tick) {
   (red, green, blue) = rumor.topic.dye.channels()
 
   <button
-    aria-pressed={play.spotlight.on == rumor.topic.dye}
-    on.click={play.toggle_spotlight(rumor.topic.dye)}
+    aria-pressed={play.spotlight.on == rumor.topic}
+    on.click={play.toggle_spotlight(rumor.topic)}
     class="rumor plain"
     class.outdated={rumor.is_outdated()}
     style.color="rgb({red} {green} {blue})"
@@ -59,8 +60,9 @@ view RumorRow(rumor: Rumor, now: Tick) {
   </button>
 }
 
-// Each dye is a band, and the bands are stacked. The full height is the whole herd.
-view Chart(history: List<List<Int>>) {
+// Each dye is a band, and the bands are stacked. The full height is the whole herd. A rumor that's
+// picked out has its own share of its band drawn on top.
+view Chart(history: List<List<Rumor>>) {
   <svg
     class="chart"
     viewBox="0 0 {history_seconds} {herd_size}"
@@ -69,20 +71,42 @@ view Chart(history: List<List<Int>>) {
     aria-label="How many have believed each rumor over the last two minutes"
   >
     for dye in Dye.all {
-      (red, green, blue) = dye.channels()
-      <polygon
-        class.shaded={not play.spotlight.lights(dye)}
-        fill="rgb({red} {green} {blue})"
-        points={band(history, dye)}
-      />
+      <Band dye={dye} points={band_of(dye, history)} is_shaded={play.spotlight.on is not none}/>
+    }
+    if play.spotlight.on is some(picked) {
+      <Band dye={picked.dye} points={share_of(picked, history)} is_shaded={false}/>
     }
   </svg>
 }
 
-// The outline of one band: along its top from left to right, and back along its bottom.
-fn band(history: [List<Int>], dye: Dye) -> Text {
-  var points = List<Text>()
-  for x, row in history { points.push("{x},{herd_size - row[..Int(dye) + 1].sum()}") }
-  for x, row in reverse history { points.push("{x},{herd_size - row[..Int(dye)].sum()}") }
-  points.join(" ")
+view Band(dye: Dye, points: Str, is_shaded: Bool) {
+  (red, green, blue) = dye.channels()
+
+  <polygon class.shaded={is_shaded} fill="rgb({red} {green} {blue})" points={points}/>
+}
+
+fn band_of(dye: Dye, history: [List<Rumor>]) -> Text {
+  outline(history, topic => Int(topic.dye) < Int(dye), topic => topic.dye == dye)
+}
+
+fn share_of(picked: Topic, history: [List<Rumor>]) -> Text {
+  outline(history, topic => topic.rank() < picked.rank(), topic => topic == picked)
+}
+
+// The outline of some rumors' believers, which sit on those of the rumors under them. It goes along
+// its top from left to right, and back along its bottom.
+fn outline(
+  history: [List<Rumor>],
+  is_under: fn(Topic) -> Bool,
+  is_within: fn(Topic) -> Bool,
+) -> Text {
+  var top = List<Text>(), bottom = List<Text>()
+  for x, rumors in history {
+    base = herd_size - rumors.sum(rumor => if is_under(rumor.topic) { rumor.believers } else { 0 })
+    height = rumors.sum(rumor => if is_within(rumor.topic) { rumor.believers } else { 0 })
+    top.push("{x},{base - height}")
+    bottom.push("{x},{base}")
+  }
+
+  (top + bottom.reversed()).join(" ")
 }

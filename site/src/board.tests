@@ -9,8 +9,27 @@ import ./rules/grid { Cell }
 import ./rules/samples { at }
 import ./scene/figures
 
-test "a band sits on the ones before it" {
-  expect band([[100, 20], [300, 50]], :lapis) == "0,2280 1,2050 1,2100 0,2300"
+const saffron = Topic { place: Cell { x: 0, y: 0 }, dye: :saffron }
+const lapis = Topic { place: Cell { x: 1, y: 0 }, dye: :lapis }
+const second_lapis = Topic { place: Cell { x: 2, y: 0 }, dye: :lapis, number: 2 }
+
+fn believed(counts: [(Topic, Int)]) -> List<Rumor> {
+  counts.map(((topic, believers)) => Rumor { topic, believers })
+}
+
+test "a band sits on the ones before it, and a rumor's share on those before it in its band" {
+  history = [
+    believed([(saffron, 100), (lapis, 20)]),
+    believed([(saffron, 300), (lapis, 10), (second_lapis, 40)]),
+  ]
+  expect band_of(:lapis, history) == "0,2280 1,2050 1,2100 0,2300"
+  expect share_of(second_lapis, history) == "0,2280 1,2050 1,2090 0,2280"
+}
+
+test "a rumor's share has none of an earlier one's, even with the same name and place" {
+  later = Topic { ..lapis, since: 30 }
+  expect share_of(later, [believed([(lapis, 20)]), believed([(later, 5)])])
+    == "0,2400 1,2395 1,2400 0,2400"
 }
 
 test "the board counts each rumor's believers and hay, and the herd's totals" with test_tabs {
@@ -54,7 +73,7 @@ test "pressing a rumor puts everyone else in the shade, until it's pressed again
   })
 
   expect is_bright == is_mint and is_mint.has(true)
-  expect tab.count(css(".chart .shaded")) == 9
+  expect tab.count(css(".chart .shaded")) == 10 and tab.count(css(".chart polygon")) == 11
   tab.click(css(".rumor .name", text: "Mint"))
   expect tab.count(css(".chart .shaded")) == 0
 }

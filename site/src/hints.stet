@@ -8,20 +8,22 @@ import ./scene/figures
 import ./scene/glow { thread_middle }
 import ./scene/haystack { Haystack }
 import ./scene/lens { color_of, middle_of }
+import ./scene/spotlight { Spotlight }
 import ./scene/stroke { Stroke, ring }
 
 const straw = rgb(1, 0.8, 0.35)
 
 // A stack stays in the world until it's dropped, so it's drawn faintly there, and again in the
 // hand.
-pub fn haystacks(hand: Hand, world: World) -> List<Haystack> {
+pub fn haystacks(hand: Hand, world: World, spotlight: Spotlight) -> List<Haystack> {
   var standing = List<Haystack>(), carried = List<Haystack>()
   for stack in world.labyrinth.hay.stacks {
+    drawn = Haystack.of(stack, spotlight)
     if hand.grip == :stack(stack.place) and hand.at is some(at) {
-      standing.push(Haystack { ..Haystack.of(stack), opacity: 0.3 })
-      carried.push(Haystack { ..Haystack.of(stack), base: at + vec2(0, 0.1) })
+      standing.push(Haystack { ..drawn, opacity: 0.3 })
+      carried.push(Haystack { ..drawn, base: at + vec2(0, 0.1) })
     } else {
-      standing.push(Haystack.of(stack))
+      standing.push(drawn)
     }
   }
 

@@ -12,9 +12,9 @@ import ./life/interview { Interview }
 import ./life/rumors
 import ./life/world { World }
 import ./rules/clock { ticks_per_second }
-import ./rules/dye { Dye }
 import ./rules/grid { Heading }
 import ./rules/hay
+import ./rules/topic { Topic }
 import ./scene/figures
 import ./scene/phantom
 import ./scene/scene { Scene, Shot }
@@ -75,8 +75,8 @@ pub fn start_over() {
   @is_paused = false
 }
 
-pub fn toggle_spotlight(dye: Dye) {
-  @spotlight.on = if @spotlight.on == dye { none } else { dye }
+pub fn toggle_spotlight(topic: Topic) {
+  @spotlight.on = if @spotlight.on == topic { none } else { topic }
 }
 
 pub fn toggle_following() {
@@ -198,9 +198,9 @@ fn shot() -> Shot {
     part_tick: F32(@part_tick),
     spotlight: @spotlight,
     phantoms: phantom.of_rumors(
-      @bulletin.rumors.filter(rumor => @spotlight.lights(rumor.topic.dye))
+      @bulletin.rumors.filter(rumor => @spotlight.lights_hay_at(rumor.topic.place))
     ),
-    haystacks: hints.haystacks(@hand, @world),
+    haystacks: hints.haystacks(@hand, @world, @spotlight),
     strokes: hints.strokes(@hand, @world, F32(@part_tick)),
   }
 }
@@ -210,7 +210,7 @@ fn refresh_panel() {
   @bulletin.update(@world)
   @answer = @hand.asked.map(who => interview.ask(@world, who))
   if @answer is none { @is_following = false }
-  if not @bulletin.rumors.any(rumor => rumor.topic.dye == @spotlight.on) { @spotlight.on = none }
+  if not @bulletin.rumors.any(rumor => rumor.topic == @spotlight.on) { @spotlight.on = none }
 }
 
 fn speed() -> F64 {

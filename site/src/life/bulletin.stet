@@ -1,19 +1,18 @@
 // The figures that the panel shows, and their recent history.
 import ../rules/clock { Tick, ticks_per_second }
-import ../rules/dye { Dye }
 import ./rumors { Rumor }
 import ./world { World }
 
 pub const history_seconds = 120
 
-// `history` has a row for each second, oldest first, with the number of believers in each dye.
+// `history` has a row for each second, oldest first, with the rumors that were listed then.
 pub data Bulletin {
   now: Tick = 0,
   rumors: List<Rumor> = [],
   uninformed: Int = 0,
   suppers: Int = 0,
   letdowns: Int = 0,
-  history: List<List<Int>> = [],
+  history: List<List<Rumor>> = [],
 }
 
 pub fn Bulletin.of(world: World) -> Bulletin {
@@ -34,9 +33,5 @@ pub fn Bulletin.update(edit self, world: World) {
 
 fn Bulletin.add_to_history(edit self) {
   if @history.size > history_seconds { _ = @history.remove(0) }
-  @history.push(Dye.all.map(dye => @rumors.sum(rumor => if rumor.topic.dye == dye {
-    rumor.believers
-  } else {
-    0
-  })))
+  @history.push(@rumors)
 }

@@ -1,4 +1,5 @@
 import ../rules/carving
+import ../rules/dye { Dye }
 import ../rules/grid
 
 test "the history keeps one row for each of the last two minutes' seconds" {
@@ -11,8 +12,13 @@ test "the history keeps one row for each of the last two minutes' seconds" {
 
   expect bulletin.history.size == 121
   minds = world.labyrinth.minds
-  expect bulletin.history[120]
-    == Dye.all.map(dye => minds.count(mind => mind.story?.sighting.dye == dye))
+  for dye in Dye.all {
+    expect bulletin.history[120]
+        .filter(rumor => rumor.topic.dye == dye)
+        .sum(rumor => rumor.believers)
+      == minds.count(mind => mind.story?.sighting.dye == dye)
+  }
+
   expect bulletin.uninformed == minds.count(mind => mind.story is none)
 }
 

@@ -30,7 +30,7 @@ test "an old rumor and a new stack that share a color are counted apart" {
   expect labyrinth.move_stack(at(0, 0), at(5, 5), :mint)
   expect tally(labyrinth)[1..] == [
     Rumor { topic: Topic { place: at(0, 0), dye: :mint }, believers: 2, seen_at: 1 },
-    Rumor { topic: Topic { place: at(5, 5), dye: :mint, number: 2 }, portions: 239 },
+    Rumor { topic: Topic { place: at(5, 5), dye: :mint, number: 2, since: 1 }, portions: 239 },
   ]
 }
 

@@ -21,9 +21,14 @@ pub type Labyrinth {
   claim every mind in @minds { is_honest(mind, @maze, @hay, @now) }
   // A place has one topic at most. The stack that's there and all the stories of it have its color.
   claim @topics.all_distinct(topic => topic.place)
-  claim every stack in @hay.stacks { has_topic(@topics, stack.place, stack.dye) }
+  claim every topic in @topics { topic.since <= @now }
+  claim every stack in @hay.stacks {
+    any topic in @topics { topic.place == stack.place and topic.dye == stack.dye }
+  }
   claim every mind in @minds {
-    if mind.story is some(own) { has_topic(@topics, own.sighting.place, own.sighting.dye) }
+    if mind.story is some(own) {
+      any topic in @topics { topic.covers(own.sighting) }
+    }
   }
   // No two rumors share a name, and each keeps its own for as long as it lasts.
   claim @topics.all_distinct(topic => topic.rank())
@@ -76,10 +81,6 @@ pub type Labyrinth {
 spec fn is_honest(mind: Mind, maze: Maze, hay: Hay, now: Tick) -> Bool {
   own = mind.story else return true
   hay.was_seen(own.sighting) and own.sighting.seen_at <= now and own.leads_from(mind.at, maze)
-}
-
-spec fn has_topic(topics: [Topic], place: Cell, dye: Dye) -> Bool {
-  any topic in topics { topic.place == place and topic.dye == dye }
 }
 
 // Whether someone in a cell can see that a story's place is empty, or that its next step is walled.
@@ -324,7 +325,7 @@ pub fn Labyrinth.deliver_stack(edit self, place: Cell, new_dye: Dye) -> Bool {
   }
 
   listed = @listed_topics()
-  chosen = topic.of_stack(listed, place, new_dye)
+  chosen = topic.of_stack(listed, place, new_dye, @now)
   if not @hay.deliver(place, chosen.dye) { return false }
   @topics = if listed.has(chosen) { listed } else { listed + [chosen] }
   true
@@ -341,7 +342,7 @@ pub fn Labyrinth.move_stack(edit self, from: Cell, to: Cell, new_dye: Dye) -> Bo
   }
 
   listed = @listed_topics()
-  chosen = topic.of_stack(listed, to, new_dye)
+  chosen = topic.of_stack(listed, to, new_dye, @now)
   if not @hay.move(from, to, chosen.dye) { return false }
   @topics = if listed.has(chosen) { listed } else { listed + [chosen] }
   true

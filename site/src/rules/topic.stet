@@ -1,10 +1,17 @@
 // A rumor is all the stories about one place. Its topic is the part that stays the same for as long
 // as it lasts, whoever believes it and whatever stands there.
+import ./clock { Tick }
 import ./dye { Dye }
 import ./grid { Cell }
+import ./hay { Sighting }
 
-// `number` tells rumors of one color apart, and counts from 1.
-pub data Topic { place: Cell, dye: Dye, number: Int = 1 }
+// `number` tells rumors of one color apart, and counts from 1. `since` is when the rumor began,
+// which tells it from an earlier one about the same place.
+pub data Topic { place: Cell, dye: Dye, number: Int = 1, since: Tick = 0 }
+
+pub fn Topic.covers(self, sighting: Sighting) -> Bool {
+  sighting.place == @place and sighting.dye == @dye and sighting.seen_at >= @since
+}
 
 // No two listed rumors have the same one, and they're listed in its order.
 pub fn Topic.rank(self) -> (Int, Int) { (Int(@dye), @number) }
@@ -29,9 +36,9 @@ fn roman(number: Int) -> Text {
 }
 
 // The topic of a stack that's set down. It takes over the one at its place, if there is one.
-pub fn of_stack(listed: [Topic], place: Cell, new_dye: Dye) -> Topic {
+pub fn of_stack(listed: [Topic], place: Cell, new_dye: Dye, now: Tick) -> Topic {
   listed.first_where(topic => topic.place == place)
-    else Topic { place, dye: new_dye, number: first_free_number(listed, new_dye) }
+    else Topic { place, dye: new_dye, number: first_free_number(listed, new_dye), since: now }
 }
 
 fn first_free_number(listed: [Topic], dye: Dye) -> Int {

@@ -6,7 +6,7 @@ import ../life/world { World }
 import ../rules/grid { Cell }
 import ./lens { color_of, direction_of, middle_of }
 import ./minotaur { Figure }
-import ./spotlight { Spotlight }
+import ./spotlight { Spotlight, brightness_if }
 
 // What a minotaur with no story wears.
 const undyed = rgb(0.17, 0.17, 0.22)
@@ -59,7 +59,7 @@ fn figure_of(world: World, who: Size, part_tick: F32, spotlight: Spotlight) -> F
     facing: direction_of(body.heading),
     tunic: if mind.story is some(story) { color_of(story.sighting.dye) } else { undyed },
     hide: dark_hide.mix(light_hide, fract(F32(who) * 0.618)),
-    brightness: spotlight.brightness(mind.story?.sighting.dye),
+    brightness: brightness_if(spotlight.lights(mind.story?.sighting)),
   }
 
   match body.activity {

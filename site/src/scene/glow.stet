@@ -6,10 +6,10 @@ import graphics { Grid }
 import shading { Rgb, Vec2, black, exp, fract, sign, smoothstep, vec2 }
 import ../life/world { World }
 import ../rules/clock { ticks_per_second }
-import ../rules/dye { Dye }
 import ../rules/grid { Cell, columns, rows }
+import ../rules/hay { Sighting }
 import ./lens { Lens, capsule, color_of, coverage, direction_of }
-import ./spotlight { Spotlight }
+import ./spotlight { Spotlight, brightness_if }
 
 // A thread begins to fray when its news is this old, and has done so by `stale_seconds`.
 const fresh_seconds: F32 = 8
@@ -30,10 +30,14 @@ pub data Patch {
   opens_south: Bool = false,
 }
 
-pub type Glow { patches: List<Patch>, dyes: List<Dye?> }
+// `sightings` has the one that each cell's light came from.
+pub type Glow { patches: List<Patch>, sightings: List<Sighting?> }
 
 pub fn Glow.new() -> Glow {
-  Glow { patches: List.filled(grid.cell_count, Patch {}), dyes: List.filled(grid.cell_count, none) }
+  Glow {
+    patches: List.filled(grid.cell_count, Patch {}),
+    sightings: List.filled(grid.cell_count, none),
+  }
 }
 
 const cells: List<Cell> = grid.all_cells()
@@ -46,15 +50,15 @@ pub fn Glow.follow(edit self, world: World, seconds: F32) {
     patch.opens_south = world.labyrinth.maze.step(cell, :south) is not none
     patch.flash = max(patch.flash - seconds, 0)
     if best_informed(world, cell) is some(who) and world.labyrinth.minds[who].story is some(story) {
-      dye = story.sighting.dye
-      if replace(edit @dyes[index], dye) != dye { patch.flash = 1 }
-      age = F32(world.labyrinth.now - story.sighting.seen_at) / F32(ticks_per_second)
+      sighting = story.sighting
+      if replace(edit @sightings[index], sighting)?.place != sighting.place { patch.flash = 1 }
+      age = F32(world.labyrinth.now - sighting.seen_at) / F32(ticks_per_second)
       patch.fraying = smoothstep(fresh_seconds, stale_seconds, age)
-      patch.light = patch.light.mix(color_of(dye) * (1 - patch.fraying * 0.4), rise)
+      patch.light = patch.light.mix(color_of(sighting.dye) * (1 - patch.fraying * 0.4), rise)
       patch.way = story.next_step().map(way => direction_of(way)) else Vec2.zero()
     } else {
       patch.light = patch.light.mix(black, fade)
-      if brightness(patch.light) < 0.15 { @dyes[index] = none }
+      if brightness(patch.light) < 0.15 { @sightings[index] = none }
     }
   }
 }
@@ -68,7 +72,10 @@ fn brightness(light: Rgb) -> F32 { max(light.r, max(light.g, light.b)) }
 
 pub fn Glow.upload(self, spotlight: Spotlight = Spotlight {}) -> Grid<Patch> {
   var shaded = copy @patches
-  for index, dye in @dyes { shaded[index].light *= spotlight.brightness(dye).powi(2) }
+  for index, sighting in @sightings {
+    shaded[index].light *= brightness_if(spotlight.lights(sighting)).powi(2)
+  }
+
   var patches = Grid.filled(columns, rows, Patch {})
   patches.cells = gpu.Buffer.of(shaded)
   patches

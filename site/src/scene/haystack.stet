@@ -3,21 +3,23 @@ import shading { Quad, Rgb, Rgba, Vec2, noise, rgb, saturate, sin, smoothstep, s
 import ../rules/grid { Cell }
 import ../rules/hay { Stack, full_stack }
 import ./lens { Drawn, Lens, Sketch, capsule, color_of, middle_of, oval }
+import ./spotlight { Spotlight, brightness_if }
 
 const straw = rgb(0.95, 0.6, 0.12)
 const old_straw = rgb(0.36, 0.15, 0.025)
 const wood = rgb(0.6, 0.45, 0.28)
 
 // `bulk` is 1.0 for a full stack, and shrinks as it's eaten.
-pub data Haystack { base: Vec2, bulk: F32, pennant: Rgb, opacity: F32 = 1 }
+pub data Haystack { base: Vec2, bulk: F32, pennant: Rgb, brightness: F32, opacity: F32 = 1 }
 
 pub fn base_in(cell: Cell) -> Vec2 { middle_of(cell) + vec2(0, 0.3) }
 
-pub fn Haystack.of(stack: Stack) -> Haystack {
+pub fn Haystack.of(stack: Stack, spotlight: Spotlight) -> Haystack {
   Haystack {
     base: base_in(stack.place),
     bulk: 0.55 + 0.45 * sqrt(F32(stack.portions) / F32(full_stack)),
     pennant: color_of(stack.dye),
+    brightness: brightness_if(spotlight.lights_hay_at(stack.place)),
   }
 }
 
@@ -30,7 +32,7 @@ pub Haystack is Drawn {
     sketch.fill(oval(at - vec2(0.04, 0.03), vec2(0.68, 0.22) * @bulk), shading.black, 0.45)
     @draw_pennant(edit sketch, at + vec2(0, 0.9 * @bulk + 0.62), view.time)
     @draw_hay(edit sketch, at / @bulk)
-    sketch.color * @opacity
+    (sketch.color.rgb() * @brightness).with_alpha(sketch.color.a) * @opacity
   }
 }
 

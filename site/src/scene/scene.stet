@@ -44,7 +44,6 @@ pub fn Scene.follow(edit self, world: World, seconds: F64, world_seconds: F64) {
 pub fn Scene.draw(self, canvas: HTMLCanvasElement, world: World, shot: Shot) {
   frame = Frame.new(canvas)
   view = Lens { pixel: shot.camera.size.y / F32(frame.height), time: F32(@time) }
-  lit_signs = signs.of_herd(world, shot.part_tick).filter(sign => shot.spotlight.lights(sign.dye))
   frame.render_to_screen(black, (edit pass) => {
     pass.camera = shot.camera
     @draw_maze(edit pass, shot.spotlight, view)
@@ -52,7 +51,7 @@ pub fn Scene.draw(self, canvas: HTMLCanvasElement, world: World, shot: Shot) {
     draw_all(edit pass, shot.phantoms, view)
     draw_all(edit pass, shot.strokes, view)
     draw_all(edit pass, shot.haystacks, view)
-    draw_all(edit pass, lit_signs, view)
+    draw_all(edit pass, signs.of_herd(world, shot.part_tick, shot.spotlight), view)
   })
 }
 

@@ -3,24 +3,25 @@
 import math { pi }
 import shading { Quad, Rgb, Rgba, Vec2, saturate, sin, smoothstep, vec2, white }
 import ../life/world { World }
-import ../rules/dye { Dye }
 import ../rules/grid { cell_count }
 import ./figures
 import ./lens { Drawn, Lens, Sketch, capsule, color_of }
 import ./minotaur
+import ./spotlight { Spotlight }
 
 const spark_ticks: F32 = 9
 
 // Any more question marks than this in one cell would only make a blot.
 const most_questions = 3
 
-pub data Sign { at: Vec2, radius: F32, dye: Dye, color: Rgb, is_question: Bool }
+pub data Sign { at: Vec2, radius: F32, color: Rgb, is_question: Bool }
 
-pub fn of_herd(world: World, part_tick: F32) -> List<Sign> {
+// Only the rumors that the spotlight lights have any.
+pub fn of_herd(world: World, part_tick: F32, spotlight: Spotlight = Spotlight {}) -> List<Sign> {
   var signs = List<Sign>(), questions_in = List.filled(cell_count, 0)
   for who, mind in world.labyrinth.minds {
-    if spark(world, who, part_tick) is some(sign) { signs.push(sign) }
-    if question(world, who, part_tick) is some(sign) {
+    if spark(world, who, part_tick, spotlight) is some(sign) { signs.push(sign) }
+    if question(world, who, part_tick, spotlight) is some(sign) {
       questions_in[mind.at.index()] += 1
       if questions_in[mind.at.index()] <= most_questions { signs.push(sign) }
     }
@@ -29,34 +30,34 @@ pub fn of_herd(world: World, part_tick: F32) -> List<Sign> {
   signs
 }
 
-fn spark(world: World, who: Size, part_tick: F32) -> Sign? {
+fn spark(world: World, who: Size, part_tick: F32, spotlight: Spotlight) -> Sign? {
   tip = try world.herd.bodies[who].tip
   flown = (F32(world.labyrinth.now - tip.at) + part_tick) / spark_ticks
   if flown >= 1 { return none }
-  dye = try world.labyrinth.minds[who].story?.sighting.dye
+  news = try world.labyrinth.minds[who].story?.sighting
+  if not spotlight.lights(news) { return none }
   below = figures.place_of(world, tip.teller, part_tick)
     .mix(figures.place_of(world, who, part_tick), flown)
   arc = sin(flown * pi)
   Sign {
     at: below - vec2(0, minotaur.height * 0.7 + arc * 0.25),
     radius: 0.12 + arc * 0.16,
-    dye,
-    color: color_of(dye),
+    color: color_of(news.dye),
     is_question: false,
   }
 }
 
 // It pops up when he stops, and shrinks away just before he moves on.
-fn question(world: World, who: Size, part_tick: F32) -> Sign? {
+fn question(world: World, who: Size, part_tick: F32, spotlight: Spotlight) -> Sign? {
   body = world.herd.bodies[who]
   :let_down(about, _) = body.activity else return none
+  if not spotlight.lights(about) { return none }
   since = F32(world.labyrinth.now - body.started) + part_tick
   until = F32(body.ends - world.labyrinth.now) - part_tick
   Sign {
     at: figures.place_of(world, who, part_tick)
       - vec2(0, minotaur.height + 0.22 + sin(since * 0.25) * 0.02),
     radius: 0.24 * saturate(min(since + 1, until) / 4),
-    dye: about.dye,
     color: color_of(about.dye),
     is_question: true,
   }

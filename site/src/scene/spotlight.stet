@@ -1,13 +1,22 @@
-// The player can pick out the rumors of one color, which puts everything else in the shade.
-import ../rules/dye { Dye }
+// The player can pick out one rumor, which puts everything else in the shade.
+import ../rules/grid { Cell }
+import ../rules/hay { Sighting }
+import ../rules/topic { Topic }
 
 const shade: F32 = 0.13
 
-pub data Spotlight { on: Dye? = none }
+pub data Spotlight { on: Topic? = none }
 
-pub fn Spotlight.lights(self, dye: Dye?) -> Bool { @on is none or @on == dye }
+// Whether it lights what goes with a sighting, such as a believer or a thread.
+pub fn Spotlight.lights(self, sighting: Sighting?) -> Bool {
+  topic = @on else return true
+  sighting is some(seen) and topic.covers(seen)
+}
 
-// What to multiply a color by, if it belongs to that dye or to none.
-pub fn Spotlight.brightness(self, dye: Dye?) -> F32 {
-  if @lights(dye) { 1 } else { shade }
+// Whether it lights the stack or the outline in a cell.
+pub fn Spotlight.lights_hay_at(self, place: Cell) -> Bool { @on is none or @on?.place == place }
+
+// What to multiply a color by.
+pub fn brightness_if(is_lit: Bool) -> F32 {
+  if is_lit { 1 } else { shade }
 }
