@@ -108,6 +108,34 @@ test "a drag from a gap builds north and south too" {
   expect edges(world, false) == [5, 6, 7].map(y => (at(10, y), Heading.west))
 }
 
+// The edges that are changed by a drag through some places with the Walls tool.
+fn changed_by(path: [Vec2], start: World) -> List<(Cell, Heading)> {
+  var world = copy start, hand = holding(:walls)
+  hand.press(path[0], world)
+  for place in path[1..] { hand.drag(place, edit world) }
+  hand.release(path[path.size - 1], edit world)
+  (before, after) = (Set.of(edges(start, true)), Set.of(edges(world, true)))
+  (
+    edges(world, true).filter(edge => not before.has(edge))
+      + edges(start, true).filter(edge => not after.has(edge))
+  )
+}
+
+test "a tunnel opens the wall that it starts on, from either side of its middle" {
+  expect changed_by([vec2(each(2.95, 3.05), 1.5), vec2(6.5, 1.5)], World.new(1, population: 1))
+    == [(at(3, 1), Heading.west), (at(6, 1), Heading.west)]
+}
+
+test "a tunnel that sets off along a wall leaves it standing" {
+  expect changed_by([vec2(3.05, 1.5), vec2(3.05, 3.5)], World.new(1, population: 1))
+    == [(at(3, 3), Heading.north)]
+}
+
+test "a new wall closes the gap that it starts on, even from past its middle" {
+  expect changed_by([vec2(8.55, 1.02), vec2(10, 1.02)], World.new(1, population: 1))
+    == [(at(8, 1), Heading.north), (at(9, 1), Heading.north)]
+}
+
 // Holds keys down until the pointer is in the northwest corner, and then counts off from there.
 fn Hand.count_off(edit self, east: Int, south: Int) -> Vec2 {
   var place = vec2(12.3, 4.9)
