@@ -136,6 +136,44 @@ test "a new wall closes the gap that it starts on, even from past its middle" {
     == [(at(8, 1), Heading.north), (at(9, 1), Heading.north)]
 }
 
+type Count = Int where 1 <= it <= 8
+
+// The press is inside one side of a cell, to the left or the right of its middle. The pointer then
+// goes straight for some cells, in some number of moves.
+test "a straight drag changes what it passes, and what was pressed if that's in line with it" (
+  cell: Cell,
+  side: Heading,
+  is_left: Bool,
+  heading: Heading,
+  cells: Count,
+  moves: Count,
+  is_building: Bool,
+) {
+  set_time_limit(120s)
+  (out, way) = (direction_of(side), direction_of(heading))
+  from = middle_of(cell) + out * 0.45 + vec2(out.y, -out.x) * (if is_left { 0.05 } else { -0.05 })
+  path = List.filled_by(moves + 1, k => from + way * F32(cells) * F32(k) / F32(moves))
+  start = if is_building { (from + 0.5).map(floor) } else { middle_of(cell) }
+  passed = List.filled_by(cells, k => start + way * (F32(k) + 0.5)).filter_map(edge_near)
+  is_across = heading == side or heading == side.opposite()
+  expected = match edge_of(cell, side) {
+    some(pressed) => if is_across != is_building { passed + [pressed] } else { passed }
+    none => []
+  }
+
+  changed = changed_by(path, plain_world(is_building)).filter_map(((c, s)) => edge_of(c, s))
+  expect changed.all(edge => expected.has(edge)) and expected.all(edge => changed.has(edge))
+}
+
+test "a drag that sets off another way leaves what was pressed, even if it comes back in line" {
+  tunnel = [vec2(3.05, 1.5), vec2(3.5, 2.5), vec2(3.5, 1.5), vec2(4.5, 1.5)]
+  expect changed_by(tunnel, plain_world(false))
+    == [(at(4, 1), Heading.west), (at(3, 2), Heading.north)]
+  wall = [vec2(8.55, 1.02), vec2(9, 2), vec2(9, 1), vec2(10, 1)]
+  expect changed_by(wall, plain_world(true))
+    == [(at(9, 1), Heading.north), (at(9, 1), Heading.west)]
+}
+
 // Holds keys down until the pointer is in the northwest corner, and then counts off from there.
 fn Hand.count_off(edit self, east: Int, south: Int) -> Vec2 {
   var place = vec2(12.3, 4.9)
