@@ -13,12 +13,11 @@ The brief leaves these open. Each says what happens now, and then the alternativ
 1. **Should everyone in a cell meet?** A minotaur meets one from each cell in reach, so after about one turn in 120, someone in his cell has fresher news of other hay. Meeting them all would spread news faster, but a cell can hold over 200.
 2. **Should the player's labyrinth be kept?** A reload loses it, and so does "New labyrinth", without asking. It could ask first, and save the walls.
 3. **Should the farmer count hay that nobody can reach?** He does, so walling in four stacks ends all suppers until one is let out. Even left alone, a minotaur can go hungry for eight minutes.
-4. **Should a drag change the wall that it starts on?** A tunnel opens only the walls that it crosses, so one that starts just past a wall leaves it standing. Always opening it would also open walls that a tunnel only starts beside.
 
 ## What you can do
 
 - **Hay.** Drag a haystack somewhere else, or tap the floor to add one, up to eight. A moved stack gets a new color, so you can watch the new rumor chase the old one. But a stack that's set down where a listed rumor points, by you or the farmer, takes over that rumor, with its color, name and believers. That's the only way for two standing stacks to share a color.
-- **Walls.** Tap a wall to open it, or a gap to close it. Drag from a wall to tunnel, or from a gap to build.
+- **Walls.** Tap a wall to open it, or a gap to close it. Drag from a wall to tunnel, or from a gap to build. A tunnel opens the walls that it crosses, and the pressed one too if it leaves its first cell by the opposite side. A new wall closes the pressed gap too if its first length is in line with it.
 - **Ask.** Tap a minotaur to hear his directions, see them drawn, and follow him.
 - **Without a mouse.** W, A, S and D move the pointer. E taps there, or picks up a stack and then sets it down. The arrows, + and − move the view.
 - **Rumors.** Press one in the list to pick it out: its believers, its threads, its stack or outline, and its share of the chart. When it leaves the list, nothing is picked out.

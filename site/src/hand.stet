@@ -16,22 +16,23 @@ pub type Tool = hay | walls | ask
 pub type Grip = nothing | stack(from: Cell) | tunneling | building
 
 // `at` is where the pointer is, if it's over the canvas, and `asked` is the minotaur who was last
-// asked the way.
+// asked the way. `pressed` is the wall or the gap that a drag began on, until its first step.
 pub type Hand {
   pub tool: Tool = :hay,
   pub readonly grip: Grip = :nothing,
   pub readonly at: Vec2? = none,
   pub asked: Size? = none,
+  pressed: Edge? = none,
 }
 
 pub fn Hand.new() -> Hand { Hand {} }
 
 // Nothing changes yet, since a press may turn out to be the start of a pinch.
 pub fn Hand.press(edit self, at: Vec2, world: World) {
-  @at = at
+  (@at, @pressed) = (at, edge_near(at))
   @grip = match @tool {
     :hay => stack_near(at, world).map(cell => Grip.stack(cell)) else :nothing
-    :walls => match edge_near(at) {
+    :walls => match @pressed {
       some(edge) => if world.labyrinth.maze.is_open(edge) { :building } else { :tunneling }
       none => :nothing
     }
@@ -44,8 +45,8 @@ pub fn Hand.hover(edit self, at: Vec2?) { @at = at }
 pub fn Hand.drag(edit self, to: Vec2, edit world: World) {
   from = replace(edit @at, to) else to
   match @grip {
-    :tunneling => tunnel_along(from, to, edit world)
-    :building => build_along(from, to, edit world)
+    :tunneling => @change_along(steps_along(from, to), edge_crossed, true, edit world)
+    :building => @change_along(steps_along(from + 0.5, to + 0.5), edge_followed, false, edit world)
     :nothing | :stack(_) => {}
   }
 }
@@ -154,21 +155,31 @@ fn steps_along(from: Vec2, to: Vec2) -> List<(Vec2, Heading)> {
   steps
 }
 
-fn tunnel_along(from: Vec2, to: Vec2, edit world: World) {
-  for (square, heading) in steps_along(from, to) { set_side(edit world, square, heading, true) }
+// Opens or closes the edge that `edge_at` gives for each step. A press may be just past its wall,
+// so that one counts too if it's straight behind the first step.
+fn Hand.change_along(
+  edit self,
+  steps: [(Vec2, Heading)],
+  edge_at: fn(Vec2, Heading) -> Edge?,
+  is_open: Bool,
+  edit world: World,
+) {
+  for (square, heading) in steps {
+    if @pressed.take() is some(edge) and edge_at(square, heading.opposite()) == edge {
+      world.set_open(edge, is_open)
+    }
+
+    if edge_at(square, heading) is some(edge) { world.set_open(edge, is_open) }
+  }
+}
+
+fn edge_crossed(square: Vec2, heading: Heading) -> Edge? {
+  edge_of(try cell_under(square), heading)
 }
 
 // A new wall runs from pillar to pillar. Moved by half a cell, each pillar is the middle of the
 // square whose corner it stands at, so the same steps serve.
-fn build_along(from: Vec2, to: Vec2, edit world: World) {
-  for (pillar, heading) in steps_along(from + 0.5, to + 0.5) {
-    side = if heading is :east | :west { Heading.north } else { Heading.west }
-    set_side(edit world, pillar.min(pillar + direction_of(heading)), side, false)
-  }
-}
-
-fn set_side(edit world: World, square: Vec2, side: Heading, is_open: Bool) {
-  if cell_under(square) is some(cell) and edge_of(cell, side) is some(edge) {
-    world.set_open(edge, is_open)
-  }
+fn edge_followed(pillar: Vec2, heading: Heading) -> Edge? {
+  side = if heading is :east | :west { Heading.north } else { Heading.west }
+  edge_crossed(pillar.min(pillar + direction_of(heading)), side)
 }

@@ -15,7 +15,9 @@ fn places(world: World) -> List<Cell> { world.labyrinth.hay.stacks.map(stack => 
 fn plain_world(is_open: Bool) -> World {
   var world = World.new(1, population: 1)
   for cell in grid.all_cells() {
-    for side in Heading.all { set_side(edit world, middle_of(cell), side, is_open) }
+    for side in Heading.all {
+      if edge_of(cell, side) is some(edge) { world.set_open(edge, is_open) }
+    }
   }
 
   world
@@ -82,10 +84,14 @@ test "a tap opens the nearest wall, and another closes it" {
 test "a drag from a wall leaves a tunnel that can be walked" (x: grid.Column, y: grid.Row) {
   var world = plain_world(false), hand = holding(:walls)
   hand.sweep(vec2(10.9, 10.5), middle_of(at(x, y)), edit world)
-  expect edges(world, true).size == at(10, 10).distance_to(at(x, y))
+  steps = steps_along(vec2(10.9, 10.5), middle_of(at(x, y)))
+
+  // The wall that was pressed is to the east, so a tunnel that sets off west opens it as well.
+  behind = if steps.first()?.1 == :west { 1 } else { 0 }
+  expect edges(world, true).size == at(10, 10).distance_to(at(x, y)) + behind
 
   var cell = at(10, 10)
-  for (_, heading) in steps_along(vec2(10.9, 10.5), middle_of(at(x, y))) {
+  for (_, heading) in steps {
     cell = world.labyrinth.maze.step(cell, heading) else panic("the tunnel is blocked")
   }
 

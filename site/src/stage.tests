@@ -1,7 +1,7 @@
 import test_tabs { css, wait }
 import ./looking {
-  brightness, color_at, draw, is_dyed, is_in_view, is_stone, is_straw, open_page, point_at, tap,
-  world_after,
+  brightness, color_at, drag, draw, is_dyed, is_in_view, is_stone, is_straw, open_page, point_at,
+  tap, world_after,
 }
 import ./rules/grid { Cell }
 
@@ -54,6 +54,20 @@ test "with the walls tool, a tap opens a wall or closes a gap, and the pointer's
   expect not is_stone(color_at(tab, F64(wall.x) + 1.0, F64(wall.y) + 0.5))
   expect is_stone(color_at(tab, F64(gap.x) + 1.0, F64(gap.y) + 0.5))
   expect brightness(color_at(tab, F64(gap.x) + 1.17, F64(gap.y) + 0.5)) > 200
+}
+
+test "with the mouse, a tunnel and a new wall each take in the place where they began" {
+  set_time_limit(480s)
+  tab = open_page()
+  tab.click("Pause")
+  wait(250ms)
+  tab.click("Walls")
+  drag(tab, (3.05, 1.5), (6.5, 1.5))
+  drag(tab, (8.55, 1.02), (10.0, 1.02))
+  point_at(tab, (20.5, 20.5))
+  draw(tab)
+  for x in [3.0, 6.0] { expect not is_stone(color_at(tab, x, 1.5)) }
+  for x in [8.5, 9.5] { expect is_stone(color_at(tab, x, 1.0)) }
 }
 
 test "on a phone, the view starts closer, and a finger moves a stack" {
