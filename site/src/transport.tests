@@ -1,6 +1,6 @@
 import test_tabs { BrowserTab, css, wait }
 import ./looking {
-  brightness, color_at, drag, draw, is_dyed, is_straw, open_page, tap, world_after,
+  brightness, color_at, drag, draw, is_dyed, is_stone, is_straw, open_page, tap, world_after,
 }
 import ./rules/dye { Dye }
 import ./rules/grid
@@ -40,6 +40,53 @@ test "a new labyrinth starts from nothing" {
   expect tab.count(css(".rumor")) == 6
   tab.click("New labyrinth")
   expect tab.count(css(".rumor")) == 5 and tab.texts(css(".totals dd")) == ["0", "0", "2,400"]
+}
+
+fn is_asking(tab: BrowserTab) -> Bool {
+  tab.is_visible("Start a new one") and tab.is_visible("Keep this one")
+}
+
+test "a new labyrinth is asked about once a wall has been opened, and the old one can be kept" {
+  set_time_limit(480s)
+  tab = open_page()
+  wait(1s)
+  tab.click("Pause")
+  tab.click("Walls")
+  tap(tab, (3.05, 1.5))
+  before = tab.screen()
+  tab.click("New labyrinth")
+  expect is_asking(tab)
+
+  if each(true, false) { tab.click("Keep this one") } else { tab.press("escape") }
+  draw(tab)
+  expect tab.screen() == before and tab.attribute("Pause", "aria-pressed") == "true"
+  expect not is_stone(color_at(tab, 3.0, 1.5)) and is_stone(color_at(tab, 6.0, 1.5))
+
+  tab.click("New labyrinth")
+  tab.click("Start a new one")
+  expect not is_asking(tab) and suppers(tab) == "0"
+  wait(1s)
+  expect suppers(tab) != "0"
+  tab.click("New labyrinth")
+  expect not is_asking(tab) and suppers(tab) == "0"
+}
+
+test "neither the farmer, nor a question, nor a stack that's dropped in the sea counts as a change" {
+  set_time_limit(720s)
+  tab = open_page()
+  tab.click("Hurry")
+  wait(25s)
+  tab.click("Pause")
+  world = world_after(100s)
+  expect world.labyrinth.hay.delivered > 5 * 240
+  looking.ask(tab, world, 0)
+  expect tab.count(css(".answer")) == 1
+
+  tab.click("Hay")
+  place = world.labyrinth.hay.stacks[0].place
+  drag(tab, (F64(place.x) + 0.5, F64(place.y) + 0.5), (-0.5, 10.0))
+  tab.click("New labyrinth")
+  expect not is_asking(tab) and suppers(tab) == "0"
 }
 
 fn start_over_paused(tab: BrowserTab) {
