@@ -1,14 +1,23 @@
 // The page: the labyrinth on a canvas, and a panel beside it.
+import widgets/dialog
 import widgets/toasts
 import widgets/tooltips
 import ./board { Board }
 import ./card { Card }
 import ./commands
 import ./help { Help }
+import ./life/world { World }
 import ./play
 import ./stage { Stage }
 import ./toolbox { Toolbox }
 import ./transport { Transport }
+
+// No button, key or task replaces a labyrinth that the player has changed, unless he has said yes.
+claim before play.start_over() {
+  World.has_changes returned false or dialog.confirm returned true
+}
+
+claim never uses World.new except [play.start_over, play.world]
 
 view Page() {
   <main on.keydown={commands.press_key(event)}>

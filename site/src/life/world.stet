@@ -15,7 +15,12 @@ pub const herd_size = 2400
 const usual_stacks = 4
 const delivery_ticks = 5 * ticks_per_second
 
-pub type World { pub readonly labyrinth: Labyrinth, pub readonly herd: Herd, rng: Rng }
+pub type World {
+  pub readonly labyrinth: Labyrinth,
+  pub readonly herd: Herd,
+  rng: Rng,
+  is_changed: Bool = false,
+}
   claim @herd.matches(@labyrinth)
   // Nothing that the player does moves a minotaur or changes his mind.
   claim every method except [step] {
@@ -26,23 +31,36 @@ pub type World { pub readonly labyrinth: Labyrinth, pub readonly herd: Herd, rng
   claim every method except [step, add_stack, move_stack] {
     @labyrinth.hay.stacks == old @labyrinth.hay.stacks
   }
+  // It counts as changed from when the player first changes a wall or the hay, and not before.
+  claim every method except [step] {
+    @is_changed
+      == (old @is_changed or @labyrinth.hay.stacks != old @labyrinth.hay.stacks or any edge: Edge {
+        @labyrinth.maze.is_open(edge) != (old @labyrinth.maze).is_open(edge)
+      })
+  }
   // A minotaur's next turn is never more than eight seconds off.
   claim every body in @herd.bodies { body.ends <= @labyrinth.now + 8 * ticks_per_second }
 
 // The first stacks stand in the courtyards.
 pub fn World.new(seed: Int, population: Size = herd_size) -> World {
+  claim not result.has_changes()
+
   var rng = random.stream(seed, 0)
   maze = carving.carve(edit rng)
   labyrinth = Labyrinth.new(maze, List.filled_by(population, _ => grid.random_cell(edit rng)))
   var world = World { labyrinth, herd: Herd.new(labyrinth, random.stream(seed, 1)), rng }
-  for place in carving.courtyards { _ = world.add_stack(place) }
+  for place in carving.courtyards { _ = world.labyrinth.deliver_stack(place, world.fresh_dye()) }
   world
 }
+
+// Whether the player has changed a wall, or moved or added a stack.
+pub fn World.has_changes(self) -> Bool { @is_changed }
 
 // Moves the world on by one tick.
 pub fn World.step(edit self) {
   claim @labyrinth.now == old @labyrinth.now + 1
   claim every body in @herd.bodies { body.ends > @labyrinth.now }
+  claim @is_changed == old @is_changed
 
   // Nobody eats outside his turn, and only the player moves hay.
   claim never uses Labyrinth.eat except [Herd.take_turn]
@@ -61,7 +79,8 @@ pub fn World.step(edit self) {
   @labyrinth.tick()
   @herd.step(edit @labyrinth)
   if @labyrinth.now % delivery_ticks == 0 and @labyrinth.hay.stacks.size < usual_stacks {
-    _ = @add_stack(@lonely_spot())
+    place = @lonely_spot()
+    _ = @labyrinth.deliver_stack(place, @fresh_dye())
   }
 }
 
@@ -86,7 +105,9 @@ pub fn World.add_stack(edit self, place: Cell) -> Bool {
     identical(self, old self)
   }
 
-  @labyrinth.deliver_stack(place, @fresh_dye())
+  if not @labyrinth.deliver_stack(place, @fresh_dye()) { return false }
+  @is_changed = true
+  true
 }
 
 // Unless it takes over a rumor, the stack gets a new color, so that news of it can be told apart
@@ -101,7 +122,9 @@ pub fn World.move_stack(edit self, from: Cell, to: Cell) -> Bool {
     identical(self, old self)
   }
 
-  @labyrinth.move_stack(from, to, @fresh_dye())
+  if not @labyrinth.move_stack(from, to, @fresh_dye()) { return false }
+  @is_changed = true
+  true
 }
 
 pub fn World.set_open(edit self, edge: Edge, is_open: Bool) {
@@ -110,5 +133,6 @@ pub fn World.set_open(edit self, edge: Edge, is_open: Bool) {
       == (if other == edge { is_open } else { (old @labyrinth.maze).is_open(other) })
   }
 
+  if @labyrinth.maze.is_open(edge) != is_open { @is_changed = true }
   @labyrinth.set_open(edge, is_open)
 }
