@@ -11,8 +11,7 @@
 The brief leaves these open. Each says what happens now, and then the alternative.
 
 1. **Should everyone in a cell meet?** A minotaur meets one from each cell in reach, so after about one turn in 120, someone in his cell has fresher news of other hay. Meeting them all would spread news faster, but a cell can hold over 200.
-2. **Should the player's labyrinth be kept?** A reload loses it, and so does "New labyrinth", without asking. It could ask first, and save the walls.
-3. **Should the farmer count hay that nobody can reach?** He does, so walling in four stacks ends all suppers until one is let out. Even left alone, a minotaur can go hungry for eight minutes.
+2. **Should the farmer count hay that nobody can reach?** He does, so walling in four stacks ends all suppers until one is let out. Even left alone, a minotaur can go hungry for eight minutes.
 
 ## What you can do
 
@@ -21,7 +20,8 @@ The brief leaves these open. Each says what happens now, and then the alternativ
 - **Ask.** Tap a minotaur to hear his directions, see them drawn, and follow him.
 - **Without a mouse.** W, A, S and D move the pointer. E taps there, or picks up a stack and then sets it down. The arrows, + and − move the view.
 - **Rumors.** Press one in the list to pick it out: its believers, its threads, its stack or outline, and its share of the chart. When it leaves the list, nothing is picked out.
-- Scroll or pinch to zoom, and drag to pan (with the Walls tool, by two fingers or the middle button). You can also pause, hurry, or start a new labyrinth. `?` lists the keys.
+- **New labyrinth.** It asks first if you've changed a wall, or moved or added a stack, even if you've since put it back. While it asks, no key uses a tool. What the farmer does isn't your change, and nor is anything that was refused. A reload starts afresh without asking.
+- Scroll or pinch to zoom, and drag to pan (with the Walls tool, by two fingers or the middle button). You can also pause or hurry. `?` lists the keys.
 
 ## Its rules
 
@@ -45,7 +45,11 @@ These are proved of the habits that the minotaurs and the farmer have now. They'
 - **The farmer** tries to set down one stack every five seconds while there are fewer than four, and at no other time. Neither he nor the minotaurs ever move a stack or change a wall.
 - **A minotaur who's asked** gives his own sighting's time, and the name that its rumor is listed under. He's called right exactly if his route would get him to hay now.
 
-The proofs stop at the world's values, so they don't cover which change a tap asks for, or what's drawn and written. A minotaur counts as in a cell from when he sets out for it, so he's drawn finishing a step even if its wall has just been closed. They also don't say that the world never panics. Indexes, sums and the limits on types, such as a route's 26 steps, are checked at run time wherever the compiler hasn't proved them.
+One rule is proved of the page, in site/src/app.stet.
+
+- **Your changes aren't thrown away without asking.** The page only makes another labyrinth after you've said yes, or after finding this one unchanged. It counts as changed exactly once you've changed a wall or the hay.
+
+Otherwise the proofs stop at the world's values, so they don't cover which change a tap asks for, or what's drawn and written. A minotaur counts as in a cell from when he sets out for it, so he's drawn finishing a step even if its wall has just been closed. They also don't say that the world never panics. Indexes, sums and the limits on types, such as a route's 26 steps, are checked at run time wherever the compiler hasn't proved them.
 
 These are only tested:
 
@@ -53,6 +57,7 @@ These are only tested:
 - Where the farmer puts a stack, and that one which takes over no rumor gets a color that no standing stack has.
 - Which name a new rumor takes, and how it's spelled. To the proofs, a name is a color and a number.
 - That a new labyrinth is all connected, for generated seeds. That the herd stays spread out and goes on eating and being let down, for the few seeds and minutes that are tried.
+- That "New labyrinth" doesn't ask when there's no need, and that keeping the old one changes nothing.
 - The tools, by pointer and by keyboard, the panel's figures, what a pressed rumor picks out, the words and arrows of an answer, and the picture. Tests look at pixels for the walls, minotaurs, haystacks, threads, sparks, outlines, question marks and routes. They use Chromium's software GPU, and it hasn't been run on a real one.
 
 As a check on the proofs, a test also compares every story with a separate record of the past, while walls and hay are changed at random.

@@ -107,8 +107,8 @@ main { display: grid; grid-template: "panel stage" 100% / 300px 1fr; height: 100
 .transport [aria-pressed=true] { background: var(--straw); color: var(--well); }
 .transport .end { margin-left: auto; }
 
-.help { background: var(--panel); color: var(--ivory); }
-.help h2 { color: var(--straw); outline: none; }
+main dialog { background: var(--panel); color: var(--ivory); }
+main dialog h2 { color: var(--straw); outline: none; }
 
 @media (max-aspect-ratio: 1), (max-width: 640px) {
   main { grid-template: "stage" min(120vw, 58dvh) "panel" minmax(0, 1fr) / 100%; }

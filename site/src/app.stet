@@ -35,6 +35,7 @@ view Page() {
       <Transport/>
     </aside>
     <Help/>
+    <dialog.ConfirmDialog/>
     <toasts.ToastList/>
     <tooltips.Tooltips/>
   </main>

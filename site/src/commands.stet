@@ -25,6 +25,8 @@ pub const commands: List<Command<Action>> = [
 var listener = Listener()
 
 pub fn press_key(event: KeyEvent) {
+  // A dialog only keeps the keys to itself while it has the focus.
+  if play.offer_new_labyrinth.running { return }
   if @listener.press(event, commands) is some(action) {
     if action is :point(_) or not event.repeat { run(action) }
   } else if motion_for(event) is some(motion) {

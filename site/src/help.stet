@@ -10,7 +10,7 @@ pub fn open() { @is_open = true }
 
 pub view Help() {
   if @is_open {
-    <dialog.Dialog class="help" aria-label="How gossip works" on.close={@is_open = false}>
+    <dialog.Dialog aria-label="How gossip works" on.close={@is_open = false}>
       // Otherwise Close gets the focus, and a short window opens at the bottom.
       <h2 tabindex="-1" autofocus>"How gossip works"</h2>
       <p>

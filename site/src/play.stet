@@ -4,6 +4,7 @@ import gpu
 import graphics
 import shading { Vec2, floor }
 import extra/gestures { Motion }
+import widgets/dialog
 import widgets/toasts
 import ./hand { Hand, Tool }
 import ./hints
@@ -66,7 +67,21 @@ pub fn toggle_pause() {
 
 pub fn toggle_hurry() { @is_hurried = not @is_hurried }
 
-pub fn start_over() {
+pub action offer_new_labyrinth() {
+  skip if running
+
+  may_go = not @world.has_changes()
+    or await dialog.confirm(
+      "Start a new labyrinth?",
+      detail: "The walls and hay that you've changed in this one will be lost.",
+      accept: "Start a new one",
+      decline: "Keep this one",
+      is_destructive: true,
+    )
+  if may_go { start_over() }
+}
+
+fn start_over() {
   @seed = Random.below(1_000_000_000)
   @world = World.new(@seed)
   (@bulletin, @spotlight) = (Bulletin {}, Spotlight {})

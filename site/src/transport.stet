@@ -23,7 +23,7 @@ pub view Transport() {
       class="ghost icon end"
       aria-label="New labyrinth"
       data-tip="New labyrinth"
-      on.click={play.start_over()}
+      on.click={play.offer_new_labyrinth()}
     >
       <Icon name={icons.dices}/>
     </button>

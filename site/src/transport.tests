@@ -1,4 +1,4 @@
-import test_tabs { BrowserTab, css, wait }
+import test_tabs { BrowserTab, css, role, wait }
 import ./looking {
   brightness, color_at, drag, draw, is_dyed, is_stone, is_straw, open_page, tap, world_after,
 }
@@ -39,6 +39,7 @@ test "a new labyrinth starts from nothing" {
   tap(tab, (3.5, 2.5))
   expect tab.count(css(".rumor")) == 6
   tab.click("New labyrinth")
+  tab.click("Start a new one")
   expect tab.count(css(".rumor")) == 5 and tab.texts(css(".totals dd")) == ["0", "0", "2,400"]
 }
 
@@ -53,16 +54,17 @@ test "a new labyrinth is asked about once a wall has been opened, and the old on
   tab.click("Pause")
   tab.click("Walls")
   tap(tab, (3.05, 1.5))
-  before = tab.screen()
+  before = tab.texts(css(".panel"))
   tab.click("New labyrinth")
   expect is_asking(tab)
 
   if each(true, false) { tab.click("Keep this one") } else { tab.press("escape") }
   draw(tab)
-  expect tab.screen() == before and tab.attribute("Pause", "aria-pressed") == "true"
+  expect tab.texts(css(".panel")) == before and tab.attribute("Pause", "aria-pressed") == "true"
   expect not is_stone(color_at(tab, 3.0, 1.5)) and is_stone(color_at(tab, 6.0, 1.5))
 
-  tab.click("New labyrinth")
+  // After Escape, the button's tooltip shows the same words.
+  tab.click(role(:button, "New labyrinth"))
   tab.click("Start a new one")
   expect not is_asking(tab) and suppers(tab) == "0"
   wait(1s)
@@ -89,8 +91,48 @@ test "neither the farmer, nor a question, nor a stack that's dropped in the sea 
   expect not is_asking(tab) and suppers(tab) == "0"
 }
 
-fn start_over_paused(tab: BrowserTab) {
+test "while it asks, no key does anything to the world, wherever the focus is" {
+  set_time_limit(480s)
+  tab = open_page()
+  wait(500ms)
+  tab.click("Pause")
+  tap(tab, (3.5, 2.5))
+  before = tab.screen()
   tab.click("New labyrinth")
+  keys = ["d", "d", "e", "2", "e", "p"]
+  for _ in 0..4 {
+    for key in keys { tab.press(key) }
+    tab.press("tab")
+  }
+
+  // These presses are on the dialog's margin, and outside it.
+  for offset in [5.0, -50.0] {
+    tab.point_at(css("dialog"), offset, offset)
+    tab.pointer_down()
+    tab.pointer_up()
+    for key in keys { tab.press(key) }
+  }
+
+  tab.click("Keep this one")
+  expect tab.screen() == before
+  for key in keys { tab.press(key) }
+  expect tab.count(css(".rumor")) == 7
+}
+
+test "a second Enter on the button keeps the labyrinth" {
+  set_time_limit(480s)
+  tab = open_page()
+  wait(500ms)
+  tap(tab, (3.5, 2.5))
+  tab.press_in("New labyrinth", "enter")
+  expect tab.is_focused("Keep this one")
+  tab.press("enter")
+  expect not is_asking(tab) and tab.count(css(".rumor")) == 6
+}
+
+fn start_over_paused(tab: BrowserTab, is_changed: Bool = false) {
+  tab.click("New labyrinth")
+  if is_changed { tab.click("Start a new one") }
   tab.click("Pause")
   draw(tab)
 }
@@ -116,7 +158,7 @@ test "nothing that was done in the old labyrinth shows in a new one, or in its p
   tap(tab, (21.5, 15.5))
   tab.click("Hay")
 
-  start_over_paused(tab)
+  start_over_paused(tab, is_changed: true)
   expect tab.screen() == untouched
 
   // Hay and hides are warm colors, so only these three dyes can be told from them.

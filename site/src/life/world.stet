@@ -33,10 +33,12 @@ pub type World {
   }
   // It counts as changed from when the player first changes a wall or the hay, and not before.
   claim every method except [step] {
-    @is_changed
-      == (old @is_changed or @labyrinth.hay.stacks != old @labyrinth.hay.stacks or any edge: Edge {
-        @labyrinth.maze.is_open(edge) != (old @labyrinth.maze).is_open(edge)
-      })
+    @has_changes()
+      == (old @has_changes()
+        or @labyrinth.hay.stacks != old @labyrinth.hay.stacks
+        or any edge: Edge {
+          @labyrinth.maze.is_open(edge) != (old @labyrinth.maze).is_open(edge)
+        })
   }
   // A minotaur's next turn is never more than eight seconds off.
   claim every body in @herd.bodies { body.ends <= @labyrinth.now + 8 * ticks_per_second }
@@ -60,7 +62,7 @@ pub fn World.has_changes(self) -> Bool { @is_changed }
 pub fn World.step(edit self) {
   claim @labyrinth.now == old @labyrinth.now + 1
   claim every body in @herd.bodies { body.ends > @labyrinth.now }
-  claim @is_changed == old @is_changed
+  claim @has_changes() == old @has_changes()
 
   // Nobody eats outside his turn, and only the player moves hay.
   claim never uses Labyrinth.eat except [Herd.take_turn]
