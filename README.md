@@ -6,13 +6,6 @@
     stet test    # runs the tests, some of them in Chromium
     stet prove   # proves the claims
 
-## Questions for the owner
-
-The brief leaves these open. Each says what happens now, and then the alternative.
-
-1. **Should everyone in a cell meet?** A minotaur meets one from each cell in reach, so after about one turn in 120, someone in his cell has fresher news of other hay. Meeting them all would spread news faster, but a cell can hold over 200.
-2. **Should the farmer count hay that nobody can reach?** He does, so walling in four stacks ends all suppers until one is let out. Even left alone, a minotaur can go hungry for eight minutes.
-
 ## What you can do
 
 - **Hay.** Drag a haystack somewhere else, or tap the floor to add one, up to eight. A moved stack gets a new color, so you can watch the new rumor chase the old one. But a stack that's set down where a listed rumor points, by you or the farmer, takes over that rumor, with its color, name and believers. That's the only way for two standing stacks to share a color.
@@ -33,7 +26,7 @@ These are proved, however the minotaurs behave and whatever the player does. The
 - **The fresher story wins, and then the shorter route.** A minotaur who's offered a story takes it up exactly when it's better than his own, neither he nor the teller can see that it's false, and he has no cause to doubt it. Only his last four letdowns give him cause, and each only about that place and about news that's no newer. If a wall let him down, he only doubts routes through that wall, so a letdown never turns him against directions that are true at the time. Looking around never costs him a better story whose hay is still there.
 - **A false story is dropped.** When he checks his story, he drops it exactly if he can see that the hay has gone or that a wall blocks his next step. Nobody passes on or takes up such a story in the meantime.
 - **Nobody is lost, or walks, talks, sees or eats through a wall.** The wall that counts is the one between the two cells, going by their columns and rows.
-- **Only telling changes another's mind.** A minotaur who walks, looks or checks his story leaves all the others as they were. Eating, and changing the hay or the walls, change nobody's mind. A change to one wall touches no other wall and no hay, and a change to the hay touches no wall.
+- **Only telling changes another's mind.** A minotaur who walks, looks or checks his story leaves all the others as they were. Eating, and changing the hay or the walls, change nobody's mind and make no sighting. A change to one wall touches no other wall and no hay, and a change to the hay touches no wall.
 - **A rumor is all the stories about one place.** It's listed exactly while it has a stack or a believer, and as gone exactly when no stack stands at its place. No two that are listed share a place or a name, and each keeps its name for as long as it's listed. A stack that's set down where anyone believes there's hay takes the color that they wear.
 - **Hay is conserved, stack by stack.** Every portion that was delivered is in a stack or has been eaten. A supper comes out of the stack that he's eating at, a move carries the stack that was asked for, and neither touches any other. A stack starts with 240, there are at most eight, and no two share a cell.
 
@@ -49,7 +42,7 @@ One rule is proved of the page, in site/src/app.stet.
 
 - **Your changes aren't thrown away without asking.** The page only makes another labyrinth after you've said yes, or after finding this one unchanged. It counts as changed exactly once you've changed a wall or the hay.
 
-Otherwise the proofs stop at the world's values, so they don't cover which change a tap asks for, or what's drawn and written. A minotaur counts as in a cell from when he sets out for it, so he's drawn finishing a step even if its wall has just been closed. They also don't say that the world never panics. Indexes, sums and the limits on types, such as a route's 26 steps, are checked at run time wherever the compiler hasn't proved them.
+Otherwise the proofs stop at the world's values, so they don't cover which change a tap asks for, or what's drawn and written. They also don't say that the world never panics. Indexes, sums and the limits on types, such as a route's 26 steps, are checked at run time wherever the compiler hasn't proved them.
 
 These are only tested:
 
@@ -68,8 +61,9 @@ As a check on the proofs, a test also compares every story with a separate recor
 - He believes his own eyes. Of two stacks in sight, he prefers the one in his own cell, since its route is shorter.
 - A route is a list of steps, which grows as he walks away from the hay. He forgets a story that gets too long.
 - Bad news isn't passed on. But he remembers his last four letdowns, or the next in the queue would talk him back into the same story.
-- A stack feeds 240. A farmer comes by every five seconds, and brings another if there are fewer than four.
+- A stack feeds 240. A farmer comes by every five seconds, and brings another if there are fewer than four. He counts hay that's walled in, so walling in four stacks ends all suppers until one is let out.
 - There are ten colors, so two rumors may share one. A new rumor takes the first of "Mint", "Mint II", "Mint III" and so on, for its color, that no listed rumor has.
+- A step that has begun is drawn to its end, even if its wall has just been closed. A minotaur counts as in a cell from when he sets out for it.
 - You can wall minotaurs in. They wait, and nobody starves.
 
 ## The code
