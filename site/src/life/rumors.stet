@@ -13,6 +13,7 @@ pub fn Rumor.is_outdated(self) -> Bool { @portions == 0 }
 
 // A stack that nobody has found yet is listed too.
 pub fn tally(labyrinth: Labyrinth) -> List<Rumor> {
+  claim result.map(rumor => rumor.topic) == labyrinth.listed_topics()
   claim result.all_distinct(rumor => rumor.topic.place)
   claim result.all_distinct(rumor => (rumor.topic.dye, rumor.topic.number))
   claim every rumor in result {

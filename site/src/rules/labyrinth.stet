@@ -128,6 +128,7 @@ pub fn Labyrinth.has_rumor_at(self, place: Cell) -> Bool {
 
 // The order is that of the names, so that it stays the same as believers come and go.
 pub fn Labyrinth.listed_topics(self) -> List<Topic> {
+  claim every topic in result { @topics.has(topic) }
   claim result.all_distinct(topic => topic.place) and result.all_distinct(topic => topic.rank())
   claim every place: Cell {
     result.any(topic => topic.place == place) == @has_rumor_at(place)
