@@ -247,6 +247,7 @@ fn Herd.meet_someone(edit self, edit labyrinth: Labyrinth, who: Size, cell: Cell
   claim has_only_talked(old labyrinth, labyrinth)
 
   other = @someone_else(who, cell) else return
+  prove other != who and labyrinth.minds.get(other)?.at == cell
   @tell(edit labyrinth, other, who)
   @tell(edit labyrinth, who, other)
 }
