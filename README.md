@@ -10,11 +10,23 @@
 
 - **Hay.** Drag a haystack somewhere else, or tap the floor to add one, up to eight. A moved stack gets a new color, so you can watch the new rumor chase the old one. But a stack that's set down where a listed rumor points, by you or the farmer, takes over that rumor, with its color, name and believers. That's the only way for two standing stacks to share a color.
 - **Walls.** Tap a wall to open it, or a gap to close it. Drag from a wall to tunnel, or from a gap to build. A tunnel opens the walls that it crosses, and the pressed one too if it leaves its first cell by the opposite side. A new wall closes the pressed gap too if its first length is in line with it.
-- **Ask.** Tap a minotaur to hear his directions, see them drawn, and follow him.
+- **Ask.** Tap a minotaur to hear his directions and his warning, see the way drawn, and follow him. Tap a signpost's cell to list its notices, newest first. The answer shows whole, over the labyrinth, and leaves the list where it was.
+- **Signs.** Tap a cell to plant a blank signpost, up to three, or to pull up the one that's there, with its notices. It blocks nothing, and may share a cell with hay.
 - **Without a mouse.** W, A, S and D move the pointer. E taps there, or picks up a stack and then sets it down. The arrows, + and − move the view.
-- **Rumors.** Press one in the list to pick it out: its believers, its threads, its stack or outline, and its share of the chart. When it leaves the list, nothing is picked out.
-- **New labyrinth.** It asks first if you've changed a wall, or moved or added a stack, even if you've since put it back. While it asks, no key uses a tool. What the farmer does isn't your change, and nor is anything that was refused. A reload starts afresh without asking.
+- **Rumors.** Press one in the list to pick it out: its believers, its threads, its stack or outline, and its share of the chart. The others' marks and notices are shaded. When it leaves the list, nothing is picked out.
+- **New labyrinth.** It asks first if you've changed a wall, moved or added a stack, or planted a signpost, even if you've since put it back. While it asks, no key uses a tool. What the farmer does isn't your change, and nor is anything that was refused. A reload starts afresh without asking.
 - Scroll or pinch to zoom, and drag to pan (with the Walls tool, by two fingers or the middle button). You can also pause or hurry. `?` lists the keys.
+
+## How bad news travels
+
+Minotaurs are too polite to complain aloud, but they'll chalk on a signpost and repeat what they've read. Until you plant one, none of this happens.
+
+- **Chalking.** At each turn, after checking and looking and before meeting, a minotaur chalks on each signpost in reach, and then reads it. He chalks each of his remembered letdowns where the hay had gone, but none about a wall. A *notice* gives the rumor and when he saw its place empty. A signpost keeps the four newest, one to a rumor, and shows each as a crossed-out pennant in its color.
+- **Reading.** A notice *beats* a story about its place whose sighting is no newer. If one beats his story, he's *turned back*: he drops it, with no sulk or wasted trip, and keeps that notice as his *warning*. Otherwise he takes the newest notice, if it's newer than the warning that he has.
+- **A warning.** He holds one, and never one whose place he has a newer story about. He refuses any story that it beats, but still believes his own eyes.
+- **Repeating.** When two meet, before they offer stories, each turns the other back if his warning beats the other's story. Nobody else picks up a warning by ear. So bad news burns along a rumor's believers, and stops where they do. Each who's turned back shows a cross in that rumor's color for three seconds.
+- **Going stale.** Putting hay back wipes nothing, so a warning can turn someone back from hay that's there, until a newer sighting reaches him. Notices and warnings don't keep a rumor listed, and are gone when it leaves the list.
+- **The totals.** "Turned back" counts each story that's dropped this way. It, "Suppers" and "Wasted trips" also show how many came in the last 60 seconds of the world's time.
 
 ## Its rules
 
@@ -60,7 +72,7 @@ As a check on the proofs, a test also compares every story with a separate recor
 - A minotaur sees, eats and talks in his own cell and the ones that open onto it. At each turn he meets one other from each of those cells, so in a crowd he doesn't meet everyone.
 - He believes his own eyes. Of two stacks in sight, he prefers the one in his own cell, since its route is shorter.
 - A route is a list of steps, which grows as he walks away from the hay. He forgets a story that gets too long.
-- Bad news isn't passed on. But he remembers his last four letdowns, or the next in the queue would talk him back into the same story.
+- Bad news is only passed on by way of a signpost. But he remembers his last four letdowns, or the next in the queue would talk him back into the same story.
 - A stack feeds 240. A farmer comes by every five seconds, and brings another if there are fewer than four. He counts hay that's walled in, so walling in four stacks ends all suppers until one is let out.
 - There are ten colors, so two rumors may share one. A new rumor takes the first of "Mint", "Mint II", "Mint III" and so on, for its color, that no listed rumor has.
 - A step that has begun is drawn to its end, even if its wall has just been closed. A minotaur counts as in a cell from when he sets out for it.
