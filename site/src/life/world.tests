@@ -237,3 +237,36 @@ test "with eight stacks standing, one that's moved again and again never takes a
     from = to
   }
 }
+
+// ## Signposts
+
+// Sums up where everyone stands, what he believes and when his next turn is.
+fn World.fingerprint(self) -> Int {
+  var sum = 0
+  for who, mind in @labyrinth.minds {
+    for part in [
+      mind.at.index(),
+      mind.story?.sighting.place.index() else 0,
+      mind.story?.sighting.seen_at else 0,
+      mind.story?.route.size else 0,
+      @herd.bodies[who].ends,
+    ] {
+      sum = (sum * 31 + part) % 1_000_000_007
+    }
+  }
+
+  sum
+}
+
+// These numbers were taken from the program as it was before it had signposts.
+test "with no signpost, the world runs exactly as it always has" {
+  set_time_limit(120s)
+  var untouched = World.new(1), meddled = World.new(2), rng = random.new(2)
+  untouched.run(170)
+  for _ in 0..600 {
+    meddled.meddle(edit rng)
+    meddled.step()
+  }
+
+  expect untouched.fingerprint() == 781_068_350 and meddled.fingerprint() == 93_684_501
+}
