@@ -1,24 +1,42 @@
-// The walls, the hay and every minotaur's mind. Other modules can only change them through the
-// methods here, so the rules on Labyrinth hold however the minotaurs behave and whatever the player
-// does.
+// The walls, the hay, the signposts and every minotaur's mind. Other modules can only change them
+// through the methods here, so the rules on Labyrinth hold however the minotaurs behave and whatever
+// the player does.
 import ./clock { Tick }
 import ./dye { Dye }
 import ./grid { Cell, Heading }
 import ./hay { Hay, Sighting }
 import ./maze { Edge, Maze, edge_of }
-import ./mind { Fault, Mind }
+import ./mind { Fault, Letdown, Mind }
+import ./signpost { Notice, Signpost, most_signposts }
 import ./story { Story, walked }
 import ./topic { Topic }
 
-// `topics` may still have some whose rumors have ended, until the next stack is set down.
+// Nothing watches for a rumor's end, so `topics` and `signposts` may still have what's left of one.
+// `listed_topics` and `as_shown` leave that out. `seen_empty` has each place and time at which a
+// minotaur really found that his hay had gone. Only the proofs keep it.
 pub type Labyrinth {
   pub readonly maze: Maze,
   pub readonly hay: Hay,
   pub readonly minds: List<Mind>,
   pub readonly now: Tick,
+  pub readonly signposts: List<Signpost> = [],
   topics: List<Topic> = [],
+  seen_empty: ProofOnly<List<(Cell, Tick)>> = proof_only([]),
 }
   claim every mind in @minds { is_honest(mind, @maze, @hay, @now) }
+  // Bad news is never made up, or made newer. Somebody saw that place empty at that very time.
+  claim every mind in @minds {
+    every letdown in mind.letdowns {
+      letdown.wall is not none or @was_seen_empty(letdown.place, letdown.at)
+    }
+  }
+  claim every post in @signposts {
+    every notice in post.notices { @was_seen_empty(notice.topic.place, notice.at) }
+  }
+  claim every method except [check_story] { @seen_empty == old @seen_empty }
+  // There are three signposts at most, in different cells, and only chalking changes what they say.
+  claim @signposts.size <= 3 and @signposts.all_distinct(post => post.place)
+  claim every method except [plant, pull_up, chalk] { identical(@signposts, old @signposts) }
   // A place has one topic at most. The stack that's there and all the stories of it have its color.
   claim @topics.all_distinct(topic => topic.place)
   claim every topic in @topics { topic.since <= @now }
@@ -83,6 +101,10 @@ spec fn is_honest(mind: Mind, maze: Maze, hay: Hay, now: Tick) -> Bool {
   hay.was_seen(own.sighting) and own.sighting.seen_at <= now and own.leads_from(mind.at, maze)
 }
 
+pub spec fn Labyrinth.was_seen_empty(self, place: Cell, at: Tick) -> Bool {
+  @seen_empty.has((place, at))
+}
+
 // Whether someone in a cell can see that a story's place is empty, or that its next step is walled.
 pub spec fn is_plainly_false(story: Story?, from: Cell, maze: Maze, hay: Hay) -> Bool {
   told = story else return false
@@ -111,6 +133,7 @@ pub fn Labyrinth.new(take maze: Maze, places: [Cell]) -> Labyrinth {
   }
 
   claim every sighting: Sighting { not result.hay.was_seen(sighting) }
+  claim result.signposts.is_empty() and result.seen_empty.is_empty()
 
   Labyrinth { maze, hay: Hay.new(), minds: places.map(place => Mind.new(place)), now: 0 }
 }
@@ -140,6 +163,24 @@ pub fn Labyrinth.listed_topics(self) -> List<Topic> {
 pub fn Labyrinth.topic_of(self, who: Size) -> Topic? {
   place = try @minds[who].story?.sighting.place
   @topics.first_where(topic => topic.place == place)
+}
+
+fn Labyrinth.is_listed(self, topic: Topic) -> Bool {
+  claim result == @listed_topics().has(topic)
+
+  @topics.has(topic) and @has_rumor_at(topic.place)
+}
+
+// A signpost as anyone would find it, with no notices about rumors that have left the list.
+pub fn Labyrinth.as_shown(self, post: Signpost) -> Signpost {
+  claim result.place == post.place
+  claim result.notices == post.notices.filter(notice => @is_listed(notice.topic))
+
+  post.keeping(notice => @is_listed(notice.topic))
+}
+
+pub fn Labyrinth.has_signpost_at(self, place: Cell) -> Bool {
+  @signposts.any(post => post.place == place)
 }
 
 // ## What a minotaur can do
@@ -214,6 +255,13 @@ pub fn Labyrinth.check_story(edit self, who: Size) -> Fault? {
     if was.prefers(offer) and is_true(offer, was.at, @maze, @hay) { @minds[who].prefers(offer) }
   }
 
+  // This is the only way for a place to count as seen empty.
+  claim every place: Cell, at: Tick {
+    @was_seen_empty(place, at)
+      == ((old self).was_seen_empty(place, at)
+        or (sees_no_hay and place == was.story?.sighting.place and at == @now))
+  }
+
   here = @minds[who].at
   own = try @minds[who].story
   fault = try @minds[who].fault_in(own, @maze, @hay)
@@ -231,6 +279,7 @@ pub fn Labyrinth.check_story(edit self, who: Size) -> Fault? {
     if wall is some(edge) { story.avoids_wall(offer.route, here, edge, @maze) }
   }
 
+  if fault == :hay_gone { @seen_empty = proof_only(@seen_empty + [(own.sighting.place, @now)]) }
   @minds[who].give_up(@now, wall: wall)
   fault
 }
@@ -273,6 +322,57 @@ pub fn Labyrinth.look_for_hay(edit self, who: Size) -> Cell? {
   place = if @hay.has_stack_at(here) { here } else { in_reach.place }
   @minds[who].see(try @hay.witness(place, @now), @maze)
   place
+}
+
+// What he'd chalk about a letdown. That's nothing if a wall was to blame, or if its rumor has left
+// the list, even if another has since begun at that place. Hay is set down after the turns of its
+// tick, so a letdown from that very tick was about the rumor before.
+fn Labyrinth.notice_of(self, letdown: Letdown) -> Notice? {
+  claim every notice: Notice {
+    (result == notice)
+      == (letdown.wall is none
+        and @is_listed(notice.topic)
+        and notice.topic.place == letdown.place
+        and notice.topic.since < letdown.at
+        and notice.at == letdown.at)
+  }
+
+  if letdown.wall is not none { return none }
+  topic = try @topics.first_where(topic => topic.place == letdown.place)
+  if topic.since < letdown.at and @is_listed(topic) { Notice { topic, at: letdown.at } } else { none }
+}
+
+// He chalks his letdowns on a signpost, if it's within his reach.
+pub fn Labyrinth.chalk(edit self, who: Size, post: Size) {
+  require who < @minds.size and post < @signposts.size
+  spec shown = (old self).as_shown(old @signposts[post])
+
+  claim @signposts.size == old @signposts.size and every other in 0..@signposts.size {
+    @signposts[other].place == (old @signposts)[other].place
+      and (other == post or @signposts[other] == (old @signposts)[other])
+  }
+
+  // It's left with the newest of what it said and what he remembers, and with nothing else.
+  claim if @maze.are_in_reach(@minds[who].at, shown.place) {
+    (every notice in shown.notices { @signposts[post].has_no_need_of(notice) })
+      and (every letdown in @minds[who].letdowns {
+        if @notice_of(letdown) is some(notice) { @signposts[post].has_no_need_of(notice) }
+      })
+      and every notice in @signposts[post].notices {
+        shown.notices.has(notice)
+          or any letdown in @minds[who].letdowns { @notice_of(letdown) == notice }
+      }
+  } else {
+    identical(self, old self)
+  }
+
+  if not @maze.are_in_reach(@minds[who].at, @signposts[post].place) { return }
+  var chalked = @as_shown(@signposts[post])
+  for letdown in @minds[who].letdowns {
+    if @notice_of(letdown) is some(notice) { chalked.chalk(notice) }
+  }
+
+  @signposts[post] = chalked
 }
 
 // Returns false if a wall is in the way.
@@ -347,6 +447,27 @@ pub fn Labyrinth.move_stack(edit self, from: Cell, to: Cell, new_dye: Dye) -> Bo
   if not @hay.move(from, to, chosen.dye) { return false }
   @topics = if listed.has(chosen) { listed } else { listed + [chosen] }
   true
+}
+
+// Returns false if the cell has a signpost already, or there are as many as there can be.
+pub fn Labyrinth.plant(edit self, place: Cell) -> Bool {
+  claim result == old (@signposts.size < 3 and not @has_signpost_at(place))
+  claim if result { @is_after_planting(place, old self) } else { identical(self, old self) }
+
+  if @signposts.size >= most_signposts or @has_signpost_at(place) { return false }
+  @signposts.push(Signpost.new(place))
+  true
+}
+
+pub spec fn Labyrinth.is_after_planting(self, place: Cell, before: Labyrinth) -> Bool {
+  planted = @signposts.last() else return false
+  @signposts == before.signposts + [planted] and planted.place == place and planted.notices == []
+}
+
+pub fn Labyrinth.pull_up(edit self, place: Cell) {
+  claim @signposts == (old @signposts).filter(post => post.place != place)
+
+  @signposts.retain(post => post.place != place)
 }
 
 pub fn Labyrinth.set_open(edit self, edge: Edge, is_open: Bool) {

@@ -13,12 +13,12 @@ pub type Fault = hay_gone | wall_in_the_way
 
 // He remembers his last few letdowns. Otherwise the next minotaur in the queue would talk him into
 // the same story again. `wall` is what stopped him on the way, and is none if the hay had gone.
-data Letdown { place: Cell, wall: Edge?, at: Tick }
+pub data Letdown { place: Cell, wall: Edge?, at: Tick }
 
 pub type Mind {
   pub readonly at: Cell,
   pub readonly story: Story? = none,
-  letdowns: List<Letdown> = [],
+  pub readonly letdowns: List<Letdown> = [],
 }
   claim @letdowns.size <= 4
   claim every method except [give_up] { @letdowns == old @letdowns }
