@@ -1,6 +1,6 @@
 // The walls, the hay, the signposts and every minotaur's mind. Other modules can only change them
-// through the methods here, so the rules on Labyrinth hold however the minotaurs behave and whatever
-// the player does.
+// through the methods here, so the rules on Labyrinth hold however the minotaurs behave and
+// whatever the player does.
 import ./clock { Tick }
 import ./dye { Dye }
 import ./grid { Cell, Heading }
@@ -11,9 +11,9 @@ import ./signpost { Notice, Signpost, most_signposts }
 import ./story { Story, walked }
 import ./topic { Topic }
 
-// Nothing watches for a rumor's end, so `topics` and `signposts` may still have what's left of one.
-// `listed_topics` and `as_shown` leave that out. `seen_empty` has each place and time at which a
-// minotaur really found that his hay had gone. Only the proofs keep it.
+// Nothing watches for a rumor's end, so the topics, signposts and minds may still have what's left
+// of one. `listed_topics`, `as_shown` and `warning_of` leave that out. `seen_empty` has each place
+// and time at which a minotaur really found that his hay had gone. Only the proofs keep it.
 pub type Labyrinth {
   pub readonly maze: Maze,
   pub readonly hay: Hay,
@@ -32,6 +32,9 @@ pub type Labyrinth {
   }
   claim every post in @signposts {
     every notice in post.notices { @was_seen_empty(notice.topic.place, notice.at) }
+  }
+  claim every mind in @minds {
+    if mind.warning is some(held) { @was_seen_empty(held.topic.place, held.at) }
   }
   claim every method except [check_story] { @seen_empty == old @seen_empty }
   // There are three signposts at most, in different cells, and only chalking changes what they say.
@@ -69,7 +72,7 @@ pub type Labyrinth {
   claim every method except [walk] {
     every who in 0..min(@minds.size, old @minds.size) { @minds[who].at == (old @minds)[who].at }
   }
-  claim every method except [tell, check_story, look_for_hay, walk] {
+  claim every method except [tell, check_story, look_for_hay, walk, read_signpost, warn] {
     identical(@minds, old @minds)
   }
   // However much they gossip, nobody has a sighting that someone didn't have already.
@@ -84,6 +87,13 @@ pub type Labyrinth {
     every who in 0..min(@minds.size, old @minds.size) {
       @minds[who].story == (old @minds)[who].story
         or not is_plainly_false(@minds[who].story, @minds[who].at, @maze, @hay)
+    }
+  }
+  // Nobody comes by a warning except by reading it, or by being turned back with it. He keeps it
+  // until he has a story about its place.
+  claim every method except [read_signpost, warn] {
+    every who in 0..min(@minds.size, old @minds.size) {
+      @minds[who].warning == (old @minds)[who].warning_beside(@minds[who].story)
     }
   }
   // Only finding a story false makes anyone doubt anything.
@@ -105,6 +115,12 @@ pub spec fn Labyrinth.was_seen_empty(self, place: Cell, at: Tick) -> Bool {
   @seen_empty.has((place, at))
 }
 
+// Whether a sighting's place has been seen empty, at its time or since.
+spec fn Labyrinth.is_outdone(self, sighting: Sighting?) -> Bool {
+  seen = sighting else return false
+  any at: Tick { at >= seen.seen_at and @was_seen_empty(seen.place, at) }
+}
+
 // Whether someone in a cell can see that a story's place is empty, or that its next step is walled.
 pub spec fn is_plainly_false(story: Story?, from: Cell, maze: Maze, hay: Hay) -> Bool {
   told = story else return false
@@ -117,7 +133,7 @@ spec fn is_true(told: Story, from: Cell, maze: Maze, hay: Hay) -> Bool {
   walked(told.route, from, maze) is not none and hay.has_stack_at(told.sighting.place)
 }
 
-// Whether every minotaur but one stands where he did, with the same story and the same letdowns.
+// Whether every minotaur but one stands where he did, with the same story, letdowns and warning.
 spec fn only_changes(who: Size, before: [Mind], after: [Mind]) -> Bool {
   after.size == before.size
     and every other in 0..after.size { other == who or after[other] == before[other] }
@@ -130,6 +146,7 @@ pub fn Labyrinth.new(take maze: Maze, places: [Cell]) -> Labyrinth {
     result.minds[who].at == places[who]
       and result.minds[who].story is none
       and result.minds[who].has_no_letdowns()
+      and result.minds[who].warning is none
   }
 
   claim every sighting: Sighting { not result.hay.was_seen(sighting) }
@@ -177,6 +194,11 @@ pub fn Labyrinth.as_shown(self, post: Signpost) -> Signpost {
   claim result.notices == post.notices.filter(notice => @is_listed(notice.topic))
 
   post.keeping(notice => @is_listed(notice.topic))
+}
+
+pub fn Labyrinth.warning_of(self, who: Size) -> Notice? {
+  held = try @minds[who].warning
+  if @is_listed(held.topic) { held } else { none }
 }
 
 pub fn Labyrinth.has_signpost_at(self, place: Cell) -> Bool {
@@ -279,7 +301,10 @@ pub fn Labyrinth.check_story(edit self, who: Size) -> Fault? {
     if wall is some(edge) { story.avoids_wall(offer.route, here, edge, @maze) }
   }
 
-  if fault == :hay_gone { @seen_empty = proof_only(@seen_empty + [(own.sighting.place, @now)]) }
+  if fault == :hay_gone {
+    @seen_empty = proof_only(@seen_empty + [(own.sighting.place, @now)])
+  }
+
   @minds[who].give_up(@now, wall: wall)
   fault
 }
@@ -339,7 +364,11 @@ fn Labyrinth.notice_of(self, letdown: Letdown) -> Notice? {
 
   if letdown.wall is not none { return none }
   topic = try @topics.first_where(topic => topic.place == letdown.place)
-  if topic.since < letdown.at and @is_listed(topic) { Notice { topic, at: letdown.at } } else { none }
+  if topic.since < letdown.at and @is_listed(topic) {
+    Notice { topic, at: letdown.at }
+  } else {
+    none
+  }
 }
 
 // He chalks his letdowns on a signpost, if it's within his reach.
@@ -373,6 +402,75 @@ pub fn Labyrinth.chalk(edit self, who: Size, post: Size) {
   }
 
   @signposts[post] = chalked
+}
+
+// He reads a signpost, if it's within his reach. If that turns him back, this returns the sighting
+// that he had believed.
+pub fn Labyrinth.read_signpost(edit self, who: Size, post: Size) -> Sighting? {
+  require who < @minds.size and post < @signposts.size
+  spec was = old @minds[who]
+  spec shown = (old self).as_shown(old @signposts[post]).notices
+  spec is_in_reach = (old @maze).are_in_reach(was.at, (old @signposts)[post].place)
+
+  claim only_changes(who, old @minds, @minds)
+  claim result == (if @minds[who].story is none { was.story?.sighting } else { none })
+  claim if not is_in_reach {
+    identical(self, old self)
+  } else if shown.any(notice => notice.beats(was.story?.sighting)) {
+    @minds[who].story is none and any notice in shown {
+      notice.beats(was.story?.sighting) and @minds[who].warning == notice
+    }
+  } else if shown.first() is some(newest)
+      and newest.topic.place != was.story?.sighting.place
+      and (if (old self).warning_of(who) is some(held) { newest.at > held.at }) {
+    @minds[who].story == was.story and @minds[who].warning == newest
+  } else {
+    @minds[who] == was
+  }
+
+  // Reading only ever costs him a story whose place was really seen empty, no earlier than its hay.
+  claim @minds[who].story == was.story or @is_outdone(was.story?.sighting)
+
+  if not @maze.are_in_reach(@minds[who].at, @signposts[post].place) { return none }
+  notices = @as_shown(@signposts[post]).notices
+  believed = @minds[who].story?.sighting
+  if notices.first_where(notice => notice.beats(believed)) is some(beating) {
+    return @minds[who].heed(beating)
+  }
+
+  newest = try notices.first()
+  if @warning_of(who) is some(held) and held.at >= newest.at { return none }
+  @minds[who].note(newest)
+  none
+}
+
+// Each of two minotaurs turns the other back, if his warning beats the other's story. Both speak
+// before either listens. Returns the sighting that each has dropped.
+pub fn Labyrinth.warn(edit self, one: Size, other: Size) -> (Sighting?, Sighting?) {
+  require one < @minds.size and other < @minds.size
+  spec before = old @minds
+
+  claim if @maze.are_in_reach(before[one].at, before[other].at) {
+    @minds[one].is_after_heeding(before[other].warning, before[one])
+      and @minds[other].is_after_heeding(before[one].warning, before[other])
+  } else {
+    identical(self, old self)
+  }
+
+  claim @minds.size == before.size
+    and every who in 0..@minds.size { who == one or who == other or @minds[who] == before[who] }
+
+  claim result.0 == (if @minds[one].story is none { before[one].story?.sighting } else { none })
+  claim result.1 == (if @minds[other].story is none { before[other].story?.sighting } else { none })
+
+  // It only ever costs anyone a story whose place was really seen empty, no earlier than its hay.
+  claim every who in 0..@minds.size {
+    @minds[who].story == before[who].story or @is_outdone(before[who].story?.sighting)
+  }
+
+  if not @maze.are_in_reach(@minds[one].at, @minds[other].at) { return (none, none) }
+  (said, answered) = (@minds[one].warning, @minds[other].warning)
+  (@minds[one].heed(answered), @minds[other].heed(said))
 }
 
 // Returns false if a wall is in the way.

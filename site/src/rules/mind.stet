@@ -1,9 +1,10 @@
-// Where one minotaur stands, what he believes, and the three things that can change his mind:
-// hearing, seeing and walking.
+// Where one minotaur stands, what he believes, and the four things that can change his mind:
+// hearing, seeing, walking and being warned.
 import ./clock { Tick }
 import ./grid { Cell, Heading }
 import ./hay { Hay, Sighting }
 import ./maze { Edge, Maze }
+import ./signpost { Notice }
 import ./story { Story, crosses }
 
 const letdowns_remembered = 4
@@ -19,7 +20,10 @@ pub type Mind {
   pub readonly at: Cell,
   pub readonly story: Story? = none,
   pub readonly letdowns: List<Letdown> = [],
+  pub readonly warning: Notice? = none,
 }
+  // A story about his warning's place would either be beaten by it, or have made him forget it.
+  claim if @warning is some(held) { @story?.sighting.place != held.topic.place }
   claim @letdowns.size <= 4
   claim every method except [give_up] { @letdowns == old @letdowns }
 
@@ -33,7 +37,7 @@ pub spec fn Mind.has_same_letdowns(self, other: Mind) -> Bool { @letdowns == oth
 pub spec fn Mind.has_no_letdowns(self) -> Bool { @letdowns.is_empty() }
 
 pub fn Mind.new(at: Cell) -> Mind {
-  claim result.at == at and result.story is none
+  claim result.at == at and result.story is none and result.warning is none
   claim result.has_no_letdowns()
 
   Mind { at }
@@ -55,17 +59,26 @@ pub fn Mind.doubts(self, offer: Story) -> Bool {
   })
 }
 
+pub fn Mind.is_warned_off(self, sighting: Sighting?) -> Bool {
+  @warning is some(held) and held.beats(sighting)
+}
+
+// The warning that he's left with once he has a story, which is none if that's about its place.
+pub fn Mind.warning_beside(self, story: Story?) -> Notice? {
+  if @warning?.topic.place == story?.sighting.place { none } else { @warning }
+}
+
 // Whether he'd give up what he believes for a story that he's told.
 pub fn Mind.prefers(self, offer: Story) -> Bool {
   claim result
-    == (not @doubts(offer) and match @story {
+    == (not @doubts(offer) and not @is_warned_off(offer.sighting) and match @story {
       none => true
       some(own) => offer.sighting.seen_at > own.sighting.seen_at
         or (offer.sighting.seen_at == own.sighting.seen_at and offer.route.size < own.route.size)
     })
 
   if @story is some(own) and not offer.is_better_than(own) { return false }
-  not @doubts(offer)
+  not @doubts(offer) and not @is_warned_off(offer.sighting)
 }
 
 // His story as he'd tell it to someone in that cell. The sighting is passed on exactly as it is.
@@ -84,22 +97,50 @@ pub fn Mind.directions_for(self, listener: Cell, maze: Maze) -> Story? {
 pub fn Mind.hear(edit self, take offer: Story) -> Bool {
   claim result == (old self).prefers(old offer)
   claim @story == (if result { some(old offer) } else { old @story }) and @at == old @at
+  claim @warning == (old self).warning_beside(@story)
 
   if not @prefers(offer) { return false }
+  @warning = @warning_beside(offer)
   @story = offer
   true
 }
 
-// He believes his own eyes, whatever he has been let down about.
+// He believes his own eyes, whatever he has been let down or warned about.
 pub fn Mind.see(edit self, sighting: Sighting, maze: Maze) {
-  claim @at == old @at
+  claim @at == old @at and @warning == (old self).warning_beside(@story)
   claim if maze.are_in_reach(sighting.place, @at) {
     @story is some(own) and own.sighting == sighting and own.leads_from(@at, maze)
   } else {
     @story == old @story
   }
 
-  if Story { sighting }.adapted(sighting.place, @at, maze) is some(seen) { @story = seen }
+  if Story { sighting }.adapted(sighting.place, @at, maze) is some(seen) {
+    @warning = @warning_beside(seen)
+    @story = seen
+  }
+}
+
+// If a notice beats his story, he drops that and keeps the notice. Returns what he dropped.
+pub fn Mind.heed(edit self, notice: Notice?) -> Sighting? {
+  claim @is_after_heeding(notice, old self)
+  claim result == (if @story is none { (old @story)?.sighting } else { none })
+
+  if not (try notice).beats(@story?.sighting) { return none }
+  @warning = notice
+  @story.take()?.sighting
+}
+
+pub spec fn Mind.is_after_heeding(self, notice: Notice?, before: Mind) -> Bool {
+  if notice is some(news) and news.beats(before.story?.sighting) {
+    @story is none and @warning == notice and @at == before.at and @letdowns == before.letdowns
+  } else {
+    self == before
+  }
+}
+
+// Takes a notice as his warning, unless he has a story about its place.
+pub fn Mind.note(edit self, notice: Notice) {
+  if @story?.sighting.place != notice.topic.place { @warning = notice }
 }
 
 // What he can see that shows a story to be false. Its route starts from where he stands.
@@ -115,7 +156,7 @@ pub fn Mind.fault_in(self, story: Story, maze: Maze, hay: Hay) -> Fault? {
 
 // Drops his story, because of a wall on its route, or else because its hay has gone.
 pub fn Mind.give_up(edit self, now: Tick, wall: Edge? = none) {
-  claim @story is none and @at == old @at
+  claim @story is none and @at == old @at and @warning == old @warning
   claim match (old @story)?.sighting.place {
     some(place) => @is_after_letdown(place, wall, now, old self)
     none => identical(self, old self)
@@ -145,7 +186,7 @@ pub fn Mind.give_up(edit self, now: Tick, wall: Edge? = none) {
 // Takes a step unless a wall is in the way, and keeps track of the way back to the hay.
 pub fn Mind.walk(edit self, heading: Heading, maze: Maze) -> Bool {
   claim result == (maze.step(old @at, heading) is not none)
-  claim @at == (maze.step(old @at, heading) else old @at)
+  claim @at == (maze.step(old @at, heading) else old @at) and @warning == old @warning
   claim @story == (if result { (old @story)?.adapted(old @at, @at, maze) } else { old @story })
 
   next = maze.step(@at, heading) else return false

@@ -1,6 +1,7 @@
 // A signpost, and the bad news that's chalked on it.
 import ./clock { Tick }
 import ./grid { Cell }
+import ./hay { Sighting }
 import ./topic { Topic }
 
 pub const most_signposts = 3
@@ -8,6 +9,13 @@ const most_notices = 4
 
 // Somebody saw that a rumor's place was empty, at this time.
 pub data Notice { topic: Topic, at: Tick }
+
+pub fn Notice.beats(self, sighting: Sighting?) -> Bool {
+  claim result == (sighting is some(seen) and seen.place == @topic.place and not seen.seen_at > @at)
+
+  seen = sighting else return false
+  seen.place == @topic.place and seen.seen_at <= @at
+}
 
 pub type Signpost { pub readonly place: Cell, pub readonly notices: List<Notice> = [] }
   claim @notices.size <= 4
