@@ -16,6 +16,9 @@ pub type Pace = Int where 9 <= it <= 14
 // Who last told him of different hay, and when.
 pub data Tip { teller: Size, at: Tick }
 
+// The story that a notice or a warning last made him drop, and when.
+pub data Setback { about: Sighting, at: Tick }
+
 // The rules put him in a cell as soon as he sets out for it, and he's drawn on his way there from
 // `came_from` between `started` and `ends`. `pace` is the ticks that a brisk step takes him.
 pub data Body {
@@ -27,6 +30,7 @@ pub data Body {
   started: Tick = 0,
   ends: Tick,
   tip: Tip? = none,
+  setback: Setback? = none,
 }
 
 pub fn Body.is_hungry(self, now: Tick) -> Bool { now >= @hungry_at }

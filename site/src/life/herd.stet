@@ -1,10 +1,12 @@
 // How the minotaurs behave. Each takes a turn whenever he has finished what he was doing: he looks
-// around, swaps stories with his neighbors, and then eats, sulks or takes a step.
+// around, chalks on signposts and reads them, swaps warnings and stories with his neighbors, and
+// then eats, sulks or takes a step.
 import random { Rng }
-import ../rules/clock { ticks_per_second }
+import ../rules/clock { Tick, ticks_per_second }
 import ../rules/grid { Cell, Heading }
+import ../rules/hay { Sighting }
 import ../rules/labyrinth { Labyrinth, is_plainly_false }
-import ./body { Activity, Body, Tip }
+import ./body { Activity, Body, Setback, Tip }
 import ./crowd { Crowd }
 
 const meal_ticks = 3 * ticks_per_second
@@ -24,6 +26,7 @@ pub type Herd {
   pub readonly bodies: List<Body>,
   pub readonly crowd: Crowd,
   pub readonly letdowns: Int = 0,
+  pub readonly turned_back: Int = 0,
   rng: Rng,
 }
 
@@ -49,7 +52,7 @@ pub fn Herd.new(labyrinth: Labyrinth, take rng: Rng) -> Herd {
 }
 
 pub fn Herd.step(edit self, edit labyrinth: Labyrinth) {
-  proved require @matches(labyrinth)
+  proved require @matches(labyrinth) and labyrinth.is_fresh_bad_news_true()
   spec bodies_before = old @bodies
   spec before = old labyrinth
 
@@ -91,7 +94,7 @@ spec fn has_had_turn(who: Size, bodies: [Body], before: Labyrinth, after: Labyri
     and before.maze.are_in_reach(body.came_from, mind.at)
 }
 
-// He may have been told something, but he's where he was, and is doing what he was.
+// He may have been told something or turned back, but he's where he was, and is doing what he was.
 spec fn has_waited(
   who: Size,
   bodies_before: [Body],
@@ -101,12 +104,13 @@ spec fn has_waited(
 ) -> Bool {
   body = bodies.get(who) else return false
   bodies_before.get(who) is some(was)
-    and body == Body { ..was, tip: body.tip }
+    and body == Body { ..was, tip: body.tip, setback: body.setback }
     and after.minds.get(who)?.at == before.minds.get(who)?.at
 }
 
 fn Herd.take_turn(edit self, edit labyrinth: Labyrinth, who: Size) {
   proved require @matches(labyrinth) and who < labyrinth.minds.size
+  proved require labyrinth.is_fresh_bad_news_true()
   spec stood = old labyrinth.minds[who].at
   spec was_hungry = (old labyrinth).now >= old @bodies[who].hungry_at
   spec sees_hay =
@@ -127,7 +131,14 @@ fn Herd.take_turn(edit self, edit labyrinth: Labyrinth, who: Size) {
     Labyrinth.check_story(who: who) called and Herd.meet_neighbors(who: who) called
   }
 
-  // The story that he brings to a meeting takes in all that he can see.
+  // He goes to the signposts after checking and looking, and before meeting.
+  claim before Herd.visit_signposts {
+    Labyrinth.check_story(who: who) called and Labyrinth.look_for_hay(who: who) called
+  }
+
+  claim before Herd.meet_neighbors { Herd.visit_signposts(who: who) called }
+
+  // The story that he brings to a meeting takes in all that he can see, whatever he has read.
   claim before Herd.meet_neighbors(labyrinth: state) {
     not is_plainly_false(state.minds[who].story, stood, state.maze, state.hay)
       and (if sees_hay { state.minds[who].story?.sighting.seen_at == state.now })
@@ -156,7 +167,7 @@ fn Herd.take_turn(edit self, edit labyrinth: Labyrinth, who: Size) {
   claim @letdowns == old @letdowns + (if came_for_nothing { 1 } else { 0 })
 
   // It's his turn and nobody else's.
-  claim @matches(labyrinth)
+  claim @matches(labyrinth) and labyrinth.is_fresh_bad_news_true()
   claim has_had_turn(who, @bodies, old labyrinth, labyrinth)
   claim every other in 0..min(@bodies.size, labyrinth.minds.size) {
     other == who or has_waited(other, old @bodies, @bodies, old labyrinth, labyrinth)
@@ -166,6 +177,7 @@ fn Herd.take_turn(edit self, edit labyrinth: Labyrinth, who: Size) {
   believed = labyrinth.minds[who].story?.sighting
   fault = labyrinth.check_story(who)
   hay_in_reach = labyrinth.look_for_hay(who)
+  @visit_signposts(edit labyrinth, who)
   @meet_neighbors(edit labyrinth, who)
   is_hungry = @bodies[who].is_hungry(now)
 
@@ -196,6 +208,7 @@ spec fn has_only_talked(before: Labyrinth, after: Labyrinth) -> Bool {
     and after.now == before.now
     and after.hay.stacks == before.hay.stacks
     and after.hay.eaten == before.hay.eaten
+    and (if before.is_fresh_bad_news_true() { after.is_fresh_bad_news_true() })
     and after.minds.size == before.minds.size
     and every who in 0..after.minds.size {
       after.minds[who].at == before.minds[who].at
@@ -207,6 +220,37 @@ spec fn has_only_talked(before: Labyrinth, after: Labyrinth) -> Bool {
             after.hay,
           ))
     }
+}
+
+// He chalks on each signpost, and then reads it. The rules see to it that it's within his reach.
+fn Herd.visit_signposts(edit self, edit labyrinth: Labyrinth, who: Size) {
+  proved require @matches(labyrinth) and who < labyrinth.minds.size
+  spec believed = old labyrinth.minds[who].story
+
+  claim every post in 0..old labyrinth.signposts.size {
+    Labyrinth.read_signpost(who: who, post: post) called
+  }
+
+  claim before Labyrinth.read_signpost(_, _, post) { Labyrinth.chalk(who: who, post: post) called }
+  claim labyrinth.minds[who].story == believed
+    or (labyrinth.minds[who].story is none and (old labyrinth).is_outdone(believed?.sighting))
+  claim @turned_back
+    == old @turned_back + (if labyrinth.minds[who].story == believed { 0 } else { 1 })
+  claim has_only_talked(old labyrinth, labyrinth)
+  claim @bodies.size == old @bodies.size and every other in 0..@bodies.size {
+    has_waited(other, old @bodies, @bodies, old labyrinth, labyrinth)
+  }
+
+  for post in 0..labyrinth.signposts.size {
+    labyrinth.chalk(who, post)
+    @note_setback(who, labyrinth.read_signpost(who, post), labyrinth.now)
+  }
+}
+
+fn Herd.note_setback(edit self, who: Size, dropped: Sighting?, now: Tick) {
+  about = dropped else return
+  @bodies[who].setback = Setback { about, at: now }
+  @turned_back += 1
 }
 
 // He meets someone from his own cell, and someone from each cell that's open to it.
@@ -234,20 +278,23 @@ fn Herd.meet_someone(edit self, edit labyrinth: Labyrinth, who: Size, cell: Cell
   proved require @matches(labyrinth)
   spec minds = old labyrinth.minds
 
-  // If there's anyone else in the cell, he and one of them each tell the other.
+  // If there's anyone else in the cell, he and one of them each warn and then tell the other.
   claim (every other in 0..minds.size { other == who or minds[other].at != cell })
     or any other in 0..minds.size {
       other != who
         and minds[other].at == cell
+        and Labyrinth.warn(one: who, other: other) called
         and Labyrinth.tell(teller: other, listener: who) called
         and Labyrinth.tell(teller: who, listener: other) called
     }
 
-  claim Labyrinth.tell.calls.size <= 2
+  claim Labyrinth.tell.calls.size <= 2 and Labyrinth.warn.calls.size <= 1
+  claim before Labyrinth.tell { Labyrinth.warn called }
   claim has_only_talked(old labyrinth, labyrinth)
 
   other = @someone_else(who, cell) else return
   prove other != who and labyrinth.minds.get(other)?.at == cell
+  @warn(edit labyrinth, who, other)
   @tell(edit labyrinth, other, who)
   @tell(edit labyrinth, who, other)
 }
@@ -263,6 +310,20 @@ fn Herd.someone_else(edit self, who: Size, cell: Cell) -> Size? {
   }
 
   if other == who { none } else { other }
+}
+
+fn Herd.warn(edit self, edit labyrinth: Labyrinth, one: Size, other: Size) {
+  spec before = old labyrinth.minds
+
+  // Each story that's dropped is counted once.
+  claim @turned_back
+    == old @turned_back
+      + (if labyrinth.minds[one].story == before[one].story { 0 } else { 1 })
+      + (if labyrinth.minds[other].story == before[other].story { 0 } else { 1 })
+
+  (dropped_by_one, dropped_by_other) = labyrinth.warn(one, other)
+  @note_setback(one, dropped_by_one, labyrinth.now)
+  @note_setback(other, dropped_by_other, labyrinth.now)
 }
 
 fn Herd.tell(edit self, edit labyrinth: Labyrinth, teller: Size, listener: Size) {

@@ -218,3 +218,43 @@ test "a minotaur who is walled in waits, and leaves once he's let out" {
   herd.run(edit labyrinth, 1)
   expect herd.bodies[0].came_from != labyrinth.minds[0].at
 }
+
+// ## Signposts
+
+test "at one turn he finds the hay gone, chalks that, reads it and turns his neighbor back" {
+  var labyrinth = Labyrinth.new(corridor(5), [at(1, 0), at(2, 0), at(3, 0)])
+  expect labyrinth.deliver_stack(at(0, 0), :mint) and labyrinth.look_for_hay(0) is not none
+  expect labyrinth.tell(0, 1) and labyrinth.tell(1, 2)
+  expect labyrinth.move_stack(at(0, 0), at(40, 20), :poppy) and labyrinth.plant(at(0, 0))
+  labyrinth.tick()
+  var herd = hungry_herd(labyrinth)
+  herd.take_turn(edit labyrinth, 0)
+  expect labyrinth.minds.map(mind => mind.story is none) == [true, true, false]
+  expect (herd.letdowns, herd.turned_back) == (1, 1)
+  about = Sighting { place: at(0, 0), dye: :mint, seen_at: 0 }
+  expect herd.bodies.map(body => body.setback) == [none, Setback { about, at: 1 }, none]
+
+  // The neighbor doesn't sulk, and passes the warning on at either one's turn.
+  herd.take_turn(edit labyrinth, each(1, 2))
+  expect labyrinth.minds[2].story is none and (herd.letdowns, herd.turned_back) == (1, 2)
+  expect herd.bodies[1..].all(body => body.activity is not :let_down(..))
+}
+
+test "one who's turned back takes the older, true story of the one who warned him" {
+  var labyrinth = Labyrinth.new(corridor(9), [at(1, 0), at(1, 0), at(7, 0)])
+  expect labyrinth.deliver_stack(at(8, 0), :sky) and labyrinth.look_for_hay(2) is not none
+  labyrinth.tick()
+  expect labyrinth.deliver_stack(at(0, 0), :mint) and labyrinth.plant(at(2, 0))
+  for who in 0..2 { expect labyrinth.look_for_hay(who) is not none }
+  expect labyrinth.move_stack(at(0, 0), at(40, 20), :poppy)
+  labyrinth.tick()
+  expect labyrinth.check_story(0) == :hay_gone
+  labyrinth.chalk(0, 0)
+  for _ in 0..4 { expect labyrinth.walk(2, :west) }
+  expect labyrinth.read_signpost(2, 0) is none
+  for _ in 0..3 { expect labyrinth.walk(1, :east) }
+
+  var herd = hungry_herd(labyrinth)
+  herd.meet_neighbors(edit labyrinth, each(1, 2))
+  expect labyrinth.minds[1].story?.sighting.dye == :sky and herd.turned_back == 1
+}

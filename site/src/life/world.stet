@@ -31,11 +31,16 @@ pub type World {
   claim every method except [step, add_stack, move_stack] {
     @labyrinth.hay.stacks == old @labyrinth.hay.stacks
   }
-  // It counts as changed from when the player first changes a wall or the hay, and not before.
+  claim every method except [step, plant, pull_up] {
+    identical(@labyrinth.signposts, old @labyrinth.signposts)
+  }
+  // It counts as changed from when the player first changes a wall, the hay or a signpost, and not
+  // before.
   claim every method except [step] {
     @has_changes()
       == (old @has_changes()
         or @labyrinth.hay.stacks != old @labyrinth.hay.stacks
+        or @labyrinth.signposts.size != old @labyrinth.signposts.size
         or any edge: Edge {
           @labyrinth.maze.is_open(edge) != (old @labyrinth.maze).is_open(edge)
         })
@@ -55,7 +60,7 @@ pub fn World.new(seed: Int, population: Size = herd_size) -> World {
   world
 }
 
-// Whether the player has changed a wall, or moved or added a stack.
+// Whether the player has changed a wall, moved or added a stack, or planted a signpost.
 pub fn World.has_changes(self) -> Bool { @is_changed }
 
 // Moves the world on by one tick.
@@ -64,9 +69,11 @@ pub fn World.step(edit self) {
   claim every body in @herd.bodies { body.ends > @labyrinth.now }
   claim @has_changes() == old @has_changes()
 
-  // Nobody eats outside his turn, and only the player moves hay.
+  // Nobody eats outside his turn, and only the player moves hay or signposts.
   claim never uses Labyrinth.eat except [Herd.take_turn]
   claim never uses Labyrinth.move_stack
+  claim never uses Labyrinth.plant
+  claim never uses Labyrinth.pull_up
 
   // Every five seconds, the farmer tries to set down one stack if there are fewer than four.
   claim Labyrinth.deliver_stack.calls.size <= 1
@@ -127,6 +134,28 @@ pub fn World.move_stack(edit self, from: Cell, to: Cell) -> Bool {
   if not @labyrinth.move_stack(from, to, @fresh_dye()) { return false }
   @is_changed = true
   true
+}
+
+// Returns false if the cell has a signpost already, or there are as many as there can be.
+pub fn World.plant(edit self, place: Cell) -> Bool {
+  claim result == old (@labyrinth.signposts.size < 3 and not @labyrinth.has_signpost_at(place))
+  claim if result {
+    @labyrinth.is_after_planting(place, old @labyrinth)
+  } else {
+    identical(self, old self)
+  }
+
+  if not @labyrinth.plant(place) { return false }
+  @is_changed = true
+  true
+}
+
+pub fn World.pull_up(edit self, place: Cell) {
+  claim @labyrinth.signposts == (old @labyrinth.signposts).filter(post => post.place != place)
+
+  if not @labyrinth.has_signpost_at(place) { return }
+  @labyrinth.pull_up(place)
+  @is_changed = true
 }
 
 pub fn World.set_open(edit self, edge: Edge, is_open: Bool) {

@@ -270,3 +270,64 @@ test "with no signpost, the world runs exactly as it always has" {
 
   expect untouched.fingerprint() == 781_068_350 and meddled.fingerprint() == 93_684_501
 }
+
+// Runs the world, and counts the trips that are wasted on one place.
+fn World.trips_wasted_on(edit self, place: Cell, seconds: Int) -> Int {
+  var trips = 0
+  for _ in 0..seconds * ticks_per_second {
+    @step()
+    trips += @herd.bodies.count(
+      body => body.started == @labyrinth.now
+        and body.activity is :let_down(about, _)
+        and about.place == place
+    )
+  }
+
+  trips
+}
+
+fn World.believers_in(self, place: Cell) -> Int {
+  @labyrinth.minds.count(mind => mind.story?.sighting.place == place)
+}
+
+fn World.chalked_names(self) -> List<Text> {
+  @labyrinth.as_shown(@labyrinth.signposts[0]).notices.map(notice => notice.topic.name())
+}
+
+const saffron = Cell { x: 21, y: 14 }
+
+test "without a signpost, a stack that's moved wastes trips for a long time" {
+  set_time_limit(120s)
+  var world = World.new(1)
+  world.run(5)
+  expect world.move_stack(saffron, Cell { x: 0, y: 0 })
+  expect world.trips_wasted_on(saffron, 25) == 92 and world.believers_in(saffron) == 112
+  expect world.herd.turned_back == 0
+}
+
+test "a signpost where a stack stood burns its rumor out, and then forgets it" {
+  set_time_limit(120s)
+  var world = World.new(1)
+  world.run(5)
+  expect world.plant(saffron) and world.move_stack(saffron, Cell { x: 0, y: 0 })
+  at_first = world.trips_wasted_on(saffron, 2)
+  expect world.chalked_names() == ["Saffron"]
+  expect at_first + world.trips_wasted_on(saffron, 23) < 15
+  expect world.herd.turned_back > 300 and world.believers_in(saffron) < 20
+
+  expect not world.labyrinth.has_rumor_at(saffron) and not world.chalked_names().has("Saffron")
+  for who in 0..herd_size {
+    expect world.labyrinth.warning_of(who)?.topic.place != saffron
+  }
+}
+
+test "a signpost that's planted long after the hay has gone still saves trips" {
+  set_time_limit(120s)
+  poppy = Cell { x: 25, y: 4 }
+  var world = World.new(1)
+  world.run(170)
+  var unsigned = copy world
+  expect not world.has_changes() and world.plant(poppy) and world.has_changes()
+  expect world.labyrinth.minds == unsigned.labyrinth.minds and world.chalked_names() == []
+  expect world.trips_wasted_on(poppy, 20) < 25 and unsigned.trips_wasted_on(poppy, 20) == 64
+}

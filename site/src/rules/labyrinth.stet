@@ -36,7 +36,11 @@ pub type Labyrinth {
   claim every mind in @minds {
     if mind.warning is some(held) { @was_seen_empty(held.topic.place, held.at) }
   }
+  claim every record in @seen_empty { record.1 <= @now }
   claim every method except [check_story] { @seen_empty == old @seen_empty }
+  claim every method except [deliver_stack, move_stack] {
+    if (old self).is_fresh_bad_news_true() { @is_fresh_bad_news_true() }
+  }
   // There are three signposts at most, in different cells, and only chalking changes what they say.
   claim @signposts.size <= 3 and @signposts.all_distinct(post => post.place)
   claim every method except [plant, pull_up, chalk] { identical(@signposts, old @signposts) }
@@ -115,8 +119,14 @@ pub spec fn Labyrinth.was_seen_empty(self, place: Cell, at: Tick) -> Bool {
   @seen_empty.has((place, at))
 }
 
+// Whether each place that has been seen empty at this tick is empty still. While it is, no notice
+// can beat what a minotaur has before his eyes.
+pub spec fn Labyrinth.is_fresh_bad_news_true(self) -> Bool {
+  every place: Cell { not (@was_seen_empty(place, @now) and @hay.has_stack_at(place)) }
+}
+
 // Whether a sighting's place has been seen empty, at its time or since.
-spec fn Labyrinth.is_outdone(self, sighting: Sighting?) -> Bool {
+pub spec fn Labyrinth.is_outdone(self, sighting: Sighting?) -> Bool {
   seen = sighting else return false
   any at: Tick { at >= seen.seen_at and @was_seen_empty(seen.place, at) }
 }
@@ -156,7 +166,7 @@ pub fn Labyrinth.new(take maze: Maze, places: [Cell]) -> Labyrinth {
 }
 
 pub fn Labyrinth.tick(edit self) {
-  claim @now == old @now + 1
+  claim @now == old @now + 1 and @is_fresh_bad_news_true()
 
   @now += 1
 }
