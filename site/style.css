@@ -64,8 +64,10 @@ main { display: grid; grid-template: "panel stage" 100% / 300px 1fr; height: 100
 .chart { display: block; width: 100%; height: 56px; border-radius: 6px; background: var(--well); }
 .chart .shaded { opacity: 0.15; }
 .totals { display: flex; justify-content: space-between; margin: 10px 0 0; }
-.totals div { display: flex; flex-direction: column-reverse; }
-.totals dd { margin: 0; font-size: 18px; line-height: 1.2; font-variant-numeric: tabular-nums; }
+.totals div { display: flex; flex-direction: column; }
+.totals dd { margin: 0; line-height: 1.2; font-variant-numeric: tabular-nums; }
+.totals .total { order: -1; font-size: 18px; }
+.totals .recent { font-size: 11px; }
 .totals dt, .none { color: var(--faint); font-size: 12px; font-weight: 400; }
 
 .board h2 {

@@ -17,13 +17,30 @@ pub view Board(bulletin: Bulletin) {
     <h2>"The last two minutes"</h2>
     <Chart history={bulletin.history}/>
     <dl class="totals">
-      <div><dt>"Suppers"</dt><dd>{bulletin.suppers.with_commas()}</dd></div>
-      <div><dt>"Wasted trips"</dt><dd>{bulletin.letdowns.with_commas()}</dd></div>
-      <div><dt>"No idea"</dt><dd>{bulletin.uninformed.with_commas()}</dd></div>
+      <Total title="Suppers" count={bulletin.totals.suppers} recent={bulletin.last_minute.suppers}/>
+      <Total
+        title="Wasted trips"
+        count={bulletin.totals.letdowns}
+        recent={bulletin.last_minute.letdowns}
+      />
+      <Total
+        title="Turned back"
+        count={bulletin.totals.turned_back}
+        recent={bulletin.last_minute.turned_back}
+      />
+      <Total title="No idea" count={bulletin.uninformed}/>
     </dl>
     <RumorList title="Hay that's there" rumors={@standing} now={bulletin.now}/>
     <RumorList title="Hay that's gone" rumors={@outdated} now={bulletin.now}/>
   </section>
+}
+
+view Total(title: Str, count: Int, recent: Int? = none) {
+  <div>
+    <dt>{title}</dt>
+    <dd class="total">{count.with_commas()}</dd>
+    if recent is some(lately) { <dd class="recent">"{lately.with_commas()} last min"</dd> }
+  </div>
 }
 
 view RumorList(title: Str, rumors: List<Rumor>, now: Tick) {

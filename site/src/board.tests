@@ -44,7 +44,7 @@ test "the board counts each rumor's believers and hay, and the herd's totals" wi
     == stacks.map(stack => "{labyrinth.minds.count(mind => mind.story?.sighting.dye == stack.dye)}")
 
   uninformed = labyrinth.minds.count(mind => mind.story is none)
-  expect tab.texts(css(".totals dd")) == ["{labyrinth.hay.eaten}", "0", uninformed.with_commas()]
+  expect tab.texts(css(".total")) == ["{labyrinth.hay.eaten}", "0", "0", uninformed.with_commas()]
   expect tab.is_visible("None at the moment.")
 }
 
@@ -56,7 +56,7 @@ test "a moved stack's rumor is listed as gone, grows older, and wastes trips" wi
   wait(6s)
   expect tab.texts(css("[aria-label=\"Hay that's gone\"] .name")) == ["Saffron"]
   expect tab.texts(css(".outdated .detail")) == ["last seen 6 s ago"]
-  expect tab.texts(css(".totals dd"))[1].to_int() is some(trips) and trips > 10
+  expect tab.texts(css(".total"))[1].to_int() is some(trips) and trips > 10
 }
 
 test "pressing a rumor puts everyone else in the shade, until it's pressed again" with test_tabs {
@@ -80,7 +80,7 @@ test "pressing a rumor puts everyone else in the shade, until it's pressed again
 
 test "the board is right before the world has begun to run" with test_tabs {
   tab = test_tabs.open_tab("/")
-  expect tab.count(css(".rumor")) == 5 and tab.texts(css(".totals dd")) == ["0", "0", "2,400"]
+  expect tab.count(css(".rumor")) == 5 and tab.texts(css(".total")) == ["0", "0", "0", "2,400"]
 }
 
 // Each row under a heading, as its name, its detail and its believers.
@@ -121,12 +121,17 @@ fn believers(tab: BrowserTab, heading: Str) -> Text {
   rows(tab, heading).map(((name, _, count)) => "{name} {count}").join(", ")
 }
 
-test "two rumors of one color have different names, in the list and in an answer" with test_tabs {
+test "at 170 s the board has its totals, and two rumors of one color have different names"
+    with test_tabs {
   set_time_limit(720s)
   tab = paused_at(170s)
   expect believers(tab, "Hay that's there") == "Saffron II 462, Mint II 382, Orchid 403, Sky II 167"
   expect believers(tab, "Hay that's gone")
     == "Poppy II 289, Amber II 88, Rose 9, Violet 36, Sky 14, Lime 4, Lapis 21, Mint 13"
+
+  expect tab.texts(css(".totals dt")) == ["Suppers", "Wasted trips", "Turned back", "No idea"]
+  expect tab.texts(css(".total")) == ["3,348", "1,514", "0", "512"]
+  expect tab.texts(css(".recent")) == ["993 last min", "942 last min", "0 last min"]
 
   world = world_after(170s)
   ask(tab, world, believers_in(world, at(25, 26))[0])

@@ -7,7 +7,7 @@ import ./rules/grid
 
 with test_tabs
 
-fn suppers(tab: BrowserTab) -> Text { tab.texts(css(".totals dd"))[0] }
+fn suppers(tab: BrowserTab) -> Text { tab.texts(css(".total"))[0] }
 
 test "the world stands still during a pause, and runs four times as fast when it's hurried" {
   set_time_limit(480s)
@@ -40,7 +40,7 @@ test "a new labyrinth starts from nothing" {
   expect tab.count(css(".rumor")) == 6
   tab.click("New labyrinth")
   tab.click("Start a new one")
-  expect tab.count(css(".rumor")) == 5 and tab.texts(css(".totals dd")) == ["0", "0", "2,400"]
+  expect tab.count(css(".rumor")) == 5 and tab.texts(css(".total")) == ["0", "0", "0", "2,400"]
 }
 
 fn is_asking(tab: BrowserTab) -> Bool {

@@ -1,6 +1,7 @@
 // The figures that the panel shows, and their recent history.
 import ../rules/clock { Tick, ticks_per_second }
 import ./rumors { Rumor }
+import ./totals { Totals }
 import ./world { World }
 
 pub const history_seconds = 120
@@ -10,8 +11,8 @@ pub data Bulletin {
   now: Tick = 0,
   rumors: List<Rumor> = [],
   uninformed: Int = 0,
-  suppers: Int = 0,
-  letdowns: Int = 0,
+  totals: Totals = Totals {},
+  last_minute: Totals = Totals {},
   history: List<List<Rumor>> = [],
 }
 
@@ -27,7 +28,7 @@ pub fn Bulletin.update(edit self, world: World) {
   @now = labyrinth.now
   @rumors = rumors.tally(labyrinth)
   @uninformed = labyrinth.minds.size - @rumors.sum(rumor => rumor.believers)
-  (@suppers, @letdowns) = (labyrinth.hay.eaten, world.herd.letdowns)
+  (@totals, @last_minute) = (world.totals(), world.last_minute())
   if is_new_second { @add_to_history() }
 }
 

@@ -37,5 +37,34 @@ test "the totals are the suppers that were eaten and the trips that were wasted"
   }
 
   bulletin.update(world)
-  expect (bulletin.suppers, bulletin.letdowns) == (suppers, letdowns) and letdowns > 0
+  expect bulletin.totals == Totals { suppers, letdowns } and letdowns > 0
+}
+
+test "at every tick, the last minute's totals are what happened in the last 1,200 ticks" {
+  set_time_limit(120s)
+  var world = World.new(1, population: 600), bulletin = Bulletin {}
+  var suppers = List<Int>(), letdowns = List<Int>(), setbacks = List<Int>()
+  for tick in 1..=2500 {
+    if tick % 1000 == 200 {
+      place = world.labyrinth.hay.stacks[0].place
+      expect world.plant(place) and world.move_stack(place, grid.Cell { x: tick / 1000, y: 0 })
+    }
+
+    world.step()
+    for body in world.herd.bodies {
+      if body.started == tick and body.activity is :eating(_) { suppers.push(tick) }
+      if body.started == tick and body.activity is :let_down(..) { letdowns.push(tick) }
+      if body.setback?.at == tick { setbacks.push(tick) }
+    }
+
+    bulletin.update(world)
+    expect bulletin.last_minute == Totals {
+      suppers: suppers.count(at => at > tick - 1200),
+      letdowns: letdowns.count(at => at > tick - 1200),
+      turned_back: setbacks.count(at => at > tick - 1200),
+    }
+  }
+
+  expect bulletin.totals.turned_back == setbacks.size
+  expect 0 < bulletin.last_minute.turned_back < setbacks.size
 }

@@ -8,6 +8,7 @@ import ../rules/labyrinth { Labyrinth }
 import ../rules/maze { Edge }
 import ./herd { Herd }
 import ./rumors
+import ./totals { Logbook, Totals }
 
 pub const herd_size = 2400
 
@@ -20,6 +21,7 @@ pub type World {
   pub readonly herd: Herd,
   rng: Rng,
   is_changed: Bool = false,
+  logbook: Logbook = Logbook.new(),
 }
   claim @herd.matches(@labyrinth)
   // Nothing that the player does moves a minotaur or changes his mind.
@@ -63,6 +65,14 @@ pub fn World.new(seed: Int, population: Size = herd_size) -> World {
 // Whether the player has changed a wall, moved or added a stack, or planted a signpost.
 pub fn World.has_changes(self) -> Bool { @is_changed }
 
+pub fn World.totals(self) -> Totals {
+  Totals { suppers: @labyrinth.hay.eaten, letdowns: @herd.letdowns, turned_back: @herd.turned_back }
+}
+
+pub fn World.last_minute(self) -> Totals {
+  @totals().minus(@logbook.a_minute_before(@labyrinth.now))
+}
+
 // Moves the world on by one tick.
 pub fn World.step(edit self) {
   claim @labyrinth.now == old @labyrinth.now + 1
@@ -85,6 +95,7 @@ pub fn World.step(edit self) {
     or @labyrinth.hay.stacks.size >= 4
     or Labyrinth.deliver_stack called
 
+  @logbook.record(@labyrinth.now, @totals())
   @labyrinth.tick()
   @herd.step(edit @labyrinth)
   if @labyrinth.now % delivery_ticks == 0 and @labyrinth.hay.stacks.size < usual_stacks {

@@ -122,7 +122,9 @@ pub spec fn Labyrinth.was_seen_empty(self, place: Cell, at: Tick) -> Bool {
 // Whether each place that has been seen empty at this tick is empty still. While it is, no notice
 // can beat what a minotaur has before his eyes.
 pub spec fn Labyrinth.is_fresh_bad_news_true(self) -> Bool {
-  every place: Cell { not (@was_seen_empty(place, @now) and @hay.has_stack_at(place)) }
+  every place: Cell {
+    not (@was_seen_empty(place, @now) and @hay.has_stack_at(place))
+  }
 }
 
 // Whether a sighting's place has been seen empty, at its time or since.
