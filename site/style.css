@@ -22,6 +22,7 @@ main { display: grid; grid-template: "panel stage" 100% / 300px 1fr; height: 100
 .stage canvas { position: absolute; inset: 0; width: 100%; height: 100%; touch-action: none; }
 .stage .tool-hay { cursor: grab; }
 .stage .tool-walls { cursor: crosshair; }
+.stage .tool-signs { cursor: pointer; }
 .stage .tool-ask { cursor: help; }
 .notice { position: absolute; inset: 40% 1rem auto; text-align: center; }
 .toasts { --toasts-inset: auto 1rem 4rem auto; }
@@ -46,7 +47,7 @@ main { display: grid; grid-template: "panel stage" 100% / 300px 1fr; height: 100
 .panel .segmented { background: var(--well); }
 .panel .segmented [aria-pressed=true] { background: var(--straw); color: var(--well); }
 .toolbox .segmented { display: flex; width: 100%; margin-bottom: 8px; }
-.toolbox button { flex: 1; }
+.toolbox button { flex: auto; gap: 4px; padding-inline: 4px; }
 .advice { min-height: 2.8em; }
 
 .answer { flex: none; min-height: 172px; padding: 10px 12px; border-radius: 8px; background: var(--raised); }

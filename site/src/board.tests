@@ -3,7 +3,7 @@ import ./life/rumors
 import ./life/world { World }
 import ./looking {
   has_outline, is_in_view, ask, believers_in, is_straw, tap, brightness, color_at, drag, draw,
-  is_dyed, loners, open_page, world_after,
+  is_dyed, loners, open_page, paused_at, world_after,
 }
 import ./rules/grid { Cell }
 import ./rules/samples { at }
@@ -90,15 +90,6 @@ fn rows(tab: BrowserTab, heading: Str) -> List<(Text, Text, Text)> {
   var found = List<(Text, Text, Text)>()
   for k, name in tab.texts(css("{list} .name")) { found.push((name, details[k], counts[k])) }
   found
-}
-
-// Hurrying gets there in a quarter of the frames.
-fn paused_at(time: Duration) -> BrowserTab {
-  tab = open_page()
-  tab.click("Hurry")
-  wait(time / 4)
-  tab.click("Pause")
-  tab
 }
 
 test "a stack that's moved away and back takes up its old rumor" with test_tabs {

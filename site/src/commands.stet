@@ -12,6 +12,7 @@ pub const commands: List<Command<Action>> = [
   Command { id: :choose(:hay), label: "Move hay", keys: "1" },
   Command { id: :choose(:walls), label: "Change walls", keys: "2" },
   Command { id: :choose(:ask), label: "Ask the way", keys: "3" },
+  Command { id: :choose(:signs), label: "Plant signposts", keys: "4" },
   Command { id: :point(:north), label: "Point up", keys: "w" },
   Command { id: :point(:west), label: "Point left", keys: "a" },
   Command { id: :point(:south), label: "Point down", keys: "s" },

@@ -56,7 +56,7 @@ test "a stack can be moved with the keyboard alone" {
   expect tab.texts(css(".outdated .name")) == ["Saffron"]
 }
 
-// The panel, and whether the wall at (24, 14.5) is standing, after a tool has been used.
+// The panel, and whether the wall at (24, 14.5) can be seen, after a tool has been used.
 fn outcome(tool: Tool, use_it: fn(test_tabs.BrowserTab)) -> (Text, Bool) {
   tab = open_page()
   wait(500ms)
@@ -79,12 +79,14 @@ test "each tool does the same from the keyboard as with the mouse" {
     }
     :walls => tap(tab, (24.0, 14.5))
     :ask => tap(tab, (21.5, 15.5))
+    :signs => tap(tab, (24.5, 14.5))
   })
 
   by_keys = outcome(tool, tab => press_each(tab, match tool {
     :hay => "d a e w w e a a s e"
     :walls => "d d d d d e"
     :ask => "s s e"
+    :signs => "d d d e"
   }))
 
   expect by_keys == by_mouse and by_keys != outcome(tool, _ => {})

@@ -9,7 +9,7 @@ import ./scene/lens { direction_of, maze_size, middle_of }
 // A stack or a minotaur can be picked from this far away, so that a finger needn't be exact.
 const grab_radius: F32 = 0.9
 
-pub type Tool = hay | walls | ask
+pub type Tool = hay | walls | ask | signs
 
 // A drag that starts on a wall tunnels through every wall that it crosses. One that starts on a gap
 // builds along the way.
@@ -36,7 +36,7 @@ pub fn Hand.press(edit self, at: Vec2, world: World) {
       some(edge) => if world.labyrinth.maze.is_open(edge) { :building } else { :tunneling }
       none => :nothing
     }
-    :ask => :nothing
+    :ask | :signs => :nothing
   }
 }
 
@@ -59,7 +59,7 @@ pub fn Hand.release(edit self, at: Vec2, edit world: World) {
 
 pub fn Hand.let_go(edit self) { @grip = :nothing }
 
-// Returns false if a new stack was asked for, and there are too many already.
+// Returns false if a new stack or signpost was asked for, and there are too many already.
 pub fn Hand.tap(edit self, at: Vec2, edit world: World) -> Bool {
   @let_go()
   match @tool {
@@ -70,6 +70,10 @@ pub fn Hand.tap(edit self, at: Vec2, edit world: World) -> Bool {
       world.set_open(edge, not world.labyrinth.maze.is_open(edge))
     }
     :ask => @asked = minotaur_near(at, world)
+    :signs => if cell_under(at) is some(cell) {
+      if not world.labyrinth.has_signpost_at(cell) { return world.plant(cell) }
+      world.pull_up(cell)
+    }
   }
 
   true
@@ -81,7 +85,7 @@ pub fn Hand.tap(edit self, at: Vec2, edit world: World) -> Bool {
 // between those too, so their tools go by half cells.
 pub fn Hand.nudge(edit self, from: Vec2, heading: Heading) {
   to = match @tool {
-    :hay => from.map(floor) + 0.5 + direction_of(heading)
+    :hay | :signs => from.map(floor) + 0.5 + direction_of(heading)
     :walls | :ask => ((from * 2 + 0.5).map(floor) + direction_of(heading)) / 2
   }
 
@@ -110,6 +114,11 @@ pub fn stack_near(at: Vec2, world: World) -> Cell? {
   places = world.labyrinth.hay.stacks.map(stack => stack.place)
   nearest = try places.min_by(place => (middle_of(place) - at).length())
   if (middle_of(nearest) - at).length() < grab_radius { nearest } else { none }
+}
+
+pub fn signpost_under(at: Vec2, world: World) -> Cell? {
+  cell = try cell_under(at)
+  if world.labyrinth.has_signpost_at(cell) { cell } else { none }
 }
 
 pub fn minotaur_near(at: Vec2, world: World) -> Size? {

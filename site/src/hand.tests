@@ -199,7 +199,7 @@ fn Hand.count_off(edit self, east: Int, south: Int) -> Vec2 {
 }
 
 test "the keyboard reaches every cell and every wall" (x: grid.Column, y: grid.Row) {
-  var hand = holding(:hay)
+  var hand = holding(each(Tool.hay, Tool.signs))
   expect cell_under(hand.count_off(x, y)) == at(x, y)
   hand.tool = :walls
   expect edge_near(hand.count_off(2 * x, 2 * y - 1)) == edge_of(at(x, y), :north)
@@ -217,4 +217,14 @@ test "a tap on a minotaur asks him, even in a crowd, and one at sea asks nobody"
   }
 
   expect hand.tap(vec2(-3, 5), edit world) and hand.asked is none
+}
+
+test "a tap with Signs plants in its cell or pulls up what's there, and a drag does neither" {
+  var world = World.new(1, population: 1), hand = holding(:signs)
+  hand.sweep(vec2(3.5, 3.5), vec2(5.5, 3.5), edit world)
+  expect hand.tap(vec2(-0.2, 3.5), edit world) and not world.has_changes()
+  for x in [20.9, 21.1, 22.5] { expect hand.tap(vec2(F32(x), 14.5), edit world) }
+  expect not hand.tap(vec2(23.1, 14.5), edit world) and hand.tap(vec2(20.1, 14.9), edit world)
+  expect world.labyrinth.signposts.map(post => post.place) == [at(21, 14), at(22, 14)]
+  expect world.has_changes() and places(world) == places(World.new(1, population: 1))
 }

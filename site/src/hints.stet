@@ -1,6 +1,6 @@
 // Shows what the hand is holding, whom it has asked, and what a tap would do.
-import shading { Vec2, rgb, vec2, white }
-import ./hand { Hand, cell_under, edge_near, minotaur_near, stack_near }
+import shading { Rgb, Vec2, rgb, vec2, white }
+import ./hand { Hand, cell_under, edge_near, minotaur_near, signpost_under, stack_near }
 import ./life/world { World }
 import ./rules/grid { Cell }
 import ./rules/maze { Edge }
@@ -71,7 +71,8 @@ fn under_pointer(hand: Hand, world: World, part_tick: F32) -> Stroke? {
   match hand.tool {
     :hay if hand.grip is :nothing and stack_near(at, world) is some(cell) =>
       ring(middle_of(cell) - vec2(0, 0.1), 0.85)
-    :hay => ring(middle_of(try cell_under(at)), 0.42, straw)
+    :signs if signpost_under(at, world) is some(cell) => around_signpost(cell, straw)
+    :hay | :signs => ring(middle_of(try cell_under(at)), 0.42, straw)
     :walls => around_wall(try edge_near(at))
     :ask => {
       who = try minotaur_near(at, world)
@@ -82,6 +83,10 @@ fn under_pointer(hand: Hand, world: World, part_tick: F32) -> Stroke? {
       }
     }
   }
+}
+
+fn around_signpost(cell: Cell, color: Rgb) -> Stroke {
+  ring(middle_of(cell) - vec2(0, 0.15), 1.4, color)
 }
 
 fn around_wall(edge: Edge) -> Stroke {

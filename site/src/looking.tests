@@ -128,3 +128,22 @@ pub fn has_outline(tab: BrowserTab, place: Cell, dye: Dye) -> Bool {
     .map(dx => color_at(tab, F64(place.x) + 0.5 + dx, F64(place.y) + 0.93))
     .any(color => is_dyed(color, dye) and brightness(color) > 150)
 }
+
+pub fn is_chalk(color: TestColor) -> Bool { min(color.r, min(color.g, color.b)) > 225 }
+
+// Looks for the white frame on each side of the slate, which hangs `shift` cells to the east.
+pub fn has_signpost(tab: BrowserTab, place: Cell, shift: F64 = 0.0) -> Bool {
+  (x, y) = (F64(place.x) + 0.5 + shift, F64(place.y) + 0.25)
+  [(-0.73, 0.0), (0.73, 0.0), (0.0, -0.6), (0.0, 0.6)].all(
+    ((dx, dy)) => is_chalk(color_at(tab, x + dx, y + dy))
+  )
+}
+
+// Hurrying gets there in a quarter of the frames.
+pub fn paused_at(time: Duration) -> BrowserTab {
+  tab = open_page()
+  tab.click("Hurry")
+  wait(time / 4)
+  tab.click("Pause")
+  tab
+}

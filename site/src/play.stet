@@ -15,9 +15,11 @@ import ./life/world { World }
 import ./rules/clock { ticks_per_second }
 import ./rules/grid { Heading }
 import ./rules/hay
+import ./rules/signpost
 import ./rules/topic { Topic }
 import ./scene/figures
 import ./scene/phantom
+import ./scene/placard { Placard }
 import ./scene/scene { Scene, Shot }
 import ./scene/spotlight { Spotlight }
 import ./viewport { Viewport }
@@ -73,7 +75,7 @@ pub action offer_new_labyrinth() {
   may_go = not @world.has_changes()
     or await dialog.confirm(
       "Start a new labyrinth?",
-      detail: "The walls and hay that you've changed in this one will be lost.",
+      detail: "The walls, hay and signposts that you've changed in this one will be lost.",
       accept: "Start a new one",
       decline: "Keep this one",
       is_destructive: true,
@@ -134,7 +136,7 @@ pub fn release(at: Vec2) {
 }
 
 pub fn tap(at: Vec2) {
-  if not @hand.tap(at, edit @world) { refuse_stack() }
+  if not @hand.tap(at, edit @world) { refuse() }
   refresh_panel()
 }
 
@@ -148,7 +150,7 @@ pub fn nudge(heading: Heading) {
 // If the player can't see the pointer, this only brings it out.
 pub fn use_tool() {
   at = pointer_in_view() else return hover(middle_cell())
-  if not @hand.use_tool(at, edit @world) { refuse_stack() }
+  if not @hand.use_tool(at, edit @world) { refuse() }
   refresh_panel()
 }
 
@@ -158,8 +160,14 @@ fn pointer_in_view() -> Vec2? {
 
 fn middle_cell() -> Vec2 { @viewport.middle().map(floor) + 0.5 }
 
-fn refuse_stack() {
-  toasts.show("There's only room for {hay.most_stacks} haystacks. Try moving one.")
+fn refuse() {
+  toasts.show(
+    if @hand.tool == :signs {
+      "There's only room for {signpost.most_signposts} signposts. Tap one to pull it up."
+    } else {
+      "There's only room for {hay.most_stacks} haystacks. Try moving one."
+    }
+  )
 }
 
 // ## Running
@@ -216,8 +224,14 @@ fn shot() -> Shot {
       @bulletin.rumors.filter(rumor => @spotlight.lights_hay_at(rumor.topic.place))
     ),
     haystacks: hints.haystacks(@hand, @world, @spotlight),
+    placards: @bulletin.signposts.map(placard_of),
+    pennants: @bulletin.signposts.flat_map(post => placard_of(post).pennants(post, @spotlight)),
     strokes: hints.strokes(@hand, @world, F32(@part_tick)),
   }
+}
+
+fn placard_of(post: signpost.Signpost) -> Placard {
+  Placard.of(post, @world.labyrinth.hay.has_stack_at(post.place), F32(@viewport.cell_pixels()))
 }
 
 // The panel reads these copies and not the world, so that it isn't redrawn at every tick.

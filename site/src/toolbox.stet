@@ -7,12 +7,14 @@ table title_of(tool: Tool) -> Str {
   :hay   => "Hay"
   :walls => "Walls"
   :ask   => "Ask"
+  :signs => "Signs"
 }
 
 table advice_for(tool: Tool) -> Str {
   :hay   => "Drag a haystack somewhere else, or tap the floor to add one. Nobody will be told."
   :walls => "Tap a wall to open it, or a gap to close it. Drag to tunnel or to build."
   :ask   => "Tap a minotaur to ask him the way, and see where he thinks he's going."
+  :signs => "Tap a cell to plant a signpost for bad news, or tap one to pull it up."
 }
 
 fn icon_of(tool: Tool) -> icons.Drawing {
@@ -20,6 +22,7 @@ fn icon_of(tool: Tool) -> icons.Drawing {
     :hay => icons.wheat
     :walls => icons.brick_wall
     :ask => icons.message_circle
+    :signs => icons.signpost
   }
 }
 

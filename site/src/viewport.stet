@@ -35,7 +35,7 @@ pub fn Viewport.zoom_by(edit self, scale: F64) {
 
 // Zooms in until a cell takes this many pixels, unless it takes more already.
 pub fn Viewport.zoom_in_until(edit self, cell_pixels: F64) {
-  @zoom_by(max(cell_pixels / (@fitted_cell() * @zoom.scale), 1.0))
+  @zoom_by(max(cell_pixels / @cell_pixels(), 1.0))
 }
 
 // Eases the middle of the canvas toward a place, as far as the edges of the picture allow.
@@ -53,7 +53,7 @@ pub fn Viewport.shows(self, place: Vec2) -> Bool {
 // Pans just far enough to show a place, with half a cell to spare.
 pub fn Viewport.pan_to_show(edit self, place: Vec2) {
   shift = place.max(@place_at(0.0, 0.0) + 0.5).min(@place_at(@width, @height) - 0.5) - place
-  cell = @fitted_cell() * @zoom.scale
+  cell = @cell_pixels()
   @follow(Motion {
     x: @width / 2.0,
     y: @height / 2.0,
@@ -67,6 +67,8 @@ pub fn Viewport.middle(self) -> Vec2 { @place_at(@width / 2.0, @height / 2.0) }
 pub fn Viewport.can_zoom_in(self) -> Bool { @zoom.scale < most_zoom }
 
 pub fn Viewport.can_zoom_out(self) -> Bool { @zoom.scale > 1.0 }
+
+pub fn Viewport.cell_pixels(self) -> F64 { @fitted_cell() * @zoom.scale }
 
 // The pixels that a cell takes when the whole picture just fits.
 fn Viewport.fitted_cell(self) -> F64 { min(@width / picture_width, @height / picture_height) }

@@ -1,5 +1,6 @@
 // The figures that the panel shows, and their recent history.
 import ../rules/clock { Tick, ticks_per_second }
+import ../rules/signpost { Signpost }
 import ./rumors { Rumor }
 import ./totals { Totals }
 import ./world { World }
@@ -10,6 +11,7 @@ pub const history_seconds = 120
 pub data Bulletin {
   now: Tick = 0,
   rumors: List<Rumor> = [],
+  signposts: List<Signpost> = [],
   uninformed: Int = 0,
   totals: Totals = Totals {},
   last_minute: Totals = Totals {},
@@ -27,6 +29,7 @@ pub fn Bulletin.update(edit self, world: World) {
   is_new_second = labyrinth.now / ticks_per_second != @now / ticks_per_second
   @now = labyrinth.now
   @rumors = rumors.tally(labyrinth)
+  @signposts = labyrinth.signposts.map(post => labyrinth.as_shown(post))
   @uninformed = labyrinth.minds.size - @rumors.sum(rumor => rumor.believers)
   (@totals, @last_minute) = (world.totals(), world.last_minute())
   if is_new_second { @add_to_history() }

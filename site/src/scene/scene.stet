@@ -11,6 +11,7 @@ import ./ground
 import ./haystack { Haystack }
 import ./lens { Lens }
 import ./phantom { Phantom }
+import ./placard { Pennant, Placard }
 import ./signs
 import ./spotlight { Spotlight }
 import ./stroke { Stroke }
@@ -23,6 +24,8 @@ pub data Shot {
   spotlight: Spotlight,
   phantoms: List<Phantom>,
   haystacks: List<Haystack>,
+  placards: List<Placard>,
+  pennants: List<Pennant>,
   strokes: List<Stroke>,
 }
 
@@ -52,6 +55,8 @@ pub fn Scene.draw(self, canvas: HTMLCanvasElement, world: World, shot: Shot) {
     draw_all(edit pass, shot.strokes, view)
     draw_all(edit pass, shot.haystacks, view)
     draw_all(edit pass, signs.of_herd(world, shot.part_tick, shot.spotlight), view)
+    draw_all(edit pass, shot.placards, view)
+    draw_all(edit pass, shot.pennants, view)
   })
 }
 

@@ -16,6 +16,9 @@ pub fn Spotlight.lights(self, sighting: Sighting?) -> Bool {
 // Whether it lights the stack or the outline in a cell.
 pub fn Spotlight.lights_hay_at(self, place: Cell) -> Bool { @on is none or @on?.place == place }
 
+// Whether it lights a rumor's notices.
+pub fn Spotlight.lights_rumor(self, topic: Topic) -> Bool { @on is none or @on == topic }
+
 // What to multiply a color by.
 pub fn brightness_if(is_lit: Bool) -> F32 {
   if is_lit { 1 } else { shade }
