@@ -27,6 +27,32 @@ main { display: grid; grid-template: "panel stage" 100% / 300px 1fr; height: 100
 .notice { position: absolute; inset: 40% 1rem auto; text-align: center; }
 .toasts { --toasts-inset: auto 1rem 4rem auto; }
 
+/* An answer, which floats over the labyrinth */
+
+.answer {
+  grid-area: stage;
+  place-self: start;
+  z-index: 1;
+  width: min(310px, 100% - 16px);
+  margin: 8px;
+  padding: 8px 12px 10px;
+  border-radius: 8px;
+  background: var(--raised);
+  box-shadow: 0 2px 12px #000a;
+}
+.answer.low { align-self: end; }
+.answer p { margin: 0; }
+.answer header { display: flex; align-items: start; }
+.answer hgroup { flex: 1; }
+.answer h2 { margin: 0; font: 500 18px/1.3 var(--font-heading); }
+.answer header p { color: var(--faint); font-size: 12px; }
+.answer [aria-pressed=true] { background: var(--straw); color: var(--well); }
+.answer blockquote { margin: 6px 0; padding: 0; border: 0; color: var(--ivory); font: italic 15px/1.3 var(--font-heading); }
+.legs { display: flex; flex-wrap: wrap; gap: 3px; margin: 0 0 6px; padding: 0; list-style: none; }
+.legs li { margin: 0; padding: 0 5px; border-radius: 4px; background: var(--well); font-size: 12px; }
+.verdict { color: #8fe0b4; font-size: 12px; }
+.verdict.wrong { color: #ff9f94; }
+
 /* The panel */
 
 .panel {
@@ -49,18 +75,6 @@ main { display: grid; grid-template: "panel stage" 100% / 300px 1fr; height: 100
 .toolbox .segmented { display: flex; width: 100%; margin-bottom: 8px; }
 .toolbox button { flex: auto; gap: 4px; padding-inline: 4px; }
 .advice { min-height: 2.8em; }
-
-.answer { flex: none; min-height: 172px; padding: 10px 12px; border-radius: 8px; background: var(--raised); }
-.answer header { display: flex; align-items: start; }
-.answer hgroup { flex: 1; }
-.answer h2 { margin: 0; font: 500 18px/1.3 var(--font-heading); }
-.answer header p { margin: 0; font-size: 12px; }
-.answer [aria-pressed=true] { background: var(--straw); color: var(--well); }
-.answer blockquote { margin: 8px 0; padding: 0; border: 0; color: var(--ivory); font: italic 15px/1.3 var(--font-heading); }
-.legs { display: flex; flex-wrap: wrap; gap: 3px; margin: 0 0 8px; padding: 0; list-style: none; }
-.legs li { margin: 0; padding: 0 5px; border-radius: 4px; background: var(--well); font-size: 12px; }
-.verdict { color: #8fe0b4; font-size: 12px; }
-.verdict.wrong { color: #ff9f94; }
 
 .chart { display: block; width: 100%; height: 56px; border-radius: 6px; background: var(--well); }
 .chart .shaded { opacity: 0.15; }
@@ -117,6 +131,8 @@ main dialog h2 { color: var(--straw); outline: none; }
   main { grid-template: "stage" min(120vw, 58dvh) "panel" minmax(0, 1fr) / 100%; }
   .panel { gap: 10px; padding: 12px 16px 0; border-right: 0; border-top: 1px solid var(--raised); }
   .panel h1 { margin-bottom: 2px; font-size: 20px; }
+  .answer { width: min(374px, 100% - 16px); }
+  .answer.low { margin-bottom: 52px; } /* The zoom buttons are there. */
   .board { flex: 1 0 auto; overflow: visible; }
   .transport { position: sticky; bottom: 0; margin: 0 -6px; padding: 6px 0; background: var(--panel); }
 }

@@ -30,10 +30,10 @@ view Page() {
         </p>
       </header>
       <Toolbox/>
-      if play.answer is some(answer) { <Card answer={answer}/> }
       <Board bulletin={play.bulletin}/>
       <Transport/>
     </aside>
+    if play.answer is some(answer) { <Card answer={answer}/> }
     <Help/>
     <dialog.ConfirmDialog/>
     <toasts.ToastList/>

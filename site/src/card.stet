@@ -1,4 +1,5 @@
-// The card that shows the answer of the minotaur who was asked the way.
+// The card that shows the answer of the minotaur who was asked the way. It floats over the
+// labyrinth, since the panel has no room for it.
 import icons { Icon }
 import ./life/interview { Directions, Interview }
 import ./play
@@ -14,7 +15,7 @@ table arrow(heading: Heading) -> Str {
 }
 
 pub view Card(answer: Interview) {
-  <section class="answer" aria-label="His answer">
+  <section class="answer" class.low={play.is_answer_low} aria-label="His answer">
     <header>
       <hgroup><h2>{answer.name}</h2><p>{wording.doing(answer.activity)}</p></hgroup>
       <button

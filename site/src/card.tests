@@ -1,8 +1,11 @@
-import test_tabs { css, wait }
+import test_tabs { BrowserTab, css, in_row, wait }
 import ./life/interview
 import ./looking {
-  ask, brightness, color_at, drag, draw, loners, open_page, point_at, tap, world_after,
+  ask, believers_in, on_canvas, paused_at, brightness, color_at, drag, draw, loners, open_page,
+  point_at, tap, world_after,
 }
+import ./rules/samples { at }
+import ./scene/figures
 
 with test_tabs
 
@@ -91,4 +94,48 @@ test "a minotaur with no story says so, and is followed until the view is moved"
 
 test "each arrow points its way on the screen" {
   expect [Heading.north, :east, :south, :west].map(heading => arrow(heading)).join("") == "↑→↓←"
+}
+
+fn row_boxes(tab: BrowserTab) -> List<(F64, F64)> {
+  tab.texts(css(".rumor .name")).map(name => {
+    box = tab.bounding_box(in_row(name, css("button")))
+    (box.x, box.y)
+  })
+}
+
+test "a long answer shows whole, clear of whoever gave it, and no row of the list moves" {
+  set_time_limit(720s)
+  (width, height) = each((1170, 590), (390, 780))
+  tab = paused_at(170s)
+  tab.resize(width, height)
+  wait(500ms)
+  rows = row_boxes(tab)
+  world = world_after(170s)
+  talkative = believers_in(world, at(33, 5))
+    .filter(who => interview.ask(world, who).directions?.legs.size == 13)
+  expect not talkative.is_empty()
+
+  // The others stand in each corner and at the middle, where the card might be.
+  others = [at(1, 1), at(40, 1), at(1, 26), at(40, 26), at(8, 11), at(8, 13), at(8, 15)].map(
+    cell => List
+        .filled_by(2400, who => who)
+        .min_by(who => world.labyrinth.minds[who].at.distance_to(cell))
+      else panic("there's a herd")
+  )
+  for who in [talkative[0]] + others[..] {
+    ask(tab, world, who)
+    expect tab.texts(css(".answer h2")) == [interview.ask(world, who).name]
+    card = tab.bounding_box(css(".answer"))
+    expect card.x >= 0.0 and card.x + card.width <= F64(width)
+    expect card.y >= 0.0 and card.y + card.height <= F64(height)
+    last_line = tab.bounding_box(css(".answer > :last-child"))
+    expect last_line.y + last_line.height <= card.y + card.height
+    expect not tab.overflows_horizontally(css(".answer")) and row_boxes(tab) == rows
+
+    (chest, canvas) = (figures.chest_of(world, who, 0), tab.bounding_box(css("canvas")))
+    (x, y) = on_canvas(tab, F64(chest.x), F64(chest.y))
+    expect not (0.0 < canvas.x + x - card.x < card.width
+      and 0.0 < canvas.y + y - card.y < card.height)
+    tab.click("Let him be")
+  }
 }

@@ -33,6 +33,9 @@ const following_cell_pixels = 64.0
 // On a phone, the whole labyrinth would have cells too small to see into or to tap.
 const least_first_cell_pixels = 16.0
 
+// An answer is never farther than this from the left of the canvas.
+const answer_pixels = 400.0
+
 var screen: HTMLCanvasElement? = none
 pub var has_gpu: Bool? = none
 
@@ -48,6 +51,7 @@ pub var spotlight = Spotlight {}
 pub var is_paused = false
 pub var is_hurried = false
 pub var is_following = false
+pub var is_answer_low = false
 
 // How far the clock has got toward the next tick, from 0.0 to 1.0.
 var part_tick = 0.0
@@ -205,6 +209,7 @@ task run_frames {
       @viewport.glide_toward(figures.chest_of(@world, who, F32(@part_tick)), seconds)
     }
 
+    keep_answer_clear()
     scene.follow(@world, seconds, world_seconds)
     scene.draw(canvas, @world, shot())
   }
@@ -239,7 +244,17 @@ fn refresh_panel() {
   @bulletin.update(@world)
   @answer = @hand.asked.map(who => interview.ask(@world, who))
   if @answer is none { @is_following = false }
+  keep_answer_clear()
   if not @bulletin.rumors.any(rumor => rumor.topic == @spotlight.on) { @spotlight.on = none }
+}
+
+// An answer goes to the top or the bottom of the canvas, to get out of the way of whoever gave it.
+// It stays put while he's between these two heights, or he'd have it hopping to and fro.
+fn keep_answer_clear() {
+  share = @viewport.share_at(figures.chest_of(@world, @hand.asked else return, F32(@part_tick)))
+  if F64(share.x) * @viewport.width > answer_pixels { return }
+  if share.y < 0.42 { @is_answer_low = true }
+  if share.y > 0.48 { @is_answer_low = false }
 }
 
 fn speed() -> F64 {

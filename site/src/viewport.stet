@@ -85,6 +85,12 @@ pub fn Viewport.place_at(self, x: F64, y: F64) -> Vec2 {
   )
 }
 
+// How far a place is across the canvas and down it, from 0.0 to 1.0 if it shows.
+pub fn Viewport.share_at(self, place: Vec2) -> Vec2 {
+  camera = @camera()
+  (place - camera.top_left) / camera.size
+}
+
 pub fn Viewport.camera(self) -> Camera2d {
   top_left = @place_at(0.0, 0.0)
   Camera2d { top_left, size: @place_at(@width, @height) - top_left }
