@@ -52,6 +52,9 @@ main { display: grid; grid-template: "panel stage" 100% / 300px 1fr; height: 100
 .legs li { margin: 0; padding: 0 5px; border-radius: 4px; background: var(--well); font-size: 12px; }
 .verdict { color: #8fe0b4; font-size: 12px; }
 .verdict.wrong { color: #ff9f94; }
+.answer .warning-held { margin-top: 4px; font-size: 12px; }
+.notices { margin: 0; padding: 0; list-style: none; }
+.notices li { margin: 2px 0 0; }
 
 /* The panel */
 

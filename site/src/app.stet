@@ -3,7 +3,7 @@ import widgets/dialog
 import widgets/toasts
 import widgets/tooltips
 import ./board { Board }
-import ./card { Card }
+import ./card { Card, SignpostCard }
 import ./commands
 import ./help { Help }
 import ./life/world { World }
@@ -34,6 +34,7 @@ view Page() {
       <Transport/>
     </aside>
     if play.answer is some(answer) { <Card answer={answer}/> }
+    if play.asked_signpost is some(post) { <SignpostCard post={post} now={play.bulletin.now}/> }
     <Help/>
     <dialog.ConfirmDialog/>
     <toasts.ToastList/>

@@ -1,10 +1,12 @@
-// The card that shows the answer of the minotaur who was asked the way. It floats over the
+// The card that shows the answer of the minotaur or the signpost that was asked. It floats over the
 // labyrinth, since the panel has no room for it.
 import icons { Icon }
 import ./life/interview { Directions, Interview }
 import ./play
 import ./rules/clock { Tick }
 import ./rules/grid { Heading }
+import ./rules/signpost { Notice, Signpost }
+import ./rules/topic { Topic }
 import ./wording
 
 table arrow(heading: Heading) -> Str {
@@ -27,28 +29,58 @@ pub view Card(answer: Interview) {
       >
         <Icon name={icons.locate_fixed}/>
       </button>
-      <button
-        class="ghost icon small"
-        aria-label="Let him be"
-        data-tip="Let him be"
-        on.click={play.dismiss()}
-      >
-        <Icon name={icons.x}/>
-      </button>
+      <Dismiss label="Let him be"/>
     </header>
     match answer.directions {
       some(directions) => <Answer directions={directions} now={answer.now}/>
       none => <blockquote>"“So sorry, I've no idea. I was about to ask you.”"</blockquote>
     }
+    if answer.warning is some(warning) {
+      <p class="warning-held">"His warning: " <BadNews notice={warning} now={answer.now}/></p>
+    }
   </section>
 }
 
-view Answer(directions: Directions, now: Tick) {
-  (red, green, blue) = directions.topic.dye.channels()
+pub view SignpostCard(post: Signpost, now: Tick) {
+  <section class="answer" class.low={play.is_answer_low} aria-label="What the signpost says">
+    <header>
+      <hgroup><h2>"A signpost"</h2></hgroup>
+      <Dismiss label="Stop reading"/>
+    </header>
+    if post.notices.is_empty() {
+      <p>"It's blank."</p>
+    } else {
+      <ol class="notices">
+        for notice in post.notices key notice.topic.place.index() {
+          <li><BadNews notice={notice} now={now}/></li>
+        }
+      </ol>
+    }
+  </section>
+}
 
+view Dismiss(label: Str) {
+  <button class="ghost icon small" aria-label={label} data-tip={label} on.click={play.dismiss()}>
+    <Icon name={icons.x}/>
+  </button>
+}
+
+view BadNews(notice: Notice, now: Tick) {
+  "No hay at "
+  <Name topic={notice.topic}/>
+  ", {wording.time_since(notice.at, now)}"
+}
+
+view Name(topic: Topic) {
+  (red, green, blue) = topic.dye.channels()
+
+  <b style.color="rgb({red} {green} {blue})">{topic.name()}</b>
+}
+
+view Answer(directions: Directions, now: Tick) {
   <blockquote>
     "“There's hay under the "
-    <b style.color="rgb({red} {green} {blue})">{directions.topic.name()}</b>
+    <Name topic={directions.topic}/>
     " pennant. {wording.source(directions.retellings)} {wording.time_since(directions.seen_at, now)}.”"
   </blockquote>
   <ol class="legs" aria-label="His directions">

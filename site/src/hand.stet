@@ -15,17 +15,23 @@ pub type Tool = hay | walls | ask | signs
 // builds along the way.
 pub type Grip = nothing | stack(from: Cell) | tunneling | building
 
-// `at` is where the pointer is, if it's over the canvas, and `asked` is the minotaur who was last
-// asked the way. `pressed` is the wall or the gap that a drag began on, until its first step.
+pub type Asked = nobody | minotaur(Size) | signpost(Cell)
+
+// `at` is where the pointer is, if it's over the canvas, and `asked` is whoever's answer is being
+// shown. `pressed` is the wall or the gap that a drag began on, until its first step.
 pub type Hand {
   pub tool: Tool = :hay,
   pub readonly grip: Grip = :nothing,
   pub readonly at: Vec2? = none,
-  pub asked: Size? = none,
+  pub asked: Asked = :nobody,
   pressed: Edge? = none,
 }
 
 pub fn Hand.new() -> Hand { Hand {} }
+
+pub fn Hand.asked_minotaur(self) -> Size? {
+  if @asked is :minotaur(who) { who } else { none }
+}
 
 // Nothing changes yet, since a press may turn out to be the start of a pinch.
 pub fn Hand.press(edit self, at: Vec2, world: World) {
@@ -69,10 +75,11 @@ pub fn Hand.tap(edit self, at: Vec2, edit world: World) -> Bool {
     :walls => if edge_near(at) is some(edge) {
       world.set_open(edge, not world.labyrinth.maze.is_open(edge))
     }
-    :ask => @asked = minotaur_near(at, world)
+    :ask => @asked = asked_at(at, world)
     :signs => if cell_under(at) is some(cell) {
       if not world.labyrinth.has_signpost_at(cell) { return world.plant(cell) }
       world.pull_up(cell)
+      if @asked == :signpost(cell) { @asked = :nobody }
     }
   }
 
@@ -121,7 +128,13 @@ pub fn signpost_under(at: Vec2, world: World) -> Cell? {
   if world.labyrinth.has_signpost_at(cell) { cell } else { none }
 }
 
-pub fn minotaur_near(at: Vec2, world: World) -> Size? {
+// A signpost answers for its whole cell, however crowded that is.
+pub fn asked_at(at: Vec2, world: World) -> Asked {
+  if signpost_under(at, world) is some(cell) { return :signpost(cell) }
+  minotaur_near(at, world).map(who => Asked.minotaur(who)) else :nobody
+}
+
+fn minotaur_near(at: Vec2, world: World) -> Size? {
   var nearest: Size? = none, least = grab_radius
   cell = try cell_under(at)
   for who, mind in world.labyrinth.minds {

@@ -213,10 +213,10 @@ test "the keyboard reaches every cell and every wall" (x: grid.Column, y: grid.R
 test "a tap on a minotaur asks him, even in a crowd, and one at sea asks nobody" {
   var world = World.new(1), hand = holding(:ask)
   for who in 0..200 {
-    expect hand.tap(figures.chest_of(world, who, 0), edit world) and hand.asked == who
+    expect hand.tap(figures.chest_of(world, who, 0), edit world) and hand.asked == :minotaur(who)
   }
 
-  expect hand.tap(vec2(-3, 5), edit world) and hand.asked is none
+  expect hand.tap(vec2(-3, 5), edit world) and hand.asked == :nobody
 }
 
 test "a tap with Signs plants in its cell or pulls up what's there, and a drag does neither" {
@@ -227,4 +227,14 @@ test "a tap with Signs plants in its cell or pulls up what's there, and a drag d
   expect not hand.tap(vec2(23.1, 14.5), edit world) and hand.tap(vec2(20.1, 14.9), edit world)
   expect world.labyrinth.signposts.map(post => post.place) == [at(21, 14), at(22, 14)]
   expect world.has_changes() and places(world) == places(World.new(1, population: 1))
+}
+
+test "a signpost answers for its whole cell, until it's pulled up" {
+  var world = World.new(1), hand = holding(:ask)
+  cell = world.labyrinth.minds[0].at
+  expect world.plant(cell) and world.plant(at(0, 0))
+  expect hand.tap(figures.chest_of(world, 0, 0), edit world) and hand.asked == :signpost(cell)
+  hand.tool = :signs
+  expect hand.tap(vec2(0.5, 0.5), edit world) and hand.asked == :signpost(cell)
+  for _ in 0..2 { expect hand.tap(middle_of(cell), edit world) and hand.asked == :nobody }
 }

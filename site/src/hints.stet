@@ -1,6 +1,6 @@
 // Shows what the hand is holding, whom it has asked, and what a tap would do.
 import shading { Rgb, Vec2, rgb, vec2, white }
-import ./hand { Hand, cell_under, edge_near, minotaur_near, signpost_under, stack_near }
+import ./hand { Hand, asked_at, cell_under, edge_near, signpost_under, stack_near }
 import ./life/world { World }
 import ./rules/grid { Cell }
 import ./rules/maze { Edge }
@@ -31,7 +31,12 @@ pub fn haystacks(hand: Hand, world: World, spotlight: Spotlight) -> List<Haystac
 }
 
 pub fn strokes(hand: Hand, world: World, part_tick: F32) -> List<Stroke> {
-  var found = hand.asked.map(who => directions_of(who, world, part_tick)) else []
+  var found: List<Stroke> = match hand.asked {
+    :nobody => []
+    :minotaur(who) => directions_of(who, world, part_tick)
+    :signpost(cell) => [around_signpost(cell, white)]
+  }
+
   if under_pointer(hand, world, part_tick) is some(stroke) {
     found.push(stroke)
   } else if hand.at is some(at) {
@@ -74,13 +79,11 @@ fn under_pointer(hand: Hand, world: World, part_tick: F32) -> Stroke? {
     :signs if signpost_under(at, world) is some(cell) => around_signpost(cell, straw)
     :hay | :signs => ring(middle_of(try cell_under(at)), 0.42, straw)
     :walls => around_wall(try edge_near(at))
-    :ask => {
-      who = try minotaur_near(at, world)
-      if who == hand.asked {
-        none
-      } else {
-        ring(figures.chest_of(world, who, part_tick), 0.34, straw)
-      }
+    :ask => match asked_at(at, world) {
+      asked if asked == hand.asked => none
+      :nobody => none
+      :minotaur(who) => ring(figures.chest_of(world, who, part_tick), 0.34, straw)
+      :signpost(cell) => around_signpost(cell, straw)
     }
   }
 }

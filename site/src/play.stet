@@ -18,6 +18,7 @@ import ./rules/hay
 import ./rules/signpost
 import ./rules/topic { Topic }
 import ./scene/figures
+import ./scene/lens { middle_of }
 import ./scene/phantom
 import ./scene/placard { Placard }
 import ./scene/scene { Scene, Shot }
@@ -48,6 +49,8 @@ pub var viewport = Viewport.new()
 pub var hand = Hand.new()
 pub var spotlight = Spotlight {}
 
+pub live asked_signpost = @bulletin.signposts.first_where(post => @hand.asked == :signpost(post.place))
+
 pub var is_paused = false
 pub var is_hurried = false
 pub var is_following = false
@@ -59,7 +62,7 @@ var part_tick = 0.0
 // The panel may be a few ticks behind a world that's running, but not one that stands still.
 tested claim if @is_paused or @world.labyrinth.now == 0 {
   @bulletin.rumors == rumors.tally(@world.labyrinth)
-    and @answer == @hand.asked.map(who => interview.ask(@world, who))
+    and @answer == @hand.asked_minotaur().map(who => interview.ask(@world, who))
 }
 
 pub fn draw_on(canvas: HTMLCanvasElement) { @screen = canvas }
@@ -106,7 +109,7 @@ pub fn toggle_following() {
 }
 
 pub fn dismiss() {
-  @hand.asked = none
+  @hand.asked = :nobody
   refresh_panel()
 }
 
@@ -205,7 +208,7 @@ task run_frames {
     fit_to(canvas)
     world_seconds = seconds * speed()
     advance(world_seconds)
-    if @is_following and @hand.asked is some(who) {
+    if @is_following and @hand.asked is :minotaur(who) {
       @viewport.glide_toward(figures.chest_of(@world, who, F32(@part_tick)), seconds)
     }
 
@@ -242,7 +245,7 @@ fn placard_of(post: signpost.Signpost) -> Placard {
 // The panel reads these copies and not the world, so that it isn't redrawn at every tick.
 fn refresh_panel() {
   @bulletin.update(@world)
-  @answer = @hand.asked.map(who => interview.ask(@world, who))
+  @answer = @hand.asked_minotaur().map(who => interview.ask(@world, who))
   if @answer is none { @is_following = false }
   keep_answer_clear()
   if not @bulletin.rumors.any(rumor => rumor.topic == @spotlight.on) { @spotlight.on = none }
@@ -251,7 +254,12 @@ fn refresh_panel() {
 // An answer goes to the top or the bottom of the canvas, to get out of the way of whoever gave it.
 // It stays put while he's between these two heights, or he'd have it hopping to and fro.
 fn keep_answer_clear() {
-  share = @viewport.share_at(figures.chest_of(@world, @hand.asked else return, F32(@part_tick)))
+  share = @viewport.share_at(match @hand.asked {
+    :nobody => return
+    :minotaur(who) => figures.chest_of(@world, who, F32(@part_tick))
+    :signpost(cell) => middle_of(cell)
+  })
+
   if F64(share.x) * @viewport.width > answer_pixels { return }
   if share.y < 0.42 { @is_answer_low = true }
   if share.y > 0.48 { @is_answer_low = false }

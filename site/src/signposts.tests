@@ -1,7 +1,9 @@
 // Plants signposts on the page, and looks at what comes of it.
 import test_tabs { BrowserTab, css, in_row, wait }
+import ./life/world { World }
 import ./looking {
-  brightness, color_at, drag, draw, has_signpost, is_dyed, is_straw, open_page, paused_at, tap,
+  ask, believers_in, world_after, brightness, color_at, drag, draw, has_signpost, is_dyed, is_straw,
+  open_page, paused_at, tap,
 }
 import ./rules/samples { at }
 
@@ -88,4 +90,70 @@ test "a signpost and a stack in one cell can both be seen, in a crowd or at the 
   draw(tab)
   expect has_signpost(tab, at(21, 14), shift: -1.03) and is_straw(color_at(tab, 21.55, 14.55))
   expect has_signpost(tab, at(0, 0), shift: 1.03) and is_straw(color_at(tab, 0.35, 0.55))
+}
+
+// ## Asking
+
+// What the page's world should be by now, if it went on from `after_saffron_has_gone`.
+fn world_without_saffron(time: Duration) -> World {
+  var world = world_after(5s)
+  expect world.plant(at(21, 14)) and world.move_stack(at(21, 14), at(0, 0))
+  for _ in 0..time.ms() / 50 { world.step() }
+  world
+}
+
+test "a signpost that's asked gives its notice and its age, and a minotaur his warning" {
+  set_time_limit(720s)
+  tab = after_saffron_has_gone()
+  go_on_for(tab, 2s)
+  tab.click("Ask")
+  tap(tab, (21.5, 14.5))
+  expect tab.texts(css(".notices li")) == ["No hay at Saffron, 1 s ago"]
+
+  go_on_for(tab, 4s)
+  world = world_without_saffron(6s)
+  for has_story in [true, false] {
+    who = List.filled_by(2400, who => who).first_where(who => {
+      mind = world.labyrinth.minds[who]
+      (mind.story is not none) == has_story
+        and mind.warning is not none
+        and mind.at.distance_to(at(21, 14)) > 2
+    }) else panic("nobody has been warned")
+
+    ask(tab, world, who)
+    age = (220 - (world.labyrinth.minds[who].warning?.at else 0)) / 20
+    expect age >= 1 and tab.count(css(".notices")) == 0
+    expect tab.texts(css(".warning-held")) == ["His warning: No hay at Saffron, {age} s ago"]
+    tab.click("Let him be")
+  }
+
+  unwarned = believers_in(world, at(7, 6)).filter(who => world.labyrinth.minds[who].warning is none)
+  ask(tab, world, unwarned[0])
+  expect tab.count(css(".answer")) == 1 and tab.count(css(".warning-held")) == 0
+}
+
+test "a new signpost is blank and tells nobody, but is asked about, and then fills up" {
+  set_time_limit(720s)
+  tab = paused_at(170s)
+  believers = tab.texts(css(".rumor .count"))
+  tab.click("Signs")
+  tap(tab, (25.5, 4.5))
+  tab.click("Ask")
+  tap(tab, (25.5, 4.5))
+  expect tab.is_visible("It's blank.") and tab.texts(css(".rumor .count")) == believers
+  tab.click("New labyrinth")
+  tab.click("Keep this one")
+
+  // It's hurried, so this is 20 s of the world's time.
+  go_on_for(tab, 5s)
+  expect tab.texts(css(".notices li")) == [
+    "No hay at Poppy II, 18 s ago",
+    "No hay at Rose, 66 s ago",
+    "No hay at Lime, 67 s ago",
+    "No hay at Lapis, 2 min ago",
+  ]
+
+  tab.click("Signs")
+  tap(tab, (25.5, 4.5))
+  expect tab.count(css(".answer")) == 0
 }

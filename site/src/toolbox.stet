@@ -13,7 +13,7 @@ table title_of(tool: Tool) -> Str {
 table advice_for(tool: Tool) -> Str {
   :hay   => "Drag a haystack somewhere else, or tap the floor to add one. Nobody will be told."
   :walls => "Tap a wall to open it, or a gap to close it. Drag to tunnel or to build."
-  :ask   => "Tap a minotaur to ask him the way, and see where he thinks he's going."
+  :ask   => "Tap a minotaur to ask him the way and see it drawn, or a signpost to read it."
   :signs => "Tap a cell to plant a signpost for bad news, or tap one to pull it up."
 }
 

@@ -2,6 +2,7 @@
 import ../rules/grid { Cell, Heading }
 import ../rules/clock { Tick }
 import ../rules/labyrinth { Labyrinth }
+import ../rules/signpost { Notice }
 import ../rules/story { Story, ends_at_sighting, walked }
 import ../rules/topic { Topic }
 import ./body { Activity }
@@ -21,7 +22,7 @@ pub data Directions {
   verdict: Verdict,
 }
 
-pub data Interview { name: Text, activity: Activity, directions: Directions?, now: Tick }
+pub data Interview { name: Text, activity: Activity, directions: Directions?, warning: Notice?, now: Tick }
 
 pub fn ask(world: World, who: Size) -> Interview {
   require who < world.labyrinth.minds.size
@@ -37,6 +38,14 @@ pub fn ask(world: World, who: Size) -> Interview {
       and world.labyrinth.listed_topics().has(told.topic)
       and told.retellings == own.retellings
   }
+
+  // His warning is no newer either, and is given exactly while its rumor is listed.
+  claim result.warning
+    == (if asked.warning is some(held) and world.labyrinth.listed_topics().has(held.topic) {
+      asked.warning
+    } else {
+      none
+    })
 
   // He's only called right if his directions would get him to hay now, and then he always is.
   claim if result.directions is some(told) and asked.story is some(own) {
@@ -62,6 +71,7 @@ pub fn ask(world: World, who: Size) -> Interview {
     name: names.name_of(who),
     activity: world.herd.bodies[who].activity,
     directions,
+    warning: world.labyrinth.warning_of(who),
     now: world.labyrinth.now,
   }
 }
