@@ -236,5 +236,7 @@ test "a signpost answers for its whole cell, until it's pulled up" {
   expect hand.tap(figures.chest_of(world, 0, 0), edit world) and hand.asked == :signpost(cell)
   hand.tool = :signs
   expect hand.tap(vec2(0.5, 0.5), edit world) and hand.asked == :signpost(cell)
-  for _ in 0..2 { expect hand.tap(middle_of(cell), edit world) and hand.asked == :nobody }
+  for _ in 0..2 {
+    expect hand.tap(middle_of(cell), edit world) and hand.asked == :nobody
+  }
 }

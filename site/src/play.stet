@@ -49,7 +49,8 @@ pub var viewport = Viewport.new()
 pub var hand = Hand.new()
 pub var spotlight = Spotlight {}
 
-pub live asked_signpost = @bulletin.signposts.first_where(post => @hand.asked == :signpost(post.place))
+pub live asked_signpost =
+  @bulletin.signposts.first_where(post => @hand.asked == :signpost(post.place))
 
 pub var is_paused = false
 pub var is_hurried = false

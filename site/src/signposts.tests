@@ -6,6 +6,8 @@ import ./looking {
   open_page, paused_at, tap,
 }
 import ./rules/samples { at }
+import ./scene/lens { middle_of }
+import ./scene/signs
 
 with test_tabs
 
@@ -156,4 +158,44 @@ test "a new signpost is blank and tells nobody, but is asked about, and then fil
   tab.click("Signs")
   tap(tab, (25.5, 4.5))
   expect tab.count(css(".answer")) == 0
+}
+
+// ## Marks
+
+test "crosses in the rumor's color spread out from a signpost, and are shaded with their rumor" {
+  set_time_limit(720s)
+  tab = after_saffron_has_gone()
+  go_on_for(tab, 2s)
+  crosses = signs.of_herd(world_without_saffron(2s), 0).filter(sign => sign.shape == :cross)
+
+  // The signpost and the other crosses would hide some.
+  clear = crosses.filter(
+    cross => (cross.at - middle_of(at(21, 14))).length() > 2
+      and crosses.count(other => (other.at - cross.at).length() < 0.5) == 1
+  )
+  expect crosses.size > 100 and clear.size >= 5
+  for (picked, is_lit) in [("Mint", false), ("Saffron", true)] {
+    tab.click(in_row(picked, css("button")))
+    draw(tab)
+    for cross in clear[..5] {
+      middle = color_at(tab, F64(cross.at.x), F64(cross.at.y))
+      expect is_dyed(middle, :saffron) and (brightness(middle) > 130) == is_lit
+    }
+  }
+}
+
+test "everyone who's turned back has a cross for three seconds, and they get farther and farther" {
+  set_time_limit(120s)
+  var world = world_without_saffron(0s), totals: List<Int> = [0], farthest = List<F32>()
+  for tick in 1..=160 {
+    world.step()
+    totals.push(world.herd.turned_back)
+    crosses = signs.of_herd(world, 0).filter(sign => sign.shape == :cross)
+    expect crosses.size == totals[tick] - totals[max(tick - 60, 0)]
+    if tick % 20 == 0 {
+      farthest.push(crosses.map(cross => (cross.at - middle_of(at(21, 14))).length()).max() else 0)
+    }
+  }
+
+  expect farthest[0] < farthest[1] < farthest[3]
 }

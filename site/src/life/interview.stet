@@ -22,7 +22,13 @@ pub data Directions {
   verdict: Verdict,
 }
 
-pub data Interview { name: Text, activity: Activity, directions: Directions?, warning: Notice?, now: Tick }
+pub data Interview {
+  name: Text,
+  activity: Activity,
+  directions: Directions?,
+  warning: Notice?,
+  now: Tick,
+}
 
 pub fn ask(world: World, who: Size) -> Interview {
   require who < world.labyrinth.minds.size

@@ -13,7 +13,8 @@ const half_slate: Vec2 = vec2(0.62, 0.5)
 // It's enlarged once a cell takes fewer of the page's pixels than this.
 const least_cell_pixels: F32 = 22
 
-// `side` is -1.0 if the slate hangs to the west of its post, 1.0 to the east, and 0.0 if it's on top.
+// `side` is -1.0 if the slate hangs to the west of its post, 1.0 to the east, and 0.0 if it's on
+// top.
 pub data Placard { middle: Vec2, scale: F32, side: F32 }
 
 // `middle` is that of its part of the slate, and `size` is half of that part's height.

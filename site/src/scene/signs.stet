@@ -1,25 +1,36 @@
-// Small signs over the crowd: a spark that carries news from teller to listener, and a question
-// mark over anyone who has just been let down.
+// Small signs over the crowd: a spark that carries news from teller to listener, a question mark
+// over anyone who has just been let down, and a cross over anyone who has just been turned back.
 import math { pi }
 import shading { Quad, Rgb, Rgba, Vec2, saturate, sin, smoothstep, vec2, white }
 import ../life/world { World }
+import ../rules/clock { ticks_per_second }
 import ../rules/grid { cell_count }
 import ./figures
 import ./lens { Drawn, Lens, Sketch, capsule, color_of }
 import ./minotaur
-import ./spotlight { Spotlight }
+import ./spotlight { Spotlight, brightness_if }
 
 const spark_ticks: F32 = 9
+const cross_ticks: F32 = F32(3 * ticks_per_second)
 
 // Any more question marks than this in one cell would only make a blot.
 const most_questions = 3
 
-pub data Sign { at: Vec2, radius: F32, color: Rgb, is_question: Bool }
+pub type Shape = spark | question | cross
 
-// Only the rumors that the spotlight lights have any.
+pub data Sign { at: Vec2, radius: F32, color: Rgb, shape: Shape }
+
+// Only the rumors that the spotlight lights have any sparks or question marks. The crosses of the
+// others are shaded, and go underneath.
 pub fn of_herd(world: World, part_tick: F32, spotlight: Spotlight = Spotlight {}) -> List<Sign> {
   var signs = List<Sign>(), questions_in = List.filled(cell_count, 0)
+  var shaded = List<Sign>()
   for who, mind in world.labyrinth.minds {
+    if cross(world, who, part_tick, spotlight) is some(sign) {
+      is_lit = spotlight.lights(world.herd.bodies[who].setback?.about)
+      if is_lit { signs.push(sign) } else { shaded.push(sign) }
+    }
+
     if spark(world, who, part_tick, spotlight) is some(sign) { signs.push(sign) }
     if question(world, who, part_tick, spotlight) is some(sign) {
       questions_in[mind.at.index()] += 1
@@ -27,7 +38,7 @@ pub fn of_herd(world: World, part_tick: F32, spotlight: Spotlight = Spotlight {}
     }
   }
 
-  signs
+  shaded + signs
 }
 
 fn spark(world: World, who: Size, part_tick: F32, spotlight: Spotlight) -> Sign? {
@@ -43,7 +54,7 @@ fn spark(world: World, who: Size, part_tick: F32, spotlight: Spotlight) -> Sign?
     at: below - vec2(0, minotaur.height * 0.7 + arc * 0.25),
     radius: 0.12 + arc * 0.16,
     color: color_of(news.dye),
-    is_question: false,
+    shape: :spark,
   }
 }
 
@@ -59,7 +70,20 @@ fn question(world: World, who: Size, part_tick: F32, spotlight: Spotlight) -> Si
       - vec2(0, minotaur.height + 0.22 + sin(since * 0.25) * 0.02),
     radius: 0.24 * saturate(min(since + 1, until) / 4),
     color: color_of(about.dye),
-    is_question: true,
+    shape: :question,
+  }
+}
+
+// It's largest at first, which shows where a warning has got to, and shrinks away at the end.
+fn cross(world: World, who: Size, part_tick: F32, spotlight: Spotlight) -> Sign? {
+  setback = try world.herd.bodies[who].setback
+  since = F32(world.labyrinth.now - setback.at) + part_tick
+  if since >= cross_ticks { return none }
+  Sign {
+    at: figures.place_of(world, who, part_tick) - vec2(0, minotaur.height + 0.18),
+    radius: (0.24 + 0.14 * smoothstep(12, 0, since)) * saturate((cross_ticks - since) / 6),
+    color: color_of(setback.about.dye) * brightness_if(spotlight.lights(setback.about)),
+    shape: :cross,
   }
 }
 
@@ -69,15 +93,22 @@ pub Sign is Drawn {
   fn color_at(self, place: Vec2, view: Lens) -> Rgba {
     radius = max(@radius, 0.001)
     at = (place - @at) / radius
-    if not @is_question {
+    if @shape == :spark {
       // With no alpha, it adds its light to what's behind it.
       nearness = smoothstep(1, 0, at.length())
       return (@color * (nearness.powi(2) * 0.9) + white * nearness.powi(12)).with_alpha(0)
     }
 
     var sketch = Sketch { pixel: view.pixel / radius }
-    sketch.outline(question_mark(at), 0.16)
-    sketch.fill(question_mark(at), @color.mix(white, 0.4))
+    if @shape == :cross {
+      arms = capsule(at.abs(), Vec2.zero(), vec2(0.5, 0.5), 0.2)
+      sketch.outline(arms, 0.28)
+      sketch.fill(arms, @color)
+    } else {
+      sketch.outline(question_mark(at), 0.16)
+      sketch.fill(question_mark(at), @color.mix(white, 0.4))
+    }
+
     sketch.color
   }
 }

@@ -15,6 +15,6 @@ test "each spark and question mark is picked out with one rumor only" {
   topics = world.labyrinth.listed_topics()
   shown = topics.flat_map(topic => signs.of_herd(world, 0, Spotlight { on: topic }))
   all = signs.of_herd(world, 0)
-  expect all.any(sign => sign.is_question) and all.any(sign => not sign.is_question)
+  expect all.any(sign => sign.shape == :question) and all.any(sign => sign.shape == :spark)
   for sign in all { expect shown.count(other => other == sign) == 1 }
 }
