@@ -2,7 +2,7 @@ import test_tabs { open_tab, wait }
 import ./life/rumors
 import ./looking {
   brightness, color_at, drag, draw, is_dyed, is_in_view, is_stone, is_straw, loners, open_page,
-  world_after,
+  paused_at, world_after,
 }
 import ./rules/carving
 import ./rules/dye { Dye }
@@ -166,4 +166,29 @@ test "a haystack shrinks as it's eaten, and its pennant sinks with it" {
   expect is_straw(color_at(tab, x + 0.4, y + 0.65))
   expect is_dyed(color_at(tab, x + 0.65, y - 0.23), stack.dye)
     and brightness(color_at(tab, x + 0.65, y - 0.23)) > 200
+}
+
+test "a crowd shows its believers' color at every zoom" {
+  set_time_limit(720s)
+  expect world_after(170s).herd.crowd.in_cell(Cell { x: 38, y: 7 }).size == 71
+  tab = paused_at(170s)
+  tab.click("Ask")
+  for zoom in [1.0, 2.0, 4.0, 8.0] {
+    draw(tab)
+    colors = List.filled_by(
+      25,
+      k => color_at(tab, 38.5 + F64(k % 5 - 2) * 0.15 * zoom, 7.3 + F64(k / 5 - 2) * 0.12 * zoom),
+    )
+
+    // From close up, some of these points fall on the dark lines between figures.
+    lit = colors.filter(color => brightness(color) > 110)
+    expect lit.size > 12 and lit.count(color => is_dyed(color, :orchid)) * 4 >= lit.size * 3
+    if zoom == 8.0 { break }
+
+    // The drag brings the crowd back to where it was on the canvas.
+    tab.click("Zoom in")
+    drag(tab, (38.5, 7.3), (21.0, 14.0))
+  }
+
+  expect tab.is_disabled("Zoom in")
 }

@@ -69,12 +69,16 @@ fn Figure.draw_head(self, edit sketch: Sketch, at: Vec2) {
   // A horn is what's left of one disk when another is cut out of it.
   horns = max((at - vec2(0, -0.28)).length() - 0.27, 0.26 - (at - vec2(0, -0.39)).length())
   sketch.outline(min(skull, horns), 0.025)
-  sketch.fill(horns, ivory)
-  sketch.fill(skull, @hide * (1.15 - at.y * 1.5))
+
+  // Little else shows in a crowd, so his horns and his hood are dyed like his tunic.
+  sketch.fill(horns, @tunic)
+  sketch.fill(skull, @tunic * (0.62 - at.y * 1.2))
 
   // His face is hidden while he walks north.
   if @facing.y > -0.7 {
-    draw_face(edit sketch, at - vec2(@facing.x * 0.07, 0), @facing.x)
+    face = at - vec2(@facing.x * 0.07, 0)
+    sketch.fill(oval(face - vec2(0, 0.02), vec2(0.135, 0.115)), @hide * (1.15 - at.y * 1.5))
+    draw_face(edit sketch, face, @facing.x)
   }
 }
 
