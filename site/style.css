@@ -128,6 +128,7 @@ main { display: grid; grid-template: "panel stage" 100% / 300px 1fr; height: 100
 .transport .end { margin-left: auto; }
 
 main dialog { background: var(--panel); color: var(--ivory); }
+main dialog h3 { margin-bottom: 0; font-size: 16px; color: var(--straw); }
 main dialog h2 { color: var(--straw); outline: none; }
 
 @media (max-aspect-ratio: 1), (max-width: 640px) {

@@ -186,6 +186,10 @@ test "the help opens from the keyboard, and lists the keys" {
   tab.press("?")
   expect tab.has_text(css("dialog"), "in up to 26 steps")
     and tab.has_text(css("dialog"), "Change walls")
+  for words in ["Plant up to 3 with Signs", "turned back", "last 60 seconds", "Plant signposts"] {
+    expect tab.has_text(css("dialog"), words)
+  }
+
   expect tab.is_focused(css("dialog h2"))
   tab.click("Close")
   expect tab.count(css("dialog")) == 0
