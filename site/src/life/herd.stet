@@ -61,6 +61,8 @@ pub fn Herd.step(edit self, edit labyrinth: Labyrinth) {
   claim never uses Labyrinth.walk except [Herd.take_turn]
   claim identical(labyrinth.maze, before.maze) and labyrinth.now == before.now
   claim @matches(labyrinth) and @bodies.size == bodies_before.size
+  claim if before.has_no_bad_news() { labyrinth.has_no_bad_news() }
+
   claim every who in 0..@bodies.size {
     if bodies_before[who].ends <= before.now {
       has_had_turn(who, @bodies, before, labyrinth)
@@ -166,6 +168,8 @@ fn Herd.take_turn(edit self, edit labyrinth: Labyrinth, who: Size) {
   claim (@bodies[who].activity is :let_down(..)) == came_for_nothing
   claim @letdowns == old @letdowns + (if came_for_nothing { 1 } else { 0 })
 
+  claim if (old labyrinth).has_no_bad_news() { labyrinth.has_no_bad_news() }
+
   // It's his turn and nobody else's.
   claim @matches(labyrinth) and labyrinth.is_fresh_bad_news_true()
   claim has_had_turn(who, @bodies, old labyrinth, labyrinth)
@@ -208,6 +212,7 @@ spec fn has_only_talked(before: Labyrinth, after: Labyrinth) -> Bool {
     and after.now == before.now
     and after.hay.stacks == before.hay.stacks
     and after.hay.eaten == before.hay.eaten
+    and (if before.has_no_bad_news() { after.has_no_bad_news() })
     and (if before.is_fresh_bad_news_true() { after.is_fresh_bad_news_true() })
     and after.minds.size == before.minds.size
     and every who in 0..after.minds.size {
@@ -242,6 +247,11 @@ fn Herd.visit_signposts(edit self, edit labyrinth: Labyrinth, who: Size) {
   }
 
   for post in 0..labyrinth.signposts.size {
+    invariant (labyrinth.minds[who].story == believed and @turned_back == old @turned_back)
+      or (believed is not none
+        and labyrinth.minds[who].story is none
+        and @turned_back == old @turned_back + 1)
+
     labyrinth.chalk(who, post)
     @note_setback(who, labyrinth.read_signpost(who, post), labyrinth.now)
   }

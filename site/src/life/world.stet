@@ -47,12 +47,16 @@ pub type World {
           @labyrinth.maze.is_open(edge) != (old @labyrinth.maze).is_open(edge)
         })
   }
+  // Until there's a signpost, nobody has a warning, so there's nothing to turn anyone back.
+  claim every method except [plant] {
+    if (old @labyrinth).has_no_bad_news() { @labyrinth.has_no_bad_news() }
+  }
   // A minotaur's next turn is never more than eight seconds off.
   claim every body in @herd.bodies { body.ends <= @labyrinth.now + 8 * ticks_per_second }
 
 // The first stacks stand in the courtyards.
 pub fn World.new(seed: Int, population: Size = herd_size) -> World {
-  claim not result.has_changes()
+  claim not result.has_changes() and result.labyrinth.has_no_bad_news()
 
   var rng = random.stream(seed, 0)
   maze = carving.carve(edit rng)

@@ -60,6 +60,12 @@ pub type Labyrinth {
   claim every method {
     every topic in (old self).listed_topics() { @topics.has(topic) }
   }
+  // A rumor that's old enough to have a notice never comes back once it has left the list.
+  claim every method {
+    every topic: Topic {
+      if topic.since < old @now and @is_listed(topic) { (old self).is_listed(topic) }
+    }
+  }
   // No minotaur is ever lost, or gets to the other side of a wall.
   claim every method {
     @minds.size == old @minds.size
@@ -100,6 +106,9 @@ pub type Labyrinth {
       @minds[who].warning == (old @minds)[who].warning_beside(@minds[who].story)
     }
   }
+  claim every method except [plant] {
+    if (old self).has_no_bad_news() { @has_no_bad_news() }
+  }
   // Only finding a story false makes anyone doubt anything.
   claim every method except [check_story] {
     every who in 0..min(@minds.size, old @minds.size) {
@@ -125,6 +134,10 @@ pub spec fn Labyrinth.is_fresh_bad_news_true(self) -> Bool {
   every place: Cell {
     not (@was_seen_empty(place, @now) and @hay.has_stack_at(place))
   }
+}
+
+pub spec fn Labyrinth.has_no_bad_news(self) -> Bool {
+  @signposts.is_empty() and every mind in @minds { mind.warning is none }
 }
 
 // Whether a sighting's place has been seen empty, at its time or since.

@@ -8,7 +8,7 @@ pub const most_signposts = 3
 const most_notices = 4
 
 // Somebody saw that a rumor's place was empty, at this time.
-pub data Notice { topic: Topic, at: Tick }
+pub data Notice { topic: Topic, at: Tick } where topic.since < at
 
 pub fn Notice.beats(self, sighting: Sighting?) -> Bool {
   claim result == (sighting is some(seen) and seen.place == @topic.place and not seen.seen_at > @at)
