@@ -21,16 +21,16 @@ pub view Help() {
       </p>
       <h3>"Signposts"</h3>
       <p>
-        "Plant up to {most_signposts} with Signs, and tap one to pull it up. Whoever passes chalks "
-        "where and when he found hay gone, and reads what's there. A signpost keeps the four newest "
-        "notices, one to a rumor, and Ask lists them."
+        "Plant up to {most_signposts} with Signs, and tap one's cell to pull it up. Whoever comes "
+        "within reach chalks where and when he found hay gone, and reads what's there. A signpost "
+        "keeps the four newest notices, one to a rumor. Ask lists them, or a minotaur's warning."
       </p>
       <p>
         "A notice beats a story about its place whose sighting is no newer. A reader with such a "
         "story is turned back: he drops it, wastes no trip, and keeps the notice as his warning. "
-        "Other readers take the newest notice, unless they have newer news. He refuses stories that "
-        "his warning beats, and turns back anyone he meets who has one. Nobody else picks it up by "
-        "ear, so bad news burns along a rumor's believers and stops where they do."
+        "Other readers take the newest notice, unless they have newer news. Whoever has a warning "
+        "refuses any story that it beats, and turns back anyone he meets who believes one. Nobody "
+        "else picks it up by ear, so bad news burns along a rumor's believers and stops where they do."
       </p>
       <p>
         "Putting hay back wipes nothing, so a warning can turn someone back from hay that's there, "
