@@ -1,6 +1,6 @@
 # Asking the Way
 
-2,400 mild-mannered minotaurs are looking for supper in a labyrinth. Each remembers one story: the way to some hay, and when anyone last saw it. They compare stories whenever they meet, and wear the color of the one that they believe. Threads on the floor show each rumor running down the corridors, and fray as its news gets old. When a stack is eaten or moved, a dashed outline stays behind, and crowds go on arriving there.
+2,400 mild-mannered minotaurs are looking for supper in a labyrinth. Each remembers one story: the way to some hay, and when anyone last saw it. They compare stories whenever they meet, and wear the color of the one that they believe, up to the tips of their horns. Threads on the floor show each rumor running down the corridors, and fray as its news gets old. When a stack is eaten or moved, a dashed outline stays behind, and crowds go on arriving there, unless you plant a signpost.
 
     stet run     # serves it at http://127.0.0.1:8080, for a browser that has WebGPU
     stet test    # runs the tests, some of them in Chromium
@@ -12,7 +12,7 @@
 - **Walls.** Tap a wall to open it, or a gap to close it. Drag from a wall to tunnel, or from a gap to build. A tunnel opens the walls that it crosses, and the pressed one too if it leaves its first cell by the opposite side. A new wall closes the pressed gap too if its first length is in line with it.
 - **Ask.** Tap a minotaur to hear his directions and his warning, see the way drawn, and follow him. Tap a signpost's cell to list its notices, newest first. The answer shows whole, over the labyrinth, and leaves the list where it was.
 - **Signs.** Tap a cell to plant a blank signpost, up to three, or to pull up the one that's there, with its notices. It blocks nothing, and may share a cell with hay.
-- **Without a mouse.** W, A, S and D move the pointer. E taps there, or picks up a stack and then sets it down. The arrows, + and − move the view.
+- **Without a mouse.** 1 to 4 choose a tool. W, A, S and D move the pointer. E taps there, or picks up a stack and then sets it down. The arrows, + and − move the view.
 - **Rumors.** Press one in the list to pick it out: its believers, its threads, its stack or outline, and its share of the chart. The others' marks and notices are shaded. When it leaves the list, nothing is picked out.
 - **New labyrinth.** It asks first if you've changed a wall, moved or added a stack, or planted a signpost, even if you've since put it back. While it asks, no key uses a tool. What the farmer does isn't your change, and nor is anything that was refused. A reload starts afresh without asking.
 - Scroll or pinch to zoom, and drag to pan (with the Walls tool, by two fingers or the middle button). You can also pause or hurry. `?` lists the keys.
@@ -35,24 +35,28 @@ These are proved, however the minotaurs behave and whatever the player does. The
 - **Retelling never makes a sighting newer.** Every story's place, color and time are those of a sighting that some minotaur really made, of a stack that was within his reach. Only looking makes a sighting. A listener gets the teller's unchanged, and never ends up with older news than he had.
 - **Every route was walkable when its parts were learned.** It leads from where its holder stands to where the hay was seen, and each of its steps has been open at some time since that sighting. So it can be walked now, unless a wall has been closed since then.
 - **A route is adapted to where its holder stands.** It's cut short if it passes through his cell, and otherwise gains a step. That loses the story only if it would have more than 26.
-- **The fresher story wins, and then the shorter route.** A minotaur who's offered a story takes it up exactly when it's better than his own, neither he nor the teller can see that it's false, and he has no cause to doubt it. Only his last four letdowns give him cause, and each only about that place and about news that's no newer. If a wall let him down, he only doubts routes through that wall, so a letdown never turns him against directions that are true at the time. Looking around never costs him a better story whose hay is still there.
+- **The fresher story wins, and then the shorter route.** A minotaur who's offered a story takes it up exactly when it's better than his own, neither he nor the teller can see that it's false, and he has no cause to doubt it. Only his warning and his last four letdowns give him cause, and each only about that place and about news that's no newer. If a wall let him down, he only doubts routes through that wall, so a letdown never turns him against directions that are true at the time. Looking around never costs him a better story whose hay is still there.
 - **A false story is dropped.** When he checks his story, he drops it exactly if he can see that the hay has gone or that a wall blocks his next step. Nobody passes on or takes up such a story in the meantime.
-- **Nobody is lost, or walks, talks, sees or eats through a wall.** The wall that counts is the one between the two cells, going by their columns and rows.
-- **Only telling changes another's mind.** A minotaur who walks, looks or checks his story leaves all the others as they were. Eating, and changing the hay or the walls, change nobody's mind and make no sighting. A change to one wall touches no other wall and no hay, and a change to the hay touches no wall.
+- **Nobody is lost, or walks, talks, sees, eats, chalks, reads or warns through a wall.** The wall that counts is the one between the two cells, going by their columns and rows.
+- **Only telling and warning change another's mind.** A minotaur who walks, looks, reads or checks his story leaves all the others as they were. Eating, chalking, and changing the hay, the walls or the signposts, change nobody's mind and make no sighting. A change to one wall touches no other wall and no hay, and a change to the hay touches no wall.
 - **A rumor is all the stories about one place.** It's listed exactly while it has a stack or a believer, and as gone exactly when no stack stands at its place. No two that are listed share a place or a name, and each keeps its name for as long as it's listed. A stack that's set down where anyone believes there's hay takes the color that they wear.
+- **Bad news is never made up, or made newer.** Every notice and warning goes back to a minotaur who really saw that place empty at that very time. Only checking a story counts as seeing that.
+- **A warning only ever costs anyone a story that it beats.** A reader, or either of two who warn each other, is turned back exactly if a notice or the other's warning beats his story, and he then holds that notice and no new letdown. Nobody else gets a warning by ear, and nobody holds one along with a story about its place.
+- **A signpost keeps the four newest notices, one to a rumor.** Chalking leaves it with the newest of what it said and what he remembers of hay that had gone, and with nothing else. It only shows notices about listed rumors, and a rumor that has had one never returns to the list. There are three signposts at most, and no two share a cell.
 - **Hay is conserved, stack by stack.** Every portion that was delivered is in a stack or has been eaten. A supper comes out of the stack that he's eating at, a move carries the stack that was asked for, and neither touches any other. A stack starts with 240, there are at most eight, and no two share a cell.
 
 These are proved of the habits that the minotaurs and the farmer have now. They're in site/src/life, starting from herd.stet.
 
 - **Everyone takes his turns,** at least one every eight seconds of the world's time, and moves at most one cell in each.
-- **At each turn he checks and looks, and then meets,** whether he's hungry or full. For each cell in reach that has someone else in it, he and one of them each offer the other their story. He never ends a turn believing in hay that he could see wasn't there from where he began it, even if he ate the last of it.
+- **At each turn he checks and looks, chalks on each signpost and reads it, and then meets,** whether he's hungry or full. Nothing that he reads turns him back from hay that he can see. For each cell in reach that has someone else in it, he and one of them warn each other, and then each offer the other their story. He never ends a turn believing in hay that he could see wasn't there from where he began it, even if he ate the last of it.
 - **A hungry minotaur eats** if there's hay in reach. Otherwise he sulks exactly if he has just found his story false, which counts as one wasted trip, or else takes its next step, if he has one. A full one doesn't eat.
-- **The farmer** tries to set down one stack every five seconds while there are fewer than four, and at no other time. Neither he nor the minotaurs ever move a stack or change a wall.
-- **A minotaur who's asked** gives his own sighting's time, and the name that its rumor is listed under. He's called right exactly if his route would get him to hay now.
+- **The farmer** tries to set down one stack every five seconds while there are fewer than four, and at no other time. Neither he nor the minotaurs ever move a stack, change a wall, or plant or pull up a signpost.
+- **Until you plant a signpost,** nobody has a warning.
+- **A minotaur who's asked** gives his own sighting's time, and the name that its rumor is listed under. He's called right exactly if his route would get him to hay now. He gives his warning as he got it, exactly while its rumor is listed.
 
 One rule is proved of the page, in site/src/app.stet.
 
-- **Your changes aren't thrown away without asking.** The page only makes another labyrinth after you've said yes, or after finding this one unchanged. It counts as changed exactly once you've changed a wall or the hay.
+- **Your changes aren't thrown away without asking.** The page only makes another labyrinth after you've said yes, or after finding this one unchanged. It counts as changed exactly once you've changed a wall or the hay, or planted a signpost.
 
 Otherwise the proofs stop at the world's values, so they don't cover which change a tap asks for, or what's drawn and written. They also don't say that the world never panics. Indexes, sums and the limits on types, such as a route's 26 steps, are checked at run time wherever the compiler hasn't proved them.
 
@@ -61,9 +65,11 @@ These are only tested:
 - How soon a minotaur is hungry again, where he wanders, which of a crowd he meets, and so how fast news spreads.
 - Where the farmer puts a stack, and that one which takes over no rumor gets a color that no standing stack has.
 - Which name a new rumor takes, and how it's spelled. To the proofs, a name is a color and a number.
+- That with no signpost the world runs exactly as it did before there were any, for two seeds. How many trips a signpost saves.
+- That a letdown is chalked under the rumor that it was about, and that a warning whose rumor has left the list refuses nothing. A plain model checks those, and all the rules of notices and warnings, in random games.
 - That a new labyrinth is all connected, for generated seeds. That the herd stays spread out and goes on eating and being let down, for the few seeds and minutes that are tried.
 - That "New labyrinth" doesn't ask when there's no need, and that keeping the old one changes nothing.
-- The tools, by pointer and by keyboard, the panel's figures, what a pressed rumor picks out, the words and arrows of an answer, and the picture. Tests look at pixels for the walls, minotaurs, haystacks, threads, sparks, outlines, question marks and routes. They use Chromium's software GPU, and it hasn't been run on a real one.
+- The tools, by pointer and by keyboard, the panel's totals and other figures, where an answer shows, what a pressed rumor picks out, the words and arrows of an answer, and the picture. Tests look at pixels for the walls, minotaurs, haystacks, threads, sparks, outlines, question marks, crosses, signposts, crowds and routes. They use Chromium's software GPU, and it hasn't been run on a real one.
 
 As a check on the proofs, a test also compares every story with a separate record of the past, while walls and hay are changed at random.
 
@@ -73,6 +79,12 @@ As a check on the proofs, a test also compares every story with a separate recor
 - He believes his own eyes. Of two stacks in sight, he prefers the one in his own cell, since its route is shorter.
 - A route is a list of steps, which grows as he walks away from the hay. He forgets a story that gets too long.
 - Bad news is only passed on by way of a signpost. But he remembers his last four letdowns, or the next in the queue would talk him back into the same story.
+- Between notices of the same age, the one that's already on the signpost comes first, and keeps its place.
+- A reader only considers the newest notice as a warning. If he has a newer story about that one's place, he takes none of the others.
+- Two who meet both speak before either listens, so each can turn the other back. One who's turned back keeps the notice that did it, even if the warning that he had was newer.
+- A letdown is only chalked while its rumor is listed, and never under a later rumor at the same place.
+- A signpost is tapped by its cell, and with Ask it answers for all of that. Its slate hangs to one side if there's hay there too.
+- An answer moves between the top and the bottom of the picture to keep clear of whoever gave it.
 - A stack feeds 240. A farmer comes by every five seconds, and brings another if there are fewer than four. He counts hay that's walled in, so walling in four stacks ends all suppers until one is let out.
 - There are ten colors, so two rumors may share one. A new rumor takes the first of "Mint", "Mint II", "Mint III" and so on, for its color, that no listed rumor has.
 - A step that has begun is drawn to its end, even if its wall has just been closed. A minotaur counts as in a cell from when he sets out for it.
@@ -82,4 +94,4 @@ As a check on the proofs, a test also compares every story with a separate recor
 
 It's all in site/src. rules/ has the proved state, in whole numbers. life/ has the minotaurs' habits, the farmer and the tallies, with the claims about those, and scene/ has the shaders. The files at the top are the page: play.stet has its state and its loop, and hand.stet turns taps, drags and keys into changes.
 
-The page uses Stet's look, icons, dialog, toasts, tooltips, shortcuts and gestures, and extra/zoomable's rules and buttons. It leaves three parts that might have fit. The `Zoomable` view enlarges markup and takes every drag, where this canvas has to be redrawn sharp and share drags with the tools. extra/data_table is for sorting and filtering, and the list of rumors is a legend whose rows are buttons. extra/panes would resize the panel, which has nothing to gain from more width.
+The page uses Stet's look, icons, dialog, toasts, tooltips, shortcuts and gestures, and extra/zoomable's rules and buttons. It leaves four parts that might have fit. The `Zoomable` view enlarges markup and takes every drag, where this canvas has to be redrawn sharp and share drags with the tools. extra/data_table is for sorting and filtering, and the list of rumors is a legend whose rows are buttons. extra/panes would resize the panel, which has nothing to gain from more width. widgets/floating would keep an answer right beside the minotaur, where it would cover his route and walk about with him.
