@@ -62,7 +62,7 @@ fn outcome(tool: Tool, use_it: fn(test_tabs.BrowserTab)) -> (Text, Bool) {
   wait(500ms)
   press_each(tab, "p {Int(tool) + 1}")
   use_it(tab)
-  point_at(tab, (1.5, 1.5))
+  point_at(tab, (40.5, 1.5))
   draw(tab)
   seen = (tab.screen(), is_stone(color_at(tab, 24.0, 14.5)))
   tab.close()
