@@ -10,11 +10,12 @@
 
 - **Hay.** Drag a haystack somewhere else, or tap the floor to add one, up to eight. A moved stack gets a new color, so you can watch the new rumor chase the old one. But a stack that's set down where a listed rumor points, by you or the farmer, takes over that rumor, with its color, name and believers. That's the only way for two standing stacks to share a color.
 - **Walls.** Tap a wall to open it, or a gap to close it. Drag from a wall to tunnel, or from a gap to build. A tunnel opens the walls that it crosses, and the pressed one too if it leaves its first cell by the opposite side. A new wall closes the pressed gap too if its first length is in line with it.
-- **Ask.** Tap a minotaur to hear his directions and his warning, see the way drawn, and follow him. Tap a signpost's cell to list its notices, newest first. The answer shows whole, over the labyrinth, and leaves the list where it was.
-- **Signs.** Tap a cell to plant a blank signpost, up to three, or to pull up the one that's there, with its notices. It blocks nothing, and may share a cell with hay.
-- **Without a mouse.** 1 to 4 choose a tool. W, A, S and D move the pointer. E taps there, or picks up a stack and then sets it down. The arrows, + and − move the view.
+- **Ask.** Tap a minotaur to hear his directions and his warning, see the way drawn, and follow him. Tap a signpost's slate or its cell to list its notices, newest first. The answer shows whole, over the labyrinth, and leaves the list where it was.
+- **Carry him.** Press this button on a minotaur's answer, or C, and the next tap or E sets him down in any cell, whatever walls lie between. Until then he goes about his business, and you can pan and zoom. Escape, another tool, or a tap on the sea or on his own cell calls it off. Either way, his answer comes back.
+- **Signs.** Tap a cell to plant a blank signpost, up to three. Tap one's slate or its cell to pull it up, with its notices. It blocks nothing, and may share a cell with hay.
+- **Without a mouse.** 1 to 4 choose a tool. W, A, S and D move the pointer. E taps there, or picks up a stack and then sets it down. It goes by the cell, whatever slate hangs over that. The arrows, + and − move the view.
 - **Rumors.** Press one in the list to pick it out: its believers, its threads, its stack or outline, and its share of the chart. The others' marks and notices are shaded. When it leaves the list, nothing is picked out.
-- **New labyrinth.** It asks first if you've changed a wall, moved or added a stack, or planted a signpost, even if you've since put it back. While it asks, no key uses a tool. What the farmer does isn't your change, and nor is anything that was refused. A reload starts afresh without asking.
+- **New labyrinth.** It asks first if you've changed a wall, moved or added a stack, planted a signpost or carried someone, even if you've since put it back. While it asks, no key uses a tool. What the farmer does isn't your change, and nor is anything that was refused. A reload starts afresh without asking.
 - Scroll or pinch to zoom, and drag to pan (with the Walls tool, by two fingers or the middle button). You can also pause or hurry. `?` lists the keys.
 
 ## How bad news travels
@@ -27,6 +28,12 @@ Minotaurs are too polite to complain aloud, but they'll chalk on a signpost and 
 - **Repeating.** When two meet, before they offer stories, each turns the other back if his warning beats the other's story. Nobody else picks up a warning by ear. So bad news burns along a rumor's believers, and stops where they do. Each who's turned back shows a cross in that rumor's color for three seconds.
 - **Going stale.** Putting hay back wipes nothing, so a warning can turn someone back from hay that's there, until a newer sighting reaches him. Notices and warnings don't keep a rumor listed, and are gone when it leaves the list.
 - **The totals.** "Turned back" counts each story that's dropped this way. It, "Suppers" and "Wasted trips" also show how many came in the last 60 seconds of the world's time.
+
+## Playing courier
+
+- **He's the same minotaur,** with the same hunger, warning and letdowns. He appears at once, even during a pause. Whatever he was doing is over, and he takes a turn at the next tick. Being carried adds to no total, though that turn may.
+- **He forgets his story, unless he still knows the way.** A route has to lead from where its holder stands, and he learns no turns in the air. So it's cut short if he's set down on it, and gains a step in a cell that opens onto the one that he left, as if he'd walked. Anywhere else it's forgotten, which is no letdown. So a courier can take bad news anywhere, but not the way to hay.
+- **Nobody else is changed,** and no wall, hay or signpost. But if he forgets the last story about hay that has gone, that rumor leaves the list as any does, and its notices and warnings go with it.
 
 ## Its rules
 
@@ -83,7 +90,9 @@ As a check on the proofs, a test also compares every story with a separate recor
 - A reader only considers the newest notice as a warning. If he has a newer story about that one's place, he takes none of the others.
 - Two who meet both speak before either listens, so each can turn the other back. One who's turned back keeps the notice that did it, even if the warning that he had was newer.
 - A letdown is only chalked while its rumor is listed, and never under a later rumor at the same place.
-- A signpost is tapped by its cell, and with Ask it answers for all of that. Its slate hangs to one side if there's hay there too.
+- A signpost is tapped by its slate, frame and all, or by whatever of its cell no other slate covers. Its slate hangs to one side if there's hay there too. Of slates that overlap, the one that was planted last is uppermost, and takes the tap.
+- For calling off a carry, a minotaur's own cell is the one that he counts as in, and also the one that he's leaving, for as long as he's drawn there. Choosing Ask again doesn't call it off.
+- A cross goes with whoever is carried. A spark that was flying to him or from him goes out.
 - An answer moves between the top and the bottom of the picture to keep clear of whoever gave it.
 - A stack feeds 240. A farmer comes by every five seconds, and brings another if there are fewer than four. He counts hay that's walled in, so walling in four stacks ends all suppers until one is let out.
 - There are ten colors, so two rumors may share one. A new rumor takes the first of "Mint", "Mint II", "Mint III" and so on, for its color, that no listed rumor has.
