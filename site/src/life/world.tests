@@ -331,3 +331,16 @@ test "a signpost that's planted long after the hay has gone still saves trips" {
   expect world.labyrinth.minds == unsigned.labyrinth.minds and world.chalked_names() == []
   expect world.trips_wasted_on(poppy, 20) < 25 and unsigned.trips_wasted_on(poppy, 20) == 64
 }
+
+// ## Carrying
+
+// The fingerprint was taken from the program as it was before anyone could be carried.
+test "until someone is carried, a world with a signpost runs exactly as it always has" {
+  set_time_limit(120s)
+  var world = World.new(1)
+  world.run(5)
+  expect world.plant(saffron) and world.move_stack(saffron, Cell { x: 0, y: 0 })
+  world.run(25)
+  expect world.totals() == Totals { suppers: 902, letdowns: 16, turned_back: 451 }
+  expect world.fingerprint() == 328_647_410
+}
