@@ -66,8 +66,9 @@ pub type Labyrinth {
       if topic.since < old @now and @is_listed(topic) { (old self).is_listed(topic) }
     }
   }
-  // No minotaur is ever lost, or gets to the other side of a wall.
-  claim every method {
+  // No minotaur is ever lost, or gets to the other side of a wall unless he's carried.
+  claim every method { @minds.size == old @minds.size }
+  claim every method except [carry] {
     @minds.size == old @minds.size
       and every who in 0..@minds.size { @maze.are_in_reach((old @minds)[who].at, @minds[who].at) }
   }
@@ -79,10 +80,10 @@ pub type Labyrinth {
   claim every method except [eat, deliver_stack, move_stack] {
     @hay.stacks == old @hay.stacks and @hay.eaten == old @hay.eaten
   }
-  claim every method except [walk] {
+  claim every method except [walk, carry] {
     every who in 0..min(@minds.size, old @minds.size) { @minds[who].at == (old @minds)[who].at }
   }
-  claim every method except [tell, check_story, look_for_hay, walk, read_signpost, warn] {
+  claim every method except [tell, check_story, look_for_hay, walk, read_signpost, warn, carry] {
     identical(@minds, old @minds)
   }
   // However much they gossip, nobody has a sighting that someone didn't have already.
@@ -92,8 +93,8 @@ pub type Labyrinth {
         or any source in old @minds { source.story?.sighting == mind.story?.sighting }
     }
   }
-  // Nobody takes up a story that he can see is false, though he may walk into sight of its fault.
-  claim every method except [walk] {
+  // Nobody takes up a story that he can see is false, though he may come into sight of its fault.
+  claim every method except [walk, carry] {
     every who in 0..min(@minds.size, old @minds.size) {
       @minds[who].story == (old @minds)[who].story
         or not is_plainly_false(@minds[who].story, @minds[who].at, @maze, @hay)
@@ -525,6 +526,35 @@ pub fn Labyrinth.eat(edit self, who: Size, place: Cell) -> Bool {
 
 // ## What can be done to them
 // Nobody is told of these changes. Each minotaur has to find out for himself.
+
+// Puts a minotaur in any cell, whatever walls lie between.
+pub fn Labyrinth.carry(edit self, who: Size, to: Cell) {
+  require who < @minds.size
+
+  claim @is_after_carrying(who, to, old self)
+
+  // He learns nothing by it, and is never left with a route that starts somewhere else.
+  claim if @minds[who].story is some(own) {
+    own.sighting == (old @minds)[who].story?.sighting and own.leads_from(to, @maze)
+  }
+
+  @minds[who].be_carried(to, @maze)
+}
+
+// Whether one minotaur has been put in a cell, with all that he knew but a story whose way he has
+// lost, and nothing else has changed.
+pub spec fn Labyrinth.is_after_carrying(self, who: Size, to: Cell, before: Labyrinth) -> Bool {
+  (some(mind), some(was)) = (@minds.get(who), before.minds.get(who)) else return false
+  mind.at == to
+    and mind.story == was.story?.carried(was.at, to, @maze)
+    and mind.warning == was.warning
+    and mind.has_same_letdowns(was)
+    and only_changes(who, before.minds, @minds)
+    and identical(@maze, before.maze)
+    and identical(@hay, before.hay)
+    and identical(@signposts, before.signposts)
+    and @now == before.now
+}
 
 // Whether a color is the right one for a stack that's set down in an empty cell. That's the one
 // that its believers wear, or else the new one.

@@ -118,3 +118,45 @@ test "of two stacks in sight, he prefers the one in his own cell, whichever came
   expect labyrinth.deliver_stack(first, :mint) and labyrinth.deliver_stack(second, :poppy)
   expect labyrinth.look_for_hay(0) == at(9, 5) and labyrinth.story_of(0).route == []
 }
+
+// ## Carrying
+
+test "one who's set down on his route keeps the rest of it, even beyond a new wall" {
+  var labyrinth = after_one_sighting()
+  labyrinth.set_open(Edge { cell: at(8, 5), is_north: false }, false)
+  (x, before) = (each(8, 9, 10), labyrinth.story_of(0))
+  labyrinth.carry(0, at(x, 5))
+  expect labyrinth.story_of(0) == Story { ..before, route: List.filled(10 - x, Heading.east) }
+}
+
+test "one who's set down a step away knows the way back, unless that's through a wall" {
+  var labyrinth = after_one_sighting()
+  is_open = each(true, false)
+  labyrinth.set_open(Edge { cell: at(7, 5), is_north: true }, is_open)
+  labyrinth.carry(0, at(7, 4))
+  expect labyrinth.minds[0].story?.route
+    == (if is_open { [Heading.east, :east, :east, :south] } else { none })
+}
+
+test "anywhere else he forgets his story, but isn't let down, and will hear it again" {
+  var labyrinth = after_one_sighting()
+  expect labyrinth.tell(0, 1)
+  other = copy labyrinth.minds[1]
+  labyrinth.carry(0, at(5, 5))
+  expect labyrinth.minds == [Mind.new(at(5, 5)), other]
+  expect labyrinth.tell(1, 0) and labyrinth.story_of(0).route.size == 5
+}
+
+test "a rumor of hay that has gone ends if its last believer is carried off his route" {
+  var labyrinth = after_one_sighting([at(9, 5)])
+  expect labyrinth.look_for_hay(2) == at(10, 5) and labyrinth.plant(at(9, 5))
+  expect labyrinth.move_stack(at(10, 5), at(30, 20), :poppy)
+  labyrinth.tick()
+  expect labyrinth.check_story(2) == :hay_gone
+  labyrinth.chalk(2, 0)
+  expect labyrinth.read_signpost(2, 0) is none and labyrinth.warning_of(2) is not none
+
+  labyrinth.carry(0, at(20, 20))
+  expect not labyrinth.has_rumor_at(at(10, 5)) and labyrinth.warning_of(2) is none
+  expect labyrinth.as_shown(labyrinth.signposts[0]).notices == []
+}

@@ -1,5 +1,5 @@
-// Where one minotaur stands, what he believes, and the four things that can change his mind:
-// hearing, seeing, walking and being warned.
+// Where one minotaur stands, what he believes, and the five things that can change his mind:
+// hearing, seeing, walking, being warned and being carried.
 import ./clock { Tick }
 import ./grid { Cell, Heading }
 import ./hay { Hay, Sighting }
@@ -193,4 +193,9 @@ pub fn Mind.walk(edit self, heading: Heading, maze: Maze) -> Bool {
   @story = @story?.adapted(@at, next, maze)
   @at = next
   true
+}
+
+pub fn Mind.be_carried(edit self, to: Cell, maze: Maze) {
+  @story = @story?.carried(@at, to, maze)
+  @at = to
 }

@@ -75,6 +75,20 @@ pub fn Story.adapted(self, from: Cell, to: Cell, maze: Maze) -> Story? {
   Story { ..self, route: @route + [try to.heading_to(from)] }
 }
 
+// The story of someone who's carried from one cell to another. He learns no turns in the air, so
+// it's lost unless he's set down on its route, or where he could have got with one step.
+pub fn Story.carried(self, from: Cell, to: Cell, maze: Maze) -> Story? {
+  claim result == match left_on_reaching(to, @route, from) {
+    some(left) => some(Story { ..self, route: @route[..left] })
+    none => @adapted(from, to, maze)
+  }
+
+  claim if result is some(story) and @leads_from(from, maze) { story.leads_from(to, maze) }
+
+  left = @steps_left_at(to, from, maze) else return @adapted(from, to, maze)
+  Story { ..self, route: @route[..left] }
+}
+
 // How many steps remain when the route reaches a cell, or none if it never does.
 fn Story.steps_left_at(self, goal: Cell, from: Cell, maze: Maze) -> Size? {
   claim result == left_on_reaching(goal, @route, from)

@@ -155,7 +155,7 @@ fn Model.meddle(edit self, edit labyrinth: Labyrinth, edit rng: Rng) {
 
 // Everyone's deeds are mixed up together, in an order that no herd would keep. Only a third of
 // them check their stories, and another third listen to none, so that many old rumors last.
-fn played(seed: Int) -> Model {
+fn played(seed: Int, has_couriers: Bool = false) -> Model {
   var walls = Maze.new(), rng = random.new(seed)
   for cell in grid.all_cells().filter(cell => cell.x < side and cell.y < side) {
     if cell.x > 0 { set_wall(edit walls, cell, :west, true) }
@@ -172,7 +172,11 @@ fn played(seed: Int) -> Model {
       4 | 5 => if who % 3 == 0 or labyrinth.minds[who].story is none {
         _ = labyrinth.look_for_hay(who)
       }
-      6 => _ = labyrinth.walk(who, Heading.all[rng.below(4)])
+      6 => if has_couriers and rng.chance(0.5) {
+        labyrinth.carry(who, any_cell(edit rng))
+      } else {
+        _ = labyrinth.walk(who, Heading.all[rng.below(4)])
+      }
       7..=9 => for post in 0..model.posts.size {
         model.visit(edit labyrinth, who, post)
         model.compare(labyrinth)
@@ -189,6 +193,11 @@ fn played(seed: Int) -> Model {
 test "whoever does what, the notices and warnings agree with the model" (seed: u16) {
   set_time_limit(120s)
   _ = played(seed)
+}
+
+test "they agree with it when minotaurs are carried about too" (seed: u16) {
+  set_time_limit(120s)
+  _ = played(seed, has_couriers: true)
 }
 
 test "the model's games do turn minotaurs back, and fill signposts up" {
