@@ -384,3 +384,41 @@ fn Herd.set_out(
   body.heading = heading
   body.begin(activity, from, labyrinth.now, body.pace + dawdling + jostling)
 }
+
+// ## Being carried
+
+pub fn Herd.carry(edit self, edit labyrinth: Labyrinth, who: Size, to: Cell) {
+  proved require @matches(labyrinth)
+  require who < labyrinth.minds.size
+
+  claim @matches(labyrinth) and labyrinth.is_after_carrying(who, to, old labyrinth)
+  claim @is_after_carrying(who, to, labyrinth.now, old self)
+
+  @crowd.move(who, labyrinth.minds[who].at, to)
+  labyrinth.carry(who, to)
+  edit body = @bodies[who]
+  activity: Activity = if not body.is_hungry(labyrinth.now) {
+    :strolling
+  } else if labyrinth.minds[who].story is none {
+    :searching
+  } else {
+    :following
+  }
+
+  body.begin(activity, to, labyrinth.now, 0)
+}
+
+// Whether one minotaur stands in a cell, as hungry as he was, with no meal or sulk to finish and
+// his turn due. Nobody else's body has changed, and nothing has been counted.
+pub spec fn Herd.is_after_carrying(self, who: Size, to: Cell, now: Tick, before: Herd) -> Bool {
+  (some(body), some(was)) = (@bodies.get(who), before.bodies.get(who)) else return false
+  body.came_from == to
+    and body.ends == now
+    and body.activity is :strolling | :searching | :following
+    and body.hungry_at == was.hungry_at
+    and body.pace == was.pace
+    and @letdowns == before.letdowns
+    and @turned_back == before.turned_back
+    and @bodies.size == before.bodies.size
+    and every other in 0..@bodies.size { other == who or @bodies[other] == before.bodies[other] }
+}

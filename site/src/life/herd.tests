@@ -258,3 +258,84 @@ test "one who's turned back takes the older, true story of the one who warned hi
   herd.meet_neighbors(edit labyrinth, each(1, 2))
   expect labyrinth.minds[1].story?.sighting.dye == :sky and herd.turned_back == 1
 }
+
+// ## Carrying
+
+fn Herd.tick(edit self, edit labyrinth: Labyrinth) {
+  labyrinth.tick()
+  @step(edit labyrinth)
+}
+
+test "one who's carried to hay learns nothing until the next tick, and then eats if he's hungry" {
+  var labyrinth = Labyrinth.new(corridor(5), [at(0, 0)])
+  expect labyrinth.deliver_stack(at(7, 6), :lapis)
+  is_hungry = each(true, false)
+  var herd = if is_hungry { hungry_herd(labyrinth) } else { full_herd(labyrinth) }
+  herd.run(edit labyrinth, 1)
+  herd.carry(edit labyrinth, 0, at(7, 6))
+  expect labyrinth.minds[0].story is none and labyrinth.hay.stacks[0].portions == 240
+  expect herd.bodies[0].activity == (if is_hungry { Activity.searching } else { :strolling })
+
+  herd.tick(edit labyrinth)
+  expect labyrinth.minds[0].story?.sighting.dye == :lapis
+  expect labyrinth.hay.stacks[0].portions == (if is_hungry { 239 } else { 240 })
+  expect (herd.bodies[0].activity == :eating(at(7, 6))) == is_hungry
+}
+
+test "one who's carried off in the middle of his supper is full, and doesn't have another" {
+  var labyrinth = knowing_the_way(1)
+  var herd = hungry_herd(labyrinth)
+  herd.run(edit labyrinth, 1)
+  expect herd.bodies[0].activity == :eating(at(0, 0))
+  herd.carry(edit labyrinth, 0, at(0, 0))
+  expect herd.bodies[0].activity == :strolling
+  herd.tick(edit labyrinth)
+  expect labyrinth.hay.eaten == 1 and labyrinth.minds[0].at == at(1, 0)
+}
+
+test "one who's carried along his route goes on following it" {
+  var labyrinth = knowing_the_way(4)
+  var herd = hungry_herd(labyrinth)
+  herd.carry(edit labyrinth, 0, at(2, 0))
+  expect herd.bodies[0].activity == :following
+  herd.tick(edit labyrinth)
+  expect labyrinth.minds[0].at == at(1, 0)
+}
+
+test "one who's carried to a signpost stops sulking, and chalks his letdown at the next tick" {
+  var labyrinth = Labyrinth.new(corridor(20), [at(1, 0), at(1, 0)])
+  expect labyrinth.deliver_stack(at(0, 0), :mint) and labyrinth.plant(at(30, 20))
+  for who in 0..2 { expect labyrinth.look_for_hay(who) is not none }
+  for _ in 0..18 { expect labyrinth.walk(1, :east) }
+  expect labyrinth.move_stack(at(0, 0), at(40, 20), :poppy)
+  while labyrinth.now < 199 { labyrinth.tick() }
+  var herd = hungry_herd(labyrinth)
+  for _ in 0..41 { herd.tick(edit labyrinth) }
+  expect herd.bodies[0].activity is :let_down(..) and herd.letdowns == 1
+
+  herd.carry(edit labyrinth, 0, at(30, 20))
+  expect herd.bodies[0].activity == :searching and labyrinth.signposts[0].notices == []
+  herd.tick(edit labyrinth)
+  shown = labyrinth.as_shown(labyrinth.signposts[0]).notices
+  expect shown.map(notice => (notice.topic.name(), notice.at)) == [("Mint", 200)]
+  expect labyrinth.now == 241 and herd.letdowns == 1
+}
+
+test "one who's carried from a crowd into a closed cell hears nothing, until he's let out" {
+  var labyrinth = Labyrinth.new(corridor(3), List.filled(12, at(1, 0)))
+  var herd = hungry_herd(labyrinth, each(0..5))
+  herd.carry(edit labyrinth, 4, at(1, 1))
+  expect labyrinth.deliver_stack(at(0, 0), :mint)
+  for _ in 0..200 {
+    herd.tick(edit labyrinth)
+    expect labyrinth.minds[4].at == at(1, 1) and labyrinth.minds[4].story is none
+  }
+
+  expect labyrinth.minds.count(mind => mind.story is not none) == 11
+  labyrinth.set_open(maze.Edge { cell: at(1, 1), is_north: true }, true)
+  for _ in 0..20 {
+    if labyrinth.minds[4].at == at(1, 1) { herd.tick(edit labyrinth) }
+  }
+
+  expect labyrinth.minds[4].at == at(1, 0) and labyrinth.minds[4].story is not none
+}

@@ -24,9 +24,14 @@ pub type World {
   logbook: Logbook = Logbook.new(),
 }
   claim @herd.matches(@labyrinth)
-  // Nothing that the player does moves a minotaur or changes his mind.
-  claim every method except [step] {
-    identical(@labyrinth.minds, old @labyrinth.minds) and @labyrinth.now == old @labyrinth.now
+  claim every method except [step] { @labyrinth.now == old @labyrinth.now }
+  // Nothing that the player does moves a minotaur or changes his mind, short of carrying him.
+  claim every method except [step, carry] { identical(@labyrinth.minds, old @labyrinth.minds) }
+  // However time passes, nobody gets past a wall unless the player carries him.
+  claim every method except [carry] {
+    every who in 0..min(@labyrinth.minds.size, old @labyrinth.minds.size) {
+      (old @labyrinth.maze).are_in_reach((old @labyrinth.minds)[who].at, @labyrinth.minds[who].at)
+    }
   }
   // Changing the hay leaves the walls alone, and changing a wall leaves the hay alone.
   claim every method except [set_open] { identical(@labyrinth.maze, old @labyrinth.maze) }
@@ -36,13 +41,14 @@ pub type World {
   claim every method except [step, plant, pull_up] {
     identical(@labyrinth.signposts, old @labyrinth.signposts)
   }
-  // It counts as changed from when the player first changes a wall, the hay or a signpost, and not
-  // before.
+  // It counts as changed from when the player first changes a wall, the hay or a signpost, or
+  // carries someone, and not before.
   claim every method except [step] {
     @has_changes()
       == (old @has_changes()
         or @labyrinth.hay.stacks != old @labyrinth.hay.stacks
         or @labyrinth.signposts.size != old @labyrinth.signposts.size
+        or @labyrinth.minds != old @labyrinth.minds
         or any edge: Edge {
           @labyrinth.maze.is_open(edge) != (old @labyrinth.maze).is_open(edge)
         })
@@ -66,7 +72,8 @@ pub fn World.new(seed: Int, population: Size = herd_size) -> World {
   world
 }
 
-// Whether the player has changed a wall, moved or added a stack, or planted a signpost.
+// Whether the player has changed a wall, moved or added a stack, planted a signpost or carried
+// someone.
 pub fn World.has_changes(self) -> Bool { @is_changed }
 
 pub fn World.totals(self) -> Totals {
@@ -83,11 +90,12 @@ pub fn World.step(edit self) {
   claim every body in @herd.bodies { body.ends > @labyrinth.now }
   claim @has_changes() == old @has_changes()
 
-  // Nobody eats outside his turn, and only the player moves hay or signposts.
+  // Nobody eats outside his turn, and only the player moves hay or signposts, or carries anyone.
   claim never uses Labyrinth.eat except [Herd.take_turn]
   claim never uses Labyrinth.move_stack
   claim never uses Labyrinth.plant
   claim never uses Labyrinth.pull_up
+  claim never uses Labyrinth.carry
 
   // Every five seconds, the farmer tries to set down one stack if there are fewer than four.
   claim Labyrinth.deliver_stack.calls.size <= 1
@@ -170,6 +178,24 @@ pub fn World.pull_up(edit self, place: Cell) {
 
   if not @labyrinth.has_signpost_at(place) { return }
   @labyrinth.pull_up(place)
+  @is_changed = true
+}
+
+// Nothing comes of carrying a minotaur to the cell that he's in.
+pub fn World.carry(edit self, who: Size, to: Cell) {
+  require who < @labyrinth.minds.size
+
+  claim if (old @labyrinth.minds)[who].at == to {
+    identical(self, old self)
+  } else {
+    @labyrinth.is_after_carrying(who, to, old @labyrinth)
+      and @herd.is_after_carrying(who, to, @labyrinth.now, old @herd)
+  }
+
+  claim @totals() == old @totals()
+
+  if @labyrinth.minds[who].at == to { return }
+  @herd.carry(edit @labyrinth, who, to)
   @is_changed = true
 }
 

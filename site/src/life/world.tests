@@ -344,3 +344,33 @@ test "until someone is carried, a world with a signpost runs exactly as it alway
   expect world.totals() == Totals { suppers: 902, letdowns: 16, turned_back: 451 }
   expect world.fingerprint() == 328_647_410
 }
+
+test "whoever is carried wherever, every story agrees with what really happened" {
+  set_time_limit(120s)
+  var world = World.new(3), rng = random.new(3), chronicle = Chronicle {}, kept = 0, lost = 0
+  for _ in 0..400 {
+    world.meddle(edit rng)
+    chronicle.record(world.labyrinth)
+    world.step()
+    for _ in 0..10 {
+      who = rng.below(herd_size)
+      was = copy world.labyrinth.minds[who]
+      to = grid.cell_at(was.at.x + rng.below(7) - 3, was.at.y + rng.below(7) - 3) else continue
+      world.carry(who, to)
+      chronicle.check(world.labyrinth.minds[who])
+      if was.story is none or was.at == to { continue }
+      if world.labyrinth.minds[who].story is none { lost += 1 } else { kept += 1 }
+    }
+  }
+
+  for mind in world.labyrinth.minds { chronicle.check(mind) }
+  expect kept > 100 and lost > 100
+}
+
+test "carrying is a change, unless it's to the cell that he's in" {
+  var world = World.new(1, population: 2)
+  world.carry(1, world.labyrinth.minds[1].at)
+  expect not world.has_changes()
+  world.carry(1, world.labyrinth.minds[0].at)
+  expect world.has_changes() and world.herd.crowd.in_cell(world.labyrinth.minds[0].at) == [0, 1]
+}
