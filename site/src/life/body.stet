@@ -31,6 +31,7 @@ pub data Body {
   ends: Tick,
   tip: Tip? = none,
   setback: Setback? = none,
+  carried_at: Tick? = none,
 }
 
 pub fn Body.is_hungry(self, now: Tick) -> Bool { now >= @hungry_at }

@@ -406,6 +406,7 @@ pub fn Herd.carry(edit self, edit labyrinth: Labyrinth, who: Size, to: Cell) {
   }
 
   body.begin(activity, to, labyrinth.now, 0)
+  body.carried_at = labyrinth.now
 }
 
 // Whether one minotaur stands in a cell, as hungry as he was, with no meal or sulk to finish and

@@ -21,3 +21,15 @@ test "nearer figures are drawn later" {
   expect figures.size == 300
   for k in 1..figures.size { expect figures[k - 1].feet.y <= figures[k].feet.y }
 }
+
+test "one who's carried is drawn in his new cell at once, whatever he was doing" {
+  var world = World.new(1, population: 300)
+  for _ in 0..30 { world.step() }
+  corner = Cell { x: 41, y: 27 }
+  for who in 0..300 {
+    if world.labyrinth.minds[who].at == corner { continue }
+    world.carry(who, corner)
+    expect is_inside(place_of(world, who, 0), corner)
+    expect (place_of(world, who, 0.9) - place_of(world, who, 0)).length() < 0.001
+  }
+}

@@ -45,6 +45,12 @@ fn spark(world: World, who: Size, part_tick: F32, spotlight: Spotlight) -> Sign?
   tip = try world.herd.bodies[who].tip
   flown = (F32(world.labyrinth.now - tip.at) + part_tick) / spark_ticks
   if flown >= 1 { return none }
+
+  // If either has been carried off since, it would fly across the labyrinth.
+  if [tip.teller, who].any(one => world.herd.bodies[one].carried_at is some(at) and at >= tip.at) {
+    return none
+  }
+
   news = try world.labyrinth.minds[who].story?.sighting
   if not spotlight.lights(news) { return none }
   below = figures.place_of(world, tip.teller, part_tick)
