@@ -15,7 +15,8 @@ pub type Tool = hay | walls | ask | signs
 // builds along the way.
 pub type Grip = nothing | stack(from: Cell) | tunneling | building
 
-pub type Asked = nobody | minotaur(Size) | signpost(Cell)
+// A passenger is a minotaur whose answer has been put aside, while a cell is chosen for him.
+pub type Asked = nobody | minotaur(Size) | passenger(Size) | signpost(Cell)
 
 // `at` is where the pointer is, if it's over the canvas, and `asked` is whoever's answer is being
 // shown. `pressed` is the wall or the gap that a drag began on, until its first step.
@@ -30,7 +31,15 @@ pub type Hand {
 pub fn Hand.new() -> Hand { Hand {} }
 
 pub fn Hand.asked_minotaur(self) -> Size? {
-  if @asked is :minotaur(who) { who } else { none }
+  if @asked is :minotaur(who) | :passenger(who) { who } else { none }
+}
+
+pub fn Hand.is_carrying(self) -> Bool { @asked is :passenger(_) }
+
+pub fn Hand.choose(edit self, tool: Tool) {
+  @let_go()
+  if tool != @tool { @call_off() }
+  @tool = tool
 }
 
 // Nothing changes yet, since a press may turn out to be the start of a pinch.
@@ -75,6 +84,7 @@ pub fn Hand.tap(edit self, at: Vec2, edit world: World) -> Bool {
     :walls => if edge_near(at) is some(edge) {
       world.set_open(edge, not world.labyrinth.maze.is_open(edge))
     }
+    :ask if @asked is :passenger(who) => @set_down(who, at, edit world)
     :ask => @asked = asked_at(at, world)
     :signs => if cell_under(at) is some(cell) {
       if not world.labyrinth.has_signpost_at(cell) { return world.plant(cell) }
@@ -86,14 +96,43 @@ pub fn Hand.tap(edit self, at: Vec2, edit world: World) -> Bool {
   true
 }
 
+// ## Carrying
+
+// Nothing happens to him until he's set down.
+pub fn Hand.offer_lift(edit self) {
+  who = @asked_minotaur() else return
+  @choose(:ask)
+  @asked = :passenger(who)
+}
+
+pub fn Hand.call_off(edit self) {
+  if @asked is :passenger(who) { @asked = :minotaur(who) }
+}
+
+fn Hand.set_down(edit self, who: Size, at: Vec2, edit world: World) {
+  if destination(who, at, world) is some(cell) { world.carry(who, cell) }
+  @asked = :minotaur(who)
+}
+
+// This is none at sea, and in his own cell. He counts as in that from when he sets out for it, but
+// the player can only go by where he's drawn, so that's his own too.
+pub fn destination(who: Size, at: Vec2, world: World) -> Cell? {
+  cell = try cell_under(at)
+  is_his_own = cell == world.labyrinth.minds[who].at
+    or cell == cell_under(figures.place_of(world, who, 0))
+    or cell == cell_under(figures.chest_of(world, who, 0))
+  if is_his_own { none } else { cell }
+}
+
 // ## The keyboard
 
 // Moves the pointer from a place to the middle of the next cell. Walls and minotaurs are found
 // between those too, so their tools go by half cells.
 pub fn Hand.nudge(edit self, from: Vec2, heading: Heading) {
-  to = match @tool {
-    :hay | :signs => from.map(floor) + 0.5 + direction_of(heading)
-    :walls | :ask => ((from * 2 + 0.5).map(floor) + direction_of(heading)) / 2
+  to = if @tool is :hay | :signs or @is_carrying() {
+    from.map(floor) + 0.5 + direction_of(heading)
+  } else {
+    ((from * 2 + 0.5).map(floor) + direction_of(heading)) / 2
   }
 
   @at = to.max(shading.vec2(0.5, 0.5)).min(maze_size - 0.5)

@@ -240,3 +240,76 @@ test "a signpost answers for its whole cell, until it's pulled up" {
     expect hand.tap(middle_of(cell), edit world) and hand.asked == :nobody
   }
 }
+
+// ## Carrying
+
+fn about_to_carry(who: Size) -> Hand {
+  var hand = Hand { tool: :walls, asked: :minotaur(who) }
+  hand.offer_lift()
+  expect hand.tool == :ask and hand.is_carrying()
+  hand
+}
+
+test "a tap or E sets him down in any cell, even one with hay or a signpost" {
+  var world = World.new(1), hand = about_to_carry(7)
+  expect world.plant(at(41, 27))
+  cell = each(at(21, 14), at(41, 27), world.labyrinth.minds[8].at)
+  place = middle_of(cell) + 0.45
+  expect if each(true, false) {
+    hand.tap(place, edit world)
+  } else {
+    hand.use_tool(place, edit world)
+  }
+
+  expect world.labyrinth.minds[7].at == cell and hand.asked == :minotaur(7)
+}
+
+test "neither a drag, nor a pinch, nor choosing Ask again calls it off" {
+  var world = World.new(1, population: 1), hand = about_to_carry(0)
+  hand.sweep(vec2(21.5, 14.5), vec2(3.5, 3.5), edit world)
+  hand.let_go()
+  hand.choose(:ask)
+  hand.offer_lift()
+  expect hand.asked == :passenger(0) and not world.has_changes()
+  hand.choose(each(Tool.hay, Tool.walls, Tool.signs))
+  expect hand.asked == :minotaur(0)
+}
+
+test "in the middle of a step, a tap on him or on the cell that he's bound for calls it off" {
+  var world = World.new(1, population: 200)
+  for _ in 0..30 { world.step() }
+  for who in 0..200 {
+    for place in [
+      figures.place_of(world, who, 0),
+      figures.chest_of(world, who, 0),
+      middle_of(world.labyrinth.minds[who].at),
+      vec2(-0.2, 9),
+    ] {
+      var hand = about_to_carry(who)
+      expect hand.tap(place, edit world) and hand.asked == :minotaur(who)
+    }
+  }
+
+  expect not world.has_changes()
+}
+
+test "once he's drawn clear of the cell that he's leaving, he can be carried back to it" {
+  var world = World.new(1, population: 1), hand = about_to_carry(0)
+  for _ in 0..20 { world.step() }
+  while world.herd.bodies[0].ends > world.labyrinth.now + 1 { world.step() }
+  left = world.herd.bodies[0].came_from
+  expect hand.tap(middle_of(left), edit world)
+  expect world.labyrinth.minds[0].at == left and world.has_changes()
+}
+
+test "the keyboard goes by whole cells while one is being chosen" {
+  var hand = about_to_carry(0)
+  expect hand.count_off(3, 2) == vec2(3.5, 2.5)
+}
+
+test "a signpost can't be carried, and nor can nobody" {
+  asked = each(Asked.nobody, Asked.signpost(at(3, 3)))
+  var hand = Hand { asked }
+  hand.offer_lift()
+  expect hand == Hand { asked }
+}

@@ -1,6 +1,6 @@
 // Shows what the hand is holding, whom it has asked, and what a tap would do.
 import shading { Rgb, Vec2, rgb, vec2, white }
-import ./hand { Hand, asked_at, cell_under, edge_near, signpost_under, stack_near }
+import ./hand { Hand, asked_at, cell_under, destination, edge_near, signpost_under, stack_near }
 import ./life/world { World }
 import ./rules/grid { Cell }
 import ./rules/maze { Edge }
@@ -33,7 +33,7 @@ pub fn haystacks(hand: Hand, world: World, spotlight: Spotlight) -> List<Haystac
 pub fn strokes(hand: Hand, world: World, part_tick: F32) -> List<Stroke> {
   var found: List<Stroke> = match hand.asked {
     :nobody => []
-    :minotaur(who) => directions_of(who, world, part_tick)
+    :minotaur(who) | :passenger(who) => directions_of(who, world, part_tick)
     :signpost(cell) => [around_signpost(cell, white)]
   }
 
@@ -79,9 +79,11 @@ fn under_pointer(hand: Hand, world: World, part_tick: F32) -> Stroke? {
     :signs if signpost_under(at, world) is some(cell) => around_signpost(cell, straw)
     :hay | :signs => ring(middle_of(try cell_under(at)), 0.42, straw)
     :walls => around_wall(try edge_near(at))
+    :ask if hand.asked is :passenger(who) =>
+      ring(middle_of(try destination(who, at, world)), 0.42, straw)
     :ask => match asked_at(at, world) {
       asked if asked == hand.asked => none
-      :nobody => none
+      :nobody | :passenger(_) => none
       :minotaur(who) => ring(figures.chest_of(world, who, part_tick), 0.34, straw)
       :signpost(cell) => around_signpost(cell, straw)
     }

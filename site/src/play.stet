@@ -122,10 +122,7 @@ pub fn move_view(motion: Motion) {
 
 pub fn zoom_by(scale: F64) { @viewport.zoom_by(scale) }
 
-pub fn choose(tool: Tool) {
-  @hand.let_go()
-  @hand.tool = tool
-}
+pub fn choose(tool: Tool) { @hand.choose(tool) }
 
 pub fn hover(at: Vec2?) { @hand.hover(at) }
 
@@ -209,7 +206,7 @@ task run_frames {
     fit_to(canvas)
     world_seconds = seconds * speed()
     advance(world_seconds)
-    if @is_following and @hand.asked is :minotaur(who) {
+    if @is_following and @hand.asked_minotaur() is some(who) {
       @viewport.glide_toward(figures.chest_of(@world, who, F32(@part_tick)), seconds)
     }
 
@@ -257,7 +254,7 @@ fn refresh_panel() {
 fn keep_answer_clear() {
   share = @viewport.share_at(match @hand.asked {
     :nobody => return
-    :minotaur(who) => figures.chest_of(@world, who, F32(@part_tick))
+    :minotaur(who) | :passenger(who) => figures.chest_of(@world, who, F32(@part_tick))
     :signpost(cell) => middle_of(cell)
   })
 
