@@ -24,25 +24,29 @@ main { display: grid; grid-template: "panel stage" 100% / 300px 1fr; height: 100
 .stage .tool-walls { cursor: crosshair; }
 .stage .tool-signs { cursor: pointer; }
 .stage .tool-ask { cursor: help; }
+.stage .carrying { cursor: pointer; }
 .notice { position: absolute; inset: 40% 1rem auto; text-align: center; }
 .toasts { --toasts-inset: auto 1rem 4rem auto; }
 
 /* An answer, which floats over the labyrinth */
 
-.answer {
+.answer, .prompt {
   grid-area: stage;
   place-self: start;
   z-index: 1;
-  width: min(310px, 100% - 16px);
+  width: min(350px, 100% - 16px);
   margin: 8px;
   padding: 8px 12px 10px;
   border-radius: 8px;
   background: var(--raised);
   box-shadow: 0 2px 12px #000a;
 }
-.answer.low { align-self: end; }
-.answer p { margin: 0; }
+.answer.low, .prompt.low { align-self: end; }
+.prompt { width: auto; opacity: 0.9; pointer-events: none; }
+.prompt small { color: var(--faint); font-size: 12px; }
+.answer p, .prompt p { margin: 0; }
 .answer header { display: flex; align-items: start; }
+.answer .carry { flex: none; margin-right: 2px; padding-inline: 7px; background: var(--well); color: var(--straw); font-size: 12px; }
 .answer hgroup { flex: 1; }
 .answer h2 { margin: 0; font: 500 18px/1.3 var(--font-heading); }
 .answer header p { color: var(--faint); font-size: 12px; }
@@ -136,7 +140,7 @@ main dialog h2 { color: var(--straw); outline: none; }
   .panel { gap: 10px; padding: 12px 16px 0; border-right: 0; border-top: 1px solid var(--raised); }
   .panel h1 { margin-bottom: 2px; font-size: 20px; }
   .answer { width: min(374px, 100% - 16px); }
-  .answer.low { margin-bottom: 52px; } /* The zoom buttons are there. */
+  .answer.low, .prompt.low { margin-bottom: 52px; } /* The zoom buttons are there. */
   .board { flex: 1 0 auto; overflow: visible; }
   .transport { position: sticky; bottom: 0; margin: 0 -6px; padding: 6px 0; background: var(--panel); }
 }

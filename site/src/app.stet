@@ -3,7 +3,7 @@ import widgets/dialog
 import widgets/toasts
 import widgets/tooltips
 import ./board { Board }
-import ./card { Card, SignpostCard }
+import ./card { Card, Prompt, SignpostCard }
 import ./commands
 import ./help { Help }
 import ./life/world { World }
@@ -33,11 +33,14 @@ view Page() {
       <Board bulletin={play.bulletin}/>
       <Transport/>
     </aside>
-    if play.answer is some(answer) { <Card answer={answer}/> }
+    if play.answer is some(answer) {
+      if play.hand.is_carrying() { <Prompt answer={answer}/> } else { <Card answer={answer}/> }
+    }
     if play.asked_signpost is some(post) { <SignpostCard post={post} now={play.bulletin.now}/> }
     <Help/>
     <dialog.ConfirmDialog/>
     <toasts.ToastList/>
-    <tooltips.Tooltips/>
+    // A tooltip would keep Escape for itself.
+    if not play.hand.is_carrying() { <tooltips.Tooltips/> }
   </main>
 }

@@ -21,6 +21,14 @@ pub view Card(answer: Interview) {
     <header>
       <hgroup><h2>{answer.name}</h2><p>{wording.doing(answer.activity)}</p></hgroup>
       <button
+        class="carry small"
+        data-tip="Carry him"
+        data-tip-keys="C"
+        on.click={play.offer_lift()}
+      >
+        <Icon name={icons.hand}/>"Carry him"
+      </button>
+      <button
         class="ghost icon small"
         aria-label="Follow him"
         data-tip="Follow him"
@@ -39,6 +47,16 @@ pub view Card(answer: Interview) {
       <p class="warning-held">"His warning: " <BadNews notice={warning} now={answer.now}/></p>
     }
   </section>
+}
+
+// This stands in for his answer while he's to be carried. Taps go through it, to the cells below.
+pub view Prompt(answer: Interview) {
+  <div class="prompt" class.low={play.is_answer_low} role="status">
+    <p>"Choose a cell for {answer.name}."</p>
+    if answer.directions is not none {
+      <small>"Away from his route, he'll forget his story."</small>
+    }
+  </div>
 }
 
 pub view SignpostCard(post: Signpost, now: Tick) {

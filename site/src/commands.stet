@@ -6,7 +6,7 @@ import ./help
 import ./play
 import ./rules/grid { Heading }
 
-pub type Action = choose(Tool) | point(Heading) | use_tool | pause | hurry | help
+pub type Action = choose(Tool) | point(Heading) | use_tool | carry | call_off | pause | hurry | help
 
 pub const commands: List<Command<Action>> = [
   Command { id: :choose(:hay), label: "Move hay", keys: "1" },
@@ -18,6 +18,8 @@ pub const commands: List<Command<Action>> = [
   Command { id: :point(:south), label: "Point down", keys: "s" },
   Command { id: :point(:east), label: "Point right", keys: "d" },
   Command { id: :use_tool, label: "Tap, pick up or set down", keys: "e" },
+  Command { id: :carry, label: "Carry him", keys: "c" },
+  Command { id: :call_off, label: "Call off carrying", keys: "escape" },
   Command { id: :pause, label: "Pause", keys: "p" },
   Command { id: :hurry, label: "Hurry", keys: "f" },
   Command { id: :help, label: "Help", keys: "?" },
@@ -50,6 +52,8 @@ fn run(action: Action) {
     :choose(tool) => play.choose(tool)
     :point(heading) => play.nudge(heading)
     :use_tool => play.use_tool()
+    :carry => play.offer_lift()
+    :call_off => play.call_off()
     :pause => play.toggle_pause()
     :hurry => play.toggle_hurry()
     :help => help.open()

@@ -4,6 +4,7 @@ import test_tabs { BrowserTab, TestColor, css, open_blank_tab, wait }
 import ./life/world { World }
 import ./rules/dye { Dye }
 import ./rules/grid { Cell }
+import ./rules/samples { at }
 import ./scene/figures
 import ./scene/lens { middle_of }
 
@@ -72,13 +73,13 @@ pub fn brightness(color: TestColor) -> Int { Int(max(color.r, max(color.g, color
 
 // Whether no haystack is near a place, and no minotaur could be covering it, but for `apart_from`.
 pub fn is_in_view(world: World, x: F64, y: F64, apart_from: Size? = none) -> Bool {
-  at = shading.vec2(F32(x), F32(y))
+  spot = shading.vec2(F32(x), F32(y))
   for who in 0..world.herd.bodies.size {
     chest = figures.place_of(world, who, 0) - shading.vec2(0, 0.25)
-    if who != apart_from and (chest - at).length() < 0.4 { return false }
+    if who != apart_from and (chest - spot).length() < 0.4 { return false }
   }
 
-  world.labyrinth.hay.stacks.all(stack => (middle_of(stack.place) - at).length() > 2)
+  world.labyrinth.hay.stacks.all(stack => (middle_of(stack.place) - spot).length() > 2)
 }
 
 // Some minotaurs whom nothing hides.
@@ -146,4 +147,29 @@ pub fn paused_at(time: Duration) -> BrowserTab {
   wait(time / 4)
   tab.click("Pause")
   tab
+}
+
+// At 5 s, a signpost is planted in the Saffron stack's cell, and that's taken away.
+pub fn after_saffron_has_gone() -> BrowserTab {
+  tab = paused_at(5s)
+  tab.click("Hurry")
+  tab.click("Signs")
+  tap(tab, (21.5, 14.5))
+  tab.click("Hay")
+  drag(tab, (21.5, 14.5), (0.5, 0.5))
+  tab
+}
+
+pub fn go_on_for(tab: BrowserTab, time: Duration) {
+  tab.click("Pause")
+  wait(time)
+  tab.click("Pause")
+}
+
+// What the page's world should be by now, if it went on from `after_saffron_has_gone`.
+pub fn world_without_saffron(time: Duration) -> World {
+  var world = world_after(5s)
+  expect world.plant(at(21, 14)) and world.move_stack(at(21, 14), at(0, 0))
+  for _ in 0..time.ms() / 50 { world.step() }
+  world
 }

@@ -83,7 +83,7 @@ pub action offer_new_labyrinth() {
   may_go = not @world.has_changes()
     or await dialog.confirm(
       "Start a new labyrinth?",
-      detail: "The walls, hay and signposts that you've changed in this one will be lost.",
+      detail: "Your changes to this one's walls, hay, signposts and minotaurs will be lost.",
       accept: "Start a new one",
       decline: "Keep this one",
       is_destructive: true,
@@ -123,6 +123,10 @@ pub fn move_view(motion: Motion) {
 pub fn zoom_by(scale: F64) { @viewport.zoom_by(scale) }
 
 pub fn choose(tool: Tool) { @hand.choose(tool) }
+
+pub fn offer_lift() { @hand.offer_lift() }
+
+pub fn call_off() { @hand.call_off() }
 
 pub fn hover(at: Vec2?) { @hand.hover(at) }
 

@@ -1,9 +1,8 @@
 // Plants signposts on the page, and looks at what comes of it.
 import test_tabs { BrowserTab, css, in_row, wait }
-import ./life/world { World }
 import ./looking {
-  ask, believers_in, world_after, brightness, color_at, drag, draw, has_signpost, is_dyed, is_straw,
-  open_page, paused_at, tap,
+  after_saffron_has_gone, ask, believers_in, brightness, color_at, drag, draw, go_on_for, has_signpost, is_dyed, is_straw,
+  open_page, paused_at, tap, world_without_saffron,
 }
 import ./rules/samples { at }
 import ./scene/lens { middle_of }
@@ -46,23 +45,6 @@ test "three signposts can be planted, by pointer or by keys, and a new labyrinth
 // The cloth of a signpost's only pennant, when that's in the middle of the labyrinth.
 fn lone_pennant(tab: BrowserTab) -> test_tabs.TestColor { color_at(tab, 21.25, 14.15) }
 
-// At 5 s, a signpost is planted in the Saffron stack's cell, and that's taken away.
-fn after_saffron_has_gone() -> BrowserTab {
-  tab = paused_at(5s)
-  tab.click("Hurry")
-  tab.click("Signs")
-  tap(tab, (21.5, 14.5))
-  tab.click("Hay")
-  drag(tab, (21.5, 14.5), (0.5, 0.5))
-  tab
-}
-
-fn go_on_for(tab: BrowserTab, time: Duration) {
-  tab.click("Pause")
-  wait(time)
-  tab.click("Pause")
-}
-
 test "a signpost shows a pennant in its notice's color, for as long as that rumor is listed" {
   set_time_limit(720s)
   tab = after_saffron_has_gone()
@@ -95,14 +77,6 @@ test "a signpost and a stack in one cell can both be seen, in a crowd or at the 
 }
 
 // ## Asking
-
-// What the page's world should be by now, if it went on from `after_saffron_has_gone`.
-fn world_without_saffron(time: Duration) -> World {
-  var world = world_after(5s)
-  expect world.plant(at(21, 14)) and world.move_stack(at(21, 14), at(0, 0))
-  for _ in 0..time.ms() / 50 { world.step() }
-  world
-}
 
 test "a signpost that's asked gives its notice and its age, and a minotaur his warning" {
   set_time_limit(720s)

@@ -41,18 +41,22 @@ fn cancel(event: PointerEvent) {
 
 pub view Stage() {
   live tool = play.hand.tool
+  live is_carrying = play.hand.is_carrying()
   live can_zoom_in = play.viewport.can_zoom_in()
   live can_zoom_out = play.viewport.can_zoom_out()
 
   <div class="stage">
     <canvas
       class="tool-{@tool.name}"
+      class.carrying={@is_carrying}
       role="img"
       aria-label="A labyrinth full of minotaurs, each dressed in the color of the rumor that he believes."
       on.mount={play.draw_on(element)}
       on.pointerdown={press(event)}
       on.pointermove={move(event)}
       on.pointerup={lift(event)}
+      // An answer may come back under a finger as it lifts, and would get the click that follows.
+      on.touchend={event.prevent_default()}
       on.pointercancel={cancel(event)}
       on.pointerleave={play.hover(none)}
       on.wheel.prevent={play.move_view(gestures.wheel(event, always_zooms: true))}

@@ -17,6 +17,9 @@ table advice_for(tool: Tool) -> Str {
   :signs => "Tap a cell to plant a signpost for bad news, or tap one to pull it up."
 }
 
+const carrying_advice =
+  "Tap a cell to set him down there. Escape, or a tap on the sea, calls it off."
+
 fn icon_of(tool: Tool) -> icons.Drawing {
   match tool {
     :hay => icons.wheat
@@ -28,6 +31,7 @@ fn icon_of(tool: Tool) -> icons.Drawing {
 
 pub view Toolbox() {
   live chosen = play.hand.tool
+  live is_carrying = play.hand.is_carrying()
 
   <section class="toolbox">
     <div class="segmented" role="group" aria-label="Tool">
@@ -37,6 +41,8 @@ pub view Toolbox() {
         </button>
       }
     </div>
-    <p class="advice">{advice_for(@chosen)}</p>
+    <p class="advice">
+      if @is_carrying { {carrying_advice} } else { {advice_for(@chosen)} }
+    </p>
   </section>
 }
