@@ -5,6 +5,7 @@ import ./rules/grid { Cell, Heading, cell_at }
 import ./rules/maze { Edge, edge_of }
 import ./scene/figures
 import ./scene/lens { direction_of, maze_size, middle_of }
+import ./scene/placard
 
 // A stack or a minotaur can be picked from this far away, so that a finger needn't be exact.
 const grab_radius: F32 = 0.9
@@ -18,12 +19,14 @@ pub type Grip = nothing | stack(from: Cell) | tunneling | building
 // A passenger is a minotaur whose answer has been put aside, while a cell is chosen for him.
 pub type Asked = nobody | minotaur(Size) | passenger(Size) | signpost(Cell)
 
-// `at` is where the pointer is, if it's over the canvas, and `asked` is whoever's answer is being
-// shown. `pressed` is the wall or the gap that a drag began on, until its first step.
+// `at` is where the pointer is, if it's over the canvas, and `is_steered` is whether the keyboard
+// put it there. `asked` is whoever's answer is being shown. `pressed` is the wall or the gap that a
+// drag began on, until its first step.
 pub type Hand {
   pub tool: Tool = :hay,
   pub readonly grip: Grip = :nothing,
   pub readonly at: Vec2? = none,
+  pub readonly is_steered: Bool = false,
   pub asked: Asked = :nobody,
   pressed: Edge? = none,
 }
@@ -55,7 +58,7 @@ pub fn Hand.press(edit self, at: Vec2, world: World) {
   }
 }
 
-pub fn Hand.hover(edit self, at: Vec2?) { @at = at }
+pub fn Hand.hover(edit self, at: Vec2?) { (@at, @is_steered) = (at, false) }
 
 pub fn Hand.drag(edit self, to: Vec2, edit world: World) {
   from = replace(edit @at, to) else to
@@ -73,6 +76,13 @@ pub fn Hand.release(edit self, at: Vec2, edit world: World) {
 }
 
 pub fn Hand.let_go(edit self) { @grip = :nothing }
+
+// Where a tap by a mouse or a finger counts as being. To ask or to pull up, one that's on a slate
+// counts as on its signpost.
+pub fn Hand.aim(self, at: Vec2, world: World, cell_pixels: F32) -> Vec2 {
+  if @tool is :hay | :walls or @is_carrying() { return at }
+  placard.slate_at(at, world.labyrinth, cell_pixels).map(cell => middle_of(cell)) else at
+}
 
 // Returns false if a new stack or signpost was asked for, and there are too many already.
 pub fn Hand.tap(edit self, at: Vec2, edit world: World) -> Bool {
@@ -126,6 +136,8 @@ pub fn destination(who: Size, at: Vec2, world: World) -> Cell? {
 
 // ## The keyboard
 
+pub fn Hand.steer_to(edit self, at: Vec2) { (@at, @is_steered) = (at, true) }
+
 // Moves the pointer from a place to the middle of the next cell. Walls and minotaurs are found
 // between those too, so their tools go by half cells.
 pub fn Hand.nudge(edit self, from: Vec2, heading: Heading) {
@@ -135,7 +147,7 @@ pub fn Hand.nudge(edit self, from: Vec2, heading: Heading) {
     ((from * 2 + 0.5).map(floor) + direction_of(heading)) / 2
   }
 
-  @at = to.max(shading.vec2(0.5, 0.5)).min(maze_size - 0.5)
+  @steer_to(to.max(shading.vec2(0.5, 0.5)).min(maze_size - 0.5))
 }
 
 // A key can't drag, so one stroke picks a stack up and the next sets it down. Any other is a tap,

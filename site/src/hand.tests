@@ -1,4 +1,5 @@
 import shading { vec2 }
+import ./hints
 import ./rules/samples { at }
 
 fn holding(tool: Tool) -> Hand { Hand { tool } }
@@ -312,4 +313,57 @@ test "a signpost can't be carried, and nor can nobody" {
   var hand = Hand { asked }
   hand.offer_lift()
   expect hand == Hand { asked }
+}
+
+// ## Slates
+
+// When a cell takes 22 pixels, a slate is 1.42 cells by 1.18. The one by the Saffron stack has its
+// middle at (20.54, 14.25).
+test "a slate takes a tap just as far as its frame, and farther when it's enlarged" {
+  var world = World.new(1, population: 1)
+  expect world.plant(at(21, 14))
+  hand = holding(each(Tool.ask, Tool.signs))
+  (pixels, middle, half) = each(
+    (F32(22), vec2(20.54, 14.25), vec2(0.71, 0.59)),
+    (F32(88), vec2(20.54, 14.25), vec2(0.71, 0.59)),
+    (F32(11), vec2(19.83, 14.25), vec2(1.42, 1.18)),
+  )
+
+  for corner in [vec2(-1, -1), vec2(1, -1), vec2(-1, 1), vec2(1, 1)] {
+    expect hand.aim(middle + (half - 0.01) * corner, world, pixels) == vec2(21.5, 14.5)
+    for slip in [vec2(0.01, -0.01), vec2(-0.01, 0.01)] {
+      outside = middle + (half + slip) * corner
+      expect hand.aim(outside, world, pixels) == outside
+    }
+  }
+}
+
+test "of slates that overlap, the last to be planted takes the tap, even in the other's cell" {
+  var world = World.new(1, population: 1)
+  (first, last) = each((at(20, 14), at(21, 14)), (at(21, 14), at(20, 14)))
+  expect world.plant(first) and world.plant(last)
+  expect holding(:ask).aim(vec2(20.5, 14.3), world, 22) == middle_of(last)
+}
+
+test "a slate takes a tap where it hangs over the sea" {
+  var world = World.new(1, population: 1)
+  expect world.plant(at(5, 0))
+  expect holding(:signs).aim(vec2(5.5, -0.2), world, 22) == middle_of(at(5, 0))
+}
+
+test "hay, walls and setting someone down take no notice of a slate" {
+  var world = World.new(1, population: 1)
+  expect world.plant(at(21, 14))
+  for hand in [holding(:hay), holding(:walls), about_to_carry(0)] {
+    expect hand.aim(vec2(20.5, 14.3), world, 22) == vec2(20.5, 14.3)
+  }
+}
+
+test "on a slate, the mouse rings its signpost, and the keyboard rings the cell" {
+  var world = World.new(1, population: 1), hand = holding(:signs)
+  expect world.plant(at(21, 14))
+  hand.nudge(vec2(21.5, 14.5), :west)
+  expect hints.strokes(hand, world, 0, 22).map(ring => cell_under(ring.from)) == [at(20, 14)]
+  hand.hover(vec2(20.5, 14.5))
+  expect hints.strokes(hand, world, 0, 22).map(ring => cell_under(ring.from)) == [at(21, 14)]
 }

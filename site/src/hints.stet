@@ -30,14 +30,14 @@ pub fn haystacks(hand: Hand, world: World, spotlight: Spotlight) -> List<Haystac
   standing + carried
 }
 
-pub fn strokes(hand: Hand, world: World, part_tick: F32) -> List<Stroke> {
+pub fn strokes(hand: Hand, world: World, part_tick: F32, cell_pixels: F32) -> List<Stroke> {
   var found: List<Stroke> = match hand.asked {
     :nobody => []
     :minotaur(who) | :passenger(who) => directions_of(who, world, part_tick)
     :signpost(cell) => [around_signpost(cell, white)]
   }
 
-  if under_pointer(hand, world, part_tick) is some(stroke) {
+  if under_pointer(hand, world, part_tick, cell_pixels) is some(stroke) {
     found.push(stroke)
   } else if hand.at is some(at) {
     // The keyboard's pointer has no arrow, and would be lost without this.
@@ -71,8 +71,9 @@ fn directions_of(who: Size, world: World, part_tick: F32) -> List<Stroke> {
   found + [ring(figures.chest_of(world, who, part_tick), 0.4)]
 }
 
-fn under_pointer(hand: Hand, world: World, part_tick: F32) -> Stroke? {
-  at = try hand.at
+fn under_pointer(hand: Hand, world: World, part_tick: F32, cell_pixels: F32) -> Stroke? {
+  pointer = try hand.at
+  at = if hand.is_steered { pointer } else { hand.aim(pointer, world, cell_pixels) }
   match hand.tool {
     :hay if hand.grip is :nothing and stack_near(at, world) is some(cell) =>
       ring(middle_of(cell) - vec2(0, 0.1), 0.85)

@@ -145,7 +145,8 @@ pub fn release(at: Vec2) {
 }
 
 pub fn tap(at: Vec2) {
-  if not @hand.tap(at, edit @world) { refuse() }
+  aimed = @hand.aim(at, @world, F32(@viewport.cell_pixels()))
+  if not @hand.tap(aimed, edit @world) { refuse() }
   refresh_panel()
 }
 
@@ -158,7 +159,7 @@ pub fn nudge(heading: Heading) {
 
 // If the player can't see the pointer, this only brings it out.
 pub fn use_tool() {
-  at = pointer_in_view() else return hover(middle_cell())
+  at = pointer_in_view() else return @hand.steer_to(middle_cell())
   if not @hand.use_tool(at, edit @world) { refuse() }
   refresh_panel()
 }
@@ -236,12 +237,12 @@ fn shot() -> Shot {
     haystacks: hints.haystacks(@hand, @world, @spotlight),
     placards: @bulletin.signposts.map(placard_of),
     pennants: @bulletin.signposts.flat_map(post => placard_of(post).pennants(post, @spotlight)),
-    strokes: hints.strokes(@hand, @world, F32(@part_tick)),
+    strokes: hints.strokes(@hand, @world, F32(@part_tick), F32(@viewport.cell_pixels())),
   }
 }
 
 fn placard_of(post: signpost.Signpost) -> Placard {
-  Placard.of(post, @world.labyrinth.hay.has_stack_at(post.place), F32(@viewport.cell_pixels()))
+  Placard.of(post, @world.labyrinth.hay, F32(@viewport.cell_pixels()))
 }
 
 // The panel reads these copies and not the world, so that it isn't redrawn at every tick.

@@ -1,8 +1,9 @@
 // Plants signposts on the page, and looks at what comes of it.
 import test_tabs { BrowserTab, css, in_row, wait }
 import ./looking {
-  after_saffron_has_gone, ask, believers_in, brightness, color_at, drag, draw, go_on_for, has_signpost, is_dyed, is_straw,
-  open_page, paused_at, tap, world_without_saffron,
+  after_saffron_has_gone, ask, believers_in, brightness, color_at, drag, draw, go_on_for,
+  has_signpost, is_chalk, is_dyed, is_straw, open_page, paused_at, point_at, tap,
+  world_without_saffron,
 }
 import ./rules/samples { at }
 import ./scene/lens { middle_of }
@@ -172,4 +173,61 @@ test "everyone who's turned back has a cross for three seconds, and they get far
   }
 
   expect farthest[0] < farthest[1] < farthest[3]
+}
+
+// ## Slates
+
+test "a tap on a slate beside hay is one on its signpost, but E goes by the cell" {
+  set_time_limit(720s)
+  tab = paused_at(10s)
+  slate = (20.47, 14.25)
+  tab.click("Signs")
+  tap(tab, (21.5, 14.5))
+  tab.click("Ask")
+  tap(tab, slate)
+  expect tab.is_visible("It's blank.")
+
+  tab.click("Signs")
+  tap(tab, slate)
+  draw(tab)
+  expect tab.count(css(".answer")) == 0
+  expect not has_signpost(tab, at(21, 14), shift: -1.03) and not has_signpost(tab, at(20, 14))
+
+  tap(tab, (21.5, 14.5))
+  point_at(tab, slate)
+  tab.press("e")
+  for x in [3.5, 6.5] {
+    expect tab.count(css(".toast")) == 0
+    tap(tab, (x, 2.5))
+  }
+
+  draw(tab)
+  expect has_signpost(tab, at(20, 14)) and tab.has_text(css(".toast"), "only room for 3")
+}
+
+// With all of the labyrinth showing, a cell takes 8.97 pixels, and a slate is 31 by 26 of them.
+test "in a narrow window, a tap just inside any corner of a slate is one on its signpost" {
+  set_time_limit(720s)
+  tab = paused_at(10s)
+  tab.resize(390, 780)
+  wait(500ms)
+  tab.click("Signs")
+  tap(tab, (21.5, 14.5))
+  draw(tab)
+  (x, y, pixel) = (19.51, 14.25, 1.0 / 8.97)
+  for side in [-1.0, 1.0] {
+    expect is_chalk(color_at(tab, x + side * 14.6 * pixel, y))
+    expect is_chalk(color_at(tab, x, y + side * 12.0 * pixel))
+  }
+
+  for (dx, dy) in [(-1.0, -1.0), (1.0, -1.0), (-1.0, 1.0), (1.0, 1.0)] {
+    corner = (x + dx * 14.5 * pixel, y + dy * 12.0 * pixel)
+    tab.click("Ask")
+    tap(tab, corner)
+    expect tab.is_visible("It's blank.")
+    tab.click("Signs")
+    tap(tab, corner)
+    expect tab.count(css(".answer")) == 0
+    tap(tab, (21.5, 14.5))
+  }
 }
