@@ -21,8 +21,8 @@ pub view Help() {
       </p>
       <h3>"Signposts"</h3>
       <p>
-        "Plant up to {most_signposts} with Signs, and tap one's cell to pull it up. Whoever comes "
-        "within reach chalks where and when he found hay gone, and reads what's there. A signpost "
+        "Plant up to {most_signposts} with Signs, and tap one's slate or cell to pull it up. Whoever "
+        "comes within reach chalks where and when he found hay gone, and reads what's there. A signpost "
         "keeps the four newest notices, one to a rumor. Ask lists them, or a minotaur's warning."
       </p>
       <p>
@@ -36,6 +36,16 @@ pub view Help() {
         "Putting hay back wipes nothing, so a warning can turn someone back from hay that's there, "
         "until he sees it or hears a newer sighting. Notices and warnings go when their rumor "
         "leaves the list."
+      </p>
+      <h3>"Playing courier"</h3>
+      <p>
+        "Ask a minotaur, press “Carry him”, and tap any cell to set him down there, whatever walls "
+        "lie between. Escape, another tool, or a tap on the sea or on his own cell calls it off."
+      </p>
+      <p>
+        "He keeps his hunger, his warning and his letdowns, and trades news as soon as the world "
+        "goes on. But he learns no turns in the air, so he forgets his story unless he's set down on "
+        "its route, or one open step from where he stood."
       </p>
       <h3>"What you see"</h3>
       <ul>

@@ -190,6 +190,10 @@ test "the help opens from the keyboard, and lists the keys" {
     expect tab.has_text(css("dialog"), words)
   }
 
+  for words in ["press “Carry him”", "forgets his story", "Call off carrying", "slate"] {
+    expect tab.has_text(css("dialog"), words)
+  }
+
   expect tab.is_focused(css("dialog h2"))
   tab.click("Close")
   expect tab.count(css("dialog")) == 0
