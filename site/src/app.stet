@@ -5,6 +5,7 @@ import widgets/tooltips
 import ./board { Board }
 import ./card { Card, Prompt, SignpostCard }
 import ./commands
+import ./hand { Hand }
 import ./help { Help }
 import ./life/world { World }
 import ./play
@@ -18,6 +19,9 @@ claim before play.start_over() {
 }
 
 claim never uses World.new except [play.start_over, play.world]
+
+// Nobody is carried except by the tap that sets him down.
+claim never uses World.carry except [Hand.set_down]
 
 view Page() {
   <main on.keydown={commands.press_key(event)}>

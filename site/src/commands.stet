@@ -6,7 +6,7 @@ import ./help
 import ./play
 import ./rules/grid { Heading }
 
-pub type Action = choose(Tool) | point(Heading) | use_tool | carry | call_off | pause | hurry | help
+pub type Action = choose(Tool) | point(Heading) | use_tool | carry | pause | hurry | help
 
 pub const commands: List<Command<Action>> = [
   Command { id: :choose(:hay), label: "Move hay", keys: "1" },
@@ -19,7 +19,6 @@ pub const commands: List<Command<Action>> = [
   Command { id: :point(:east), label: "Point right", keys: "d" },
   Command { id: :use_tool, label: "Tap, pick up or set down", keys: "e" },
   Command { id: :carry, label: "Carry him", keys: "c" },
-  Command { id: :call_off, label: "Call off carrying", keys: "escape" },
   Command { id: :pause, label: "Pause", keys: "p" },
   Command { id: :hurry, label: "Hurry", keys: "f" },
   Command { id: :help, label: "Help", keys: "?" },
@@ -32,6 +31,8 @@ pub fn press_key(event: KeyEvent) {
   if play.offer_new_labyrinth.running { return }
   if @listener.press(event, commands) is some(action) {
     if action is :point(_) or not event.repeat { run(action) }
+  } else if event.key == "Escape" {
+    play.call_off()
   } else if motion_for(event) is some(motion) {
     event.prevent_default()
     play.move_view(motion)
@@ -53,7 +54,6 @@ fn run(action: Action) {
     :point(heading) => play.nudge(heading)
     :use_tool => play.use_tool()
     :carry => play.offer_lift()
-    :call_off => play.call_off()
     :pause => play.toggle_pause()
     :hurry => play.toggle_hurry()
     :help => help.open()

@@ -190,7 +190,7 @@ test "the help opens from the keyboard, and lists the keys" {
     expect tab.has_text(css("dialog"), words)
   }
 
-  for words in ["press “Carry him”", "forgets his story", "Call off carrying", "slate"] {
+  for words in ["press “Carry him”", "forgets his story", "Escape", "slate"] {
     expect tab.has_text(css("dialog"), words)
   }
 
