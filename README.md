@@ -41,10 +41,11 @@ These are proved, however the minotaurs behave and whatever the player does. The
 
 - **Retelling never makes a sighting newer.** Every story's place, color and time are those of a sighting that some minotaur really made, of a stack that was within his reach. Only looking makes a sighting. A listener gets the teller's unchanged, and never ends up with older news than he had.
 - **Every route was walkable when its parts were learned.** It leads from where its holder stands to where the hay was seen, and each of its steps has been open at some time since that sighting. So it can be walked now, unless a wall has been closed since then.
-- **A route is adapted to where its holder stands.** It's cut short if it passes through his cell, and otherwise gains a step. That loses the story only if it would have more than 26.
+- **A route is adapted to where its holder stands.** It's cut short if it passes through his cell, and otherwise gains a step. Walking or telling loses the story only if it would have more than 26.
 - **The fresher story wins, and then the shorter route.** A minotaur who's offered a story takes it up exactly when it's better than his own, neither he nor the teller can see that it's false, and he has no cause to doubt it. Only his warning and his last four letdowns give him cause, and each only about that place and about news that's no newer. If a wall let him down, he only doubts routes through that wall, so a letdown never turns him against directions that are true at the time. Looking around never costs him a better story whose hay is still there.
 - **A false story is dropped.** When he checks his story, he drops it exactly if he can see that the hay has gone or that a wall blocks his next step. Nobody passes on or takes up such a story in the meantime.
-- **Nobody is lost, or walks, talks, sees, eats, chalks, reads or warns through a wall.** The wall that counts is the one between the two cells, going by their columns and rows.
+- **Nobody is lost, or walks, talks, sees, eats, chalks, reads or warns through a wall.** Nobody gets past one unless he's carried. The wall that counts is the one between the two cells, going by their columns and rows.
+- **Carrying moves one minotaur, and changes nobody else, and no wall, hay or signpost.** He ends up in the cell that was asked for, with his warning and his letdowns. He keeps his story exactly if he's set down on its route, or one open step away with room in his head for that step, and its sighting is no newer for it.
 - **Only telling and warning change another's mind.** A minotaur who walks, looks, reads or checks his story leaves all the others as they were. Eating, chalking, and changing the hay, the walls or the signposts, change nobody's mind and make no sighting. A change to one wall touches no other wall and no hay, and a change to the hay touches no wall.
 - **A rumor is all the stories about one place.** It's listed exactly while it has a stack or a believer, and as gone exactly when no stack stands at its place. No two that are listed share a place or a name, and each keeps its name for as long as it's listed. A stack that's set down where anyone believes there's hay takes the color that they wear.
 - **Bad news is never made up, or made newer.** Every notice and warning goes back to a minotaur who really saw that place empty at that very time. Only checking a story counts as seeing that.
@@ -57,13 +58,14 @@ These are proved of the habits that the minotaurs and the farmer have now. They'
 - **Everyone takes his turns,** at least one every eight seconds of the world's time, and moves at most one cell in each.
 - **At each turn he checks and looks, chalks on each signpost and reads it, and then meets,** whether he's hungry or full. Nothing that he reads turns him back from hay that he can see. For each cell in reach that has someone else in it, he and one of them warn each other, and then each offer the other their story. He never ends a turn believing in hay that he could see wasn't there from where he began it, even if he ate the last of it.
 - **A hungry minotaur eats** if there's hay in reach. Otherwise he sulks exactly if he has just found his story false, which counts as one wasted trip, or else takes its next step, if he has one. A full one doesn't eat.
-- **The farmer** tries to set down one stack every five seconds while there are fewer than four, and at no other time. Neither he nor the minotaurs ever move a stack, change a wall, or plant or pull up a signpost.
+- **The farmer** tries to set down one stack every five seconds while there are fewer than four, and at no other time. Neither he nor the minotaurs ever move a stack, change a wall, plant or pull up a signpost, or carry anyone.
+- **A minotaur who's carried** is as hungry as he was, isn't eating or sulking, and has his turn at the next tick. Carrying him changes no total and nobody else's doings. Carrying him to the cell that he counts as in changes nothing at all.
 - **Until you plant a signpost,** nobody has a warning.
 - **A minotaur who's asked** gives his own sighting's time, and the name that its rumor is listed under. He's called right exactly if his route would get him to hay now. He gives his warning as he got it, exactly while its rumor is listed.
 
 One rule is proved of the page, in site/src/app.stet.
 
-- **Your changes aren't thrown away without asking.** The page only makes another labyrinth after you've said yes, or after finding this one unchanged. It counts as changed exactly once you've changed a wall or the hay, or planted a signpost.
+- **Your changes aren't thrown away without asking.** The page only makes another labyrinth after you've said yes, or after finding this one unchanged. It counts as changed exactly once you've changed a wall or the hay, planted a signpost or carried someone.
 
 Otherwise the proofs stop at the world's values, so they don't cover which change a tap asks for, or what's drawn and written. They also don't say that the world never panics. Indexes, sums and the limits on types, such as a route's 26 steps, are checked at run time wherever the compiler hasn't proved them.
 
@@ -72,13 +74,13 @@ These are only tested:
 - How soon a minotaur is hungry again, where he wanders, which of a crowd he meets, and so how fast news spreads.
 - Where the farmer puts a stack, and that one which takes over no rumor gets a color that no standing stack has.
 - Which name a new rumor takes, and how it's spelled. To the proofs, a name is a color and a number.
-- That with no signpost the world runs exactly as it did before there were any, for two seeds. How many trips a signpost saves.
+- That with no signpost the world runs exactly as it did before there were any, for two seeds. That until someone is carried it runs as it did before anyone could be, for those and one run with a signpost. How many trips a signpost saves.
 - That a letdown is chalked under the rumor that it was about, and that a warning whose rumor has left the list refuses nothing. A plain model checks those, and all the rules of notices and warnings, in random games.
 - That a new labyrinth is all connected, for generated seeds. That the herd stays spread out and goes on eating and being let down, for the few seeds and minutes that are tried.
 - That "New labyrinth" doesn't ask when there's no need, and that keeping the old one changes nothing.
-- The tools, by pointer and by keyboard, the panel's totals and other figures, where an answer shows, what a pressed rumor picks out, the words and arrows of an answer, and the picture. Tests look at pixels for the walls, minotaurs, haystacks, threads, sparks, outlines, question marks, crosses, signposts, crowds and routes. They use Chromium's software GPU, and it hasn't been run on a real one.
+- The tools, by pointer and by keyboard, choosing a cell for someone or calling that off, which slate a tap is on, the panel's totals and other figures, where an answer shows, what a pressed rumor picks out, the words and arrows of an answer, and the picture. Tests look at pixels for the walls, minotaurs, haystacks, threads, sparks, outlines, question marks, crosses, signposts, crowds and routes. They use Chromium's software GPU, and it hasn't been run on a real one.
 
-As a check on the proofs, a test also compares every story with a separate record of the past, while walls and hay are changed at random.
+As a check on the proofs, a test also compares every story with a separate record of the past, while walls and hay are changed and minotaurs are carried at random.
 
 ## Where the brief was silent
 
@@ -93,6 +95,7 @@ As a check on the proofs, a test also compares every story with a separate recor
 - A signpost is tapped by its slate, frame and all, or by whatever of its cell no other slate covers. Its slate hangs to one side if there's hay there too. Of slates that overlap, the one that was planted last is uppermost, and takes the tap.
 - For calling off a carry, a minotaur's own cell is the one that he counts as in, and also the one that he's leaving, for as long as he's drawn there. Choosing Ask again doesn't call it off.
 - A cross goes with whoever is carried. A spark that was flying to him or from him goes out.
+- While a cell is being chosen, a prompt stands in for his answer and lets taps through. His route stays drawn, the keys move the pointer by whole cells, and there are no tooltips.
 - An answer moves between the top and the bottom of the picture to keep clear of whoever gave it.
 - A stack feeds 240. A farmer comes by every five seconds, and brings another if there are fewer than four. He counts hay that's walled in, so walling in four stacks ends all suppers until one is let out.
 - There are ten colors, so two rumors may share one. A new rumor takes the first of "Mint", "Mint II", "Mint III" and so on, for its color, that no listed rumor has.
