@@ -37,35 +37,42 @@ Minotaurs are too polite to complain aloud, but they'll chalk on a signpost and 
 
 ## Its rules
 
+A *sighting* is a stack's place and color, and when it was seen. A *story* is a sighting and a route to it. A *letdown* is a minotaur's memory of finding a story false. His *reach* is his own cell and the ones that open onto it.
+
 These are proved, however the minotaurs behave and whatever the player does. They're in site/src/rules, and labyrinth.stet is the place to start.
 
-- **Retelling never makes a sighting newer.** Every story's place, color and time are those of a sighting that some minotaur really made, of a stack that was within his reach. Only looking makes a sighting. A listener gets the teller's unchanged, and never ends up with older news than he had.
+- **Retelling never makes a sighting newer.** Only looking makes a sighting, and every story's is one that some minotaur really made, of a stack within his reach. A listener gets the teller's sighting unchanged, and never ends up with older news than he had.
 - **Every route was walkable when its parts were learned.** It leads from where its holder stands to where the hay was seen, and each of its steps has been open at some time since that sighting. So it can be walked now, unless a wall has been closed since then.
-- **A route is adapted to where its holder stands.** It's cut short if it passes through his cell, and otherwise gains a step. Walking or telling loses the story only if it would have more than 26.
-- **The fresher story wins, and then the shorter route.** A minotaur who's offered a story takes it up exactly when it's better than his own, neither he nor the teller can see that it's false, and he has no cause to doubt it. Only his warning and his last four letdowns give him cause, and each only about that place and about news that's no newer. If a wall let him down, he only doubts routes through that wall, so a letdown never turns him against directions that are true at the time. Looking around never costs him a better story whose hay is still there.
-- **A false story is dropped.** When he checks his story, he drops it exactly if he can see that the hay has gone or that a wall blocks his next step. Nobody passes on or takes up such a story in the meantime.
-- **Nobody is lost, or walks, talks, sees, eats, chalks, reads or warns through a wall.** Nobody gets past one unless he's carried. The wall that counts is the one between the two cells, going by their columns and rows.
-- **Carrying moves one minotaur, and changes nobody else, and no wall, hay or signpost.** He ends up in the cell that was asked for, with his warning and his letdowns. He keeps his story exactly if he's set down on its route, or one open step away with room in his head for that step, and its sighting is no newer for it.
-- **Only telling and warning change another's mind.** A minotaur who walks, looks, reads or checks his story leaves all the others as they were. Eating, chalking, and changing the hay, the walls or the signposts, change nobody's mind and make no sighting. A change to one wall touches no other wall and no hay, and a change to the hay touches no wall.
+- **A route is adapted to where its holder stands.** When he takes a step or is told a route, it's cut short if it passes through his cell, and otherwise gains a step. That only loses the story if the route would have more than 26 steps.
+- **The fresher story wins, and then the shorter route.** A minotaur who's offered a better story than his own takes it up, unless he or the teller can see that it's false, or he has cause to doubt it. He takes up no other. Looking around never costs him a better story whose hay is still there.
+- **Only his warning and his last four letdowns make him doubt a story,** and each only about its own place, and news that's no newer. If a wall let him down, he only doubts routes through that wall. So a letdown never turns him against directions that are true when it happens, though he goes on doubting them if you then put the hay back or open the wall.
+- **A story that he can see is false is dropped.** When he checks his story, he drops it exactly if he can see that the hay has gone or that a wall blocks his next step. Nobody passes on or takes up a story that he can see is false.
+- **Nobody is lost, or walks, talks, sees, eats, chalks, reads or warns through a wall.** Nobody gets past one unless he's carried.
+- **Carrying moves one minotaur, and changes nobody else, and no wall, hay or signpost,** unless it ends a rumor (see below). He ends up in the cell that he's carried to, with his warning and his letdowns. He keeps his story exactly if he's set down on its route, or one open step from where he stood with no more than 26 steps to remember. Its sighting is no newer for it.
+- **Only telling and warning change another's mind,** unless a rumor ends. A minotaur who walks, looks, reads or checks his story leaves all the others as they were. Eating, chalking, and changing the hay, the walls or the signposts, change nobody's mind and make no sighting.
+- **A change to one wall touches no other wall and no hay,** and a change to the hay touches no wall.
 - **A rumor is all the stories about one place.** It's listed exactly while it has a stack or a believer, and as gone exactly when no stack stands at its place. No two that are listed share a place or a name, and each keeps its name for as long as it's listed. A stack that's set down where anyone believes there's hay takes the color that they wear.
-- **Bad news is never made up, or made newer.** Every notice and warning goes back to a minotaur who really saw that place empty at that very time. Only checking a story counts as seeing that.
-- **A warning only ever costs anyone a story that it beats.** A reader, or either of two who warn each other, is turned back exactly if a notice or the other's warning beats his story, and he then holds that notice and no new letdown. Nobody else gets a warning by ear, and nobody holds one along with a story about its place.
-- **A signpost keeps the four newest notices, one to a rumor.** Chalking leaves it with the newest of what it said and what he remembers of hay that had gone, and with nothing else. It only shows notices about listed rumors, and a rumor that has had one never returns to the list. There are three signposts at most, and no two share a cell.
+- **Bad news is never made up, or made newer.** Every notice and warning goes back to a minotaur who checked his story at that very time, and really saw its place empty.
+- **A warning only ever costs anyone a story that it beats.** A minotaur is turned back exactly if his story is beaten by a notice that he reads, or by the warning of someone he meets. That notice becomes his warning, and he has no new letdown. Nobody else gets a warning by ear, and nobody holds one along with a story about its place.
+- **A signpost keeps the four newest notices, one to a rumor.** When a minotaur chalks, they're chosen from what it already said and from his letdowns about hay that had gone, and from nothing else. It only shows notices about listed rumors, and one that has gone with its rumor never comes back. There are three signposts at most, and no two share a cell.
 - **Hay is conserved, stack by stack.** Every portion that was delivered is in a stack or has been eaten. A supper comes out of the stack that he's eating at, a move carries the stack that was asked for, and neither touches any other. A stack starts with 240, there are at most eight, and no two share a cell.
+
+A rumor ends when it has neither a stack nor a believer, as when you carry its last believer off his route. Its notices then vanish from every signpost, and nobody gives a warning about it any more. The proofs that others are left as they were don't count that as a change.
 
 These are proved of the habits that the minotaurs and the farmer have now. They're in site/src/life, starting from herd.stet.
 
 - **Everyone takes his turns,** at least one every eight seconds of the world's time, and moves at most one cell in each.
-- **At each turn he checks and looks, chalks on each signpost and reads it, and then meets,** whether he's hungry or full. Nothing that he reads turns him back from hay that he can see. For each cell in reach that has someone else in it, he and one of them warn each other, and then each offer the other their story. He never ends a turn believing in hay that he could see wasn't there from where he began it, even if he ate the last of it.
-- **A hungry minotaur eats** if there's hay in reach. Otherwise he sulks exactly if he has just found his story false, which counts as one wasted trip, or else takes its next step, if he has one. A full one doesn't eat.
+- **Each turn begins the same way,** whether he's hungry or full. First he checks his story and looks for hay. Next he chalks on each signpost in reach, and reads it. Then he meets someone from each cell in reach that has anyone else in it. They warn each other, and then offer each other their stories.
+- **He believes his own eyes.** Nothing that he reads turns him back from hay that he can see. He never ends a turn believing in hay at an empty place that was in reach when he began it, even if he ate the last of it.
+- **A hungry minotaur eats** if there's hay in reach. If there's none and he has just found his story false, he sulks, which counts as one wasted trip. Otherwise he takes his story's next step, if he has one. A full one neither eats nor sulks.
 - **The farmer** tries to set down one stack every five seconds while there are fewer than four, and at no other time. Neither he nor the minotaurs ever move a stack, change a wall, plant or pull up a signpost, or carry anyone.
-- **A minotaur who's carried** is as hungry as he was, isn't eating or sulking, and has his turn at the next tick. Carrying him changes no total and nobody else's doings. Carrying him to the cell that he counts as in changes nothing at all.
+- **A minotaur who's carried** is as hungry as he was, isn't eating or sulking, and has his turn at the next tick. Carrying him adds nothing to "Suppers", "Wasted trips" or "Turned back", and interrupts nobody else. Carrying him to the cell that he's in, or is stepping into, changes nothing at all.
 - **Until you plant a signpost,** nobody has a warning.
-- **A minotaur who's asked** gives his own sighting's time, and the name that its rumor is listed under. He's called right exactly if his route would get him to hay now. He gives his warning as he got it, exactly while its rumor is listed.
+- **A minotaur who's asked** gives his own sighting's time, and the name that its rumor is listed under. He's called right exactly if his route would get him to hay now. He gives his warning as he got it, for as long as its rumor is listed.
 
 One rule is proved of the page, in site/src/app.stet.
 
-- **Your changes aren't thrown away without asking.** The page only makes another labyrinth after you've said yes, or after finding this one unchanged. It counts as changed exactly once you've changed a wall or the hay, planted a signpost or carried someone.
+- **Your changes aren't thrown away without asking,** unless you reload or close the page. It only makes another labyrinth after you've said yes, or after finding this one unchanged. A labyrinth counts as changed from when you first change a wall or the hay, plant a signpost or carry someone, and not before.
 
 Otherwise the proofs stop at the world's values, so they don't cover which change a tap asks for, or what's drawn and written. They also don't say that the world never panics. Indexes, sums and the limits on types, such as a route's 26 steps, are checked at run time wherever the compiler hasn't proved them.
 
