@@ -39,4 +39,4 @@ README.md gives the first three as rules.
 - Twelve labyrinths, each with 4,000 random taps, drags, keys, carries and waits, on and off the shore and crowded into one corner. Nothing panicked, "No idea" was always right, and no rumor was listed without hay or a believer. Nor did 80 random steps on the page panic.
 - Two hours of the first labyrinth, left alone. At every tenth minute it had about 800 to 1,200 suppers a minute, and 8 to 14 rumors.
 - The keys that use a tool while Help is open, after pressing its margin or its text. They did nothing.
-- Asking and following on phones of five sizes, upright and sideways.
+- An answer of six legs on touch screens of 390 by 780, 375 by 553, 667 by 375 and 844 by 390. It showed whole.
