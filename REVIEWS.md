@@ -40,3 +40,45 @@ README.md gives the first three as rules.
 - Two hours of the first labyrinth, left alone. At every tenth minute it had about 800 to 1,200 suppers a minute, and 8 to 14 rumors.
 - The keys that use a tool while Help is open, after pressing its margin or its text. They did nothing.
 - An answer of six legs on touch screens of 390 by 780, 375 by 553, 667 by 375 and 844 by 390. It showed whole.
+
+## 2027-01-09, a second look, of commit 0d07d71
+
+The code is the same as above, and so are the way that places are given and the page that each case starts from. This looked where that review didn't: short windows, dialogs, gestures that are interrupted, a lost GPU, and the built site. The three bugs above weren't tried again.
+
+### Bugs, worst first
+
+**1. On a short screen, the top of an answer is cut off, with "Carry him" and its other buttons.**
+
+- *Input.* Pause at 5 s, plant a signpost in (21, 14), drag that stack to (0, 0), go on, and pause at 15 s. Make the window 640 by 304, which is about what a 360 by 640 phone leaves on its side. Show the whole labyrinth, and ask Hilion the Tidy, in cell (22, 4).
+- *Right answer.* All of his answer shows. README.md says that "the answer shows whole", and the signposts ticket asked that it not be cut off on a phone.
+- *What it did.* The answer began 47 pixels above the window. His name, "Carry him", "Follow him" and "Let him be" were all out of sight, so without a keyboard he can't be carried or followed. At 640 by 360, 14 pixels were cut. Answers with no warning are cut too. On a touch screen, paused at 20 s, that of Dameus the Earnest in (9, 4) lost 26 pixels at 640 by 304, 16 at 568 by 320, and 19 upright at 320 by 454.
+
+**2. A double click on "Keep this one" changes the labyrinth that it keeps.**
+
+- *Input.* Pause at 5 s, and tap cell (3, 2) with Hay, which makes six stacks. Press "New labyrinth", and double-click "Keep this one".
+- *Right answer.* There are still six. README.md says that keeping the old one changes nothing.
+- *What it did.* A seventh, Sky, with 240 suppers, was added where the button had been, and no tool takes a stack away. A double click on "Start a new one" puts a sixth stack in the new labyrinth, which then asks before it's replaced. Both also happen in the built site, with clicks 0.1 s apart. With Hay chosen, Help's "Close" and an answer's "Let him be" each add a stack too. This is like bug 2 above, but mending "Carry him" alone would leave these four.
+
+**3. If the GPU is lost during a pause, the picture comes back with no threads.**
+
+- *Input.* Pause at 20 s. Take the GPU away for a second, as a laptop's sleep may (`tab.lose_gpu(missing_for: 1s)`), and wait six.
+- *Right answer.* The picture is as it was. README.md says that threads on the floor show each rumor.
+- *What it did.* The walls, hay and minotaurs came back, but the whole floor was dark, with no thread for any of the 2,270 believers. The world itself was kept.
+
+### For the owner to decide
+
+- **A slate can hide a whole haystack.** On a touch screen of 390 by 780, pause at 5 s, show the whole labyrinth, and plant a signpost in (21, 15). Nothing shows of the Saffron stack in (21, 14), or of its pennant. A slate only hangs aside for hay in its own cell.
+- **A slate hides the dashed outline in its own cell,** which is the likeliest place for a signpost. After the first steps of bug 1, at 7 s, Saffron is still believed in, and its outline can't be seen.
+- **"Carry him" moves about while the world runs.** An answer at the bottom grows and shrinks upward as its minotaur's story changes. In 30 s of one answer, the button moved seven times, by 21 or 80 pixels, and it's 26 high.
+
+### Also tried, with nothing wrong
+
+- While a cell is being chosen: a pinch, a tap by two fingers, a touch that's interrupted, and turning the phone. None set him down or called it off.
+- Opening Help in the middle of a tunnel, and letting go there. The mouse dug nothing afterward.
+- Holding a stack until it had been eaten. Letting go set nothing down.
+- Pressing the zoom buttons past their limits, which added no hay under them, and windows from 1 by 1 to 3840 by 2160, where nothing panicked.
+- Every inner wall open, and every one closed, each for five minutes with all 2,400 carried into one corner among three signposts and three stacks. Nothing panicked, and each run took seconds.
+- Memory. The page held 6.9 MB at 130 s, 7.7 MB eight minutes later, and 6.7 MB after ten new labyrinths.
+- The built site, in Chromium on the real clock. It ran with no uncaught error, P paused it with Caps Lock on, and the arrows scrolled Help.
+
+None of it ran on a real GPU or a real phone.
