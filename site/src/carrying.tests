@@ -4,7 +4,7 @@ import ./life/interview
 import ./life/world { World }
 import ./looking {
   after_saffron_has_gone, ask, brightness, color_at, drag, draw, go_on_for, is_dyed, loners,
-  on_canvas, open_page, point_at, tap, world_after, world_without_saffron,
+  on_canvas, open_page, point_at, tap, world_after, world_without_saffron, would_ask_first,
 }
 import ./rules/grid { Cell }
 import ./rules/samples { at }
@@ -129,11 +129,6 @@ fn with_someone_asked() -> (BrowserTab, World, Size) {
 
   ask(tab, world, who)
   (tab, world, who)
-}
-
-fn would_ask_first(tab: BrowserTab) -> Bool {
-  tab.click(role(:button, "New labyrinth"))
-  tab.is_visible("Keep this one")
 }
 
 test "the sea, his own cell and another tool each call it off, and change nothing" {

@@ -1,6 +1,7 @@
 // Helpers for the tests that open the page and look at the picture.
 import shading
-import test_tabs { BrowserTab, TestColor, css, open_blank_tab, wait }
+import test_tabs { BrowserTab, TestColor, css, in_row, open_blank_tab, role, wait }
+import ./life/names
 import ./life/world { World }
 import ./rules/dye { Dye }
 import ./rules/grid { Cell }
@@ -9,9 +10,10 @@ import ./scene/figures
 import ./scene/lens { middle_of }
 
 // Drawing is slow on a test's GPU, so it's turned off between looks.
-pub fn open_page() -> BrowserTab {
+pub fn open_page(has_touch: Bool = false) -> BrowserTab {
   tab = open_blank_tab()
   tab.add_gpu()
+  if has_touch { tab.add_touch_screen() }
   tab.resize(1170, 590)
   tab.set_frame_rate(4)
   tab.set_gpu_drawing(false)
@@ -114,6 +116,20 @@ pub fn ask(tab: BrowserTab, world: World, who: Size) {
   tap(tab, (F64(feet.x), F64(feet.y) - 0.2))
 }
 
+pub fn named(name: Str) -> Size {
+  List.filled_by(2400, who => who).first_where(who => names.name_of(who) == name)
+    else panic("nobody has that name")
+}
+
+// A rumor's row in the list, such as "Saffron 215 suppers left 337".
+pub fn row_of(tab: BrowserTab, name: Str) -> Text { tab.texts(in_row(name, css("button")))[0] }
+
+// If it wouldn't, this starts a new labyrinth.
+pub fn would_ask_first(tab: BrowserTab) -> Bool {
+  tab.click(role(:button, "New labyrinth"))
+  tab.is_visible("Keep this one")
+}
+
 pub fn believers_in(world: World, place: Cell) -> List<Size> {
   var found = List<Size>()
   for who, mind in world.labyrinth.minds {
@@ -141,8 +157,8 @@ pub fn has_signpost(tab: BrowserTab, place: Cell, shift: F64 = 0.0) -> Bool {
 }
 
 // Hurrying gets there in a quarter of the frames.
-pub fn paused_at(time: Duration) -> BrowserTab {
-  tab = open_page()
+pub fn paused_at(time: Duration, has_touch: Bool = false) -> BrowserTab {
+  tab = open_page(has_touch)
   tab.click("Hurry")
   wait(time / 4)
   tab.click("Pause")
