@@ -1,14 +1,23 @@
 // Presses buttons twice, and looks for what the second press did.
 import test_tabs { BrowserTab, css, role, wait }
-import ./looking { ask, named, paused_at, row_of, tap, world_after, would_ask_first }
+import ./looking { ask, named, open_page, paused_at, row_of, tap, world_after, would_ask_first }
 
 with test_tabs
 
-// These places are in pixels from the window's top left corner.
-fn click_at(tab: BrowserTab, x: F64, y: F64) {
-  tab.point_at(css("html"), x, y)
-  tab.pointer_down()
-  tab.pointer_up()
+type Pointer = mouse | finger
+
+// The place is in pixels from the window's top left corner.
+fn Pointer.press(self, tab: BrowserTab, x: F64, y: F64) {
+  target = if tab.count(css("dialog")) > 0 { css("dialog") } else { css("html") }
+  box = tab.bounding_box(target)
+  if self == :mouse {
+    tab.point_at(target, x - box.x, y - box.y)
+    tab.pointer_down()
+    tab.pointer_up()
+  } else {
+    tab.finger_down(target, x - box.x, y - box.y)
+    tab.finger_up()
+  }
 }
 
 fn stacks(tab: BrowserTab) -> Int { tab.count(css(".rumor:not(.outdated)")) }
@@ -39,7 +48,7 @@ test "a second later, a click where Carry him was sets him down there" {
   button = tab.bounding_box(role(:button, "Carry him"))
   tab.click(role(:button, "Carry him"))
   wait(1s)
-  click_at(tab, button.x + button.width / 2.0, button.y + button.height / 2.0)
+  Pointer.mouse.press(tab, button.x + button.width / 2.0, button.y + button.height / 2.0)
   expect row_of(tab, "Saffron") == "Saffron 215 suppers left 336"
   expect tab.has_text(css("blockquote"), "I've no idea")
 }
@@ -53,4 +62,93 @@ test "a double click on either answer to New labyrinth adds no stack" {
   expect stacks(tab) == 6 and would_ask_first(tab)
   tab.double_click("Start a new one")
   expect stacks(tab) == 5 and not would_ask_first(tab)
+}
+
+// ## Every button that goes away
+
+const fleeting_buttons: List<Text> = [
+  "Carry him", "Let him be", "Stop reading", "Close", "Keep this one", "Dismiss", "Start a new one",
+]
+
+// Brings a button out, with Hay chosen, and gives its target.
+fn bring_out(tab: BrowserTab, label: Str) -> Text {
+  match label {
+    "Carry him" | "Let him be" => ask(tab, world_after(500ms), 0)
+    "Stop reading" => {
+      for tool in ["Signs", "Ask"] {
+        tab.click(tool)
+        tap(tab, (40.5, 2.5))
+      }
+    }
+    "Close" => tab.press("?")
+    "Dismiss" => {
+      // There are two toasts, so that one slides into the other's place.
+      tab.click("Signs")
+      for x in [3.5, 10.5, 17.5, 24.5] { tap(tab, (x, 2.5)) }
+      tab.click("Hay")
+      return css(".toast:first-child button")
+    }
+    else => expect would_ask_first(tab)
+  }
+
+  tab.press("1")
+  tab.focus(role(:button, label))
+  role(:button, label)
+}
+
+// On the phone, some of these buttons are over the panel's.
+test "for half a second, no press where a button was changes anything on the page" {
+  set_time_limit(720s)
+  (pointer, width, height) = each((Pointer.mouse, 1170, 590), (Pointer.finger, 390, 780))
+  tab = open_page(has_touch: pointer == :finger)
+  wait(500ms)
+  tab.press("p")
+  tab.resize(width, height)
+  for label in fleeting_buttons {
+    wait(750ms)
+    button = tab.bounding_box(bring_out(tab, label))
+    pointer.press(tab, button.x + button.width / 2.0, button.y + button.height / 2.0)
+    for (delay, across, down) in [
+      (0s, 0.5, 0.5),
+      (0s, 0.0, 0.0),
+      (300ms, 1.0, 0.0),
+      (0s, 0.0, 1.0),
+      (190ms, 1.0, 1.0),
+    ] {
+      wait(delay)
+      before = tab.screen()
+      pointer.press(
+        tab,
+        button.x + 1.5 + (button.width - 3.0) * across,
+        button.y + 1.5 + (button.height - 3.0) * down,
+      )
+      expect (label, tab.screen()) == (label, before)
+    }
+
+    tab.press("escape")
+  }
+}
+
+test "a press that's later or elsewhere works, and so do the keys and a button that stays" {
+  set_time_limit(720s)
+  pointer = each(Pointer.all)
+  tab = open_page(has_touch: pointer == :finger)
+  wait(500ms)
+  tab.press("p")
+  button = tab.bounding_box(bring_out(tab, "Close"))
+  (x, y) = (button.x + button.width / 2.0, button.y + button.height / 2.0)
+  pointer.press(tab, x, y)
+  pointer.press(tab, button.x - 2.0, y)
+  expect stacks(tab) == 6
+  for key in ["w", "w", "w", "e"] { tab.press(key) }
+  expect stacks(tab) == 7
+  wait(510ms)
+  pointer.press(tab, x, y)
+  expect stacks(tab) == 8
+
+  hurry = tab.bounding_box(role(:button, "Hurry"))
+  for is_on in ["true", "false"] {
+    pointer.press(tab, hurry.x + 20.0, hurry.y + 10.0)
+    expect tab.attribute(role(:button, "Hurry"), "aria-pressed") == is_on
+  }
 }
