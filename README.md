@@ -16,6 +16,7 @@
 - **Without a mouse.** 1 to 4 choose a tool. W, A, S and D move the pointer. E taps there, or picks up a stack and then sets it down. It goes by the cell, whatever slate hangs over that. The arrows, + and − move the view.
 - **Rumors.** Press one in the list to pick it out: its believers, its threads, its stack or outline, and its share of the chart. The others' marks and notices are shaded. When it leaves the list, nothing is picked out.
 - **New labyrinth.** It asks first if you've changed a wall, moved or added a stack, planted a signpost or carried someone, even if you've since put it back. While it asks, no key uses a tool. What the farmer does isn't your change, and nor is anything that was refused. A reload starts afresh without asking.
+- **Double clicks.** If a click or a tap makes a button go away, then for half a second no press does anything where it was, unless it's back. The keys work as ever.
 - Scroll or pinch to zoom, and drag to pan (with the Walls tool, by two fingers or the middle button). You can also pause or hurry. `?` lists the keys.
 
 ## How bad news travels
@@ -85,6 +86,7 @@ These are only tested:
 - That a letdown is chalked under the rumor that it was about, and that a warning whose rumor has left the list refuses nothing. A plain model checks those, and all the rules of notices and warnings, in random games.
 - That a new labyrinth is all connected, for generated seeds. That the herd stays spread out and goes on eating and being let down, for the few seeds and minutes that are tried.
 - That "New labyrinth" doesn't ask when there's no need, and that keeping the old one changes nothing.
+- That a second press does nothing where a button was, for each button that goes away, by mouse and by finger.
 - The tools, by pointer and by keyboard, choosing a cell for someone or calling that off, which slate a tap is on, the panel's totals and other figures, where an answer shows, what a pressed rumor picks out, the words and arrows of an answer, and the picture. Tests look at pixels for the walls, minotaurs, haystacks, threads, sparks, outlines, question marks, crosses, signposts, crowds and routes. They use Chromium's software GPU, and it hasn't been run on a real one.
 
 As a check on the proofs, a test also compares every story with a separate record of the past, while walls and hay are changed and minotaurs are carried at random.
@@ -111,6 +113,6 @@ As a check on the proofs, a test also compares every story with a separate recor
 
 ## The code
 
-It's all in site/src. rules/ has the proved state, in whole numbers. life/ has the minotaurs' habits, the farmer and the tallies, with the claims about those, and scene/ has the shaders. The files at the top are the page: play.stet has its state and its loop, and hand.stet turns taps, drags and keys into changes.
+It's all in site/src. rules/ has the proved state, in whole numbers. life/ has the minotaurs' habits, the farmer and the tallies, with the claims about those, and scene/ has the shaders. The files at the top are the page: play.stet has its state and its loop, hand.stet turns taps, drags and keys into changes, and strays.stet stops the second half of a double click.
 
 The page uses Stet's look, icons, dialog, toasts, tooltips, shortcuts and gestures, and extra/zoomable's rules and buttons. It leaves four parts that might have fit. The `Zoomable` view enlarges markup and takes every drag, where this canvas has to be redrawn sharp and share drags with the tools. extra/data_table is for sorting and filtering, and the list of rumors is a legend whose rows are buttons. extra/panes would resize the panel, which has nothing to gain from more width. widgets/floating would keep an answer right beside the minotaur, where it would cover his route and walk about with him.

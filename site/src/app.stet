@@ -10,6 +10,7 @@ import ./help { Help }
 import ./life/world { World }
 import ./play
 import ./stage { Stage }
+import ./strays
 import ./toolbox { Toolbox }
 import ./transport { Transport }
 
@@ -24,7 +25,7 @@ claim never uses World.new except [play.start_over, play.world]
 claim never uses World.carry except [Hand.set_down]
 
 view Page() {
-  <main on.keydown={commands.press_key(event)}>
+  <main on.mount={strays.listen()} on.keydown={commands.press_key(event)}>
     <Stage/>
     <aside class="panel">
       <header>

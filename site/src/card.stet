@@ -21,6 +21,7 @@ pub view Card(answer: Interview) {
     <header>
       <hgroup><h2>{answer.name}</h2><p>{wording.doing(answer.activity)}</p></hgroup>
       <button
+        id="carry"
         class="carry small"
         data-tip="Carry him"
         data-tip-keys="C"
@@ -78,7 +79,7 @@ pub view SignpostCard(post: Signpost, now: Tick) {
 }
 
 view Dismiss(label: Str) {
-  <button class="ghost icon small" aria-label={label} data-tip={label} on.click={play.dismiss()}>
+  <button id="dismiss" class="ghost icon small" aria-label={label} data-tip={label} on.click={play.dismiss()}>
     <Icon name={icons.x}/>
   </button>
 }

@@ -272,6 +272,9 @@ test "on a phone, a finger that calls it off doesn't also press the answer that 
     button = phone.bounding_box(role(:button, label))
     phone.tap(role(:button, "Carry him"))
     expect is_choosing(phone)
+
+    // Any sooner, and it would be the second half of a double tap.
+    wait(750ms)
     phone.finger_down(css("canvas"), button.x + button.width / 2.0, button.y + button.height / 2.0)
     phone.finger_up()
     wait(500ms)
