@@ -1,6 +1,11 @@
 // Ends drags off the picture, and looks for what they changed.
 import test_tabs { BrowserTab, css, role, wait }
-import ./looking { drag, draw, is_straw, on_canvas, paused_at, row_of, would_ask_first }
+import ./looking {
+  color_at, drag, draw, is_stone, is_straw, on_canvas, paused_at, row_of, world_after,
+  would_ask_first,
+}
+import ./rules/grid { Heading }
+import ./rules/samples { at }
 
 with test_tabs
 
@@ -45,4 +50,83 @@ test "a stack that's dropped in the picture still moves" {
   tab = paused_at(5s)
   drag(tab, (21.5, 14.5), (14.5, 3.5))
   expect row_of(tab, "Lime") == "Lime 215 suppers left 0"
+}
+
+// ## Anything that isn't the picture
+
+test "no drop on a button, an answer or the panel changes the labyrinth" {
+  set_time_limit(720s)
+  (width, height) = each((1170, 590), (390, 780))
+  tab = zoomed_in_twice(width, height)
+  tab.click("Ask")
+  (x, y) = close_up(tab, 21.5, 15.5)
+  tab.point_at(css("canvas"), x, y)
+  tab.pointer_down()
+  tab.pointer_up()
+  tab.click("Hay")
+
+  canvas = tab.bounding_box(css("canvas"))
+  (stack_x, stack_y) = close_up(tab, 21.5, 14.5)
+  for box in tab.bounding_boxes(css("button, .answer, .panel")) {
+    tab.point_at(css("canvas"), stack_x, stack_y)
+    tab.pointer_down()
+    tab.point_at(
+      css("canvas"),
+      box.x + box.width / 2.0 - canvas.x,
+      box.y + box.height / 2.0 - canvas.y,
+    )
+    tab.pointer_up()
+    expect row_of(tab, "Saffron") == "Saffron 215 suppers left 337"
+  }
+
+  expect tab.count(css(".answer")) == 1 and not would_ask_first(tab)
+}
+
+test "a tap that slips onto the panel does nothing, with any tool" {
+  set_time_limit(720s)
+  tab = zoomed_in_twice(1170, 590)
+  for tool in ["Hay", "Walls", "Ask", "Signs"] {
+    tab.click(tool)
+    tab.point_at(css("canvas"), 0.5, 300.0)
+    tab.pointer_down()
+    tab.point_at(css("canvas"), -1.5, 300.0)
+    tab.pointer_up()
+  }
+
+  expect tab.count(css(".answer")) == 0 and not would_ask_first(tab)
+}
+
+// The picture's west side is at 15.56, and the drag ends at 12.
+test "a tunnel or a new wall that's dragged onto the panel stops at the side of the picture" {
+  set_time_limit(720s)
+  is_tunnel = each(true, false)
+  maze = world_after(0s).labyrinth.maze
+  side = if is_tunnel { Heading.west } else { Heading.north }
+  row = [11, 12, 13, 14, 15, 16, 17].first_where(
+    y => [18, 14].all(x => (maze.step(at(x, y), side) is none) == is_tunnel)
+  ) else panic("there's nowhere to start")
+  (x, y) = if is_tunnel { (18.1, F64(row) + 0.5) } else { (18.6, F64(row) + 0.05) }
+  edges = if is_tunnel {
+    [18.0, 15.0, 14.0, 13.0].map(across => (across, y))
+  } else {
+    [18.5, 14.5, 13.5, 12.5].map(across => (across, F64(row)))
+  }
+
+  // Later on, the rumors' light would tint the walls.
+  tab = paused_at(0s)
+  tab.click("Walls")
+  draw(tab)
+  var expected = edges.map(edge => is_stone(color_at(tab, edge.0, edge.1)))
+  expect expected[0] == is_tunnel and expected[1..].has(is_tunnel)
+  expected[0] = not is_tunnel
+
+  for _ in 0..2 { tab.click(role(:button, "Zoom in")) }
+  (from_x, from_y) = close_up(tab, x, y)
+  tab.point_at(css("canvas"), from_x, from_y)
+  tab.pointer_down()
+  tab.point_at(css("canvas"), -285.0, from_y)
+  tab.pointer_up()
+  tab.click(role(:button, "Show all"))
+  draw(tab)
+  expect edges.map(edge => is_stone(color_at(tab, edge.0, edge.1))) == expected
 }
