@@ -8,8 +8,8 @@
 
 ## What you can do
 
-- **Hay.** Drag a haystack somewhere else, or tap the floor to add one, up to eight. A moved stack gets a new color, so you can watch the new rumor chase the old one. But a stack that's set down where a listed rumor points, by you or the farmer, takes over that rumor, with its color, name and believers. That's the only way for two standing stacks to share a color.
-- **Walls.** Tap a wall to open it, or a gap to close it. Drag from a wall to tunnel, or from a gap to build. A tunnel opens the walls that it crosses, and the pressed one too if it leaves its first cell by the opposite side. A new wall closes the pressed gap too if its first length is in line with it.
+- **Hay.** Drag a haystack somewhere else, or tap the floor to add one, up to eight. A moved stack gets a new color, so you can watch the new rumor chase the old one. But a stack that's set down where a listed rumor points, by you or the farmer, takes over that rumor, with its color, name and believers. That's the only way for two standing stacks to share a color. One that's let go in the sea, on another, or anywhere but on the picture, such as on the panel, an answer or a button, stays where it was.
+- **Walls.** Tap a wall to open it, or a gap to close it. Drag from a wall to tunnel, or from a gap to build. A tunnel opens the walls that it crosses, and the pressed one too if it leaves its first cell by the opposite side. A new wall closes the pressed gap too if its first length is in line with it. A drag that runs off the picture changes no wall out there.
 - **Ask.** Tap a minotaur to hear his directions and his warning, see the way drawn, and follow him. Tap a signpost's slate or its cell to list its notices, newest first. The answer shows whole, over the labyrinth, and leaves the list where it was.
 - **Carry him.** Press this button on a minotaur's answer, or C, and the next tap or E sets him down in any cell, whatever walls lie between. Until then he goes about his business, and you can pan and zoom. Escape, another tool, or a tap on the sea or on his own cell calls it off. Either way, his answer comes back.
 - **Signs.** Tap a cell to plant a blank signpost, up to three. Tap one's slate or its cell to pull it up, with its notices. It blocks nothing, and may share a cell with hay.
@@ -86,7 +86,7 @@ These are only tested:
 - That a letdown is chalked under the rumor that it was about, and that a warning whose rumor has left the list refuses nothing. A plain model checks those, and all the rules of notices and warnings, in random games.
 - That a new labyrinth is all connected, for generated seeds. That the herd stays spread out and goes on eating and being let down, for the few seeds and minutes that are tried.
 - That "New labyrinth" doesn't ask when there's no need, and that keeping the old one changes nothing.
-- That a second press does nothing where a button was, for each button that goes away, by mouse and by finger.
+- That a second press does nothing where a button was, for each button that goes away, by mouse and by finger. That a drop on a button, an answer or the panel changes nothing.
 - The tools, by pointer and by keyboard, choosing a cell for someone or calling that off, which slate a tap is on, the panel's totals and other figures, where an answer shows, what a pressed rumor picks out, the words and arrows of an answer, and the picture. Tests look at pixels for the walls, minotaurs, haystacks, threads, sparks, outlines, question marks, crosses, signposts, crowds and routes. They use Chromium's software GPU, and it hasn't been run on a real one.
 
 As a check on the proofs, a test also compares every story with a separate record of the past, while walls and hay are changed and minotaurs are carried at random.

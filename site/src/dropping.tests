@@ -68,6 +68,8 @@ test "no drop on a button, an answer or the panel changes the labyrinth" {
   canvas = tab.bounding_box(css("canvas"))
   (stack_x, stack_y) = close_up(tab, 21.5, 14.5)
   for box in tab.bounding_boxes(css("button, .answer, .panel")) {
+    // A pointer can't get to a row of the list that's below the window.
+    if box.y + box.height / 2.0 >= F64(height) { continue }
     tab.point_at(css("canvas"), stack_x, stack_y)
     tab.pointer_down()
     tab.point_at(

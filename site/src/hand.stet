@@ -6,6 +6,7 @@ import ./rules/maze { Edge, edge_of }
 import ./scene/figures
 import ./scene/lens { direction_of, maze_size, middle_of }
 import ./scene/placard
+import ./viewport { Viewport }
 
 // A stack or a minotaur can be picked from this far away, so that a finger needn't be exact.
 const grab_radius: F32 = 0.9
@@ -60,11 +61,12 @@ pub fn Hand.press(edit self, at: Vec2, world: World) {
 
 pub fn Hand.hover(edit self, at: Vec2?) { (@at, @is_steered) = (at, false) }
 
-pub fn Hand.drag(edit self, to: Vec2, edit world: World) {
+// A drag may run off the picture, but changes no wall out there.
+pub fn Hand.drag(edit self, to: Vec2, view: Viewport, edit world: World) {
   from = replace(edit @at, to) else to
   match @grip {
-    :tunneling => @change_along(steps_along(from, to), edge_crossed, true, edit world)
-    :building => @change_along(steps_along(from + 0.5, to + 0.5), edge_followed, false, edit world)
+    :tunneling => @change_along(steps_along(from, to), edge_crossed, true, view, edit world)
+    :building => @change_along(steps_along(from + 0.5, to + 0.5), edge_followed, false, view, edit world)
     :nothing | :stack(_) => {}
   }
 }
@@ -235,6 +237,7 @@ fn Hand.change_along(
   steps: [(Vec2, Heading)],
   edge_at: fn(Vec2, Heading) -> Edge?,
   is_open: Bool,
+  view: Viewport,
   edit world: World,
 ) {
   for (square, heading) in steps {
@@ -242,8 +245,15 @@ fn Hand.change_along(
       world.set_open(edge, is_open)
     }
 
-    if edge_at(square, heading) is some(edge) { world.set_open(edge, is_open) }
+    if edge_at(square, heading) is some(edge) and ends_of(edge).any(end => view.shows(end)) {
+      world.set_open(edge, is_open)
+    }
   }
+}
+
+pub fn ends_of(edge: Edge) -> [Vec2; 2] {
+  corner = middle_of(edge.cell) - 0.5
+  [corner, corner + direction_of(if edge.is_north { :east } else { :south })]
 }
 
 fn edge_crossed(square: Vec2, heading: Heading) -> Edge? {

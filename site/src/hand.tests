@@ -6,7 +6,7 @@ fn holding(tool: Tool) -> Hand { Hand { tool } }
 
 fn Hand.sweep(edit self, from: Vec2, to: Vec2, edit world: World) {
   @press(from, world)
-  @drag(to, edit world)
+  @drag(to, Viewport.new(), edit world)
   @release(to, edit world)
 }
 
@@ -119,7 +119,7 @@ test "a drag from a gap builds north and south too" {
 fn changed_by(path: [Vec2], start: World) -> List<(Cell, Heading)> {
   var world = copy start, hand = holding(:walls)
   hand.press(path[0], world)
-  for place in path[1..] { hand.drag(place, edit world) }
+  for place in path[1..] { hand.drag(place, Viewport.new(), edit world) }
   hand.release(path[path.size - 1], edit world)
   (before, after) = (Set.of(edges(start, true)), Set.of(edges(world, true)))
   (

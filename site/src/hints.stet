@@ -1,6 +1,6 @@
 // Shows what the hand is holding, whom it has asked, and what a tap would do.
 import shading { Rgb, Vec2, rgb, vec2, white }
-import ./hand { Hand, asked_at, cell_under, destination, edge_near, signpost_under, stack_near }
+import ./hand { Hand, asked_at, cell_under, destination, edge_near, ends_of, signpost_under, stack_near }
 import ./life/world { World }
 import ./rules/grid { Cell }
 import ./rules/maze { Edge }
@@ -96,10 +96,6 @@ fn around_signpost(cell: Cell, color: Rgb) -> Stroke {
 }
 
 fn around_wall(edge: Edge) -> Stroke {
-  corner = middle_of(edge.cell) - 0.5
-  Stroke {
-    from: corner,
-    to: corner + (if edge.is_north { vec2(1, 0) } else { vec2(0, 1) }),
-    radius: 0.17,
-  }
+  [from, to] = ends_of(edge)
+  Stroke { from, to, radius: 0.17 }
 }

@@ -133,7 +133,7 @@ pub fn hover(at: Vec2?) { @hand.hover(at) }
 pub fn press(at: Vec2) { @hand.press(at, @world) }
 
 pub fn drag(to: Vec2) {
-  @hand.drag(to, edit @world)
+  @hand.drag(to, @viewport, edit @world)
   refresh_panel()
 }
 

@@ -9,6 +9,12 @@ var pointers = Pointers.new()
 
 fn place_of(event: PointerEvent) -> Vec2 { play.viewport.place_at(event.x, event.y) }
 
+// The canvas goes on hearing a drag that has left it, or that's over something in front of it.
+fn place_in_sight(event: PointerEvent) -> Vec2? {
+  under = try document.element_from_point(event.client_x, event.client_y)
+  if under.matches("canvas") { place_of(event) } else { none }
+}
+
 // Only one finger or the main button uses the tool. Anything else moves the view.
 fn press(event: PointerEvent) {
   @pointers.press(event)
@@ -27,10 +33,14 @@ fn move(event: PointerEvent) {
 
 fn lift(event: PointerEvent) {
   is_tap = @pointers.lift(event) and event.button == 0
-  if is_tap { play.tap(place_of(event)) } else { play.release(place_of(event)) }
+  place = place_in_sight(event)
+  match place {
+    some(at) => if is_tap { play.tap(at) } else { play.release(at) }
+    none => play.let_go()
+  }
 
   // A finger doesn't hover, so it mustn't leave a hint behind.
-  play.hover(if event.touch { none } else { place_of(event) })
+  play.hover(if event.touch { none } else { place })
 }
 
 fn cancel(event: PointerEvent) {
