@@ -1,7 +1,11 @@
 // Takes the GPU away during a pause, and compares the picture that comes back.
-import test_tabs { BrowserTab, TestColor, css, wait }
-import ./looking { brightness, color_at, draw, is_dyed, paused_at, world_after }
+import test_tabs { BrowserTab, TestColor, css, in_row, wait }
+import ./looking {
+  after_saffron_has_gone, brightness, color_at, draw, go_on_for, is_dyed, is_in_view, paused_at,
+  world_after,
+}
 import ./rules/dye { Dye }
+import ./rules/grid
 
 with test_tabs
 
@@ -21,7 +25,7 @@ test "the threads of all five rumors come back with the GPU, during a pause" {
   }
 
   // Others may stand on a thread, and their tunics would pass for it.
-  clear = threads.filter(((x, y, _)) => looking.is_in_view(world, x, y))
+  clear = threads.filter(((x, y, _)) => is_in_view(world, x, y))
   draw(tab)
   lit = clear.filter(((x, y, dye)) => is_lit(color_at(tab, x, y), dye))
   expect Set.of(lit.map(thread => thread.2)).size == 5
@@ -33,3 +37,30 @@ test "the threads of all five rumors come back with the GPU, during a pause" {
 }
 
 fn is_lit(floor: TestColor, dye: Dye) -> Bool { is_dyed(floor, dye) and brightness(floor) > 70 }
+
+// A spot in every seventh cell. These miss all that moves in a pause: the darts on the threads, the
+// pennants, the outlines and the sea.
+fn still_spots(tab: BrowserTab) -> List<TestColor> {
+  grid.all_cells()
+    .filter(cell => (cell.x + cell.y * 3) % 7 == 3)
+    .map(cell => color_at(tab, F64(cell.x) + 0.75, F64(cell.y) + 0.82))
+}
+
+// By now the light is fading where Saffron's believers have been turned back, and the world alone
+// couldn't say how far that has got. A phone's view starts closer than this one.
+test "losing the GPU during a pause changes nothing in the picture or on the page" {
+  set_time_limit(720s)
+  (width, height, picked) = each((390, 780, "Mint"), (1170, 590, "Saffron"))
+  tab = after_saffron_has_gone()
+  go_on_for(tab, 3s)
+  tab.click(in_row(picked, css("button")))
+  tab.resize(width, height)
+  wait(1s)
+  draw(tab)
+  (page, picture) = (tab.screen(), still_spots(tab))
+
+  lose_gpu_for_a_while(tab)
+  draw(tab)
+  expect tab.screen() == page
+  expect still_spots(tab) == picture
+}
