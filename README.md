@@ -17,6 +17,7 @@
 - **Rumors.** Press one in the list to pick it out: its believers, its threads, its stack or outline, and its share of the chart. The others' marks and notices are shaded. When it leaves the list, nothing is picked out.
 - **New labyrinth.** It asks first if you've changed a wall, moved or added a stack, planted a signpost or carried someone, even if you've since put it back. While it asks, no key uses a tool. What the farmer does isn't your change, and nor is anything that was refused. A reload starts afresh without asking.
 - **Double clicks.** If a click or a tap makes a button go away, then for half a second no press does anything where it was, unless it's back. The keys work as ever.
+- **If the GPU goes away,** as it may when a laptop sleeps, the world waits for it. The picture comes back as it was, threads and view and all, even during a pause.
 - Scroll or pinch to zoom, and drag to pan (with the Walls tool, by two fingers or the middle button). You can also pause or hurry. `?` lists the keys.
 
 ## How bad news travels
@@ -87,6 +88,7 @@ These are only tested:
 - That a new labyrinth is all connected, for generated seeds. That the herd stays spread out and goes on eating and being let down, for the few seeds and minutes that are tried.
 - That "New labyrinth" doesn't ask when there's no need, and that keeping the old one changes nothing.
 - That a second press does nothing where a button was, for each button that goes away, by mouse and by finger. That a drop on a button, an answer or the panel changes nothing.
+- That losing the GPU during a pause changes nothing in the picture.
 - The tools, by pointer and by keyboard, choosing a cell for someone or calling that off, which slate a tap is on, the panel's totals and other figures, where an answer shows, what a pressed rumor picks out, the words and arrows of an answer, and the picture. Tests look at pixels for the walls, minotaurs, haystacks, threads, sparks, outlines, question marks, crosses, signposts, crowds and routes. They use Chromium's software GPU, and it hasn't been run on a real one.
 
 As a check on the proofs, a test also compares every story with a separate record of the past, while walls and hay are changed and minotaurs are carried at random.

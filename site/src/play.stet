@@ -40,9 +40,10 @@ const answer_pixels = 400.0
 var screen: HTMLCanvasElement? = none
 pub var has_gpu: Bool? = none
 
-// The world is kept on the CPU, so it survives the loss of the GPU.
+// The world and its scene are kept on the CPU, so they survive the loss of the GPU.
 var seed = 1
 var world = World.new(@seed)
+var scene = Scene.of(@world)
 pub var bulletin = Bulletin.of(@world)
 pub var answer: Interview? = none
 pub var viewport = Viewport.new()
@@ -94,6 +95,7 @@ pub action offer_new_labyrinth() {
 fn start_over() {
   @seed = Random.below(1_000_000_000)
   @world = World.new(@seed)
+  @scene = Scene.of(@world)
   (@bulletin, @spotlight) = (Bulletin {}, Spotlight {})
   let_go()
   dismiss()
@@ -195,15 +197,22 @@ task find_gpu {
   }
 }
 
-// The scene remembers where rumors have been, so each labyrinth gets its own.
+// This is done once for each labyrinth, and not again when the GPU comes back.
+task set_first_view {
+  run while @screen is some(canvas)
+  restart on @seed
+
+  await until @has_gpu == true
+  _ = await Window.next_frame()
+  fit_to(canvas)
+  @viewport.zoom_in_until(least_first_cell_pixels)
+}
+
 task run_frames {
   run while @has_gpu == true and @screen is some(canvas)
   restart on @seed
 
-  var scene = Scene.of(@world)
   var last_frame = await Window.next_frame()
-  fit_to(canvas)
-  @viewport.zoom_in_until(least_first_cell_pixels)
   loop {
     now = await Window.next_frame()
     seconds = min((now - last_frame) / 1000.0, longest_frame_seconds)
@@ -216,8 +225,8 @@ task run_frames {
     }
 
     keep_answer_clear()
-    scene.follow(@world, seconds, world_seconds)
-    scene.draw(canvas, @world, shot())
+    @scene.follow(@world, seconds, world_seconds)
+    @scene.draw(canvas, @world, shot())
   }
 }
 

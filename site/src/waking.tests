@@ -4,6 +4,7 @@ import ./looking {
   after_saffron_has_gone, brightness, color_at, draw, go_on_for, is_dyed, is_in_view, paused_at,
   world_after,
 }
+import ./rules/carving
 import ./rules/dye { Dye }
 import ./rules/grid
 
@@ -43,6 +44,7 @@ fn is_lit(floor: TestColor, dye: Dye) -> Bool { is_dyed(floor, dye) and brightne
 fn still_spots(tab: BrowserTab) -> List<TestColor> {
   grid.all_cells()
     .filter(cell => (cell.x + cell.y * 3) % 7 == 3)
+    .filter(cell => carving.courtyards.all(stack => stack.distance_to(cell) > 1))
     .map(cell => color_at(tab, F64(cell.x) + 0.75, F64(cell.y) + 0.82))
 }
 
