@@ -1,10 +1,11 @@
 // Plants signposts on the page, and looks at what comes of it.
-import test_tabs { BrowserTab, css, in_row, wait }
+import test_tabs { BrowserTab, css, in_row, role, wait }
 import ./looking {
   after_saffron_has_gone, ask, believers_in, brightness, color_at, drag, draw, go_on_for,
   has_signpost, is_chalk, is_dyed, is_straw, open_page, paused_at, point_at, tap,
   world_without_saffron,
 }
+import ./rules/grid { Cell }
 import ./rules/samples { at }
 import ./scene/lens { middle_of }
 import ./scene/signs
@@ -230,4 +231,82 @@ test "in a narrow window, a tap just inside any corner of a slate is one on its 
     expect tab.count(css(".answer")) == 0
     tap(tab, (21.5, 14.5))
   }
+}
+
+// ## Slates that overlap
+
+// Where a place is in the whole view's terms, after zooming fully in on the middle.
+fn zoomed_in(x: F64, y: F64) -> (F64, F64) { (21.0 + (x - 21.0) * 8.0, 14.0 + (y - 14.0) * 8.0) }
+
+test "a blank slate beside hay neither hides its neighbor nor shows its pennant" {
+  set_time_limit(720s)
+  tab = paused_at(5s)
+  tab.click("Hurry")
+  tab.click("Signs")
+  tap(tab, (20.5, 14.5))
+  tab.click("Hay")
+  drag(tab, (21.5, 14.5), (0.5, 0.5))
+  go_on_for(tab, 2s)
+  drag(tab, (0.5, 0.5), (21.5, 14.5))
+  tab.click("Signs")
+  tap(tab, (21.5, 14.5))
+  for _ in 0..3 { tab.click(role(:button, "Zoom in")) }
+  tab.click("Ask")
+  draw(tab)
+
+  // These taps are a tenth of a cell apart, and north of the cells, so only slates answer them.
+  var chalked = 0, blank = 0, pennant = 0
+  for step in 0..36 {
+    x = 19.75 + F64(step) / 10.0
+    (across, down) = zoomed_in(x, 14.15)
+    color = color_at(tab, across, down)
+    tap(tab, zoomed_in(x, 13.85))
+    if tab.is_visible("It's blank.") {
+      blank += 1
+      expect not is_dyed(color, :saffron)
+    } else if tab.texts(css(".notices li")) == ["No hay at Saffron, 1 s ago"] {
+      chalked += 1
+      if is_dyed(color, :saffron) { pennant += 1 }
+    }
+  }
+
+  expect chalked >= 5 and blank >= 5 and pennant > 0
+}
+
+fn narrow_after_saffron_has_gone() -> BrowserTab {
+  tab = after_saffron_has_gone()
+  go_on_for(tab, 2s)
+  tab.resize(390, 780)
+  wait(500ms)
+  tab.click("Signs")
+  tab
+}
+
+fn press_e_on(tab: BrowserTab, cell: Cell) {
+  point_at(tab, (F64(cell.x) + 0.5, F64(cell.y) + 0.5))
+  tab.press("e")
+}
+
+// How many of 49 spots are Saffron, all over a slate in the narrow window and into its corners.
+fn saffron_on_slate(tab: BrowserTab, cell: Cell) -> Int {
+  List.filled_by(49, k => k).count(k => {
+    (dx, dy) = (F64(k % 7 - 3) * 0.56, F64(k / 7 - 3) * 0.46)
+    is_dyed(color_at(tab, F64(cell.x) + 0.5 + dx, F64(cell.y) + 0.25 + dy), :saffron)
+  })
+}
+
+test "in a narrow window, a blank slate hides what it covers of a pennant, until it's pulled up" {
+  set_time_limit(720s)
+  tab = narrow_after_saffron_has_gone()
+  draw(tab)
+  whole = saffron_on_slate(tab, at(21, 14))
+  press_e_on(tab, at(22, 14))
+  draw(tab)
+  expect saffron_on_slate(tab, at(22, 14)) == 0
+
+  press_e_on(tab, at(22, 14))
+  draw(tab)
+  expect whole > 5 and saffron_on_slate(tab, at(21, 14)) == whole
+  go_on_for(tab, 23s)
+  expect tab.texts(css(".total"))[..3] == ["902", "16", "451"]
 }
