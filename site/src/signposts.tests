@@ -310,3 +310,16 @@ test "in a narrow window, a blank slate hides what it covers of a pennant, until
   go_on_for(tab, 23s)
   expect tab.texts(css(".total"))[..3] == ["902", "16", "451"]
 }
+
+test "from whichever side a blank slate covers another, no pennant shows where it takes a tap" {
+  set_time_limit(720s)
+  tab = narrow_after_saffron_has_gone()
+  for (x, y) in [
+    (19, 13), (20, 13), (21, 13), (23, 13), (20, 14), (19, 15), (21, 15), (22, 15), (23, 15),
+  ] {
+    press_e_on(tab, at(x, y))
+    draw(tab)
+    expect (x, y, saffron_on_slate(tab, at(x, y))) == (x, y, 0)
+    press_e_on(tab, at(x, y))
+  }
+}
