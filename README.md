@@ -89,6 +89,7 @@ These are only tested:
 - That "New labyrinth" doesn't ask when there's no need, and that keeping the old one changes nothing.
 - That a second press does nothing where a button was, for each button that goes away, by mouse and by finger. That a drop on a button, an answer or the panel changes nothing.
 - That losing the GPU during a pause changes nothing in the picture.
+- That a third of every slate shows, for three signposts in every cluster with and without hay, and that no pennant shows through the slate above it.
 - The tools, by pointer and by keyboard, choosing a cell for someone or calling that off, which slate a tap is on, the panel's totals and other figures, where an answer shows, what a pressed rumor picks out, the words and arrows of an answer, and the picture. Tests look at pixels for the walls, minotaurs, haystacks, threads, sparks, outlines, question marks, crosses, signposts, crowds and routes. They use Chromium's software GPU, and it hasn't been run on a real one.
 
 As a check on the proofs, a test also compares every story with a separate record of the past, while walls and hay are changed and minotaurs are carried at random.
@@ -103,7 +104,8 @@ As a check on the proofs, a test also compares every story with a separate recor
 - A reader only considers the newest notice as a warning. If he has a newer story about that one's place, he takes none of the others.
 - Two who meet both speak before either listens, so each can turn the other back. One who's turned back keeps the notice that did it, even if the warning that he had was newer.
 - A letdown is only chalked while its rumor is listed, and never under a later rumor at the same place.
-- A signpost is tapped by its slate, frame and all, or by whatever of its cell no other slate covers. Its slate hangs to one side if there's hay there too. Of slates that overlap, the one that was planted last is uppermost, and takes the tap.
+- A signpost is tapped by its slate, frame and all, or by whatever of its cell no other slate covers. Its slate hangs to one side if there's hay there too. Of slates that overlap, the one that was planted last is uppermost. It hides what it covers, pennants and all, and takes the tap. Posts go under all the slates.
+- Zoomed fully in, at least a third of every slate shows. If less than two fifths of one would, a slate that overlaps another and hangs aside for hay goes to its other side, or else back on top of its post, and stays so at every zoom. The later ones give way first. From farther off slates are enlarged, and one may hide another wholly.
 - For calling off a carry, a minotaur's own cell is the one that he counts as in, and also the one that he's leaving, for as long as he's drawn there. Choosing Ask again doesn't call it off.
 - A cross goes with whoever is carried. A spark that was flying to him or from him goes out.
 - While a cell is being chosen, a prompt stands in for his answer and lets taps through. His route stays drawn, the keys move the pointer by whole cells, and there are no tooltips.

@@ -66,7 +66,8 @@ pub fn Hand.drag(edit self, to: Vec2, view: Viewport, edit world: World) {
   from = replace(edit @at, to) else to
   match @grip {
     :tunneling => @change_along(steps_along(from, to), edge_crossed, true, view, edit world)
-    :building => @change_along(steps_along(from + 0.5, to + 0.5), edge_followed, false, view, edit world)
+    :building =>
+      @change_along(steps_along(from + 0.5, to + 0.5), edge_followed, false, view, edit world)
     :nothing | :stack(_) => {}
   }
 }

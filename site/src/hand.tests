@@ -340,9 +340,9 @@ test "a slate takes a tap just as far as its frame, and farther when it's enlarg
 
 test "of slates that overlap, the last to be planted takes the tap, even in the other's cell" {
   var world = World.new(1, population: 1)
-  (first, last) = each((at(20, 14), at(21, 14)), (at(21, 14), at(20, 14)))
+  (first, last, x) = each((at(19, 14), at(20, 14), F32(19.9)), (at(20, 14), at(19, 14), F32(20.1)))
   expect world.plant(first) and world.plant(last)
-  expect holding(:ask).aim(vec2(20.5, 14.3), world, 22) == middle_of(last)
+  expect holding(:ask).aim(vec2(x, 14.3), world, 22) == middle_of(last)
 }
 
 test "a slate takes a tap where it hangs over the sea" {

@@ -236,6 +236,7 @@ fn fit_to(canvas: HTMLCanvasElement) {
 }
 
 fn shot() -> Shot {
+  hung = placards()
   Shot {
     camera: @viewport.camera(),
     part_tick: F32(@part_tick),
@@ -244,14 +245,13 @@ fn shot() -> Shot {
       @bulletin.rumors.filter(rumor => @spotlight.lights_hay_at(rumor.topic.place))
     ),
     haystacks: hints.haystacks(@hand, @world, @spotlight),
-    placards: @bulletin.signposts.map(placard_of),
-    pennants: @bulletin.signposts.flat_map(post => placard_of(post).pennants(post, @spotlight)),
+    slates: List.filled_by(hung.size, k => (hung[k], hung[k].pennants(@bulletin.signposts[k], @spotlight))),
     strokes: hints.strokes(@hand, @world, F32(@part_tick), F32(@viewport.cell_pixels())),
   }
 }
 
-fn placard_of(post: signpost.Signpost) -> Placard {
-  Placard.of(post, @world.labyrinth.hay, F32(@viewport.cell_pixels()))
+fn placards() -> List<Placard> {
+  placard.hang(@bulletin.signposts, @world.labyrinth.hay, F32(@viewport.cell_pixels()))
 }
 
 // The panel reads these copies and not the world, so that it isn't redrawn at every tick.

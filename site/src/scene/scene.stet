@@ -11,7 +11,7 @@ import ./ground
 import ./haystack { Haystack }
 import ./lens { Lens }
 import ./phantom { Phantom }
-import ./placard { Pennant, Placard }
+import ./placard { Pennant, Placard, Stand }
 import ./signs
 import ./spotlight { Spotlight }
 import ./stroke { Stroke }
@@ -24,8 +24,7 @@ pub data Shot {
   spotlight: Spotlight,
   phantoms: List<Phantom>,
   haystacks: List<Haystack>,
-  placards: List<Placard>,
-  pennants: List<Pennant>,
+  slates: List<(Placard, List<Pennant>)>,
   strokes: List<Stroke>,
 }
 
@@ -55,8 +54,13 @@ pub fn Scene.draw(self, canvas: HTMLCanvasElement, world: World, shot: Shot) {
     draw_all(edit pass, shot.strokes, view)
     draw_all(edit pass, shot.haystacks, view)
     draw_all(edit pass, signs.of_herd(world, shot.part_tick, shot.spotlight), view)
-    draw_all(edit pass, shot.placards, view)
-    draw_all(edit pass, shot.pennants, view)
+    draw_all(edit pass, shot.slates.map(((placard, _)) => Stand { placard }), view)
+
+    // Each slate has to cover the pennants of the ones before it.
+    for (placard, pennants) in shot.slates {
+      draw_all(edit pass, [placard], view)
+      draw_all(edit pass, pennants, view)
+    }
   })
 }
 
