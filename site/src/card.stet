@@ -79,7 +79,13 @@ pub view SignpostCard(post: Signpost, now: Tick) {
 }
 
 view Dismiss(label: Str) {
-  <button id="dismiss" class="ghost icon small" aria-label={label} data-tip={label} on.click={play.dismiss()}>
+  <button
+    id="dismiss"
+    class="ghost icon small"
+    aria-label={label}
+    data-tip={label}
+    on.click={play.dismiss()}
+  >
     <Icon name={icons.x}/>
   </button>
 }

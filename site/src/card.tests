@@ -1,8 +1,9 @@
-import test_tabs { BrowserTab, css, in_row, wait }
+import test_tabs { BoundingBox, BrowserTab, css, in_row, role, wait }
 import ./life/interview
+import ./life/world { World }
 import ./looking {
   ask, believers_in, on_canvas, paused_at, brightness, color_at, drag, draw, loners, open_page,
-  point_at, tap, world_after,
+  point_at, tap, world_after, after_saffron_has_gone, go_on_for, named, world_without_saffron,
 }
 import ./rules/samples { at }
 import ./scene/figures
@@ -137,5 +138,85 @@ test "a long answer shows whole, clear of whoever gave it, and no row of the lis
     expect not (0.0 < canvas.x + x - card.x < card.width
       and 0.0 < canvas.y + y - card.y < card.height)
     tab.click("Let him be")
+  }
+}
+
+// ## Small windows
+
+fn holds(outer: BoundingBox, inner: BoundingBox) -> Bool {
+  outer.x <= inner.x
+    and inner.x + inner.width <= outer.x + outer.width
+    and outer.y <= inner.y
+    and inner.y + inner.height <= outer.y + outer.height + 0.5
+}
+
+// The answer is inside the window, and clear of whoever gave it and of Pause. Its name and its
+// buttons show, both before and after scrolling to its last line.
+fn expect_well_placed(tab: BrowserTab, speaker: BoundingBox) {
+  card = tab.bounding_box(css(".answer"))
+  expect holds(tab.bounding_box(css("main")), card)
+  expect not card.overlaps(speaker)
+  expect not card.overlaps(tab.bounding_box(role(:button, "Pause")))
+  head = tab.bounding_boxes(css(".answer h2, .answer button"))
+  expect head.all(part => holds(card, part))
+  if holds(card, tab.bounding_box(css(".answer > :last-child"))) { return }
+
+  tab.scroll_by(css(".answer"), 0.0, 1000.0)
+  last_line = tab.bounding_box(css(".answer > :last-child"))
+  expect tab.bounding_boxes(css(".answer h2, .answer button")) == head
+  expect holds(card, last_line) and not head.any(part => part.overlaps(last_line))
+  tab.scroll_by(css(".answer"), 0.0, -1000.0)
+}
+
+// Shows the whole labyrinth in a window of this size, and asks someone. Gives where he's drawn.
+fn ask_in_window(tab: BrowserTab, size: (Int, Int), world: World, name: Str) -> BoundingBox {
+  tab.resize(size.0, size.1)
+  wait(750ms)
+  for key in ["0", "3"] { tab.press(key) }
+  feet = figures.place_of(world, named(name), 0)
+  (x, y) = (F64(feet.x), F64(feet.y))
+  tap(tab, (x, y - 0.23))
+  expect tab.texts(css(".answer h2")) == [name]
+
+  canvas = tab.bounding_box(css("canvas"))
+  ((left, top), (right, bottom)) =
+    (on_canvas(tab, x - 0.22, y - 0.54), on_canvas(tab, x + 0.22, y + 0.08))
+  BoundingBox { x: canvas.x + left, y: canvas.y + top, width: right - left, height: bottom - top }
+}
+
+test "in the smallest windows, an answer with a warning can be read and its buttons pressed" {
+  set_time_limit(720s)
+  tab = after_saffron_has_gone()
+  go_on_for(tab, 10s)
+  world = world_without_saffron(10s)
+  for size in [(640, 304), (568, 304), (320, 454)] {
+    expect_well_placed(tab, ask_in_window(tab, size, world, "Hilion the Tidy"))
+    expect tab.has_text(css("blockquote"), "Lapis pennant")
+    expect tab.texts(css(".warning-held")) == ["His warning: No hay at Saffron, 9 s ago"]
+
+    tab.click(role(:button, "Carry him"))
+    expect tab.is_visible("Choose a cell for Hilion the Tidy.")
+    tab.press("escape")
+    wait(750ms)
+    tab.click(role(:button, "Follow him"))
+    expect tab.attribute(role(:button, "Follow him"), "aria-pressed") == "true"
+    wait(750ms)
+    tab.click(role(:button, "Let him be"))
+    expect tab.count(css(".answer")) == 0
+  }
+}
+
+test "on a small phone and on a laptop, these two answers show whole and leave their givers in sight" {
+  set_time_limit(720s)
+  tab = paused_at(5s, has_touch: true)
+  world = world_after(5s)
+  rows = row_boxes(tab)
+  for size in [(375, 553), (1170, 590)] {
+    for name in ["Cleobion the Younger", "Dameus the Hopeful"] {
+      speaker = ask_in_window(tab, size, world, name)
+      expect holds(tab.bounding_box(css(".answer")), tab.bounding_box(css(".answer > :last-child")))
+      expect_well_placed(tab, speaker)
+      expect size.0 == 375 or row_boxes(tab) == rows
+    }
   }
 }
