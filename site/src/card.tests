@@ -1,4 +1,6 @@
+import shading { Vec2, vec2 }
 import test_tabs { BoundingBox, BrowserTab, css, in_row, role, wait }
+import extra/gestures { Motion }
 import ./life/interview
 import ./life/world { World }
 import ./looking {
@@ -7,6 +9,7 @@ import ./looking {
 }
 import ./rules/samples { at }
 import ./scene/figures
+import ./viewport { Viewport }
 
 with test_tabs
 
@@ -217,6 +220,75 @@ test "on a small phone and on a laptop, these two answers show whole and leave t
       expect holds(tab.bounding_box(css(".answer")), tab.bounding_box(css(".answer > :last-child")))
       expect_well_placed(tab, speaker)
       expect size.0 == 375 or row_boxes(tab) == rows
+    }
+  }
+}
+
+// ## Any window, wherever he is
+
+// Presses the arrows until a place is about this far across the picture and down it. Each moves the
+// page's view by a tenth, and `view` keeps up with that.
+fn pan(tab: BrowserTab, edit view: Viewport, place: Vec2, share: Vec2) {
+  presses = ((share - view.share_at(place)) * 10 + 0.5).map(shading.floor)
+  (across, down) = (presses.x.to_int_clamped(), presses.y.to_int_clamped())
+  for _ in 0..across.abs() {
+    tab.press(if across > 0 { "left" } else { "right" })
+  }
+
+  for _ in 0..down.abs() {
+    tab.press(if down > 0 { "up" } else { "down" })
+  }
+
+  view.follow(Motion {
+    x: 0.0,
+    y: 0.0,
+    dx: F64(across) * view.width / 10.0,
+    dy: F64(down) * view.height / 10.0,
+  })
+
+  wait(250ms)
+}
+
+// Where a part of the labyrinth is drawn in the window, as far as it's in the picture.
+fn drawn_box(canvas: BoundingBox, view: Viewport, middle: Vec2, half: Vec2) -> BoundingBox {
+  from = view.share_at(middle - half).map(shading.saturate)
+  size = view.share_at(middle + half).map(shading.saturate) - from
+  BoundingBox {
+    x: canvas.x + F64(from.x) * canvas.width,
+    y: canvas.y + F64(from.y) * canvas.height,
+    width: F64(size.x) * canvas.width,
+    height: F64(size.y) * canvas.height,
+  }
+}
+
+// A touch screen has larger buttons, and whoever is asked is largest when zoomed fully in. At 641
+// pixels the panel has just gone beside the picture.
+test "in any window, an answer stays well placed as its giver crosses the picture" {
+  set_time_limit(720s)
+  is_signpost = each(false, true)
+  tab = paused_at(5s, has_touch: true)
+  world = world_after(5s)
+  (middle, half) = if is_signpost {
+    for key in ["4", "e", "s", "s", "e", "3", "e"] { tab.press(key) }
+    expect tab.is_visible("It's blank.")
+    (vec2(21.5, 16.39), vec2(0.71, 0.73))
+  } else {
+    ask(tab, world, named("Basias the Earnest"))
+    (figures.chest_of(world, named("Basias the Earnest"), 0), vec2(0.22, 0.31))
+  }
+
+  for (width, height) in [(568, 304), (320, 454), (641, 304), (844, 390), (700, 700), (1170, 590)] {
+    tab.resize(width, height)
+    wait(250ms)
+    for key in ["0", "+", "+", "+", "+", "+", "+"] { tab.press(key) }
+    expect tab.is_disabled("Zoom in")
+    canvas = tab.bounding_box(css("canvas"))
+    var view = Viewport.new()
+    view.resize(canvas.width, canvas.height)
+    view.zoom_by(8.0)
+    for (x, y) in [(5, 1), (5, 3), (5, 4), (5, 5), (5, 7), (5, 9), (1, 9), (1, 5), (1, 2), (9, 5)] {
+      pan(tab, edit view, middle, vec2(F32(x), F32(y)) / 10)
+      expect_well_placed(tab, drawn_box(canvas, view, middle, half))
     }
   }
 }
