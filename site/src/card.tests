@@ -50,7 +50,7 @@ test "a minotaur who's asked gives his directions, and they're drawn to the hay"
   }
 
   tab.click("Hay")
-  drag(tab, (21.5, 14.5), (0.5, 0.5))
+  drag(tab, (21.5, 14.5), (41.5, 0.5))
   expect tab.is_visible("He doesn't know that it's gone.")
   tab.click("Let him be")
   expect tab.count(css(".answer")) == 0
