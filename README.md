@@ -10,7 +10,7 @@
 
 - **Hay.** Drag a haystack somewhere else, or tap the floor to add one, up to eight. A moved stack gets a new color, so you can watch the new rumor chase the old one. But a stack that's set down where a listed rumor points, by you or the farmer, takes over that rumor, with its color, name and believers. That's the only way for two standing stacks to share a color. One that's let go in the sea, on another, or anywhere but on the picture, such as on the panel, an answer or a button, stays where it was.
 - **Walls.** Tap a wall to open it, or a gap to close it. Drag from a wall to tunnel, or from a gap to build. A tunnel opens the walls that it crosses, and the pressed one too if it leaves its first cell by the opposite side. A new wall closes the pressed gap too if its first length is in line with it. A drag that runs off the picture changes no wall out there.
-- **Ask.** Tap a minotaur to hear his directions and his warning, see the way drawn, and follow him. Tap a signpost's slate or its cell to list its notices, newest first. The answer shows whole, over the labyrinth, and leaves the list where it was.
+- **Ask.** Tap a minotaur to hear his directions and his warning, see the way drawn, and follow him. Tap a signpost's slate or its cell to list its notices, newest first. The answer floats over the page, and leaves the list where it was. In any window of at least 320 by 454, or at least 568 by 304, it's inside the window, and clear of whoever gave it and of "Pause". Where it can't show whole, its name and buttons stay in sight and the rest scrolls. Smaller windows than those aren't catered for.
 - **Carry him.** Press this button on a minotaur's answer, or C, and the next tap or E sets him down in any cell, whatever walls lie between. Until then he goes about his business, and you can pan and zoom. Escape, another tool, or a tap on the sea or on his own cell calls it off. Either way, his answer comes back.
 - **Signs.** Tap a cell to plant a blank signpost, up to three. Tap one's slate or its cell to pull it up, with its notices. It blocks nothing, and may share a cell with hay.
 - **Without a mouse.** 1 to 4 choose a tool. W, A, S and D move the pointer. E taps there, or picks up a stack and then sets it down. It goes by the cell, whatever slate hangs over that. The arrows, + and − move the view.
@@ -72,9 +72,10 @@ These are proved of the habits that the minotaurs and the farmer have now. They'
 - **Until you plant a signpost,** nobody has a warning.
 - **A minotaur who's asked** gives his own sighting's time, and the name that its rumor is listed under. He's called right exactly if his route would get him to hay now. He gives his warning as he got it, for as long as its rumor is listed.
 
-One rule is proved of the page, in site/src/app.stet.
+Two rules are proved of the page, in site/src/app.stet and berth.stet.
 
 - **Your changes aren't thrown away without asking,** unless you reload or close the page. It only makes another labyrinth after you've said yes, or after finding this one unchanged. A labyrinth counts as changed from when you first change a wall or the hay, plant a signpost or carry someone, and not before.
+- **The room that's chosen for an answer is clear of whoever gave it and of "Pause",** and is inside the window if the picture is wide enough for it. It holds the whole answer if any of the four corners would. It's 60 pixels high, or enough for all of it, if its giver leaves 180 of the window's height, or 172 of the height above "Pause" where the panel is below the picture. Measuring those things on the page, and keeping the answer to its room, are only tested.
 
 Otherwise the proofs stop at the world's values, so they don't cover which change a tap asks for, or what's drawn and written. They also don't say that the world never panics. Indexes, sums and the limits on types, such as a route's 26 steps, are checked at run time wherever the compiler hasn't proved them.
 
@@ -90,7 +91,7 @@ These are only tested:
 - That a second press does nothing where a button was, for each button that goes away, by mouse and by finger. That a drop on a button, an answer or the panel changes nothing.
 - That losing the GPU during a pause changes nothing in the picture.
 - That a third of every slate shows, for three signposts in every cluster with and without hay, and that no pennant shows through the slate above it.
-- The tools, by pointer and by keyboard, choosing a cell for someone or calling that off, which slate a tap is on, the panel's totals and other figures, where an answer shows, what a pressed rumor picks out, the words and arrows of an answer, and the picture. Tests look at pixels for the walls, minotaurs, haystacks, threads, sparks, outlines, question marks, crosses, signposts, crowds and routes. They use Chromium's software GPU, and it hasn't been run on a real one.
+- The tools, by pointer and by keyboard, choosing a cell for someone or calling that off, which slate a tap is on, the panel's totals and other figures, where an answer shows in six windows from the smallest up, what a pressed rumor picks out, the words and arrows of an answer, and the picture. Tests look at pixels for the walls, minotaurs, haystacks, threads, sparks, outlines, question marks, crosses, signposts, crowds and routes. They use Chromium's software GPU, and it hasn't been run on a real one.
 
 As a check on the proofs, a test also compares every story with a separate record of the past, while walls and hay are changed and minotaurs are carried at random.
 
@@ -109,7 +110,7 @@ As a check on the proofs, a test also compares every story with a separate recor
 - For calling off a carry, a minotaur's own cell is the one that he counts as in, and also the one that he's leaving, for as long as he's drawn there. Choosing Ask again doesn't call it off.
 - A cross goes with whoever is carried. A spark that was flying to him or from him goes out.
 - While a cell is being chosen, a prompt stands in for his answer and lets taps through. His route stays drawn, the keys move the pointer by whole cells, and there are no tooltips.
-- An answer moves between the top and the bottom of the picture to keep clear of whoever gave it.
+- An answer moves between the top left and the bottom left of the picture to keep clear of whoever gave it. If it doesn't fit there, it goes to the top right or over the panel, and may cover the tools or the zoom buttons. It only scrolls if none of those four has room.
 - A stack feeds 240. A farmer comes by every five seconds, and brings another if there are fewer than four. He counts hay that's walled in, so walling in four stacks ends all suppers until one is let out.
 - There are ten colors, so two rumors may share one. A new rumor takes the first of "Mint", "Mint II", "Mint III" and so on, for its color, that no listed rumor has.
 - A step that has begun is drawn to its end, even if its wall has just been closed. A minotaur counts as in a cell from when he sets out for it.
@@ -117,6 +118,6 @@ As a check on the proofs, a test also compares every story with a separate recor
 
 ## The code
 
-It's all in site/src. rules/ has the proved state, in whole numbers. life/ has the minotaurs' habits, the farmer and the tallies, with the claims about those, and scene/ has the shaders. The files at the top are the page: play.stet has its state and its loop, hand.stet turns taps, drags and keys into changes, and strays.stet stops the second half of a double click.
+It's all in site/src. rules/ has the proved state, in whole numbers. life/ has the minotaurs' habits, the farmer and the tallies, with the claims about those, and scene/ has the shaders. The files at the top are the page: play.stet has its state and its loop, hand.stet turns taps, drags and keys into changes, strays.stet stops the second half of a double click, and berth.stet finds room for an answer.
 
 The page uses Stet's look, icons, dialog, toasts, tooltips, shortcuts and gestures, and extra/zoomable's rules and buttons. It leaves four parts that might have fit. The `Zoomable` view enlarges markup and takes every drag, where this canvas has to be redrawn sharp and share drags with the tools. extra/data_table is for sorting and filtering, and the list of rumors is a legend whose rows are buttons. extra/panes would resize the panel, which has nothing to gain from more width. widgets/floating would keep an answer right beside the minotaur, where it would cover his route and walk about with him.

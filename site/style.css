@@ -4,6 +4,7 @@
 :root {
   --font-size: 14px;
   --font-heading: "Iowan Old Style", "Palatino Linotype", Palatino, Georgia, serif;
+  --panel-width: 300px;
   --sea: #0d1428;
   --panel: #12162b;
   --well: #0b0e1f;
@@ -14,7 +15,7 @@
 }
 
 html, body { margin: 0; height: 100%; overflow: hidden; background: var(--sea); color: var(--ivory); }
-main { display: grid; grid-template: "panel stage" 100% / 300px 1fr; height: 100dvh; }
+main { display: grid; grid-template: "panel stage" 100% / var(--panel-width) 1fr; height: 100dvh; }
 
 /* The labyrinth */
 
@@ -28,28 +29,42 @@ main { display: grid; grid-template: "panel stage" 100% / 300px 1fr; height: 100
 .notice { position: absolute; inset: 40% 1rem auto; text-align: center; }
 .toasts { --toasts-inset: auto 1rem 4rem auto; }
 
-/* An answer, which floats over the labyrinth */
+/* An answer, which floats over the page. card.stet places its room. */
 
-.answer, .prompt {
+.room {
+  position: fixed;
+  z-index: 1;
+  display: flex;
+  align-items: start;
+  width: min(350px, 100% - var(--panel-width) - 16px);
+  pointer-events: none;
+}
+.room.standing { align-items: end; }
+.answer, .prompt { border-radius: 8px; background: var(--raised); box-shadow: 0 2px 12px #000a; }
+.answer {
+  width: 100%;
+  max-height: 100%;
+  padding: 0 12px 10px;
+  overflow-y: auto;
+  scrollbar-width: thin;
+  pointer-events: auto;
+}
+.prompt {
   grid-area: stage;
   place-self: start;
   z-index: 1;
-  width: min(350px, 100% - 16px);
   margin: 8px;
   padding: 8px 12px 10px;
-  border-radius: 8px;
-  background: var(--raised);
-  box-shadow: 0 2px 12px #000a;
+  opacity: 0.9;
+  pointer-events: none;
 }
-.answer.low, .prompt.low { align-self: end; }
-.prompt { width: auto; opacity: 0.9; pointer-events: none; }
+.prompt.low { align-self: end; }
 .prompt small { color: var(--faint); font-size: 12px; }
 .answer p, .prompt p { margin: 0; }
-.answer header { display: flex; align-items: start; }
+.answer header { position: sticky; top: 0; display: flex; align-items: center; padding-top: 8px; background: inherit; }
 .answer .carry { flex: none; margin-right: 2px; padding-inline: 7px; background: var(--well); color: var(--straw); font-size: 12px; }
-.answer hgroup { flex: 1; }
-.answer h2 { margin: 0; font: 500 18px/1.3 var(--font-heading); }
-.answer header p { color: var(--faint); font-size: 12px; }
+.answer h2 { flex: 1; margin: 0; font: 500 18px/1.3 var(--font-heading); }
+.doing { color: var(--faint); font-size: 12px; }
 .answer [aria-pressed=true] { background: var(--straw); color: var(--well); }
 .answer blockquote { margin: 6px 0; padding: 0; border: 0; color: var(--ivory); font: italic 15px/1.3 var(--font-heading); }
 .legs { display: flex; flex-wrap: wrap; gap: 3px; margin: 0 0 6px; padding: 0; list-style: none; }
@@ -139,8 +154,14 @@ main dialog h2 { color: var(--straw); outline: none; }
   main { grid-template: "stage" min(120vw, 58dvh) "panel" minmax(0, 1fr) / 100%; }
   .panel { gap: 10px; padding: 12px 16px 0; border-right: 0; border-top: 1px solid var(--raised); }
   .panel h1 { margin-bottom: 2px; font-size: 20px; }
-  .answer { width: min(374px, 100% - 16px); }
-  .answer.low, .prompt.low { margin-bottom: 52px; } /* The zoom buttons are there. */
+  .room { width: min(374px, 100% - 16px); }
+  .prompt.low { margin-bottom: 52px; } /* The zoom buttons are there. */
   .board { flex: 1 0 auto; overflow: visible; }
   .transport { position: sticky; bottom: 0; margin: 0 -6px; padding: 6px 0; background: var(--panel); }
+}
+
+@media (max-height: 400px) {
+  .answer { padding-bottom: 4px; }
+  .answer header { padding-top: 2px; }
+  .answer h2 { font-size: 16px; line-height: 1.1; }
 }

@@ -39,9 +39,15 @@ view Page() {
       <Transport/>
     </aside>
     if play.answer is some(answer) {
-      if play.hand.is_carrying() { <Prompt answer={answer}/> } else { <Card answer={answer}/> }
+      if play.hand.is_carrying() {
+        <Prompt answer={answer}/>
+      } else {
+        <Card key={answer.name} answer={answer}/>
+      }
     }
-    if play.asked_signpost is some(post) { <SignpostCard post={post} now={play.bulletin.now}/> }
+    if play.asked_signpost is some(post) {
+      <SignpostCard key={post.place.index()} post={post} now={play.bulletin.now}/>
+    }
     <Help/>
     <dialog.ConfirmDialog/>
     <toasts.ToastList/>

@@ -1,6 +1,9 @@
 // The card that shows the answer of the minotaur or the signpost that was asked. It floats over the
-// labyrinth, since the panel has no room for it.
+// page, since the panel has no room for it.
+import browser
 import icons { Icon }
+import page
+import ./berth { Berth, Box, Layout }
 import ./life/interview { Directions, Interview }
 import ./play
 import ./rules/clock { Tick }
@@ -17,9 +20,9 @@ table arrow(heading: Heading) -> Str {
 }
 
 pub view Card(answer: Interview) {
-  <section class="answer" class.low={play.is_answer_low} aria-label="His answer">
+  <Floating label="His answer">
     <header>
-      <hgroup><h2>{answer.name}</h2><p>{wording.doing(answer.activity)}</p></hgroup>
+      <h2>{answer.name}</h2>
       <button
         id="carry"
         class="carry small"
@@ -40,6 +43,7 @@ pub view Card(answer: Interview) {
       </button>
       <Dismiss label="Let him be"/>
     </header>
+    <p class="doing">{wording.doing(answer.activity)}</p>
     match answer.directions {
       some(directions) => <Answer directions={directions} now={answer.now}/>
       none => <blockquote>"“So sorry, I've no idea. I was about to ask you.”"</blockquote>
@@ -47,7 +51,7 @@ pub view Card(answer: Interview) {
     if answer.warning is some(warning) {
       <p class="warning-held">"His warning: " <BadNews notice={warning} now={answer.now}/></p>
     }
-  </section>
+  </Floating>
 }
 
 // This stands in for his answer while he's to be carried. Taps go through it, to the cells below.
@@ -61,9 +65,9 @@ pub view Prompt(answer: Interview) {
 }
 
 pub view SignpostCard(post: Signpost, now: Tick) {
-  <section class="answer" class.low={play.is_answer_low} aria-label="What the signpost says">
+  <Floating label="What the signpost says">
     <header>
-      <hgroup><h2>"A signpost"</h2></hgroup>
+      <h2>"A signpost"</h2>
       <Dismiss label="Stop reading"/>
     </header>
     if post.notices.is_empty() {
@@ -75,7 +79,62 @@ pub view SignpostCard(post: Signpost, now: Tick) {
         }
       </ol>
     }
-  </section>
+  </Floating>
+}
+
+// An answer, in whichever berth suits it. It scrolls if it's taller than the room there.
+view Floating(label: Str, children: view()) {
+  var berth: Berth? = none
+  var room: Box? = none
+
+  // The window and the panel can move too, so this looks at every frame.
+  task keep_clear {
+    restart on play.speaker, play.answer
+
+    loop {
+      await next_draw()
+      if measure() is some(layout) {
+        usual = if play.is_answer_low { Berth.low } else { Berth.high }
+        chosen = layout.choose(usual, @berth)
+        (@berth, @room) = (chosen, layout.room(chosen))
+      }
+
+      _ = await Window.next_frame()
+    }
+  }
+
+  <div
+    class="room"
+    class.standing={@berth?.is_standing() == true}
+    style.left="{@room?.left else 0}px"
+    style.top="{@room?.top else 0}px"
+    style.height="{@room?.height() else 0}px"
+  >
+    <section class="answer" aria-label={label}>children()</section>
+  </div>
+}
+
+// The picture is always at the top of the window, so `speaker` only has to be moved across.
+fn measure() -> Layout? {
+  (picture, speaker) = (try box_of("canvas"), try play.speaker)
+  card = try document.query_selector(".answer")
+  Layout {
+    window: try box_of("main"),
+    picture,
+    transport: try box_of(".transport"),
+    speaker: Box {
+      ..speaker,
+      left: speaker.left + picture.left,
+      right: speaker.right + picture.left,
+    },
+    width: card.get_bounding_client_rect().width.ceil().to_int_clamped(),
+    height: card.scroll_height,
+  }
+}
+
+fn box_of(selector: Str) -> Box? {
+  rect = try page.rect(selector)
+  Box.around(rect.x, rect.y, rect.x + rect.width, rect.y + rect.height)
 }
 
 view Dismiss(label: Str) {

@@ -1,6 +1,8 @@
 // Shows what the hand is holding, whom it has asked, and what a tap would do.
 import shading { Rgb, Vec2, rgb, vec2, white }
-import ./hand { Hand, asked_at, cell_under, destination, edge_near, ends_of, signpost_under, stack_near }
+import ./hand {
+  Hand, asked_at, cell_under, destination, edge_near, ends_of, signpost_under, stack_near,
+}
 import ./life/world { World }
 import ./rules/grid { Cell }
 import ./rules/maze { Edge }
@@ -12,6 +14,9 @@ import ./scene/spotlight { Spotlight }
 import ./scene/stroke { Stroke, ring }
 
 const straw = rgb(1, 0.8, 0.35)
+
+// The size of the ring round whoever is asked.
+pub const asked_radius: F32 = 0.4
 
 // A stack stays in the world until it's dropped, so it's drawn faintly there, and again in the
 // hand.
@@ -68,7 +73,7 @@ fn directions_of(who: Size, world: World, part_tick: F32) -> List<Stroke> {
     }
   }
 
-  found + [ring(figures.chest_of(world, who, part_tick), 0.4)]
+  found + [ring(figures.chest_of(world, who, part_tick), asked_radius)]
 }
 
 fn under_pointer(hand: Hand, world: World, part_tick: F32, cell_pixels: F32) -> Stroke? {

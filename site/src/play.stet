@@ -6,6 +6,7 @@ import shading { Vec2, floor }
 import extra/gestures { Motion }
 import widgets/dialog
 import widgets/toasts
+import ./berth { Box }
 import ./hand { Hand, Tool }
 import ./hints
 import ./life/bulletin { Bulletin }
@@ -57,6 +58,9 @@ pub var is_paused = false
 pub var is_hurried = false
 pub var is_following = false
 pub var is_answer_low = false
+
+// Where whoever is asked is drawn on the canvas.
+pub var speaker: Box? = none
 
 // How far the clock has got toward the next tick, from 0.0 to 1.0.
 var part_tick = 0.0
@@ -245,7 +249,10 @@ fn shot() -> Shot {
       @bulletin.rumors.filter(rumor => @spotlight.lights_hay_at(rumor.topic.place))
     ),
     haystacks: hints.haystacks(@hand, @world, @spotlight),
-    slates: List.filled_by(hung.size, k => (hung[k], hung[k].pennants(@bulletin.signposts[k], @spotlight))),
+    slates: List.filled_by(
+      hung.size,
+      k => (hung[k], hung[k].pennants(@bulletin.signposts[k], @spotlight)),
+    ),
     strokes: hints.strokes(@hand, @world, F32(@part_tick), F32(@viewport.cell_pixels())),
   }
 }
@@ -263,15 +270,23 @@ fn refresh_panel() {
   if not @bulletin.rumors.any(rumor => rumor.topic == @spotlight.on) { @spotlight.on = none }
 }
 
-// An answer goes to the top or the bottom of the canvas, to get out of the way of whoever gave it.
-// It stays put while he's between these two heights, or he'd have it hopping to and fro.
+// An answer's usual berth is the top or the bottom of the canvas, away from whoever gave it. That
+// stays the same while he's between these two heights, or he'd have it hopping to and fro.
 fn keep_answer_clear() {
-  share = @viewport.share_at(match @hand.asked {
+  (middle, (top_left, bottom_right)) = match @hand.asked {
     :nobody => return
-    :minotaur(who) | :passenger(who) => figures.chest_of(@world, who, F32(@part_tick))
-    :signpost(cell) => middle_of(cell)
-  })
+    :minotaur(who) | :passenger(who) => {
+      chest = figures.chest_of(@world, who, F32(@part_tick))
+      (chest, (chest - hints.asked_radius, chest + hints.asked_radius))
+    }
+    :signpost(cell) => {
+      k = @bulletin.signposts.find_where(post => post.place == cell) else return
+      (middle_of(cell), placards()[k].corners(cell))
+    }
+  }
 
+  @speaker = @viewport.box_of(top_left, bottom_right)
+  share = @viewport.share_at(middle)
   if F64(share.x) * @viewport.width > answer_pixels { return }
   if share.y < 0.42 { @is_answer_low = true }
   if share.y > 0.48 { @is_answer_low = false }

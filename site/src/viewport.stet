@@ -1,7 +1,8 @@
 // Which part of the labyrinth the canvas shows. Positions on the canvas are in CSS pixels.
-import shading { Camera2d, Vec2, vec2 }
+import shading { Camera2d, Vec2, saturate, vec2 }
 import extra/gestures { Motion }
 import extra/zoomable/zoom { Extent, Zoom }
+import ./berth { Box }
 import ./rules/grid { columns, rows }
 
 // The picture has this many cells of sea on each side.
@@ -89,6 +90,12 @@ pub fn Viewport.place_at(self, x: F64, y: F64) -> Vec2 {
 pub fn Viewport.share_at(self, place: Vec2) -> Vec2 {
   camera = @camera()
   (place - camera.top_left) / camera.size
+}
+
+// Where as much as shows of a rectangle in the labyrinth is on the canvas.
+pub fn Viewport.box_of(self, top_left: Vec2, bottom_right: Vec2) -> Box {
+  (from, to) = (@share_at(top_left).map(saturate), @share_at(bottom_right).map(saturate))
+  Box.around(F64(from.x) * @width, F64(from.y) * @height, F64(to.x) * @width, F64(to.y) * @height)
 }
 
 pub fn Viewport.camera(self) -> Camera2d {

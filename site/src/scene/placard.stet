@@ -15,6 +15,9 @@ const half_slate: Vec2 = vec2(0.62, 0.5)
 const frame_width: F32 = 0.09
 const half_frame: Vec2 = half_slate + frame_width
 
+// How far the post goes below the slate's middle.
+const post_foot: F32 = 0.88
+
 // It's enlarged once a cell takes fewer of the page's pixels than this.
 const least_cell_pixels: F32 = 22
 
@@ -23,9 +26,9 @@ const least_share: F32 = 0.4
 
 // Where a slate hangs, from its post.
 pub table Side | dx: F32 {
-  west     | -1
-  top      | 0
-  east     | 1
+  west         | -1
+  top          | 0
+  east         | 1
 }
 
 pub data Placard { middle: Vec2, scale: F32, side: Side }
@@ -46,11 +49,7 @@ pub fn hang(posts: [Signpost], hay: Hay, cell_pixels: F32) -> List<Placard> {
 }
 
 fn Placard.of(place: Cell, side: Side, scale: F32 = 1) -> Placard {
-  Placard {
-    middle: middle_of(place) + vec2(side.dx * (0.71 * scale + 0.25), -0.25),
-    scale,
-    side,
-  }
+  Placard { middle: middle_of(place) + vec2(side.dx * (0.71 * scale + 0.25), -0.25), scale, side }
 }
 
 // The ways that a slate may hang, best first. If it shares its cell with hay, it hangs to one side,
@@ -106,6 +105,12 @@ pub fn slate_at(place: Vec2, labyrinth: Labyrinth, cell_pixels: F32) -> Cell? {
 // corners.
 fn Placard.distance_to(self, place: Vec2) -> F32 { box(place - @middle, half_frame * @scale, 0) }
 
+// The top left and bottom right of a whole signpost: its slate, its post and its cell.
+pub fn Placard.corners(self, place: Cell) -> (Vec2, Vec2) {
+  foot = @middle + vec2(half_frame.x, post_foot) * @scale
+  ((@middle - half_frame * @scale).min(middle_of(place) - 0.5), foot.max(middle_of(place) + 0.5))
+}
+
 // ## Drawing
 
 // A lone notice fills the slate. More go two to a row, newest first.
@@ -126,7 +131,10 @@ pub fn Placard.pennants(self, post: Signpost, spotlight: Spotlight) -> List<Penn
 // The distances from a place to the frame and to the post, as if it hadn't been enlarged.
 fn Placard.outlines(self, place: Vec2) -> (F32, F32) {
   at = (place - @middle) / @scale
-  (box(at, half_frame, 0.12), box(at - vec2(@side.dx * -0.63, 0.62), vec2(0.08, 0.26), 0.03))
+  (
+    box(at, half_frame, 0.12),
+    box(at - vec2(@side.dx * -0.63, post_foot - 0.26), vec2(0.08, 0.26), 0.03),
+  )
 }
 
 pub Stand is Drawn {
