@@ -75,7 +75,7 @@ These are proved of the habits that the minotaurs and the farmer have now. They'
 Two rules are proved of the page, in site/src/app.stet and berth.stet.
 
 - **Your changes aren't thrown away without asking,** unless you reload or close the page. It only makes another labyrinth after you've said yes, or after finding this one unchanged. A labyrinth counts as changed from when you first change a wall or the hay, plant a signpost or carry someone, and not before.
-- **The room that's chosen for an answer is clear of whoever gave it and of "Pause",** and is inside the window if the picture is wide enough for it. It holds the whole answer if any of the four corners would. It's 60 pixels high, or enough for all of it, if its giver leaves 180 of the window's height, or 172 of the height above "Pause" where the panel is below the picture. Measuring those things on the page, and keeping the answer to its room, are only tested.
+- **The room that's chosen for an answer is clear of whoever gave it and of "Pause",** and is inside the window if the picture is wide enough for it. It holds the whole answer if any of the four corners would. It has at least 60 pixels of height, or enough for all of the answer, so long as its giver leaves 180 of the window's height free. Where the panel is below the picture, that's 172 of the height above "Pause". Measuring those things on the page, and keeping the answer to its room, are only tested.
 
 Otherwise the proofs stop at the world's values, so they don't cover which change a tap asks for, or what's drawn and written. They also don't say that the world never panics. Indexes, sums and the limits on types, such as a route's 26 steps, are checked at run time wherever the compiler hasn't proved them.
 

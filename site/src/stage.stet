@@ -32,6 +32,8 @@ fn move(event: PointerEvent) {
 }
 
 fn lift(event: PointerEvent) {
+  // The press was a stray, or began on something else.
+  if @pointers.count() == 0 { return }
   is_tap = @pointers.lift(event) and event.button == 0
   place = place_in_sight(event)
   match place {

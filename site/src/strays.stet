@@ -14,12 +14,15 @@ var is_stray = false
 pub fn listen() {
   window.on_pointerdown(event => hear_press(event), capture: true)
   window.on_mousedown(event => stop_if_stray(event), capture: true)
-  window.on_pointerup(event => stop_if_stray(event), capture: true)
   window.on_click(event => hear_click(event), capture: true)
 }
 
-fn hear_press(event: MouseEvent) {
-  @is_stray = @recent_click is some(click) and click.has_left(event)
+// A pinch goes by its first finger, so that it's heard whole or not at all.
+fn hear_press(event: browser.PointerEvent) {
+  if event.is_primary {
+    @is_stray = @recent_click is some(click) and click.has_left(event)
+  }
+
   stop_if_stray(event)
 }
 

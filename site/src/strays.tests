@@ -152,3 +152,31 @@ test "a press that's later or elsewhere works, and so do the keys and a button t
     expect tab.attribute(role(:button, "Hurry"), "aria-pressed") == is_on
   }
 }
+
+test "a pinch with one finger where a button was adds no stack, and the next tap still works" {
+  set_time_limit(720s)
+  tab = open_page(has_touch: true)
+  wait(500ms)
+  tab.press("p")
+  button = tab.bounding_box(bring_out(tab, "Close"))
+  (x, y) = (button.x + button.width / 2.0, button.y + button.height / 2.0)
+  Pointer.finger.press(tab, x, y)
+  (first, second) = each((x, x - 100.0), (x - 100.0, x))
+  tab.finger_down(css("html"), first, y, finger: 1)
+  tab.finger_down(css("html"), second, y, finger: 2)
+  for finger in [1, 2] { tab.finger_up(finger) }
+  expect stacks(tab) == 5
+  Pointer.finger.press(tab, x, y - 100.0)
+  expect stacks(tab) == 6
+}
+
+test "a double click on a button doesn't set down a stack that E has picked up" {
+  set_time_limit(720s)
+  tab = open_page()
+  wait(500ms)
+  for key in ["p", "e", "e", "?"] { tab.press(key) }
+  tab.double_click("Close")
+  expect not tab.is_visible("Lime")
+  for key in ["w", "w", "w", "e"] { tab.press(key) }
+  expect tab.is_visible("Lime")
+}
