@@ -17,6 +17,7 @@
 - **Rumors.** Press one in the list to pick it out: its believers, its threads, its stack or outline, and its share of the chart. The others' marks and notices are shaded. When it leaves the list, nothing is picked out.
 - **New labyrinth.** It asks first if you've changed a wall, moved or added a stack, planted a signpost or carried someone, even if you've since put it back. While it asks, no key uses a tool. What the farmer does isn't your change, and nor is anything that was refused. A reload starts afresh without asking.
 - **Double clicks.** If a click or a tap makes a button go away, then for half a second no press does anything where it was, unless it's back. The keys work as ever.
+- **Help.** A click outside it closes it. That isn't a button, so a second click there is an ordinary tap.
 - **If the GPU goes away,** as it may when a laptop sleeps, the world waits for it. The picture comes back as it was, threads and view and all, even during a pause.
 - Scroll or pinch to zoom, and drag to pan (with the Walls tool, by two fingers or the middle button). You can also pause or hurry. `?` lists the keys.
 
