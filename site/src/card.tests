@@ -96,6 +96,22 @@ test "a minotaur with no story says so, and is followed until the view is moved"
   expect tab.attribute("Follow him", "aria-pressed") == "false"
 }
 
+test "he's still followed after zooming, but not once the keys have moved the pointer" {
+  set_time_limit(480s)
+  tab = paused_at(5s)
+  ask(tab, world_after(5s), named("Basias the Earnest"))
+  follow = role(:button, "Follow him")
+  tab.click(follow)
+  for key in ["+", "-"] {
+    tab.press(key)
+    expect tab.attribute(follow, "aria-pressed") == "true"
+  }
+
+  tab.press("w")
+  expect tab.attribute(follow, "aria-pressed") == "false"
+  expect tab.texts(css(".answer h2")) == ["Basias the Earnest"]
+}
+
 test "each arrow points its way on the screen" {
   expect [Heading.north, :east, :south, :west].map(heading => arrow(heading)).join("") == "↑→↓←"
 }
@@ -291,4 +307,38 @@ test "in any window, an answer stays well placed as its giver crosses the pictur
       expect_well_placed(tab, drawn_box(canvas, view, middle, half))
     }
   }
+}
+
+// ## The usual corners
+
+// Which of the picture's left corners something is in, with a margin of 8 pixels.
+fn corner_of(tab: BrowserTab, selector: Str) -> Str {
+  (box, canvas) = (tab.bounding_box(css(selector)), tab.bounding_box(css("canvas")))
+  if box.x != canvas.x + 8.0 { return "neither" }
+  if box.y == canvas.y + 8.0 { return "top left" }
+  if box.y + box.height == canvas.y + canvas.height - 8.0 { "bottom left" } else { "neither" }
+}
+
+test "an answer is in the left corner that's away from its giver, and so is the prompt" {
+  set_time_limit(480s)
+  (name, corner) = each(("Basias the Earnest", "top left"), ("Asterion the Mild", "bottom left"))
+  tab = paused_at(5s)
+  ask(tab, world_after(5s), named(name))
+  expect tab.texts(css(".answer h2")) == [name] and corner_of(tab, ".answer") == corner
+  tab.press("c")
+  expect corner_of(tab, ".prompt") == corner
+}
+
+test "with the panel below the picture, a low answer and its prompt both clear the zoom buttons" {
+  set_time_limit(480s)
+  tab = paused_at(5s)
+  _ = ask_in_window(tab, (390, 780), world_after(5s), "Asterion the Mild")
+  (canvas, card) = (tab.bounding_box(css("canvas")), tab.bounding_box(css(".answer")))
+  tab.press("c")
+  for box in [card, tab.bounding_box(css(".prompt"))] {
+    expect box.x == 8.0 and (canvas.height - box.y - box.height - 52.0).abs() < 1.0
+    expect not box.overlaps(tab.bounding_box(role(:button, "Zoom in")))
+  }
+
+  expect card.width == 390.0 - 16.0
 }

@@ -124,6 +124,8 @@ pub fn named(name: Str) -> Size {
 // A rumor's row in the list, such as "Saffron 215 suppers left 337".
 pub fn row_of(tab: BrowserTab, name: Str) -> Text { tab.texts(in_row(name, css("button")))[0] }
 
+pub fn stacks(tab: BrowserTab) -> Int { tab.count(css(".rumor:not(.outdated)")) }
+
 // If it wouldn't, this starts a new labyrinth.
 pub fn would_ask_first(tab: BrowserTab) -> Bool {
   tab.click(role(:button, "New labyrinth"))

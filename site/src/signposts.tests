@@ -2,7 +2,7 @@
 import test_tabs { BrowserTab, css, in_row, role, wait }
 import ./looking {
   after_saffron_has_gone, ask, believers_in, brightness, color_at, drag, draw, go_on_for,
-  has_signpost, is_chalk, is_dyed, is_straw, open_page, paused_at, point_at, tap,
+  has_signpost, is_chalk, is_dyed, is_straw, open_page, paused_at, point_at, row_of, tap,
   world_without_saffron,
 }
 import ./rules/grid { Cell }
@@ -76,6 +76,25 @@ test "a signpost and a stack in one cell can both be seen, in a crowd or at the 
   draw(tab)
   expect has_signpost(tab, at(21, 14), shift: -1.03) and is_straw(color_at(tab, 21.55, 14.55))
   expect has_signpost(tab, at(0, 0), shift: 1.03) and is_straw(color_at(tab, 0.35, 0.55))
+}
+
+test "a slate turns to the west when hay is moved to its cell, and its answer stays" {
+  set_time_limit(720s)
+  tab = paused_at(5s)
+  for tool in ["Signs", "Ask"] {
+    tab.click(tool)
+    tap(tab, (14.5, 3.5))
+  }
+
+  draw(tab)
+  expect has_signpost(tab, at(14, 3))
+  tab.click("Hay")
+  drag(tab, (21.5, 14.5), (14.5, 3.5))
+  point_at(tab, (40.5, 20.5))
+  draw(tab)
+  expect has_signpost(tab, at(14, 3), shift: -1.03) and not has_signpost(tab, at(14, 3))
+  expect tab.is_visible("It's blank.") and row_of(tab, "Lime") == "Lime 215 suppers left 0"
+  expect tab.texts(css(".outdated")) == ["Saffron last seen just now 337"]
 }
 
 // ## Asking

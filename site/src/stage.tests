@@ -1,7 +1,7 @@
 import test_tabs { css, wait }
 import ./looking {
   brightness, color_at, drag, draw, is_dyed, is_in_view, is_stone, is_straw, open_page, point_at,
-  tap, world_after,
+  tap, world_after, on_canvas, paused_at, row_of, stacks, would_ask_first,
 }
 import ./rules/grid { Cell }
 
@@ -33,6 +33,43 @@ test "taps on the floor add stacks, and the ninth is refused" {
   expect tab.has_text(css(".toast"), "only room for 8 haystacks")
   draw(tab)
   expect is_straw(color_at(tab, 9.4, 2.55)) and not is_straw(color_at(tab, 12.4, 2.55))
+}
+
+test "with eight stacks, only asking for a ninth brings a message" {
+  set_time_limit(480s)
+  tab = paused_at(5s)
+  for x in [3.5, 6.5, 9.5] { tap(tab, (x, 2.5)) }
+  for place in [(21.5, 14.5), (-0.5, 10.0)] { tap(tab, place) }
+  expect stacks(tab) == 8 and tab.count(css(".toast")) == 0
+
+  point_at(tab, (12.5, 2.5))
+  tab.press("e")
+  expect tab.is_visible("There's only room for 8 haystacks. Try moving one.") and stacks(tab) == 8
+}
+
+test "choosing another tool in the middle of a drag leaves the stack where it was" {
+  set_time_limit(480s)
+  tab = paused_at(5s)
+  point_at(tab, (21.5, 14.5))
+  tab.pointer_down()
+  point_at(tab, (14.5, 3.5))
+  tab.press("2")
+  tab.pointer_up()
+  expect row_of(tab, "Saffron") == "Saffron 215 suppers left 337" and not tab.is_visible("Lime")
+  expect not would_ask_first(tab)
+}
+
+test "with the walls tool, a pinch zooms in and changes no wall" {
+  set_time_limit(480s)
+  tab = paused_at(5s, has_touch: true)
+  tab.click("Walls")
+  expect tab.is_disabled("Zoom out")
+  (x, y) = on_canvas(tab, 21.0, 14.0)
+  fingers = [(1, -1.0), (2, 1.0)]
+  for (finger, side) in fingers { tab.finger_down(css("canvas"), x + side * 40.0, y, finger) }
+  for (finger, side) in fingers { tab.finger_move(css("canvas"), x + side * 120.0, y, finger) }
+  for (finger, _) in fingers { tab.finger_up(finger) }
+  expect not tab.is_disabled("Zoom out") and not would_ask_first(tab)
 }
 
 test "with the walls tool, a tap opens a wall or closes a gap, and the pointer's wall is ringed" {

@@ -1,6 +1,8 @@
 // Presses buttons twice, and looks for what the second press did.
 import test_tabs { BrowserTab, css, role, wait }
-import ./looking { ask, named, open_page, paused_at, row_of, tap, world_after, would_ask_first }
+import ./looking {
+  ask, named, open_page, paused_at, row_of, stacks, tap, world_after, would_ask_first,
+}
 
 with test_tabs
 
@@ -19,8 +21,6 @@ fn Pointer.press(self, tab: BrowserTab, x: F64, y: F64) {
     tab.finger_up()
   }
 }
-
-fn stacks(tab: BrowserTab) -> Int { tab.count(css(".rumor:not(.outdated)")) }
 
 fn with_basias_asked() -> BrowserTab {
   tab = paused_at(5s)

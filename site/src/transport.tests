@@ -1,6 +1,7 @@
 import test_tabs { BrowserTab, css, role, wait }
 import ./looking {
   brightness, color_at, drag, draw, is_dyed, is_stone, is_straw, open_page, tap, world_after,
+  paused_at, point_at, would_ask_first,
 }
 import ./rules/dye { Dye }
 import ./rules/grid
@@ -89,6 +90,41 @@ test "neither the farmer, nor a question, nor a stack that's dropped in the sea 
   drag(tab, (F64(place.x) + 0.5, F64(place.y) + 0.5), (-0.5, 10.0))
   tab.click("New labyrinth")
   expect not is_asking(tab) and suppers(tab) == "0"
+}
+
+test "a tap on the outer wall isn't a change" {
+  set_time_limit(480s)
+  tab = paused_at(5s)
+  tab.click("Walls")
+  tap(tab, (0.05, 5.5))
+  expect not would_ask_first(tab)
+}
+
+test "a wall that's opened and closed again is a change" {
+  set_time_limit(480s)
+  tab = paused_at(5s)
+  tab.click("Walls")
+  for _ in 0..2 { tap(tab, (3.05, 1.5)) }
+  point_at(tab, (20.5, 20.5))
+  draw(tab)
+  expect is_stone(color_at(tab, 3.0, 1.5)) and would_ask_first(tab)
+}
+
+test "a new labyrinth runs at once, and keeps the hurry, the tool and the zoom" {
+  set_time_limit(480s)
+  tab = paused_at(5s)
+  tab.click("Signs")
+  for _ in 0..2 { tab.click(role(:button, "Zoom in")) }
+  expect not would_ask_first(tab) and suppers(tab) == "0"
+  wait(1s)
+  expect suppers(tab) != "0" and tab.attribute("Pause", "aria-pressed") == "false"
+  for button in ["Hurry", "Signs"] { expect tab.attribute(button, "aria-pressed") == "true" }
+  for _ in 0..2 {
+    expect not tab.is_disabled(role(:button, "Zoom out"))
+    tab.click(role(:button, "Zoom out"))
+  }
+
+  expect tab.is_disabled(role(:button, "Zoom out"))
 }
 
 test "while it asks, no key does anything to the world, wherever the focus is" {
