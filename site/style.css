@@ -29,14 +29,15 @@ main { display: grid; grid-template: "panel stage" 100% / var(--panel-width) 1fr
 .notice { position: absolute; inset: 40% 1rem auto; text-align: center; }
 .toasts { --toasts-inset: auto 1rem 4rem auto; }
 
-/* An answer, which floats over the page. card.stet places its room. */
+/* An answer, which floats over the page. floating.stet places it, and sets --margin and
+   --zoom-buttons-height. */
 
 .room {
   position: fixed;
   z-index: 1;
   display: flex;
   align-items: start;
-  width: min(350px, 100% - var(--panel-width) - 16px);
+  width: min(350px, 100% - var(--panel-width) - 2 * var(--margin));
   pointer-events: none;
 }
 .room.standing { align-items: end; }
@@ -53,7 +54,7 @@ main { display: grid; grid-template: "panel stage" 100% / var(--panel-width) 1fr
   grid-area: stage;
   place-self: start;
   z-index: 1;
-  margin: 8px;
+  margin: var(--margin);
   padding: 8px 12px 10px;
   opacity: 0.9;
   pointer-events: none;
@@ -154,8 +155,8 @@ main dialog h2 { color: var(--straw); outline: none; }
   main { grid-template: "stage" min(120vw, 58dvh) "panel" minmax(0, 1fr) / 100%; }
   .panel { gap: 10px; padding: 12px 16px 0; border-right: 0; border-top: 1px solid var(--raised); }
   .panel h1 { margin-bottom: 2px; font-size: 20px; }
-  .room { width: min(374px, 100% - 16px); }
-  .prompt.low { margin-bottom: 52px; } /* The zoom buttons are there. */
+  .room { width: min(374px, 100% - 2 * var(--margin)); }
+  .prompt.low { margin-bottom: calc(var(--zoom-buttons-height) + var(--margin)); }
   .board { flex: 1 0 auto; overflow: visible; }
   .transport { position: sticky; bottom: 0; margin: 0 -6px; padding: 6px 0; background: var(--panel); }
 }

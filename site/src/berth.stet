@@ -1,13 +1,27 @@
 // Where an answer goes, so as to be inside the window and out of the way. It keeps to a few
-// corners, since it would be hard to read or to press if it walked about with whoever gave it.
+// corners, called berths, since it would be hard to read or to press if it walked about with
+// whoever gave it. floating.stet measures the page, and does as this file says.
+//
+// There are two steps. `usual_after` picks the corner that's away from the speaker, and that's all
+// that a prompt needs. `Layout.choose` then finds an answer another, if it doesn't fit there.
 
-const margin = 8
-const gap = 4
+// An answer or a prompt keeps this far from the sides of the window and of the picture.
+pub const margin = 8
 
 // Where the panel is below the picture, the zoom buttons take this much of the picture's foot.
-const zoom_buttons_height = 44
+pub const zoom_buttons_height = 44
 
-// An answer only goes back to its usual berth with this much to spare, or it would hop to and fro.
+// An answer keeps this far from its speaker and from Pause.
+const gap = 4
+
+// An answer in a left corner never reaches farther across the picture than this.
+const answer_reach = 400.0
+
+// Each step leaves some slack, or an answer would hop to and fro. Its usual berth stays the same
+// while the speaker is between these shares of the way down the picture, and it only goes back
+// there with this much height to spare.
+const upper_line: F32 = 0.42
+const lower_line: F32 = 0.48
 const spare_height = 24
 
 // It's in whole CSS pixels.
@@ -41,6 +55,17 @@ pub type Berth = high | low | across | over_panel
 // An answer in one of these stands on the bottom of its room, and grows upward.
 pub fn Berth.is_standing(self) -> Bool { self is :low | :over_panel }
 
+// ## The usual berth
+
+// It's the picture's top left or bottom left, and lasts from one answer to the next. The speaker's
+// middle is `across` pixels from the picture's left, and a share of the way `down` it.
+pub fn usual_after(before: Berth, across: F64, down: F32) -> Berth {
+  if across > answer_reach { return before }
+  if down < upper_line { :low } else if down > lower_line { :high } else { before }
+}
+
+// ## Finding room
+
 // What an answer has to fit among, from the window's top left corner, and its own size when it's
 // whole. `transport` is the row of buttons that has Pause, and `speaker` is whoever gave it.
 pub data Layout { window: Box, picture: Box, transport: Box, speaker: Box, width: Int, height: Int }
@@ -73,7 +98,8 @@ pub fn Layout.room(self, berth: Berth) -> Box {
     .cut_short(@transport, berth)
 }
 
-// Whether the picture is in the window, and is wide enough for an answer and its margins.
+// Whether the picture is in the window, and is wide enough for an answer and a margin of 8 on each
+// side. That's written out as 16, so that a slip in `margin` can't excuse the claims that use this.
 spec fn Layout.has_space(self) -> Bool {
   @width > 0 and @window.left <= @picture.left and @picture.left + @width + 16 <= @window.right
 }

@@ -10,6 +10,13 @@ fn phone(top: Int) -> Layout {
   }
 }
 
+test "the usual berth is away from the speaker, and stays while he's near the middle or far off" {
+  before = each(Berth.high, Berth.low)
+  expect usual_after(before, 400.0, 0.41) == :low and usual_after(before, 400.0, 0.49) == :high
+  for down in [F32(0.42), 0.48] { expect usual_after(before, 100.0, down) == before }
+  for down in [F32(0.1), 0.9] { expect usual_after(before, 401.0, down) == before }
+}
+
 test "an answer has its usual berth wherever it fits, and goes over the panel where it doesn't" {
   expect phone(182).choose(:high, none) == :high and phone(181).choose(:high, none) == :over_panel
   expect phone(85).choose(:low, none) == :low and phone(86).choose(:low, none) == :over_panel

@@ -1,9 +1,7 @@
-// The card that shows the answer of the minotaur or the signpost that was asked. It floats over the
-// page, since the panel has no room for it.
-import browser
+// What the minotaur or the signpost that was asked has to say. It floats over the page, since the
+// panel has no room for it.
 import icons { Icon }
-import page
-import ./berth { Berth, Box, Layout }
+import ./floating { Floating, FloatingPrompt }
 import ./life/interview { Directions, Interview }
 import ./play
 import ./rules/clock { Tick }
@@ -56,12 +54,12 @@ pub view Card(answer: Interview) {
 
 // This stands in for his answer while he's to be carried. Taps go through it, to the cells below.
 pub view Prompt(answer: Interview) {
-  <div class="prompt" class.low={play.is_answer_low} role="status">
+  <FloatingPrompt>
     <p>"Choose a cell for {answer.name}."</p>
     if answer.directions is not none {
       <small>"Away from his route, he'll forget his story."</small>
     }
-  </div>
+  </FloatingPrompt>
 }
 
 pub view SignpostCard(post: Signpost, now: Tick) {
@@ -80,61 +78,6 @@ pub view SignpostCard(post: Signpost, now: Tick) {
       </ol>
     }
   </Floating>
-}
-
-// An answer, in whichever berth suits it. It scrolls if it's taller than the room there.
-view Floating(label: Str, children: view()) {
-  var berth: Berth? = none
-  var room: Box? = none
-
-  // The window and the panel can move too, so this looks at every frame.
-  task keep_clear {
-    restart on play.speaker, play.answer
-
-    loop {
-      await next_draw()
-      if measure() is some(layout) {
-        usual = if play.is_answer_low { Berth.low } else { Berth.high }
-        chosen = layout.choose(usual, @berth)
-        (@berth, @room) = (chosen, layout.room(chosen))
-      }
-
-      _ = await Window.next_frame()
-    }
-  }
-
-  <div
-    class="room"
-    class.standing={@berth?.is_standing() == true}
-    style.left="{@room?.left else 0}px"
-    style.top="{@room?.top else 0}px"
-    style.height="{@room?.height() else 0}px"
-  >
-    <section class="answer" aria-label={label}>children()</section>
-  </div>
-}
-
-// The picture is always at the top of the window, so `speaker` only has to be moved across.
-fn measure() -> Layout? {
-  (picture, speaker) = (try box_of("canvas"), try play.speaker)
-  card = try document.query_selector(".answer")
-  Layout {
-    window: try box_of("main"),
-    picture,
-    transport: try box_of(".transport"),
-    speaker: Box {
-      ..speaker,
-      left: speaker.left + picture.left,
-      right: speaker.right + picture.left,
-    },
-    width: card.get_bounding_client_rect().width.ceil().to_int_clamped(),
-    height: card.scroll_height,
-  }
-}
-
-fn box_of(selector: Str) -> Box? {
-  rect = try page.rect(selector)
-  Box.around(rect.x, rect.y, rect.x + rect.width, rect.y + rect.height)
 }
 
 view Dismiss(label: Str) {

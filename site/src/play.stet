@@ -6,7 +6,7 @@ import shading { Vec2, floor }
 import extra/gestures { Motion }
 import widgets/dialog
 import widgets/toasts
-import ./berth { Box }
+import ./floating
 import ./hand { Hand, Tool }
 import ./hints
 import ./life/bulletin { Bulletin }
@@ -19,7 +19,6 @@ import ./rules/hay
 import ./rules/signpost
 import ./rules/topic { Topic }
 import ./scene/figures
-import ./scene/lens { middle_of }
 import ./scene/phantom
 import ./scene/placard { Placard }
 import ./scene/scene { Scene, Shot }
@@ -34,9 +33,6 @@ const following_cell_pixels = 64.0
 
 // On a phone, the whole labyrinth would have cells too small to see into or to tap.
 const least_first_cell_pixels = 16.0
-
-// An answer is never farther than this from the left of the canvas.
-const answer_pixels = 400.0
 
 var screen: HTMLCanvasElement? = none
 pub var has_gpu: Bool? = none
@@ -57,10 +53,6 @@ pub live asked_signpost =
 pub var is_paused = false
 pub var is_hurried = false
 pub var is_following = false
-pub var is_answer_low = false
-
-// Where whoever is asked is drawn on the canvas.
-pub var speaker: Box? = none
 
 // How far the clock has got toward the next tick, from 0.0 to 1.0.
 var part_tick = 0.0
@@ -228,7 +220,7 @@ task run_frames {
       @viewport.glide_toward(figures.chest_of(@world, who, F32(@part_tick)), seconds)
     }
 
-    keep_answer_clear()
+    floating.track_speaker(@hand.asked, @world, F32(@part_tick), @viewport)
     @scene.follow(@world, seconds, world_seconds)
     @scene.draw(canvas, @world, shot())
   }
@@ -266,30 +258,8 @@ fn refresh_panel() {
   @bulletin.update(@world)
   @answer = @hand.asked_minotaur().map(who => interview.ask(@world, who))
   if @answer is none { @is_following = false }
-  keep_answer_clear()
+  floating.track_speaker(@hand.asked, @world, F32(@part_tick), @viewport)
   if not @bulletin.rumors.any(rumor => rumor.topic == @spotlight.on) { @spotlight.on = none }
-}
-
-// An answer's usual berth is the top or the bottom of the canvas, away from whoever gave it. That
-// stays the same while he's between these two heights, or he'd have it hopping to and fro.
-fn keep_answer_clear() {
-  (middle, (top_left, bottom_right)) = match @hand.asked {
-    :nobody => return
-    :minotaur(who) | :passenger(who) => {
-      chest = figures.chest_of(@world, who, F32(@part_tick))
-      (chest, (chest - hints.asked_radius, chest + hints.asked_radius))
-    }
-    :signpost(cell) => {
-      k = @bulletin.signposts.find_where(post => post.place == cell) else return
-      (middle_of(cell), placards()[k].corners(cell))
-    }
-  }
-
-  @speaker = @viewport.box_of(top_left, bottom_right)
-  share = @viewport.share_at(middle)
-  if F64(share.x) * @viewport.width > answer_pixels { return }
-  if share.y < 0.42 { @is_answer_low = true }
-  if share.y > 0.48 { @is_answer_low = false }
 }
 
 fn speed() -> F64 {
