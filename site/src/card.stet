@@ -1,6 +1,7 @@
 // What the minotaur or the signpost that was asked has to say. It floats over the page, since the
 // panel has no room for it.
 import icons { Icon }
+import ./camera
 import ./floating { Floating, FloatingPrompt }
 import ./life/interview { Directions, Interview }
 import ./play
@@ -34,8 +35,8 @@ pub view Card(answer: Interview) {
         class="ghost icon small"
         aria-label="Follow him"
         data-tip="Follow him"
-        aria-pressed={play.is_following}
-        on.click={play.toggle_following()}
+        aria-pressed={camera.is_following}
+        on.click={camera.toggle_following()}
       >
         <Icon name={icons.locate_fixed}/>
       </button>

@@ -1,8 +1,10 @@
 // The keyboard.
 import extra/gestures
 import widgets/shortcuts { Command, Listener }
+import ./camera
 import ./hand { Tool }
 import ./help
+import ./pace
 import ./play
 import ./rules/grid { Heading }
 
@@ -35,7 +37,7 @@ pub fn press_key(event: KeyEvent) {
     play.call_off()
   } else if motion_for(event) is some(motion) {
     event.prevent_default()
-    play.move_view(motion)
+    camera.move_view(motion)
   }
 }
 
@@ -43,8 +45,8 @@ pub fn press_key(event: KeyEvent) {
 fn motion_for(event: KeyEvent) -> gestures.Motion? {
   gestures.key(
     KeyEvent { ..event, target_is_self: true },
-    play.viewport.width,
-    play.viewport.height,
+    camera.viewport.width,
+    camera.viewport.height,
   )
 }
 
@@ -55,7 +57,7 @@ fn run(action: Action) {
     :use_tool => play.use_tool()
     :carry => play.offer_lift()
     :pause => play.toggle_pause()
-    :hurry => play.toggle_hurry()
+    :hurry => pace.toggle_hurry()
     :help => help.open()
   }
 }

@@ -3,11 +3,13 @@ import browser
 import shading { Vec2 }
 import extra/gestures { Pointers }
 import extra/zoomable/buttons
+import ./camera
+import ./frames
 import ./play
 
 var pointers = Pointers.new()
 
-fn place_of(event: PointerEvent) -> Vec2 { play.viewport.place_at(event.x, event.y) }
+fn place_of(event: PointerEvent) -> Vec2 { camera.viewport.place_at(event.x, event.y) }
 
 // The canvas goes on hearing a drag that has left it, or that's over something in front of it.
 fn place_in_sight(event: PointerEvent) -> Vec2? {
@@ -28,7 +30,7 @@ fn press(event: PointerEvent) {
 fn move(event: PointerEvent) {
   if @pointers.count() == 0 { play.hover(place_of(event)) }
   motion = @pointers.move(event) else return
-  if play.hand.grip is :nothing { play.move_view(motion) } else { play.drag(place_of(event)) }
+  if play.hand.grip is :nothing { camera.move_view(motion) } else { play.drag(place_of(event)) }
 }
 
 fn lift(event: PointerEvent) {
@@ -54,8 +56,8 @@ fn cancel(event: PointerEvent) {
 pub view Stage() {
   live tool = play.hand.tool
   live is_carrying = play.hand.is_carrying()
-  live can_zoom_in = play.viewport.can_zoom_in()
-  live can_zoom_out = play.viewport.can_zoom_out()
+  live can_zoom_in = camera.viewport.can_zoom_in()
+  live can_zoom_out = camera.viewport.can_zoom_out()
 
   <div class="stage">
     <canvas
@@ -63,7 +65,7 @@ pub view Stage() {
       class.carrying={@is_carrying}
       role="img"
       aria-label="A labyrinth full of minotaurs, each dressed in the color of the rumor that he believes."
-      on.mount={play.draw_on(element)}
+      on.mount={frames.draw_on(element)}
       on.pointerdown={press(event)}
       on.pointermove={move(event)}
       on.pointerup={lift(event)}
@@ -71,15 +73,15 @@ pub view Stage() {
       on.touchend={event.prevent_default()}
       on.pointercancel={cancel(event)}
       on.pointerleave={play.hover(none)}
-      on.wheel.prevent={play.move_view(gestures.wheel(event, always_zooms: true))}
+      on.wheel.prevent={camera.move_view(gestures.wheel(event, always_zooms: true))}
     ></canvas>
-    if play.has_gpu == false {
+    if frames.has_gpu == false {
       <p class="notice">"This page needs WebGPU."</p>
     } else {
       <buttons.Buttons
         can_zoom_in={@can_zoom_in}
         can_zoom_out={@can_zoom_out}
-        on.zoom={play.zoom_by(value)}
+        on.zoom={camera.zoom_by(value)}
       />
     }
   </div>

@@ -1,6 +1,7 @@
 // The buttons for the clock, for a new labyrinth and for help.
 import icons { Icon }
 import ./help
+import ./pace
 import ./play
 
 pub view Transport() {
@@ -9,15 +10,15 @@ pub view Transport() {
       label="Pause"
       keys="P"
       icon={icons.pause}
-      is_on={play.is_paused}
+      is_on={pace.is_paused}
       on.flip={play.toggle_pause()}
     />
     <Switch
       label="Hurry"
       keys="F"
       icon={icons.fast_forward}
-      is_on={play.is_hurried}
-      on.flip={play.toggle_hurry()}
+      is_on={pace.is_hurried}
+      on.flip={pace.toggle_hurry()}
     />
     <button
       class="ghost icon end"
