@@ -25,7 +25,7 @@ main { display: grid; grid-template: "panel stage" 100% / var(--panel-width) 1fr
 .stage .tool-walls { cursor: crosshair; }
 .stage .tool-signs { cursor: pointer; }
 .stage .tool-ask { cursor: help; }
-.stage .carrying { cursor: pointer; }
+.stage .about-to-carry { cursor: pointer; }
 .notice { position: absolute; inset: 40% 1rem auto; text-align: center; }
 .toasts { --toasts-inset: auto 1rem 4rem auto; }
 

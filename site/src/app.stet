@@ -39,7 +39,7 @@ view Page() {
       <Transport/>
     </aside>
     if play.answer is some(answer) {
-      if play.hand.is_carrying() {
+      if play.hand.is_about_to_carry() {
         <Prompt answer={answer}/>
       } else {
         <Card key={answer.name} answer={answer}/>
@@ -52,6 +52,6 @@ view Page() {
     <dialog.ConfirmDialog/>
     <toasts.ToastList/>
     // A tooltip would keep Escape for itself.
-    if not play.hand.is_carrying() { <tooltips.Tooltips/> }
+    if not play.hand.is_about_to_carry() { <tooltips.Tooltips/> }
   </main>
 }

@@ -27,7 +27,7 @@ pub view Card(answer: Interview) {
         class="carry small"
         data-tip="Carry him"
         data-tip-keys="C"
-        on.click={play.offer_lift()}
+        on.click={play.prepare_to_carry()}
       >
         <Icon name={icons.hand}/>"Carry him"
       </button>

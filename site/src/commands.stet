@@ -55,7 +55,7 @@ fn run(action: Action) {
     :choose(tool) => play.choose(tool)
     :point(heading) => play.nudge(heading)
     :use_tool => play.use_tool()
-    :carry => play.offer_lift()
+    :carry => play.prepare_to_carry()
     :pause => play.toggle_pause()
     :hurry => pace.toggle_hurry()
     :help => help.open()

@@ -92,7 +92,7 @@ test "each tool does the same from the keyboard as with the mouse" {
   expect by_keys == by_mouse and by_keys != outcome(tool, _ => {})
 }
 
-test "a stack that's being carried isn't taken into a new labyrinth" {
+test "a stack that's being held isn't taken into a new labyrinth" {
   set_time_limit(480s)
   tab = open_page()
   wait(500ms)

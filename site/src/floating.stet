@@ -20,7 +20,7 @@ var usual = Berth.high
 pub fn track_speaker(asked: Asked, world: World, part_tick: F32, view: Viewport) {
   (middle, (top_left, bottom_right)) = match asked {
     :nobody => return
-    :minotaur(who) | :passenger(who) => {
+    :minotaur(who) | :to_carry(who) => {
       chest = figures.chest_of(world, who, part_tick)
       (chest, (chest - hints.asked_radius, chest + hints.asked_radius))
     }

@@ -17,8 +17,8 @@ pub type Tool = hay | walls | ask | signs
 // builds along the way.
 pub type Grip = nothing | stack(from: Cell) | tunneling | building
 
-// A passenger is a minotaur whose answer has been put aside, while a cell is chosen for him.
-pub type Asked = nobody | minotaur(Size) | passenger(Size) | signpost(Cell)
+// A minotaur `to_carry` hasn't moved yet. His answer is put aside while a cell is chosen for him.
+pub type Asked = nobody | minotaur(Size) | to_carry(Size) | signpost(Cell)
 
 // `at` is where the pointer is, if it's over the canvas, and `is_steered` is whether the keyboard
 // put it there. `asked` is whoever's answer is being shown. `pressed` is the wall or the gap that a
@@ -35,10 +35,10 @@ pub type Hand {
 pub fn Hand.new() -> Hand { Hand {} }
 
 pub fn Hand.asked_minotaur(self) -> Size? {
-  if @asked is :minotaur(who) | :passenger(who) { who } else { none }
+  if @asked is :minotaur(who) | :to_carry(who) { who } else { none }
 }
 
-pub fn Hand.is_carrying(self) -> Bool { @asked is :passenger(_) }
+pub fn Hand.is_about_to_carry(self) -> Bool { @asked is :to_carry(_) }
 
 pub fn Hand.choose(edit self, tool: Tool) {
   @let_go()
@@ -83,7 +83,7 @@ pub fn Hand.let_go(edit self) { @grip = :nothing }
 // Where a tap by a mouse or a finger counts as being. To ask or to pull up, one that's on a slate
 // counts as on its signpost.
 pub fn Hand.aim(self, at: Vec2, world: World, cell_pixels: F32) -> Vec2 {
-  if @tool is :hay | :walls or @is_carrying() { return at }
+  if @tool is :hay | :walls or @is_about_to_carry() { return at }
   placard.slate_at(at, world.labyrinth, cell_pixels).map(cell => middle_of(cell)) else at
 }
 
@@ -97,7 +97,7 @@ pub fn Hand.tap(edit self, at: Vec2, edit world: World) -> Bool {
     :walls => if edge_near(at) is some(edge) {
       world.set_open(edge, not world.labyrinth.maze.is_open(edge))
     }
-    :ask if @asked is :passenger(who) => @set_down(who, at, edit world)
+    :ask if @asked is :to_carry(who) => @set_down(who, at, edit world)
     :ask => @asked = asked_at(at, world)
     :signs => if cell_under(at) is some(cell) {
       if not world.labyrinth.has_signpost_at(cell) { return world.plant(cell) }
@@ -112,14 +112,14 @@ pub fn Hand.tap(edit self, at: Vec2, edit world: World) -> Bool {
 // ## Carrying
 
 // Nothing happens to him until he's set down.
-pub fn Hand.offer_lift(edit self) {
+pub fn Hand.prepare_to_carry(edit self) {
   who = @asked_minotaur() else return
   @choose(:ask)
-  @asked = :passenger(who)
+  @asked = :to_carry(who)
 }
 
 pub fn Hand.call_off(edit self) {
-  if @asked is :passenger(who) { @asked = :minotaur(who) }
+  if @asked is :to_carry(who) { @asked = :minotaur(who) }
 }
 
 fn Hand.set_down(edit self, who: Size, at: Vec2, edit world: World) {
@@ -144,7 +144,7 @@ pub fn Hand.steer_to(edit self, at: Vec2) { (@at, @is_steered) = (at, true) }
 // Moves the pointer from a place to the middle of the next cell. Walls and minotaurs are found
 // between those too, so their tools go by half cells.
 pub fn Hand.nudge(edit self, from: Vec2, heading: Heading) {
-  to = if @tool is :hay | :signs or @is_carrying() {
+  to = if @tool is :hay | :signs or @is_about_to_carry() {
     from.map(floor) + 0.5 + direction_of(heading)
   } else {
     ((from * 2 + 0.5).map(floor) + direction_of(heading)) / 2

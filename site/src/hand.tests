@@ -246,8 +246,8 @@ test "a signpost answers for its whole cell, until it's pulled up" {
 
 fn about_to_carry(who: Size) -> Hand {
   var hand = Hand { tool: :walls, asked: :minotaur(who) }
-  hand.offer_lift()
-  expect hand.tool == :ask and hand.is_carrying()
+  hand.prepare_to_carry()
+  expect hand.tool == :ask and hand.is_about_to_carry()
   hand
 }
 
@@ -270,8 +270,8 @@ test "neither a drag, nor a pinch, nor choosing Ask again calls it off" {
   hand.sweep(vec2(21.5, 14.5), vec2(3.5, 3.5), edit world)
   hand.let_go()
   hand.choose(:ask)
-  hand.offer_lift()
-  expect hand.asked == :passenger(0) and not world.has_changes()
+  hand.prepare_to_carry()
+  expect hand.asked == :to_carry(0) and not world.has_changes()
   hand.choose(each(Tool.hay, Tool.walls, Tool.signs))
   expect hand.asked == :minotaur(0)
 }
@@ -311,7 +311,7 @@ test "the keyboard goes by whole cells while one is being chosen" {
 test "a signpost can't be carried, and nor can nobody" {
   asked = each(Asked.nobody, Asked.signpost(at(3, 3)))
   var hand = Hand { asked }
-  hand.offer_lift()
+  hand.prepare_to_carry()
   expect hand == Hand { asked }
 }
 

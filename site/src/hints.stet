@@ -21,24 +21,24 @@ pub const asked_radius: F32 = 0.4
 // A stack stays in the world until it's dropped, so it's drawn faintly there, and again in the
 // hand.
 pub fn haystacks(hand: Hand, world: World, spotlight: Spotlight) -> List<Haystack> {
-  var standing = List<Haystack>(), carried = List<Haystack>()
+  var standing = List<Haystack>(), held = List<Haystack>()
   for stack in world.labyrinth.hay.stacks {
     drawn = Haystack.of(stack, spotlight)
     if hand.grip == :stack(stack.place) and hand.at is some(at) {
       standing.push(Haystack { ..drawn, opacity: 0.3 })
-      carried.push(Haystack { ..drawn, base: at + vec2(0, 0.1) })
+      held.push(Haystack { ..drawn, base: at + vec2(0, 0.1) })
     } else {
       standing.push(drawn)
     }
   }
 
-  standing + carried
+  standing + held
 }
 
 pub fn strokes(hand: Hand, world: World, part_tick: F32, cell_pixels: F32) -> List<Stroke> {
   var found: List<Stroke> = match hand.asked {
     :nobody => []
-    :minotaur(who) | :passenger(who) => directions_of(who, world, part_tick)
+    :minotaur(who) | :to_carry(who) => directions_of(who, world, part_tick)
     :signpost(cell) => [around_signpost(cell, white)]
   }
 
@@ -85,11 +85,11 @@ fn under_pointer(hand: Hand, world: World, part_tick: F32, cell_pixels: F32) -> 
     :signs if signpost_under(at, world) is some(cell) => around_signpost(cell, straw)
     :hay | :signs => ring(middle_of(try cell_under(at)), 0.42, straw)
     :walls => around_wall(try edge_near(at))
-    :ask if hand.asked is :passenger(who) =>
+    :ask if hand.asked is :to_carry(who) =>
       ring(middle_of(try destination(who, at, world)), 0.42, straw)
     :ask => match asked_at(at, world) {
       asked if asked == hand.asked => none
-      :nobody | :passenger(_) => none
+      :nobody | :to_carry(_) => none
       :minotaur(who) => ring(figures.chest_of(world, who, part_tick), 0.34, straw)
       :signpost(cell) => around_signpost(cell, straw)
     }

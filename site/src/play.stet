@@ -122,7 +122,7 @@ pub fn dismiss() {
 
 pub fn choose(tool: Tool) { @hand.choose(tool) }
 
-pub fn offer_lift() { @hand.offer_lift() }
+pub fn prepare_to_carry() { @hand.prepare_to_carry() }
 
 pub fn call_off() { @hand.call_off() }
 

@@ -33,7 +33,7 @@ fn move(event: PointerEvent) {
   if play.hand.grip is :nothing { camera.move_view(motion) } else { play.drag(place_of(event)) }
 }
 
-fn lift(event: PointerEvent) {
+fn release(event: PointerEvent) {
   // The press was a stray, or began on something else.
   if @pointers.count() == 0 { return }
   is_tap = @pointers.lift(event) and event.button == 0
@@ -55,20 +55,20 @@ fn cancel(event: PointerEvent) {
 
 pub view Stage() {
   live tool = play.hand.tool
-  live is_carrying = play.hand.is_carrying()
+  live is_about_to_carry = play.hand.is_about_to_carry()
   live can_zoom_in = camera.viewport.can_zoom_in()
   live can_zoom_out = camera.viewport.can_zoom_out()
 
   <div class="stage">
     <canvas
       class="tool-{@tool.name}"
-      class.carrying={@is_carrying}
+      class.about-to-carry={@is_about_to_carry}
       role="img"
       aria-label="A labyrinth full of minotaurs, each dressed in the color of the rumor that he believes."
       on.mount={frames.draw_on(element)}
       on.pointerdown={press(event)}
       on.pointermove={move(event)}
-      on.pointerup={lift(event)}
+      on.pointerup={release(event)}
       // An answer may come back under a finger as it lifts, and would get the click that follows.
       on.touchend={event.prevent_default()}
       on.pointercancel={cancel(event)}

@@ -17,7 +17,7 @@ table advice_for(tool: Tool) -> Str {
   :signs => "Tap a cell to plant a signpost for bad news, or tap one to pull it up."
 }
 
-const carrying_advice =
+const about_to_carry_advice =
   "Tap a cell to set him down there. Escape, or a tap on the sea, calls it off."
 
 fn icon_of(tool: Tool) -> icons.Drawing {
@@ -31,7 +31,7 @@ fn icon_of(tool: Tool) -> icons.Drawing {
 
 pub view Toolbox() {
   live chosen = play.hand.tool
-  live is_carrying = play.hand.is_carrying()
+  live is_about_to_carry = play.hand.is_about_to_carry()
 
   <section class="toolbox">
     <div class="segmented" role="group" aria-label="Tool">
@@ -42,7 +42,7 @@ pub view Toolbox() {
       }
     </div>
     <p class="advice">
-      if @is_carrying { {carrying_advice} } else { {advice_for(@chosen)} }
+      if @is_about_to_carry { {about_to_carry_advice} } else { {advice_for(@chosen)} }
     </p>
   </section>
 }

@@ -49,8 +49,8 @@ pub fn Crowd.move(edit self, who: Size, from: Cell, to: Cell) {
 // Roughly how many minotaurs there are to a cell, in the corridors that lead here.
 pub fn Crowd.noise_in(self, cell: Cell) -> F64 { @noise[cell.index()] }
 
-// Lets the noise of hooves carry a little farther along the open corridors.
-pub fn Crowd.carry_noise(edit self, maze: Maze) {
+// Lets the noise of hooves spread a little farther along the open corridors.
+pub fn Crowd.spread_noise(edit self, maze: Maze) {
   claim @occupants == old @occupants
 
   for index, cell in cells {

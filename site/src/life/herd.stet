@@ -71,7 +71,7 @@ pub fn Herd.step(edit self, edit labyrinth: Labyrinth) {
     }
   }
 
-  @crowd.carry_noise(labyrinth.maze)
+  @crowd.spread_noise(labyrinth.maze)
   for who in 0..@bodies.size {
     invariant every other in 0..@bodies.size {
       if other < who and bodies_before[other].ends <= before.now {

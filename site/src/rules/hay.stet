@@ -76,7 +76,7 @@ pub fn Hay.deliver(edit self, place: Cell, dye: Dye) -> Bool {
   true
 }
 
-// Carries a stack to a cell that has none, and gives it a new pennant.
+// Moves a stack to a cell that has none, and gives it a new pennant.
 pub fn Hay.move(edit self, from: Cell, to: Cell, dye: Dye) -> Bool {
   claim result == old (@has_stack_at(from) and not @has_stack_at(to))
   claim if result { @is_after_move(from, to, dye, old self) } else { identical(self, old self) }
@@ -115,9 +115,9 @@ pub spec fn Hay.is_after_delivery(self, place: Cell, dye: Dye, before: Hay) -> B
 }
 
 pub spec fn Hay.is_after_move(self, from: Cell, to: Cell, dye: Dye, before: Hay) -> Bool {
-  carried = before.stack_at(from) else return false
+  moved = before.stack_at(from) else return false
   @stack_at(from) is none
-    and @stack_at(to) == Stack { place: to, dye, portions: carried.portions }
+    and @stack_at(to) == Stack { place: to, dye, portions: moved.portions }
     and (every cell: Cell {
       cell == from or cell == to or @stack_at(cell) == before.stack_at(cell)
     })
