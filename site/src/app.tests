@@ -9,7 +9,7 @@ import ./rules/dye { Dye }
 import ./rules/grid { Cell, Heading }
 import ./scene/figures
 import ./scene/lens { middle_of }
-import ./scene/signs
+import ./scene/marks
 
 with test_tabs
 
@@ -111,7 +111,7 @@ test "sparks fly where news is being passed on" {
   wait(1s)
   draw(tab)
   world = world_after(1500ms)
-  sparks = signs.of_herd(world, 0).filter(sign => sign.radius > 0.25 and sign.shape == :spark)
+  sparks = marks.of_herd(world, 0).filter(mark => mark.radius > 0.25 and mark.shape == :spark)
   expect sparks.size > 20
   for spark in sparks[..20] {
     expect brightness(color_at(tab, F64(spark.at.x), F64(spark.at.y))) > 235
@@ -136,9 +136,10 @@ test "hay that has run out leaves an outline, where minotaurs stand under questi
   }
 
   // Marks overlap in a crowd, and the last one is drawn on top.
-  mark = signs.of_herd(world, 0).last_where(sign => sign.shape == :question and sign.radius > 0.23)
+  question = marks.of_herd(world, 0)
+      .last_where(mark => mark.shape == :question and mark.radius > 0.23)
     else panic("nobody has been let down")
-  expect brightness(color_at(tab, F64(mark.at.x), F64(mark.at.y))) > 200
+  expect brightness(color_at(tab, F64(question.at.x), F64(question.at.y))) > 200
 }
 
 test "zooming in enlarges the middle of the labyrinth, and a drag moves it" {

@@ -10,7 +10,7 @@ import ./rules/grid { Cell }
 import ./rules/samples { at }
 import ./scene/figures
 import ./scene/lens { middle_of }
-import ./scene/signs
+import ./scene/marks
 import ./wording
 
 with test_tabs
@@ -67,9 +67,9 @@ fn with_courier() -> (BrowserTab, World, Size) {
   (tab, world, who)
 }
 
-fn crosses_near(cell: Cell, distance: F32, world: World) -> List<signs.Sign> {
-  signs.of_herd(world, 0).filter(
-    sign => sign.shape == :cross and (sign.at - middle_of(cell)).max_abs_component() < distance
+fn crosses_near(cell: Cell, distance: F32, world: World) -> List<marks.Mark> {
+  marks.of_herd(world, 0).filter(
+    mark => mark.shape == :cross and (mark.at - middle_of(cell)).max_abs_component() < distance
   )
 }
 

@@ -8,7 +8,7 @@ import ./looking {
 import ./rules/grid { Cell }
 import ./rules/samples { at }
 import ./scene/lens { middle_of }
-import ./scene/signs
+import ./scene/marks
 
 with test_tabs
 
@@ -161,7 +161,7 @@ test "crosses in the rumor's color spread out from a signpost, and are shaded wi
   set_time_limit(720s)
   tab = after_saffron_has_gone()
   go_on_for(tab, 2s)
-  crosses = signs.of_herd(world_without_saffron(2s), 0).filter(sign => sign.shape == :cross)
+  crosses = marks.of_herd(world_without_saffron(2s), 0).filter(mark => mark.shape == :cross)
 
   // The signpost and the other crosses would hide some.
   clear = crosses.filter(
@@ -185,7 +185,7 @@ test "everyone who's turned back has a cross for three seconds, and they get far
   for tick in 1..=160 {
     world.step()
     totals.push(world.herd.turned_back)
-    crosses = signs.of_herd(world, 0).filter(sign => sign.shape == :cross)
+    crosses = marks.of_herd(world, 0).filter(mark => mark.shape == :cross)
     expect crosses.size == totals[tick] - totals[max(tick - 60, 0)]
     if tick % 20 == 0 {
       farthest.push(crosses.map(cross => (cross.at - middle_of(at(21, 14))).length()).max() else 0)

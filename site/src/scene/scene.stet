@@ -10,9 +10,9 @@ import ./glow { Glow, Lighting }
 import ./ground
 import ./haystack { Haystack }
 import ./lens { Lens }
+import ./marks
 import ./phantom { Phantom }
 import ./placard { Pennant, Placard, Stand }
-import ./signs
 import ./spotlight { Spotlight }
 import ./stroke { Stroke }
 import ./walls { Walls }
@@ -53,7 +53,7 @@ pub fn Scene.draw(self, canvas: HTMLCanvasElement, world: World, shot: Shot) {
     draw_all(edit pass, shot.phantoms, view)
     draw_all(edit pass, shot.strokes, view)
     draw_all(edit pass, shot.haystacks, view)
-    draw_all(edit pass, signs.of_herd(world, shot.part_tick, shot.spotlight), view)
+    draw_all(edit pass, marks.of_herd(world, shot.part_tick, shot.spotlight), view)
     draw_all(edit pass, shot.slates.map(((placard, _)) => Stand { placard }), view)
 
     // Each slate has to cover the pennants of the ones before it.

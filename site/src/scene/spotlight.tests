@@ -1,5 +1,5 @@
 import ../life/world { World }
-import ./signs
+import ./marks
 
 test "what's left of an earlier rumor about a place isn't picked out with a later one" {
   place = Cell { x: 0, y: 0 }
@@ -13,8 +13,8 @@ test "each spark and question mark is picked out with one rumor only" {
   var world = World.new(1)
   for _ in 0..3400 { world.step() }
   topics = world.labyrinth.listed_topics()
-  shown = topics.flat_map(topic => signs.of_herd(world, 0, Spotlight { on: topic }))
-  all = signs.of_herd(world, 0)
-  expect all.any(sign => sign.shape == :question) and all.any(sign => sign.shape == :spark)
-  for sign in all { expect shown.count(other => other == sign) == 1 }
+  shown = topics.flat_map(topic => marks.of_herd(world, 0, Spotlight { on: topic }))
+  all = marks.of_herd(world, 0)
+  expect all.any(mark => mark.shape == :question) and all.any(mark => mark.shape == :spark)
+  for mark in all { expect shown.count(other => other == mark) == 1 }
 }

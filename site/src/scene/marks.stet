@@ -1,4 +1,4 @@
-// Small signs over the crowd: a spark that carries news from teller to listener, a question mark
+// Small marks over the crowd: a spark that takes news from teller to listener, a question mark
 // over anyone who has just been let down, and a cross over anyone who has just been turned back.
 import math { pi }
 import shading { Quad, Rgb, Rgba, Vec2, saturate, sin, smoothstep, vec2, white }
@@ -18,30 +18,30 @@ const most_questions = 3
 
 pub type Shape = spark | question | cross
 
-pub data Sign { at: Vec2, radius: F32, color: Rgb, shape: Shape }
+pub data Mark { at: Vec2, radius: F32, color: Rgb, shape: Shape }
 
 // Only the rumors that the spotlight lights have any sparks or question marks. The crosses of the
 // others are shaded, and go underneath.
-pub fn of_herd(world: World, part_tick: F32, spotlight: Spotlight = Spotlight {}) -> List<Sign> {
-  var signs = List<Sign>(), questions_in = List.filled(cell_count, 0)
-  var shaded = List<Sign>()
+pub fn of_herd(world: World, part_tick: F32, spotlight: Spotlight = Spotlight {}) -> List<Mark> {
+  var marks = List<Mark>(), questions_in = List.filled(cell_count, 0)
+  var shaded = List<Mark>()
   for who, mind in world.labyrinth.minds {
-    if cross(world, who, part_tick, spotlight) is some(sign) {
+    if cross(world, who, part_tick, spotlight) is some(mark) {
       is_lit = spotlight.lights(world.herd.bodies[who].setback?.about)
-      if is_lit { signs.push(sign) } else { shaded.push(sign) }
+      if is_lit { marks.push(mark) } else { shaded.push(mark) }
     }
 
-    if spark(world, who, part_tick, spotlight) is some(sign) { signs.push(sign) }
-    if question(world, who, part_tick, spotlight) is some(sign) {
+    if spark(world, who, part_tick, spotlight) is some(mark) { marks.push(mark) }
+    if question(world, who, part_tick, spotlight) is some(mark) {
       questions_in[mind.at.index()] += 1
-      if questions_in[mind.at.index()] <= most_questions { signs.push(sign) }
+      if questions_in[mind.at.index()] <= most_questions { marks.push(mark) }
     }
   }
 
-  shaded + signs
+  shaded + marks
 }
 
-fn spark(world: World, who: Size, part_tick: F32, spotlight: Spotlight) -> Sign? {
+fn spark(world: World, who: Size, part_tick: F32, spotlight: Spotlight) -> Mark? {
   tip = try world.herd.bodies[who].tip
   flown = (F32(world.labyrinth.now - tip.at) + part_tick) / spark_ticks
   if flown >= 1 { return none }
@@ -56,7 +56,7 @@ fn spark(world: World, who: Size, part_tick: F32, spotlight: Spotlight) -> Sign?
   below = figures.place_of(world, tip.teller, part_tick)
     .mix(figures.place_of(world, who, part_tick), flown)
   arc = sin(flown * pi)
-  Sign {
+  Mark {
     at: below - vec2(0, minotaur.height * 0.7 + arc * 0.25),
     radius: 0.12 + arc * 0.16,
     color: color_of(news.dye),
@@ -65,13 +65,13 @@ fn spark(world: World, who: Size, part_tick: F32, spotlight: Spotlight) -> Sign?
 }
 
 // It pops up when he stops, and shrinks away just before he moves on.
-fn question(world: World, who: Size, part_tick: F32, spotlight: Spotlight) -> Sign? {
+fn question(world: World, who: Size, part_tick: F32, spotlight: Spotlight) -> Mark? {
   body = world.herd.bodies[who]
   :let_down(about, _) = body.activity else return none
   if not spotlight.lights(about) { return none }
   since = F32(world.labyrinth.now - body.started) + part_tick
   until = F32(body.ends - world.labyrinth.now) - part_tick
-  Sign {
+  Mark {
     at: figures.place_of(world, who, part_tick)
       - vec2(0, minotaur.height + 0.22 + sin(since * 0.25) * 0.02),
     radius: 0.24 * saturate(min(since + 1, until) / 4),
@@ -81,11 +81,11 @@ fn question(world: World, who: Size, part_tick: F32, spotlight: Spotlight) -> Si
 }
 
 // It's largest at first, which shows where a warning has got to, and shrinks away at the end.
-fn cross(world: World, who: Size, part_tick: F32, spotlight: Spotlight) -> Sign? {
+fn cross(world: World, who: Size, part_tick: F32, spotlight: Spotlight) -> Mark? {
   setback = try world.herd.bodies[who].setback
   since = F32(world.labyrinth.now - setback.at) + part_tick
   if since >= cross_ticks { return none }
-  Sign {
+  Mark {
     at: figures.place_of(world, who, part_tick) - vec2(0, minotaur.height + 0.18),
     radius: (0.24 + 0.14 * smoothstep(12, 0, since)) * saturate((cross_ticks - since) / 6),
     color: color_of(setback.about.dye) * brightness_if(spotlight.lights(setback.about)),
@@ -93,7 +93,7 @@ fn cross(world: World, who: Size, part_tick: F32, spotlight: Spotlight) -> Sign?
   }
 }
 
-pub Sign is Drawn {
+pub Mark is Drawn {
   fn quad(self) -> Quad { Quad.square(@at, @radius) }
 
   fn color_at(self, place: Vec2, view: Lens) -> Rgba {
