@@ -20,8 +20,8 @@ pub view Board(bulletin: Bulletin) {
       <Total title="Suppers" count={bulletin.totals.suppers} recent={bulletin.last_minute.suppers}/>
       <Total
         title="Wasted trips"
-        count={bulletin.totals.letdowns}
-        recent={bulletin.last_minute.letdowns}
+        count={bulletin.totals.wasted_trips}
+        recent={bulletin.last_minute.wasted_trips}
       />
       <Total
         title="Turned back"

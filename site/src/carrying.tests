@@ -107,7 +107,7 @@ test "after Escape, the world runs as if he had never been asked" {
   later = world_without_saffron(3s)
   expect totals(tab)[2] == "{later.herd.turned_back}"
   for other, body in later.herd.bodies {
-    expect body.setback is none or later.labyrinth.minds[other].at.distance_to(pocket) > 3
+    expect body.turned_back is none or later.labyrinth.minds[other].at.distance_to(pocket) > 3
   }
 
   go_on_for(tab, 22s)

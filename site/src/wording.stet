@@ -24,8 +24,8 @@ pub fn doing(activity: Activity) -> Str {
     :searching => "Hungry and lost"
     :following => "Hungry, and following directions"
     :eating(_) => "Having supper"
-    :let_down(_, :hay_gone) => "Came all this way for nothing"
-    :let_down(_, :wall_in_the_way) => "Sure that this wall wasn't here"
+    :sulking(_, :hay_gone) => "Came all this way for nothing"
+    :sulking(_, :wall_in_the_way) => "Sure that this wall wasn't here"
   }
 }
 

@@ -18,8 +18,8 @@ test "only a witness says that he saw it himself" {
 
 test "a wall is blamed only when it's a wall's fault" {
   sighting = Sighting { place: Cell { x: 0, y: 0 }, dye: :mint, seen_at: 0 }
-  expect doing(:let_down(sighting, :wall_in_the_way)).contains("wall")
+  expect doing(:sulking(sighting, :wall_in_the_way)).contains("wall")
     and verdict(:walled_off).contains("wall")
-  expect not doing(:let_down(sighting, :hay_gone)).contains("wall")
+  expect not doing(:sulking(sighting, :hay_gone)).contains("wall")
     and not verdict(:hay_gone).contains("wall")
 }

@@ -4,12 +4,13 @@ import ../rules/grid { Cell, Heading }
 import ../rules/hay { Sighting }
 import ../rules/mind { Fault }
 
+// Anyone who finds his story false has a letdown. Only a hungry one sulks, which is a wasted trip.
 pub type Activity =
   | strolling
   | searching
   | following
   | eating(at: Cell)
-  | let_down(about: Sighting, fault: Fault)
+  | sulking(about: Sighting, fault: Fault)
 
 pub type Pace = Int where 9 <= it <= 14
 
@@ -17,7 +18,7 @@ pub type Pace = Int where 9 <= it <= 14
 pub data Tip { teller: Size, at: Tick }
 
 // The story that a notice or a warning last made him drop, and when.
-pub data Setback { about: Sighting, at: Tick }
+pub data TurnedBack { about: Sighting, at: Tick }
 
 // The rules put him in a cell as soon as he sets out for it, and he's drawn on his way there from
 // `came_from` between `started` and `ends`. `pace` is the ticks that a brisk step takes him.
@@ -30,7 +31,7 @@ pub data Body {
   started: Tick = 0,
   ends: Tick,
   tip: Tip? = none,
-  setback: Setback? = none,
+  turned_back: TurnedBack? = none,
   carried_at: Tick? = none,
 }
 

@@ -23,7 +23,7 @@ test "the history keeps one row for each of the last two minutes' seconds" {
 }
 
 test "the totals are the suppers that were eaten and the trips that were wasted" {
-  var world = World.new(1, population: 600), bulletin = Bulletin {}, suppers = 0, letdowns = 0
+  var world = World.new(1, population: 600), bulletin = Bulletin {}, suppers = 0, wasted_trips = 0
   for tick in 1..=20 * ticks_per_second {
     if tick == 200 {
       expect world.move_stack(carving.courtyards[0], grid.Cell { x: 0, y: 0 })
@@ -32,18 +32,18 @@ test "the totals are the suppers that were eaten and the trips that were wasted"
     world.step()
     for body in world.herd.bodies.filter(body => body.started == tick) {
       if body.activity is :eating(_) { suppers += 1 }
-      if body.activity is :let_down(..) { letdowns += 1 }
+      if body.activity is :sulking(..) { wasted_trips += 1 }
     }
   }
 
   bulletin.update(world)
-  expect bulletin.totals == Totals { suppers, letdowns } and letdowns > 0
+  expect bulletin.totals == Totals { suppers, wasted_trips } and wasted_trips > 0
 }
 
 test "at every tick, the last minute's totals are what happened in the last 1,200 ticks" {
   set_time_limit(120s)
   var world = World.new(1, population: 600), bulletin = Bulletin {}
-  var suppers = List<Int>(), letdowns = List<Int>(), setbacks = List<Int>()
+  var suppers = List<Int>(), wasted_trips = List<Int>(), turned_back = List<Int>()
   for tick in 1..=2500 {
     if tick % 1000 == 200 {
       place = world.labyrinth.hay.stacks[0].place
@@ -53,18 +53,18 @@ test "at every tick, the last minute's totals are what happened in the last 1,20
     world.step()
     for body in world.herd.bodies {
       if body.started == tick and body.activity is :eating(_) { suppers.push(tick) }
-      if body.started == tick and body.activity is :let_down(..) { letdowns.push(tick) }
-      if body.setback?.at == tick { setbacks.push(tick) }
+      if body.started == tick and body.activity is :sulking(..) { wasted_trips.push(tick) }
+      if body.turned_back?.at == tick { turned_back.push(tick) }
     }
 
     bulletin.update(world)
     expect bulletin.last_minute == Totals {
       suppers: suppers.count(at => at > tick - 1200),
-      letdowns: letdowns.count(at => at > tick - 1200),
-      turned_back: setbacks.count(at => at > tick - 1200),
+      wasted_trips: wasted_trips.count(at => at > tick - 1200),
+      turned_back: turned_back.count(at => at > tick - 1200),
     }
   }
 
-  expect bulletin.totals.turned_back == setbacks.size
-  expect 0 < bulletin.last_minute.turned_back < setbacks.size
+  expect bulletin.totals.turned_back == turned_back.size
+  expect 0 < bulletin.last_minute.turned_back < turned_back.size
 }

@@ -6,7 +6,7 @@ import ../rules/clock { Tick, ticks_per_second }
 import ../rules/grid { Cell, Heading }
 import ../rules/hay { Sighting }
 import ../rules/labyrinth { Labyrinth, is_plainly_false }
-import ./body { Activity, Body, Setback, Tip }
+import ./body { Activity, Body, Tip, TurnedBack }
 import ./crowd { Crowd }
 
 const meal_ticks = 3 * ticks_per_second
@@ -25,7 +25,7 @@ const whim = 4.0
 pub type Herd {
   pub readonly bodies: List<Body>,
   pub readonly crowd: Crowd,
-  pub readonly letdowns: Int = 0,
+  pub readonly wasted_trips: Int = 0,
   pub readonly turned_back: Int = 0,
   rng: Rng,
 }
@@ -106,7 +106,7 @@ spec fn has_waited(
 ) -> Bool {
   body = bodies.get(who) else return false
   bodies_before.get(who) is some(was)
-    and body == Body { ..was, tip: body.tip, setback: body.setback }
+    and body == Body { ..was, tip: body.tip, turned_back: body.turned_back }
     and after.minds.get(who)?.at == before.minds.get(who)?.at
 }
 
@@ -165,8 +165,8 @@ fn Herd.take_turn(edit self, edit labyrinth: Labyrinth, who: Size) {
   }
 
   // If he has come for nothing, that's shown and counted, whatever he hears at this turn.
-  claim (@bodies[who].activity is :let_down(..)) == came_for_nothing
-  claim @letdowns == old @letdowns + (if came_for_nothing { 1 } else { 0 })
+  claim (@bodies[who].activity is :sulking(..)) == came_for_nothing
+  claim @wasted_trips == old @wasted_trips + (if came_for_nothing { 1 } else { 0 })
 
   claim if (old labyrinth).has_no_bad_news() { labyrinth.has_no_bad_news() }
 
@@ -192,8 +192,8 @@ fn Herd.take_turn(edit self, edit labyrinth: Labyrinth, who: Size) {
     // That may have been the last of it.
     _ = labyrinth.check_story(who)
   } else if is_hungry and fault is some(why) and believed is some(sighting) {
-    @bodies[who].begin(:let_down(sighting, why), here, now, sulk_ticks + @rng.below(sulk_ticks))
-    @letdowns += 1
+    @bodies[who].begin(:sulking(sighting, why), here, now, sulk_ticks + @rng.below(sulk_ticks))
+    @wasted_trips += 1
   } else if is_hungry and labyrinth.minds[who].story?.next_step() is some(heading) {
     @set_out(edit labyrinth, who, heading, :following)
   } else if @wander(labyrinth, who) is some(heading) {
@@ -253,13 +253,13 @@ fn Herd.visit_signposts(edit self, edit labyrinth: Labyrinth, who: Size) {
         and @turned_back == old @turned_back + 1)
 
     labyrinth.chalk(who, post)
-    @note_setback(who, labyrinth.read_signpost(who, post), labyrinth.now)
+    @note_turned_back(who, labyrinth.read_signpost(who, post), labyrinth.now)
   }
 }
 
-fn Herd.note_setback(edit self, who: Size, dropped: Sighting?, now: Tick) {
+fn Herd.note_turned_back(edit self, who: Size, dropped: Sighting?, now: Tick) {
   about = dropped else return
-  @bodies[who].setback = Setback { about, at: now }
+  @bodies[who].turned_back = TurnedBack { about, at: now }
   @turned_back += 1
 }
 
@@ -332,8 +332,8 @@ fn Herd.warn(edit self, edit labyrinth: Labyrinth, one: Size, other: Size) {
       + (if labyrinth.minds[other].story == before[other].story { 0 } else { 1 })
 
   (dropped_by_one, dropped_by_other) = labyrinth.warn(one, other)
-  @note_setback(one, dropped_by_one, labyrinth.now)
-  @note_setback(other, dropped_by_other, labyrinth.now)
+  @note_turned_back(one, dropped_by_one, labyrinth.now)
+  @note_turned_back(other, dropped_by_other, labyrinth.now)
 }
 
 fn Herd.tell(edit self, edit labyrinth: Labyrinth, teller: Size, listener: Size) {
@@ -418,7 +418,7 @@ pub spec fn Herd.is_after_carrying(self, who: Size, to: Cell, now: Tick, before:
     and body.activity is :strolling | :searching | :following
     and body.hungry_at == was.hungry_at
     and body.pace == was.pace
-    and @letdowns == before.letdowns
+    and @wasted_trips == before.wasted_trips
     and @turned_back == before.turned_back
     and @bodies.size == before.bodies.size
     and every other in 0..@bodies.size { other == who or @bodies[other] == before.bodies[other] }

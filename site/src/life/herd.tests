@@ -112,7 +112,7 @@ test "fresher news of the same hay is taken up, but isn't noted as a tip" {
 test "everyone who has heard of hay walks to it and has one supper" {
   var (labyrinth, herd) = queue()
   herd.run(edit labyrinth, 30)
-  expect labyrinth.hay.eaten == 20 and herd.letdowns == 0
+  expect labyrinth.hay.eaten == 20 and herd.wasted_trips == 0
   expect herd.bodies.all(body => not body.is_hungry(labyrinth.now))
 }
 
@@ -120,7 +120,7 @@ test "a crowd goes to hay that has been moved, and each is let down just once" {
   var (labyrinth, herd) = queue()
   expect labyrinth.move_stack(at(0, 0), at(40, 20), :poppy)
   herd.run(edit labyrinth, 60)
-  expect herd.letdowns == 20 and labyrinth.hay.eaten == 0
+  expect herd.wasted_trips == 20 and labyrinth.hay.eaten == 0
   expect labyrinth.minds.all(mind => mind.story is none)
 }
 
@@ -128,7 +128,7 @@ test "a new wall stops those behind it, who give up when they reach it" {
   var (labyrinth, herd) = queue()
   labyrinth.set_open(maze.Edge { cell: at(6, 0), is_north: false }, false)
   herd.run(edit labyrinth, 30)
-  expect labyrinth.hay.eaten == 5 and herd.letdowns == 15
+  expect labyrinth.hay.eaten == 5 and herd.wasted_trips == 15
 }
 
 // One minotaur, who has seen the hay at (0, 0) and has then walked to (column, 0).
@@ -152,13 +152,13 @@ test "a hungry minotaur is said to be searching, following or eating, whichever 
   expect next_activity(knowing_the_way(1)) == :eating(at(0, 0))
 }
 
-test "a letdown names the sighting, and whether the hay or a wall was to blame" {
+test "a sulk names the sighting, and whether the hay or a wall was to blame" {
   sighting = Sighting { place: at(0, 0), dye: :mint, seen_at: 0 }
   var emptied = knowing_the_way(1), walled = knowing_the_way(3)
   expect emptied.move_stack(at(0, 0), at(40, 20), :poppy)
   walled.set_open(maze.Edge { cell: at(3, 0), is_north: false }, false)
-  expect next_activity(emptied) == :let_down(sighting, :hay_gone)
-  expect next_activity(walled) == :let_down(sighting, :wall_in_the_way)
+  expect next_activity(emptied) == :sulking(sighting, :hay_gone)
+  expect next_activity(walled) == :sulking(sighting, :wall_in_the_way)
 }
 
 test "one who finds his story false takes the older, true one of a neighbor at that turn" {
@@ -169,7 +169,7 @@ test "one who finds his story false takes the older, true one of a neighbor at t
   expect labyrinth.move_stack(at(0, 0), at(40, 20), :poppy)
   var herd = hungry_herd(labyrinth)
   herd.take_turn(edit labyrinth, 0)
-  expect labyrinth.minds[0].story?.sighting.dye == :sky and herd.letdowns == 1
+  expect labyrinth.minds[0].story?.sighting.dye == :sky and herd.wasted_trips == 1
 }
 
 test "one who finds hay tells his neighbor at that turn" {
@@ -185,7 +185,7 @@ test "whoever eats the last of a stack knows that it's gone" {
   for _ in 0..239 { expect labyrinth.eat(0, at(0, 0)) }
   var herd = hungry_herd(labyrinth)
   herd.take_turn(edit labyrinth, 0)
-  expect labyrinth.hay.eaten == 240 and herd.letdowns == 0
+  expect labyrinth.hay.eaten == 240 and herd.wasted_trips == 0
   expect labyrinth.minds[0].story is none
 }
 
@@ -199,7 +199,7 @@ test "a full minotaur drops a story that he sees is false, but hasn't wasted a t
   var herd = full_herd(labyrinth)
   herd.run(edit labyrinth, 1)
   expect labyrinth.minds[0].story is none
-  expect herd.bodies[0].activity == :strolling and herd.letdowns == 0
+  expect herd.bodies[0].activity == :strolling and herd.wasted_trips == 0
 }
 
 test "a full minotaur remembers hay that he passes, and leaves it" {
@@ -230,14 +230,14 @@ test "at one turn he finds the hay gone, chalks that, reads it and turns his nei
   var herd = hungry_herd(labyrinth)
   herd.take_turn(edit labyrinth, 0)
   expect labyrinth.minds.map(mind => mind.story is none) == [true, true, false]
-  expect (herd.letdowns, herd.turned_back) == (1, 1)
+  expect (herd.wasted_trips, herd.turned_back) == (1, 1)
   about = Sighting { place: at(0, 0), dye: :mint, seen_at: 0 }
-  expect herd.bodies.map(body => body.setback) == [none, Setback { about, at: 1 }, none]
+  expect herd.bodies.map(body => body.turned_back) == [none, TurnedBack { about, at: 1 }, none]
 
   // The neighbor doesn't sulk, and passes the warning on at either one's turn.
   herd.take_turn(edit labyrinth, each(1, 2))
-  expect labyrinth.minds[2].story is none and (herd.letdowns, herd.turned_back) == (1, 2)
-  expect herd.bodies[1..].all(body => body.activity is not :let_down(..))
+  expect labyrinth.minds[2].story is none and (herd.wasted_trips, herd.turned_back) == (1, 2)
+  expect herd.bodies[1..].all(body => body.activity is not :sulking(..))
 }
 
 test "one who's turned back takes the older, true story of the one who warned him" {
@@ -311,14 +311,14 @@ test "one who's carried to a signpost stops sulking, and chalks his letdown at t
   while labyrinth.now < 199 { labyrinth.tick() }
   var herd = hungry_herd(labyrinth)
   for _ in 0..41 { herd.tick(edit labyrinth) }
-  expect herd.bodies[0].activity is :let_down(..) and herd.letdowns == 1
+  expect herd.bodies[0].activity is :sulking(..) and herd.wasted_trips == 1
 
   herd.carry(edit labyrinth, 0, at(30, 20))
   expect herd.bodies[0].activity == :searching and labyrinth.signposts[0].notices == []
   herd.tick(edit labyrinth)
   shown = labyrinth.as_shown(labyrinth.signposts[0]).notices
   expect shown.map(notice => (notice.topic.name(), notice.at)) == [("Mint", 200)]
-  expect labyrinth.now == 241 and herd.letdowns == 1
+  expect labyrinth.now == 241 and herd.wasted_trips == 1
 }
 
 test "one who's carried from a crowd into a closed cell hears nothing, until he's let out" {

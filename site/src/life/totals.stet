@@ -3,12 +3,12 @@ import ../rules/clock { Tick, ticks_per_second }
 
 const minute_ticks = 60 * ticks_per_second
 
-pub data Totals { suppers: Int = 0, letdowns: Int = 0, turned_back: Int = 0 }
+pub data Totals { suppers: Int = 0, wasted_trips: Int = 0, turned_back: Int = 0 }
 
 pub fn Totals.minus(self, earlier: Totals) -> Totals {
   Totals {
     suppers: @suppers - earlier.suppers,
-    letdowns: @letdowns - earlier.letdowns,
+    wasted_trips: @wasted_trips - earlier.wasted_trips,
     turned_back: @turned_back - earlier.turned_back,
   }
 }

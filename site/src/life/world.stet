@@ -77,7 +77,11 @@ pub fn World.new(seed: Int, population: Size = herd_size) -> World {
 pub fn World.has_changes(self) -> Bool { @is_changed }
 
 pub fn World.totals(self) -> Totals {
-  Totals { suppers: @labyrinth.hay.eaten, letdowns: @herd.letdowns, turned_back: @herd.turned_back }
+  Totals {
+    suppers: @labyrinth.hay.eaten,
+    wasted_trips: @herd.wasted_trips,
+    turned_back: @herd.turned_back,
+  }
 }
 
 pub fn World.last_minute(self) -> Totals {

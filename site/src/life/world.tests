@@ -61,15 +61,15 @@ test "whatever the player does, every story agrees with what really happened" {
   }
 
   expect world.labyrinth.minds.count(mind => mind.story is not none) > 1000
-  expect world.herd.letdowns > 100
+  expect world.herd.wasted_trips > 100
 }
 
-test "left alone, the labyrinth goes on having suppers, letdowns and old rumors" {
+test "left alone, the labyrinth goes on having suppers, wasted trips and old rumors" {
   set_time_limit(120s)
   var world = World.new(each(1, 2))
   world.run(60)
   for _ in 0..3 {
-    (eaten, letdowns) = (world.labyrinth.hay.eaten, world.herd.letdowns)
+    (eaten, wasted) = (world.labyrinth.hay.eaten, world.herd.wasted_trips)
     var oldest_rumor = 0
     for _ in 0..6 {
       world.run(10)
@@ -80,7 +80,7 @@ test "left alone, the labyrinth goes on having suppers, letdowns and old rumors"
       }
     }
 
-    expect world.labyrinth.hay.eaten > eaten + 500 and world.herd.letdowns > letdowns + 100
+    expect world.labyrinth.hay.eaten > eaten + 500 and world.herd.wasted_trips > wasted + 100
     expect oldest_rumor > 20 * ticks_per_second
   }
 }
@@ -278,7 +278,7 @@ fn World.trips_wasted_on(edit self, place: Cell, seconds: Int) -> Int {
     @step()
     trips += @herd.bodies.count(
       body => body.started == @labyrinth.now
-        and body.activity is :let_down(about, _)
+        and body.activity is :sulking(about, _)
         and about.place == place
     )
   }
@@ -341,7 +341,7 @@ test "until someone is carried, a world with a signpost runs exactly as it alway
   world.run(5)
   expect world.plant(saffron) and world.move_stack(saffron, Cell { x: 0, y: 0 })
   world.run(25)
-  expect world.totals() == Totals { suppers: 902, letdowns: 16, turned_back: 451 }
+  expect world.totals() == Totals { suppers: 902, wasted_trips: 16, turned_back: 451 }
   expect world.fingerprint() == 328_647_410
 }
 

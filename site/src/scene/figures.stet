@@ -67,7 +67,7 @@ fn figure_of(world: World, who: Size, part_tick: F32, spotlight: Spotlight) -> F
       figure.facing = (middle_of(place) - feet).normalize_or_zero()
       figure.stoop = 0.5 + 0.5 * sin(done * 40)
     }
-    :let_down(..) => {
+    :sulking(..) => {
       figure.facing = vec2(sin(done * 14 + F32(who)), 0.6)
       figure.stoop = 0.3
     }

@@ -1,5 +1,5 @@
 // Small marks over the crowd: a spark that takes news from teller to listener, a question mark
-// over anyone who has just been let down, and a cross over anyone who has just been turned back.
+// over anyone who's sulking, and a cross over anyone who has just been turned back.
 import math { pi }
 import shading { Quad, Rgb, Rgba, Vec2, saturate, sin, smoothstep, vec2, white }
 import ../life/world { World }
@@ -27,7 +27,7 @@ pub fn of_herd(world: World, part_tick: F32, spotlight: Spotlight = Spotlight {}
   var shaded = List<Mark>()
   for who, mind in world.labyrinth.minds {
     if cross(world, who, part_tick, spotlight) is some(mark) {
-      is_lit = spotlight.lights(world.herd.bodies[who].setback?.about)
+      is_lit = spotlight.lights(world.herd.bodies[who].turned_back?.about)
       if is_lit { marks.push(mark) } else { shaded.push(mark) }
     }
 
@@ -67,7 +67,7 @@ fn spark(world: World, who: Size, part_tick: F32, spotlight: Spotlight) -> Mark?
 // It pops up when he stops, and shrinks away just before he moves on.
 fn question(world: World, who: Size, part_tick: F32, spotlight: Spotlight) -> Mark? {
   body = world.herd.bodies[who]
-  :let_down(about, _) = body.activity else return none
+  :sulking(about, _) = body.activity else return none
   if not spotlight.lights(about) { return none }
   since = F32(world.labyrinth.now - body.started) + part_tick
   until = F32(body.ends - world.labyrinth.now) - part_tick
@@ -82,13 +82,13 @@ fn question(world: World, who: Size, part_tick: F32, spotlight: Spotlight) -> Ma
 
 // It's largest at first, which shows where a warning has got to, and shrinks away at the end.
 fn cross(world: World, who: Size, part_tick: F32, spotlight: Spotlight) -> Mark? {
-  setback = try world.herd.bodies[who].setback
-  since = F32(world.labyrinth.now - setback.at) + part_tick
+  turned_back = try world.herd.bodies[who].turned_back
+  since = F32(world.labyrinth.now - turned_back.at) + part_tick
   if since >= cross_ticks { return none }
   Mark {
     at: figures.place_of(world, who, part_tick) - vec2(0, minotaur.height + 0.18),
     radius: (0.24 + 0.14 * smoothstep(12, 0, since)) * saturate((cross_ticks - since) / 6),
-    color: color_of(setback.about.dye) * brightness_if(spotlight.lights(setback.about)),
+    color: color_of(turned_back.about.dye) * brightness_if(spotlight.lights(turned_back.about)),
     shape: :cross,
   }
 }
