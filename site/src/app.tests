@@ -1,15 +1,14 @@
 import test_tabs { open_tab, wait }
 import ./life/rumors
-import ./looking {
-  brightness, color_at, drag, draw, is_dyed, is_in_view, is_stone, is_straw, loners, open_page,
-  paused_at, world_after,
-}
 import ./rules/carving
 import ./rules/dye { Dye }
 import ./rules/grid { Cell, Heading }
 import ./scene/figures
 import ./scene/lens { middle_of }
 import ./scene/marks
+import ./testing/driving { drag, open_page, paused_at }
+import ./testing/looking { brightness, color_at, draw, is_dyed, is_stone, is_straw }
+import ./testing/twin { is_in_view, loners, world_after }
 
 with test_tabs
 

@@ -1,13 +1,11 @@
-import test_tabs { BrowserTab, css, in_row, wait }
-import ./life/rumors
+import test_tabs { BrowserTab, css, open_tab, wait }
 import ./life/world { World }
-import ./looking {
-  has_outline, is_in_view, ask, believers_in, is_straw, tap, brightness, color_at, drag, draw,
-  is_dyed, loners, open_page, paused_at, world_after,
-}
 import ./rules/grid { Cell }
 import ./rules/samples { at }
 import ./scene/figures
+import ./testing/driving { ask, drag, open_page, paused_at, pick_out, tap }
+import ./testing/looking { brightness, color_at, draw, has_outline, is_dyed, is_straw }
+import ./testing/twin { believers_in, is_in_view, loners, world_after }
 
 const saffron = Topic { place: Cell { x: 0, y: 0 }, dye: :saffron }
 const lapis = Topic { place: Cell { x: 1, y: 0 }, dye: :lapis }
@@ -79,7 +77,7 @@ test "pressing a rumor puts everyone else in the shade, until it's pressed again
 }
 
 test "the board is right before the world has begun to run" with test_tabs {
-  tab = test_tabs.open_tab("/")
+  tab = open_tab("/")
   expect tab.count(css(".rumor")) == 5 and tab.texts(css(".total")) == ["0", "0", "0", "2,400"]
 }
 
@@ -148,8 +146,6 @@ test "a stack that's added under an old rumor takes its name, and tells nobody" 
 
 // ## Picking out a rumor
 
-fn press(tab: BrowserTab, name: Str) { tab.click(in_row(name, css("button"))) }
-
 fn pressed(tab: BrowserTab) -> List<Text> { tab.texts(css(".rumor[aria-pressed=true] .name")) }
 
 fn is_lit(tab: BrowserTab, world: World, who: Size) -> Bool {
@@ -190,7 +186,7 @@ test "pressing one of two rumors of a color picks out that one alone" with test_
   world = world_after(170s)
   (old_mint, new_mint) = (at(33, 5), at(25, 26))
   for (name, picked) in [("Mint", old_mint), ("Mint II", new_mint)] {
-    press(tab, name)
+    pick_out(tab, name)
     expect pressed(tab) == [name]
     draw(tab)
     for place in [old_mint, new_mint] {
@@ -219,7 +215,7 @@ test "every row picks out its own believers, hay and share of the chart, and no 
   listed = rumors.tally(world.labyrinth)
   sampled = listed.map(rumor => witnesses(world, rumor.topic.place).first())
   for picked in listed {
-    press(tab, picked.topic.name())
+    pick_out(tab, picked.topic.name())
     draw(tab)
     for k, rumor in listed {
       (place, is_picked) = (rumor.topic.place, rumor == picked)
@@ -239,7 +235,7 @@ test "when the rumor that's picked out leaves the list, no other of its color is
   set_time_limit(720s)
   tab = paused_at(170s)
   tap(tab, (15.5, 20.5))
-  press(tab, "Lime II")
+  pick_out(tab, "Lime II")
   expect tab.count(css(".chart .shaded")) > 0
   drag(tab, (15.5, 20.5), (15.5, 23.5))
   expect tab.is_visible("Lime") and not tab.is_visible("Lime II")

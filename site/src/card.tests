@@ -1,8 +1,7 @@
 import test_tabs { css, role, wait }
-import ./life/interview
-import ./looking {
-  ask, brightness, color_at, drag, draw, loners, named, open_page, paused_at, point_at, world_after,
-}
+import ./testing/driving { ask, drag, open_page, paused_at, point_at }
+import ./testing/looking { brightness, color_at, draw }
+import ./testing/twin { loners, named, world_after }
 
 with test_tabs
 

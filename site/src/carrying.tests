@@ -2,15 +2,17 @@
 import test_tabs { BrowserTab, css, role, wait }
 import ./life/interview
 import ./life/world { World }
-import ./looking {
-  after_saffron_has_gone, ask, brightness, color_at, drag, draw, go_on_for, is_dyed, loners,
-  on_canvas, open_page, point_at, tap, world_after, world_without_saffron, would_ask_first,
-}
 import ./rules/grid { Cell }
 import ./rules/samples { at }
 import ./scene/figures
 import ./scene/lens { middle_of }
 import ./scene/marks
+import ./testing/driving {
+  ask, drag, go_on_for, on_canvas, open_page, point_at, press_each, press_new_labyrinth, tap,
+}
+import ./testing/looking { brightness, color_at, draw, is_dyed }
+import ./testing/saffron { after_saffron_has_gone, world_without_saffron }
+import ./testing/twin { loners, world_after }
 import ./wording
 
 with test_tabs
@@ -147,19 +149,21 @@ test "the sea, his own cell and another tool each call it off, and change nothin
   }
 
   draw(tab)
-  expect is_ringed(tab, world, who) and not would_ask_first(tab)
+  expect is_ringed(tab, world, who) and press_new_labyrinth(tab) == :started_over
 }
 
 test "he can be carried by the keys alone, and a new labyrinth is then asked about" {
   set_time_limit(720s)
   var (tab, world, who) = with_someone_asked()
-  for key in ["1", "c"] { tab.press(key) }
+  press_each(tab, "1 c")
   expect is_choosing(tab) and tab.attribute("Ask", "aria-pressed") == "true"
-  for key in ["d", "d", "e", "w", "w", "w"] { tab.press(key) }
+  press_each(tab, "d d e w w w")
   from = world.labyrinth.minds[who].at
   world.carry(who, at(from.x + 2, from.y))
   draw(tab)
-  expect shows_answer_of(tab, world, who) and is_ringed(tab, world, who) and would_ask_first(tab)
+  expect shows_answer_of(tab, world, who)
+    and is_ringed(tab, world, who)
+    and press_new_labyrinth(tab) == :asked_first
 }
 
 test "with nobody asked, or a signpost, C does nothing" {
@@ -168,7 +172,7 @@ test "with nobody asked, or a signpost, C does nothing" {
   wait(500ms)
   tab.press("p")
   if each(true, false) {
-    for key in ["4", "d", "e", "3", "e", "1"] { tab.press(key) }
+    press_each(tab, "4 d e 3 e 1")
     expect tab.is_visible("It's blank.")
   }
 
@@ -248,22 +252,16 @@ test "Escape in a dialog only closes that, and a new labyrinth has nobody to car
     }
   }
 
-  expect would_ask_first(tab)
+  expect press_new_labyrinth(tab) == :asked_first
   tab.click("Start a new one")
   expect tab.count(css(".prompt")) == 0 and tab.count(css(".answer")) == 0
 }
 
 test "on a phone, a finger that calls it off doesn't also press the answer that comes back" {
   set_time_limit(720s)
-  phone = test_tabs.open_blank_tab()
-  phone.add_gpu()
-  phone.add_touch_screen()
-  phone.resize(390, 780)
-  phone.set_frame_rate(4)
-  phone.set_gpu_drawing(false)
-  phone.visit("/")
+  phone = open_page(has_touch: true, width: 390, height: 780)
   wait(500ms)
-  for key in ["p", "0", "3"] { phone.press(key) }
+  press_each(phone, "p 0 3")
   (x, y) = on_canvas(phone, 21.5, 15.5)
   phone.finger_down(css("canvas"), x, y)
   phone.finger_up()

@@ -1,5 +1,6 @@
-import test_tabs { css, wait }
-import ./looking { color_at, drag, draw, is_stone, open_page, point_at, tap }
+import test_tabs { BrowserTab, css, open_tab, wait }
+import ./testing/driving { drag, open_page, point_at, press_each, tap }
+import ./testing/looking { color_at, draw, is_stone }
 
 with test_tabs
 
@@ -28,7 +29,7 @@ test "the keys work whichever control has the focus" {
 }
 
 test "holding P pauses once" {
-  tab = test_tabs.open_tab("/")
+  tab = open_tab("/")
   tab.key_down("p")
   tab.key_repeat("p")
   expect tab.attribute("Pause", "aria-pressed") == "true"
@@ -36,15 +37,11 @@ test "holding P pauses once" {
 
 test "holding any command's key leaves the panel as one press does" {
   key = each(commands).keys
-  tab = test_tabs.open_tab("/")
+  tab = open_tab("/")
   tab.key_down(key)
   once = tab.screen()
   tab.key_repeat(key)
   expect tab.screen() == once
-}
-
-fn press_each(tab: test_tabs.BrowserTab, keys: Str) {
-  for key in keys.split(' ') { tab.press(key) }
 }
 
 // The pointer starts in the middle of the view, where the saffron stack is.
@@ -57,7 +54,7 @@ test "a stack can be moved with the keyboard alone" {
 }
 
 // The panel, and whether the wall at (24, 14.5) can be seen, after a tool has been used.
-fn outcome(tool: Tool, use_it: fn(test_tabs.BrowserTab)) -> (Text, Bool) {
+fn outcome(tool: Tool, use_it: fn(BrowserTab)) -> (Text, Bool) {
   tab = open_page()
   wait(500ms)
   press_each(tab, "p {Int(tool) + 1}")

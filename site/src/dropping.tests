@@ -1,11 +1,11 @@
 // Ends drags off the picture, and looks for what they changed.
 import test_tabs { BrowserTab, css, role, wait }
-import ./looking {
-  color_at, drag, draw, is_stone, is_straw, on_canvas, paused_at, row_of, world_after,
-  would_ask_first,
-}
 import ./rules/grid { Heading }
 import ./rules/samples { at }
+import ./testing/driving { drag, on_canvas, paused_at, press_new_labyrinth }
+import ./testing/looking { color_at, draw, is_stone, is_straw }
+import ./testing/reading { row_of }
+import ./testing/twin { world_after }
 
 with test_tabs
 
@@ -42,7 +42,8 @@ test "a stack that's dropped on the panel stays where it was" {
   draw(tab)
   (stack_x, stack_y) = close_up(tab, 21.4, 14.55)
   expect is_straw(tab.color_at(css("canvas"), stack_x, stack_y))
-  expect not is_straw(tab.color_at(css("canvas"), x, y - 8.0)) and not would_ask_first(tab)
+  expect not is_straw(tab.color_at(css("canvas"), x, y - 8.0))
+    and press_new_labyrinth(tab) == :started_over
 }
 
 test "a stack that's dropped in the picture still moves" {
@@ -81,7 +82,7 @@ test "no drop on a button, an answer or the panel changes the labyrinth" {
     expect row_of(tab, "Saffron") == "Saffron 215 suppers left 337"
   }
 
-  expect tab.count(css(".answer")) == 1 and not would_ask_first(tab)
+  expect tab.count(css(".answer")) == 1 and press_new_labyrinth(tab) == :started_over
 }
 
 test "a tap that slips onto the panel does nothing, with any tool" {
@@ -95,7 +96,7 @@ test "a tap that slips onto the panel does nothing, with any tool" {
     tab.pointer_up()
   }
 
-  expect tab.count(css(".answer")) == 0 and not would_ask_first(tab)
+  expect tab.count(css(".answer")) == 0 and press_new_labyrinth(tab) == :started_over
 }
 
 // The picture's west side is at 15.56, and the drag ends at 12.

@@ -3,11 +3,10 @@ import shading { Vec2, vec2 }
 import test_tabs { BoundingBox, BrowserTab, css, in_row, role, wait }
 import extra/gestures { Motion }
 import ./life/interview
-import ./looking {
-  after_saffron_has_gone, ask, believers_in, go_on_for, named, on_canvas, paused_at, tap,
-  world_after, world_without_saffron,
-}
 import ./rules/samples { at }
+import ./testing/driving { ask, go_on_for, on_canvas, paused_at, press_each, tap }
+import ./testing/saffron { after_saffron_has_gone, world_without_saffron }
+import ./testing/twin { believers_in, named, world_after }
 
 with test_tabs
 
@@ -86,7 +85,7 @@ fn expect_well_placed(tab: BrowserTab, giver: BoundingBox) {
 fn ask_in_window(tab: BrowserTab, size: (Int, Int), world: World, name: Str) -> BoundingBox {
   tab.resize(size.0, size.1)
   wait(750ms)
-  for key in ["0", "3"] { tab.press(key) }
+  press_each(tab, "0 3")
   feet = figures.place_of(world, named(name), 0)
   (x, y) = (F64(feet.x), F64(feet.y))
   tap(tab, (x, y - 0.23))
@@ -180,7 +179,7 @@ test "in any window, an answer stays well placed as its giver crosses the pictur
   tab = paused_at(5s, has_touch: true)
   world = world_after(5s)
   (middle, half) = if is_signpost {
-    for key in ["4", "e", "s", "s", "e", "3", "e"] { tab.press(key) }
+    press_each(tab, "4 e s s e 3 e")
     expect tab.is_visible("It's blank.")
     (vec2(21.5, 16.39), vec2(0.71, 0.73))
   } else {
@@ -191,7 +190,7 @@ test "in any window, an answer stays well placed as its giver crosses the pictur
   for (width, height) in [(568, 304), (320, 454), (641, 304), (844, 390), (700, 700), (1170, 590)] {
     tab.resize(width, height)
     wait(250ms)
-    for key in ["0", "+", "+", "+", "+", "+", "+"] { tab.press(key) }
+    press_each(tab, "0 + + + + + +")
     expect tab.is_disabled("Zoom in")
     canvas = tab.bounding_box(css("canvas"))
     var view = Viewport.new()

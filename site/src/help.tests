@@ -1,5 +1,6 @@
 import test_tabs { css }
-import ./looking { on_canvas, paused_at, stacks, tap }
+import ./testing/driving { on_canvas, paused_at, tap }
+import ./testing/reading { stacks }
 
 with test_tabs
 

@@ -1,14 +1,16 @@
 // Plants signposts on the page, and looks at what comes of it.
-import test_tabs { BrowserTab, css, in_row, role, wait }
-import ./looking {
-  after_saffron_has_gone, ask, believers_in, brightness, color_at, drag, draw, go_on_for,
-  has_signpost, is_chalk, is_dyed, is_straw, open_page, paused_at, point_at, row_of, tap,
-  world_without_saffron,
-}
+import test_tabs { BrowserTab, TestColor, css, role, wait }
 import ./rules/grid { Cell }
 import ./rules/samples { at }
 import ./scene/lens { middle_of }
 import ./scene/marks
+import ./testing/driving {
+  ask, drag, go_on_for, open_page, paused_at, pick_out, point_at, press_each, tap,
+}
+import ./testing/looking { brightness, color_at, draw, has_signpost, is_chalk, is_dyed, is_straw }
+import ./testing/reading { row_of }
+import ./testing/saffron { after_saffron_has_gone, world_without_saffron }
+import ./testing/twin { believers_in }
 
 with test_tabs
 
@@ -20,7 +22,7 @@ test "three signposts can be planted, by pointer or by keys, and a new labyrinth
   set_time_limit(720s)
   tab = open_page()
   wait(500ms)
-  for key in ["4", "d", "e"] { tab.press(key) }
+  press_each(tab, "4 d e")
   for x in [3.5, 6.5] { tap(tab, (x, 2.5)) }
   expect tab.count(css(".toast")) == 0
   tap(tab, (9.5, 2.5))
@@ -45,7 +47,7 @@ test "three signposts can be planted, by pointer or by keys, and a new labyrinth
 }
 
 // The cloth of a signpost's only pennant, when that's in the middle of the labyrinth.
-fn lone_pennant(tab: BrowserTab) -> test_tabs.TestColor { color_at(tab, 21.25, 14.15) }
+fn lone_pennant(tab: BrowserTab) -> TestColor { color_at(tab, 21.25, 14.15) }
 
 test "a signpost shows a pennant in its notice's color, for as long as that rumor is listed" {
   set_time_limit(720s)
@@ -55,7 +57,7 @@ test "a signpost shows a pennant in its notice's color, for as long as that rumo
 
   go_on_for(tab, 2s)
   for (picked, is_lit) in [("Mint", false), ("Saffron", true)] {
-    tab.click(in_row(picked, css("button")))
+    pick_out(tab, picked)
     draw(tab)
     expect is_dyed(lone_pennant(tab), :saffron) and (brightness(lone_pennant(tab)) > 130) == is_lit
   }
@@ -170,7 +172,7 @@ test "crosses in the rumor's color spread out from a signpost, and are shaded wi
   )
   expect crosses.size > 100 and clear.size >= 5
   for (picked, is_lit) in [("Mint", false), ("Saffron", true)] {
-    tab.click(in_row(picked, css("button")))
+    pick_out(tab, picked)
     draw(tab)
     for cross in clear[..5] {
       middle = color_at(tab, F64(cross.at.x), F64(cross.at.y))

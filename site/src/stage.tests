@@ -1,9 +1,11 @@
 import test_tabs { css, wait }
-import ./looking {
-  brightness, color_at, drag, draw, is_dyed, is_in_view, is_stone, is_straw, open_page, point_at,
-  tap, world_after, on_canvas, paused_at, row_of, stacks, would_ask_first,
+import ./rules/grid
+import ./testing/driving {
+  drag, on_canvas, open_page, paused_at, point_at, press_new_labyrinth, tap,
 }
-import ./rules/grid { Cell }
+import ./testing/looking { brightness, color_at, draw, is_dyed, is_stone, is_straw }
+import ./testing/reading { row_of, stacks }
+import ./testing/twin { is_in_view, world_after }
 
 with test_tabs
 
@@ -56,7 +58,7 @@ test "choosing another tool in the middle of a drag leaves the stack where it wa
   tab.press("2")
   tab.pointer_up()
   expect row_of(tab, "Saffron") == "Saffron 215 suppers left 337" and not tab.is_visible("Lime")
-  expect not would_ask_first(tab)
+  expect press_new_labyrinth(tab) == :started_over
 }
 
 test "with the walls tool, a pinch zooms in and changes no wall" {
@@ -69,7 +71,7 @@ test "with the walls tool, a pinch zooms in and changes no wall" {
   for (finger, side) in fingers { tab.finger_down(css("canvas"), x + side * 40.0, y, finger) }
   for (finger, side) in fingers { tab.finger_move(css("canvas"), x + side * 120.0, y, finger) }
   for (finger, _) in fingers { tab.finger_up(finger) }
-  expect not tab.is_disabled("Zoom out") and not would_ask_first(tab)
+  expect not tab.is_disabled("Zoom out") and press_new_labyrinth(tab) == :started_over
 }
 
 test "with the walls tool, a tap opens a wall or closes a gap, and the pointer's wall is ringed" {
@@ -109,13 +111,7 @@ test "with the mouse, a tunnel and a new wall each take in the place where they 
 
 test "on a phone, the view starts closer, and a finger moves a stack" {
   set_time_limit(480s)
-  tab = test_tabs.open_blank_tab()
-  tab.add_gpu()
-  tab.add_touch_screen()
-  tab.resize(390, 800)
-  tab.set_frame_rate(4)
-  tab.set_gpu_drawing(false)
-  tab.visit("/")
+  tab = open_page(has_touch: true, width: 390, height: 800)
   wait(1s)
   expect not tab.overflows_horizontally(css("html")) and not tab.is_disabled("Zoom out")
 

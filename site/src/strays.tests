@@ -1,8 +1,8 @@
 // Presses buttons twice, and looks for what the second press did.
 import test_tabs { BrowserTab, css, role, wait }
-import ./looking {
-  ask, named, open_page, paused_at, row_of, stacks, tap, world_after, would_ask_first,
-}
+import ./testing/driving { ask, open_page, paused_at, press_each, press_new_labyrinth, tap }
+import ./testing/reading { row_of, stacks }
+import ./testing/twin { named, world_after }
 
 with test_tabs
 
@@ -39,7 +39,7 @@ test "a double click on Carry him only asks for a cell" {
 
   tab.press("escape")
   expect tab.texts(css(".answer")) == answer and tab.has_text(css("blockquote"), "Saffron pennant")
-  expect not would_ask_first(tab)
+  expect press_new_labyrinth(tab) == :started_over
 }
 
 test "a second later, a click where Carry him was sets him down there" {
@@ -57,11 +57,11 @@ test "a double click on either answer to New labyrinth adds no stack" {
   set_time_limit(720s)
   tab = paused_at(5s)
   tap(tab, (3.5, 2.5))
-  expect would_ask_first(tab)
+  expect press_new_labyrinth(tab) == :asked_first
   tab.double_click("Keep this one")
-  expect stacks(tab) == 6 and would_ask_first(tab)
+  expect stacks(tab) == 6 and press_new_labyrinth(tab) == :asked_first
   tab.double_click("Start a new one")
-  expect stacks(tab) == 5 and not would_ask_first(tab)
+  expect stacks(tab) == 5 and press_new_labyrinth(tab) == :started_over
 }
 
 // ## Every button that goes away
@@ -88,7 +88,7 @@ fn bring_out(tab: BrowserTab, label: Str) -> Text {
       tab.click("Hay")
       return css(".toast:first-child button")
     }
-    else => expect would_ask_first(tab)
+    else => expect press_new_labyrinth(tab) == :asked_first
   }
 
   tab.press("1")
@@ -140,7 +140,7 @@ test "a press that's later or elsewhere works, and so do the keys and a button t
   pointer.press(tab, x, y)
   pointer.press(tab, button.x - 2.0, y)
   expect stacks(tab) == 6
-  for key in ["w", "w", "w", "e"] { tab.press(key) }
+  press_each(tab, "w w w e")
   expect stacks(tab) == 7
   wait(510ms)
   pointer.press(tab, x, y)
@@ -174,9 +174,9 @@ test "a double click on a button doesn't set down a stack that E has picked up" 
   set_time_limit(720s)
   tab = open_page()
   wait(500ms)
-  for key in ["p", "e", "e", "?"] { tab.press(key) }
+  press_each(tab, "p e e ?")
   tab.double_click("Close")
   expect not tab.is_visible("Lime")
-  for key in ["w", "w", "w", "e"] { tab.press(key) }
+  press_each(tab, "w w w e")
   expect tab.is_visible("Lime")
 }

@@ -1,10 +1,9 @@
-import test_tabs { BrowserTab, css, role, wait }
-import ./looking {
-  brightness, color_at, drag, draw, is_dyed, is_stone, is_straw, open_page, tap, world_after,
-  paused_at, point_at, would_ask_first,
-}
+import test_tabs { BrowserTab, css, open_tab, role, wait }
 import ./rules/dye { Dye }
 import ./rules/grid
+import ./testing/driving { ask, drag, open_page, paused_at, point_at, press_new_labyrinth, tap }
+import ./testing/looking { brightness, color_at, draw, is_dyed, is_stone, is_straw }
+import ./testing/twin { world_after }
 
 with test_tabs
 
@@ -82,7 +81,7 @@ test "neither the farmer, nor a question, nor a stack that's dropped in the sea 
   tab.click("Pause")
   world = world_after(100s)
   expect world.labyrinth.hay.delivered > 5 * 240
-  looking.ask(tab, world, 0)
+  ask(tab, world, 0)
   expect tab.count(css(".answer")) == 1
 
   tab.click("Hay")
@@ -97,7 +96,7 @@ test "a tap on the outer wall isn't a change" {
   tab = paused_at(5s)
   tab.click("Walls")
   tap(tab, (0.05, 5.5))
-  expect not would_ask_first(tab)
+  expect press_new_labyrinth(tab) == :started_over
 }
 
 test "a wall that's opened and closed again is a change" {
@@ -107,7 +106,7 @@ test "a wall that's opened and closed again is a change" {
   for _ in 0..2 { tap(tab, (3.05, 1.5)) }
   point_at(tab, (20.5, 20.5))
   draw(tab)
-  expect is_stone(color_at(tab, 3.0, 1.5)) and would_ask_first(tab)
+  expect is_stone(color_at(tab, 3.0, 1.5)) and press_new_labyrinth(tab) == :asked_first
 }
 
 test "a new labyrinth runs at once, and keeps the hurry, the tool and the zoom" {
@@ -115,7 +114,7 @@ test "a new labyrinth runs at once, and keeps the hurry, the tool and the zoom" 
   tab = paused_at(5s)
   tab.click("Signs")
   for _ in 0..2 { tab.click(role(:button, "Zoom in")) }
-  expect not would_ask_first(tab) and suppers(tab) == "0"
+  expect press_new_labyrinth(tab) == :started_over and suppers(tab) == "0"
   wait(1s)
   expect suppers(tab) != "0" and tab.attribute("Pause", "aria-pressed") == "false"
   for button in ["Hurry", "Signs"] { expect tab.attribute(button, "aria-pressed") == "true" }
@@ -218,7 +217,7 @@ test "the world is kept while the GPU is away, and is drawn again when it's back
 }
 
 test "the help opens from the keyboard, and lists the keys" {
-  tab = test_tabs.open_tab("/")
+  tab = open_tab("/")
   tab.press("?")
   expect tab.has_text(css("dialog"), "in up to 26 steps")
     and tab.has_text(css("dialog"), "Change walls")

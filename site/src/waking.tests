@@ -1,12 +1,12 @@
 // Takes the GPU away during a pause, and compares the picture that comes back.
-import test_tabs { BrowserTab, TestColor, css, in_row, wait }
-import ./looking {
-  after_saffron_has_gone, brightness, color_at, draw, go_on_for, is_dyed, is_in_view, paused_at,
-  world_after,
-}
+import test_tabs { BrowserTab, TestColor, css, wait }
 import ./rules/carving
 import ./rules/dye { Dye }
 import ./rules/grid
+import ./testing/driving { go_on_for, paused_at, pick_out }
+import ./testing/looking { brightness, color_at, draw, is_dyed }
+import ./testing/saffron { after_saffron_has_gone }
+import ./testing/twin { is_in_view, world_after }
 
 with test_tabs
 
@@ -55,7 +55,7 @@ test "losing the GPU during a pause changes nothing in the picture or on the pag
   (width, height, picked) = each((390, 780, "Mint"), (1170, 590, "Saffron"))
   tab = after_saffron_has_gone()
   go_on_for(tab, 3s)
-  tab.click(in_row(picked, css("button")))
+  pick_out(tab, picked)
   tab.resize(width, height)
   wait(1s)
   draw(tab)
