@@ -1,10 +1,12 @@
 import test_tabs { BrowserTab, css, open_tab, wait }
+import ./life/totals { Totals }
 import ./life/world { World }
 import ./rules/grid { Cell }
 import ./rules/samples { at }
 import ./scene/figures
 import ./testing/driving { ask, drag, open_page, paused_at, pick_out, tap }
 import ./testing/looking { brightness, color_at, draw, has_outline, is_dyed, is_straw }
+import ./testing/reading { all_time, no_idea }
 import ./testing/twin { believers_in, is_in_view, loners, world_after }
 
 const saffron = Topic { place: Cell { x: 0, y: 0 }, dye: :saffron }
@@ -42,7 +44,7 @@ test "the board counts each rumor's believers and hay, and the herd's totals" wi
     == stacks.map(stack => "{labyrinth.minds.count(mind => mind.story?.sighting.dye == stack.dye)}")
 
   uninformed = labyrinth.minds.count(mind => mind.story is none)
-  expect tab.texts(css(".total")) == ["{labyrinth.hay.eaten}", "0", "0", uninformed.with_commas()]
+  expect all_time(tab) == Totals { suppers: labyrinth.hay.eaten } and no_idea(tab) == uninformed
   expect tab.is_visible("None at the moment.")
 }
 
@@ -54,7 +56,7 @@ test "a moved stack's rumor is listed as gone, grows older, and wastes trips" wi
   wait(6s)
   expect tab.texts(css("[aria-label=\"Hay that's gone\"] .name")) == ["Saffron"]
   expect tab.texts(css(".outdated .detail")) == ["last seen 6 s ago"]
-  expect tab.texts(css(".total"))[1].to_int() is some(trips) and trips > 10
+  expect all_time(tab).wasted_trips > 10
 }
 
 test "pressing a rumor puts everyone else in the shade, until it's pressed again" with test_tabs {
@@ -78,7 +80,7 @@ test "pressing a rumor puts everyone else in the shade, until it's pressed again
 
 test "the board is right before the world has begun to run" with test_tabs {
   tab = open_tab("/")
-  expect tab.count(css(".rumor")) == 5 and tab.texts(css(".total")) == ["0", "0", "0", "2,400"]
+  expect tab.count(css(".rumor")) == 5 and all_time(tab) == Totals {} and no_idea(tab) == 2400
 }
 
 // Each row under a heading, as its name, its detail and its believers.
@@ -118,6 +120,7 @@ test "at 170 s the board has its totals, and two rumors of one color have differ
   expect believers(tab, "Hay that's gone")
     == "Poppy II 289, Amber II 88, Rose 9, Violet 36, Sky 14, Lime 4, Lapis 21, Mint 13"
 
+  // This checks the order and the spelling that `all_time` and `last_minute` rely on.
   expect tab.texts(css(".totals dt")) == ["Suppers", "Wasted trips", "Turned back", "No idea"]
   expect tab.texts(css(".total")) == ["3,348", "1,514", "0", "512"]
   expect tab.texts(css(".recent")) == ["993 last min", "942 last min", "0 last min"]

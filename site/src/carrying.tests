@@ -1,6 +1,7 @@
 // Carries minotaurs on the page, and looks at what comes of it.
 import test_tabs { BrowserTab, css, role, wait }
 import ./life/interview
+import ./life/totals { Totals }
 import ./life/world { World }
 import ./rules/grid { Cell }
 import ./rules/samples { at }
@@ -11,13 +12,12 @@ import ./testing/driving {
   ask, drag, go_on_for, on_canvas, open_page, point_at, press_each, press_new_labyrinth, tap,
 }
 import ./testing/looking { brightness, color_at, draw, is_dyed }
+import ./testing/reading { all_time }
 import ./testing/saffron { after_saffron_has_gone, world_without_saffron }
 import ./testing/twin { loners, world_after }
 import ./wording
 
 with test_tabs
-
-fn totals(tab: BrowserTab) -> List<Text> { tab.texts(css(".total"))[..3] }
 
 fn is_choosing(tab: BrowserTab) -> Bool {
   tab.count(css(".prompt")) == 1 and tab.count(css(".answer")) == 0
@@ -84,7 +84,8 @@ test "a courier brings his warning to a pocket of believers, and turns them back
 
   tap_cell(tab, pocket)
   world.carry(who, pocket)
-  expect shows_answer_of(tab, world, who) and totals(tab) == ["165", "2", "133"]
+  expect shows_answer_of(tab, world, who)
+    and all_time(tab) == Totals { suppers: 165, wasted_trips: 2, turned_back: 133 }
   expect tab.texts(css(".warning-held")) == ["His warning: No hay at Saffron, 1 s ago"]
   point_at(tab, (40.5, 20.5))
   draw(tab)
@@ -92,7 +93,7 @@ test "a courier brings his warning to a pocket of believers, and turns them back
 
   go_on_for(tab, 1s)
   for _ in 0..20 { world.step() }
-  expect totals(tab)[2] == "{world.herd.turned_back}"
+  expect all_time(tab).turned_back == world.herd.turned_back
   draw(tab)
   cross = crosses_near(pocket, 1.5, world).last() else panic("nobody was turned back")
   middle = color_at(tab, F64(cross.at.x), F64(cross.at.y))
@@ -107,13 +108,13 @@ test "after Escape, the world runs as if he had never been asked" {
 
   go_on_for(tab, 1s)
   later = world_without_saffron(3s)
-  expect totals(tab)[2] == "{later.herd.turned_back}"
+  expect all_time(tab).turned_back == later.herd.turned_back
   for other, body in later.herd.bodies {
     expect body.turned_back is none or later.labyrinth.minds[other].at.distance_to(pocket) > 3
   }
 
   go_on_for(tab, 22s)
-  expect totals(tab) == ["902", "16", "451"]
+  expect all_time(tab) == Totals { suppers: 902, wasted_trips: 16, turned_back: 451 }
 }
 
 // ## Choosing a cell
@@ -187,7 +188,7 @@ test "while a cell is chosen, the world goes on and the view can be moved" {
   press_carry(tab)
   go_on_for(tab, 2s)
   var world = world_after(2500ms)
-  expect totals(tab)[0] == "{world.labyrinth.hay.eaten}"
+  expect all_time(tab).suppers == world.labyrinth.hay.eaten
   tab.click("Zoom in")
   drag(tab, (30.0, 20.0), (34.0, 18.0))
   expect is_choosing(tab)

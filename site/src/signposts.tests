@@ -1,5 +1,6 @@
 // Plants signposts on the page, and looks at what comes of it.
 import test_tabs { BrowserTab, TestColor, css, role, wait }
+import ./life/totals { Totals }
 import ./rules/grid { Cell }
 import ./rules/samples { at }
 import ./scene/lens { middle_of }
@@ -8,15 +9,11 @@ import ./testing/driving {
   ask, drag, go_on_for, open_page, paused_at, pick_out, point_at, press_each, tap,
 }
 import ./testing/looking { brightness, color_at, draw, has_signpost, is_chalk, is_dyed, is_straw }
-import ./testing/reading { row_of }
+import ./testing/reading { all_time, last_minute, row_of }
 import ./testing/saffron { after_saffron_has_gone, world_without_saffron }
 import ./testing/twin { believers_in }
 
 with test_tabs
-
-fn turned_back(tab: BrowserTab) -> Int {
-  tab.texts(css(".total"))[2].to_int() else panic("no count")
-}
 
 test "three signposts can be planted, by pointer or by keys, and a new labyrinth has none" {
   set_time_limit(720s)
@@ -38,12 +35,12 @@ test "three signposts can be planted, by pointer or by keys, and a new labyrinth
   tab.click("Hay")
   drag(tab, (21.5, 14.5), (0.5, 0.5))
   wait(2s)
-  expect turned_back(tab) > 0
+  expect all_time(tab).turned_back > 0
   tab.click("New labyrinth")
   tab.click("Start a new one")
   draw(tab)
   expect not places.any(place => has_signpost(tab, place))
-  expect turned_back(tab) == 0 and tab.texts(css(".recent"))[2] == "0 last min"
+  expect all_time(tab).turned_back == 0 and last_minute(tab).turned_back == 0
 }
 
 // The cloth of a signpost's only pennant, when that's in the middle of the labyrinth.
@@ -64,7 +61,7 @@ test "a signpost shows a pennant in its notice's color, for as long as that rumo
 
   go_on_for(tab, 23s)
   draw(tab)
-  expect turned_back(tab) > 300 and not tab.is_visible("Saffron")
+  expect all_time(tab).turned_back > 300 and not tab.is_visible("Saffron")
   expect has_signpost(tab, at(21, 14)) and brightness(lone_pennant(tab)) < 50
 }
 
@@ -329,7 +326,7 @@ test "in a narrow window, a blank slate hides what it covers of a pennant, until
   draw(tab)
   expect whole > 5 and saffron_on_slate(tab, at(21, 14)) == whole
   go_on_for(tab, 23s)
-  expect tab.texts(css(".total"))[..3] == ["902", "16", "451"]
+  expect all_time(tab) == Totals { suppers: 902, wasted_trips: 16, turned_back: 451 }
 }
 
 test "from whichever side a blank slate covers another, no pennant shows where it takes a tap" {

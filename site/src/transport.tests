@@ -1,13 +1,13 @@
 import test_tabs { BrowserTab, css, open_tab, role, wait }
+import ./life/totals { Totals }
 import ./rules/dye { Dye }
 import ./rules/grid
 import ./testing/driving { ask, drag, open_page, paused_at, point_at, press_new_labyrinth, tap }
 import ./testing/looking { brightness, color_at, draw, is_dyed, is_stone, is_straw }
+import ./testing/reading { all_time, no_idea }
 import ./testing/twin { world_after }
 
 with test_tabs
-
-fn suppers(tab: BrowserTab) -> Text { tab.texts(css(".total"))[0] }
 
 test "the world stands still during a pause, and runs four times as fast when it's hurried" {
   set_time_limit(480s)
@@ -15,12 +15,12 @@ test "the world stands still during a pause, and runs four times as fast when it
   wait(2s)
   tab.click("Pause")
   wait(2s)
-  expect suppers(tab) == "{world_after(2s).labyrinth.hay.eaten}"
+  expect all_time(tab).suppers == world_after(2s).labyrinth.hay.eaten
 
   tab.press("p")
   tab.click("Hurry")
   wait(2s)
-  expect suppers(tab) == "{world_after(10s).labyrinth.hay.eaten}"
+  expect all_time(tab).suppers == world_after(10s).labyrinth.hay.eaten
 }
 
 test "a pause between two bulletins brings the panel up to date" {
@@ -29,7 +29,7 @@ test "a pause between two bulletins brings the panel up to date" {
   tab.set_frame_rate(20)
   wait(900ms)
   tab.click("Pause")
-  expect suppers(tab) == "{world_after(900ms).labyrinth.hay.eaten}"
+  expect all_time(tab).suppers == world_after(900ms).labyrinth.hay.eaten
 }
 
 test "a new labyrinth starts from nothing" {
@@ -40,7 +40,7 @@ test "a new labyrinth starts from nothing" {
   expect tab.count(css(".rumor")) == 6
   tab.click("New labyrinth")
   tab.click("Start a new one")
-  expect tab.count(css(".rumor")) == 5 and tab.texts(css(".total")) == ["0", "0", "0", "2,400"]
+  expect tab.count(css(".rumor")) == 5 and all_time(tab) == Totals {} and no_idea(tab) == 2400
 }
 
 fn is_asking(tab: BrowserTab) -> Bool {
@@ -66,11 +66,11 @@ test "a new labyrinth is asked about once a wall has been opened, and the old on
   // After Escape, the button's tooltip shows the same words.
   tab.click(role(:button, "New labyrinth"))
   tab.click("Start a new one")
-  expect not is_asking(tab) and suppers(tab) == "0"
+  expect not is_asking(tab) and all_time(tab).suppers == 0
   wait(1s)
-  expect suppers(tab) != "0"
+  expect all_time(tab).suppers != 0
   tab.click("New labyrinth")
-  expect not is_asking(tab) and suppers(tab) == "0"
+  expect not is_asking(tab) and all_time(tab).suppers == 0
 }
 
 test "neither the farmer, nor a question, nor a stack that's dropped in the sea counts as a change" {
@@ -88,7 +88,7 @@ test "neither the farmer, nor a question, nor a stack that's dropped in the sea 
   place = world.labyrinth.hay.stacks[0].place
   drag(tab, (F64(place.x) + 0.5, F64(place.y) + 0.5), (-0.5, 10.0))
   tab.click("New labyrinth")
-  expect not is_asking(tab) and suppers(tab) == "0"
+  expect not is_asking(tab) and all_time(tab).suppers == 0
 }
 
 test "a tap on the outer wall isn't a change" {
@@ -114,9 +114,9 @@ test "a new labyrinth runs at once, and keeps the hurry, the tool and the zoom" 
   tab = paused_at(5s)
   tab.click("Signs")
   for _ in 0..2 { tab.click(role(:button, "Zoom in")) }
-  expect press_new_labyrinth(tab) == :started_over and suppers(tab) == "0"
+  expect press_new_labyrinth(tab) == :started_over and all_time(tab).suppers == 0
   wait(1s)
-  expect suppers(tab) != "0" and tab.attribute("Pause", "aria-pressed") == "false"
+  expect all_time(tab).suppers != 0 and tab.attribute("Pause", "aria-pressed") == "false"
   for button in ["Hurry", "Signs"] { expect tab.attribute(button, "aria-pressed") == "true" }
   for _ in 0..2 {
     expect not tab.is_disabled(role(:button, "Zoom out"))

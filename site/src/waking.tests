@@ -1,10 +1,11 @@
 // Takes the GPU away during a pause, and compares the picture that comes back.
-import test_tabs { BrowserTab, TestColor, css, wait }
+import test_tabs { BrowserTab, TestColor, wait }
 import ./rules/carving
 import ./rules/dye { Dye }
 import ./rules/grid
 import ./testing/driving { go_on_for, paused_at, pick_out }
 import ./testing/looking { brightness, color_at, draw, is_dyed }
+import ./testing/reading { all_time }
 import ./testing/saffron { after_saffron_has_gone }
 import ./testing/twin { is_in_view, world_after }
 
@@ -33,7 +34,7 @@ test "the threads of all five rumors come back with the GPU, during a pause" {
 
   lose_gpu_for_a_while(tab)
   draw(tab)
-  expect tab.attribute("Pause", "aria-pressed") == "true" and tab.texts(css(".total"))[0] == "657"
+  expect tab.attribute("Pause", "aria-pressed") == "true" and all_time(tab).suppers == 657
   expect lit.filter(((x, y, dye)) => not is_lit(color_at(tab, x, y), dye)) == []
 }
 
