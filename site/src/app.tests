@@ -3,11 +3,13 @@ import ./life/rumors
 import ./rules/carving
 import ./rules/dye { Dye }
 import ./rules/grid { Cell, Heading }
+import ./rules/samples { at }
 import ./scene/figures
 import ./scene/lens { middle_of }
 import ./scene/marks
 import ./testing/driving { drag, open_page, paused_at }
-import ./testing/looking { brightness, color_at, draw, is_dyed, is_stone, is_straw }
+import ./testing/looking { brightness, color_at, draw, has_outline, is_dyed, is_stone, is_straw }
+import ./testing/places { as_place, thread_in, tunic_of, within }
 import ./testing/twin { is_in_view, loners, world_after }
 
 with test_tabs
@@ -25,15 +27,15 @@ test "walls are drawn where the maze has them, with the sea outside" {
   world = world_after(500ms)
   for x in 0..42 {
     for side in [Heading.north, :east] {
-      (across, down) = (F64(x) + 0.5 + F64(side.dx) / 2.0, 1.5 + F64(side.dy) / 2.0)
-      if is_in_view(world, across, down) {
-        is_walled = world.labyrinth.maze.step(Cell { x, y: 1 }, side) is none
-        expect is_stone(color_at(tab, across, down)) == is_walled
+      edge = within(at(x, 1), 0.5 + F64(side.dx) / 2.0, 0.5 + F64(side.dy) / 2.0)
+      if is_in_view(world, edge) {
+        is_walled = world.labyrinth.maze.step(at(x, 1), side) is none
+        expect is_stone(color_at(tab, edge)) == is_walled
       }
     }
   }
 
-  sea = color_at(tab, -0.6, 10.0)
+  sea = color_at(tab, (-0.6, 10.0))
   expect sea.b > sea.r + 10 and sea.b < 90
 }
 
@@ -45,9 +47,8 @@ test "each haystack is drawn in its cell, under a pennant of its color" {
   tab.click("Pause")
   draw(tab)
   for stack in world_after(0s).labyrinth.hay.stacks {
-    (x, y) = (F64(stack.place.x), F64(stack.place.y))
-    expect is_straw(color_at(tab, x + 0.4, y + 0.55))
-    expect is_dyed(color_at(tab, x + 0.7, y - 0.48), stack.dye)
+    expect is_straw(color_at(tab, within(stack.place, 0.4, 0.55)))
+    expect is_dyed(color_at(tab, within(stack.place, 0.7, -0.48)), stack.dye)
   }
 }
 
@@ -61,7 +62,7 @@ test "each minotaur is drawn in his cell, wearing the color of his story" {
   for who in loners(world)[..60] {
     (feet, mind) = (figures.place_of(world, who, 0), world.labyrinth.minds[who])
     expect (feet - middle_of(mind.at)).max_abs_component() < 1.5
-    tunic = color_at(tab, F64(feet.x), F64(feet.y) - 0.17)
+    tunic = color_at(tab, tunic_of(world, who))
     match mind.story {
       some(story) => expect is_dyed(tunic, story.sighting.dye) and brightness(tunic) > 180
       none => expect 90 < brightness(tunic) < 150
@@ -84,12 +85,8 @@ test "a rumor's thread runs the way that its believers would go, and other floor
     [who] = world.herd.crowd.in_cell(cell) else continue
     story = world.labyrinth.minds[who].story
     heading = story?.next_step()
-    (x, y) = (
-      F64(cell.x) + 0.5 + F64(heading?.dx else 0) * 0.3,
-      F64(cell.y) + 0.57 + F64(heading?.dy else 0) * 0.3,
-    )
-    if not is_in_view(world, x, y) { continue }
-    floor = color_at(tab, x, y)
+    if not is_in_view(world, thread_in(cell, heading)) { continue }
+    floor = color_at(tab, thread_in(cell, heading))
     if story is some(known)
         and heading is not none
         and world.labyrinth.now - world.herd.bodies[who].started > 5 {
@@ -112,9 +109,7 @@ test "sparks fly where news is being passed on" {
   world = world_after(1500ms)
   sparks = marks.of_herd(world, 0).filter(mark => mark.radius > 0.25 and mark.shape == :spark)
   expect sparks.size > 20
-  for spark in sparks[..20] {
-    expect brightness(color_at(tab, F64(spark.at.x), F64(spark.at.y))) > 235
-  }
+  for spark in sparks[..20] { expect brightness(color_at(tab, as_place(spark.at))) > 235 }
 }
 
 test "hay that has run out leaves an outline, where minotaurs stand under question marks" {
@@ -126,19 +121,15 @@ test "hay that has run out leaves an outline, where minotaurs stand under questi
   gone = rumors.tally(world.labyrinth).filter(rumor => rumor.is_outdated() and rumor.believers > 60)
   expect gone.size >= 2
   for rumor in gone {
-    // The outline is dashed, so this looks at several points along its foot.
-    (x, y) = (F64(rumor.topic.place.x) + 0.5, F64(rumor.topic.place.y) + 0.93)
-    expect [-0.24, -0.16, -0.08, 0.0, 0.08, 0.16, 0.24]
-      .map(dx => color_at(tab, x + dx, y))
-      .any(color => is_dyed(color, rumor.topic.dye) and brightness(color) > 190)
-    expect not is_straw(color_at(tab, x, y - 0.3))
+    expect has_outline(tab, rumor.topic.place, rumor.topic.dye, brighter_than: 190)
+    expect not is_straw(color_at(tab, within(rumor.topic.place, 0.5, 0.63)))
   }
 
   // Marks overlap in a crowd, and the last one is drawn on top.
   question = marks.of_herd(world, 0)
       .last_where(mark => mark.shape == :question and mark.radius > 0.23)
     else panic("nobody has been let down")
-  expect brightness(color_at(tab, F64(question.at.x), F64(question.at.y))) > 200
+  expect brightness(color_at(tab, as_place(question.at))) > 200
 }
 
 test "zooming in enlarges the middle of the labyrinth, and a drag moves it" {
@@ -150,8 +141,8 @@ test "zooming in enlarges the middle of the labyrinth, and a drag moves it" {
   draw(tab)
 
   // The middle stack stands at (21.5, 14.5), and its pennant is a cell above that.
-  expect is_straw(color_at(tab, 25.8, 13.1))
-  expect is_dyed(color_at(tab, 26.4, 11.04), :saffron)
+  expect is_straw(color_at(tab, (25.8, 13.1)))
+  expect is_dyed(color_at(tab, (26.4, 11.04)), :saffron)
 }
 
 test "a haystack shrinks as it's eaten, and its pennant sinks with it" {
@@ -162,10 +153,9 @@ test "a haystack shrinks as it's eaten, and its pennant sinks with it" {
   stack =
     world_after(30500ms).labyrinth.hay.stacks.min_by(stack => stack.portions) else panic("no hay")
   expect stack.portions < 50
-  (x, y) = (F64(stack.place.x), F64(stack.place.y))
-  expect is_straw(color_at(tab, x + 0.4, y + 0.65))
-  expect is_dyed(color_at(tab, x + 0.65, y - 0.23), stack.dye)
-    and brightness(color_at(tab, x + 0.65, y - 0.23)) > 200
+  expect is_straw(color_at(tab, within(stack.place, 0.4, 0.65)))
+  pennant = color_at(tab, within(stack.place, 0.65, -0.23))
+  expect is_dyed(pennant, stack.dye) and brightness(pennant) > 200
 }
 
 test "a crowd shows its believers' color at every zoom" {
@@ -177,7 +167,7 @@ test "a crowd shows its believers' color at every zoom" {
     draw(tab)
     colors = List.filled_by(
       25,
-      k => color_at(tab, 38.5 + F64(k % 5 - 2) * 0.15 * zoom, 7.3 + F64(k / 5 - 2) * 0.12 * zoom),
+      k => color_at(tab, (38.5 + F64(k % 5 - 2) * 0.15 * zoom, 7.3 + F64(k / 5 - 2) * 0.12 * zoom)),
     )
 
     // From close up, some of these points fall on the dark lines between figures.

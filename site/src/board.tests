@@ -3,11 +3,11 @@ import ./life/totals { Totals }
 import ./life/world { World }
 import ./rules/grid { Cell }
 import ./rules/samples { at }
-import ./scene/figures
 import ./testing/driving { ask, drag, open_page, paused_at, pick_out, tap }
 import ./testing/looking { brightness, color_at, draw, has_outline, is_dyed, is_straw }
+import ./testing/places { thread_in, tunic_of, within }
 import ./testing/reading { all_time, no_idea }
-import ./testing/twin { believers_in, is_in_view, loners, world_after }
+import ./testing/twin { believers_in, is_in_view, is_loner, loners, world_after }
 
 const saffron = Topic { place: Cell { x: 0, y: 0 }, dye: :saffron }
 const lapis = Topic { place: Cell { x: 1, y: 0 }, dye: :lapis }
@@ -59,25 +59,6 @@ test "a moved stack's rumor is listed as gone, grows older, and wastes trips" wi
   expect all_time(tab).wasted_trips > 10
 }
 
-test "pressing a rumor puts everyone else in the shade, until it's pressed again" with test_tabs {
-  set_time_limit(720s)
-  tab = open_page()
-  wait(4s)
-  tab.click(css(".rumor .name", text: "Mint"))
-  draw(tab)
-  world = world_after(4500ms)
-  is_mint = loners(world)[..30].map(who => world.labyrinth.minds[who].story?.sighting.dye == :mint)
-  is_bright = loners(world)[..30].map(who => {
-    feet = figures.place_of(world, who, 0)
-    brightness(color_at(tab, F64(feet.x), F64(feet.y) - 0.17)) > 130
-  })
-
-  expect is_bright == is_mint and is_mint.has(true)
-  expect tab.count(css(".chart .shaded")) == 10 and tab.count(css(".chart polygon")) == 11
-  tab.click(css(".rumor .name", text: "Mint"))
-  expect tab.count(css(".chart .shaded")) == 0
-}
-
 test "the board is right before the world has begun to run" with test_tabs {
   tab = open_tab("/")
   expect tab.count(css(".rumor")) == 5 and all_time(tab) == Totals {} and no_idea(tab) == 2400
@@ -105,7 +86,7 @@ test "a stack that's moved away and back takes up its old rumor" with test_tabs 
   expect rows(tab, "Hay that's there") == at_first
   expect at_first[0] == ("Saffron", "215 suppers left", "337")
   draw(tab)
-  expect is_dyed(color_at(tab, 21.7, 13.55), :saffron)
+  expect is_dyed(color_at(tab, (21.7, 13.55)), :saffron)
 }
 
 fn believers(tab: BrowserTab, heading: Str) -> Text {
@@ -151,18 +132,28 @@ test "a stack that's added under an old rumor takes its name, and tells nobody" 
 
 fn pressed(tab: BrowserTab) -> List<Text> { tab.texts(css(".rumor[aria-pressed=true] .name")) }
 
-fn is_lit(tab: BrowserTab, world: World, who: Size) -> Bool {
-  feet = figures.place_of(world, who, 0)
-  brightness(color_at(tab, F64(feet.x), F64(feet.y) - 0.17)) > 130
+fn has_bright_tunic(tab: BrowserTab, world: World, who: Size) -> Bool {
+  brightness(color_at(tab, tunic_of(world, who))) > 130
+}
+
+test "pressing a rumor puts everyone else in the shade, until it's pressed again" with test_tabs {
+  set_time_limit(720s)
+  tab = open_page()
+  wait(4s)
+  tab.click(css(".rumor .name", text: "Mint"))
+  draw(tab)
+  world = world_after(4500ms)
+  is_mint = loners(world)[..30].map(who => world.labyrinth.minds[who].story?.sighting.dye == :mint)
+  is_bright = loners(world)[..30].map(who => has_bright_tunic(tab, world, who))
+  expect is_bright == is_mint and is_mint.has(true)
+  expect tab.count(css(".chart .shaded")) == 10 and tab.count(css(".chart polygon")) == 11
+  tab.click(css(".rumor .name", text: "Mint"))
+  expect tab.count(css(".chart .shaded")) == 0
 }
 
 // Up to three believers in a place, whom nothing hides.
 fn witnesses(world: World, place: Cell) -> List<Size> {
-  var found = believers_in(world, place).filter(who => {
-    feet = figures.place_of(world, who, 0)
-    is_in_view(world, F64(feet.x), F64(feet.y) - 0.17, apart_from: who)
-  })
-
+  var found = believers_in(world, place).filter(who => is_loner(world, who))
   found.truncate(3)
   found
 }
@@ -173,10 +164,9 @@ fn threads(tab: BrowserTab, world: World, place: Cell) -> Int {
   for who in believers_in(world, place) {
     mind = world.labyrinth.minds[who]
     heading = mind.story?.next_step() else continue
-    x = F64(mind.at.x) + 0.5 + F64(heading.dx) * 0.3
-    y = F64(mind.at.y) + 0.57 + F64(heading.dy) * 0.3
-    if found.size < 4 and world.herd.crowd.in_cell(mind.at) == [who] and is_in_view(world, x, y) {
-      found.push(brightness(color_at(tab, x, y)))
+    thread = thread_in(mind.at, heading)
+    if found.size < 4 and world.herd.crowd.in_cell(mind.at) == [who] and is_in_view(world, thread) {
+      found.push(brightness(color_at(tab, thread)))
     }
   }
 
@@ -194,7 +184,9 @@ test "pressing one of two rumors of a color picks out that one alone" with test_
     draw(tab)
     for place in [old_mint, new_mint] {
       expect not witnesses(world, place).is_empty()
-      for who in witnesses(world, place) { expect is_lit(tab, world, who) == (place == picked) }
+      for who in witnesses(world, place) {
+        expect has_bright_tunic(tab, world, who) == (place == picked)
+      }
     }
 
     expect has_outline(tab, old_mint, :mint) == (picked == old_mint)
@@ -222,9 +214,9 @@ test "every row picks out its own believers, hay and share of the chart, and no 
     draw(tab)
     for k, rumor in listed {
       (place, is_picked) = (rumor.topic.place, rumor == picked)
-      if sampled[k] is some(who) { expect is_lit(tab, world, who) == is_picked }
+      if sampled[k] is some(who) { expect has_bright_tunic(tab, world, who) == is_picked }
       if not rumor.is_outdated() {
-        expect is_straw(color_at(tab, F64(place.x) + 0.4, F64(place.y) + 0.65)) == is_picked
+        expect is_straw(color_at(tab, within(place, 0.4, 0.65))) == is_picked
       } else if rumor.topic.dye == picked.topic.dye {
         expect has_outline(tab, place, rumor.topic.dye) == is_picked
       }

@@ -1,6 +1,7 @@
 import test_tabs { css, role, wait }
 import ./testing/driving { ask, drag, open_page, paused_at, point_at }
 import ./testing/looking { brightness, color_at, draw }
+import ./testing/places { thread_in }
 import ./testing/twin { loners, named, world_after }
 
 with test_tabs
@@ -37,7 +38,7 @@ test "a minotaur who's asked gives his directions, and they're drawn to the hay"
 
     // The ring round him is drawn over the start of the line.
     if cell.distance_to(world.labyrinth.minds[who].at) == 1 { continue }
-    line = color_at(tab, F64(cell.x) + 0.5, F64(cell.y) + 0.57)
+    line = color_at(tab, thread_in(cell))
     expect brightness(line) > 220 and line.b > 170
   }
 

@@ -12,9 +12,10 @@ import ./testing/driving {
   ask, drag, go_on_for, on_canvas, open_page, point_at, press_each, press_new_labyrinth, tap,
 }
 import ./testing/looking { brightness, color_at, draw, is_dyed }
+import ./testing/places { as_place, cell_middle }
 import ./testing/reading { all_time }
 import ./testing/saffron { after_saffron_has_gone, world_without_saffron }
-import ./testing/twin { loners, world_after }
+import ./testing/twin { everyone, loners, world_after }
 import ./wording
 
 with test_tabs
@@ -31,14 +32,12 @@ fn shows_answer_of(tab: BrowserTab, world: World, who: Size) -> Bool {
 // The pointer may be resting on the button, whose tooltip has the same words.
 fn press_carry(tab: BrowserTab) { tab.click(role(:button, "Carry him")) }
 
-fn tap_cell(tab: BrowserTab, cell: Cell) { tap(tab, (F64(cell.x) + 0.5, F64(cell.y) + 0.5)) }
-
 // Whether the white ring that goes round whoever is asked is where that world has him. A cross
 // may hide the top of it.
 fn is_ringed(tab: BrowserTab, world: World, who: Size) -> Bool {
-  chest = figures.chest_of(world, who, 0)
+  (x, y) = as_place(figures.chest_of(world, who, 0))
   [(-0.4, 0.0), (0.4, 0.0), (0.0, 0.4)].all(((dx, dy)) => {
-    color = color_at(tab, F64(chest.x) + dx, F64(chest.y) + dy)
+    color = color_at(tab, (x + dx, y + dy))
     min(color.r, min(color.g, color.b)) > 200
   })
 }
@@ -52,14 +51,11 @@ fn with_courier() -> (BrowserTab, World, Size) {
   tab = after_saffron_has_gone()
   go_on_for(tab, 2s)
   world = world_without_saffron(2s)
-  who = List
-      .filled_by(2400, who => who)
-      .first_where(
-        who => world.labyrinth.minds[who].story is none
-          and world.labyrinth.warning_of(who)?.topic.dye == :saffron
-          and world.labyrinth.minds[who].at.distance_to(at(21, 14)) > 2
-      )
-    else panic("nobody has been warned")
+  who = everyone().first_where(
+    who => world.labyrinth.minds[who].story is none
+      and world.labyrinth.warning_of(who)?.topic.dye == :saffron
+      and world.labyrinth.minds[who].at.distance_to(at(21, 14)) > 2
+  ) else panic("nobody has been warned")
 
   ask(tab, world, who)
   expect tab.texts(css(".warning-held")) == ["His warning: No hay at Saffron, 1 s ago"]
@@ -82,7 +78,7 @@ test "a courier brings his warning to a pocket of believers, and turns them back
     mind => mind.at == pocket and mind.story?.sighting.dye == :saffron
   ) == 4
 
-  tap_cell(tab, pocket)
+  tap(tab, cell_middle(pocket))
   world.carry(who, pocket)
   expect shows_answer_of(tab, world, who)
     and all_time(tab) == Totals { suppers: 165, wasted_trips: 2, turned_back: 133 }
@@ -96,7 +92,7 @@ test "a courier brings his warning to a pocket of believers, and turns them back
   expect all_time(tab).turned_back == world.herd.turned_back
   draw(tab)
   cross = crosses_near(pocket, 1.5, world).last() else panic("nobody was turned back")
-  middle = color_at(tab, F64(cross.at.x), F64(cross.at.y))
+  middle = color_at(tab, as_place(cross.at))
   expect is_dyed(middle, :saffron) and brightness(middle) > 130
 }
 
@@ -142,7 +138,7 @@ test "the sea, his own cell and another tool each call it off, and change nothin
     expect is_choosing(tab) and tab.has_text(css(".advice"), "Tap a cell to set him down")
     match way {
       0 => tap(tab, (-0.5, 3.0))
-      1 => tap_cell(tab, world.labyrinth.minds[who].at)
+      1 => tap(tab, cell_middle(world.labyrinth.minds[who].at))
       else => tab.click("Hay")
     }
 
@@ -208,9 +204,9 @@ test "a cell under the prompt can be chosen, and his answer comes back clear of 
   var (tab, world, who) = with_someone_asked()
   press_carry(tab)
   (prompt, canvas) = (tab.bounding_box(css(".prompt")), tab.bounding_box(css("canvas")))
-  (x, y) = on_canvas(tab, 3.5, 0.5)
+  (x, y) = on_canvas(tab, (3.5, 0.5))
   expect 0.0 < canvas.x + x - prompt.x < prompt.width and 0.0 < y - prompt.y < prompt.height
-  tap_cell(tab, at(3, 0))
+  tap(tab, cell_middle(at(3, 0)))
   world.carry(who, at(3, 0))
   point_at(tab, (40.5, 20.5))
   draw(tab)
@@ -263,7 +259,7 @@ test "on a phone, a finger that calls it off doesn't also press the answer that 
   phone = open_page(has_touch: true, width: 390, height: 780)
   wait(500ms)
   press_each(phone, "p 0 3")
-  (x, y) = on_canvas(phone, 21.5, 15.5)
+  (x, y) = on_canvas(phone, (21.5, 15.5))
   phone.finger_down(css("canvas"), x, y)
   phone.finger_up()
   name = phone.texts(css(".answer h2"))

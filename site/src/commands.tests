@@ -61,7 +61,7 @@ fn outcome(tool: Tool, use_it: fn(BrowserTab)) -> (Text, Bool) {
   use_it(tab)
   point_at(tab, (40.5, 1.5))
   draw(tab)
-  seen = (tab.screen(), is_stone(color_at(tab, 24.0, 14.5)))
+  seen = (tab.screen(), is_stone(color_at(tab, (24.0, 14.5))))
   tab.close()
   seen
 }

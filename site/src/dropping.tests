@@ -2,17 +2,16 @@
 import test_tabs { BrowserTab, css, role, wait }
 import ./rules/grid { Heading }
 import ./rules/samples { at }
-import ./testing/driving { drag, on_canvas, paused_at, press_new_labyrinth }
+import ./testing/driving { drag, on_canvas, paused_at, point_at, press_new_labyrinth, tap }
 import ./testing/looking { color_at, draw, is_stone, is_straw }
+import ./testing/places { Place, zoomed }
 import ./testing/reading { row_of }
 import ./testing/twin { world_after }
 
 with test_tabs
 
-// Where a place in the labyrinth is on the canvas, after zooming in twice from the whole view.
-fn close_up(tab: BrowserTab, x: F64, y: F64) -> (F64, F64) {
-  on_canvas(tab, 21.0 + (x - 21.0) * 4.0, 14.0 + (y - 14.0) * 4.0)
-}
+// Zooming in twice enlarges the picture by this much.
+const scale = 4.0
 
 fn zoomed_in_twice(width: Int, height: Int) -> BrowserTab {
   tab = paused_at(5s)
@@ -22,8 +21,8 @@ fn zoomed_in_twice(width: Int, height: Int) -> BrowserTab {
   tab
 }
 
-fn drag_onto(tab: BrowserTab, from: (F64, F64), target: Str) {
-  tab.point_at(css("canvas"), from.0, from.1)
+fn drag_onto(tab: BrowserTab, from: Place, target: Str) {
+  point_at(tab, from)
   tab.pointer_down()
   box = tab.bounding_box(target)
   tab.point_at(target, box.width / 2.0, box.height / 2.0)
@@ -34,14 +33,14 @@ test "a stack that's dropped on the panel stays where it was" {
   set_time_limit(720s)
   (width, height) = each((1170, 590), (390, 780))
   tab = zoomed_in_twice(width, height)
-  drag_onto(tab, close_up(tab, 21.5, 14.5), css("h1"))
+  drag_onto(tab, zoomed((21.5, 14.5), scale), css("h1"))
   expect row_of(tab, "Saffron") == "Saffron 215 suppers left 337" and not tab.is_visible("Lime")
 
-  (x, y) = close_up(tab, 18.5, 12.5)
-  tab.point_at(css("canvas"), x, y)
+  pointer = zoomed((18.5, 12.5), scale)
+  point_at(tab, pointer)
   draw(tab)
-  (stack_x, stack_y) = close_up(tab, 21.4, 14.55)
-  expect is_straw(tab.color_at(css("canvas"), stack_x, stack_y))
+  expect is_straw(color_at(tab, zoomed((21.4, 14.55), scale)))
+  (x, y) = on_canvas(tab, pointer)
   expect not is_straw(tab.color_at(css("canvas"), x, y - 8.0))
     and press_new_labyrinth(tab) == :started_over
 }
@@ -60,18 +59,14 @@ test "no drop on a button, an answer or the panel changes the labyrinth" {
   (width, height) = each((1170, 590), (390, 780))
   tab = zoomed_in_twice(width, height)
   tab.click("Ask")
-  (x, y) = close_up(tab, 21.5, 15.5)
-  tab.point_at(css("canvas"), x, y)
-  tab.pointer_down()
-  tab.pointer_up()
+  tap(tab, zoomed((21.5, 15.5), scale))
   tab.click("Hay")
 
   canvas = tab.bounding_box(css("canvas"))
-  (stack_x, stack_y) = close_up(tab, 21.5, 14.5)
   for box in tab.bounding_boxes(css("button, .answer, .panel")) {
     // A pointer can't get to a row of the list that's below the window.
     if box.y + box.height / 2.0 >= F64(height) { continue }
-    tab.point_at(css("canvas"), stack_x, stack_y)
+    point_at(tab, zoomed((21.5, 14.5), scale))
     tab.pointer_down()
     tab.point_at(
       css("canvas"),
@@ -119,17 +114,17 @@ test "a tunnel or a new wall that's dragged onto the panel stops at the side of 
   tab = paused_at(0s)
   tab.click("Walls")
   draw(tab)
-  var expected = edges.map(edge => is_stone(color_at(tab, edge.0, edge.1)))
+  var expected = edges.map(edge => is_stone(color_at(tab, edge)))
   expect expected[0] == is_tunnel and expected[1..].has(is_tunnel)
   expected[0] = not is_tunnel
 
   for _ in 0..2 { tab.click(role(:button, "Zoom in")) }
-  (from_x, from_y) = close_up(tab, x, y)
+  (from_x, from_y) = on_canvas(tab, zoomed((x, y), scale))
   tab.point_at(css("canvas"), from_x, from_y)
   tab.pointer_down()
   tab.point_at(css("canvas"), -285.0, from_y)
   tab.pointer_up()
   tab.click(role(:button, "Show all"))
   draw(tab)
-  expect edges.map(edge => is_stone(color_at(tab, edge.0, edge.1))) == expected
+  expect edges.map(edge => is_stone(color_at(tab, edge))) == expected
 }

@@ -5,8 +5,9 @@ import extra/gestures { Motion }
 import ./life/interview
 import ./rules/samples { at }
 import ./testing/driving { ask, go_on_for, on_canvas, paused_at, press_each, tap }
+import ./testing/places { as_place }
 import ./testing/saffron { after_saffron_has_gone, world_without_saffron }
-import ./testing/twin { believers_in, named, world_after }
+import ./testing/twin { believers_in, everyone, named, world_after }
 
 with test_tabs
 
@@ -31,9 +32,7 @@ test "a long answer shows whole, clear of whoever gave it, and no row of the lis
 
   // The others stand in each corner and at the middle, where the card might be.
   others = [at(1, 1), at(40, 1), at(1, 26), at(40, 26), at(8, 11), at(8, 13), at(8, 15)].map(
-    cell => List
-        .filled_by(2400, who => who)
-        .min_by(who => world.labyrinth.minds[who].at.distance_to(cell))
+    cell => everyone().min_by(who => world.labyrinth.minds[who].at.distance_to(cell))
       else panic("there's a herd")
   )
   for who in [talkative[0]] + others[..] {
@@ -47,7 +46,7 @@ test "a long answer shows whole, clear of whoever gave it, and no row of the lis
     expect not tab.overflows_horizontally(css(".answer")) and row_boxes(tab) == rows
 
     (chest, canvas) = (figures.chest_of(world, who, 0), tab.bounding_box(css("canvas")))
-    (x, y) = on_canvas(tab, F64(chest.x), F64(chest.y))
+    (x, y) = on_canvas(tab, as_place(chest))
     expect not (0.0 < canvas.x + x - card.x < card.width
       and 0.0 < canvas.y + y - card.y < card.height)
     tab.click("Let him be")
@@ -86,14 +85,13 @@ fn ask_in_window(tab: BrowserTab, size: (Int, Int), world: World, name: Str) -> 
   tab.resize(size.0, size.1)
   wait(750ms)
   press_each(tab, "0 3")
-  feet = figures.place_of(world, named(name), 0)
-  (x, y) = (F64(feet.x), F64(feet.y))
-  tap(tab, (x, y - 0.23))
+  (x, y) = as_place(figures.chest_of(world, named(name), 0))
+  tap(tab, (x, y))
   expect tab.texts(css(".answer h2")) == [name]
 
   canvas = tab.bounding_box(css("canvas"))
   ((left, top), (right, bottom)) =
-    (on_canvas(tab, x - 0.22, y - 0.54), on_canvas(tab, x + 0.22, y + 0.08))
+    (on_canvas(tab, (x - 0.22, y - 0.31)), on_canvas(tab, (x + 0.22, y + 0.31)))
   BoundingBox { x: canvas.x + left, y: canvas.y + top, width: right - left, height: bottom - top }
 }
 

@@ -9,7 +9,7 @@ test "a click outside the help only closes it, and a second one there is an ordi
   tab = paused_at(5s)
   tab.click("Help")
   (canvas, dialog) = (tab.bounding_box(css("canvas")), tab.bounding_box(css("dialog")))
-  (x, y) = on_canvas(tab, 35.5, 14.5)
+  (x, y) = on_canvas(tab, (35.5, 14.5))
 
   // A test can't point at the canvas while a dialog is open.
   tab.point_at(css("dialog"), canvas.x + x - dialog.x, canvas.y + y - dialog.y)

@@ -9,9 +9,10 @@ import ./testing/driving {
   ask, drag, go_on_for, open_page, paused_at, pick_out, point_at, press_each, tap,
 }
 import ./testing/looking { brightness, color_at, draw, has_signpost, is_chalk, is_dyed, is_straw }
+import ./testing/places { as_place, cell_middle, within, zoomed }
 import ./testing/reading { all_time, last_minute, row_of }
 import ./testing/saffron { after_saffron_has_gone, world_without_saffron }
-import ./testing/twin { believers_in }
+import ./testing/twin { believers_in, everyone }
 
 with test_tabs
 
@@ -44,7 +45,7 @@ test "three signposts can be planted, by pointer or by keys, and a new labyrinth
 }
 
 // The cloth of a signpost's only pennant, when that's in the middle of the labyrinth.
-fn lone_pennant(tab: BrowserTab) -> TestColor { color_at(tab, 21.25, 14.15) }
+fn lone_pennant(tab: BrowserTab) -> TestColor { color_at(tab, (21.25, 14.15)) }
 
 test "a signpost shows a pennant in its notice's color, for as long as that rumor is listed" {
   set_time_limit(720s)
@@ -73,8 +74,8 @@ test "a signpost and a stack in one cell can both be seen, in a crowd or at the 
   for place in [(21.5, 14.5), (0.5, 0.5)] { tap(tab, place) }
   tab.click("Hay")
   draw(tab)
-  expect has_signpost(tab, at(21, 14), shift: -1.03) and is_straw(color_at(tab, 21.55, 14.55))
-  expect has_signpost(tab, at(0, 0), shift: 1.03) and is_straw(color_at(tab, 0.35, 0.55))
+  expect has_signpost(tab, at(21, 14), shift: -1.03) and is_straw(color_at(tab, (21.55, 14.55)))
+  expect has_signpost(tab, at(0, 0), shift: 1.03) and is_straw(color_at(tab, (0.35, 0.55)))
 }
 
 test "a slate turns to the west when hay is moved to its cell, and its answer stays" {
@@ -109,7 +110,7 @@ test "a signpost that's asked gives its notice and its age, and a minotaur his w
   go_on_for(tab, 4s)
   world = world_without_saffron(6s)
   for has_story in [true, false] {
-    who = List.filled_by(2400, who => who).first_where(who => {
+    who = everyone().first_where(who => {
       mind = world.labyrinth.minds[who]
       (mind.story is not none) == has_story
         and mind.warning is not none
@@ -172,7 +173,7 @@ test "crosses in the rumor's color spread out from a signpost, and are shaded wi
     pick_out(tab, picked)
     draw(tab)
     for cross in clear[..5] {
-      middle = color_at(tab, F64(cross.at.x), F64(cross.at.y))
+      middle = color_at(tab, as_place(cross.at))
       expect is_dyed(middle, :saffron) and (brightness(middle) > 130) == is_lit
     }
   }
@@ -235,8 +236,8 @@ test "in a narrow window, a tap just inside any corner of a slate is one on its 
   draw(tab)
   (x, y, pixel) = (19.51, 14.25, 1.0 / 8.97)
   for side in [-1.0, 1.0] {
-    expect is_chalk(color_at(tab, x + side * 14.6 * pixel, y))
-    expect is_chalk(color_at(tab, x, y + side * 12.0 * pixel))
+    expect is_chalk(color_at(tab, (x + side * 14.6 * pixel, y)))
+    expect is_chalk(color_at(tab, (x, y + side * 12.0 * pixel)))
   }
 
   for (dx, dy) in [(-1.0, -1.0), (1.0, -1.0), (-1.0, 1.0), (1.0, 1.0)] {
@@ -252,9 +253,6 @@ test "in a narrow window, a tap just inside any corner of a slate is one on its 
 }
 
 // ## Slates that overlap
-
-// Where a place is in the whole view's terms, after zooming fully in on the middle.
-fn zoomed_in(x: F64, y: F64) -> (F64, F64) { (21.0 + (x - 21.0) * 8.0, 14.0 + (y - 14.0) * 8.0) }
 
 test "a blank slate beside hay neither hides its neighbor nor shows its pennant" {
   set_time_limit(720s)
@@ -276,9 +274,8 @@ test "a blank slate beside hay neither hides its neighbor nor shows its pennant"
   var chalked = 0, blank = 0, pennant = 0
   for step in 0..36 {
     x = 19.75 + F64(step) / 10.0
-    (across, down) = zoomed_in(x, 14.15)
-    color = color_at(tab, across, down)
-    tap(tab, zoomed_in(x, 13.85))
+    color = color_at(tab, zoomed((x, 14.15), 8.0))
+    tap(tab, zoomed((x, 13.85), 8.0))
     if tab.is_visible("It's blank.") {
       blank += 1
       expect not is_dyed(color, :saffron)
@@ -301,7 +298,7 @@ fn narrow_after_saffron_has_gone() -> BrowserTab {
 }
 
 fn press_e_on(tab: BrowserTab, cell: Cell) {
-  point_at(tab, (F64(cell.x) + 0.5, F64(cell.y) + 0.5))
+  point_at(tab, cell_middle(cell))
   tab.press("e")
 }
 
@@ -309,7 +306,7 @@ fn press_e_on(tab: BrowserTab, cell: Cell) {
 fn saffron_on_slate(tab: BrowserTab, cell: Cell) -> Int {
   List.filled_by(49, k => k).count(k => {
     (dx, dy) = (F64(k % 7 - 3) * 0.56, F64(k / 7 - 3) * 0.46)
-    is_dyed(color_at(tab, F64(cell.x) + 0.5 + dx, F64(cell.y) + 0.25 + dy), :saffron)
+    is_dyed(color_at(tab, within(cell, 0.5 + dx, 0.25 + dy)), :saffron)
   })
 }
 

@@ -4,6 +4,7 @@ import ./testing/driving {
   drag, on_canvas, open_page, paused_at, point_at, press_new_labyrinth, tap,
 }
 import ./testing/looking { brightness, color_at, draw, is_dyed, is_stone, is_straw }
+import ./testing/places { within }
 import ./testing/reading { row_of, stacks }
 import ./testing/twin { is_in_view, world_after }
 
@@ -17,12 +18,12 @@ test "a stack follows the pointer, and takes a new color where it's dropped" {
   tab.pointer_down()
   point_at(tab, (14.5, 3.5))
   draw(tab)
-  expect is_straw(color_at(tab, 14.4, 3.35)) and is_dyed(color_at(tab, 14.7, 2.32), :saffron)
+  expect is_straw(color_at(tab, (14.4, 3.35))) and is_dyed(color_at(tab, (14.7, 2.32)), :saffron)
 
   tab.pointer_up()
   draw(tab)
-  expect is_straw(color_at(tab, 14.4, 3.55)) and is_dyed(color_at(tab, 14.7, 2.52), :lime)
-  expect not is_straw(color_at(tab, 21.4, 14.55))
+  expect is_straw(color_at(tab, (14.4, 3.55))) and is_dyed(color_at(tab, (14.7, 2.52)), :lime)
+  expect not is_straw(color_at(tab, (21.4, 14.55)))
 }
 
 test "taps on the floor add stacks, and the ninth is refused" {
@@ -34,7 +35,7 @@ test "taps on the floor add stacks, and the ninth is refused" {
   tap(tab, (12.5, 2.5))
   expect tab.has_text(css(".toast"), "only room for 8 haystacks")
   draw(tab)
-  expect is_straw(color_at(tab, 9.4, 2.55)) and not is_straw(color_at(tab, 12.4, 2.55))
+  expect is_straw(color_at(tab, (9.4, 2.55))) and not is_straw(color_at(tab, (12.4, 2.55)))
 }
 
 test "with eight stacks, only asking for a ninth brings a message" {
@@ -66,7 +67,7 @@ test "with the walls tool, a pinch zooms in and changes no wall" {
   tab = paused_at(5s, has_touch: true)
   tab.click("Walls")
   expect tab.is_disabled("Zoom out")
-  (x, y) = on_canvas(tab, 21.0, 14.0)
+  (x, y) = on_canvas(tab, (21.0, 14.0))
   fingers = [(1, -1.0), (2, 1.0)]
   for (finger, side) in fingers { tab.finger_down(css("canvas"), x + side * 40.0, y, finger) }
   for (finger, side) in fingers { tab.finger_move(css("canvas"), x + side * 120.0, y, finger) }
@@ -79,8 +80,7 @@ test "with the walls tool, a tap opens a wall or closes a gap, and the pointer's
   tab = open_page()
   wait(250ms)
   world = world_after(750ms)
-  clear = grid.all_cells()[100..200]
-    .filter(cell => is_in_view(world, F64(cell.x) + 1.0, F64(cell.y) + 0.5))
+  clear = grid.all_cells()[100..200].filter(cell => is_in_view(world, within(cell, 1.0, 0.5)))
   wall =
     clear.first_where(cell => world.labyrinth.maze.step(cell, :east) is none) else panic("no wall")
   gap = clear.last_where(cell => world.labyrinth.maze.step(cell, :east) is not none)
@@ -88,11 +88,11 @@ test "with the walls tool, a tap opens a wall or closes a gap, and the pointer's
 
   tab.press("2")
   expect tab.attribute("Walls", "aria-pressed") == "true"
-  for cell in [wall, gap] { tap(tab, (F64(cell.x) + 0.9, F64(cell.y) + 0.5)) }
+  for cell in [wall, gap] { tap(tab, within(cell, 0.9, 0.5)) }
   draw(tab)
-  expect not is_stone(color_at(tab, F64(wall.x) + 1.0, F64(wall.y) + 0.5))
-  expect is_stone(color_at(tab, F64(gap.x) + 1.0, F64(gap.y) + 0.5))
-  expect brightness(color_at(tab, F64(gap.x) + 1.17, F64(gap.y) + 0.5)) > 200
+  expect not is_stone(color_at(tab, within(wall, 1.0, 0.5)))
+  expect is_stone(color_at(tab, within(gap, 1.0, 0.5)))
+  expect brightness(color_at(tab, within(gap, 1.17, 0.5))) > 200
 }
 
 test "with the mouse, a tunnel and a new wall each take in the place where they began" {
@@ -105,8 +105,8 @@ test "with the mouse, a tunnel and a new wall each take in the place where they 
   drag(tab, (8.55, 1.02), (10.0, 1.02))
   point_at(tab, (20.5, 20.5))
   draw(tab)
-  for x in [3.0, 6.0] { expect not is_stone(color_at(tab, x, 1.5)) }
-  for x in [8.5, 9.5] { expect is_stone(color_at(tab, x, 1.0)) }
+  for x in [3.0, 6.0] { expect not is_stone(color_at(tab, (x, 1.5))) }
+  for x in [8.5, 9.5] { expect is_stone(color_at(tab, (x, 1.0))) }
 }
 
 test "on a phone, the view starts closer, and a finger moves a stack" {

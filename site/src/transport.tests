@@ -4,6 +4,7 @@ import ./rules/dye { Dye }
 import ./rules/grid
 import ./testing/driving { ask, drag, open_page, paused_at, point_at, press_new_labyrinth, tap }
 import ./testing/looking { brightness, color_at, draw, is_dyed, is_stone, is_straw }
+import ./testing/places { cell_middle, within }
 import ./testing/reading { all_time, no_idea }
 import ./testing/twin { world_after }
 
@@ -61,7 +62,7 @@ test "a new labyrinth is asked about once a wall has been opened, and the old on
   if each(true, false) { tab.click("Keep this one") } else { tab.press("escape") }
   draw(tab)
   expect tab.texts(css(".panel")) == before and tab.attribute("Pause", "aria-pressed") == "true"
-  expect not is_stone(color_at(tab, 3.0, 1.5)) and is_stone(color_at(tab, 6.0, 1.5))
+  expect not is_stone(color_at(tab, (3.0, 1.5))) and is_stone(color_at(tab, (6.0, 1.5)))
 
   // After Escape, the button's tooltip shows the same words.
   tab.click(role(:button, "New labyrinth"))
@@ -86,7 +87,7 @@ test "neither the farmer, nor a question, nor a stack that's dropped in the sea 
 
   tab.click("Hay")
   place = world.labyrinth.hay.stacks[0].place
-  drag(tab, (F64(place.x) + 0.5, F64(place.y) + 0.5), (-0.5, 10.0))
+  drag(tab, cell_middle(place), (-0.5, 10.0))
   tab.click("New labyrinth")
   expect not is_asking(tab) and all_time(tab).suppers == 0
 }
@@ -106,7 +107,7 @@ test "a wall that's opened and closed again is a change" {
   for _ in 0..2 { tap(tab, (3.05, 1.5)) }
   point_at(tab, (20.5, 20.5))
   draw(tab)
-  expect is_stone(color_at(tab, 3.0, 1.5)) and press_new_labyrinth(tab) == :asked_first
+  expect is_stone(color_at(tab, (3.0, 1.5))) and press_new_labyrinth(tab) == :asked_first
 }
 
 test "a new labyrinth runs at once, and keeps the hurry, the tool and the zoom" {
@@ -177,7 +178,9 @@ test "a new labyrinth has no threads from the old one" {
   tab = open_page()
   wait(5s)
   start_over_paused(tab)
-  for x in 30..=36 { expect not is_dyed(color_at(tab, F64(x) + 0.5, 4.57), :mint) }
+  for x in 30..=36 {
+    expect not is_dyed(color_at(tab, (F64(x) + 0.5, 4.57)), :mint)
+  }
 }
 
 test "nothing that was done in the old labyrinth shows in a new one, or in its panel" {
@@ -198,7 +201,7 @@ test "nothing that was done in the old labyrinth shows in a new one, or in its p
 
   // Hay and hides are warm colors, so only these three dyes can be told from them.
   for cell in grid.all_cells() {
-    floor = color_at(tab, F64(cell.x) + 0.45, F64(cell.y) + 0.57)
+    floor = color_at(tab, within(cell, 0.45, 0.57))
     expect brightness(floor) < 80 or not [Dye.lapis, :mint, :orchid].any(dye => is_dyed(floor, dye))
   }
 }
@@ -213,7 +216,7 @@ test "the world is kept while the GPU is away, and is drawn again when it's back
   expect tab.is_visible("This page needs WebGPU.")
   wait(3s)
   draw(tab)
-  expect is_straw(color_at(tab, 3.4, 2.55))
+  expect is_straw(color_at(tab, (3.4, 2.55)))
 }
 
 test "the help opens from the keyboard, and lists the keys" {

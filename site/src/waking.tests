@@ -5,6 +5,7 @@ import ./rules/dye { Dye }
 import ./rules/grid
 import ./testing/driving { go_on_for, paused_at, pick_out }
 import ./testing/looking { brightness, color_at, draw, is_dyed }
+import ./testing/places { Place, thread_in, within }
 import ./testing/reading { all_time }
 import ./testing/saffron { after_saffron_has_gone }
 import ./testing/twin { is_in_view, world_after }
@@ -20,25 +21,27 @@ test "the threads of all five rumors come back with the GPU, during a pause" {
   set_time_limit(720s)
   tab = paused_at(20s)
   world = world_after(20s)
-  var threads = List<(F64, F64, Dye)>()
+  var threads = List<(Place, Dye)>()
   for mind in world.labyrinth.minds {
     story = mind.story else continue
-    threads.push((F64(mind.at.x) + 0.5, F64(mind.at.y) + 0.57, story.sighting.dye))
+    threads.push((thread_in(mind.at), story.sighting.dye))
   }
 
   // Others may stand on a thread, and their tunics would pass for it.
-  clear = threads.filter(((x, y, _)) => is_in_view(world, x, y))
+  clear = threads.filter(((place, _)) => is_in_view(world, place))
   draw(tab)
-  lit = clear.filter(((x, y, dye)) => is_lit(color_at(tab, x, y), dye))
-  expect Set.of(lit.map(thread => thread.2)).size == 5
+  lit = clear.filter(((place, dye)) => is_thread_of(color_at(tab, place), dye))
+  expect Set.of(lit.map(thread => thread.1)).size == 5
 
   lose_gpu_for_a_while(tab)
   draw(tab)
   expect tab.attribute("Pause", "aria-pressed") == "true" and all_time(tab).suppers == 657
-  expect lit.filter(((x, y, dye)) => not is_lit(color_at(tab, x, y), dye)) == []
+  expect lit.filter(((place, dye)) => not is_thread_of(color_at(tab, place), dye)) == []
 }
 
-fn is_lit(floor: TestColor, dye: Dye) -> Bool { is_dyed(floor, dye) and brightness(floor) > 70 }
+fn is_thread_of(floor: TestColor, dye: Dye) -> Bool {
+  is_dyed(floor, dye) and brightness(floor) > 70
+}
 
 // A spot in every seventh cell. These miss all that moves in a pause: the darts on the threads, the
 // pennants, the outlines and the sea.
@@ -46,7 +49,7 @@ fn still_spots(tab: BrowserTab) -> List<TestColor> {
   grid.all_cells()
     .filter(cell => (cell.x + cell.y * 3) % 7 == 3)
     .filter(cell => carving.courtyards.all(stack => stack.distance_to(cell) > 1))
-    .map(cell => color_at(tab, F64(cell.x) + 0.75, F64(cell.y) + 0.82))
+    .map(cell => color_at(tab, within(cell, 0.75, 0.82)))
 }
 
 // By now the light is fading where Saffron's believers have been turned back, and the world alone

@@ -2,6 +2,7 @@
 import test_tabs { BrowserTab, css, in_row, open_blank_tab, role, wait }
 import ../life/world { World }
 import ../scene/figures
+import ./places { Place, as_place }
 
 // Drawing is slow on a test's GPU, so it's turned off between looks.
 pub fn open_page(has_touch: Bool = false, width: Int = 1170, height: Int = 590) -> BrowserTab {
@@ -32,31 +33,31 @@ pub fn go_on_for(tab: BrowserTab, time: Duration) {
 
 // Where a place in the labyrinth is on the canvas, while all of it shows. The picture is 43.5 cells
 // by 29.5, and is centered.
-pub fn on_canvas(tab: BrowserTab, x: F64, y: F64) -> (F64, F64) {
+pub fn on_canvas(tab: BrowserTab, place: Place) -> (F64, F64) {
+  (x, y) = place
   canvas = tab.bounding_box(css("canvas"))
   cell = min(canvas.width / 43.5, canvas.height / 29.5)
   (canvas.width / 2.0 + (x - 21.0) * cell, canvas.height / 2.0 + (y - 14.0) * cell)
 }
 
-pub fn point_at(tab: BrowserTab, place: (F64, F64)) {
-  (across, down) = on_canvas(tab, place.0, place.1)
+pub fn point_at(tab: BrowserTab, place: Place) {
+  (across, down) = on_canvas(tab, place)
   tab.point_at(css("canvas"), across, down)
 }
 
-pub fn drag(tab: BrowserTab, from: (F64, F64), to: (F64, F64)) {
+pub fn drag(tab: BrowserTab, from: Place, to: Place) {
   point_at(tab, from)
   tab.pointer_down()
   point_at(tab, to)
   tab.pointer_up()
 }
 
-pub fn tap(tab: BrowserTab, place: (F64, F64)) { drag(tab, place, place) }
+pub fn tap(tab: BrowserTab, place: Place) { drag(tab, place, place) }
 
 // Asks a minotaur while the world is paused.
 pub fn ask(tab: BrowserTab, world: World, who: Size) {
-  feet = figures.place_of(world, who, 0)
   tab.click("Ask")
-  tap(tab, (F64(feet.x), F64(feet.y) - 0.2))
+  tap(tab, as_place(figures.chest_of(world, who, 0)))
 }
 
 pub fn press_each(tab: BrowserTab, keys: Str) {

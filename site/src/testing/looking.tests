@@ -4,6 +4,7 @@ import test_tabs { BrowserTab, TestColor, css, wait }
 import ../rules/dye { Dye }
 import ../rules/grid { Cell }
 import ./driving { on_canvas }
+import ./places { Place, within }
 
 // Lets the page draw, so that `color_at` has a picture to look at.
 pub fn draw(tab: BrowserTab) {
@@ -12,8 +13,8 @@ pub fn draw(tab: BrowserTab) {
   tab.set_gpu_drawing(false)
 }
 
-pub fn color_at(tab: BrowserTab, x: F64, y: F64) -> TestColor {
-  (across, down) = on_canvas(tab, x, y)
+pub fn color_at(tab: BrowserTab, place: Place) -> TestColor {
+  (across, down) = on_canvas(tab, place)
   tab.color_at(css("canvas"), across, down)
 }
 
@@ -45,16 +46,16 @@ fn hue(r: Int, g: Int, b: Int) -> shading.Vec2 {
 }
 
 // The outline is dashed, so this looks at several points along its foot.
-pub fn has_outline(tab: BrowserTab, place: Cell, dye: Dye) -> Bool {
+pub fn has_outline(tab: BrowserTab, cell: Cell, dye: Dye, brighter_than: Int = 150) -> Bool {
   [-0.24, -0.16, -0.08, 0.0, 0.08, 0.16, 0.24]
-    .map(dx => color_at(tab, F64(place.x) + 0.5 + dx, F64(place.y) + 0.93))
-    .any(color => is_dyed(color, dye) and brightness(color) > 150)
+    .map(dx => color_at(tab, within(cell, 0.5 + dx, 0.93)))
+    .any(color => is_dyed(color, dye) and brightness(color) > brighter_than)
 }
 
 // Looks for the white frame on each side of the slate, which hangs `shift` cells to the east.
-pub fn has_signpost(tab: BrowserTab, place: Cell, shift: F64 = 0.0) -> Bool {
-  (x, y) = (F64(place.x) + 0.5 + shift, F64(place.y) + 0.25)
+pub fn has_signpost(tab: BrowserTab, cell: Cell, shift: F64 = 0.0) -> Bool {
+  (x, y) = within(cell, 0.5 + shift, 0.25)
   [(-0.73, 0.0), (0.73, 0.0), (0.0, -0.6), (0.0, 0.6)].all(
-    ((dx, dy)) => is_chalk(color_at(tab, x + dx, y + dy))
+    ((dx, dy)) => is_chalk(color_at(tab, (x + dx, y + dy)))
   )
 }
