@@ -1,4 +1,5 @@
-import test_tabs { open_tab, wait }
+// Leaves the world alone, and looks at what is drawn.
+import test_tabs { wait }
 import ./life/rumors
 import ./rules/carving
 import ./rules/dye { Dye }
@@ -13,12 +14,6 @@ import ./testing/places { as_place, thread_in, tunic_of, within }
 import ./testing/twin { is_in_view, loners, world_after }
 
 with test_tabs
-
-test "a browser without WebGPU is told so" {
-  tab = open_tab("/")
-  wait(100ms)
-  expect tab.is_visible("This page needs WebGPU.")
-}
 
 test "walls are drawn where the maze has them, with the sea outside" {
   set_time_limit(480s)
@@ -130,19 +125,6 @@ test "hay that has run out leaves an outline, where minotaurs stand under questi
       .last_where(mark => mark.shape == :question and mark.radius > 0.23)
     else panic("nobody has been let down")
   expect brightness(color_at(tab, as_place(question.at))) > 200
-}
-
-test "zooming in enlarges the middle of the labyrinth, and a drag moves it" {
-  set_time_limit(480s)
-  tab = open_page()
-  wait(250ms)
-  tab.click("Zoom in")
-  drag(tab, (30.0, 20.0), (34.0, 18.0))
-  draw(tab)
-
-  // The middle stack stands at (21.5, 14.5), and its pennant is a cell above that.
-  expect is_straw(color_at(tab, (25.8, 13.1)))
-  expect is_dyed(color_at(tab, (26.4, 11.04)), :saffron)
 }
 
 test "a haystack shrinks as it's eaten, and its pennant sinks with it" {

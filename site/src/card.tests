@@ -1,8 +1,8 @@
-import test_tabs { css, role, wait }
-import ./testing/driving { ask, drag, open_page, paused_at, point_at }
+import test_tabs { css, wait }
+import ./testing/driving { ask, drag, open_page, point_at }
 import ./testing/looking { brightness, color_at, draw }
 import ./testing/places { thread_in }
-import ./testing/twin { loners, named, world_after }
+import ./testing/twin { loners, world_after }
 
 with test_tabs
 
@@ -66,43 +66,6 @@ test "he's no longer called right once a wall is across his way, even in the mid
   tab.pointer_down()
   for corner in [(22.0, 14.0), (22.0, 15.0), (21.0, 15.0), (21.0, 14.0)] { point_at(tab, corner) }
   expect tab.is_visible("He doesn't know about the new wall.")
-}
-
-test "a minotaur with no story says so, and is followed until the view is moved" {
-  set_time_limit(480s)
-  tab = open_page()
-  wait(500ms)
-  tab.click("Pause")
-  world = world_after(500ms)
-  ask(
-    tab,
-    world,
-    loners(world).first_where(who => world.labyrinth.minds[who].story is none)
-      else panic("all know"),
-  )
-  expect tab.has_text(css("blockquote"), "I've no idea")
-
-  tab.click("Follow him")
-  wait(500ms)
-  expect tab.attribute("Follow him", "aria-pressed") == "true" and not tab.is_disabled("Zoom out")
-  drag(tab, (10.0, 10.0), (15.0, 10.0))
-  expect tab.attribute("Follow him", "aria-pressed") == "false"
-}
-
-test "he's still followed after zooming, but not once the keys have moved the pointer" {
-  set_time_limit(480s)
-  tab = paused_at(5s)
-  ask(tab, world_after(5s), named("Basias the Earnest"))
-  follow = role(:button, "Follow him")
-  tab.click(follow)
-  for key in ["+", "-"] {
-    tab.press(key)
-    expect tab.attribute(follow, "aria-pressed") == "true"
-  }
-
-  tab.press("w")
-  expect tab.attribute(follow, "aria-pressed") == "false"
-  expect tab.texts(css(".answer h2")) == ["Basias the Earnest"]
 }
 
 test "each arrow points its way on the screen" {

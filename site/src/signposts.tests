@@ -179,22 +179,6 @@ test "crosses in the rumor's color spread out from a signpost, and are shaded wi
   }
 }
 
-test "everyone who's turned back has a cross for three seconds, and they get farther and farther" {
-  set_time_limit(120s)
-  var world = world_without_saffron(0s), totals: List<Int> = [0], farthest = List<F32>()
-  for tick in 1..=160 {
-    world.step()
-    totals.push(world.herd.turned_back)
-    crosses = marks.of_herd(world, 0).filter(mark => mark.shape == :cross)
-    expect crosses.size == totals[tick] - totals[max(tick - 60, 0)]
-    if tick % 20 == 0 {
-      farthest.push(crosses.map(cross => (cross.at - middle_of(at(21, 14))).length()).max() else 0)
-    }
-  }
-
-  expect farthest[0] < farthest[1] < farthest[3]
-}
-
 // ## Slates
 
 test "a tap on a slate beside hay is one on its signpost, but E goes by the cell" {

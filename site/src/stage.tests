@@ -1,3 +1,4 @@
+// Uses the Hay and Walls tools, by mouse and by finger.
 import test_tabs { css, wait }
 import ./rules/grid
 import ./testing/driving {

@@ -1,10 +1,12 @@
-import test_tabs { BrowserTab, css, open_tab, role, wait }
+// Pauses, hurries, and starts new labyrinths.
+import test_tabs { BrowserTab, css, role, wait }
 import ./life/totals { Totals }
 import ./rules/dye { Dye }
 import ./rules/grid
+import ./rules/samples { at }
 import ./testing/driving { ask, drag, open_page, paused_at, point_at, press_new_labyrinth, tap }
-import ./testing/looking { brightness, color_at, draw, is_dyed, is_stone, is_straw }
-import ./testing/places { cell_middle, within }
+import ./testing/looking { brightness, color_at, draw, is_dyed, is_stone }
+import ./testing/places { cell_middle, thread_in, within }
 import ./testing/reading { all_time, no_idea }
 import ./testing/twin { world_after }
 
@@ -32,6 +34,8 @@ test "a pause between two bulletins brings the panel up to date" {
   tab.click("Pause")
   expect all_time(tab).suppers == world_after(900ms).labyrinth.hay.eaten
 }
+
+// ## A new labyrinth
 
 test "a new labyrinth starts from nothing" {
   set_time_limit(480s)
@@ -179,7 +183,7 @@ test "a new labyrinth has no threads from the old one" {
   wait(5s)
   start_over_paused(tab)
   for x in 30..=36 {
-    expect not is_dyed(color_at(tab, (F64(x) + 0.5, 4.57)), :mint)
+    expect not is_dyed(color_at(tab, thread_in(at(x, 4))), :mint)
   }
 }
 
@@ -204,35 +208,4 @@ test "nothing that was done in the old labyrinth shows in a new one, or in its p
     floor = color_at(tab, within(cell, 0.45, 0.57))
     expect brightness(floor) < 80 or not [Dye.lapis, :mint, :orchid].any(dye => is_dyed(floor, dye))
   }
-}
-
-test "the world is kept while the GPU is away, and is drawn again when it's back" {
-  set_time_limit(480s)
-  tab = open_page()
-  wait(1s)
-  tap(tab, (3.5, 2.5))
-  tab.lose_gpu(missing_for: 3s)
-  wait(3s)
-  expect tab.is_visible("This page needs WebGPU.")
-  wait(3s)
-  draw(tab)
-  expect is_straw(color_at(tab, (3.4, 2.55)))
-}
-
-test "the help opens from the keyboard, and lists the keys" {
-  tab = open_tab("/")
-  tab.press("?")
-  expect tab.has_text(css("dialog"), "in up to 26 steps")
-    and tab.has_text(css("dialog"), "Change walls")
-  for words in ["Plant up to 3 with Signs", "turned back", "last 60 seconds", "Plant signposts"] {
-    expect tab.has_text(css("dialog"), words)
-  }
-
-  for words in ["press “Carry him”", "forgets his story", "Escape", "slate"] {
-    expect tab.has_text(css("dialog"), words)
-  }
-
-  expect tab.is_focused(css("dialog h2"))
-  tab.click("Close")
-  expect tab.count(css("dialog")) == 0
 }

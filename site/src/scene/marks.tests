@@ -1,4 +1,6 @@
 import ../rules/samples { at }
+import ../testing/saffron { world_without_saffron }
+import ./lens { middle_of }
 
 fn has_spark(world: World, who: Size) -> Bool { spark(world, who, 0, Spotlight {}) is not none }
 
@@ -22,4 +24,20 @@ test "news that he gets after being carried has its spark" {
   world.carry(who, at(21, 16))
   world.step()
   expect has_spark(world, who)
+}
+
+test "everyone who's turned back has a cross for three seconds, and they get farther and farther" {
+  set_time_limit(120s)
+  var world = world_without_saffron(0s), totals: List<Int> = [0], farthest = List<F32>()
+  for tick in 1..=160 {
+    world.step()
+    totals.push(world.herd.turned_back)
+    crosses = of_herd(world, 0).filter(mark => mark.shape == :cross)
+    expect crosses.size == totals[tick] - totals[max(tick - 60, 0)]
+    if tick % 20 == 0 {
+      farthest.push(crosses.map(cross => (cross.at - middle_of(at(21, 14))).length()).max() else 0)
+    }
+  }
+
+  expect farthest[0] < farthest[1] < farthest[3]
 }

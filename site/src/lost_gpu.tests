@@ -1,16 +1,37 @@
-// Takes the GPU away during a pause, and compares the picture that comes back.
-import test_tabs { BrowserTab, TestColor, wait }
+// Takes the GPU away, and looks at what comes back.
+import test_tabs { BrowserTab, TestColor, open_tab, wait }
 import ./rules/carving
 import ./rules/dye { Dye }
 import ./rules/grid
-import ./testing/driving { go_on_for, paused_at, pick_out }
-import ./testing/looking { brightness, color_at, draw, is_dyed }
+import ./testing/driving { go_on_for, open_page, paused_at, pick_out, tap }
+import ./testing/looking { brightness, color_at, draw, is_dyed, is_straw }
 import ./testing/places { Place, thread_in, within }
 import ./testing/reading { all_time }
 import ./testing/saffron { after_saffron_has_gone }
 import ./testing/twin { is_in_view, world_after }
 
 with test_tabs
+
+test "a browser without WebGPU is told so" {
+  tab = open_tab("/")
+  wait(100ms)
+  expect tab.is_visible("This page needs WebGPU.")
+}
+
+test "the world is kept while the GPU is away, and is drawn again when it's back" {
+  set_time_limit(480s)
+  tab = open_page()
+  wait(1s)
+  tap(tab, (3.5, 2.5))
+  tab.lose_gpu(missing_for: 3s)
+  wait(3s)
+  expect tab.is_visible("This page needs WebGPU.")
+  wait(3s)
+  draw(tab)
+  expect is_straw(color_at(tab, (3.4, 2.55)))
+}
+
+// ## During a pause
 
 fn lose_gpu_for_a_while(tab: BrowserTab) {
   tab.lose_gpu(missing_for: 1s)
