@@ -13,6 +13,8 @@ const grab_radius: F32 = 0.9
 
 pub type Tool = hay | walls | ask | signs
 
+pub type Refusal = too_many_stacks | too_many_signposts
+
 // A drag that starts on a wall tunnels through every wall that it crosses. One that starts on a gap
 // builds along the way.
 pub type Grip = nothing | stack(from: Cell) | tunneling | building
@@ -87,26 +89,25 @@ pub fn Hand.aim(self, at: Vec2, world: World, cell_pixels: F32) -> Vec2 {
   placard.slate_at(at, world.labyrinth, cell_pixels).map(cell => middle_of(cell)) else at
 }
 
-// Returns false if a new stack or signpost was asked for, and there are too many already.
-pub fn Hand.tap(edit self, at: Vec2, edit world: World) -> Bool {
+// Fails with a Refusal if there's no room for the stack or the signpost that it would add.
+pub fn Hand.tap(edit self, at: Vec2, edit world: World) {
   @let_go()
   match @tool {
     :hay => if stack_near(at, world) is none and cell_under(at) is some(cell) {
-      return world.add_stack(cell)
+      if not world.add_stack(cell) { fail Refusal.too_many_stacks }
     }
     :walls => if edge_near(at) is some(edge) {
       world.set_open(edge, not world.labyrinth.maze.is_open(edge))
     }
     :ask if @asked is :to_carry(who) => @set_down(who, at, edit world)
     :ask => @asked = asked_at(at, world)
-    :signs => if cell_under(at) is some(cell) {
-      if not world.labyrinth.has_signpost_at(cell) { return world.plant(cell) }
+    :signs => if signpost_under(at, world) is some(cell) {
       world.pull_up(cell)
       if @asked == :signpost(cell) { @asked = :nobody }
+    } else if cell_under(at) is some(cell) {
+      if not world.plant(cell) { fail Refusal.too_many_signposts }
     }
   }
-
-  true
 }
 
 // ## Carrying
@@ -153,16 +154,11 @@ pub fn Hand.nudge(edit self, from: Vec2, heading: Heading) {
   @steer_to(to.max(shading.vec2(0.5, 0.5)).min(maze_size - 0.5))
 }
 
-// A key can't drag, so one stroke picks a stack up and the next sets it down. Any other is a tap,
-// and has its result.
-pub fn Hand.use_tool(edit self, at: Vec2, edit world: World) -> Bool {
-  if @grip is :stack(_) {
-    @release(at, edit world)
-    return true
-  }
-
+// A key can't drag, so one stroke picks a stack up and the next sets it down. Any other is a tap.
+pub fn Hand.use_tool(edit self, at: Vec2, edit world: World) {
+  if @grip is :stack(_) { return @release(at, edit world) }
   @press(at, world)
-  @grip is :stack(_) or @tap(at, edit world)
+  if @grip is not :stack(_) { @tap(at, edit world) }
 }
 
 // ## What's under the pointer

@@ -67,18 +67,16 @@ test "a stack stays put if it's dropped in the sea or on another, or the drag is
 
 test "a tap on the floor adds a stack, until there are eight" {
   var world = plain_world(true), hand = holding(:hay)
-  for x in 1..=4 {
-    expect hand.tap(vec2(F32(x * 3), 1.5), edit world) == (x <= 3)
-  }
-
+  for x in 1..=3 { hand.tap(vec2(F32(x * 3), 1.5), edit world) }
+  expect hand.tap(vec2(12, 1.5), edit world) fails Refusal.too_many_stacks
   expect places(world)[5..] == [at(3, 1), at(6, 1), at(9, 1)]
 }
 
 test "a tap opens the nearest wall, and another closes it" {
   var world = plain_world(false), hand = holding(:walls)
-  expect hand.tap(vec2(4.9, 2.7), edit world)
+  hand.tap(vec2(4.9, 2.7), edit world)
   expect edges(world, true) == [(at(5, 2), Heading.west)]
-  expect hand.tap(vec2(5.2, 2.4), edit world)
+  hand.tap(vec2(5.2, 2.4), edit world)
   expect edges(world, true) == []
 }
 
@@ -214,18 +212,22 @@ test "the keyboard reaches every cell and every wall" (x: grid.Column, y: grid.R
 test "a tap on a minotaur asks him, even in a crowd, and one at sea asks nobody" {
   var world = World.new(1), hand = holding(:ask)
   for who in 0..200 {
-    expect hand.tap(figures.chest_of(world, who, 0), edit world) and hand.asked == :minotaur(who)
+    hand.tap(figures.chest_of(world, who, 0), edit world)
+    expect hand.asked == :minotaur(who)
   }
 
-  expect hand.tap(vec2(-3, 5), edit world) and hand.asked == :nobody
+  hand.tap(vec2(-3, 5), edit world)
+  expect hand.asked == :nobody
 }
 
 test "a tap with Signs plants in its cell or pulls up what's there, and a drag does neither" {
   var world = World.new(1, population: 1), hand = holding(:signs)
   hand.sweep(vec2(3.5, 3.5), vec2(5.5, 3.5), edit world)
-  expect hand.tap(vec2(-0.2, 3.5), edit world) and not world.has_changes()
-  for x in [20.9, 21.1, 22.5] { expect hand.tap(vec2(F32(x), 14.5), edit world) }
-  expect not hand.tap(vec2(23.1, 14.5), edit world) and hand.tap(vec2(20.1, 14.9), edit world)
+  hand.tap(vec2(-0.2, 3.5), edit world)
+  expect not world.has_changes()
+  for x in [20.9, 21.1, 22.5] { hand.tap(vec2(F32(x), 14.5), edit world) }
+  expect hand.tap(vec2(23.1, 14.5), edit world) fails Refusal.too_many_signposts
+  hand.tap(vec2(20.1, 14.9), edit world)
   expect world.labyrinth.signposts.map(post => post.place) == [at(21, 14), at(22, 14)]
   expect world.has_changes() and places(world) == places(World.new(1, population: 1))
 }
@@ -234,11 +236,14 @@ test "a signpost answers for its whole cell, until it's pulled up" {
   var world = World.new(1), hand = holding(:ask)
   cell = world.labyrinth.minds[0].at
   expect world.plant(cell) and world.plant(at(0, 0))
-  expect hand.tap(figures.chest_of(world, 0, 0), edit world) and hand.asked == :signpost(cell)
+  hand.tap(figures.chest_of(world, 0, 0), edit world)
+  expect hand.asked == :signpost(cell)
   hand.tool = :signs
-  expect hand.tap(vec2(0.5, 0.5), edit world) and hand.asked == :signpost(cell)
+  hand.tap(vec2(0.5, 0.5), edit world)
+  expect hand.asked == :signpost(cell)
   for _ in 0..2 {
-    expect hand.tap(middle_of(cell), edit world) and hand.asked == :nobody
+    hand.tap(middle_of(cell), edit world)
+    expect hand.asked == :nobody
   }
 }
 
@@ -256,11 +261,7 @@ test "a tap or E sets him down in any cell, even one with hay or a signpost" {
   expect world.plant(at(41, 27))
   cell = each(at(21, 14), at(41, 27), world.labyrinth.minds[8].at)
   place = middle_of(cell) + 0.45
-  expect if each(true, false) {
-    hand.tap(place, edit world)
-  } else {
-    hand.use_tool(place, edit world)
-  }
+  if each(true, false) { hand.tap(place, edit world) } else { hand.use_tool(place, edit world) }
 
   expect world.labyrinth.minds[7].at == cell and hand.asked == :minotaur(7)
 }
@@ -287,7 +288,8 @@ test "in the middle of a step, a tap on him or on the cell that he's bound for c
       vec2(-0.2, 9),
     ] {
       var hand = about_to_carry(who)
-      expect hand.tap(place, edit world) and hand.asked == :minotaur(who)
+      hand.tap(place, edit world)
+      expect hand.asked == :minotaur(who)
     }
   }
 
@@ -299,7 +301,7 @@ test "once he's drawn clear of the cell that he's leaving, he can be carried bac
   for _ in 0..20 { world.step() }
   while world.herd.bodies[0].ends > world.labyrinth.now + 1 { world.step() }
   left = world.herd.bodies[0].came_from
-  expect hand.tap(middle_of(left), edit world)
+  hand.tap(middle_of(left), edit world)
   expect world.labyrinth.minds[0].at == left and world.has_changes()
 }
 

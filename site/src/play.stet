@@ -13,13 +13,12 @@ import ./life/rumors
 import ./life/world { World }
 import ./pace
 import ./rules/grid { Heading }
-import ./rules/hay
-import ./rules/signpost
 import ./rules/topic { Topic }
 import ./scene/figures
 import ./scene/scene { Scene }
 import ./scene/spotlight { Spotlight }
 import ./shot
+import ./wording
 
 const ticks_between_bulletins = 5
 
@@ -144,18 +143,8 @@ pub fn release(at: Vec2) {
 
 pub fn tap(at: Vec2) {
   aimed = @hand.aim(at, @world, F32(camera.viewport.cell_pixels()))
-  if not @hand.tap(aimed, edit @world) { refuse() }
+  @hand.tap(aimed, edit @world) catch refusal { toasts.show(wording.refusal(refusal)) }
   refresh_panel()
-}
-
-fn refuse() {
-  toasts.show(
-    if @hand.tool == :signs {
-      "There's only room for {signpost.most_signposts} signposts. Tap one to pull it up."
-    } else {
-      "There's only room for {hay.most_stacks} haystacks. Try moving one."
-    }
-  )
 }
 
 // ## The keyboard's pointer
@@ -169,7 +158,7 @@ pub fn nudge(heading: Heading) {
 // If the player can't see the pointer, this only brings it out.
 pub fn use_tool() {
   at = pointer_in_view() else return @hand.steer_to(camera.middle_cell())
-  if not @hand.use_tool(at, edit @world) { refuse() }
+  @hand.use_tool(at, edit @world) catch refusal { toasts.show(wording.refusal(refusal)) }
   refresh_panel()
 }
 

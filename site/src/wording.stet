@@ -1,7 +1,10 @@
 // Puts the world's facts into words.
+import ./hand { Refusal }
 import ./life/body { Activity }
 import ./life/interview { Verdict }
 import ./rules/clock { Tick, ticks_per_second }
+import ./rules/hay { most_stacks }
+import ./rules/signpost { most_signposts }
 
 pub fn time_since(then: Tick, now: Tick) -> Text {
   seconds = (now - then) / ticks_per_second
@@ -33,4 +36,12 @@ pub table verdict(truth: Verdict) -> Str {
   :sound      => "He's right, for now."
   :hay_gone   => "He doesn't know that it's gone."
   :walled_off => "He doesn't know about the new wall."
+}
+
+pub fn refusal(why: Refusal) -> Text {
+  match why {
+    :too_many_stacks => "There's only room for {most_stacks} haystacks. Try moving one."
+    :too_many_signposts =>
+      "There's only room for {most_signposts} signposts. Tap one to pull it up."
+  }
 }
