@@ -5,7 +5,7 @@ import widgets/tooltips
 import ./board { Board }
 import ./card { Card, Prompt, SignpostCard }
 import ./commands
-import ./hand { Hand }
+import ./hand/hand { Hand }
 import ./help { Help }
 import ./life/world { World }
 import ./play

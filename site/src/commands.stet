@@ -2,7 +2,7 @@
 import extra/gestures
 import widgets/shortcuts { Command, Listener }
 import ./camera
-import ./hand { Tool }
+import ./hand/hand { Tool }
 import ./help
 import ./pace
 import ./play

@@ -3,8 +3,8 @@
 import browser
 import page
 import ./berth { Berth, Box, Layout, margin, zoom_buttons_height }
-import ./hand { Asked }
-import ./hints
+import ./hand/hand { Asked }
+import ./hand/hints
 import ./life/world { World }
 import ./play
 import ./scene/figures

@@ -6,7 +6,8 @@ import widgets/dialog
 import widgets/toasts
 import ./camera
 import ./floating
-import ./hand { Hand, Tool }
+import ./hand/hand { Hand, Tool }
+import ./hand/keyboard
 import ./life/bulletin { Bulletin }
 import ./life/interview { Interview }
 import ./life/rumors
@@ -151,14 +152,17 @@ pub fn tap(at: Vec2) {
 
 // The view goes with the pointer, and so stops following a minotaur.
 pub fn nudge(heading: Heading) {
-  @hand.nudge(pointer_in_view() else camera.middle_cell(), heading)
+  keyboard.nudge(edit @hand, pointer_in_view() else camera.middle_cell(), heading)
   if @hand.at is some(at) { camera.pan_to_show(at) }
 }
 
 // If the player can't see the pointer, this only brings it out.
 pub fn use_tool() {
   at = pointer_in_view() else return @hand.steer_to(camera.middle_cell())
-  @hand.use_tool(at, edit @world) catch refusal { toasts.show(wording.refusal(refusal)) }
+  keyboard.use_tool(edit @hand, at, edit @world) catch refusal {
+    toasts.show(wording.refusal(refusal))
+  }
+
   refresh_panel()
 }
 

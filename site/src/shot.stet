@@ -1,7 +1,7 @@
 // Gathers what the scene needs, besides the world itself, to draw one frame.
 import ./camera
-import ./hand { Hand }
-import ./hints
+import ./hand/hand { Hand }
+import ./hand/hints
 import ./life/bulletin { Bulletin }
 import ./life/world { World }
 import ./pace

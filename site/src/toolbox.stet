@@ -1,6 +1,6 @@
 // The buttons that choose a tool, and a line on how to use it.
 import icons { Icon }
-import ./hand { Tool }
+import ./hand/hand { Tool }
 import ./play
 
 table title_of(tool: Tool) -> Str {

@@ -1,5 +1,5 @@
 // Puts the world's facts into words.
-import ./hand { Refusal }
+import ./hand/hand { Refusal }
 import ./life/body { Activity }
 import ./life/interview { Verdict }
 import ./rules/clock { Tick, ticks_per_second }

@@ -1,17 +1,17 @@
 // Shows what the hand is holding, whom it has asked, and what a tap would do.
 import shading { Rgb, Vec2, rgb, vec2, white }
-import ./hand {
-  Hand, asked_at, cell_under, destination, edge_near, ends_of, signpost_under, stack_near,
-}
-import ./life/world { World }
-import ./rules/grid { Cell }
-import ./rules/maze { Edge }
-import ./scene/figures
-import ./scene/glow { thread_middle }
-import ./scene/haystack { Haystack }
-import ./scene/lens { color_of, middle_of }
-import ./scene/spotlight { Spotlight }
-import ./scene/stroke { Stroke, ring }
+import ../life/world { World }
+import ../rules/grid { Cell }
+import ../rules/maze { Edge }
+import ../scene/figures
+import ../scene/glow { thread_middle }
+import ../scene/haystack { Haystack }
+import ../scene/lens { color_of, middle_of }
+import ../scene/spotlight { Spotlight }
+import ../scene/stroke { Stroke, ring }
+import ./hand { Hand, asked_at }
+import ./pointing { cell_under, destination, edge_near, signpost_under, stack_near }
+import ./wall_drag { ends_of }
 
 const straw = rgb(1, 0.8, 0.35)
 
