@@ -9,7 +9,7 @@ import ./life/world { World }
 import ./play
 import ./scene/figures
 import ./scene/lens { middle_of }
-import ./scene/placard
+import ./scene/slate
 import ./viewport { Viewport }
 
 // Where whoever is asked is drawn on the picture.
@@ -25,9 +25,9 @@ pub fn track_speaker(asked: Asked, world: World, part_tick: F32, view: Viewport)
       (chest, (chest - hints.asked_radius, chest + hints.asked_radius))
     }
     :signpost(cell) => {
-      (posts, hay) = (world.labyrinth.signposts, world.labyrinth.hay)
-      k = posts.find_where(post => post.place == cell) else return
-      (middle_of(cell), placard.hang(posts, hay, F32(view.cell_pixels()))[k].corners(cell))
+      slates = slate.hang(world.labyrinth.signposts, world.labyrinth.hay, F32(view.cell_pixels()))
+      its_own = slates.first_where(hung => hung.post.place == cell) else return
+      (middle_of(cell), its_own.corners())
     }
   }
 

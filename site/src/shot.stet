@@ -6,13 +6,12 @@ import ./life/bulletin { Bulletin }
 import ./life/world { World }
 import ./pace
 import ./scene/phantom
-import ./scene/placard
 import ./scene/scene { Shot }
+import ./scene/slate
 import ./scene/spotlight { Spotlight }
 
 pub fn of(world: World, hand: Hand, bulletin: Bulletin, spotlight: Spotlight) -> Shot {
   (part_tick, cell_pixels) = (F32(pace.part_tick), F32(camera.viewport.cell_pixels()))
-  hung = placard.hang(bulletin.signposts, world.labyrinth.hay, cell_pixels)
   Shot {
     camera: camera.viewport.camera(),
     part_tick,
@@ -21,10 +20,7 @@ pub fn of(world: World, hand: Hand, bulletin: Bulletin, spotlight: Spotlight) ->
       bulletin.rumors.filter(rumor => spotlight.lights_hay_at(rumor.topic.place))
     ),
     haystacks: hints.haystacks(hand, world, spotlight),
-    slates: List.filled_by(
-      hung.size,
-      k => (hung[k], hung[k].pennants(bulletin.signposts[k], spotlight)),
-    ),
+    slates: slate.hang(bulletin.signposts, world.labyrinth.hay, cell_pixels),
     strokes: hints.strokes(hand, world, part_tick, cell_pixels),
   }
 }

@@ -4,7 +4,7 @@ import ../life/world { World }
 import ../rules/grid { Cell }
 import ../rules/maze { Edge }
 import ../scene/lens { middle_of }
-import ../scene/placard
+import ../scene/slate
 import ../viewport { Viewport }
 import ./pointing { cell_under, destination, edge_near, minotaur_near, signpost_under, stack_near }
 import ./wall_drag { Step }
@@ -99,7 +99,7 @@ pub fn Hand.let_go(edit self) { @grip = :nothing }
 // counts as on its signpost.
 pub fn Hand.aim(self, at: Vec2, world: World, cell_pixels: F32) -> Vec2 {
   if @tool is :hay | :walls or @is_about_to_carry() { return at }
-  placard.slate_at(at, world.labyrinth, cell_pixels).map(cell => middle_of(cell)) else at
+  slate.under(at, world.labyrinth, cell_pixels).map(hit => middle_of(hit.post.place)) else at
 }
 
 // Fails with a Refusal if there's no room for the stack or the signpost that it would add.

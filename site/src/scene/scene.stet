@@ -12,7 +12,8 @@ import ./haystack { Haystack }
 import ./lens { Lens }
 import ./marks
 import ./phantom { Phantom }
-import ./placard { Pennant, Placard, Stand }
+import ./slate { Slate }
+import ./slate_picture { Face, Stand, pennants_on }
 import ./spotlight { Spotlight }
 import ./stroke { Stroke }
 import ./walls { Walls }
@@ -24,7 +25,7 @@ pub data Shot {
   spotlight: Spotlight,
   phantoms: List<Phantom>,
   haystacks: List<Haystack>,
-  slates: List<(Placard, List<Pennant>)>,
+  slates: List<Slate>,
   strokes: List<Stroke>,
 }
 
@@ -54,12 +55,12 @@ pub fn Scene.draw(self, canvas: HTMLCanvasElement, world: World, shot: Shot) {
     draw_all(edit pass, shot.strokes, view)
     draw_all(edit pass, shot.haystacks, view)
     draw_all(edit pass, marks.of_herd(world, shot.part_tick, shot.spotlight), view)
-    draw_all(edit pass, shot.slates.map(((placard, _)) => Stand { placard }), view)
+    draw_all(edit pass, shot.slates.map(slate => Stand { hanging: slate.hanging }), view)
 
     // Each slate has to cover the pennants of the ones before it.
-    for (placard, pennants) in shot.slates {
-      draw_all(edit pass, [placard], view)
-      draw_all(edit pass, pennants, view)
+    for slate in shot.slates {
+      draw_all(edit pass, [Face { hanging: slate.hanging }], view)
+      draw_all(edit pass, pennants_on(slate, shot.spotlight), view)
     }
   })
 }

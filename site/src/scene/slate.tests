@@ -21,7 +21,7 @@ fn share_that_answers(place: Cell, world: World) -> F64 {
   for column in 0..200 {
     for row in 0..13 {
       offset = vec2((F32(column) - 99.5) * 0.02, F32(row - 6) * 1.18 / 13 - 0.25)
-      if slate_at(middle_of(place) + offset, world.labyrinth, 160) == place { found += 1 }
+      if under(middle_of(place) + offset, world.labyrinth, 160)?.post.place == place { found += 1 }
     }
   }
 
@@ -52,7 +52,7 @@ fn is_on(middle: Vec2, spot: Vec2, scale: F32) -> Bool {
 
 fn check_cluster(places: [Cell], hay: Hay) {
   posts = places.map(place => Signpost.new(place))
-  slates = hang(posts, hay, 160)
+  slates = hang(posts, hay, 160).map(slate => slate.hanging)
   for k, lower in slates {
     var showing = 0
     for spot in 0..280 {
@@ -70,7 +70,7 @@ fn check_cluster(places: [Cell], hay: Hay) {
     usual = places.map(place => usual_middle(place, hay, scale))
     for k, drawn in hang(posts, hay, 22 / scale) {
       is_alone = usual.count(other => is_on(other, usual[k], 2 * scale)) == 1
-      expect not is_alone or (drawn.middle - usual[k]).length() < 0.001
+      expect not is_alone or (drawn.hanging.middle - usual[k]).length() < 0.001
     }
   }
 }
