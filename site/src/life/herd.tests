@@ -1,14 +1,7 @@
 import ../rules/hay { Sighting }
 import ../rules/maze { Maze }
 import ../rules/mind { Fault }
-import ../rules/samples { at, open_field, set_wall }
-
-// One corridor, from (0, 0) to (length - 1, 0).
-fn corridor(length: Int) -> Maze {
-  var maze = Maze.new()
-  for x in 1..length { set_wall(edit maze, at(x, 0), :west, true) }
-  maze
-}
+import ../rules/samples { at, corridor, open_field, set_wall }
 
 fn hungry_herd(labyrinth: Labyrinth, seed: Int = 1) -> Herd {
   var herd = Herd.new(labyrinth, random.new(seed))
@@ -22,8 +15,10 @@ fn full_herd(labyrinth: Labyrinth, seed: Int = 1) -> Herd {
   herd
 }
 
-fn Herd.run(edit self, edit labyrinth: Labyrinth, seconds: Int) {
-  for _ in 0..seconds * ticks_per_second {
+const one_tick = 1s / ticks_per_second
+
+fn Herd.run(edit self, edit labyrinth: Labyrinth, time: Duration) {
+  for _ in 0..time.ms() / one_tick.ms() {
     labyrinth.tick()
     @step(edit labyrinth)
   }
@@ -40,11 +35,11 @@ fn queue() -> (Labyrinth, Herd) {
 }
 
 // How far down a crowded corridor the news of some hay has got.
-fn reach_of_news(seed: Int, seconds: Int) -> Int {
+fn reach_of_news(seed: Int, time: Duration) -> Int {
   var labyrinth = Labyrinth.new(corridor(20), List.filled_by(57, k => at(k / 3 + 1, 0)))
   expect labyrinth.deliver_stack(at(0, 0), :mint)
   var herd = hungry_herd(labyrinth, seed)
-  herd.run(edit labyrinth, seconds)
+  herd.run(edit labyrinth, time)
   labyrinth.minds.filter(mind => mind.story is not none).map(mind => Int(mind.at.x)).max() else 0
 }
 
@@ -52,8 +47,8 @@ fn reach_of_news(seed: Int, seconds: Int) -> Int {
 // would take over five seconds to wander eight cells.
 test "news runs down a corridor faster than anyone walks, but not all at once" {
   seeds = List.filled_by(20, seed => seed)
-  expect seeds.all(seed => reach_of_news(seed, 1) < 19)
-  expect seeds.count(seed => reach_of_news(seed, 5) > 10) >= 10
+  expect seeds.all(seed => reach_of_news(seed, 1s) < 19)
+  expect seeds.count(seed => reach_of_news(seed, 5s) > 10) >= 10
 }
 
 test "two who pass in a corridor always meet" {
@@ -62,8 +57,7 @@ test "two who pass in a corridor always meet" {
   var herd = Herd.new(labyrinth, random.new(each(0..20)))
   while labyrinth.minds[0].at.x < labyrinth.minds[1].at.x - 1 or labyrinth.minds[1].story is none {
     expect labyrinth.minds[0].at.x <= labyrinth.minds[1].at.x and labyrinth.now < 2000
-    labyrinth.tick()
-    herd.step(edit labyrinth)
+    herd.run(edit labyrinth, one_tick)
   }
 }
 
@@ -111,7 +105,7 @@ test "fresher news of the same hay is taken up, but isn't noted as a tip" {
 
 test "everyone who has heard of hay walks to it and has one supper" {
   var (labyrinth, herd) = queue()
-  herd.run(edit labyrinth, 30)
+  herd.run(edit labyrinth, 30s)
   expect labyrinth.hay.eaten == 20 and herd.wasted_trips == 0
   expect herd.bodies.all(body => not body.is_hungry(labyrinth.now))
 }
@@ -119,7 +113,7 @@ test "everyone who has heard of hay walks to it and has one supper" {
 test "a crowd goes to hay that has been moved, and each is let down just once" {
   var (labyrinth, herd) = queue()
   expect labyrinth.move_stack(at(0, 0), at(40, 20), :poppy)
-  herd.run(edit labyrinth, 60)
+  herd.run(edit labyrinth, 60s)
   expect herd.wasted_trips == 20 and labyrinth.hay.eaten == 0
   expect labyrinth.minds.all(mind => mind.story is none)
 }
@@ -127,7 +121,7 @@ test "a crowd goes to hay that has been moved, and each is let down just once" {
 test "a new wall stops those behind it, who give up when they reach it" {
   var (labyrinth, herd) = queue()
   labyrinth.set_open(maze.Edge { cell: at(6, 0), is_north: false }, false)
-  herd.run(edit labyrinth, 30)
+  herd.run(edit labyrinth, 30s)
   expect labyrinth.hay.eaten == 5 and herd.wasted_trips == 15
 }
 
@@ -197,7 +191,7 @@ test "a full minotaur drops a story that he sees is false, but hasn't wasted a t
   }
 
   var herd = full_herd(labyrinth)
-  herd.run(edit labyrinth, 1)
+  herd.run(edit labyrinth, 1s)
   expect labyrinth.minds[0].story is none
   expect herd.bodies[0].activity == :strolling and herd.wasted_trips == 0
 }
@@ -206,16 +200,16 @@ test "a full minotaur remembers hay that he passes, and leaves it" {
   var labyrinth = Labyrinth.new(corridor(5), [at(1, 0)])
   expect labyrinth.deliver_stack(at(0, 0), :mint)
   var herd = full_herd(labyrinth)
-  herd.run(edit labyrinth, 30)
+  herd.run(edit labyrinth, 30s)
   expect labyrinth.minds[0].story?.sighting.place == at(0, 0) and labyrinth.hay.eaten == 0
 }
 
 test "a minotaur who is walled in waits, and leaves once he's let out" {
   var labyrinth = Labyrinth.new(Maze.new(), [at(0, 0)])
   var herd = hungry_herd(labyrinth)
-  herd.run(edit labyrinth, 5)
+  herd.run(edit labyrinth, 5s)
   labyrinth.set_open(maze.Edge { cell: at(1, 0), is_north: false }, true)
-  herd.run(edit labyrinth, 1)
+  herd.run(edit labyrinth, 1s)
   expect herd.bodies[0].came_from != labyrinth.minds[0].at
 }
 
@@ -261,22 +255,17 @@ test "one who's turned back takes the older, true story of the one who warned hi
 
 // ## Carrying
 
-fn Herd.tick(edit self, edit labyrinth: Labyrinth) {
-  labyrinth.tick()
-  @step(edit labyrinth)
-}
-
 test "one who's carried to hay learns nothing until the next tick, and then eats if he's hungry" {
   var labyrinth = Labyrinth.new(corridor(5), [at(0, 0)])
   expect labyrinth.deliver_stack(at(7, 6), :lapis)
   is_hungry = each(true, false)
   var herd = if is_hungry { hungry_herd(labyrinth) } else { full_herd(labyrinth) }
-  herd.run(edit labyrinth, 1)
+  herd.run(edit labyrinth, 1s)
   herd.carry(edit labyrinth, 0, at(7, 6))
   expect labyrinth.minds[0].story is none and labyrinth.hay.stacks[0].portions == 240
   expect herd.bodies[0].activity == (if is_hungry { Activity.searching } else { :strolling })
 
-  herd.tick(edit labyrinth)
+  herd.run(edit labyrinth, one_tick)
   expect labyrinth.minds[0].story?.sighting.dye == :lapis
   expect labyrinth.hay.stacks[0].portions == (if is_hungry { 239 } else { 240 })
   expect (herd.bodies[0].activity == :eating(at(7, 6))) == is_hungry
@@ -285,11 +274,11 @@ test "one who's carried to hay learns nothing until the next tick, and then eats
 test "one who's carried off in the middle of his supper is full, and doesn't have another" {
   var labyrinth = knowing_the_way(1)
   var herd = hungry_herd(labyrinth)
-  herd.run(edit labyrinth, 1)
+  herd.run(edit labyrinth, 1s)
   expect herd.bodies[0].activity == :eating(at(0, 0))
   herd.carry(edit labyrinth, 0, at(0, 0))
   expect herd.bodies[0].activity == :strolling
-  herd.tick(edit labyrinth)
+  herd.run(edit labyrinth, one_tick)
   expect labyrinth.hay.eaten == 1 and labyrinth.minds[0].at == at(1, 0)
 }
 
@@ -298,7 +287,7 @@ test "one who's carried along his route goes on following it" {
   var herd = hungry_herd(labyrinth)
   herd.carry(edit labyrinth, 0, at(2, 0))
   expect herd.bodies[0].activity == :following
-  herd.tick(edit labyrinth)
+  herd.run(edit labyrinth, one_tick)
   expect labyrinth.minds[0].at == at(1, 0)
 }
 
@@ -310,12 +299,12 @@ test "one who's carried to a signpost stops sulking, and chalks his letdown at t
   expect labyrinth.move_stack(at(0, 0), at(40, 20), :poppy)
   while labyrinth.now < 199 { labyrinth.tick() }
   var herd = hungry_herd(labyrinth)
-  for _ in 0..41 { herd.tick(edit labyrinth) }
+  herd.run(edit labyrinth, one_tick * 41)
   expect herd.bodies[0].activity is :sulking(..) and herd.wasted_trips == 1
 
   herd.carry(edit labyrinth, 0, at(30, 20))
   expect herd.bodies[0].activity == :searching and labyrinth.signposts[0].notices == []
-  herd.tick(edit labyrinth)
+  herd.run(edit labyrinth, one_tick)
   shown = labyrinth.as_shown(labyrinth.signposts[0]).notices
   expect shown.map(notice => (notice.topic.name(), notice.at)) == [("Mint", 200)]
   expect labyrinth.now == 241 and herd.wasted_trips == 1
@@ -327,14 +316,14 @@ test "one who's carried from a crowd into a closed cell hears nothing, until he'
   herd.carry(edit labyrinth, 4, at(1, 1))
   expect labyrinth.deliver_stack(at(0, 0), :mint)
   for _ in 0..200 {
-    herd.tick(edit labyrinth)
+    herd.run(edit labyrinth, one_tick)
     expect labyrinth.minds[4].at == at(1, 1) and labyrinth.minds[4].story is none
   }
 
   expect labyrinth.minds.count(mind => mind.story is not none) == 11
   labyrinth.set_open(maze.Edge { cell: at(1, 1), is_north: true }, true)
   for _ in 0..20 {
-    if labyrinth.minds[4].at == at(1, 1) { herd.tick(edit labyrinth) }
+    if labyrinth.minds[4].at == at(1, 1) { herd.run(edit labyrinth, one_tick) }
   }
 
   expect labyrinth.minds[4].at == at(1, 0) and labyrinth.minds[4].story is not none

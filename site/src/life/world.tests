@@ -2,7 +2,7 @@ import ../rules/grid { Heading }
 import ../rules/hay { Sighting }
 import ../rules/maze { edge_of }
 import ../rules/mind { Mind }
-import ../rules/samples { set_wall }
+import ../rules/samples { yard, yard_cells }
 
 fn World.run(edit self, seconds: Int) {
   for _ in 0..seconds * ticks_per_second { @step() }
@@ -158,15 +158,9 @@ type Deeds = List<Deed> where it.size <= 30
 fn Spot.cell(self) -> Cell { Cell { x: @x, y: @y } }
 
 // Forty-eight minotaurs in sixteen cells, with no walls between them at first.
-fn yard(seed: Int) -> World {
-  var walls = maze.Maze.new()
-  cells = grid.all_cells().filter(cell => cell.x < 4 and cell.y < 4)
-  for cell in cells {
-    if cell.x > 0 { set_wall(edit walls, cell, :west, true) }
-    if cell.y > 0 { set_wall(edit walls, cell, :north, true) }
-  }
-
-  labyrinth = Labyrinth.new(walls, cells + cells + cells)
+fn crowded_yard(seed: Int) -> World {
+  cells = yard_cells(4, 4)
+  labyrinth = Labyrinth.new(yard(4, 4), cells + cells + cells)
   World { labyrinth, herd: Herd.new(labyrinth, random.new(seed)), rng: random.new(seed) }
 }
 
@@ -217,7 +211,7 @@ test "whatever the player does, each place has one rumor, and it's counted" (
   deeds: Deeds,
 ) {
   set_time_limit(120s)
-  var world = yard(seed)
+  var world = crowded_yard(seed)
   for deed in deeds {
     world.perform(deed)
     check_tally(world.labyrinth)
@@ -225,7 +219,7 @@ test "whatever the player does, each place has one rumor, and it's counted" (
 }
 
 test "with eight stacks standing, one that's moved again and again never takes a color in use" {
-  var world = yard(1)
+  var world = crowded_yard(1)
   for k in 0..8 { expect world.add_stack(Cell { x: k % 4, y: k / 4 }) }
   var from = Spot { x: 3, y: 1 }
   for k in 0..24 {
@@ -238,7 +232,7 @@ test "with eight stacks standing, one that's moved again and again never takes a
   }
 }
 
-// ## Signposts
+// ## Recorded runs
 
 // Sums up where everyone stands, what he believes and when his next turn is.
 fn World.fingerprint(self) -> Int {
@@ -258,8 +252,8 @@ fn World.fingerprint(self) -> Int {
   sum
 }
 
-// These numbers were taken from the program as it was before it had signposts.
-test "with no signpost, the world runs exactly as it always has" {
+// Any change to a rule, a habit or the order of the random numbers changes these.
+test "with no signpost, two seeds run exactly as recorded" {
   set_time_limit(120s)
   var untouched = World.new(1), meddled = World.new(2), rng = random.new(2)
   untouched.run(170)
@@ -270,6 +264,20 @@ test "with no signpost, the world runs exactly as it always has" {
 
   expect untouched.fingerprint() == 781_068_350 and meddled.fingerprint() == 93_684_501
 }
+
+const saffron = Cell { x: 21, y: 14 }
+
+test "with a signpost, the first labyrinth runs exactly as recorded" {
+  set_time_limit(120s)
+  var world = World.new(1)
+  world.run(5)
+  expect world.plant(saffron) and world.move_stack(saffron, Cell { x: 0, y: 0 })
+  world.run(25)
+  expect world.totals() == Totals { suppers: 902, wasted_trips: 16, turned_back: 451 }
+  expect world.fingerprint() == 328_647_410
+}
+
+// ## Signposts
 
 // Runs the world, and counts the trips that are wasted on one place.
 fn World.trips_wasted_on(edit self, place: Cell, seconds: Int) -> Int {
@@ -293,8 +301,6 @@ fn World.believers_in(self, place: Cell) -> Int {
 fn World.chalked_names(self) -> List<Text> {
   @labyrinth.as_shown(@labyrinth.signposts[0]).notices.map(notice => notice.topic.name())
 }
-
-const saffron = Cell { x: 21, y: 14 }
 
 test "without a signpost, a stack that's moved wastes trips for a long time" {
   set_time_limit(120s)
@@ -333,17 +339,6 @@ test "a signpost that's planted long after the hay has gone still saves trips" {
 }
 
 // ## Carrying
-
-// The fingerprint was taken from the program as it was before anyone could be carried.
-test "until someone is carried, a world with a signpost runs exactly as it always has" {
-  set_time_limit(120s)
-  var world = World.new(1)
-  world.run(5)
-  expect world.plant(saffron) and world.move_stack(saffron, Cell { x: 0, y: 0 })
-  world.run(25)
-  expect world.totals() == Totals { suppers: 902, wasted_trips: 16, turned_back: 451 }
-  expect world.fingerprint() == 328_647_410
-}
 
 test "whoever is carried wherever, every story agrees with what really happened" {
   set_time_limit(120s)

@@ -1,7 +1,5 @@
-import ./dye { Dye }
-import ./labyrinth { Labyrinth }
-import ./maze { Edge }
-import ./samples { at, open_field, set_wall }
+// Particular cases of chalking, reading and warning. bad_news_model.tests plays random games.
+import ./samples { at, open_field }
 
 fn Labyrinth.wait_until(edit self, seconds: Int) {
   while @now < seconds * 20 { @tick() }

@@ -4,8 +4,8 @@ import random { Rng }
 import ./dye { Dye }
 import ./grid { Cell, Heading }
 import ./labyrinth { Labyrinth }
-import ./maze { Maze, edge_of }
-import ./samples { at, set_wall }
+import ./maze { edge_of }
+import ./samples { at, yard }
 
 const side = 3
 const population = 24
@@ -156,13 +156,9 @@ fn Model.meddle(edit self, edit labyrinth: Labyrinth, edit rng: Rng) {
 // Everyone's deeds are mixed up together, in an order that no herd would keep. Only a third of
 // them check their stories, and another third listen to none, so that many old rumors last.
 fn played(seed: Int, has_couriers: Bool = false) -> Model {
-  var walls = Maze.new(), rng = random.new(seed)
-  for cell in grid.all_cells().filter(cell => cell.x < side and cell.y < side) {
-    if cell.x > 0 { set_wall(edit walls, cell, :west, true) }
-    if cell.y > 0 { set_wall(edit walls, cell, :north, true) }
-  }
-
-  var labyrinth = Labyrinth.new(walls, List.filled_by(population, _ => any_cell(edit rng)))
+  var rng = random.new(seed)
+  var labyrinth =
+    Labyrinth.new(yard(side, side), List.filled_by(population, _ => any_cell(edit rng)))
   var model = Model { memories: List.filled(population, Memory {}) }
   for _ in 0..4000 {
     who = rng.below(population)
