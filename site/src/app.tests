@@ -1,5 +1,5 @@
-// Leaves the world alone, and looks at what is drawn.
-import test_tabs { wait }
+// Watches the world run, and looks at what's drawn.
+import test_tabs { css, wait }
 import ./life/rumors
 import ./rules/carving
 import ./rules/dye { Dye }
@@ -8,9 +8,10 @@ import ./rules/samples { at }
 import ./scene/figures
 import ./scene/lens { middle_of }
 import ./scene/marks
-import ./testing/driving { drag, open_page, paused_at }
+import ./testing/driving { drag, go_on_for, open_page, paused_at }
 import ./testing/looking { brightness, color_at, draw, has_outline, is_dyed, is_stone, is_straw }
 import ./testing/places { as_place, thread_in, tunic_of, within }
+import ./testing/reading { all_time, row_of, stacks }
 import ./testing/twin { is_in_view, loners, world_after }
 
 with test_tabs
@@ -163,4 +164,21 @@ test "a crowd shows its believers' color at every zoom" {
   }
 
   expect tab.is_disabled("Zoom in")
+}
+
+// A reader's count may be off, and he may set the stack down anywhere.
+test "README.md's first thing to try works as it says" {
+  set_time_limit(720s)
+  (count, to) = each((3s, (14.5, 3.5)), (5s, (0.5, 0.5)), (10s, (38.5, 14.5)))
+  tab = open_page()
+  wait(count)
+  tab.click("Pause")
+  expect stacks(tab) == 5
+  drag(tab, (21.5, 14.5), to)
+  expect tab.texts(css(".outdated .name")) == ["Saffron"] and row_of(tab, "Lime").ends_with(" 0")
+
+  go_on_for(tab, 10s)
+  draw(tab)
+  expect has_outline(tab, at(21, 14), :saffron) and all_time(tab).wasted_trips > 10
+  expect not row_of(tab, "Lime").ends_with(" 0")
 }
