@@ -16,24 +16,35 @@ import ./viewport { Viewport }
 var speaker: Box? = none
 var usual = Berth.high
 
+// `across` and `down` place his middle, as `berth.usual_after` takes it.
+pub data Speaker { box: Box, across: F64, down: F32 }
+
 // This is called whenever he or the view may have moved.
-pub fn track_speaker(asked: Asked, world: World, part_tick: F32, view: Viewport) {
+pub fn keep_clear_of(found: Speaker) {
+  (@speaker, @usual) = (found.box, berth.usual_after(@usual, found.across, found.down))
+}
+
+// This changes no var, or it would be given a copy of the world at every frame.
+pub fn find_speaker(asked: Asked, world: World, part_tick: F32, view: Viewport) -> Speaker? {
   (middle, (top_left, bottom_right)) = match asked {
-    :nobody => return
+    :nobody => return none
     :minotaur(who) | :to_carry(who) => {
       chest = figures.chest_of(world, who, part_tick)
       (chest, (chest - hints.asked_radius, chest + hints.asked_radius))
     }
     :signpost(cell) => {
       slates = slate.hang(world.labyrinth.signposts, world.labyrinth.hay, F32(view.cell_pixels()))
-      its_own = slates.first_where(hung => hung.post.place == cell) else return
+      its_own = try slates.first_where(hung => hung.post.place == cell)
       (middle_of(cell), its_own.corners())
     }
   }
 
   share = view.share_at(middle)
-  @speaker = view.box_of(top_left, bottom_right)
-  @usual = berth.usual_after(@usual, F64(share.x) * view.width, share.y)
+  Speaker {
+    box: view.box_of(top_left, bottom_right),
+    across: F64(share.x) * view.width,
+    down: share.y,
+  }
 }
 
 // An answer, in whichever berth suits it. It scrolls if it's taller than the room there.

@@ -75,7 +75,8 @@ fn refresh_panel() {
 }
 
 fn track_speaker() {
-  floating.track_speaker(@hand.asked, @world, F32(pace.part_tick), camera.viewport)
+  found = floating.find_speaker(@hand.asked, @world, F32(pace.part_tick), camera.viewport)
+  if found is some(speaker) { floating.keep_clear_of(speaker) }
 }
 
 // ## The panel's buttons
